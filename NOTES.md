@@ -5,7 +5,7 @@
 - **What is "the same rule"?** Here a repair is a list of rules, and two rules are the same if they do the same kind of thing to the same field, whatever their other settings and whoever wrote them. So a weight isn't converted a second time just because the rounding differs.
 - **What does a second repair start from?** Here, from the version that last failed, since that's what the new errors describe.
 - **Where do the required fields come from?** Here an admin sets one list, for all senders.
-- **What format are orders in?** Here, JSON objects. Anything else can be parked as a JSON string and read, but not repaired.
+- **What format are orders in?** Here, JSON objects. Any other text can be parked and read, but not repaired.
 - **What becomes of a message that no repair can fix?** Here it stays parked. Nothing discards or deletes a message.
 
 ## What must always hold

@@ -7,12 +7,15 @@ import system
 import server/config
 import server/http
 import server/saved_state
+import server/saved_state_disk
 import ./access
 import ./key_routes
+import ./message_routes
 import ./state { database }
 
 fn add_routes(edit router: http.Router<Text>) {
   key_routes.add_routes(edit router)
+  message_routes.add_routes(edit router)
   router.health("/healthz", () => true)
 }
 
@@ -22,14 +25,14 @@ pub fn main() {
   port = settings.port("PORT") else 8080
   admins = config.tokens_from_env("ADMIN_TOKENS")
   http_config = http.Config {
-    max_body: 65_536,
+    max_body: 2 << 20,  // enough for the largest message and errors, with every byte escaped
     staff_role: access.admin_rank,
     logged_params: ["id"],  // The log shows each write's :id, so it mustn't be a secret.
   }
 
   // Check the settings first, since opening the data may upgrade it, and that can't be undone.
   http_config.validate(host)
-  with saved_state.Store = database.open() {
+  with saved_state.Store = saved_state_disk.open(database) {
     cores.each(config.core_count(port), _ => {
       http.serve(
         host,

@@ -1,6 +1,6 @@
 // Helpers for the tests that run the real server on a simulated network, disk and clock.
 import json
-import server/scenarios { TestClient, as_user }
+import server/scenarios { Reply, TestClient, as_user }
 import ./main
 
 const admin_token = "a-long-token-for-the-admin"
@@ -17,4 +17,21 @@ pub fn admin() -> TestClient {
 pub fn issue_key(name: Str, role: Str) -> (TestClient, Text) {
   issued = admin().post("/keys", json.object().put("name", name).put("role", role).finish())
   (as_user(name).with_login(issued, token_at: "token"), issued.text_at("id"))
+}
+
+pub fn agent(name: Str) -> TestClient { issue_key(name, "agent").0 }
+pub fn worker(name: Str = "worker") -> TestClient { issue_key(name, "worker").0 }
+
+// The JSON for a list of one error.
+pub fn errors(code: Str) -> Text { "[{json.object().put("code", code).finish()}]" }
+
+pub fn park(
+  by: TestClient,
+  sender: Str,
+  reference: Str,
+  body: Str,
+  code: Str = "no_postcode",
+) -> Reply {
+  sent = json.object().put("sender", sender).put("reference", reference).put("body", body)
+  by.post("/messages", sent.raw("errors", errors(code)).finish())
 }

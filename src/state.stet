@@ -1,7 +1,13 @@
-// The stored data. Each change is synced to disk before its response is sent.
+// The stored data. Each change has to pass the rules in invariants.stet, and is synced to disk
+// before its response is sent.
+import codec
 import error
+import json
+import sha256
 import server/saved_state { Tx }
 import server/store
+import ./faults { Cause, WorkerErrors }
+import ./invariants
 
 pub type Name = Text where not it.is_blank() and it.size <= 200
 
@@ -23,9 +29,66 @@ pub fn State.is_active(self, key_id: Str) -> Bool {
   @keys.get(key_id) is some(key) and not key.is_revoked
 }
 
+// ## Groups
+
+// The messages of one sender that have one fault.
+pub data Group { sender: Name, fault: List<Cause> }
+
+// A fault can be too long for an index's key, so its hash stands for it.
+pub fn fault_key(sender: Str, fault: List<Cause>) -> (Text, Text) {
+  (sender, codec.hex(sha256.sha256(json.encode(fault))))
+}
+
+pub data GroupIndexes { fault: store.Index<(Text, Text)> }
+
+pub GroupIndexes is store.Indexes<Text, Group> {
+  fn add_keys(edit self, _id: Text, group: Group) {
+    @fault.add_unique(fault_key(group.sender, group.fault))
+  }
+}
+
+// ## Messages
+
+// A parked message waits in the group with that id.
+pub type Status = parked(Text)
+
+// `reference` is the workers' own id for the message, and is unique among its sender's.
+pub data Message { sender: Name, reference: Name, status: Status }
+
+pub data MessageIndexes { reference: store.Index<(Text, Text)>, group: store.Index<Text> }
+
+pub MessageIndexes is store.Indexes<Text, Message> {
+  fn add_keys(edit self, _id: Text, message: Message) {
+    @reference.add_unique((message.sender, message.reference))
+    match message.status {
+      :parked(group_id) => @group.add(group_id)
+    }
+  }
+}
+
+pub fn State.message(self, id: Str) -> Message {
+  @messages.get(id) else panic("messages are never removed")
+}
+
+// Why a worker turned a message down.
+pub data Rejection { errors: WorkerErrors, at: Moment }
+
+// A message as it was first parked. `body` is its text, byte for byte.
+pub data Original { body: Text, rejection: Rejection }
+
+pub fn State.original(self, message_id: Str) -> Original {
+  @originals.get(message_id) else panic("every message has an original")
+}
+
 // ## The state
 
-pub type State { pub keys: store.Table<Text, Key, store.InMemory, KeyIndexes> = store.Table() }
+// The tables that hold messages' bodies only ever grow, so they're on disk.
+pub type State {
+  pub keys: store.Table<Text, Key, store.InMemory, KeyIndexes> = store.Table(),
+  pub groups: store.Table<Text, Group, store.InMemory, GroupIndexes> = store.Table(),
+  pub messages: store.Table<Text, Message, store.InMemory, MessageIndexes> = store.Table(),
+  pub originals: store.Table<Text, Original, store.OnDisk> = store.Table(),  // by message id
+}
 
 pub State is store.Tables
 
@@ -39,5 +102,14 @@ pub State is saved_state.Stored {
     }
   }
 
-  fn rules(_before: State, _after: State, edit _tx: Tx) {}
+  fn rules(before: State, after: State, edit tx: Tx) {
+    // A new table won't compile until it's listed here, so think about which rules it needs.
+    State { keys: _, groups: _, messages: _, originals: _ } = after
+
+    kept_originals = tx.keeps_rule(
+      "an original is never changed or lost",
+      invariants.keeps_originals(before, after),
+    )
+    proved require kept_originals
+  }
 }

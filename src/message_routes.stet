@@ -1,0 +1,53 @@
+// The routes by which workers park messages, and agents read them.
+import error
+import format
+import json { Json }
+import server/http { Request, Response }
+import server/verbs { Verbs }
+import ./access { Agent, Worker }
+import ./faults { WorkerError }
+import ./parking { NewMessage }
+import ./state { database, Message }
+
+pub fn add_routes(edit router: http.Router<Text>) {
+  router.write("POST /messages", add)
+  router.read("GET /messages/:id", show)
+}
+
+pub data Summary is Json { id: Text, sender: Text, reference: Text, status: Text, group: Text? }
+
+pub fn summary(id: Str, message: Message) -> Summary {
+  (status, group) = match message.status {
+    :parked(group_id) => ("parked", some(group_id))
+  }
+
+  Summary { id, sender: message.sender, reference: message.reference, status, group }
+}
+
+fn add(worker: Worker, request: Request, new: NewMessage) -> Response {
+  database.write(request, worker.caller, (state, tx) => {
+    parked = parking.park(edit state, edit tx, new)
+    status: u16 = if parked.is_repeat { 200 } else { 201 }
+    http.json_of(status, summary(parked.id, state.message(parked.id)))
+  })
+}
+
+data MessageView is Json {
+  summary: format.Flat<Summary>,
+  parked_at: Moment,
+  original: Text,
+  errors: List<WorkerError>,
+}
+
+fn show(_: Agent, request: Request, id: Str) -> MessageView {
+  database.read(request, state => {
+    message = error.found(state.messages.get(id))
+    original = state.original(id)
+    MessageView {
+      summary: format.Flat(summary(id, message)),
+      parked_at: original.rejection.at,
+      original: original.body,
+      errors: original.rejection.errors,
+    }
+  })
+}
