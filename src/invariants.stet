@@ -11,3 +11,27 @@ pub fn keeps_originals(before: State, after: State) -> Bool {
       (some(_), none) => false
     })
 }
+
+// A group never changes its sender, and a message is only ever parked in a group of its own sender.
+pub fn groups_by_sender(before: State, after: State) -> Bool {
+  after.groups.all_changes(
+    before.groups,
+    (_, was, now) => was is none or was?.sender == now?.sender,
+  )
+    and after.messages.all_changes(before.messages, (_, _, now) => {
+      message = now else return true
+      :parked(group_id) = message.status
+      after.groups.get(group_id)?.sender == some(message.sender)
+    })
+}
+
+// Only its holder can end or renew a live claim, and nobody can claim a group for someone else.
+pub fn respects_claims(before: State, after: State, user_id: Str, time: Moment) -> Bool {
+  after.groups.all_changes(before.groups, (_, was, now) => {
+    if was?.last_claim == now?.last_claim { return true }
+    if now?.last_claim is some(made) and made.agent_id != user_id { return false }
+    group = was else return true
+    held = before.live_claim(group, time) else return true
+    held.agent_id == user_id
+  })
+}

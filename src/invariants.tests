@@ -1,7 +1,7 @@
 // The routes never break these rules, so only these tests would notice if one were weakened.
 import server/saved_state
 import ./faults { WorkerError }
-import ./state { Message, Original, Rejection }
+import ./state { Claim, Group, Key, Message, Original, Rejection }
 
 const now = Moment.epoch()
 
@@ -10,19 +10,28 @@ fn original(body: Str) -> Original {
   Original { body, rejection: Rejection { errors, at: now } }
 }
 
-fn parked(sender: Str) -> Message { Message { sender, reference: "1", status: :parked("g") } }
+// Each sender has one group, whose id is its name.
+fn parked(sender: Str) -> Message { Message { sender, reference: "1", status: :parked(sender) } }
+
+fn held_by(agent_id: Str) -> Claim { Claim { agent_id, until: now + 1h } }
 
 fn sample_state() -> State {
   var state = State {}
+  for name in ["ann", "bo"] {
+    state.keys.insert(name, Key { name, role: :agent, hash: name })
+  }
+
+  state.groups.insert("acme", Group { sender: "acme", fault: [], last_claim: held_by("ann") })
+  state.groups.insert("globex", Group { sender: "globex", fault: [] })
   state.messages.insert("m", parked("acme"))
   state.originals.insert("m", original("old"))
   state
 }
 
-// Returns whether the rules let Ann make this edit to the sample state.
-fn is_allowed(make_edit: fn(edit State)) -> Bool {
+// Returns whether the rules let this edit be made to the sample state.
+fn is_allowed(make_edit: fn(edit State), user_id: Str = "ann") -> Bool {
   before = sample_state()
-  var after = copy before, tx = saved_state.fake_tx("ann", now)
+  var after = copy before, tx = saved_state.fake_tx(user_id, now)
   make_edit(edit after)
   saved_state.run_rules(before, after, edit tx)
   tx.broken_rule is none
@@ -39,4 +48,28 @@ test "an original is never changed or lost" {
   expect not is_allowed(state => state.originals.remove("m"))
   expect not is_allowed(state => state.messages.remove("m"))
   expect not is_allowed(state => state.messages.put("m", parked("globex")))
+}
+
+test "a group holds one sender's messages" {
+  expect not is_allowed(state => {
+    _ = state.groups.update("globex", group => { group.sender = "acme" })
+  })
+
+  expect not is_allowed(state => state.groups.remove("globex"))
+  expect not is_allowed(state => state.messages.put("m", Message {
+    ..parked("acme"),
+    status: :parked("globex"),
+  }))
+}
+
+fn set_claim(edit state: State, group_id: Str, held: Claim?) {
+  _ = state.groups.update(group_id, group => { group.last_claim = held })
+}
+
+test "nobody takes a group that another agent holds" {
+  expect is_allowed(state => set_claim(edit state, "acme", none))
+  expect is_allowed(state => set_claim(edit state, "globex", held_by("bo")), "bo")
+  expect not is_allowed(state => set_claim(edit state, "acme", none), "bo")
+  expect not is_allowed(state => set_claim(edit state, "acme", held_by("bo")), "bo")
+  expect not is_allowed(state => set_claim(edit state, "globex", held_by("bo")))
 }

@@ -9,6 +9,7 @@ import server/http
 import server/saved_state
 import server/saved_state_disk
 import ./access
+import ./group_routes
 import ./key_routes
 import ./message_routes
 import ./state { database }
@@ -16,6 +17,7 @@ import ./state { database }
 fn add_routes(edit router: http.Router<Text>) {
   key_routes.add_routes(edit router)
   message_routes.add_routes(edit router)
+  group_routes.add_routes(edit router)
   router.health("/healthz", () => true)
 }
 

@@ -35,3 +35,5 @@ pub fn park(
   sent = json.object().put("sender", sender).put("reference", reference).put("body", body)
   by.post("/messages", sent.raw("errors", errors(code)).finish())
 }
+
+pub fn claim_group(by: TestClient, group: Str) -> Reply { by.put("/groups/{group}/claim", "") }

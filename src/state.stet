@@ -29,10 +29,26 @@ pub fn State.is_active(self, key_id: Str) -> Bool {
   @keys.get(key_id) is some(key) and not key.is_revoked
 }
 
+pub fn State.name_of(self, key_id: Str) -> Text {
+  @keys.get(key_id)?.name else panic("keys are never removed")
+}
+
 // ## Groups
 
-// The messages of one sender that have one fault.
-pub data Group { sender: Name, fault: List<Cause> }
+pub data Claim { agent_id: Text, until: Moment }
+
+// The messages of one sender that have one fault. `last_claim` may have ended, so ask `live_claim`.
+pub data Group { sender: Name, fault: List<Cause>, last_claim: Claim? = none }
+
+// A claim ends when its time is up, or when its agent's key is revoked.
+pub fn State.live_claim(self, group: Group, now: Moment) -> Claim? {
+  claim (result is not none)
+    == (group.last_claim is some(last) and now < last.until and @is_active(last.agent_id))
+  claim if result is not none { result == group.last_claim }
+
+  held = try group.last_claim
+  if now < held.until and @is_active(held.agent_id) { held } else { none }
+}
 
 // A fault can be too long for an index's key, so its hash stands for it.
 pub fn fault_key(sender: Str, fault: List<Cause>) -> (Text, Text) {
@@ -111,5 +127,17 @@ pub State is saved_state.Stored {
       invariants.keeps_originals(before, after),
     )
     proved require kept_originals
+
+    kept_groups = tx.keeps_rule(
+      "a group holds one sender's messages",
+      invariants.groups_by_sender(before, after),
+    )
+    proved require kept_groups
+
+    kept_claims = tx.keeps_rule(
+      "nobody takes a group that another agent holds",
+      invariants.respects_claims(before, after, tx.user_id, tx.now),
+    )
+    proved require kept_claims
   }
 }
