@@ -1,0 +1,67 @@
+// Naming, reading and editing the fields of a message.
+import json { Json, Tree }
+
+// A JSON Pointer (RFC 6901), such as "/to/postcode". Here it only steps into objects. The fields of
+// a list's items are reached by a second pointer, called `each`, so a field has only one spelling.
+pub type Pointer = Text
+  where it.size <= 200 and is_pointer(it), "must be a pointer of up to 200 bytes, like /to/city"
+
+fn is_pointer(text: Str) -> Bool {
+  text.starts_with("/") and text.count("~") == text.count("~0") + text.count("~1")
+}
+
+fn names_in(pointer: Pointer) -> List<Text> {
+  pointer[1..].split('/').map(name => name.replace("~1", "/").replace("~0", "~"))
+}
+
+// The pointer to the member `name` of the object at `parent`.
+pub fn child(parent: Str, name: Str) -> Text {
+  "{parent}/{name.replace("~", "~0").replace("/", "~1")}"
+}
+
+// Why a message can't be released. `field` is "" if it's about the whole message.
+pub data Problem is Json { field: Text, reason: Reason }
+
+pub type Reason = target_taken | wrong_type | too_few_parts
+
+pub fn get(tree: Tree, pointer: Pointer) -> Tree? { find(tree, names_in(pointer)) }
+
+fn find(tree: Tree, names: [Text]) -> read Tree? {
+  name = names.first() else return tree
+  find(try tree.get(name), names[1..])
+}
+
+// Like `get`, but a null or a blank text counts as missing.
+pub fn filled(tree: Tree, pointer: Pointer) -> Tree? {
+  value = try get(tree, pointer)
+  match value {
+    :null => none
+    :text(text) if text.is_blank() => none
+    else => value
+  }
+}
+
+pub fn remove(edit tree: Tree, pointer: Pointer) -> Tree? {
+  names = names_in(pointer)
+  if find(tree, names) is none { return none }
+  tree.remove_at(names.map(name => name[..]))
+}
+
+// Sets a field, and adds any objects that are missing on the way to it. Fails if something other
+// than an object is in the way.
+pub fn set(edit tree: Tree, pointer: Pointer, take value: Tree) {
+  names = names_in(pointer)
+  for depth in 0..names.size {
+    if find(tree, names[..depth]) is some(parent) and parent is not :object(_) {
+      fail Problem { field: pointer, reason: :target_taken }
+    }
+  }
+
+  if not tree.put_at(names.map(name => name[..]), value) { panic("only objects are on the way") }
+}
+
+// Like `set`, but fails rather than overwrite anything that the sender wrote.
+pub fn fill(edit tree: Tree, pointer: Pointer, take value: Tree) {
+  if filled(tree, pointer) is not none { fail Problem { field: pointer, reason: :target_taken } }
+  set(edit tree, pointer, value)
+}

@@ -1,0 +1,71 @@
+// The rules that repairs are made of. A rule leaves a message alone if it doesn't have the field
+// that the rule reads, and fails with a Problem if it has it but the rule can't be carried out.
+import json { Json, RawJson, Tree }
+import ./fields { Pointer, Problem }
+
+// Every rule has a `field`. With `each`, which names a list, it's applied to each of that list's
+// items, and its other pointers start from the item.
+pub type Rule = rename(Rename) | split(Split) | default(Default)
+pub Rule is Json { tag = :member("op") }
+
+pub data Rename { each: Pointer?, field: Pointer, to: Pointer }
+
+pub type Separator = Text where 1 <= it.size <= 20
+pub type Targets = List<Pointer> where 2 <= it.size <= 10
+pub data Split { each: Pointer?, field: Pointer, separator: Separator, into: Targets }
+
+pub data Default { each: Pointer?, field: Pointer, value: json.AsText<Tree> }
+  where value.value.is_within(1_000, 10), "needs a value of up to 1,000 bytes and 10 levels"
+
+fn Rule.list(self) -> Pointer? {
+  match self {
+    :rename(rule) => rule.each
+    :split(rule) => rule.each
+    :default(rule) => rule.each
+  }
+}
+
+pub fn Rule.apply(self, edit message: Tree) {
+  list = @list() else return @apply_to(edit message)
+  some(:list(found)) = fields.get(message, list) else return
+  var items = copy found
+  for index, edit item in items {
+    @apply_to(edit item) catch problem {
+      fail Problem { ..problem, field: "{list}/{index}{problem.field}" }
+    }
+  }
+
+  fields.set(edit message, list, :list(items))
+}
+
+fn Rule.apply_to(self, edit object: Tree) {
+  match self {
+    :rename(rule) => rule.apply_to(edit object)
+    :split(rule) => rule.apply_to(edit object)
+    :default(rule) => rule.apply_to(edit object)
+  }
+}
+
+fn Rename.apply_to(self, edit object: Tree) {
+  value = fields.remove(edit object, @field) else return
+  fields.fill(edit object, @to, value)
+}
+
+// The last target gets all that's left, so no part of the text is dropped.
+fn Split.apply_to(self, edit object: Tree) {
+  value = fields.filled(object, @field) else return
+  var rest = value.as_text() else fail Problem { field: @field, reason: :wrong_type }
+  _ = fields.remove(edit object, @field)
+  last = @into.size - 1
+  for target in @into[..last] {
+    (part, after) = rest.trim().cut_text(@separator)
+    rest = after else fail Problem { field: @field, reason: :too_few_parts }
+    fields.fill(edit object, target, json.from_text(part.trim()))
+  }
+
+  fields.fill(edit object, @into[last], json.from_text(rest.trim()))
+}
+
+fn Default.apply_to(self, edit object: Tree) {
+  if fields.filled(object, @field) is none { fields.set(edit object, @field, @value.value) }
+}

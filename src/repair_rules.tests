@@ -1,0 +1,64 @@
+// Returns the message's JSON after the rule, or else its problem.
+fn applied(rule: Str, message: Str) -> Text {
+  var tree = json.parse(message).tree()
+  json.decode_strict<Rule>(rule).apply(edit tree) catch Problem(problem) {
+    return "{problem.field}: {problem.reason.name}"
+  }
+
+  tree.json()
+}
+
+test "rename moves a value, and never overwrites one" {
+  rule = `{"op":"rename","field":"/zip","to":"/to/postcode"}`
+  expect applied(rule, `{"zip":"N1","kg":1.50e0}`) == `{"kg":1.50e0,"to":{"postcode":"N1"}}`
+  expect applied(rule, `{"zip":1,"to":{"postcode":" "}}`) == `{"to":{"postcode":1}}`
+  expect applied(rule, `{"city":"Leeds"}`) == `{"city":"Leeds"}`
+  expect applied(rule, `{"zip":1,"to":{"postcode":0}}`) == "/to/postcode: target_taken"
+  expect applied(rule, `{"zip":1,"to":"Ann"}`) == "/to/postcode: target_taken"
+}
+
+test "a field can be renamed to a place inside itself" {
+  expect applied(`{"op":"rename","field":"/w","to":"/w/kg"}`, `{"w":2}`) == `{"w":{"kg":2}}`
+}
+
+test "split trims its parts, and the last takes the rest" {
+  rule = `{"op":"split","field":"/name","separator":" ","into":["/name","/family"]}`
+  expect applied(rule, `{"name":" Zoë  van Dijk "}`) == `{"name":"Zoë","family":"van Dijk"}`
+  expect applied(rule, `{"name":null}`) == `{"name":null}`
+  expect applied(rule, `{"name":"Zoë "}`) == "/name: too_few_parts"
+  expect applied(rule, `{"name":7}`) == "/name: wrong_type"
+  expect applied(rule, `{"name":"a b","family":"c"}`) == "/family: target_taken"
+}
+
+test "default only fills a field that's missing, null or blank" {
+  rule = `{"op":"default","field":"/n","value":1.0}`
+  expect applied(rule, each(`{}`, `{"n":null}`, `{"n":" "}`)) == `{"n":1.0}`
+  kept = each(`{"n":0}`, `{"n":false}`, `{"n":[]}`)
+  expect applied(rule, kept) == kept
+}
+
+test "each applies a rule to every item of a list" {
+  rule = `{"op":"rename","each":"/parcels","field":"/w","to":"/kg"}`
+  expect applied(rule, `{"parcels":[{"w":1},{},3],"w":2}`) == `{"parcels":[{"kg":1},{},3],"w":2}`
+  expect applied(rule, `{"parcels":{"w":1}}`) == `{"parcels":{"w":1}}`
+  expect applied(rule, `{"parcels":[{},{"w":1,"kg":2}]}`) == "/parcels/1/kg: target_taken"
+}
+
+test "a pointer can name any member, but not an item of a list" {
+  expect applied(`{"op":"rename","field":"/a~1b~01","to":"/"}`, `{"a/b~1":1}`) == `{"":1}`
+  expect applied(`{"op":"rename","field":"/a/0","to":"/b"}`, `{"a":[1]}`) == `{"a":[1]}`
+  expect applied(`{"op":"default","field":"/a/0","value":2}`, `{"a":[1]}`) == "/a/0: target_taken"
+}
+
+test "a rule that makes no sense is refused" {
+  rule = each(
+    `{"op":"delete","field":"/a"}`,
+    `{"op":"rename","field":"a","to":"/b"}`,
+    `{"op":"rename","field":"/a~2","to":"/b"}`,
+    `{"op":"split","field":"/a","separator":"","into":["/b","/c"]}`,
+    `{"op":"split","field":"/a","separator":",","into":["/b"]}`,
+    `{"op":"default","field":"/a"}`,
+  )
+
+  expect json.decode_strict<Rule>(rule) fails _
+}
