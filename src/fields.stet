@@ -22,7 +22,13 @@ pub fn child(parent: Str, name: Str) -> Text {
 // Why a message can't be released. `field` is "" if it's about the whole message.
 pub data Problem is Json { field: Text, reason: Reason }
 
-pub type Reason = target_taken | wrong_type | too_few_parts
+pub type Reason =
+  | target_taken
+  | wrong_type
+  | too_few_parts
+  | not_a_number
+  | out_of_range
+  | rounds_to_zero
 
 pub fn get(tree: Tree, pointer: Pointer) -> Tree? { find(tree, names_in(pointer)) }
 

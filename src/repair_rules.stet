@@ -1,11 +1,12 @@
 // The rules that repairs are made of. A rule leaves a message alone if it doesn't have the field
 // that the rule reads, and fails with a Problem if it has it but the rule can't be carried out.
-import json { Json, RawJson, Tree }
+import json { Json, Tree }
 import ./fields { Pointer, Problem }
+import ./units { Places, Unit }
 
 // Every rule has a `field`. With `each`, which names a list, it's applied to each of that list's
 // items, and its other pointers start from the item.
-pub type Rule = rename(Rename) | split(Split) | default(Default)
+pub type Rule = rename(Rename) | split(Split) | default(Default) | convert(Convert)
 pub Rule is Json { tag = :member("op") }
 
 pub data Rename { each: Pointer?, field: Pointer, to: Pointer }
@@ -17,11 +18,22 @@ pub data Split { each: Pointer?, field: Pointer, separator: Separator, into: Tar
 pub data Default { each: Pointer?, field: Pointer, value: json.AsText<Tree> }
   where value.value.is_within(1_000, 10), "needs a value of up to 1,000 bytes and 10 levels"
 
+// With a `unit_field`, it only converts a value whose unit is `from`, and then sets that to `to`.
+pub data Convert {
+  each: Pointer?,
+  field: Pointer,
+  from: Unit,
+  to: Unit,
+  unit_field: Pointer?,
+  places: Places = 3,
+} where from.quantity == to.quantity, "can't convert between a weight and a length"
+
 fn Rule.list(self) -> Pointer? {
   match self {
     :rename(rule) => rule.each
     :split(rule) => rule.each
     :default(rule) => rule.each
+    :convert(rule) => rule.each
   }
 }
 
@@ -43,6 +55,7 @@ fn Rule.apply_to(self, edit object: Tree) {
     :rename(rule) => rule.apply_to(edit object)
     :split(rule) => rule.apply_to(edit object)
     :default(rule) => rule.apply_to(edit object)
+    :convert(rule) => rule.apply_to(edit object)
   }
 }
 
@@ -68,4 +81,32 @@ fn Split.apply_to(self, edit object: Tree) {
 
 fn Default.apply_to(self, edit object: Tree) {
   if fields.filled(object, @field) is none { fields.set(edit object, @field, @value.value) }
+}
+
+fn Convert.apply_to(self, edit object: Tree) {
+  value = fields.filled(object, @field) else return
+  if @unit_field is some(unit_field) {
+    some(:text(unit)) = fields.get(object, unit_field) else return
+    if not @from.is_spelled(unit) { return }
+    fields.set(edit object, unit_field, json.from_text(@to.name))
+  }
+
+  written = match value {
+    :number(number) => number.source[..]
+    :text(text) => text.trim()
+    else => fail Problem { field: @field, reason: :not_a_number }
+  }
+
+  converted = units.convert(written, @from, @to, @places) catch why {
+    reason: fields.Reason = match why {
+      :not_a_number => :not_a_number
+      :out_of_range => :out_of_range
+      :rounds_to_zero => :rounds_to_zero
+    }
+
+    fail Problem { field: @field, reason }
+  }
+
+  number = json.Number.of(converted) else panic("a conversion gives a JSON number")
+  fields.set(edit object, @field, :number(number))
 }

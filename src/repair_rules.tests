@@ -37,6 +37,22 @@ test "default only fills a field that's missing, null or blank" {
   expect applied(rule, kept) == kept
 }
 
+test "convert reads a number or its text, and writes a number" {
+  rule = `{"op":"convert","field":"/w","from":"lb","to":"kg","places":2}`
+  expect applied(rule, each(`{"w":10}`, `{"w":" 10 "}`)) == `{"w":4.54}`
+  expect applied(rule, `{}`) == `{}`
+  expect applied(rule, each(`{"w":"ten"}`, `{"w":[10]}`)) == "/w: not_a_number"
+  expect applied(rule, `{"w":0.01}`) == "/w: rounds_to_zero"
+  expect applied(rule, `{"w":1e999}`) == "/w: out_of_range"
+}
+
+test "with a unit field, convert only touches values in that unit" {
+  rule = `{"op":"convert","field":"/w","from":"lb","to":"kg","unit_field":"/unit"}`
+  expect applied(rule, `{"w":10,"unit":"LBS"}`) == `{"w":4.536,"unit":"kg"}`
+  kept = each(`{"w":10,"unit":"kg"}`, `{"w":10,"unit":1}`, `{"w":10}`, `{"unit":"lb"}`)
+  expect applied(rule, kept) == kept
+}
+
 test "each applies a rule to every item of a list" {
   rule = `{"op":"rename","each":"/parcels","field":"/w","to":"/kg"}`
   expect applied(rule, `{"parcels":[{"w":1},{},3],"w":2}`) == `{"parcels":[{"kg":1},{},3],"w":2}`
@@ -58,6 +74,7 @@ test "a rule that makes no sense is refused" {
     `{"op":"split","field":"/a","separator":"","into":["/b","/c"]}`,
     `{"op":"split","field":"/a","separator":",","into":["/b"]}`,
     `{"op":"default","field":"/a"}`,
+    `{"op":"convert","field":"/a","from":"lb","to":"cm"}`,
   )
 
   expect json.decode_strict<Rule>(rule) fails _
