@@ -29,6 +29,8 @@ pub type Reason =
   | not_a_number
   | out_of_range
   | rounds_to_zero
+  | missing
+  | not_allowed
 
 pub fn get(tree: Tree, pointer: Pointer) -> Tree? { find(tree, names_in(pointer)) }
 

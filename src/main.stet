@@ -12,10 +12,12 @@ import ./access
 import ./group_routes
 import ./key_routes
 import ./message_routes
+import ./required_routes
 import ./state { database }
 
 fn add_routes(edit router: http.Router<Text>) {
   key_routes.add_routes(edit router)
+  required_routes.add_routes(edit router)
   message_routes.add_routes(edit router)
   group_routes.add_routes(edit router)
   router.health("/healthz", () => true)

@@ -8,6 +8,7 @@ import server/saved_state { Tx }
 import server/store
 import ./faults { Cause, WorkerErrors }
 import ./invariants
+import ./required { RequiredFields }
 
 pub type Name = Text where not it.is_blank() and it.size <= 200
 
@@ -31,6 +32,17 @@ pub fn State.is_active(self, key_id: Str) -> Bool {
 
 pub fn State.name_of(self, key_id: Str) -> Text {
   @keys.get(key_id)?.name else panic("keys are never removed")
+}
+
+// ## Required fields
+
+pub data Requirements { fields: RequiredFields }
+
+// This goes up by one whenever an admin changes the list, and is 0 until there is one.
+pub fn State.requirements_version(self) -> Int { @requirements.size() }
+
+pub fn State.required_fields(self) -> RequiredFields? {
+  @requirements.get(@requirements_version())?.fields
 }
 
 // ## Groups
@@ -101,6 +113,7 @@ pub fn State.original(self, message_id: Str) -> Original {
 // The tables that hold messages' bodies only ever grow, so they're on disk.
 pub type State {
   pub keys: store.Table<Text, Key, store.InMemory, KeyIndexes> = store.Table(),
+  pub requirements: store.Table<Int, Requirements> = store.Table(),  // by version
   pub groups: store.Table<Text, Group, store.InMemory, GroupIndexes> = store.Table(),
   pub messages: store.Table<Text, Message, store.InMemory, MessageIndexes> = store.Table(),
   pub originals: store.Table<Text, Original, store.OnDisk> = store.Table(),  // by message id
@@ -120,7 +133,7 @@ pub State is saved_state.Stored {
 
   fn rules(before: State, after: State, edit tx: Tx) {
     // A new table won't compile until it's listed here, so think about which rules it needs.
-    State { keys: _, groups: _, messages: _, originals: _ } = after
+    State { keys: _, requirements: _, groups: _, messages: _, originals: _ } = after
 
     kept_originals = tx.keeps_rule(
       "an original is never changed or lost",
