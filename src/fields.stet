@@ -31,6 +31,8 @@ pub type Reason =
   | rounds_to_zero
   | missing
   | not_allowed
+  | unreadable
+  | too_large
 
 pub fn get(tree: Tree, pointer: Pointer) -> Tree? { find(tree, names_in(pointer)) }
 

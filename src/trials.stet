@@ -1,0 +1,54 @@
+// Trying a repair on one message. Previews and automatic repairs both come through here.
+import json { Tree }
+import ./diff { Change }
+import ./fields { Problem, Reason }
+import ./repair_rules { Rule }
+import ./required { RequiredField }
+
+// Twice the largest original, so that a repair has room to add fields.
+const max_repaired_bytes = 128 << 10
+const max_depth = 100
+
+pub data Repaired { body: Text, changes: List<Change> }
+
+// If a rule couldn't be carried out, `rule` is its position from 0, and `changes` has what the
+// rules before it did.
+pub data Failed { problems: List<Problem>, rule: Int?, changes: List<Change> }
+
+pub type Trial = passed(Repaired) | failed(Failed)
+
+// Applies the rules in order, and then checks the required fields.
+pub fn run(body: Str, rules: [Rule], required_fields: [RequiredField]) -> Trial {
+  before = read_message(body) else return failed_whole(:unreadable, none)
+  var after = copy before
+  for position, rule in rules {
+    var next = copy after
+    rule.apply(edit next) catch problem {
+      changes = diff.changes(before, after)
+      return :failed(Failed { problems: [problem], rule: position, changes })
+    }
+
+    if not next.is_within(max_repaired_bytes, max_depth) {
+      return failed_whole(:too_large, position)
+    }
+
+    after = next
+  }
+
+  changes = diff.changes(before, after)
+  problems = required.problems(after, required_fields)
+  if not problems.is_empty() { return :failed(Failed { problems, rule: none, changes }) }
+  :passed(Repaired { body: after.json(), changes })
+}
+
+// Returns none unless it's a JSON object that can be written back with nothing lost. A repeated
+// name or half a surrogate pair can't, and would be a change that no preview shows.
+fn read_message(body: Str) -> Tree? {
+  if json.has_lone_surrogate(body) { return none }
+  tree = json.parse_with(body, json.Options { max_depth }).tree() catch _ { return none }
+  if tree is :object(_) { tree } else { none }
+}
+
+fn failed_whole(reason: Reason, rule: Int?) -> Trial {
+  :failed(Failed { problems: [Problem { field: "", reason }], rule, changes: [] })
+}

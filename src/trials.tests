@@ -1,0 +1,44 @@
+const weight_rules =
+  `[{"op":"split","field":"/weight","separator":" ","into":["/weight/value","/weight/unit"]},`
+    + `{"op":"convert","field":"/weight/value","from":"lb","to":"kg","unit_field":"/weight/unit"}]`
+
+fn shown(changes: [Change]) -> Text { json.encode(changes.map(change => change.view())) }
+
+fn tried(body: Str, rules: Str) -> Trial {
+  wanted = json.decode<List<RequiredField>>(`[{"field":"/weight/unit","one_of":["kg"]}]`)
+  run(body, json.decode<List<Rule>>(rules), wanted)
+}
+
+test "rules run in order, and the rest of the message is left as it was" {
+  :passed(repaired) = tried(`{"n":1.10e30, "weight":"10 lb"}`, weight_rules) else panic("it failed")
+  expect repaired.body == `{"n":1.10e30,"weight":{"value":4.536,"unit":"kg"}}`
+  expect shown(repaired.changes)
+    == `[{"field":"/weight","before":"10 lb","after":{"value":4.536,"unit":"kg"}}]`
+}
+
+test "a message that still lacks a required field fails, with its changes shown" {
+  :failed(failed) = tried(`{"weight":"10 st"}`, weight_rules) else panic("it passed")
+  expect failed.problems == [Problem { field: "/weight/unit", reason: :not_allowed }]
+  expect failed.rule is none and failed.changes.size == 1
+}
+
+test "a rule that can't be carried out is named, and none of its own work is shown" {
+  :failed(failed) = tried(`{"weight":"ten lb"}`, weight_rules) else panic("it passed")
+  expect failed.problems == [Problem { field: "/weight/value", reason: :not_a_number }]
+  expect failed.rule == 1
+  expect shown(failed.changes)
+    == `[{"field":"/weight","before":"ten lb","after":{"value":"ten","unit":"lb"}}]`
+}
+
+test "a message that can't be written back whole isn't repaired" {
+  deep = `{"a":` + "[".repeat(100) + "]".repeat(100) + "}"
+  body =
+    each("", "UNH+1", "[]", `{"a":1,"a":2}`, `{"a":[{"b":1,"b":2}]}`, `{"a":"\ud83d"}`, deep[..])
+  expect tried(body, weight_rules) == failed_whole(:unreadable, none)
+}
+
+test "a repair can't blow a message up" {
+  body = `{"parcels":[` + `{},`.repeat(999) + `{}]}`
+  rules = `[{"op":"default","each":"/parcels","field":"/note","value":"` + "a".repeat(200) + `"}]`
+  expect tried(body, rules) == failed_whole(:too_large, 0)
+}
