@@ -35,3 +35,12 @@ pub fn respects_claims(before: State, after: State, user_id: Str, time: Moment) 
     held.agent_id == user_id
   })
 }
+
+// A preview and its entries are saved together and removed together, and are never edited.
+pub fn keeps_previews_fixed(before: State, after: State) -> Bool {
+  after.previews.all_changes(before.previews, (_, was, now) => was is none or now is none)
+    and after.entries.all_changes(before.entries, ((preview_id, _), was, now) => {
+      if now is none { return not after.previews.has(preview_id) }
+      was is none and not before.previews.has(preview_id)
+    })
+}

@@ -1,7 +1,10 @@
 // The routes never break these rules, so only these tests would notice if one were weakened.
 import server/saved_state
 import ./faults { WorkerError }
-import ./state { Claim, Group, Key, Message, Original, Rejection }
+import ./previews
+import ./repair_rules { Rename, Rules }
+import ./trials { Repaired }
+import ./state { Claim, Entry, Group, Key, Message, Original, Preview, Rejection }
 
 const now = Moment.epoch()
 
@@ -15,6 +18,21 @@ fn parked(sender: Str) -> Message { Message { sender, reference: "1", status: :p
 
 fn held_by(agent_id: Str) -> Claim { Claim { agent_id, until: now + 1h } }
 
+fn renaming(field: Str) -> Rules { [:rename(Rename { each: none, field, to: "/b" })] }
+
+fn preview() -> Preview {
+  Preview {
+    group_id: "acme",
+    sender: "acme",
+    agent_id: "ann",
+    rules: renaming("/a"),
+    requirements_version: 0,
+    next: none,
+  }
+}
+
+fn passed(body: Str) -> Entry { Entry { trial: :passed(Repaired { body, changes: [] }) } }
+
 fn sample_state() -> State {
   var state = State {}
   for name in ["ann", "bo"] {
@@ -25,6 +43,8 @@ fn sample_state() -> State {
   state.groups.insert("globex", Group { sender: "globex", fault: [] })
   state.messages.insert("m", parked("acme"))
   state.originals.insert("m", original("old"))
+  state.previews.insert("p", preview())
+  state.entries.insert(("p", "m"), passed("fixed"))
   state
 }
 
@@ -72,4 +92,12 @@ test "nobody takes a group that another agent holds" {
   expect not is_allowed(state => set_claim(edit state, "acme", none), "bo")
   expect not is_allowed(state => set_claim(edit state, "acme", held_by("bo")), "bo")
   expect not is_allowed(state => set_claim(edit state, "globex", held_by("bo")))
+}
+
+test "a preview never changes" {
+  expect is_allowed(state => previews.discard(edit state, "p"))
+  expect not is_allowed(state => state.previews.put("p", Preview { ..preview(), sender: "globex" }))
+  expect not is_allowed(state => state.entries.put(("p", "m"), passed("other")))
+  expect not is_allowed(state => state.entries.insert(("p", "n"), passed("new")))
+  expect not is_allowed(state => state.entries.remove(("p", "m")))
 }

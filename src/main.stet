@@ -12,6 +12,7 @@ import ./access
 import ./group_routes
 import ./key_routes
 import ./message_routes
+import ./repair_routes
 import ./required_routes
 import ./state { database }
 
@@ -20,6 +21,7 @@ fn add_routes(edit router: http.Router<Text>) {
   required_routes.add_routes(edit router)
   message_routes.add_routes(edit router)
   group_routes.add_routes(edit router)
+  repair_routes.add_routes(edit router)
   router.health("/healthz", () => true)
 }
 

@@ -9,14 +9,20 @@ import ./units { Places, Unit }
 pub type Rule = rename(Rename) | split(Split) | default(Default) | convert(Convert)
 pub Rule is Json { tag = :member("op") }
 
+pub type Rules = List<Rule> where 1 <= it.size <= 50
+
 pub data Rename { each: Pointer?, field: Pointer, to: Pointer }
 
 pub type Separator = Text where 1 <= it.size <= 20
 pub type Targets = List<Pointer> where 2 <= it.size <= 10
 pub data Split { each: Pointer?, field: Pointer, separator: Separator, into: Targets }
 
-pub data Default { each: Pointer?, field: Pointer, value: json.AsText<Tree> }
-  where value.value.is_within(1_000, 10), "needs a value of up to 1,000 bytes and 10 levels"
+pub type ConstantText = Text where it.size <= 1_000
+pub type ConstantNumber = json.Number where it.source.size <= 1_000
+pub type Constant = text(ConstantText) | number(ConstantNumber) | boolean(Bool)
+pub Constant is Json { tag = :untagged }
+
+pub data Default { each: Pointer?, field: Pointer, value: Constant }
 
 // With a `unit_field`, it only converts a value whose unit is `from`, and then sets that to `to`.
 pub data Convert {
@@ -80,7 +86,14 @@ fn Split.apply_to(self, edit object: Tree) {
 }
 
 fn Default.apply_to(self, edit object: Tree) {
-  if fields.filled(object, @field) is none { fields.set(edit object, @field, @value.value) }
+  if fields.filled(object, @field) is not none { return }
+  value: Tree = match @value {
+    :text(text) => :text(text)
+    :number(number) => :number(number)
+    :boolean(flag) => :bool(flag)
+  }
+
+  fields.set(edit object, @field, value)
 }
 
 fn Convert.apply_to(self, edit object: Tree) {

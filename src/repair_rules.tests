@@ -37,6 +37,12 @@ test "default only fills a field that's missing, null or blank" {
   expect applied(rule, kept) == kept
 }
 
+test "a default keeps its type" {
+  value = each(`"1"`, "1", "true")
+  expect applied(`{"op":"default","field":"/n","value":` + value + "}", `{}`)
+    == `{"n":` + value + "}"
+}
+
 test "convert reads a number or its text, and writes a number" {
   rule = `{"op":"convert","field":"/w","from":"lb","to":"kg","places":2}`
   expect applied(rule, each(`{"w":10}`, `{"w":" 10 "}`)) == `{"w":4.54}`
@@ -74,6 +80,7 @@ test "a rule that makes no sense is refused" {
     `{"op":"split","field":"/a","separator":"","into":["/b","/c"]}`,
     `{"op":"split","field":"/a","separator":",","into":["/b"]}`,
     `{"op":"default","field":"/a"}`,
+    `{"op":"default","field":"/a","value":null}`,
     `{"op":"convert","field":"/a","from":"lb","to":"cm"}`,
   )
 

@@ -37,3 +37,28 @@ pub fn park(
 }
 
 pub fn claim_group(by: TestClient, group: Str) -> Reply { by.put("/groups/{group}/claim", "") }
+
+pub fn require_field(field: Str) {
+  list = json.object().raw_list("fields", [json.object().put("field", field).finish()])
+  expect admin().put("/required-fields", list.finish()).status() == 200
+}
+
+pub const rename_zip = `{"op":"rename","field":"/zip","to":"/postcode"}`
+
+// `rules` is the JSON of each rule, with commas between them.
+pub fn preview(by: TestClient, group: Str, rules: Str = rename_zip, after: Text? = none) -> Reply {
+  sent = json.object().raw("rules", "[{rules}]").opt_text("after", after)
+  by.post("/groups/{group}/previews", sent.finish())
+}
+
+// Ann has claimed Acme's group, whose one message is fixed by `rename_zip`.
+pub data Desk { ann: TestClient, mill: TestClient, group: Text, message: Text }
+
+pub fn open_desk() -> Desk {
+  require_field("/postcode")
+  (ann, mill) = (agent("ann"), worker())
+  parked = park(mill, "acme", "1", `{"zip":"N1"}`)
+  group = parked.text_at("group")
+  expect claim_group(ann, group).status() == 200
+  Desk { ann, mill, group, message: parked.text_at("id") }
+}

@@ -8,7 +8,9 @@ import server/saved_state { Tx }
 import server/store
 import ./faults { Cause, WorkerErrors }
 import ./invariants
+import ./repair_rules { Rules }
 import ./required { RequiredFields }
+import ./trials { Trial }
 
 pub type Name = Text where not it.is_blank() and it.size <= 200
 
@@ -108,6 +110,27 @@ pub fn State.original(self, message_id: Str) -> Original {
   @originals.get(message_id) else panic("every message has an original")
 }
 
+// ## Previews
+
+// If the group had more messages than one preview takes, `next` is the last one that it took.
+pub data Preview {
+  group_id: Text,
+  sender: Name,
+  agent_id: Text,
+  rules: Rules,
+  requirements_version: Int,
+  next: Text?,
+}
+
+pub data PreviewIndexes { group: store.Index<Text> }
+
+pub PreviewIndexes is store.Indexes<Text, Preview> {
+  fn add_keys(edit self, _id: Text, preview: Preview) { @group.add_unique(preview.group_id) }
+}
+
+// What a preview showed for one message.
+pub data Entry { trial: Trial }
+
 // ## The state
 
 // The tables that hold messages' bodies only ever grow, so they're on disk.
@@ -117,6 +140,8 @@ pub type State {
   pub groups: store.Table<Text, Group, store.InMemory, GroupIndexes> = store.Table(),
   pub messages: store.Table<Text, Message, store.InMemory, MessageIndexes> = store.Table(),
   pub originals: store.Table<Text, Original, store.OnDisk> = store.Table(),  // by message id
+  pub previews: store.Table<Text, Preview, store.InMemory, PreviewIndexes> = store.Table(),
+  pub entries: store.Table<(Text, Text), Entry> = store.Table(),  // by preview and message id
 }
 
 pub State is store.Tables
@@ -133,7 +158,15 @@ pub State is saved_state.Stored {
 
   fn rules(before: State, after: State, edit tx: Tx) {
     // A new table won't compile until it's listed here, so think about which rules it needs.
-    State { keys: _, requirements: _, groups: _, messages: _, originals: _ } = after
+    State {
+      keys: _,
+      requirements: _,
+      groups: _,
+      messages: _,
+      originals: _,
+      previews: _,
+      entries: _,
+    } = after
 
     kept_originals = tx.keeps_rule(
       "an original is never changed or lost",
@@ -152,5 +185,9 @@ pub State is saved_state.Stored {
       invariants.respects_claims(before, after, tx.user_id, tx.now),
     )
     proved require kept_claims
+
+    kept_previews =
+      tx.keeps_rule("a preview never changes", invariants.keeps_previews_fixed(before, after))
+    proved require kept_previews
   }
 }

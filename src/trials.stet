@@ -52,3 +52,23 @@ fn read_message(body: Str) -> Tree? {
 fn failed_whole(reason: Reason, rule: Int?) -> Trial {
   :failed(Failed { problems: [Problem { field: "", reason }], rule, changes: [] })
 }
+
+pub fn Trial.changes(self) -> [Change] {
+  match self {
+    :passed(repaired) => repaired.changes
+    :failed(failed) => failed.changes
+  }
+}
+
+// Roughly how many bytes it takes to store or send.
+pub fn Trial.size(self) -> Int {
+  overhead = 50
+  own = match self {
+    :passed(repaired) => repaired.body.size
+    :failed(failed) => failed.problems.sum(problem => overhead + problem.field.size)
+  }
+
+  own + @changes().sum(change => {
+    overhead + change.field.size + (change.before?.size else 0) + (change.after?.size else 0)
+  })
+}

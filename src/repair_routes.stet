@@ -1,0 +1,96 @@
+// The routes by which an agent previews a repair.
+import error
+import json { Json }
+import server/http { Created, Reply, Request, Response }
+import server/verbs { Verbs }
+import ./access { Agent }
+import ./diff { ChangeView }
+import ./fields { Problem }
+import ./previews
+import ./repair_rules { Rule, Rules }
+import ./state { database, Name, State }
+import ./trials { Trial }
+
+pub fn add_routes(edit router: http.Router<Text>) {
+  router.write("POST /groups/:id/previews", add_preview)
+  router.read("GET /previews/:id", show_preview)
+}
+
+data ResultView is Json {
+  message: Text,
+  reference: Text,
+  passed: Bool,
+  body: Text? = none,
+  changes: List<ChangeView>,
+  problems: List<Problem> = [],
+  failed_rule: Int? = none,
+}
+
+fn result_view(message: Str, reference: Str, trial: Trial) -> ResultView {
+  changes = trial.changes().map(change => change.view())
+  match trial {
+    :passed(repaired) => ResultView {
+      message,
+      reference,
+      passed: true,
+      body: repaired.body,
+      changes,
+    }
+    :failed(failed) => ResultView {
+      message,
+      reference,
+      passed: false,
+      changes,
+      problems: failed.problems,
+      failed_rule: failed.rule,
+    }
+  }
+}
+
+data PreviewView is Json {
+  id: Text,
+  group: Text,
+  sender: Text,
+  rules: List<Rule>,
+  passed: Int,
+  failed: Int,
+  results: List<ResultView>,
+  next: Text?,
+}
+
+// This reads the saved rows and not the draft, so what's shown is what a release will find.
+fn preview_view(state: State, id: Str) -> PreviewView {
+  preview = error.found(state.previews.get(id))
+  results = state.entries.all().under(id).map(row => {
+    (_, message_id) = row.key()
+    result_view(message_id, state.message(message_id).reference, row.value().trial)
+  })
+
+  passed = results.count(shown => shown.passed)
+  PreviewView {
+    id,
+    group: preview.group_id,
+    sender: preview.sender,
+    rules: preview.rules,
+    passed,
+    failed: results.size - passed,
+    results,
+    next: preview.next,
+  }
+}
+
+data NewPreview is Json { rules: Rules, after: Name? }
+
+fn add_preview(agent: Agent, request: Request, id: Str, new: NewPreview) -> Response {
+  (agent_id, now) = (agent.caller.id, Clock.now())
+  draft =
+    database.read(request, state => previews.draft(state, id, agent_id, new.rules, new.after, now))
+  database.write(request, agent.caller, (state, tx) => {
+    preview_id = previews.save(edit state, edit tx, draft)
+    Created(preview_view(state, preview_id)).respond()
+  })
+}
+
+fn show_preview(_: Agent, request: Request, id: Str) -> PreviewView {
+  database.read(request, state => preview_view(state, id))
+}
