@@ -1,6 +1,6 @@
 // What every change to the stored data has to satisfy, whichever route made it. `State.rules` lists
 // these, and a change that breaks one isn't saved.
-import ./state { State }
+import ./state { State, Status }
 
 // A message is saved with its original, and is never removed or given to another sender.
 pub fn keeps_originals(before: State, after: State) -> Bool {
@@ -20,7 +20,7 @@ pub fn groups_by_sender(before: State, after: State) -> Bool {
   )
     and after.messages.all_changes(before.messages, (_, _, now) => {
       message = now else return true
-      :parked(group_id) = message.status
+      :parked(group_id) = message.status else return true
       after.groups.get(group_id)?.sender == some(message.sender)
     })
 }
@@ -43,4 +43,44 @@ pub fn keeps_previews_fixed(before: State, after: State) -> Bool {
       if now is none { return not after.previews.has(preview_id) }
       was is none and not before.previews.has(preview_id)
     })
+}
+
+// A message only leaves its group with a new attempt, and repairs and attempts are kept for good.
+pub fn records_attempts(before: State, after: State) -> Bool {
+  after.attempts.all_old_rows(before.attempts, _ => false)
+    and after.repairs.all_old_rows(before.repairs, _ => false)
+    and after.messages.all_changes(before.messages, (id, was, now) => {
+      message = now else return true
+      earlier = was?.attempts else 0
+      if message.attempts == earlier {
+        return message.status is :parked(_) or was?.status == some(Status.released)
+      }
+
+      message.attempts == earlier + 1
+        and after.attempts.has((id, message.attempts))
+        and not before.attempts.has((id, message.attempts))
+    })
+}
+
+// Each new attempt is what a saved preview showed for that message, and was released by the agent
+// who made that preview and still holds its group.
+pub fn releases_as_previewed(before: State, after: State, user_id: Str, time: Moment) -> Bool {
+  after.attempts.all_changes(before.attempts, ((message_id, number), _, now) => {
+    attempt = now else return true
+    preview = before.previews.get(attempt.repair_id) else return false
+    entry = before.entries.get((attempt.repair_id, message_id)) else return false
+    group = before.groups.get(preview.group_id) else return false
+    entry.trial == :passed(attempt.repaired)
+      and number == entry.attempts + 1
+      and preview.agent_id == user_id
+      and before.live_claim(group, time)?.agent_id == some(user_id)
+  })
+}
+
+pub fn stays_with_sender(before: State, after: State) -> Bool {
+  after.attempts.all_changes(before.attempts, ((message_id, _), _, now) => {
+    attempt = now else return true
+    repair = after.repairs.get(attempt.repair_id) else return false
+    after.messages.get(message_id)?.sender == some(repair.sender)
+  })
 }

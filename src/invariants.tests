@@ -4,7 +4,7 @@ import ./faults { WorkerError }
 import ./previews
 import ./repair_rules { Rename, Rules }
 import ./trials { Repaired }
-import ./state { Claim, Entry, Group, Key, Message, Original, Preview, Rejection }
+import ./state { Attempt, Repair, Claim, Entry, Group, Key, Message, Original, Preview, Rejection }
 
 const now = Moment.epoch()
 
@@ -31,7 +31,9 @@ fn preview() -> Preview {
   }
 }
 
-fn passed(body: Str) -> Entry { Entry { trial: :passed(Repaired { body, changes: [] }) } }
+fn passed(body: Str) -> Entry {
+  Entry { attempts: 0, trial: :passed(Repaired { body, changes: [] }) }
+}
 
 fn sample_state() -> State {
   var state = State {}
@@ -100,4 +102,26 @@ test "a preview never changes" {
   expect not is_allowed(state => state.entries.put(("p", "m"), passed("other")))
   expect not is_allowed(state => state.entries.insert(("p", "n"), passed("new")))
   expect not is_allowed(state => state.entries.remove(("p", "m")))
+}
+
+// Does what a release of the sample preview does, but with this body and this sender's repair.
+fn release(edit state: State, body: Str = "fixed", sender: Str = "acme") {
+  repair = Repair { group_id: "acme", sender, agent_id: "ann", rules: renaming("/a"), at: now }
+  state.repairs.insert("p", repair)
+  repaired = Repaired { body, changes: [] }
+  state.attempts.insert(("m", 1), Attempt { repair_id: "p", repaired, at: now })
+  state.messages.put("m", Message { ..parked("acme"), status: :released, attempts: 1 })
+  previews.discard(edit state, "p")
+}
+
+test "a release is what the claim's holder previewed, for that sender" {
+  expect is_allowed(state => release(edit state))
+  expect not is_allowed(state => release(edit state), "bo")
+  expect not is_allowed(state => release(edit state, body: "other"))
+  expect not is_allowed(state => release(edit state, sender: "globex"))
+}
+
+test "a message only leaves its group with a new attempt" {
+  unrecorded = Message { ..parked("acme"), status: :released, attempts: each(0, 1) }
+  expect not is_allowed(state => state.messages.put("m", unrecorded))
 }

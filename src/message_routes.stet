@@ -5,13 +5,16 @@ import json { Json }
 import server/http { Request, Response }
 import server/verbs { Verbs }
 import ./access { Agent, Worker }
+import ./diff { ChangeView }
 import ./faults { WorkerError }
+import ./paging { Page, Paging }
 import ./parking { NewMessage }
 import ./state { database, Message }
 
 pub fn add_routes(edit router: http.Router<Text>) {
   router.write("POST /messages", add)
   router.read("GET /messages/:id", show)
+  router.read("GET /messages/:id/attempts", list_attempts)
 }
 
 pub data Summary is Json { id: Text, sender: Text, reference: Text, status: Text, group: Text? }
@@ -19,6 +22,7 @@ pub data Summary is Json { id: Text, sender: Text, reference: Text, status: Text
 pub fn summary(id: Str, message: Message) -> Summary {
   (status, group) = match message.status {
     :parked(group_id) => ("parked", some(group_id))
+    :released => ("released", none)
   }
 
   Summary { id, sender: message.sender, reference: message.reference, status, group }
@@ -49,5 +53,27 @@ fn show(_: Agent, request: Request, id: Str) -> MessageView {
       original: original.body,
       errors: original.rejection.errors,
     }
+  })
+}
+
+data AttemptView is Json {
+  number: Int,
+  repair: Text,
+  released_at: Moment,
+  body: Text,
+  changes: List<ChangeView>,
+}
+
+fn list_attempts(_: Agent, request: Request, id: Str, paging: Paging) -> Page<AttemptView> {
+  database.read(request, state => {
+    if not state.messages.has(id) { fail error.not_found() }
+    attempts = state.attempts.all().under(id)
+    Page.of(attempts.page(paging.from, paging.limit, ((_, number), attempt) => AttemptView {
+      number,
+      repair: attempt.repair_id,
+      released_at: attempt.at,
+      body: attempt.repaired.body,
+      changes: attempt.repaired.changes.map(change => change.view()),
+    }))
   })
 }

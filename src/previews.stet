@@ -38,7 +38,7 @@ pub fn draft(
     body = state.original(id).body
     trial = trials.run(body, rules, required_fields)
     bytes += body.size + trial.size()
-    entries.push((id, Entry { trial }))
+    entries.push((id, Entry { attempts: row.value().attempts, trial }))
   }
 
   if entries.is_empty() {

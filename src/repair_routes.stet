@@ -1,4 +1,4 @@
-// The routes by which an agent previews a repair.
+// The routes by which an agent previews a repair and releases it.
 import error
 import json { Json }
 import server/http { Created, Reply, Request, Response }
@@ -7,6 +7,7 @@ import ./access { Agent }
 import ./diff { ChangeView }
 import ./fields { Problem }
 import ./previews
+import ./releases
 import ./repair_rules { Rule, Rules }
 import ./state { database, Name, State }
 import ./trials { Trial }
@@ -14,6 +15,8 @@ import ./trials { Trial }
 pub fn add_routes(edit router: http.Router<Text>) {
   router.write("POST /groups/:id/previews", add_preview)
   router.read("GET /previews/:id", show_preview)
+  router.write("POST /previews/:id/release", release_preview)
+  router.read("GET /repairs/:id", show_repair)
 }
 
 data ResultView is Json {
@@ -93,4 +96,35 @@ fn add_preview(agent: Agent, request: Request, id: Str, new: NewPreview) -> Resp
 
 fn show_preview(_: Agent, request: Request, id: Str) -> PreviewView {
   database.read(request, state => preview_view(state, id))
+}
+
+data ReleaseView is Json { repair: Text, released: List<Text> }
+
+fn release_preview(agent: Agent, request: Request, id: Str) -> Response {
+  database.write(request, agent.caller, (state, tx) => {
+    http.json_of(200, ReleaseView { repair: id, released: releases.release(edit state, tx, id) })
+  })
+}
+
+data RepairView is Json {
+  id: Text,
+  group: Text,
+  sender: Text,
+  agent: Text,
+  rules: List<Rule>,
+  released_at: Moment,
+}
+
+fn show_repair(_: Agent, request: Request, id: Str) -> RepairView {
+  database.read(request, state => {
+    repair = error.found(state.repairs.get(id))
+    RepairView {
+      id,
+      group: repair.group_id,
+      sender: repair.sender,
+      agent: state.name_of(repair.agent_id),
+      rules: repair.rules,
+      released_at: repair.at,
+    }
+  })
 }

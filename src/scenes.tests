@@ -62,3 +62,7 @@ pub fn open_desk() -> Desk {
   expect claim_group(ann, group).status() == 200
   Desk { ann, mill, group, message: parked.text_at("id") }
 }
+
+pub fn release_preview(by: TestClient, shown: Reply) -> Reply {
+  by.post("/previews/{shown.text_at("id")}/release", "")
+}

@@ -10,7 +10,7 @@ import ./faults { Cause, WorkerErrors }
 import ./invariants
 import ./repair_rules { Rules }
 import ./required { RequiredFields }
-import ./trials { Trial }
+import ./trials { Repaired, Trial }
 
 pub type Name = Text where not it.is_blank() and it.size <= 200
 
@@ -80,19 +80,18 @@ pub GroupIndexes is store.Indexes<Text, Group> {
 // ## Messages
 
 // A parked message waits in the group with that id.
-pub type Status = parked(Text)
+pub type Status = parked(Text) | released
 
-// `reference` is the workers' own id for the message, and is unique among its sender's.
-pub data Message { sender: Name, reference: Name, status: Status }
+// `reference` is the workers' own id for the message, and is unique among its sender's. `attempts`
+// is how many times it has been released.
+pub data Message { sender: Name, reference: Name, status: Status, attempts: Size = 0 }
 
 pub data MessageIndexes { reference: store.Index<(Text, Text)>, group: store.Index<Text> }
 
 pub MessageIndexes is store.Indexes<Text, Message> {
   fn add_keys(edit self, _id: Text, message: Message) {
     @reference.add_unique((message.sender, message.reference))
-    match message.status {
-      :parked(group_id) => @group.add(group_id)
-    }
+    if message.status is :parked(group_id) { @group.add(group_id) }
   }
 }
 
@@ -128,8 +127,16 @@ pub PreviewIndexes is store.Indexes<Text, Preview> {
   fn add_keys(edit self, _id: Text, preview: Preview) { @group.add_unique(preview.group_id) }
 }
 
-// What a preview showed for one message.
-pub data Entry { trial: Trial }
+// What a preview showed for one message, which had had that many attempts.
+pub data Entry { attempts: Size, trial: Trial }
+
+// ## Repairs
+
+// A preview that was released.
+pub data Repair { group_id: Text, sender: Name, agent_id: Text, rules: Rules, at: Moment }
+
+// A version of a message that went back to the workers.
+pub data Attempt { repair_id: Text, repaired: Repaired, at: Moment }
 
 // ## The state
 
@@ -142,6 +149,9 @@ pub type State {
   pub originals: store.Table<Text, Original, store.OnDisk> = store.Table(),  // by message id
   pub previews: store.Table<Text, Preview, store.InMemory, PreviewIndexes> = store.Table(),
   pub entries: store.Table<(Text, Text), Entry> = store.Table(),  // by preview and message id
+  pub repairs: store.Table<Text, Repair> = store.Table(),
+  // by message id, from 1
+  pub attempts: store.Table<(Text, Int), Attempt, store.OnDisk> = store.Table(),
 }
 
 pub State is store.Tables
@@ -166,6 +176,8 @@ pub State is saved_state.Stored {
       originals: _,
       previews: _,
       entries: _,
+      repairs: _,
+      attempts: _,
     } = after
 
     kept_originals = tx.keeps_rule(
@@ -189,5 +201,21 @@ pub State is saved_state.Stored {
     kept_previews =
       tx.keeps_rule("a preview never changes", invariants.keeps_previews_fixed(before, after))
     proved require kept_previews
+
+    kept_attempts =
+      tx.keeps_rule("every attempt is recorded", invariants.records_attempts(before, after))
+    proved require kept_attempts
+
+    kept_releases = tx.keeps_rule(
+      "a release is what its preview showed",
+      invariants.releases_as_previewed(before, after, tx.user_id, tx.now),
+    )
+    proved require kept_releases
+
+    kept_senders = tx.keeps_rule(
+      "a repair only touches its sender's messages",
+      invariants.stays_with_sender(before, after),
+    )
+    proved require kept_senders
   }
 }
