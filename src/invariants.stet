@@ -1,6 +1,6 @@
 // What every change to the stored data has to satisfy, whichever route made it. `State.rules` lists
 // these, and a change that breaks one isn't saved.
-import ./state { State, Status }
+import ./state { State }
 
 // A message is saved with its original, and is never removed or given to another sender.
 pub fn keeps_originals(before: State, after: State) -> Bool {
@@ -53,7 +53,7 @@ pub fn records_attempts(before: State, after: State) -> Bool {
       message = now else return true
       earlier = was?.attempts else 0
       if message.attempts == earlier {
-        return message.status is :parked(_) or was?.status == some(Status.released)
+        return message.status is :parked(_) or was?.status is some(:released(_))
       }
 
       message.attempts == earlier + 1
@@ -83,4 +83,18 @@ pub fn stays_with_sender(before: State, after: State) -> Bool {
     repair = after.repairs.get(attempt.repair_id) else return false
     after.messages.get(message_id)?.sender == some(repair.sender)
   })
+}
+
+// A released message stays released until it's accepted, which is final, or its rejection is saved.
+pub fn awaits_reports(before: State, after: State) -> Bool {
+  after.rejections.all_old_rows(before.rejections, _ => false)
+    and after.messages.all_changes(before.messages, (id, was, now) => {
+      earlier = was else return true
+      match earlier.status {
+        :parked(_) => true
+        :released(_) =>
+          now?.status is not some(:parked(_)) or after.rejections.has((id, earlier.attempts))
+        :accepted => false
+      }
+    })
 }

@@ -4,9 +4,12 @@ import ./faults { WorkerError }
 import ./previews
 import ./repair_rules { Rename, Rules }
 import ./trials { Repaired }
-import ./state { Attempt, Repair, Claim, Entry, Group, Key, Message, Original, Preview, Rejection }
+import ./state {
+  Attempt, Offer, Status, Repair, Claim, Entry, Group, Key, Message, Original, Preview, Rejection,
+}
 
 const now = Moment.epoch()
+const offered: Status = :released(Offer { due: now })
 
 fn original(body: Str) -> Original {
   errors: List<WorkerError> = [WorkerError { code: "bad", field: none, detail: none }]
@@ -52,7 +55,10 @@ fn sample_state() -> State {
 
 // Returns whether the rules let this edit be made to the sample state.
 fn is_allowed(make_edit: fn(edit State), user_id: Str = "ann") -> Bool {
-  before = sample_state()
+  is_allowed_from(sample_state(), make_edit, user_id)
+}
+
+fn is_allowed_from(before: State, make_edit: fn(edit State), user_id: Str = "ann") -> Bool {
   var after = copy before, tx = saved_state.fake_tx(user_id, now)
   make_edit(edit after)
   saved_state.run_rules(before, after, edit tx)
@@ -110,7 +116,7 @@ fn release(edit state: State, body: Str = "fixed", sender: Str = "acme") {
   state.repairs.insert("p", repair)
   repaired = Repaired { body, changes: [] }
   state.attempts.insert(("m", 1), Attempt { repair_id: "p", repaired, at: now })
-  state.messages.put("m", Message { ..parked("acme"), status: :released, attempts: 1 })
+  state.messages.put("m", Message { ..parked("acme"), status: offered, attempts: 1 })
   previews.discard(edit state, "p")
 }
 
@@ -122,6 +128,28 @@ test "a release is what the claim's holder previewed, for that sender" {
 }
 
 test "a message only leaves its group with a new attempt" {
-  unrecorded = Message { ..parked("acme"), status: :released, attempts: each(0, 1) }
+  unrecorded = Message { ..parked("acme"), status: offered, attempts: each(0, 1) }
   expect not is_allowed(state => state.messages.put("m", unrecorded))
+}
+
+fn set_status(edit state: State, status: Status) {
+  _ = state.messages.update("m", message => { message.status = status })
+}
+
+test "a released message waits for a report, and an acceptance is final" {
+  var before = sample_state()
+  release(edit before)
+  expect is_allowed_from(before, state => set_status(edit state, :accepted))
+  expect not is_allowed_from(before, state => set_status(edit state, :parked("acme")))
+  expect not is_allowed_from(before, state => state.attempts.remove(("m", 1)))
+  expect is_allowed_from(before, state => {
+    set_status(edit state, :parked("acme"))
+    state.rejections.insert(("m", 1), original("old").rejection)
+  })
+
+  set_status(edit before, :accepted)
+  expect not is_allowed_from(
+    before,
+    state => set_status(edit state, each(offered, :parked("acme"))),
+  )
 }

@@ -14,6 +14,7 @@ import ./key_routes
 import ./message_routes
 import ./repair_routes
 import ./required_routes
+import ./retry_routes
 import ./state { database }
 
 fn add_routes(edit router: http.Router<Text>) {
@@ -22,6 +23,7 @@ fn add_routes(edit router: http.Router<Text>) {
   message_routes.add_routes(edit router)
   group_routes.add_routes(edit router)
   repair_routes.add_routes(edit router)
+  retry_routes.add_routes(edit router)
   router.health("/healthz", () => true)
 }
 

@@ -6,7 +6,7 @@ import server/http { Request, Response }
 import server/verbs { Verbs }
 import ./access { Agent, Worker }
 import ./diff { ChangeView }
-import ./faults { WorkerError }
+import ./faults { WorkerError, WorkerErrors }
 import ./paging { Page, Paging }
 import ./parking { NewMessage }
 import ./state { database, Message }
@@ -22,7 +22,8 @@ pub data Summary is Json { id: Text, sender: Text, reference: Text, status: Text
 pub fn summary(id: Str, message: Message) -> Summary {
   (status, group) = match message.status {
     :parked(group_id) => ("parked", some(group_id))
-    :released => ("released", none)
+    :released(_) => ("released", none)
+    :accepted => ("accepted", none)
   }
 
   Summary { id, sender: message.sender, reference: message.reference, status, group }
@@ -36,11 +37,15 @@ fn add(worker: Worker, request: Request, new: NewMessage) -> Response {
   })
 }
 
+// `body` is its latest version, and `errors` is why that one was rejected, if it was.
 data MessageView is Json {
   summary: format.Flat<Summary>,
   parked_at: Moment,
   original: Text,
-  errors: List<WorkerError>,
+  original_errors: List<WorkerError>,
+  attempts: Int,
+  body: Text,
+  errors: WorkerErrors?,
 }
 
 fn show(_: Agent, request: Request, id: Str) -> MessageView {
@@ -51,7 +56,14 @@ fn show(_: Agent, request: Request, id: Str) -> MessageView {
       summary: format.Flat(summary(id, message)),
       parked_at: original.rejection.at,
       original: original.body,
-      errors: original.rejection.errors,
+      original_errors: original.rejection.errors,
+      attempts: message.attempts,
+      body: state.latest_body(id, message),
+      errors: if message.attempts == 0 {
+        original.rejection.errors
+      } else {
+        state.rejections.get((id, message.attempts))?.errors
+      },
     }
   })
 }
@@ -62,6 +74,7 @@ data AttemptView is Json {
   released_at: Moment,
   body: Text,
   changes: List<ChangeView>,
+  errors: WorkerErrors?,
 }
 
 fn list_attempts(_: Agent, request: Request, id: Str, paging: Paging) -> Page<AttemptView> {
@@ -74,6 +87,7 @@ fn list_attempts(_: Agent, request: Request, id: Str, paging: Paging) -> Page<At
       released_at: attempt.at,
       body: attempt.repaired.body,
       changes: attempt.repaired.changes.map(change => change.view()),
+      errors: state.rejections.get((id, number))?.errors,
     }))
   })
 }

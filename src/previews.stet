@@ -34,11 +34,11 @@ pub fn draft(
       break
     }
 
-    id = row.key()
-    body = state.original(id).body
+    (id, message) = (row.key(), row.value())
+    body = state.latest_body(id, message)
     trial = trials.run(body, rules, required_fields)
     bytes += body.size + trial.size()
-    entries.push((id, Entry { attempts: row.value().attempts, trial }))
+    entries.push((id, Entry { attempts: message.attempts, trial }))
   }
 
   if entries.is_empty() {

@@ -3,7 +3,7 @@ import error
 import server/saved_state { Tx }
 import ./claims
 import ./previews
-import ./state { Attempt, Message, Repair, State }
+import ./state { Attempt, Message, Offer, Repair, State }
 
 // Releases every message that passed in this preview, or else none, and returns their ids. The
 // preview is used up, and becomes the repair with the same id.
@@ -54,6 +54,11 @@ fn stale() -> error.Error {
 
 fn send_back(edit state: State, id: Str, message: Message, take attempt: Attempt) {
   number = message.attempts + 1
-  state.messages.put(id, Message { ..message, status: :released, attempts: number })
+  state.messages.put(id, Message {
+    ..message,
+    status: :released(Offer { due: attempt.at }),
+    attempts: number,
+  })
+
   state.attempts.insert((id, number), attempt)
 }

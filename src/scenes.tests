@@ -66,3 +66,16 @@ pub fn open_desk() -> Desk {
 pub fn release_preview(by: TestClient, shown: Reply) -> Reply {
   by.post("/previews/{shown.text_at("id")}/release", "")
 }
+
+pub fn lease_one(by: TestClient) -> Reply { by.post("/leases?limit=1", "") }
+
+pub fn accept_lease(by: TestClient, leased: Reply) -> Reply {
+  report = json.object().put("receipt", leased.text_at("leases.0.receipt"))
+  by.post("/messages/{leased.text_at("leases.0.message")}/accept", report.finish())
+}
+
+pub fn reject_lease(by: TestClient, leased: Reply, code: Str = "no_postcode") -> Reply {
+  report =
+    json.object().put("receipt", leased.text_at("leases.0.receipt")).raw("errors", errors(code))
+  by.post("/messages/{leased.text_at("leases.0.message")}/reject", report.finish())
+}

@@ -79,19 +79,30 @@ pub GroupIndexes is store.Indexes<Text, Group> {
 
 // ## Messages
 
+// Any worker may take a released message from `due` on. `receipt` is the last taker's.
+pub data Offer { due: Moment, receipt: Text? = none }
+
 // A parked message waits in the group with that id.
-pub type Status = parked(Text) | released
+pub type Status = parked(Text) | released(Offer) | accepted
 
 // `reference` is the workers' own id for the message, and is unique among its sender's. `attempts`
 // is how many times it has been released.
 pub data Message { sender: Name, reference: Name, status: Status, attempts: Size = 0 }
 
-pub data MessageIndexes { reference: store.Index<(Text, Text)>, group: store.Index<Text> }
+pub data MessageIndexes {
+  reference: store.Index<(Text, Text)>,
+  group: store.Index<Text>,
+  due: store.Index<Moment>,
+}
 
 pub MessageIndexes is store.Indexes<Text, Message> {
   fn add_keys(edit self, _id: Text, message: Message) {
     @reference.add_unique((message.sender, message.reference))
-    if message.status is :parked(group_id) { @group.add(group_id) }
+    match message.status {
+      :parked(group_id) => @group.add(group_id)
+      :released(offer) => @due.add(offer.due)
+      :accepted => {}
+    }
   }
 }
 
@@ -138,6 +149,12 @@ pub data Repair { group_id: Text, sender: Name, agent_id: Text, rules: Rules, at
 // A version of a message that went back to the workers.
 pub data Attempt { repair_id: Text, repaired: Repaired, at: Moment }
 
+// The version that the workers were last given, which is what the next repair starts from.
+pub fn State.latest_body(self, id: Str, message: Message) -> Text {
+  if message.attempts == 0 { return @original(id).body }
+  @attempts.get((id, message.attempts))?.repaired.body else panic("every attempt is recorded")
+}
+
 // ## The state
 
 // The tables that hold messages' bodies only ever grow, so they're on disk.
@@ -151,6 +168,7 @@ pub type State {
   pub entries: store.Table<(Text, Text), Entry> = store.Table(),  // by preview and message id
   pub repairs: store.Table<Text, Repair> = store.Table(),
   // by message id, from 1
+  pub rejections: store.Table<(Text, Int), Rejection, store.OnDisk> = store.Table(),  // by attempt
   pub attempts: store.Table<(Text, Int), Attempt, store.OnDisk> = store.Table(),
 }
 
@@ -178,6 +196,7 @@ pub State is saved_state.Stored {
       entries: _,
       repairs: _,
       attempts: _,
+      rejections: _,
     } = after
 
     kept_originals = tx.keeps_rule(
@@ -217,5 +236,11 @@ pub State is saved_state.Stored {
       invariants.stays_with_sender(before, after),
     )
     proved require kept_senders
+
+    kept_reports = tx.keeps_rule(
+      "a released message waits for a report",
+      invariants.awaits_reports(before, after),
+    )
+    proved require kept_reports
   }
 }
