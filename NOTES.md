@@ -1,7 +1,7 @@
 # Notes
 
 ## Open questions about the spec
-- **When does a rule run automatically?** The spec only says when it mustn't. Here, an agent may ask at release for the repair to be applied to messages that later arrive in that group. Nothing is automatic otherwise.
+- **When does a rule run automatically?** The spec only says when it mustn't. Here, an agent who has released a repair may have it applied to the messages that later arrive in that group. Nothing is automatic otherwise.
 - **What is "the same rule"?** Here a repair is a list of rules, and two rules are the same if they do the same kind of thing to the same field, whatever their other settings and whoever wrote them. So a weight isn't converted a second time just because the rounding differs.
 - **What does a second repair start from?** Here, from the version that last failed, since that's what the new errors describe.
 - **Where do the required fields come from?** Here an admin sets one list, for all senders.

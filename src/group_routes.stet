@@ -1,9 +1,10 @@
-// The routes by which agents find groups of parked messages, and claim them.
+// The routes by which agents find groups of parked messages, claim them and automate their repair.
 import error
 import json { Json }
 import server/http { Request, Response }
 import server/verbs { Verbs }
 import ./access { Agent }
+import ./automatic
 import ./claims
 import ./faults { Cause }
 import ./message_routes { Summary }
@@ -16,9 +17,12 @@ pub fn add_routes(edit router: http.Router<Text>) {
   router.read("GET /groups/:id/messages", list_messages)
   router.write("PUT /groups/:id/claim", acquire_claim)
   router.write("DELETE /groups/:id/claim", give_up_claim)
+  router.write("PUT /groups/:id/automatic", turn_on_automatic)
+  router.write("DELETE /groups/:id/automatic", turn_off_automatic)
 }
 
 data ClaimView is Json { agent: Text, agent_id: Text, until: Moment }
+data AutomationView is Json { repair: Text, agent: Text, agent_id: Text }
 
 data GroupView is Json {
   id: Text,
@@ -26,6 +30,7 @@ data GroupView is Json {
   fault: List<Cause>,
   parked: Int,
   claimed: ClaimView?,
+  automatic: AutomationView?,
 }
 
 fn view(state: State, id: Str, group: Group, now: Moment) -> GroupView {
@@ -36,6 +41,11 @@ fn view(state: State, id: Str, group: Group, now: Moment) -> GroupView {
     parked: state.messages.count_by(it => it.group, id),
     claimed: state.live_claim(group, now).map(held => {
       ClaimView { agent: state.name_of(held.agent_id), agent_id: held.agent_id, until: held.until }
+    }),
+    automatic: state.live_automation(group).map(order => AutomationView {
+      repair: order.repair_id,
+      agent: state.name_of(order.agent_id),
+      agent_id: order.agent_id,
     }),
   }
 }
@@ -77,6 +87,23 @@ fn acquire_claim(agent: Agent, request: Request, id: Str) -> Response {
 fn give_up_claim(agent: Agent, request: Request, id: Str) -> Response {
   database.write(request, agent.caller, (state, tx) => {
     claims.give_up(edit state, tx, id)
+    http.empty(204)
+  })
+}
+
+data ChosenRepair is Json { repair: Text }
+
+fn turn_on_automatic(agent: Agent, request: Request, id: Str, chosen: ChosenRepair) -> Response {
+  database.write(request, agent.caller, (state, tx) => {
+    automatic.turn_on(edit state, tx, id, chosen.repair)
+    http.json_of(200, view(state, id, state.group(id), tx.now))
+  })
+}
+
+fn turn_off_automatic(agent: Agent, request: Request, id: Str) -> Response {
+  database.write(request, agent.caller, (state, tx) => {
+    tx.allow_when_full()
+    automatic.turn_off(edit state, id)
     http.empty(204)
   })
 }

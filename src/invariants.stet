@@ -1,5 +1,6 @@
 // What every change to the stored data has to satisfy, whichever route made it. `State.rules` lists
 // these, and a change that breaks one isn't saved.
+import ./repair_rules
 import ./state { State }
 
 // A message is saved with its original, and is never removed or given to another sender.
@@ -51,22 +52,24 @@ pub fn records_attempts(before: State, after: State) -> Bool {
     and after.repairs.all_old_rows(before.repairs, _ => false)
     and after.messages.all_changes(before.messages, (id, was, now) => {
       message = now else return true
-      earlier = was?.attempts else 0
-      if message.attempts == earlier {
+      earlier = was?.repair_ids else []
+      if message.repair_ids == earlier {
         return message.status is :parked(_) or was?.status is some(:released(_))
       }
 
-      message.attempts == earlier + 1
-        and after.attempts.has((id, message.attempts))
-        and not before.attempts.has((id, message.attempts))
+      key = (id, earlier.size + 1)
+      attempt = after.attempts.get(key) else return false
+      not before.attempts.has(key) and message.repair_ids == earlier + [attempt.repair_id]
     })
 }
 
-// Each new attempt is what a saved preview showed for that message, and was released by the agent
-// who made that preview and still holds its group.
+// Unless it's automatic, each new attempt is what a saved preview showed for that message, and was
+// released by the agent who made that preview and still holds its group.
 pub fn releases_as_previewed(before: State, after: State, user_id: Str, time: Moment) -> Bool {
   after.attempts.all_changes(before.attempts, ((message_id, number), _, now) => {
     attempt = now else return true
+    if attempt.is_automatic { return true }
+
     preview = before.previews.get(attempt.repair_id) else return false
     entry = before.entries.get((attempt.repair_id, message_id)) else return false
     group = before.groups.get(preview.group_id) else return false
@@ -90,11 +93,28 @@ pub fn awaits_reports(before: State, after: State) -> Bool {
   after.rejections.all_old_rows(before.rejections, _ => false)
     and after.messages.all_changes(before.messages, (id, was, now) => {
       earlier = was else return true
+      message = now else return true
       match earlier.status {
         :parked(_) => true
-        :released(_) =>
-          now?.status is not some(:parked(_)) or after.rejections.has((id, earlier.attempts))
+        :released(_) => after.rejections.has((id, earlier.attempts()))
+          or (message.status is not :parked(_) and message.attempts() == earlier.attempts())
         :accepted => false
       }
     })
+}
+
+// An automatic attempt uses a released repair, which has no rule in common with any repair that the
+// message has had before.
+pub fn never_repeats_a_rule(before: State, after: State) -> Bool {
+  after.attempts.all_changes(before.attempts, ((message_id, _), _, now) => {
+    attempt = now else return true
+    if not attempt.is_automatic { return true }
+
+    repair = before.repairs.get(attempt.repair_id) else return false
+    message = before.messages.get(message_id) else return true
+    message.repair_ids.all(earlier_id => {
+      before.repairs.get(earlier_id) is some(earlier)
+        and not repair_rules.overlap(earlier.rules, repair.rules)
+    })
+  })
 }

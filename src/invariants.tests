@@ -2,6 +2,7 @@
 import server/saved_state
 import ./faults { WorkerError }
 import ./previews
+import ./releases
 import ./repair_rules { Rename, Rules }
 import ./trials { Repaired }
 import ./state {
@@ -115,8 +116,14 @@ fn release(edit state: State, body: Str = "fixed", sender: Str = "acme") {
   repair = Repair { group_id: "acme", sender, agent_id: "ann", rules: renaming("/a"), at: now }
   state.repairs.insert("p", repair)
   repaired = Repaired { body, changes: [] }
-  state.attempts.insert(("m", 1), Attempt { repair_id: "p", repaired, at: now })
-  state.messages.put("m", Message { ..parked("acme"), status: offered, attempts: 1 })
+  state.attempts.insert(("m", 1), Attempt {
+    repair_id: "p",
+    repaired,
+    at: now,
+    is_automatic: false,
+  })
+
+  state.messages.put("m", Message { ..parked("acme"), status: offered, repair_ids: ["p"] })
   previews.discard(edit state, "p")
 }
 
@@ -128,7 +135,12 @@ test "a release is what the claim's holder previewed, for that sender" {
 }
 
 test "a message only leaves its group with a new attempt" {
-  unrecorded = Message { ..parked("acme"), status: offered, attempts: each(0, 1) }
+  unrecorded = Message {
+    ..parked("acme"),
+    status: offered,
+    repair_ids: List.filled(each(0, 1), "p"),
+  }
+
   expect not is_allowed(state => state.messages.put("m", unrecorded))
 }
 
@@ -152,4 +164,30 @@ test "a released message waits for a report, and an acceptance is final" {
     before,
     state => set_status(edit state, each(offered, :parked("acme"))),
   )
+}
+
+// Returns whether the rules let a message that failed after the sample repair be repaired
+// automatically with these rules.
+fn may_repeat_with(rules: Rules) -> Bool {
+  var before = sample_state()
+  release(edit before)
+  set_status(edit before, :parked("acme"))
+  before.repairs.insert("q", Repair { ..before.repair("p"), rules })
+  is_allowed_from(before, state => {
+    repaired = Repaired { body: "again", changes: [] }
+    attempt = Attempt { repair_id: "q", repaired, at: now, is_automatic: true }
+    releases.send_back(edit state, "m", before.message("m"), attempt)
+  })
+}
+
+test "no rule is repeated automatically, and a message's history can't be forgotten" {
+  expect may_repeat_with(renaming("/c"))
+  expect not may_repeat_with(renaming("/a"))
+  expect not may_repeat_with(renaming("/c") + renaming("/a"))
+
+  var before = sample_state()
+  release(edit before)
+  expect not is_allowed_from(before, state => {
+    _ = state.messages.update("m", message => { message.repair_ids = ["q"] })
+  })
 }

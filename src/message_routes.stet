@@ -57,12 +57,12 @@ fn show(_: Agent, request: Request, id: Str) -> MessageView {
       parked_at: original.rejection.at,
       original: original.body,
       original_errors: original.rejection.errors,
-      attempts: message.attempts,
+      attempts: message.attempts(),
       body: state.latest_body(id, message),
-      errors: if message.attempts == 0 {
+      errors: if message.attempts() == 0 {
         original.rejection.errors
       } else {
-        state.rejections.get((id, message.attempts))?.errors
+        state.rejections.get((id, message.attempts()))?.errors
       },
     }
   })
@@ -71,6 +71,7 @@ fn show(_: Agent, request: Request, id: Str) -> MessageView {
 data AttemptView is Json {
   number: Int,
   repair: Text,
+  is_automatic: Bool,
   released_at: Moment,
   body: Text,
   changes: List<ChangeView>,
@@ -84,6 +85,7 @@ fn list_attempts(_: Agent, request: Request, id: Str, paging: Paging) -> Page<At
     Page.of(attempts.page(paging.from, paging.limit, ((_, number), attempt) => AttemptView {
       number,
       repair: attempt.repair_id,
+      is_automatic: attempt.is_automatic,
       released_at: attempt.at,
       body: attempt.repaired.body,
       changes: attempt.repaired.changes.map(change => change.view()),

@@ -2,6 +2,7 @@
 import error
 import json { Json }
 import server/saved_state { Tx }
+import ./automatic
 import ./faults { WorkerErrors }
 import ./state { fault_key, Group, Message, Name, Original, Rejection, State }
 
@@ -36,6 +37,7 @@ pub fn park(edit state: State, edit tx: Tx, new: NewMessage) -> Parked {
     status: :parked(group_id),
   })
 
+  automatic.try_repair(edit state, id, tx.now)
   Parked { id, is_repeat: false }
 }
 

@@ -38,7 +38,7 @@ pub fn draft(
     body = state.latest_body(id, message)
     trial = trials.run(body, rules, required_fields)
     bytes += body.size + trial.size()
-    entries.push((id, Entry { attempts: message.attempts, trial }))
+    entries.push((id, Entry { attempts: message.attempts(), trial }))
   }
 
   if entries.is_empty() {

@@ -3,7 +3,7 @@ import error
 import server/saved_state { Tx }
 import ./claims
 import ./previews
-import ./state { Attempt, Message, Offer, Repair, State }
+import ./state { Attempt, Message, Offer, Repair, State, Status }
 
 // Releases every message that passed in this preview, or else none, and returns their ids. The
 // preview is used up, and becomes the repair with the same id.
@@ -26,9 +26,10 @@ pub fn release(edit state: State, tx: Tx, id: Str) -> List<Text> {
     :passed(repaired) = entry.trial else continue
     message = state.message(message_id)
     if message.sender != preview.sender { panic("a group holds one sender's messages") }
-    if message.status is not :parked(_) or message.attempts != entry.attempts { fail stale() }
+    if message.status is not :parked(_) or message.attempts() != entry.attempts { fail stale() }
 
-    send_back(edit state, message_id, message, Attempt { repair_id: id, repaired, at: tx.now })
+    attempt = Attempt { repair_id: id, repaired, at: tx.now, is_automatic: false }
+    send_back(edit state, message_id, message, attempt)
     released.push(message_id)
   }
 
@@ -52,13 +53,9 @@ fn stale() -> error.Error {
   error.conflict("This preview is out of date, so make another.", code: "stale_preview")
 }
 
-fn send_back(edit state: State, id: Str, message: Message, take attempt: Attempt) {
-  number = message.attempts + 1
-  state.messages.put(id, Message {
-    ..message,
-    status: :released(Offer { due: attempt.at }),
-    attempts: number,
-  })
-
-  state.attempts.insert((id, number), attempt)
+pub fn send_back(edit state: State, id: Str, message: Message, take attempt: Attempt) {
+  status: Status = :released(Offer { due: attempt.at })
+  repair_ids = message.repair_ids + [attempt.repair_id]
+  state.attempts.insert((id, repair_ids.size), attempt)
+  state.messages.put(id, Message { ..message, status, repair_ids })
 }

@@ -34,17 +34,34 @@ pub data Convert {
   places: Places = 3,
 } where from.quantity == to.quantity, "can't convert between a weight and a length"
 
-fn Rule.list(self) -> Pointer? {
+// ## Comparing rules
+
+type Operation = rename | split | default | convert
+
+// What a rule does, and to which field.
+data Aim { operation: Operation, each: Pointer?, field: Pointer }
+
+fn Rule.aim(self) -> Aim {
   match self {
-    :rename(rule) => rule.each
-    :split(rule) => rule.each
-    :default(rule) => rule.each
-    :convert(rule) => rule.each
+    :rename(rule) => Aim { operation: :rename, each: rule.each, field: rule.field }
+    :split(rule) => Aim { operation: :split, each: rule.each, field: rule.field }
+    :default(rule) => Aim { operation: :default, each: rule.each, field: rule.field }
+    :convert(rule) => Aim { operation: :convert, each: rule.each, field: rule.field }
   }
 }
 
+// Whether two repairs have a rule in common. Rules with the same aim count as the same, or else a
+// weight could be converted twice by two rules that only round differently.
+pub fn overlap(first: [Rule], second: [Rule]) -> Bool {
+  claim if first.any(rule => second.has(rule)) { result }
+
+  first.any(a => second.any(b => a.aim() == b.aim()))
+}
+
+// ## Applying rules
+
 pub fn Rule.apply(self, edit message: Tree) {
-  list = @list() else return @apply_to(edit message)
+  list = @aim().each else return @apply_to(edit message)
   some(:list(found)) = fields.get(message, list) else return
   var items = copy found
   for index, edit item in items {

@@ -1,6 +1,7 @@
 // Handing released messages to the workers, and recording how each attempt went.
 import error
 import server/saved_state { Tx }
+import ./automatic
 import ./faults { WorkerErrors }
 import ./parking
 import ./state { Message, Offer, Rejection, State }
@@ -34,8 +35,9 @@ pub fn accept(edit state: State, id: Str, receipt: Str) {
 pub fn reject(edit state: State, edit tx: Tx, id: Str, receipt: Str, errors: WorkerErrors) {
   message = leased_message(state, id, receipt)
   group_id = parking.group_for(edit state, edit tx, message.sender, errors)
-  state.rejections.insert((id, message.attempts), Rejection { errors, at: tx.now })
+  state.rejections.insert((id, message.attempts()), Rejection { errors, at: tx.now })
   state.messages.put(id, Message { ..message, status: :parked(group_id) })
+  automatic.try_repair(edit state, id, tx.now)
 }
 
 // Only the latest receipt counts, so a slow worker's report can't be taken for one about a later

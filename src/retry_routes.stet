@@ -35,7 +35,7 @@ fn view(state: State, lease: Lease) -> LeaseView {
     message: lease.message_id,
     sender: message.sender,
     reference: message.reference,
-    attempt: message.attempts,
+    attempt: message.attempts(),
     body: state.latest_body(lease.message_id, message),
     receipt: lease.receipt,
     until: lease.until,

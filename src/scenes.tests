@@ -79,3 +79,7 @@ pub fn reject_lease(by: TestClient, leased: Reply, code: Str = "no_postcode") ->
     json.object().put("receipt", leased.text_at("leases.0.receipt")).raw("errors", errors(code))
   by.post("/messages/{leased.text_at("leases.0.message")}/reject", report.finish())
 }
+
+pub fn automate(by: TestClient, group: Str, repair: Str) -> Reply {
+  by.put("/groups/{group}/automatic", json.object().put("repair", repair).finish())
+}

@@ -51,8 +51,21 @@ pub fn State.required_fields(self) -> RequiredFields? {
 
 pub data Claim { agent_id: Text, until: Moment }
 
-// The messages of one sender that have one fault. `last_claim` may have ended, so ask `live_claim`.
-pub data Group { sender: Name, fault: List<Cause>, last_claim: Claim? = none }
+// An agent's order to apply a repair to each message that arrives in a group.
+pub data Automation { repair_id: Text, agent_id: Text }
+
+// The messages of one sender that have one fault. Its last claim and automation may have ended, so
+// ask `live_claim` and `live_automation`.
+pub data Group {
+  sender: Name,
+  fault: List<Cause>,
+  last_claim: Claim? = none,
+  last_automation: Automation? = none,
+}
+
+pub fn State.group(self, id: Str) -> Group {
+  @groups.get(id) else panic("groups are never removed")
+}
 
 // A claim ends when its time is up, or when its agent's key is revoked.
 pub fn State.live_claim(self, group: Group, now: Moment) -> Claim? {
@@ -62,6 +75,12 @@ pub fn State.live_claim(self, group: Group, now: Moment) -> Claim? {
 
   held = try group.last_claim
   if now < held.until and @is_active(held.agent_id) { held } else { none }
+}
+
+// An automation ends when its agent's key is revoked.
+pub fn State.live_automation(self, group: Group) -> Automation? {
+  automation = try group.last_automation
+  if @is_active(automation.agent_id) { automation } else { none }
 }
 
 // A fault can be too long for an index's key, so its hash stands for it.
@@ -85,9 +104,11 @@ pub data Offer { due: Moment, receipt: Text? = none }
 // A parked message waits in the group with that id.
 pub type Status = parked(Text) | released(Offer) | accepted
 
-// `reference` is the workers' own id for the message, and is unique among its sender's. `attempts`
-// is how many times it has been released.
-pub data Message { sender: Name, reference: Name, status: Status, attempts: Size = 0 }
+// `reference` is the workers' own id for the message, and is unique among its sender's.
+// `repair_ids` has the repair behind each of its attempts, in order.
+pub data Message { sender: Name, reference: Name, status: Status, repair_ids: List<Text> = [] }
+
+pub fn Message.attempts(self) -> Size { @repair_ids.size }
 
 pub data MessageIndexes {
   reference: store.Index<(Text, Text)>,
@@ -146,13 +167,17 @@ pub data Entry { attempts: Size, trial: Trial }
 // A preview that was released.
 pub data Repair { group_id: Text, sender: Name, agent_id: Text, rules: Rules, at: Moment }
 
+pub fn State.repair(self, id: Str) -> Repair {
+  @repairs.get(id) else panic("repairs are never removed")
+}
+
 // A version of a message that went back to the workers.
-pub data Attempt { repair_id: Text, repaired: Repaired, at: Moment }
+pub data Attempt { repair_id: Text, repaired: Repaired, at: Moment, is_automatic: Bool }
 
 // The version that the workers were last given, which is what the next repair starts from.
 pub fn State.latest_body(self, id: Str, message: Message) -> Text {
-  if message.attempts == 0 { return @original(id).body }
-  @attempts.get((id, message.attempts))?.repaired.body else panic("every attempt is recorded")
+  if message.attempts() == 0 { return @original(id).body }
+  @attempts.get((id, message.attempts()))?.repaired.body else panic("every attempt is recorded")
 }
 
 // ## The state
@@ -242,5 +267,11 @@ pub State is saved_state.Stored {
       invariants.awaits_reports(before, after),
     )
     proved require kept_reports
+
+    kept_no_repeats = tx.keeps_rule(
+      "no rule is repeated automatically",
+      invariants.never_repeats_a_rule(before, after),
+    )
+    proved require kept_no_repeats
   }
 }

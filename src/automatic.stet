@@ -1,0 +1,50 @@
+// Applying a released repair to the messages that later arrive in its group.
+import error
+import server/saved_state { Tx }
+import ./claims
+import ./releases
+import ./repair_rules { Rule }
+import ./state { Attempt, Automation, Message, State }
+import ./trials
+
+// Only a repair that was previewed and released on this very group can run unattended.
+pub fn turn_on(edit state: State, tx: Tx, group_id: Str, repair_id: Str) {
+  var group = claims.held_group(state, group_id, tx.user_id, tx.now)
+  if state.repairs.get(repair_id)?.group_id != some(group_id) {
+    fail error.conflict("That repair wasn't released on this group.", code: "wrong_repair")
+  }
+
+  group.last_automation = Automation { repair_id, agent_id: tx.user_id }
+  state.groups.put(group_id, group)
+}
+
+// This needs no claim, so that any agent who sees a repair doing harm can stop it.
+pub fn turn_off(edit state: State, group_id: Str) {
+  if not state.groups.update(group_id, group => { group.last_automation = none }) {
+    fail error.not_found()
+  }
+}
+
+// Sends a message that has just been parked straight back, if its group's automatic repair is new
+// to it and fixes it. Otherwise it stays parked for an agent.
+pub fn try_repair(edit state: State, id: Str, now: Moment) {
+  message = state.message(id)
+  :parked(group_id) = message.status else panic("it has just been parked")
+  repair_id = state.live_automation(state.group(group_id))?.repair_id else return
+  repair = state.repair(repair_id)
+  if repair.sender != message.sender { panic("a group holds one sender's messages") }
+  if has_been_through(state, message, repair.rules) { return }
+
+  required_fields = state.required_fields() else panic("the repair's preview needed them")
+  trial = trials.run(state.latest_body(id, message), repair.rules, required_fields)
+  :passed(repaired) = trial else return
+  if repaired.changes.is_empty() { return }  // It would only be rejected again.
+
+  attempt = Attempt { repair_id, repaired, at: now, is_automatic: true }
+  releases.send_back(edit state, id, message, attempt)
+}
+
+// Whether any of these rules was part of any repair that the message has had, however long ago.
+fn has_been_through(state: State, message: Message, rules: [Rule]) -> Bool {
+  message.repair_ids.any(id => repair_rules.overlap(state.repair(id).rules, rules))
+}

@@ -1,0 +1,117 @@
+import server/scenarios { TestClient, kill, start }
+import ./scenes {
+  accept_lease, admin, agent, automate, claim_group, Desk, lease_one, open_desk, park, preview,
+  reject_lease, release_preview, rename_zip, with_server,
+}
+
+with scenarios
+
+// Releases these rules on a new message with the fault `code`, which a worker then accepts, and
+// makes them automatic. Returns the group.
+fn set_up_automatic(desk: Desk, code: Str, rules: Str) -> Text {
+  sample = `{"postcode":"N1","kg":1}`
+  group = park(desk.mill, "acme", "sample {Random.below(1 << 40)}", sample, code).text_at("group")
+  _ = claim_group(desk.ann, group)
+  repair = release_preview(desk.ann, preview(desk.ann, group, rules)).text_at("repair")
+  expect automate(desk.ann, group, repair).text_at("automatic.repair") == repair
+  expect accept_lease(desk.mill, lease_one(desk.mill)).status() == 200
+  group
+}
+
+fn status_on_parking(mill: TestClient, sender: Str, body: Str, code: Str = "old_name") -> Text {
+  park(mill, sender, "{code}: {body}", body, code).text_at("status")
+}
+
+test "an automatic repair only releases its own group's messages, and only those that it fixes" {
+  with_server(() => {
+    desk = open_desk()
+    _ = set_up_automatic(desk, "old_name", rename_zip)
+    expect status_on_parking(desk.mill, "globex", `{"zip":"N2"}`) == "parked"
+    expect status_on_parking(desk.mill, "acme", `{"zip":"N2"}`, "other") == "parked"
+    expect status_on_parking(desk.mill, "acme", `{"zip":""}`) == "parked"
+    expect status_on_parking(desk.mill, "acme", `{"postcode":"N2"}`) == "parked"
+
+    id = park(desk.mill, "acme", "2", `{"zip":"N2"}`, "old_name").text_at("id")
+    expect lease_one(desk.mill).text_at("leases.0.body") == `{"postcode":"N2"}`
+    expect desk.ann.get("/messages/{id}").text_at("original") == `{"zip":"N2"}`
+    expect desk.ann.get("/messages/{id}/attempts").json_at("items.0.is_automatic") == "true"
+  })
+}
+
+const to_kg = `{"op":"convert","field":"/kg","from":"lb","to":"kg"}`
+const add_country = `{"op":"default","field":"/country","value":"GB"}`
+
+test "a weight isn't converted twice, whichever repair or group it meets next" {
+  (code, rules) = each(
+    ("heavy", ""),
+    ("heavy", to_kg),
+    ("light", to_kg),
+    ("light", "{add_country},{to_kg}"[..]),
+    ("light", `{"op":"convert","field":"/kg","from":"oz","to":"kg","places":9}`),
+  )
+
+  with_server(() => {
+    desk = open_desk()
+    heavy = set_up_automatic(desk, "heavy", to_kg)
+    id = park(desk.mill, "acme", "2", `{"postcode":"N1","kg":100}`, "heavy").text_at("id")
+    leased = lease_one(desk.mill)
+    if not rules.is_empty() {
+      _ = desk.ann.delete("/groups/{heavy}/automatic")
+      _ = set_up_automatic(desk, code, rules)
+    }
+
+    kill()
+    start([])
+    expect reject_lease(desk.mill, leased, code).text_at("status") == "parked"
+    expect desk.ann.get("/messages/{id}").text_at("body") == `{"postcode":"N1","kg":45.359}`
+  })
+}
+
+test "two automatic repairs can't pass a message back and forth, but an agent can repeat one" {
+  with_server(() => {
+    desk = open_desk()
+    Desk { ann, mill, .. } = desk
+    heavy = set_up_automatic(desk, "heavy", to_kg)
+    _ = set_up_automatic(desk, "no_country", add_country)
+    _ = park(mill, "acme", "2", `{"postcode":"N1","kg":100}`, "heavy")
+    expect reject_lease(mill, lease_one(mill), "no_country").text_at("status") == "released"
+    expect reject_lease(mill, lease_one(mill), "heavy").text_at("status") == "parked"
+
+    expect release_preview(ann, preview(ann, heavy, to_kg)).status() == 200
+    expect lease_one(mill).text_at("leases.0.body")
+      == `{"postcode":"N1","kg":20.574,"country":"GB"}`
+  })
+}
+
+test "turning a repair on takes the claim and a release on that group" {
+  with_server(() => {
+    Desk { ann, mill, group, .. } = open_desk()
+    shown = preview(ann, group)
+    repair = shown.text_at("id")
+    expect automate(ann, group, repair).text_at("error") == "wrong_repair"
+    _ = release_preview(ann, shown)
+    expect automate(agent("bo"), group, repair).text_at("error") == "not_claimed"
+
+    foreign = park(mill, "globex", "1", `{"zip":"N1"}`).text_at("group")
+    _ = claim_group(ann, foreign)
+    expect automate(ann, foreign, repair).text_at("error") == "wrong_repair"
+  })
+}
+
+test "it stops when any agent turns it off, or its agent's key is revoked" {
+  is_revoked = each(false, true)
+  with_server(() => {
+    (desk, bo) = (open_desk(), agent("bo"))
+    group = set_up_automatic(desk, "old_name", rename_zip)
+    agent_id = bo.get("/groups/{group}").text_at("automatic.agent_id")
+    stopped = if is_revoked {
+      admin().delete("/keys/{agent_id}")
+    } else {
+      bo.delete("/groups/{group}/automatic")
+    }
+
+    expect stopped.status() == 204
+    expect status_on_parking(desk.mill, "acme", `{"zip":"N2"}`) == "parked"
+    expect not bo.get("/groups/{group}").contains("automatic")
+  })
+}
