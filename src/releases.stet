@@ -8,6 +8,15 @@ import ./state { Attempt, Message, Offer, Repair, State, Status }
 // Releases every message that passed in this preview, or else none, and returns their ids. The
 // preview is used up, and becomes the repair with the same id.
 pub fn release(edit state: State, tx: Tx, id: Str) -> List<Text> {
+  // `State.rules` checks what is sent back. This adds that nothing which passed is left behind.
+  claim if succeeds {
+    every message_id: Text {
+      if passed_in(old state, id, message_id) {
+        state.messages.row(message_id)?.status is some(:released(_))
+      }
+    }
+  }
+
   if state.repairs.has(id) {
     fail error.conflict("This preview has been released.", code: "already_released")
   }
@@ -20,19 +29,7 @@ pub fn release(edit state: State, tx: Tx, id: Str) -> List<Text> {
 
   if preview.requirements_version != state.requirements_version() { fail stale() }
 
-  var released = List<Text>()
-  for (_, message_id) in state.entries.keys_in(:under(id)) {
-    entry = state.entries.get((id, message_id)) else panic("its key was just listed")
-    :passed(repaired) = entry.trial else continue
-    message = state.message(message_id)
-    if message.sender != preview.sender { panic("a group holds one sender's messages") }
-    if message.status is not :parked(_) or message.attempts() != entry.attempts { fail stale() }
-
-    attempt = Attempt { repair_id: id, repaired, at: tx.now, is_automatic: false }
-    send_back(edit state, message_id, message, attempt)
-    released.push(message_id)
-  }
-
+  released = send_back_passed(edit state, id, preview.sender, tx.now)
   if released.is_empty() {
     fail error.conflict("No message passed in this preview.", code: "nothing_passed")
   }
@@ -49,6 +46,40 @@ pub fn release(edit state: State, tx: Tx, id: Str) -> List<Text> {
   released
 }
 
+fn send_back_passed(edit state: State, id: Str, sender: Str, now: Moment) -> List<Text> {
+  claim if succeeds { only_sends_as_shown(old state, state, id, sender) }
+  claim if succeeds {
+    every message_id: Text {
+      if passed_in(old state, id, message_id) {
+        is_sent_as_shown(old state, state, id, sender, message_id)
+      }
+    }
+  }
+
+  var released = List<Text>()
+  keys = state.entries.keys_in(:under(id))
+  for done, (_, message_id) in keys {
+    invariant only_sends_as_shown(old state, state, id, sender)
+    invariant every i in 0..done {
+      if passed_in(old state, id, keys[i].1) {
+        is_sent_as_shown(old state, state, id, sender, keys[i].1)
+      }
+    }
+
+    entry = state.entries.get((id, message_id)) else panic("its key was just listed")
+    :passed(repaired) = entry.trial else continue
+    message = state.message(message_id)
+    if message.sender != sender { panic("a group holds one sender's messages") }
+    if message.status is not :parked(_) or message.attempts() != entry.attempts { fail stale() }
+
+    attempt = Attempt { repair_id: id, repaired, at: now, is_automatic: false }
+    send_back(edit state, message_id, message, attempt)
+    released.push(message_id)
+  }
+
+  released
+}
+
 fn stale() -> error.Error {
   error.conflict("This preview is out of date, so make another.", code: "stale_preview")
 }
@@ -58,4 +89,52 @@ pub fn send_back(edit state: State, id: Str, message: Message, take attempt: Att
   repair_ids = message.repair_ids + [attempt.repair_id]
   state.attempts.insert((id, repair_ids.size), attempt)
   state.messages.put(id, Message { ..message, status, repair_ids })
+}
+
+// ## Terms for the claims
+
+spec fn passed_in(state: State, id: Str, message_id: Str) -> Bool {
+  state.entries.row((id, message_id)) is some(entry) and entry.trial is :passed(_)
+}
+
+// The message was the sender's and was parked, and now it's released with one more attempt, which
+// is what the preview `id` showed.
+spec fn is_sent_as_shown(
+  before: State,
+  after: State,
+  id: Str,
+  sender: Str,
+  message_id: Str,
+) -> Bool {
+  entry = before.entries.row((id, message_id)) else return false
+  :passed(shown) = entry.trial else return false
+  was = before.messages.row(message_id) else return false
+  now = after.messages.row(message_id) else return false
+  key = (message_id, entry.attempts + 1)
+  attempt = after.attempts.row(key) else return false
+  was.sender == sender
+    and was.status is :parked(_)
+    and was.repair_ids.size == entry.attempts
+    and now.sender == sender
+    and now.reference == was.reference
+    and now.status is :released(_)
+    and now.repair_ids == was.repair_ids + [attempt.repair_id]
+    and before.attempts.row(key) is none
+    and attempt.repair_id == id
+    and identical(attempt.repaired, shown)
+    and not attempt.is_automatic
+}
+
+// No other message or attempt has been touched.
+spec fn only_sends_as_shown(before: State, after: State, id: Str, sender: Str) -> Bool {
+  (every message_id: Text {
+    identical(after.messages.row(message_id), before.messages.row(message_id))
+      or is_sent_as_shown(before, after, id, sender, message_id)
+  })
+    and (every key: (Text, Int) {
+      identical(after.attempts.row(key), before.attempts.row(key))
+        or (is_sent_as_shown(before, after, id, sender, key.0)
+          and before.entries.row((id, key.0)) is some(entry)
+          and key.1 == entry.attempts + 1)
+    })
 }

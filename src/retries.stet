@@ -13,8 +13,16 @@ pub data Lease { message_id: Text, receipt: Text, until: Moment }
 
 // Leases up to `limit` messages, starting with the one that has been due longest.
 pub fn lease(edit state: State, edit tx: Tx, limit: Int) -> List<Lease> {
+  claim every id: Text {
+    differs_only_in_offer((old state).messages.row(id), state.messages.row(id))
+  }
+
   var leases = List<Lease>()
   for id in state.messages.all_by(it => it.due).through(tx.now).limit(limit).keys() {
+    invariant every key: Text {
+      differs_only_in_offer((old state).messages.row(key), state.messages.row(key))
+    }
+
     message = state.message(id)
     if message.status is not :released(_) { panic("only released messages fall due") }
 
@@ -24,6 +32,13 @@ pub fn lease(edit state: State, edit tx: Tx, limit: Int) -> List<Lease> {
   }
 
   leases
+}
+
+spec fn differs_only_in_offer(before: Message?, after: Message?) -> Bool {
+  was = before else return after is none
+  now = after else return false
+  identical(now, Message { ..was, status: now.status })
+    and (was.status == now.status or (was.status is :released(_) and now.status is :released(_)))
 }
 
 pub fn accept(edit state: State, id: Str, receipt: Str) {
