@@ -1,0 +1,105 @@
+// Tests of the whole server: who may call each route, and what survives a failure.
+import server/access_test { Customer }
+import server/request_search
+import server/scenarios { Reply, TestClient, move_clock }
+import ./scenes {
+  accept_lease, admin, agent, automate, claim_group, Desk, issue_key, lease_one, open_desk, park,
+  preview, reject_lease, release_preview, with_server, worker,
+}
+
+with scenarios
+
+const one_of_each_rule: List<Text> = [
+  `{"op":"rename","each":"/a","field":"/b","to":"/c"}`,
+  `{"op":"split","each":"/a","field":"/c","separator":" ","into":["/b","/unit"]}`,
+  `{"op":"convert","each":"/a","field":"/b","from":"lb","to":"kg","unit_field":"/unit"}`,
+  `{"op":"default","each":"/a","field":"/d","value":1}`,
+]
+
+// Takes one sender's messages through every state, so that the searches below can reach each route.
+// All agents and workers serve the same carrier, so they share everything.
+fn set_up(name: Str) -> Customer {
+  _ = admin()
+    .put("/required-fields", `{"fields":[{"field":"/postcode"},{"each":"/a","field":"/b"}]}`)
+  (ann, bo, mill) = (agent(name), agent("{name}2"), worker("{name}3"))
+  group = park(mill, name, "1", `{"zip":"N1"}`).text_at("group")
+  _ = claim_group(ann, group)
+  _ = automate(ann, group, release_preview(ann, preview(ann, group)).text_at("repair"))
+  _ = park(mill, name, "2", `{"zip":"N2"}`)
+  _ = accept_lease(mill, lease_one(mill))
+  _ = reject_lease(mill, lease_one(mill))
+  _ = preview(ann, group, one_of_each_rule.join(","))
+
+  (former, former_id) = issue_key("{name}4", "agent")
+  _ = admin().delete("/keys/{former_id}")
+  Customer {
+    people: [ann, bo, mill],
+    staff: [admin()],
+    staff_only: ["/keys/*", "PUT /required-fields"],
+    refused: [
+      (ann, "POST /messages/*"),
+      (ann, "/leases"),
+      (mill, "/* except /messages/* /leases /required-fields /healthz"),
+      (mill, "GET /messages/*"),
+      (admin(), "/* except /keys/* /required-fields /healthz"),
+      (former, "/* except /healthz"),
+    ],
+  }
+}
+
+test "each route is only open to its own role" {
+  set_time_limit(5m)
+  access_test.run(with_server, set_up, [:shared("/*")])
+}
+
+test "no sequence of requests breaks a rule or gets a 500" (seed: request_search.Seed) {
+  set_time_limit(5m)
+  request_search.run(with_server, seed, set_up)
+}
+
+// The next three run many times, each with a crash, a power loss or a disk fault at another point.
+
+test "whatever fails, a parked message is kept, and a retry doesn't park it twice" {
+  with_server(() => {
+    Desk { ann, mill, group, .. } = open_desk()
+    first = simulate(() => park(mill, "acme", "2", `{"zip":"N2"}`))
+    retry = park(mill, "acme", "2", `{"zip":"N2"}`)
+    if first.end is :status(201) { expect retry.status() == 200 }
+    expect ann.get("/messages/{retry.text_at("id")}").text_at("original") == `{"zip":"N2"}`
+    expect ann.get("/groups/{group}").int_at("parked") == 2
+  })
+}
+
+test "whatever fails, a release happens whole or not at all, and only once" {
+  with_server(() => {
+    Desk { ann, mill, group, .. } = open_desk()
+    _ = park(mill, "acme", "2", `{"zip":"N2"}`)
+    shown = preview(ann, group)
+    first = simulate(() => release_preview(ann, shown))
+
+    left = ann.get("/groups/{group}").int_at("parked")
+    expect left == 0 or (left == 2 and first.end is not :status(200))
+    expect release_preview(ann, shown).status() == if left == 0 { 409 } else { 200 }
+    leased = mill.post("/leases", "")
+    expect leased.int_at("leases.size") == 2
+    for i in 0..2 {
+      expect leased.text_at("leases.{i}.body") == shown.text_at("results.{i}.body")
+    }
+  })
+}
+
+test "whatever fails, a released message is offered until it's accepted" {
+  with_server(() => {
+    Desk { ann, mill, group, message } = open_desk()
+    _ = release_preview(ann, preview(ann, group))
+    was_acknowledged = simulate(() => {
+      leased = lease_one(mill)
+      leased.end is :status(200) and accept_lease(mill, leased).end is :status(200)
+    })
+
+    move_clock(5m)
+    is_accepted = ann.get("/messages/{message}").text_at("status") == "accepted"
+    expect is_accepted or not was_acknowledged
+    expect lease_one(mill).int_at("leases.size") == if is_accepted { 0 } else { 1 }
+  })
+}
