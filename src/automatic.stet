@@ -7,6 +7,10 @@ import ./repair_rules { Rule }
 import ./state { Attempt, Automation, Message, State }
 import ./trials
 
+// An automatic repair runs inside the change that parks its message. That change would fail if it
+// took too long, so harder work is left to an agent.
+const max_effort = 1 << 20
+
 // Only a repair that was previewed and released on this very group can run unattended.
 pub fn turn_on(edit state: State, tx: Tx, group_id: Str, repair_id: Str) {
   var group = claims.held_group(state, group_id, tx.user_id, tx.now)
@@ -36,8 +40,10 @@ pub fn try_repair(edit state: State, id: Str, now: Moment) {
   if has_been_through(state, message, repair.rules) { return }
 
   required_fields = state.required_fields() else panic("the repair's preview needed them")
-  trial = trials.run(state.latest_body(id, message), repair.rules, required_fields)
-  :passed(repaired) = trial else return
+  body = state.latest_body(id, message)
+  if trials.effort(body, repair.rules, required_fields) > max_effort { return }
+
+  :passed(repaired) = trials.run(body, repair.rules, required_fields) else return
   if repaired.changes.is_empty() { return }  // It would only be rejected again.
 
   attempt = Attempt { repair_id, repaired, at: now, is_automatic: true }

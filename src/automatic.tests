@@ -38,6 +38,16 @@ test "an automatic repair only releases its own group's messages, and only those
   })
 }
 
+test "a message that would take too long to repair automatically is still parked" {
+  with_server(() => {
+    desk = open_desk()
+    _ = set_up_automatic(desk, "old_name", "{rename_zip},".repeat(31) + rename_zip)
+    body = `{"zip":"N2"}`.pad_end(32 << 10)
+    expect park(desk.mill, "acme", "2", body, "old_name").text_at("status") == "released"
+    expect park(desk.mill, "acme", "3", "{body} ", "old_name").text_at("status") == "parked"
+  })
+}
+
 const to_kg = `{"op":"convert","field":"/kg","from":"lb","to":"kg"}`
 const add_country = `{"op":"default","field":"/country","value":"GB"}`
 

@@ -14,6 +14,8 @@ const one_of_each_rule: List<Text> = [
   `{"op":"split","each":"/a","field":"/c","separator":" ","into":["/b","/unit"]}`,
   `{"op":"convert","each":"/a","field":"/b","from":"lb","to":"kg","unit_field":"/unit"}`,
   `{"op":"default","each":"/a","field":"/d","value":1}`,
+  `{"op":"default","field":"/e","value":"f"}`,
+  `{"op":"default","field":"/g","value":true}`,
 ]
 
 // Takes one sender's messages through every state, so that the searches below can reach each route.

@@ -7,9 +7,11 @@ import ./repair_rules { Rules }
 import ./state { Entry, Preview, State }
 import ./trials
 
-// A preview stops at whichever of these it reaches first, so that its release is one quick change.
+// A preview stops at whichever of these it reaches first, so that it takes a few seconds at most,
+// and its release is one quick change.
 const max_messages = 500
 const max_bytes = 2 << 20
+const max_effort = 16 << 20
 
 pub data Draft { preview: Preview, entries: List<(Text, Entry)> }
 
@@ -27,9 +29,9 @@ pub fn draft(
   required_fields = state.required_fields()
     else fail error.conflict("An admin has to set the required fields.", code: "no_required_fields")
 
-  var entries = List<(Text, Entry)>(), bytes = 0, next: Text? = none
+  var entries = List<(Text, Entry)>(), bytes = 0, effort = 0, next: Text? = none
   for row in state.messages.all_with_key(it => it.group, group_id).after(after else "") {
-    if entries.size == max_messages or bytes >= max_bytes {
+    if entries.size == max_messages or bytes >= max_bytes or effort >= max_effort {
       next = entries[entries.size - 1].0
       break
     }
@@ -38,6 +40,7 @@ pub fn draft(
     body = state.latest_body(id, message)
     trial = trials.run(body, rules, required_fields)
     bytes += body.size + trial.size()
+    effort += trials.effort(body, rules, required_fields)
     entries.push((id, Entry { attempts: message.attempts(), trial }))
   }
 

@@ -41,6 +41,12 @@ pub fn run(body: Str, rules: [Rule], required_fields: [RequiredField]) -> Trial 
   :passed(Repaired { body: after.json(), changes })
 }
 
+// Roughly how much work `run` could be, as the bytes that it may go through. A million take up to a
+// tenth of a second or so.
+pub fn effort(body: Str, rules: [Rule], required_fields: [RequiredField]) -> Int {
+  body.size * (rules.size + required_fields.count(wanted => wanted.each is not none))
+}
+
 // Returns none unless it's a JSON object that can be written back with nothing lost. A repeated
 // name or half a surrogate pair can't, and would be a change that no preview shows.
 fn read_message(body: Str) -> Tree? {

@@ -1,0 +1,149 @@
+// Runs the built server on real sockets and files, with the largest inputs that its limits allow.
+// It's given the program's path in PROGRAM, a free port in PORT, and its address in URL.
+import exec
+import json { Tree }
+import settings
+import web
+
+const admin_token = "a-long-token-for-the-admin"
+const max_message_bytes = 65_536
+
+// Starts the server, and waits until it says that it's ready.
+fn start() -> exec.Child {
+  program = settings.program("PROGRAM") else panic("PROGRAM isn't set")
+  options = exec.Start {
+    output: :pipe,
+    error: :inherit,
+    overrides: exec.any_environment(),
+    env: [exec.Variable { name: "ADMIN_TOKENS", value: "root:{admin_token}" }],
+  }
+
+  :started(server) = exec.start(program, options) else panic("the server didn't start")
+  if Exec.stream(server, :output)?.next() is none { panic("the server didn't start") }
+  server
+}
+
+fn client(token: Str) -> web.Client {
+  url = settings.url("URL") else panic("URL isn't set")
+  web.Client { site: web.site(url), auth: web.bearer_from_secret(copy token, url) }
+}
+
+fn issue_key(role: Str) -> web.Client {
+  key = json.object().put("name", role).put("role", role).finish()
+  client(client(admin_token).post_json<Tree>("/keys", key).at("token").text())
+}
+
+fn put(caller: web.Client, path: Url, body: Str) {
+  _ = caller.request(path, web.Request {
+    method: "PUT",
+    body: :bytes("application/json", copy body.bytes),
+  })
+}
+
+fn repeated(count: Size, items: Str) -> Text {
+  listed: List<Text> = List.filled(count, copy items)
+  "[{listed.join(",")}]"
+}
+
+fn park(
+  worker: web.Client,
+  sender: Str,
+  reference: Int,
+  body: Str,
+  errors: Str = `[{"code":"bad"}]`,
+) -> Tree {
+  sent = json.object().put("sender", sender).put("reference", "{reference}").put("body", body)
+  worker.post_json<Tree>("/messages", sent.raw("errors", errors).finish())
+}
+
+fn preview(agent: web.Client, group: Str, rules: Str) -> Tree {
+  put(agent, "/groups/{group}/claim", "")
+  agent.post_json<Tree>("/groups/{group}/previews", json.object().raw("rules", rules).finish())
+}
+
+fn release(agent: web.Client, shown: Tree) -> Tree {
+  agent.post_json<Tree>("/previews/{shown.at("id").text()}/release", `{}`)
+}
+
+fn verify(holds: Bool, what: Literal) {
+  if not holds { panic("this isn't so: {what}") }
+}
+
+// Every byte of it takes six to escape.
+fn park_largest_request(worker: web.Client, agent: web.Client) {
+  (label, body) = ("\u{1}".repeat(200), "\u{1}".repeat(max_message_bytes))
+  worst = json.object().put("code", label).put("field", label).put("detail", label.repeat(10))
+  id = park(worker, label, 0, body, repeated(100, worst.finish())).at("id").text()
+  verify(
+    agent.get_json<Tree>("/messages/{id}").at("original").text() == body,
+    "the original is kept",
+  )
+}
+
+// The most rules, of the slowest kind, on messages with the most parcels. These rules change
+// nothing, so the size of their results doesn't end the preview early.
+fn repair_largest_messages(worker: web.Client, agent: web.Client) {
+  body = json.object().raw("parcels", repeated((max_message_bytes - 20) / 8, `{"w":1}`)).finish()
+  rule = `{"op":"convert","each":"/parcels","field":"/w","from":"kg","to":"kg"}`
+  group = park(worker, "big", 0, body).at("group").text()
+  for n in 1..40 { _ = park(worker, "big", n, body) }
+
+  shown = preview(agent, group, repeated(50, rule))
+  verify(shown.at("passed").int() > 0 and shown.at("failed").int() == 0, "the large messages pass")
+  repair = release(agent, shown).at("repair").text()
+  put(agent, "/groups/{group}/automatic", json.object().put("repair", repair).finish())
+  verify(park(worker, "big", 40, body).at("status").text() == "parked", "another can be parked")
+}
+
+// The most changes that one message can have, in previews of the most bytes.
+fn repair_with_most_changes(worker: web.Client, agent: web.Client) {
+  body = json.object().raw("parcels", repeated(16_000, `{}`)).finish()
+  group = park(worker, "many", 0, body).at("group").text()
+  for n in 1..10 { _ = park(worker, "many", n, body) }
+
+  shown = preview(agent, group, `[{"op":"default","each":"/parcels","field":"/w","value":1}]`)
+  id = release(agent, shown).at("released").item(0).text()
+  attempts = agent.get_json<Tree>("/messages/{id}/attempts")
+  verify(
+    attempts.at("items").item(0).at("changes").items().count() == 16_000,
+    "each change is kept",
+  )
+  verify(
+    worker.post_json<Tree>("/leases?limit=20", `{}`).at("leases").items().count() > 0,
+    "they can be leased",
+  )
+}
+
+fn main() {
+  var server = start()
+  (worker, agent) = (issue_key("worker"), issue_key("agent"))
+  required = repeated(100, `{"each":"/parcels","field":"/w","kind":"number"}`)
+  put(client(admin_token), "/required-fields", json.object().raw("fields", required).finish())
+
+  // The fullest preview outlasts a kill, and what's released is what it showed.
+  var group = ""
+  for n in 0..501 {
+    group = park(worker, "acme", n, json.object().put("zip", n).finish()).at("group").text()
+  }
+
+  shown = preview(agent, group, `[{"op":"rename","field":"/zip","to":"/postcode"}]`)
+  verify(shown.at("passed").int() == 500 and shown.at("next").has_value(), "a preview takes 500")
+  _ = exec.stop(server, :kill, 0s)
+  server = start()
+  _ = release(agent, shown)
+  var bodies = List<Text>()
+  for _ in 0..26 {
+    leased = worker.post_json<Tree>("/leases?limit=20", `{}`)
+    bodies += leased.at("leases").items().map(lease => lease.at("body").text())
+  }
+
+  verify(
+    bodies == shown.at("results").items().map(entry => entry.at("body").text()),
+    "workers get what was shown",
+  )
+
+  park_largest_request(worker, agent)
+  repair_largest_messages(worker, agent)
+  repair_with_most_changes(worker, agent)
+  verify(exec.stop(server, :term, 10s) is :exited(0), "the server stops cleanly")
+}
