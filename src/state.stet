@@ -29,6 +29,9 @@ pub KeyIndexes is store.Indexes<Text, Key> {
 }
 
 pub fn State.is_active(self, key_id: Str) -> Bool {
+  // The rules and the routes both call this, so only this claim would notice a mistake in it.
+  claim result == (@keys.row(key_id)?.is_revoked == some(false))
+
   @keys.get(key_id) is some(key) and not key.is_revoked
 }
 
