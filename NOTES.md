@@ -13,8 +13,27 @@
 2. A release sends back exactly what its preview showed: every message that passed, as it was shown, and no other.
 3. A repair only touches the messages of the sender that it was made for.
 4. A message that fails again is never put through the same rule automatically.
-5. While I have claimed a group, nobody else can take it or release its messages.
+5. While I have claimed a group, no other agent can take it or release its messages.
 6. No message goes back without its required fields, or with a change that wasn't shown.
 7. A released message is offered to the workers until one says how it went, and never after one has accepted it.
 
 ## Other rules
+- A fault is the set of a message's error codes and fields. Details, order and repeats don't count. Senders, codes and fields are compared exactly, so workers should leave list positions out of a field.
+- Parking the same sender, reference and body again returns the message as it is now, and changes nothing. Another body under that reference gets 409. A failed retry has to be reported by `reject`, since under a new reference it would be a new message with no history.
+- No role includes another: an admin can't read messages, and every agent can read every sender's.
+- Revoking an agent's key ends their claims, and the automatic repairs that they turned on.
+- A group has one preview at a time, and a new one replaces it. Only its author can release it.
+- There are no previews until an admin has set the required fields. A preview can't be released once they've changed, or if one of its passing messages has been released since.
+- A message that passes is released even if the repair didn't change it, unless the repair is automatic.
+- Turning on an automatic repair takes the claim, and doesn't touch messages that are already parked. It runs even while the group is claimed, and any agent can turn it off.
+- An agent may put a message through the same rule again by hand, after seeing the preview.
+- Only a message's latest receipt is honored. It still works after five minutes, until another worker takes the message.
+- A null or a blank text counts as missing, and for a required field so does an empty list. A required field with `each` doesn't require the list itself.
+- A rename or a split never overwrites a value. The message fails the preview instead.
+- A pointer doesn't step into a list, and `each` reaches one list but not a list inside its items.
+- A conversion reads a number or its text, but not one with a comma, and writes a number. It rounds halves away from zero, and fails if a measurement would become 0. A unit field may spell its unit in the usual ways, such as "LBS".
+- A repaired message is compact JSON. Its spacing, its escapes and the order of its fields aren't listed as changes, and numbers that no rule converts keep their digits.
+- A message can't be repaired if it repeats a field's name, has half a surrogate pair or is over 100 levels deep.
+- An original can be 64 KiB and have 100 errors, and a repaired message can be 128 KiB. A repair has 1 to 50 rules, and there can be 100 required fields.
+- A preview takes the oldest 500 messages, or fewer if they come to 2 MiB with their results or would take more than a few seconds.
+- A message isn't repaired automatically if its size, times the number of rules and of required fields with `each`, is over 1 MiB.
