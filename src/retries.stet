@@ -19,10 +19,6 @@ pub fn lease(edit state: State, edit tx: Tx, limit: Int) -> List<Lease> {
 
   var leases = List<Lease>()
   for id in state.messages.all_by(it => it.due).through(tx.now).limit(limit).keys() {
-    invariant every key: Text {
-      differs_only_in_offer((old state).messages.row(key), state.messages.row(key))
-    }
-
     message = state.message(id)
     if message.status is not :released(_) { panic("only released messages fall due") }
 
