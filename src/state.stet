@@ -195,9 +195,10 @@ pub type State {
   pub previews: store.Table<Text, Preview, store.InMemory, PreviewIndexes> = store.Table(),
   pub entries: store.Table<(Text, Text), Entry> = store.Table(),  // by preview and message id
   pub repairs: store.Table<Text, Repair> = store.Table(),
-  // by message id, from 1
-  pub rejections: store.Table<(Text, Int), Rejection, store.OnDisk> = store.Table(),  // by attempt
+
+  // These two are by message id and the attempt's number, from 1.
   pub attempts: store.Table<(Text, Int), Attempt, store.OnDisk> = store.Table(),
+  pub rejections: store.Table<(Text, Int), Rejection, store.OnDisk> = store.Table(),
 }
 
 pub State is store.Tables
