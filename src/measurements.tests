@@ -13,6 +13,16 @@ fn convert(field: Str, from: Str = "inch", to: Str = "cm", unit_field: Text? = "
   rule.opt_text("unit_field", unit_field).finish()
 }
 
+fn rename(field: Str, to: Str) -> Text {
+  json.object().put("op", "rename").put("field", field).put("to", to).finish()
+}
+
+fn fill_in(field: Str, value: Str) -> Text {
+  json.object().put("op", "default").put("field", field).raw("value", value).finish()
+}
+
+fn in_each(list: Str, rule: Str) -> Text { `{"each":` + json.quote(list) + "," + rule[1..] }
+
 fn three_rules(from: Str = "inch", to: Str = "cm") -> List<Text> {
   ["/length", "/width", "/height"].map(field => convert(field, from, to))
 }
@@ -62,4 +72,178 @@ test "a worker gets all three sizes converted, by a release or automatically" wi
     expect lease_one(mill).text_at("leases.0.body")
       == `{"id":2,"length":50.8,"width":25.4,"height":12.7,"unit":"cm"}`
   })
+}
+
+// ## Drawn repairs
+
+// Converting among these only adds or drops zeros, so the tests need none of the code's arithmetic.
+table Metric | zeros: Int {
+  mm         | 0
+  cm         | 1
+  m          | 3
+}
+
+type Side = length | width | height
+
+// More than any drawn repair can drop.
+const spare_zeros = 30
+
+fn Side.number(self, zeros: Int) -> Text { "{Int(self) + 1}{"0".repeat(spare_zeros + zeros)}" }
+
+type Name = length | width | height | unit | other
+
+type Edit = convert(Name, Metric, Metric) | convert_two(Metric) | rename(Name, Name) | restate_unit
+
+type Edits = List<Edit> where it.size <= 8
+
+// These rules use and reuse a few names as they like. Each side has a first digit of its own, which
+// tells how long it really is, wherever it ends up.
+test "no repair passes with a named measurement of the wrong size" (unit: Metric, edits: Edits) {
+  var rules = List<Text>(), named = List<Name>()
+  for step in edits {
+    match step {
+      :convert(name, from, to) => {
+        rules.push(convert("/{name.name}", from.name, to.name))
+        named.push(name)
+      }
+      :convert_two(to) => {
+        rules += [convert("/length", unit.name, to.name), convert("/width", unit.name, to.name)]
+        named += [:length, :width]
+      }
+      :rename(from, to) => rules.push(rename("/{from.name}", "/{to.name}"))
+      :restate_unit => rules.push(fill_in("/unit", json.quote(unit.name)))
+    }
+  }
+
+  var sent = json.object().put("unit", unit.name)
+  for side in Side.all { sent = sent.raw(side.name, side.number(0)) }
+  message = json.Tree.read_json(repaired(sent.finish(), rules)) else return
+  stated = Metric.from_name(message.get("unit")?.as_text() else return) else panic("it's a unit")
+  for name in named {
+    if message.get(name.name) is some(:number(number)) {
+      expect Side.all.any(side => number.source == side.number(unit.zeros - stated.zeros))
+    }
+  }
+}
+
+// A model of one parcel, in which each side keeps its own unit and has no name to lose.
+type Gap = missing | null | blank
+data Sent { unit: Metric, gap: (Side, Gap)? }
+data Measured { unit: Metric, zeros: Int = 0 }
+data Parcel { stated: Metric, gap: (Side, Gap)?, sides: List<Measured> }
+
+fn Sent.parcel(self) -> Parcel {
+  Parcel { stated: @unit, gap: @gap, sides: Side.all.map(_ => Measured { unit: @unit }) }
+}
+
+fn Parcel.has(self, side: Side) -> Bool { @gap.map(gap => gap.0) != side }
+
+fn Parcel.convert(edit self, side: Side, from: Metric, to: Metric, has_unit_field: Bool) {
+  was = @sides[Int(side)]
+  if not @has(side) or (has_unit_field and was.unit != from) { return }
+  @sides[Int(side)] = Measured { unit: to, zeros: was.zeros + from.zeros - to.zeros }
+  if has_unit_field { @stated = to }
+}
+
+// A message with one parcel or a list of them, and the rules that it has been through.
+data Shipment {
+  parcels: List<Parcel>,
+  is_list: Bool,
+  holder_name: Text = "parcels",
+  unit_name: Text = "unit",
+  side_names: List<Text> = ["length", "width", "height"],
+  named: List<Side> = [],
+  rules: List<Text> = [],
+}
+
+fn Shipment.body(self) -> Text {
+  objects = @parcels.map(parcel => {
+    var object = json.object().put(@unit_name, parcel.stated.name)
+    for at, side in Side.all {
+      value: Text = match parcel.gap {
+        some((empty, :missing)) if empty == side => continue
+        some((empty, :null)) if empty == side => "null"
+        some((empty, :blank)) if empty == side => `" "`
+        else => side.number(parcel.sides[at].zeros)
+      }
+
+      object = object.raw(@side_names[at], value)
+    }
+
+    object.finish()
+  })
+
+  held = if @is_list { "[{objects.join(",")}]" } else { objects[0] }
+  json.object().raw(@holder_name, held).finish()
+}
+
+fn Shipment.pointer(self, name: Str) -> Text {
+  if @is_list { "/{name}" } else { "/{@holder_name}/{name}" }
+}
+
+fn Shipment.add_parcel_rule(edit self, rule: Str) {
+  @rules.push(if @is_list { in_each("/{@holder_name}", rule) } else { rule })
+}
+
+fn Shipment.convert(edit self, side: Side, from: Metric, to: Metric, has_unit_field: Bool = true) {
+  unit_field: Text? = if has_unit_field { @pointer(@unit_name) } else { none }
+  @add_parcel_rule(convert(@pointer(@side_names[Int(side)]), from.name, to.name, unit_field))
+  if has_unit_field { @named.push(side) }
+  for edit parcel in @parcels { parcel.convert(side, from, to, has_unit_field) }
+}
+
+// Returns the new name, which begins with the old one.
+fn Shipment.rename_in_parcels(edit self, name: Str) -> Text {
+  @add_parcel_rule(rename(@pointer(name), @pointer("{name}_")))
+  "{name}_"
+}
+
+type Step =
+  | convert_all(Metric, Metric)
+  | convert(Side, Metric, Metric)
+  | convert_without_unit_field(Side, Metric, Metric)
+  | rename_side(Side)
+  | rename_unit
+  | rename_holder
+
+type Steps = List<Step> where it.size <= 8
+
+fn Shipment.apply(edit self, step: Step) {
+  match step {
+    :convert_all(from, to) => for side in Side.all { @convert(side, from, to) }
+    :convert(side, from, to) => @convert(side, from, to)
+    :convert_without_unit_field(side, from, to) => @convert(side, from, to, has_unit_field: false)
+    :rename_side(side) => @side_names[Int(side)] = @rename_in_parcels(@side_names[Int(side)])
+    :rename_unit => @unit_name = @rename_in_parcels(@unit_name)
+    :rename_holder => {
+      @rules.push(rename("/{@holder_name}", "/{@holder_name}_"))
+      @holder_name += "_"
+    }
+  }
+}
+
+fn Shipment.outcome(self) -> Text {
+  mixed = @parcels.find_where(parcel => {
+    @named.any(side => parcel.has(side) and parcel.sides[Int(side)].unit != parcel.stated)
+  })
+
+  at = mixed else return @body()
+  "/{@holder_name}{if @is_list { "/{at}" } else { "" }}/{@unit_name}: mixed_units"
+}
+
+fn with_sorted_names(outcome: Str) -> Text {
+  var tree = json.Tree.read_json(outcome) else return outcome
+  tree.sort()
+  tree.json()
+}
+
+test "repairs agree with a model of parcels" (first: Sent, second: Sent?, steps: Steps) {
+  var shipment = Shipment { parcels: [first.parcel()], is_list: second is not none }
+  if second is some(sent) { shipment.parcels.push(sent.parcel()) }
+  body = shipment.body()
+  for step in steps {
+    shipment.apply(step)
+    expect with_sorted_names(repaired(body, shipment.rules))
+      == with_sorted_names(shipment.outcome())
+  }
 }
