@@ -10,9 +10,9 @@ fn is_pointer(text: Str) -> Bool {
   text.starts_with("/") and text.count("~") == text.count("~0") + text.count("~1")
 }
 
-fn names_in(pointer: Pointer) -> List<Text> {
-  pointer[1..].split('/').map(name => name.replace("~1", "/").replace("~0", "~"))
-}
+fn names_in(pointer: Pointer) -> List<Text> { pointer[1..].split('/').map(unescaped) }
+
+fn unescaped(name: Str) -> Text { name.replace("~1", "/").replace("~0", "~") }
 
 // The pointer to the member `name` of the object at `parent`.
 pub fn child(parent: Str, name: Str) -> Text {
@@ -33,17 +33,18 @@ pub type Reason =
   | not_allowed
   | unreadable
   | too_large
+  | mixed_units
 
-pub fn get(tree: Tree, pointer: Pointer) -> Tree? { find(tree, names_in(pointer)) }
-
-fn find(tree: Tree, names: [Text]) -> read Tree? {
-  name = names.first() else return tree
-  find(try tree.get(name), names[1..])
+// `path` is a pointer of any length, or "" for the whole tree.
+pub fn get(tree: Tree, path: Str) -> read Tree? {
+  rest = path.strip_prefix("/") else return tree
+  (name, _) = rest.cut('/')
+  get(try tree.get(unescaped(name)), rest[name.size..])
 }
 
 // Like `get`, but a null or a blank text counts as missing.
-pub fn filled(tree: Tree, pointer: Pointer) -> Tree? {
-  value = try get(tree, pointer)
+pub fn filled(tree: Tree, path: Str) -> Tree? {
+  value = try get(tree, path)
   match value {
     :null => none
     :text(text) if text.is_blank() => none
@@ -52,21 +53,21 @@ pub fn filled(tree: Tree, pointer: Pointer) -> Tree? {
 }
 
 pub fn remove(edit tree: Tree, pointer: Pointer) -> Tree? {
+  if get(tree, pointer) is none { return none }
   names = names_in(pointer)
-  if find(tree, names) is none { return none }
   tree.remove_at(names.map(name => name[..]))
 }
 
 // Sets a field, and adds any objects that are missing on the way to it. Fails if something other
 // than an object is in the way.
 pub fn set(edit tree: Tree, pointer: Pointer, take value: Tree) {
-  names = names_in(pointer)
-  for depth in 0..names.size {
-    if find(tree, names[..depth]) is some(parent) and parent is not :object(_) {
+  for at, byte in pointer.bytes {
+    if byte == '/' and get(tree, pointer[..at]) is some(parent) and parent is not :object(_) {
       fail Problem { field: pointer, reason: :target_taken }
     }
   }
 
+  names = names_in(pointer)
   if not tree.put_at(names.map(name => name[..]), value) { panic("only objects are on the way") }
 }
 

@@ -46,6 +46,179 @@ test "all three sizes are converted, in any order" {
   expect repaired(in_inches, [rules[a], rules[b], rules[c]]) == in_cm
 }
 
+test "one repair serves orders in several units" {
+  rules = three_rules() + three_rules("mm")
+  expect repaired(in_inches, rules) == in_cm
+  expect repaired(`{"length":100,"width":80,"height":40,"unit":"mm"}`, rules)
+    == `{"length":10,"width":8,"height":4,"unit":"cm"}`
+  kept = `{"length":30,"width":20,"height":10,"unit":"cm"}`
+  expect repaired(kept, rules) == kept
+}
+
+const two_sizes = `{"length":10,"width":8,"unit":"in"}`
+
+test "a size that's missing doesn't count, but one that isn't a number fails" {
+  expect repaired(two_sizes, three_rules()) == `{"length":25.4,"width":20.32,"unit":"cm"}`
+  expect repaired(`{"length":10,"width":8,"height":"n/a","unit":"in"}`, three_rules())
+    == "/height: not_a_number"
+}
+
+fn parcels(items: [Text]) -> Text { json.object().raw_list("parcels", items).finish() }
+
+fn in_parcels(rules: [Text]) -> List<Text> { rules.map(rule => in_each("/parcels", rule)) }
+
+test "each parcel is judged by itself" {
+  kept = `{"length":30,"width":20,"height":10,"unit":"cm"}`
+  expect repaired(parcels([in_inches, kept]), in_parcels(three_rules())) == parcels([in_cm, kept])
+}
+
+test "sizes that would end up in different units fail" {
+  rules = [convert("/length"), convert("/width", each("inch", "cm"), "mm")]
+  expect repaired(two_sizes, rules) == "/unit: mixed_units"
+  expect repaired(parcels([two_sizes, two_sizes]), in_parcels(rules))
+    == "/parcels/0/unit: mixed_units"
+}
+
+test "a converted measurement can be converted onward" {
+  rules = [convert("/weight", "lb", "kg"), convert("/weight", "kg", "g")]
+  expect repaired(`{"weight":10,"unit":"lb"}`, rules) == `{"weight":4536,"unit":"g"}`
+}
+
+test "a measurement isn't converted twice, even under a new name" {
+  body = `{"length":10,"unit":"in"}`
+  expect repaired(body, [convert("/length"), convert("/length")]) == `{"length":25.4,"unit":"cm"}`
+  expect repaired(body, [convert("/length"), rename("/length", "/len"), convert("/len")])
+    == `{"unit":"cm","len":25.4}`
+}
+
+test "a measurement that no rule names is left alone" {
+  expect repaired(two_sizes, [convert("/length")]) == `{"length":25.4,"width":8,"unit":"cm"}`
+}
+
+test "a size that takes a converted one's name is still in the message's unit" {
+  rules = [convert("/length"), rename("/length", "/len"), rename("/width", "/length")]
+  expect repaired(two_sizes, rules) == "/unit: mixed_units"
+  expect repaired(two_sizes, rules + [convert("/length")])
+    == `{"unit":"cm","len":25.4,"length":20.32}`
+}
+
+test "sizes that are split off after a conversion are in the message's unit" {
+  split = `{"op":"split","field":"/end","separator":"x","into":["/width","/height"]}`
+  body = `{"length":10,"end":"8x4","unit":"in"}`
+  expect repaired(body, three_rules() + [split]) == "/unit: mixed_units"
+  expect repaired(body, [convert("/length"), split] + three_rules())
+    == `{"length":25.4,"unit":"cm","width":20.32,"height":10.16}`
+}
+
+test "a default is converted if it comes before its field's conversion, and not if it comes after" {
+  height = fill_in("/height", "4")
+  expect repaired(two_sizes, [convert("/length"), height] + three_rules())
+    == `{"length":25.4,"width":20.32,"unit":"cm","height":10.16}`
+  expect repaired(two_sizes, three_rules() + [height])
+    == `{"length":25.4,"width":20.32,"unit":"cm","height":4}`
+}
+
+test "a size and its unit can both be defaults" {
+  rules = three_rules() + [fill_in("/height", "4"), fill_in("/unit", `"cm"`)]
+  expect repaired(`{}`, rules) == `{"height":4,"unit":"cm"}`
+}
+
+test "a default can give a message its unit, but can't mislabel a converted size" {
+  inches = fill_in("/unit", `"in"`)
+  expect repaired(`{"length":10,"width":8,"height":4}`, [inches] + three_rules()) == in_cm
+  expect repaired(in_inches, three_rules() + [rename("/unit", "/old"), inches])
+    == "/unit: mixed_units"
+}
+
+test "unit fields that share a name in turn are kept apart" {
+  rules = [
+    convert("/length"),
+    rename("/unit", "/length_unit"),
+    rename("/per", "/unit"),
+    convert("/weight", "lb", "kg"),
+    rename("/unit", "/weight_unit"),
+  ]
+
+  expect repaired(`{"length":10,"unit":"in","weight":10,"per":"lb"}`, rules)
+    == `{"length":25.4,"weight":4.536,"length_unit":"cm","weight_unit":"kg"}`
+}
+
+test "sizes in a unit that's missing or unknown are left alone" {
+  body = each(`{"length":10,"width":8}`, `{"length":10,"width":8,"unit":"hands"}`)
+  expect repaired(body, three_rules()) == body
+}
+
+test "a conversion with no unit field can't leave named sizes in the wrong units" {
+  length = convert("/length", unit_field: none)
+  body = each(two_sizes[..], `{"length":10,"unit":"in"}`, `{"length":10,"unit":"hands"}`)
+  expect repaired(body, [length] + three_rules("ft")) == "/unit: mixed_units"
+  expect repaired(
+    `{"length":10,"width":8}`,
+    [length, convert("/width", to: "mm", unit_field: none)] + three_rules(),
+  ) == "/unit: mixed_units"
+}
+
+test "converting a neighbor doesn't give a size a unit that it never had" {
+  rules = [
+    convert("/length", unit_field: none),
+    convert("/length", "cm", "mm"),
+    convert("/width", "mm", "mm"),
+  ]
+  expect repaired(`{"length":10,"width":8}`, rules) == "/unit: mixed_units"
+}
+
+test "a converted measurement or its unit can be moved inside itself" {
+  body = `{"length":10,"unit":"in"}`
+  expect repaired(body, [convert("/length"), rename("/length", "/length/value")])
+    == `{"unit":"cm","length":{"value":25.4}}`
+  expect repaired(body, [convert("/length"), rename("/unit", "/unit/code")])
+    == `{"length":25.4,"unit":{"code":"cm"}}`
+}
+
+test "a measurement that's named with two unit fields has to agree with those that it has" {
+  rules = ["inch", "mm"].flat_map(from => [
+    convert("/length", from),
+    convert("/length", from, unit_field: "/uom"),
+  ])
+  expect repaired(`{"length":10,"unit":"ft","uom":"cm"}`, rules) == "/uom: mixed_units"
+  expect repaired(`{"length":10,"unit":"mm"}`, rules) == `{"length":1,"unit":"cm"}`
+  expect repaired(`{"length":10,"uom":"mm"}`, rules) == `{"length":1,"uom":"cm"}`
+}
+
+test "a size doesn't inherit the unit of a default that was split" {
+  split = `{"op":"split","field":"/height","separator":"x","into":["/a","/b"]}`
+  rules = [
+    convert("/length"),
+    convert("/height"),
+    fill_in("/height", `"1x2"`),
+    split,
+    rename("/width", "/height"),
+  ]
+  expect repaired(two_sizes, rules) == "/unit: mixed_units"
+}
+
+test "a conversion doesn't overwrite a unit field that isn't a text" {
+  rules = [convert("/length", unit_field: none), convert("/length", "cm", "mm")]
+  expect repaired(`{"length":10,"unit":{"code":1}}`, rules) == "/unit: target_taken"
+}
+
+test "a message with mixed units is shown as failing, and is never sent back" with scenarios {
+  with_server(() => {
+    Desk { ann, mill, .. } = open_desk()
+    require_field("/id")
+    group = park(mill, "acme", "2", with_id(two_sizes), "bad_unit").text_at("group")
+    _ = park(mill, "acme", "3", `{"id":2,"length":10,"unit":"in"}`, "bad_unit")
+    _ = claim_group(ann, group)
+    shown = preview(ann, group, "{convert("/length")},{convert("/width", to: "mm")}")
+    expect shown.json_at("results.0.problems") == `[{"field":"/unit","reason":"mixed_units"}]`
+
+    released = release_preview(ann, shown)
+    expect released.json_at("released") == json.encode([shown.text_at("results.1.message")])
+    expect automate(ann, group, released.text_at("repair")).status() == 200
+    expect park(mill, "acme", "4", with_id(two_sizes), "bad_unit").text_at("status") == "parked"
+  })
+}
+
 test "a worker gets all three sizes converted, by a release or automatically" with scenarios {
   with_server(() => {
     Desk { ann, mill, .. } = open_desk()

@@ -2,6 +2,7 @@
 // that the rule reads, and fails with a Problem if it has it but the rule can't be carried out.
 import json { Json, Tree }
 import ./fields { Pointer, Problem }
+import ./measurements { Field, Ledger }
 import ./units { Places, Unit }
 
 // Every rule has a `field`. With `each`, which names a list, it's applied to each of that list's
@@ -24,7 +25,8 @@ pub Constant is Json { tag = :untagged }
 
 pub data Default { each: Pointer?, field: Pointer, value: Constant }
 
-// With a `unit_field`, it only converts a value whose unit is `from`, and then sets that to `to`.
+// With a `unit_field`, it only converts a value that's really in the unit `from`, and then sets
+// that field to `to`.
 pub data Convert {
   each: Pointer?,
   field: Pointer,
@@ -60,12 +62,21 @@ pub fn overlap(first: [Rule], second: [Rule]) -> Bool {
 
 // ## Applying rules
 
-pub fn Rule.apply(self, edit message: Tree) {
-  list = @aim().each else return @apply_to(edit message)
+// `ledger` has what the repair's earlier rules did to this message.
+pub fn Rule.apply(self, edit message: Tree, edit ledger: Ledger) {
+  match self {
+    :rename(rule) => ledger.note_rename(Field { each: rule.each, path: rule.field }, rule.to)
+    :convert(rule) => if rule.unit_field is some(path) {
+      ledger.note_named(rule.locate(rule.field), rule.locate(path))
+    }
+    :split(_) | :default(_) => {}
+  }
+
+  list = @aim().each else return @apply_to(edit message, 0, edit ledger)
   some(:list(found)) = fields.get(message, list) else return
   var items = copy found
   for index, edit item in items {
-    @apply_to(edit item) catch problem {
+    @apply_to(edit item, index, edit ledger) catch problem {
       fail Problem { ..problem, field: "{list}/{index}{problem.field}" }
     }
   }
@@ -73,12 +84,12 @@ pub fn Rule.apply(self, edit message: Tree) {
   fields.set(edit message, list, :list(items))
 }
 
-fn Rule.apply_to(self, edit object: Tree) {
+fn Rule.apply_to(self, edit object: Tree, index: Int, edit ledger: Ledger) {
   match self {
     :rename(rule) => rule.apply_to(edit object)
-    :split(rule) => rule.apply_to(edit object)
-    :default(rule) => rule.apply_to(edit object)
-    :convert(rule) => rule.apply_to(edit object)
+    :split(rule) => rule.apply_to(edit object, index, edit ledger)
+    :default(rule) => rule.apply_to(edit object, index, edit ledger)
+    :convert(rule) => rule.apply_to(edit object, index, edit ledger)
   }
 }
 
@@ -88,10 +99,11 @@ fn Rename.apply_to(self, edit object: Tree) {
 }
 
 // The last target gets all that's left, so no part of the text is dropped.
-fn Split.apply_to(self, edit object: Tree) {
+fn Split.apply_to(self, edit object: Tree, index: Int, edit ledger: Ledger) {
   value = fields.filled(object, @field) else return
   var rest = value.as_text() else fail Problem { field: @field, reason: :wrong_type }
   _ = fields.remove(edit object, @field)
+  ledger.note_removal(index, Field { each: @each, path: @field })
   last = @into.size - 1
   for target in @into[..last] {
     (part, after) = rest.trim().cut_text(@separator)
@@ -102,7 +114,7 @@ fn Split.apply_to(self, edit object: Tree) {
   fields.fill(edit object, @into[last], json.from_text(rest.trim()))
 }
 
-fn Default.apply_to(self, edit object: Tree) {
+fn Default.apply_to(self, edit object: Tree, index: Int, edit ledger: Ledger) {
   if fields.filled(object, @field) is not none { return }
   value: Tree = match @value {
     :text(text) => :text(text)
@@ -111,14 +123,23 @@ fn Default.apply_to(self, edit object: Tree) {
   }
 
   fields.set(edit object, @field, value)
+  ledger.note_default(object, index, Field { each: @each, path: @field })
 }
 
-fn Convert.apply_to(self, edit object: Tree) {
+fn Convert.locate(self, path: Pointer) -> Field { Field { each: @each, path } }
+
+fn Convert.apply_to(self, edit object: Tree, index: Int, edit ledger: Ledger) {
   value = fields.filled(object, @field) else return
-  if @unit_field is some(unit_field) {
-    some(:text(unit)) = fields.get(object, unit_field) else return
-    if not @from.is_spelled(unit) { return }
-    fields.set(edit object, unit_field, json.from_text(@to.name))
+  measurement = @locate(@field)
+  if @unit_field is some(path) {
+    unit_field = @locate(path)
+    if ledger.unit_of(object, index, measurement, unit_field) != @from { return }
+    if fields.filled(object, path) is some(stated) and stated is not :text(_) {
+      fail Problem { field: path, reason: :target_taken }
+    }
+
+    ledger.note_given_unit(object, index, unit_field)
+    fields.set(edit object, path, json.from_text(@to.name))
   }
 
   written = match value {
@@ -139,4 +160,5 @@ fn Convert.apply_to(self, edit object: Tree) {
 
   number = json.Number.of(converted) else panic("a conversion gives a JSON number")
   fields.set(edit object, @field, :number(number))
+  ledger.note_conversion(index, measurement, @to)
 }

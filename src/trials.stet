@@ -2,6 +2,7 @@
 import json { Tree }
 import ./diff { Change }
 import ./fields { Problem, Reason }
+import ./measurements { Ledger }
 import ./repair_rules { Rule }
 import ./required { RequiredField }
 
@@ -17,13 +18,13 @@ pub data Failed { problems: List<Problem>, rule: Int?, changes: List<Change> }
 
 pub type Trial = passed(Repaired) | failed(Failed)
 
-// Applies the rules in order, and then checks the required fields.
+// Applies the rules in order, and then checks the units and the required fields.
 pub fn run(body: Str, rules: [Rule], required_fields: [RequiredField]) -> Trial {
   before = read_message(body) else return failed_whole(:unreadable, none)
-  var after = copy before
+  var after = copy before, ledger = Ledger()
   for position, rule in rules {
     var next = copy after
-    rule.apply(edit next) catch problem {
+    rule.apply(edit next, edit ledger) catch problem {
       changes = diff.changes(before, after)
       return :failed(Failed { problems: [problem], rule: position, changes })
     }
@@ -36,7 +37,7 @@ pub fn run(body: Str, rules: [Rule], required_fields: [RequiredField]) -> Trial 
   }
 
   changes = diff.changes(before, after)
-  problems = required.problems(after, required_fields)
+  problems = ledger.problems(after) + required.problems(after, required_fields)
   if not problems.is_empty() { return :failed(Failed { problems, rule: none, changes }) }
   :passed(Repaired { body: after.json(), changes })
 }

@@ -21,10 +21,11 @@ pub table Unit | quantity: Quantity | size: u64             | spellings: Str {
 
 pub Unit is Json
 
-pub fn Unit.is_spelled(self, written: Str) -> Bool {
-  word = written.trim().lower_ascii()
-  word == @name or @spellings.words().any(spelling => spelling == word)
-}
+const by_spelling: Map<Text, Unit> = Map.of_pairs(
+  Unit.all.flat_map(unit => "{unit.name} {unit.spellings}".words().map(word => (copy word, unit)))
+)
+
+pub fn spelled(written: Str) -> Unit? { by_spelling.get(written.trim().lower_ascii()) }
 
 pub type Places = Int where 0 <= it <= 9
 

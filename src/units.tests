@@ -35,7 +35,7 @@ test "pounds convert as they do in floating point, to the nearest gram" (hundred
 test "no spelling stands for two units" {
   for unit in Unit.all {
     for word in "{unit.name} {unit.spellings}".words() {
-      expect Unit.all.filter(other => other.is_spelled(" {word.upper_ascii()}")) == [unit]
+      expect spelled(" {word.upper_ascii()}") == unit
     }
   }
 }

@@ -1,0 +1,159 @@
+// Keeping track of the unit that each measurement is really in, while a repair runs. Its unit field
+// can't tell, since converting a neighbor rewrites that.
+import json { Tree }
+import ./fields { Problem }
+import ./units { Unit }
+
+// A field of the message or, with `each`, of every item of that list. It's used with an `index`,
+// which is the item's position, or 0 for the message. Renames can make it longer than a Pointer.
+pub data Field { each: Text?, path: Text }
+
+// Where it is once `from` has been renamed. It also moves with an object or a list that holds it.
+fn Field.renamed(self, from: Field, to: Str) -> Field {
+  if @each == from.each {
+    return Field { each: @each, path: moved(@path, from.path, to) }
+  }
+
+  if from.each is not none { return self }
+  Field { each: @each.map(list => moved(list, from.path, to)), path: @path }
+}
+
+fn moved(path: Str, from: Str, to: Str) -> Text {
+  rest = path.strip_prefix(from) else return path
+  if rest.is_empty() or rest.starts_with("/") { "{to}{rest}" } else { path }
+}
+
+// Returns none if the field is missing, or doesn't spell a unit.
+fn stated_unit(object: Tree, unit_field: Field) -> Unit? {
+  units.spelled(try fields.get(object, unit_field.path)?.as_text())
+}
+
+// The units of some fields, by index. A unit is none if it isn't known.
+type Notes { by_field: Map<Field, Map<Int, Unit?>> = Map() }
+
+fn Notes.get(self, field: Field, index: Int) -> Unit?? { (try @by_field.get(field)).get(index) }
+
+fn Notes.put(edit self, field: Field, index: Int, unit: Unit?) {
+  @by_field.get_or_insert(field, Map()).put(index, unit)
+}
+
+fn Notes.renamed(self, from: Field, to: Str) -> Notes {
+  var notes = Notes {}
+  for field, by_index in @by_field {
+    edit merged = notes.by_field.get_or_insert(field.renamed(from, to), Map())
+    for index, unit in by_index { merged.put(index, unit) }
+  }
+
+  notes
+}
+
+// A measurement and its unit field, as a conversion names them. They have to agree in the end
+// wherever they've been moved to, and so does whatever has taken their names. So each conversion
+// has one of these that follows renames, and one that doesn't.
+data Named { measurement: Field, unit_field: Field, follows_renames: Bool }
+
+fn Named.is_in(self, object: Tree) -> Bool {
+  value = fields.filled(object, @measurement.path) else return false
+  if @follows_renames { return true }
+
+  // An old name may be unused by now, or be that of an object which the field was moved into.
+  value is not :object(_) and fields.filled(object, @unit_field.path) is some(:text(_))
+}
+
+// What a repair has done so far to one message's measurements.
+pub type Ledger {
+  known: Notes = Notes {},  // The unit of each measurement that has been written or checked.
+  given: Notes = Notes {},  // What each unit field stated before the repair rewrote it.
+  named: List<Named> = [],
+}
+
+pub fn Ledger.new() -> Ledger { Ledger {} }
+
+// The unit that a measurement is really in, if that's known.
+pub fn Ledger.unit_of(
+  self,
+  object: Tree,
+  index: Int,
+  measurement: Field,
+  unit_field: Field,
+) -> Unit? {
+  @known.get(measurement, index) else @given_unit(object, index, unit_field)
+}
+
+fn Ledger.given_unit(self, object: Tree, index: Int, unit_field: Field) -> Unit? {
+  @given.get(unit_field, index) else stated_unit(object, unit_field)
+}
+
+// ## What the rules report
+
+pub fn Ledger.note_named(edit self, measurement: Field, unit_field: Field) {
+  for follows_renames in [false, true] {
+    @named.push_unique(Named { measurement, unit_field, follows_renames })
+  }
+}
+
+pub fn Ledger.note_rename(edit self, from: Field, to: Str) {
+  @known = @known.renamed(from, to)
+  @given = @given.renamed(from, to)
+  for edit named in @named {
+    if named.follows_renames {
+      named.measurement = named.measurement.renamed(from, to)
+      named.unit_field = named.unit_field.renamed(from, to)
+    }
+  }
+}
+
+// Call this before a unit field is rewritten.
+pub fn Ledger.note_given_unit(edit self, object: Tree, index: Int, unit_field: Field) {
+  @given.put(unit_field, index, @given_unit(object, index, unit_field))
+}
+
+pub fn Ledger.note_conversion(edit self, index: Int, measurement: Field, to: Unit) {
+  @known.put(measurement, index, to)
+}
+
+pub fn Ledger.note_removal(edit self, index: Int, field: Field) {
+  if edit @known.by_field.get(field) is some(by_index) { _ = by_index.swap_remove(index) }
+}
+
+// A default that comes after its field's conversion is in the unit that's stated by then.
+pub fn Ledger.note_default(edit self, object: Tree, index: Int, field: Field) {
+  named = @named.last_where(it => it.measurement == field) else return
+  if stated_unit(object, named.unit_field) is some(unit) { @known.put(field, index, unit) }
+}
+
+// ## Checking the result
+
+// Returns a problem for each unit field that doesn't agree with all of its measurements. In a list,
+// it's about the first such item.
+pub fn Ledger.problems(take self, message: Tree) -> List<Problem> {
+  @named.group_by(it => it.unit_field).filter_map((unit_field, named) => {
+    Problem { field: try @find_mixed(message, unit_field, named), reason: :mixed_units }
+  })
+}
+
+fn Ledger.find_mixed(edit self, message: Tree, unit_field: Field, named: [Named]) -> Text? {
+  list = unit_field.each
+    else return if @is_mixed(message, 0, unit_field, named) { unit_field.path } else { none }
+  some(:list(items)) = fields.get(message, list) else return none
+  for index, item in items {
+    if @is_mixed(item, index, unit_field, named) { return "{list}/{index}{unit_field.path}" }
+  }
+
+  none
+}
+
+fn Ledger.is_mixed(edit self, object: Tree, index: Int, unit_field: Field, named: [Named]) -> Bool {
+  is_stated = fields.filled(object, unit_field.path) is not none
+  var found: List<Unit?> = if is_stated { [stated_unit(object, unit_field)] } else { [] }
+  for it in named {
+    if not it.is_in(object) { continue }
+    unit = @unit_of(object, index, it.measurement, unit_field)
+    if is_stated or unit is not none { found.push_unique(unit) }
+
+    // Any other unit field that it's named with has to agree too.
+    if unit is not none { @known.put(it.measurement, index, unit) }
+  }
+
+  found.size > 1
+}
