@@ -95,6 +95,27 @@ fn repair_largest_messages(worker: web.Client, agent: web.Client) {
   verify(park(worker, "big", 40, body).at("status").text() == "parked", "another can be parked")
 }
 
+// The most parcels whose sizes share a unit field, under the most conversions that name it.
+fn convert_most_sizes(worker: web.Client, agent: web.Client) {
+  count = (max_message_bytes - 20) / 22
+  body = json.object().raw("parcels", repeated(count, `{"w":1,"h":2,"u":"m"}`)).finish()
+  group = park(worker, "sizes", 0, body).at("group").text()
+  for n in 1..10 { _ = park(worker, "sizes", n, body) }
+
+  var rules = List<Text>()
+  for n in 0..25 {
+    (from, to) = if n % 2 == 0 { ("m", "cm") } else { ("cm", "m") }
+    for field in ["/w", "/h"] {
+      rule = json.object().put("op", "convert").put("each", "/parcels").put("field", field)
+      rules.push(rule.put("from", from).put("to", to).put("unit_field", "/u").finish())
+    }
+  }
+
+  shown = preview(agent, group, "[{rules.join(",")}]")
+  in_cm = json.object().raw("parcels", repeated(count, `{"w":100,"h":200,"u":"cm"}`)).finish()
+  verify(shown.at("results").item(0).at("body").text() == in_cm, "every size is converted")
+}
+
 // The most changes that one message can have, in previews of the most bytes.
 fn repair_with_most_changes(worker: web.Client, agent: web.Client) {
   body = json.object().raw("parcels", repeated(16_000, `{}`)).finish()
@@ -144,6 +165,7 @@ fn main() {
 
   park_largest_request(worker, agent)
   repair_largest_messages(worker, agent)
+  convert_most_sizes(worker, agent)
   repair_with_most_changes(worker, agent)
   verify(exec.stop(server, :term, 10s) is :exited(0), "the server stops cleanly")
 }
