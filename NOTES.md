@@ -1,12 +1,7 @@
 # Notes
 
 ## Open questions about the spec
-- **When does a rule run automatically?** The spec only says when it mustn't. Here, an agent who has released a repair may have it applied to the messages that later arrive in that group. Nothing is automatic otherwise.
-- **What is "the same rule"?** Here a repair is a list of rules, and two rules are the same if they do the same kind of thing to the same field, whatever their other settings and whoever wrote them. So a weight isn't converted a second time just because the rounding differs.
-- **What does a second repair start from?** Here, from the version that last failed, since that's what the new errors describe.
-- **Where do the required fields come from?** Here an admin sets one list, for all senders.
-- **What format are orders in?** Here, JSON objects. Any other text can be parked and read, but not repaired.
-- **What becomes of a message that no repair can fix?** Here it stays parked. Nothing discards or deletes a message.
+- **What unit is a measurement in if a `default` supplied it?** The message never gave it one. Here, if an earlier conversion named that field, it's in the unit that the unit field states by then, so a default after the conversions is in their new unit. Otherwise it's in the message's unit, and is converted like the rest.
 
 ## What must always hold
 1. The original of a message is never changed or lost.
@@ -16,8 +11,15 @@
 5. While I have claimed a group, no other agent can take it or release its messages.
 6. No message goes back without its required fields, or with a change that wasn't shown.
 7. A released message is offered to the workers until one says how it went, and never after one has accepted it.
+8. In a message that passes, every measurement that the repair names with a unit field is in the unit which that field states.
 
 ## Other rules
+- Nothing is automatic unless an agent who has released a repair has it applied to the messages that later arrive in that group.
+- A repair is a list of rules. Two rules are the same if they do the same kind of thing to the same field, whatever their other settings and whoever wrote them. So a weight isn't converted a second time just because the rounding differs.
+- A second repair starts from the version that last failed, since that's what the new errors describe.
+- An admin sets one list of required fields, for all senders.
+- Orders are JSON objects. Any other text can be parked and read, but not repaired.
+- A message that no repair can fix stays parked. Nothing discards or deletes a message.
 - A fault is the set of a message's error codes and fields. Details, order and repeats don't count. Senders, codes and fields are compared exactly, so workers should leave list positions out of a field.
 - Parking the same sender, reference and body again returns the message as it is now, and changes nothing. Another body under that reference gets 409. A failed retry has to be reported by `reject`, since under a new reference it would be a new message with no history.
 - No role includes another: an admin can't read messages, and every agent can read every sender's.
@@ -32,6 +34,10 @@
 - A rename or a split never overwrites a value. The message fails the preview instead.
 - A pointer doesn't step into a list, and `each` reaches one list but not a list inside its items.
 - A conversion reads a number or its text, but not one with a comma, and writes a number. It rounds halves away from zero, and fails if a measurement would become 0. A unit field may spell its unit in the usual ways, such as "LBS".
+- A measurement keeps its unit when it, its unit field or what holds them is renamed. A value that takes a name which a conversion used counts as named too, so rename a unit field before its conversions if another is to take its name.
+- A conversion without a unit field also changes the unit that its measurement is really in, but rewrites no unit field. If another rule names that measurement with a unit field which ends up stating something else, the message fails with `mixed_units`. So does one whose measurement is named with two unit fields that disagree.
+- If a unit field is missing or its unit isn't known, its conversions only apply to a measurement that the repair has already converted.
+- `mixed_units` is found after the last rule, so it has no `failed_rule`. It gives the unit field's final name, and in a list, the first item that's mixed.
 - A repaired message is compact JSON. Its spacing, its escapes and the order of its fields aren't listed as changes, and numbers that no rule converts keep their digits.
 - A message can't be repaired if it repeats a field's name, has half a surrogate pair or is over 100 levels deep.
 - An original can be 64 KiB and have 100 errors, and a repaired message can be 128 KiB. A repair has 1 to 50 rules, and there can be 100 required fields.

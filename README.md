@@ -66,7 +66,19 @@ A field is a JSON Pointer, such as `/to/city`. Rules run in order, and one that 
 | `rename` | `to` | Moves a value |
 | `split` | `separator`, `into` | Cuts a text into fields, the last of which takes the rest |
 | `default` | `value` | Puts a text, number or boolean in a field that's missing, null or blank |
-| `convert` | `from`, `to`, and optionally `unit_field` and `places` (3) | Converts among `g`, `kg`, `t`, `oz` and `lb`, or `mm`, `cm`, `m`, `inch` and `ft`. With `unit_field`, it only converts values that are in the unit `from`, and updates that field |
+| `convert` | `from`, `to`, and optionally `unit_field` and `places` (3) | Converts among `g`, `kg`, `t`, `oz` and `lb`, or `mm`, `cm`, `m`, `inch` and `ft`. With `unit_field`, it only converts a value that's really in the unit `from`, and updates that field |
+
+Several measurements can share a unit field. Each is in the unit that the message gave it, until the repair converts that measurement itself. So these rules, in any order, turn `{"length": 10, "width": 8, "height": 4, "unit": "in"}` into `{"length":25.4,"width":20.32,"height":10.16,"unit":"cm"}`:
+
+```json
+[{"op": "convert", "field": "/length", "from": "inch", "to": "cm", "unit_field": "/unit"},
+ {"op": "convert", "field": "/width", "from": "inch", "to": "cm", "unit_field": "/unit"},
+ {"op": "convert", "field": "/height", "from": "inch", "to": "cm", "unit_field": "/unit"}]
+```
+
+If the measurements that a repair names under one unit field would end up in different units, the message fails with `mixed_units` on that field. One that's missing, null or blank doesn't count, and with `each`, every item is judged by itself.
+
+**Name every measurement that shares the unit field.** The service can't know about one that no rule names, and leaves it alone. Without the third rule above, the message would pass with a height of 4 and a unit of `"cm"`.
 
 A required field can have a `kind` (`text`, `number`, `boolean`, `list` or `object`), and `one_of`, a list of texts. NOTES.md has the finer points and the limits.
 
@@ -83,8 +95,9 @@ It's also proved that a release which succeeds leaves no passing message behind.
 
 The rest is only tested:
 - What each rule does, the required-field check, and that a preview lists every change.
+- That in a message which passes, each measurement that's named with a unit field is in the unit which that field states.
 - That replies and leases carry the saved versions, and that a silent worker's message is offered again.
 - Grouping by fault, when an automatic repair does run, and that rules which differ only in their settings count as the same.
 - Who may call each route, simultaneous requests, and crashes and disk faults.
 
-src/model.tests compares the server with a plain model, and test/run.stet sends the built server its largest inputs. To read the code, start with src/state.stet and src/invariants.stet.
+src/model.tests compares the server with a plain model, src/measurements.tests does that for conversions, and test/run.stet sends the built server its largest inputs. To read the code, start with src/state.stet and src/invariants.stet.
