@@ -62,8 +62,9 @@ fn Named.is_in(self, object: Tree) -> Bool {
 
 // What a repair has done so far to one message's measurements.
 pub type Ledger {
-  known: Notes = Notes {},  // The unit of each measurement that has been written or checked.
-  given: Notes = Notes {},  // What each unit field stated before the repair rewrote it.
+  known: Notes = Notes {},    // The unit of each measurement that has been written or checked.
+  read_as: Notes = Notes {},  // The unit that each measurement was taken to have come in.
+  given: Notes = Notes {},    // What each unit field stated before the repair rewrote it.
   named: List<Named> = [],
 }
 
@@ -94,6 +95,7 @@ pub fn Ledger.note_named(edit self, measurement: Field, unit_field: Field) {
 
 pub fn Ledger.note_rename(edit self, from: Field, to: Str) {
   @known = @known.renamed(from, to)
+  @read_as = @read_as.renamed(from, to)
   @given = @given.renamed(from, to)
   for edit named in @named {
     if named.follows_renames {
@@ -103,9 +105,17 @@ pub fn Ledger.note_rename(edit self, from: Field, to: Str) {
   }
 }
 
-// Call this before a unit field is rewritten.
-pub fn Ledger.note_given_unit(edit self, object: Tree, index: Int, unit_field: Field) {
-  @given.put(unit_field, index, @given_unit(object, index, unit_field))
+// Call this before a conversion of `measurement` rewrites its unit field.
+pub fn Ledger.note_given_unit(
+  edit self,
+  object: Tree,
+  index: Int,
+  measurement: Field,
+  unit_field: Field,
+) {
+  given = @given_unit(object, index, unit_field)
+  @given.put(unit_field, index, given)
+  if @known.get(measurement, index) is none { @read_as.put(measurement, index, given) }
 }
 
 pub fn Ledger.note_conversion(edit self, index: Int, measurement: Field, to: Unit) {
@@ -148,11 +158,19 @@ fn Ledger.is_mixed(edit self, object: Tree, index: Int, unit_field: Field, named
   var found: List<Unit?> = if is_stated { [stated_unit(object, unit_field)] } else { [] }
   for it in named {
     if not it.is_in(object) { continue }
-    unit = @unit_of(object, index, it.measurement, unit_field)
+    given = @given_unit(object, index, unit_field)
+    known = @known.get(it.measurement, index)
+    unit = known else given
     if is_stated or unit is not none { found.push_unique(unit) }
+    if given is none { continue }
 
-    // Any other unit field that it's named with has to agree too.
-    if unit is not none { @known.put(it.measurement, index, unit) }
+    // Every unit field that it's named with has to agree, both on what it was and on what it is.
+    if known is none {
+      @known.put(it.measurement, index, given)
+      @read_as.put(it.measurement, index, given)
+    } else if it.follows_renames and @read_as.get(it.measurement, index) is some(read_as) {
+      if read_as != given { return true }
+    }
   }
 
   found.size > 1

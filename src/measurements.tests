@@ -185,6 +185,23 @@ test "a measurement that's named with two unit fields has to agree with those th
   expect repaired(`{"length":10,"uom":"mm"}`, rules) == `{"length":1,"uom":"cm"}`
 }
 
+test "a size that was left behind isn't excused by whatever takes its unit field's name" {
+  moved = [convert("/length"), convert("/width", "mm"), rename("/unit", "/old")]
+  body = `{"length":10,"width":8,"unit":"in","per":"cm"}`
+  expect repaired(body, moved[..] + [rename("/per", "/unit")]) == "/old: mixed_units"
+  expect repaired(body, [convert("/length"), rename("/unit", "/old"), rename("/per", "/unit")])
+    == `{"length":25.4,"width":8,"old":"cm","unit":"cm"}`
+}
+
+test "converting a size by one unit field doesn't hide that the other disagreed" {
+  rules = [convert("/length"), convert("/length", "cm", "mm", "/uom")]
+  expect repaired(`{"length":10,"unit":"mm","uom":"cm"}`, rules) == "/unit: mixed_units"
+
+  both = rules[..] + [convert("/length", "mm", "mm")]
+  expect repaired(`{"length":10,"unit":"cm","uom":"cm"}`, both)
+    == `{"length":100,"unit":"mm","uom":"mm"}`
+}
+
 test "a size doesn't inherit the unit of a default that was split" {
   split = `{"op":"split","field":"/height","separator":"x","into":["/a","/b"]}`
   rules = [

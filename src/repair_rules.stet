@@ -138,7 +138,7 @@ fn Convert.apply_to(self, edit object: Tree, index: Int, edit ledger: Ledger) {
       fail Problem { field: path, reason: :target_taken }
     }
 
-    ledger.note_given_unit(object, index, unit_field)
+    ledger.note_given_unit(object, index, measurement, unit_field)
     fields.set(edit object, path, json.from_text(@to.name))
   }
 
