@@ -2,6 +2,7 @@
 
 ## Open questions about the spec
 - **What unit is a measurement in if a `default` supplied it?** The message never gave it one. Here, if an earlier conversion named that field, it's in the unit that the unit field states by then, so a default after the conversions is in their new unit. Otherwise it's in the message's unit, and is converted like the rest.
+- **Can a repair overrule the unit that a message states?** It could rename the unit field away and put a `default` in its place. Here the measurements stay in the message's unit, so they're converted from that, or fail with `mixed_units`. The default only counts if the message's unit isn't known, or is a weight's where the default is a length's, or the reverse. To correct a sender's wrong unit, or to give other measurements a unit, default a field with a new name and convert by that.
 
 ## What must always hold
 1. The original of a message is never changed or lost.

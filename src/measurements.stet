@@ -37,14 +37,15 @@ fn Notes.put(edit self, field: Field, index: Int, unit: Unit?) {
   @by_field.get_or_insert(field, Map()).put(index, unit)
 }
 
-fn Notes.renamed(self, from: Field, to: Str) -> Notes {
-  var notes = Notes {}
-  for field, by_index in @by_field {
-    edit merged = notes.by_field.get_or_insert(field.renamed(from, to), Map())
-    for index, unit in by_index { merged.put(index, unit) }
+fn Notes.follow_rename(edit self, from: Field, to: Str) {
+  for field, by_index in take replace(edit @by_field, Map()) {
+    edit merged = @by_field.get_or_insert(field.renamed(from, to), Map())
+    if merged.is_empty() {
+      merged = by_index
+    } else {
+      for index, unit in by_index { merged.put(index, unit) }
+    }
   }
-
-  notes
 }
 
 // A measurement and its unit field, as a conversion names them. They have to agree in the end
@@ -62,13 +63,16 @@ fn Named.is_in(self, object: Tree) -> Bool {
 
 // What a repair has done so far to one message's measurements.
 pub type Ledger {
-  known: Notes = Notes {},    // The unit of each measurement that has been written or checked.
-  read_as: Notes = Notes {},  // The unit that each measurement was taken to have come in.
-  given: Notes = Notes {},    // What each unit field stated before the repair rewrote it.
+  known: Notes = Notes {},     // The unit of each measurement that has been written or checked.
+  read_as: Notes = Notes {},   // The unit that each measurement was taken to have come in.
+  given: Notes = Notes {},     // What each unit field stated before the repair rewrote it.
+  vacated: Notes = Notes {},   // What the message stated under a name, before a rename took it.
+  supplied: Notes = Notes {},  // The texts that defaults have supplied, as units.
   named: List<Named> = [],
+  unit_fields: List<Field>,  // All that the repair's conversions name, even those still to run.
 }
 
-pub fn Ledger.new() -> Ledger { Ledger {} }
+pub fn Ledger.new(take unit_fields: List<Field>) -> Ledger { Ledger { unit_fields } }
 
 // The unit that a measurement is really in, if that's known.
 pub fn Ledger.unit_of(
@@ -93,16 +97,57 @@ pub fn Ledger.note_named(edit self, measurement: Field, unit_field: Field) {
   }
 }
 
-pub fn Ledger.note_rename(edit self, from: Field, to: Str) {
-  @known = @known.renamed(from, to)
-  @read_as = @read_as.renamed(from, to)
-  @given = @given.renamed(from, to)
+// Call this before the field is moved.
+pub fn Ledger.note_rename(edit self, message: Tree, from: Field, to: Str) {
+  if @unit_fields.is_empty() { return }
+
+  @note_vacated(message, from, to)
+  @known.follow_rename(from, to)
+  @read_as.follow_rename(from, to)
+  @given.follow_rename(from, to)
+  @supplied.follow_rename(from, to)
+  for field in @supplied.by_field.keys() {
+    if not @vacated.by_field.has(field) { continue }
+    for index in @supplied.by_field[field].keys() { @keep_vacated_unit(index, field) }
+  }
+
   for edit named in @named {
     if named.follows_renames {
       named.measurement = named.measurement.renamed(from, to)
       named.unit_field = named.unit_field.renamed(from, to)
     }
   }
+}
+
+// If the name `from` was vacated earlier, then both it and `to` now stand for that unit field.
+fn Ledger.note_vacated(edit self, message: Tree, from: Field, to: Str) {
+  earlier = copy @vacated.by_field.get(from)
+  @vacated.follow_rename(from, to)
+  if earlier is some(by_index) { @vacated.by_field.put(from, by_index) }
+
+  held = @unit_fields.filter(it => it.each == from.each and it.path.starts_with("{from.path}/"))
+  for field in held + [from] {
+    list = from.each else {
+      @note_vacated_in(message, 0, field)
+      continue
+    }
+
+    some(:list(items)) = fields.get(message, list) else return
+    for index, item in items { @note_vacated_in(item, index, field) }
+  }
+}
+
+fn Ledger.note_vacated_in(edit self, object: Tree, index: Int, field: Field) {
+  if @supplied.get(field, index) is not none { return }
+  if @given_unit(object, index, field) is some(unit) { @vacated.put(field, index, unit) }
+}
+
+// A default that takes the name of the message's unit field can't change what the measurements
+// came in. But a weight's unit says nothing of a length, so it can stand for other measurements.
+fn Ledger.keep_vacated_unit(edit self, index: Int, field: Field) {
+  some(some(was)) = @vacated.get(field, index) else return
+  if @supplied.get(field, index) is some(some(unit)) and unit.quantity != was.quantity { return }
+  @given.put(field, index, was)
 }
 
 // Call this before a conversion of `measurement` rewrites its unit field.
@@ -126,8 +171,15 @@ pub fn Ledger.note_removal(edit self, index: Int, field: Field) {
   if edit @known.by_field.get(field) is some(by_index) { _ = by_index.swap_remove(index) }
 }
 
-// A default that comes after its field's conversion is in the unit that's stated by then.
 pub fn Ledger.note_default(edit self, object: Tree, index: Int, field: Field) {
+  if @unit_fields.is_empty() { return }
+
+  if fields.filled(object, field.path) is some(:text(text)) {
+    @supplied.put(field, index, units.spelled(text))
+    @keep_vacated_unit(index, field)
+  }
+
+  // A default that comes after its field's conversion is in the unit that's stated by then.
   named = @named.last_where(it => it.measurement == field) else return
   if stated_unit(object, named.unit_field) is some(unit) { @known.put(field, index, unit) }
 }

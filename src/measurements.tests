@@ -130,6 +130,59 @@ test "a default can give a message its unit, but can't mislabel a converted size
     == "/unit: mixed_units"
 }
 
+test "a default in place of the message's unit field doesn't change what its sizes are in" {
+  moved = rename("/unit", "/old")
+  relabeled: List<Text> = each(
+    [moved, fill_in("/unit", `"cm"`)],
+    [moved, fill_in("/unit", `"hands"`)],
+    [fill_in("/new", `"cm"`), moved, rename("/new", "/unit")],
+  )
+
+  body = `{"length":10,"unit":"in"}`
+  expect repaired(body, relabeled + [convert("/length", "cm", "mm")]) == "/unit: mixed_units"
+  expect repaired(body, relabeled + [convert("/length")])
+    == `{"length":25.4,"old":"in","unit":"cm"}`
+  expect repaired(
+    parcels([`{"length":10}`, body]),
+    in_parcels(relabeled + [convert("/length", "ft")]),
+  ) == "/parcels/1/unit: mixed_units"
+}
+
+test "nor does it if what holds the unit field is renamed, before or after" {
+  (unit_field, renames) = each(
+    ("/box/unit", [rename("/box", "/old"), rename("/old/length", "/length")]),
+    ("/new/unit", [rename("/box/unit", "/old"), rename("/box", "/new")]),
+  )
+
+  length = if unit_field == "/box/unit" { "/length" } else { "/new/length" }
+  rules = renames[..] + [fill_in(unit_field, `"cm"`), convert(length, "cm", "mm", unit_field)]
+  expect repaired(`{"box":{"length":10,"unit":"in"}}`, rules) == "{unit_field}: mixed_units"
+}
+
+test "nor if a rename that finds nothing gives the unit field another name" {
+  moved = [rename("/unit", "/old"), convert("/length"), rename("/unit", "/uom")]
+  expect repaired(two_sizes, moved[..] + [fill_in("/uom", `"cm"`)]) == "/uom: mixed_units"
+}
+
+test "nor if the default moves on, back to the name that it started with" {
+  rules = [
+    rename("/unit", "/old"),
+    convert("/length", "cm"),
+    fill_in("/new", `"cm"`),
+    rename("/new", "/unit"),
+    rename("/unit", "/new"),
+  ]
+
+  expect repaired(two_sizes, rules) == "/new: mixed_units"
+}
+
+test "a default can replace a unit that isn't known, or one that measures something else" {
+  rules = [rename("/unit", "/old"), fill_in("/unit", `"in"`), convert("/length")]
+  expect repaired(`{"length":10,"unit":"inchs"}`, rules)
+    == `{"length":25.4,"old":"inchs","unit":"cm"}`
+  expect repaired(`{"length":10,"unit":"kg"}`, rules) == `{"length":25.4,"old":"kg","unit":"cm"}`
+}
+
 test "unit fields that share a name in turn are kept apart" {
   rules = [
     convert("/length"),
@@ -280,40 +333,122 @@ const spare_zeros = 30
 
 fn Side.number(self, zeros: Int) -> Text { "{Int(self) + 1}{"0".repeat(spare_zeros + zeros)}" }
 
-type Name = length | width | height | unit | other
+type Name = length | width | height | unit | other | spare
 
-type Edit = convert(Name, Metric, Metric) | convert_two(Metric) | rename(Name, Name) | restate_unit
+type Edit =
+  | convert(Name, Metric, Metric)
+  | convert_by_moved_unit(Name, Metric, Metric)
+  | convert_by_both(Name, Metric, Metric)
+  | convert_two(Metric)
+  | rename(Name, Name)
+  | state_unit(Name, Metric)
 
 type Edits = List<Edit> where it.size <= 8
 
-// These rules use and reuse a few names as they like. Each side has a first digit of its own, which
-// tells how long it really is, wherever it ends up.
-test "no repair passes with a named measurement of the wrong size" (unit: Metric, edits: Edits) {
-  var rules = List<Text>(), named = List<Name>()
-  for step in edits {
-    match step {
-      :convert(name, from, to) => {
-        rules.push(convert("/{name.name}", from.name, to.name))
-        named.push(name)
-      }
-      :convert_two(to) => {
-        rules += [convert("/length", unit.name, to.name), convert("/width", unit.name, to.name)]
-        named += [:length, :width]
-      }
-      :rename(from, to) => rules.push(rename("/{from.name}", "/{to.name}"))
-      :restate_unit => rules.push(fill_in("/unit", json.quote(unit.name)))
+// A repair whose rules use and reuse a few names as they like, on a message whose sides are all in
+// `unit`. Each side has a first digit of its own, which tells how long it really is, wherever it
+// ends up.
+type Shuffle {
+  unit: Metric,
+  rules: List<Rule> = [],
+  unit_at: Name = :unit,  // Where the message's own unit field is by now.
+
+  // Each conversion's measurement and unit field, by the names that it used and by their new ones.
+  as_named: List<(Name, Name)> = [],
+  as_moved: List<(Name, Name)> = [],
+}
+
+fn Shuffle.sent(self) -> Text {
+  var sent = json.object().put("unit", @unit.name)
+  for side in Side.all { sent = sent.raw(side.name, side.number(0)) }
+  sent.finish()
+}
+
+fn Shuffle.add_rule(edit self, rule: Str) { @rules.push(json.decode_strict<Rule>(rule)) }
+
+fn Shuffle.convert(edit self, name: Name, from: Metric, to: Metric, unit_field: Name = :unit) {
+  @add_rule(convert("/{name.name}", from.name, to.name, "/{unit_field.name}"))
+  @as_named.push((name, unit_field))
+  @as_moved.push((name, unit_field))
+}
+
+// A rename says what a field is called from then on, even in a message that doesn't have it.
+fn Shuffle.rename(edit self, from: Name, to: Name) {
+  if @unit_at == from { @unit_at = to }
+  for edit pair in @as_moved {
+    if pair.0 == from { pair.0 = to }
+    if pair.1 == from { pair.1 = to }
+  }
+
+  @add_rule(rename("/{from.name}", "/{to.name}"))
+}
+
+fn Shuffle.add(edit self, step: Edit) {
+  match step {
+    :convert(name, from, to) => @convert(name, from, to)
+    :convert_by_moved_unit(name, from, to) => @convert(name, from, to, @unit_at)
+    :convert_by_both(name, from, to) => {
+      @convert(name, from, to, :spare)
+      @convert(name, to, to, @unit_at)
+    }
+    :convert_two(to) => for name in [Name.length, :width] { @convert(name, @unit, to) }
+    :rename(from, to) => @rename(from, to)
+    :state_unit(name, unit) => @add_rule(fill_in("/{name.name}", json.quote(unit.name)))
+  }
+}
+
+// Returns the message if it passes with a named measurement that isn't the size its unit says.
+fn Shuffle.wrong_result(self) -> Text? {
+  :passed(passed) = trials.run(@sent(), @rules, []) else return none
+  message = json.parse(passed.body).tree()
+  for (name, unit_field) in @as_named + @as_moved {
+    some(:number(number)) = message.get(name.name) else continue
+    some(:text(written)) = message.get(unit_field.name) else continue
+    stated = Metric.from_name(written) else panic("every text is a unit")
+    if not Side.all.any(side => number.source == side.number(@unit.zeros - stated.zeros)) {
+      return "{passed.body} after {json.encode(@rules)}"
     }
   }
 
-  var sent = json.object().put("unit", unit.name)
-  for side in Side.all { sent = sent.raw(side.name, side.number(0)) }
-  message = json.Tree.read_json(repaired(sent.finish(), rules)) else return
-  stated = Metric.from_name(message.get("unit")?.as_text() else return) else panic("it's a unit")
-  for name in named {
-    if message.get(name.name) is some(:number(number)) {
-      expect Side.all.any(side => number.source == side.number(unit.zeros - stated.zeros))
-    }
+  none
+}
+
+test "no repair passes with a named measurement of the wrong size" (unit: Metric, edits: Edits) {
+  var shuffle = Shuffle { unit }
+  for step in edits {
+    shuffle.add(step)
+    expect shuffle.wrong_result() == none
   }
+}
+
+// Few drawn repairs move the unit field, refill its name and then convert, so these try every
+// order.
+const unit_edits: List<Edit> = [
+  :convert(:length, :mm, :cm),
+  :convert(:length, :cm, :m),
+  :convert(:width, :cm, :cm),
+  :convert_by_moved_unit(:width, :mm, :cm),
+  :convert_by_both(:length, :cm, :mm),
+  :rename(:unit, :other),
+  :rename(:unit, :spare),
+  :rename(:spare, :unit),
+  :state_unit(:unit, :cm),
+  :state_unit(:spare, :cm),
+]
+
+fn try_every_order(shuffle: Shuffle, edits_left: Size) {
+  expect shuffle.wrong_result() == none
+  if edits_left == 0 { return }
+  for step in unit_edits {
+    var longer = copy shuffle
+    longer.add(step)
+    try_every_order(longer, edits_left - 1)
+  }
+}
+
+test "no order of up to four edits around the unit field leaves a size wrong" {
+  set_time_limit(120s)
+  try_every_order(Shuffle { unit: :mm }, 4)
 }
 
 // A model of one parcel, in which each side keeps its own unit and has no name to lose.

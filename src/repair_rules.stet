@@ -62,10 +62,19 @@ pub fn overlap(first: [Rule], second: [Rule]) -> Bool {
 
 // ## Applying rules
 
+// Starts the ledger for one message that's to go through these rules.
+pub fn ledger_for(rules: [Rule]) -> Ledger {
+  Ledger(rules.filter_map(rule => {
+    :convert(conversion) = rule else return none
+    conversion.locate(try conversion.unit_field)
+  }))
+}
+
 // `ledger` has what the repair's earlier rules did to this message.
 pub fn Rule.apply(self, edit message: Tree, edit ledger: Ledger) {
   match self {
-    :rename(rule) => ledger.note_rename(Field { each: rule.each, path: rule.field }, rule.to)
+    :rename(rule) =>
+      ledger.note_rename(message, Field { each: rule.each, path: rule.field }, rule.to)
     :convert(rule) => if rule.unit_field is some(path) {
       ledger.note_named(rule.locate(rule.field), rule.locate(path))
     }

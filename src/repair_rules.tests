@@ -1,7 +1,8 @@
 // Returns the message's JSON after the rule, or else its problem.
 fn applied(rule: Str, message: Str) -> Text {
-  var tree = json.parse(message).tree(), ledger = Ledger()
-  json.decode_strict<Rule>(rule).apply(edit tree, edit ledger) catch Problem(problem) {
+  decoded = json.decode_strict<Rule>(rule)
+  var tree = json.parse(message).tree(), ledger = ledger_for([decoded])
+  decoded.apply(edit tree, edit ledger) catch Problem(problem) {
     return "{problem.field}: {problem.reason.name}"
   }
 

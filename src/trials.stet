@@ -2,7 +2,6 @@
 import json { Tree }
 import ./diff { Change }
 import ./fields { Problem, Reason }
-import ./measurements { Ledger }
 import ./repair_rules { Rule }
 import ./required { RequiredField }
 
@@ -21,7 +20,7 @@ pub type Trial = passed(Repaired) | failed(Failed)
 // Applies the rules in order, and then checks the units and the required fields.
 pub fn run(body: Str, rules: [Rule], required_fields: [RequiredField]) -> Trial {
   before = read_message(body) else return failed_whole(:unreadable, none)
-  var after = copy before, ledger = Ledger()
+  var after = copy before, ledger = repair_rules.ledger_for(rules)
   for position, rule in rules {
     var next = copy after
     rule.apply(edit next, edit ledger) catch problem {
