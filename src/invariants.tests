@@ -184,6 +184,8 @@ test "no rule is repeated automatically, and a message's history can't be forgot
   expect may_repeat_with(renaming("/c"))
   expect not may_repeat_with(renaming("/a"))
   expect not may_repeat_with(renaming("/c") + renaming("/a"))
+  expect not may_repeat_with([:rename(Rename { each: none, field: "/a", to: "/elsewhere" })])
+  expect may_repeat_with([:rename(Rename { each: "/parcels", field: "/a", to: "/b" })])
 
   var before = sample_state()
   release(edit before)

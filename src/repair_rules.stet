@@ -55,9 +55,24 @@ fn Rule.aim(self) -> Aim {
 // Whether two repairs have a rule in common. Rules with the same aim count as the same, or else a
 // weight could be converted twice by two rules that only round differently.
 pub fn overlap(first: [Rule], second: [Rule]) -> Bool {
+  // The store's rule and the automatic repairs both call this, so only these would notice a slip.
   claim if first.any(rule => second.has(rule)) { result }
+  claim result == any a in first {
+    any b in second { is_same_rule(a, b) }
+  }
 
   first.any(a => second.any(b => a.aim() == b.aim()))
+}
+
+// They do the same kind of thing to the same field, whatever their other settings.
+spec fn is_same_rule(first: Rule, second: Rule) -> Bool {
+  match (first, second) {
+    (:rename(a), :rename(b)) => a.each == b.each and a.field == b.field
+    (:split(a), :split(b)) => a.each == b.each and a.field == b.field
+    (:default(a), :default(b)) => a.each == b.each and a.field == b.field
+    (:convert(a), :convert(b)) => a.each == b.each and a.field == b.field
+    else => false
+  }
 }
 
 // ## Applying rules
