@@ -63,8 +63,38 @@ pub fn records_attempts(before: State, after: State) -> Bool {
     })
 }
 
+// Each new attempt is its message's latest, and is offered to the workers at once.
+pub fn offers_attempts(before: State, after: State, time: Moment) -> Bool {
+  after.attempts.all_changes(before.attempts, ((message_id, number), _, now) => {
+    attempt = now else return true
+    message = after.messages.get(message_id) else return false
+    :released(offer) = message.status else return false
+    number == message.attempts()
+      and message.repair_ids.last() == some(attempt.repair_id)
+      and offer.due == time
+      and offer.receipt is none
+  })
+}
+
+// A repair has the rules that its preview tried, since those are what a message is then known to
+// have been through. Each attempt that an agent releases is saved together with its repair.
+pub fn records_repairs(before: State, after: State) -> Bool {
+  after.repairs.all_changes(before.repairs, (id, _, now) => {
+    repair = now else return true
+    preview = before.previews.get(id) else return false
+    repair.rules == preview.rules
+      and repair.group_id == preview.group_id
+      and repair.sender == preview.sender
+  })
+    and after.attempts.all_changes(before.attempts, (_, _, now) => {
+      attempt = now else return true
+      attempt.is_automatic
+        or (after.repairs.has(attempt.repair_id) and not before.repairs.has(attempt.repair_id))
+    })
+}
+
 // Unless it's automatic, each new attempt is what a saved preview showed for that message, and was
-// released by the agent who made that preview and still holds its group.
+// released by the agent who made that preview and still holds the group that the message is in.
 pub fn releases_as_previewed(before: State, after: State, user_id: Str, time: Moment) -> Bool {
   after.attempts.all_changes(before.attempts, ((message_id, number), _, now) => {
     attempt = now else return true
@@ -75,6 +105,7 @@ pub fn releases_as_previewed(before: State, after: State, user_id: Str, time: Mo
     group = before.groups.get(preview.group_id) else return false
     entry.trial == :passed(attempt.repaired)
       and number == entry.attempts + 1
+      and before.messages.get(message_id)?.status == some(:parked(preview.group_id))
       and preview.agent_id == user_id
       and before.live_claim(group, time)?.agent_id == some(user_id)
   })

@@ -60,10 +60,15 @@ fn is_allowed(make_edit: fn(edit State), user_id: Str = "ann") -> Bool {
 }
 
 fn is_allowed_from(before: State, make_edit: fn(edit State), user_id: Str = "ann") -> Bool {
+  broken_rule(before, make_edit, user_id) is none
+}
+
+// Returns the name of the first rule that refuses this edit.
+fn broken_rule(before: State, make_edit: fn(edit State), user_id: Str = "ann") -> Text? {
   var after = copy before, tx = saved_state.fake_tx(user_id, now)
   make_edit(edit after)
   saved_state.run_rules(before, after, edit tx)
-  tx.broken_rule is none
+  (tx.broken_rule?.text()).map(line => copy Str(line))
 }
 
 test "an original is never changed or lost" {
@@ -131,7 +136,34 @@ test "a release is what the claim's holder previewed, for that sender" {
   expect is_allowed(state => release(edit state))
   expect not is_allowed(state => release(edit state), "bo")
   expect not is_allowed(state => release(edit state, body: "other"))
-  expect not is_allowed(state => release(edit state, sender: "globex"))
+  expect broken_rule(sample_state(), state => release(edit state, sender: "globex"))
+    == "a repair only touches its sender's messages"
+}
+
+test "a claim on one group doesn't release a message that's in another" {
+  var before = sample_state()
+  before.groups.insert("other", Group { sender: "acme", fault: [], last_claim: held_by("bo") })
+  set_status(edit before, :parked("other"))
+  expect broken_rule(before, state => release(edit state)) == "a release is what its preview showed"
+}
+
+test "a repair is saved with the rules that its preview tried" {
+  broken = broken_rule(sample_state(), state => {
+    release(edit state)
+    _ = state.repairs.update("p", repair => { repair.rules = renaming("/c") })
+  })
+
+  expect broken == "a repair has its preview's rules"
+}
+
+test "a new attempt is its message's latest, and goes straight to the workers" {
+  status: Status = each(:accepted, :parked("acme"), :released(Offer { due: now + 1h }))
+  broken = broken_rule(sample_state(), state => {
+    release(edit state)
+    set_status(edit state, status)
+  })
+
+  expect broken == "each new attempt is offered to the workers"
 }
 
 test "a message only leaves its group with a new attempt" {

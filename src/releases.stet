@@ -3,7 +3,7 @@ import error
 import server/saved_state { Tx }
 import ./claims
 import ./previews
-import ./state { Attempt, Message, Offer, Repair, State, Status }
+import ./state { Attempt, Message, Offer, Preview, Repair, State, Status }
 
 // Releases every message that passed in this preview, or else none, and returns their ids. The
 // preview is used up, and becomes the repair with the same id.
@@ -29,7 +29,7 @@ pub fn release(edit state: State, tx: Tx, id: Str) -> List<Text> {
 
   if preview.requirements_version != state.requirements_version() { fail stale() }
 
-  released = send_back_passed(edit state, id, preview.sender, tx.now)
+  released = send_back_passed(edit state, id, preview, tx.now)
   if released.is_empty() {
     fail error.conflict("No message passed in this preview.", code: "nothing_passed")
   }
@@ -46,12 +46,12 @@ pub fn release(edit state: State, tx: Tx, id: Str) -> List<Text> {
   released
 }
 
-fn send_back_passed(edit state: State, id: Str, sender: Str, now: Moment) -> List<Text> {
-  claim if succeeds { only_sends_as_shown(old state, state, id, sender) }
+fn send_back_passed(edit state: State, id: Str, preview: Preview, now: Moment) -> List<Text> {
+  claim if succeeds { only_sends_as_shown(old state, state, id, preview, now) }
   claim if succeeds {
     every message_id: Text {
       if passed_in(old state, id, message_id) {
-        is_sent_as_shown(old state, state, id, sender, message_id)
+        is_sent_as_shown(old state, state, id, preview, now, message_id)
       }
     }
   }
@@ -59,18 +59,20 @@ fn send_back_passed(edit state: State, id: Str, sender: Str, now: Moment) -> Lis
   var released = List<Text>()
   keys = state.entries.keys_in(:under(id))
   for done, (_, message_id) in keys {
-    invariant only_sends_as_shown(old state, state, id, sender)
+    invariant only_sends_as_shown(old state, state, id, preview, now)
     invariant every i in 0..done {
       if passed_in(old state, id, keys[i].1) {
-        is_sent_as_shown(old state, state, id, sender, keys[i].1)
+        is_sent_as_shown(old state, state, id, preview, now, keys[i].1)
       }
     }
 
     entry = state.entries.get((id, message_id)) else panic("its key was just listed")
     :passed(repaired) = entry.trial else continue
     message = state.message(message_id)
-    if message.sender != sender { panic("a group holds one sender's messages") }
-    if message.status is not :parked(_) or message.attempts() != entry.attempts { fail stale() }
+    if message.sender != preview.sender { panic("a group holds one sender's messages") }
+    if message.status != :parked(preview.group_id) or message.attempts() != entry.attempts {
+      fail stale()
+    }
 
     attempt = Attempt { repair_id: id, repaired, at: now, is_automatic: false }
     send_back(edit state, message_id, message, attempt)
@@ -97,13 +99,14 @@ spec fn passed_in(state: State, id: Str, message_id: Str) -> Bool {
   state.entries.row((id, message_id)) is some(entry) and entry.trial is :passed(_)
 }
 
-// The message was the sender's and was parked, and now it's released with one more attempt, which
+// The message was parked in the preview's group, and now it's released with one more attempt, which
 // is what the preview `id` showed.
 spec fn is_sent_as_shown(
   before: State,
   after: State,
   id: Str,
-  sender: Str,
+  preview: Preview,
+  time: Moment,
   message_id: Str,
 ) -> Bool {
   entry = before.entries.row((id, message_id)) else return false
@@ -112,12 +115,12 @@ spec fn is_sent_as_shown(
   now = after.messages.row(message_id) else return false
   key = (message_id, entry.attempts + 1)
   attempt = after.attempts.row(key) else return false
-  was.sender == sender
-    and was.status is :parked(_)
+  was.sender == preview.sender
+    and was.status == :parked(preview.group_id)
     and was.repair_ids.size == entry.attempts
-    and now.sender == sender
+    and now.sender == preview.sender
     and now.reference == was.reference
-    and now.status is :released(_)
+    and now.status == :released(Offer { due: time })
     and now.repair_ids == was.repair_ids + [attempt.repair_id]
     and before.attempts.row(key) is none
     and attempt.repair_id == id
@@ -126,14 +129,20 @@ spec fn is_sent_as_shown(
 }
 
 // No other message or attempt has been touched.
-spec fn only_sends_as_shown(before: State, after: State, id: Str, sender: Str) -> Bool {
+spec fn only_sends_as_shown(
+  before: State,
+  after: State,
+  id: Str,
+  preview: Preview,
+  time: Moment,
+) -> Bool {
   (every message_id: Text {
     identical(after.messages.row(message_id), before.messages.row(message_id))
-      or is_sent_as_shown(before, after, id, sender, message_id)
+      or is_sent_as_shown(before, after, id, preview, time, message_id)
   })
     and (every key: (Text, Int) {
       identical(after.attempts.row(key), before.attempts.row(key))
-        or (is_sent_as_shown(before, after, id, sender, key.0)
+        or (is_sent_as_shown(before, after, id, preview, time, key.0)
           and before.entries.row((id, key.0)) is some(entry)
           and key.1 == entry.attempts + 1)
     })

@@ -277,5 +277,15 @@ pub State is saved_state.Stored {
       invariants.never_repeats_a_rule(before, after),
     )
     proved require kept_no_repeats
+
+    kept_offers = tx.keeps_rule(
+      "each new attempt is offered to the workers",
+      invariants.offers_attempts(before, after, tx.now),
+    )
+    proved require kept_offers
+
+    kept_repairs =
+      tx.keeps_rule("a repair has its preview's rules", invariants.records_repairs(before, after))
+    proved require kept_repairs
   }
 }
