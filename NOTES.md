@@ -39,7 +39,7 @@
 - A conversion without a unit field also changes the unit that its measurement is really in, but rewrites no unit field. If another rule names that measurement with a unit field which ends up stating something else, the message fails with `mixed_units`. So does one whose measurement is named with two unit fields that disagree, before the repair or after it.
 - If a unit field is missing or its unit isn't known, its conversions only apply to a measurement that the repair has already converted.
 - `mixed_units` is found after the last rule, so it has no `failed_rule`. It gives the unit field's final name, and in a list, the first item that's mixed.
-- A repaired message is compact JSON. Its spacing, its escapes and the order of its fields aren't listed as changes, and numbers that no rule converts keep their digits.
+- A repaired message is compact JSON. Its spacing, a byte-order mark, its escapes and the order of its fields aren't listed as changes, and numbers that no rule converts keep their digits.
 - A message can't be repaired if it repeats a field's name, has half a surrogate pair or is over 100 levels deep.
 - An original can be 64 KiB and have 100 errors, and a repaired message can be 128 KiB. A repair has 1 to 50 rules, and there can be 100 required fields.
 - A preview takes the oldest 500 messages, or fewer if they come to 2 MiB with their results or would take more than a few seconds.

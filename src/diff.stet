@@ -17,14 +17,31 @@ fn raw(value: Text) -> RawJson { RawJson.read_json(value) else panic("a change h
 
 // The order of an object's members doesn't count.
 pub fn changes(before: Tree, after: Tree) -> List<Change> {
+  claim shows_all(result, "", before, after)
+
   var found = List<Change>()
   compare("", before, after, edit found)
   found
 }
 
 fn compare(field: Str, before: Tree, after: Tree, edit found: List<Change>) {
+  // These say "whatever is added to `found` later", so that each call's part of the proof lasts.
+  claim (old found).is_prefix_of(found)
+  claim every listed: List<Change> {
+    if found.is_prefix_of(listed) { shows_all(listed, field, before, after) }
+  }
+
   if before is :object(was) and after is :object(now) {
     for index, name in was.names {
+      invariant (old found).is_prefix_of(found)
+      invariant every listed: List<Change> {
+        if found.is_prefix_of(listed) {
+          every i in 0..index {
+            shows_member(listed, field, was.names[i], was.values[i], after)
+          }
+        }
+      }
+
       value = was.values[index]
       match after.get(name) {
         some(kept) => if kept != value {
@@ -34,13 +51,35 @@ fn compare(field: Str, before: Tree, after: Tree, edit found: List<Change>) {
       }
     }
 
+    spec so_far = found
     for index, name in now.names {
+      invariant so_far.is_prefix_of(found)
+      invariant every listed: List<Change> {
+        if found.is_prefix_of(listed) {
+          every i in 0..index {
+            was.names.has(now.names[i])
+              or shows(listed, member(field, now.names[i]), none, now.values[i])
+          }
+        }
+      }
+
       if before.get(name) is none {
         found.push(change(fields.child(field, name), none, now.values[index]))
       }
     }
   } else if before is :list(was) and after is :list(now) and was.size == now.size {
-    for index, item in was { compare("{field}/{index}", item, now[index], edit found) }
+    for index, item in was {
+      invariant (old found).is_prefix_of(found)
+      invariant every listed: List<Change> {
+        if found.is_prefix_of(listed) {
+          every i in 0..index {
+            shows_all(listed, field + "/" + signed_decimal(i), was[i], now[i])
+          }
+        }
+      }
+
+      compare("{field}/{index}", item, now[index], edit found)
+    }
   } else if before != after {
     found.push(change(field, before, after))
   }
@@ -48,4 +87,45 @@ fn compare(field: Str, before: Tree, after: Tree, edit found: List<Change>) {
 
 fn change(field: Str, before: Tree?, after: Tree?) -> Change {
   Change { field, before: before?.json(), after: after?.json() }
+}
+
+// ## Terms for the claims
+
+// Every difference between the two values at `field`, however deep, is listed under its own pointer
+// with what was there before and after.
+pub spec fn shows_all(listed: [Change], field: [u8], before: Tree, after: Tree) -> Bool {
+  if before == after { return true }
+  match (before, after) {
+    (:object(was), :object(now)) => (every i in 0..was.names.size {
+      shows_member(listed, field, was.names[i], was.values[i], after)
+    })
+      and (every i in 0..now.names.size {
+        was.names.has(now.names[i])
+          or shows(listed, member(field, now.names[i]), none, now.values[i])
+      })
+    (:list(was), :list(now)) if was.size == now.size => every i in 0..was.size {
+      shows_all(listed, field + "/" + signed_decimal(i), was[i], now[i])
+    }
+    else => shows(listed, field, before, after)
+  }
+}
+
+spec fn shows_member(listed: [Change], field: [u8], name: Str, value: Tree, after: Tree) -> Bool {
+  kept = after.get(name) else return shows(listed, member(field, name), value, none)
+  shows_all(listed, member(field, name), value, kept)
+}
+
+spec fn shows(listed: [Change], field: [u8], before: Tree?, after: Tree?) -> Bool {
+  any it in listed {
+    it.field == field and holds(it.before, before) and holds(it.after, after)
+  }
+}
+
+spec fn holds(text: Text?, value: Tree?) -> Bool {
+  tree = value else return text is none
+  text is some(written) and written == tree.json_text()
+}
+
+spec fn member(parent: [u8], name: [u8]) -> [u8] {
+  parent + "/" + name.replace("~", "~0").replace("/", "~1")
 }

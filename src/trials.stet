@@ -19,6 +19,15 @@ pub type Trial = passed(Repaired) | failed(Failed)
 
 // Applies the rules in order, and then checks the units and the required fields.
 pub fn run(body: Str, rules: [Rule], required_fields: [RequiredField]) -> Trial {
+  // What passes has every required field, and differs from `body` by nothing that isn't listed.
+  claim if result is :passed(repaired) {
+    read_message(body) is some(sent) and any message: Tree {
+      repaired.body == message.json()
+        and required.has_all(message, required_fields)
+        and diff.shows_all(repaired.changes, "", sent, message)
+    }
+  }
+
   before = read_message(body) else return failed_whole(:unreadable, none)
   var after = copy before, ledger = repair_rules.ledger_for(rules)
   for position, rule in rules {
@@ -50,6 +59,10 @@ pub fn effort(body: Str, rules: [Rule], required_fields: [RequiredField]) -> Int
 // Returns none unless it's a JSON object that can be written back with nothing lost. A repeated
 // name or half a surrogate pair can't, and would be a change that no preview shows.
 fn read_message(body: Str) -> Tree? {
+  claim if result is some(tree) {
+    tree.json_text() == compact(json.text_to_parse(body, json.Options {}))
+  }
+
   if json.has_lone_surrogate(body) { return none }
   tree = json.parse_with(body, json.Options { max_depth }).tree() catch _ { return none }
   if tree is :object(_) { tree } else { none }
@@ -78,3 +91,8 @@ pub fn Trial.size(self) -> Int {
     overhead + change.field.size + (change.before?.size else 0) + (change.after?.size else 0)
   })
 }
+
+// ## Terms for the claims
+
+// The same JSON without its spacing, and with its strings escaped in one way.
+spec fn compact(text: [u8]) -> [u8] { json.compact_text_at(text, json.top_value_offset(text)) }

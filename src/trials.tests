@@ -37,6 +37,11 @@ test "a message that can't be written back whole isn't repaired" {
   expect tried(body, weight_rules) == failed_whole(:unreadable, none)
 }
 
+test "a byte-order mark is dropped like spacing" {
+  :passed(repaired) = tried("\u{feff}" + `{"weight":"1 kg"}`, weight_rules) else panic("it failed")
+  expect repaired.body == `{"weight":{"value":"1","unit":"kg"}}`
+}
+
 test "a repair can't blow a message up" {
   body = `{"parcels":[` + `{},`.repeat(999) + `{}]}`
   rules = `[{"op":"default","each":"/parcels","field":"/note","value":"` + "a".repeat(200) + `"}]`
