@@ -36,6 +36,7 @@ pub fn try_repair(edit state: State, id: Str, now: Moment) {
   :parked(group_id) = message.status else panic("it has just been parked")
   repair_id = state.live_automation(state.group(group_id))?.repair_id else return
   repair = state.repair(repair_id)
+  if repair.group_id != group_id { panic("a repair is only turned on for its own group") }
   if repair.sender != message.sender { panic("a group holds one sender's messages") }
   if has_been_through(state, message, repair.rules) { return }
 

@@ -12,6 +12,12 @@ pub data Cause is Json { code: Text, field: Text? }
 
 // A message's fault is the set of its errors' causes, so their order and repeats don't matter.
 pub fn fault_of(errors: [WorkerError]) -> List<Cause> {
+  // The store's rules and the routes both call this, so only this claim would notice a slip in it.
+  claim every cause: Cause {
+    result.has(cause)
+      == any error in errors { error.code == cause.code and error.field == cause.field }
+  }
+
   var causes = errors.map(error => Cause { code: error.code, field: error.field })
   causes.sort_by(cause => (cause.code[..], cause.field else ""))
   causes.dedup()

@@ -1,5 +1,6 @@
 // What every change to the stored data has to satisfy, whichever route made it. `State.rules` lists
 // these, and a change that breaks one isn't saved.
+import ./faults
 import ./repair_rules
 import ./state { State }
 
@@ -147,5 +148,38 @@ pub fn never_repeats_a_rule(before: State, after: State) -> Bool {
       before.repairs.get(earlier_id) is some(earlier)
         and not repair_rules.overlap(earlier.rules, repair.rules)
     })
+  })
+}
+
+// A group keeps its fault. Only the holder of its claim turns a repair on for it, in their own
+// name, and only one that was released on that group.
+pub fn automates_by_order(before: State, after: State, user_id: Str, time: Moment) -> Bool {
+  after.groups.all_changes(before.groups, (id, was, now) => {
+    changed = now else return true
+    group = was else return changed.last_automation is none
+    if changed.fault != group.fault { return false }
+    if changed.last_automation == group.last_automation { return true }
+
+    order = changed.last_automation else return true
+    order.agent_id == user_id
+      and before.live_claim(group, time)?.agent_id == some(user_id)
+      and before.repairs.get(order.repair_id)?.group_id == some(id)
+  })
+}
+
+// An automatic attempt is of a message that has just been rejected, by the repair that's turned on
+// for its sender and that fault. It never passes through the group in what's saved.
+pub fn only_automates_arrivals(before: State, after: State) -> Bool {
+  after.attempts.all_changes(before.attempts, ((message_id, number), _, now) => {
+    attempt = now else return true
+    if not attempt.is_automatic { return true }
+    if before.messages.get(message_id)?.status is some(:parked(_)) { return false }
+
+    repair = before.repairs.get(attempt.repair_id) else return false
+    group = before.groups.get(repair.group_id) else return false
+    rejection = after.rejection(message_id, number - 1) else return false
+    before.live_automation(group)?.repair_id == some(attempt.repair_id)
+      and after.messages.get(message_id)?.sender == some(group.sender)
+      and faults.fault_of(rejection.errors) == group.fault
   })
 }

@@ -1,12 +1,13 @@
 // The routes never break these rules, so only these tests would notice if one were weakened.
 import server/saved_state
-import ./faults { WorkerError }
+import ./faults { Cause, WorkerError }
 import ./previews
 import ./releases
 import ./repair_rules { Rename, Rules }
 import ./trials { Repaired }
 import ./state {
-  Attempt, Offer, Status, Repair, Claim, Entry, Group, Key, Message, Original, Preview, Rejection,
+  Attempt, Automation, Offer, Status, Repair, Claim, Entry, Group, Key, Message, Original, Preview,
+  Rejection,
 }
 
 const now = Moment.epoch()
@@ -45,7 +46,8 @@ fn sample_state() -> State {
     state.keys.insert(name, Key { name, role: :agent, hash: name })
   }
 
-  state.groups.insert("acme", Group { sender: "acme", fault: [], last_claim: held_by("ann") })
+  fault: List<Cause> = [Cause { code: "bad", field: none }]
+  state.groups.insert("acme", Group { sender: "acme", fault, last_claim: held_by("ann") })
   state.groups.insert("globex", Group { sender: "globex", fault: [] })
   state.messages.insert("m", parked("acme"))
   state.originals.insert("m", original("old"))
@@ -198,18 +200,32 @@ test "a released message waits for a report, and an acceptance is final" {
   )
 }
 
+fn set_automation(edit state: State, group_id: Str, order: Automation?) {
+  _ = state.groups.update(group_id, group => { group.last_automation = order })
+}
+
+// The sample repair has been released, and Bo has turned on a second one, "q", with these rules.
+fn automated_state(rules: Rules = renaming("/c")) -> State {
+  var state = sample_state()
+  release(edit state)
+  state.repairs.insert("q", Repair { ..state.repair("p"), rules })
+  set_automation(edit state, "acme", Automation { repair_id: "q", agent_id: "bo" })
+  state
+}
+
+// Does what a rejection with this code does, if the repair "q" then fixes the message.
+fn fail_again(edit state: State, code: Str = "bad") {
+  errors: List<WorkerError> = [WorkerError { code, field: none, detail: none }]
+  state.rejections.insert(("m", 1), Rejection { errors, at: now })
+  repaired = Repaired { body: "again", changes: [] }
+  attempt = Attempt { repair_id: "q", repaired, at: now, is_automatic: true }
+  releases.send_back(edit state, "m", state.message("m"), attempt)
+}
+
 // Returns whether the rules let a message that failed after the sample repair be repaired
 // automatically with these rules.
 fn may_repeat_with(rules: Rules) -> Bool {
-  var before = sample_state()
-  release(edit before)
-  set_status(edit before, :parked("acme"))
-  before.repairs.insert("q", Repair { ..before.repair("p"), rules })
-  is_allowed_from(before, state => {
-    repaired = Repaired { body: "again", changes: [] }
-    attempt = Attempt { repair_id: "q", repaired, at: now, is_automatic: true }
-    releases.send_back(edit state, "m", before.message("m"), attempt)
-  })
+  is_allowed_from(automated_state(rules), state => fail_again(edit state))
 }
 
 test "no rule is repeated automatically, and a message's history can't be forgotten" {
@@ -223,5 +239,36 @@ test "no rule is repeated automatically, and a message's history can't be forgot
   release(edit before)
   expect not is_allowed_from(before, state => {
     _ = state.messages.update("m", message => { message.repair_ids = ["q"] })
+  })
+}
+
+const not_an_arrival = "only an arrival is repaired automatically, by its group's repair"
+
+test "an automatic repair has to be on, for the fault that the message has just arrived with" {
+  var before = automated_state()
+  expect broken_rule(before, state => fail_again(edit state, "other")) == not_an_arrival
+
+  match each(0..4) {
+    0 => set_automation(edit before, "acme", none)
+    1 => set_automation(edit before, "acme", Automation { repair_id: "p", agent_id: "bo" })
+    2 => _ = before.keys.update("bo", key => { key.is_revoked = true })
+    else => set_status(edit before, :parked("acme"))
+  }
+
+  expect broken_rule(before, state => fail_again(edit state)) == not_an_arrival
+}
+
+test "only a group's holder turns on a repair, and only one of that group's" {
+  var before = automated_state()
+  set_claim(edit before, "globex", held_by("ann"))
+  anns = Automation { repair_id: "p", agent_id: "ann" }
+  bos = Automation { repair_id: "p", agent_id: "bo" }
+  expect is_allowed_from(before, state => set_automation(edit state, "acme", anns))
+  expect is_allowed_from(before, state => set_automation(edit state, "acme", none), "bo")
+  expect not is_allowed_from(before, state => set_automation(edit state, "acme", bos))
+  expect not is_allowed_from(before, state => set_automation(edit state, "acme", bos), "bo")
+  expect not is_allowed_from(before, state => set_automation(edit state, "globex", anns))
+  expect not is_allowed_from(before, state => {
+    _ = state.groups.update("acme", group => { group.fault = [] })
   })
 }

@@ -59,11 +59,7 @@ fn show(_: Agent, request: Request, id: Str) -> MessageView {
       original_errors: original.rejection.errors,
       attempts: message.attempts(),
       body: state.latest_body(id, message),
-      errors: if message.attempts() == 0 {
-        original.rejection.errors
-      } else {
-        state.rejections.get((id, message.attempts()))?.errors
-      },
+      errors: state.rejection(id, message.attempts())?.errors,
     }
   })
 }

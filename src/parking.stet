@@ -44,7 +44,10 @@ pub fn park(edit state: State, edit tx: Tx, new: NewMessage) -> Parked {
 // Returns the id of the group for these errors, which it adds if they're the first of their kind.
 pub fn group_for(edit state: State, edit tx: Tx, sender: Name, errors: WorkerErrors) -> Text {
   fault = faults.fault_of(errors)
-  if state.groups.find(it => it.fault, fault_key(sender, fault)) is some((id, _)) { return id }
+  if state.groups.find(it => it.fault, fault_key(sender, fault)) is some((id, group)) {
+    if group.fault != fault { panic("no two faults have the same hash") }
+    return id
+  }
 
   id = tx.new_id()
   state.groups.insert(id, Group { sender, fault })

@@ -45,6 +45,8 @@ pub fn accept(edit state: State, id: Str, receipt: Str) {
 // Parks the message again, in the group for its new errors.
 pub fn reject(edit state: State, edit tx: Tx, id: Str, receipt: Str, errors: WorkerErrors) {
   message = leased_message(state, id, receipt)
+  if message.attempts() == 0 { panic("a message is only released with an attempt") }
+
   group_id = parking.group_for(edit state, edit tx, message.sender, errors)
   state.rejections.insert((id, message.attempts()), Rejection { errors, at: tx.now })
   state.messages.put(id, Message { ..message, status: :parked(group_id) })

@@ -82,6 +82,9 @@ pub fn State.live_claim(self, group: Group, now: Moment) -> Claim? {
 
 // An automation ends when its agent's key is revoked.
 pub fn State.live_automation(self, group: Group) -> Automation? {
+  claim (result is not none) == (group.last_automation is some(last) and @is_active(last.agent_id))
+  claim if result is not none { result == group.last_automation }
+
   automation = try group.last_automation
   if @is_active(automation.agent_id) { automation } else { none }
 }
@@ -142,6 +145,11 @@ pub data Original { body: Text, rejection: Rejection }
 
 pub fn State.original(self, message_id: Str) -> Original {
   @originals.get(message_id) else panic("every message has an original")
+}
+
+// Why the message was turned down after that many attempts, if it was.
+pub fn State.rejection(self, id: Str, attempts: Int) -> Rejection? {
+  if attempts == 0 { @originals.get(id)?.rejection } else { @rejections.get((id, attempts)) }
 }
 
 // ## Previews
@@ -287,5 +295,17 @@ pub State is saved_state.Stored {
     kept_repairs =
       tx.keeps_rule("a repair has its preview's rules", invariants.records_repairs(before, after))
     proved require kept_repairs
+
+    kept_orders = tx.keeps_rule(
+      "only a group's holder turns its repair on",
+      invariants.automates_by_order(before, after, tx.user_id, tx.now),
+    )
+    proved require kept_orders
+
+    kept_arrivals = tx.keeps_rule(
+      "only an arrival is repaired automatically, by its group's repair",
+      invariants.only_automates_arrivals(before, after),
+    )
+    proved require kept_arrivals
   }
 }
