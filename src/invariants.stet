@@ -2,7 +2,8 @@
 // these, and a change that breaks one isn't saved.
 import ./faults
 import ./repair_rules
-import ./state { State }
+import ./state { Attempt, Entry, State }
+import ./trials
 
 // A message is saved with its original, and is never removed or given to another sender.
 pub fn keeps_originals(before: State, after: State) -> Bool {
@@ -183,3 +184,53 @@ pub fn only_automates_arrivals(before: State, after: State) -> Bool {
       and faults.fault_of(rejection.errors) == group.fault
   })
 }
+
+// Each list of required fields is kept under its own version, and a preview is only released under
+// the version that it was checked against.
+pub fn releases_under_current_fields(before: State, after: State) -> Bool {
+  after.requirements.all_old_rows(before.requirements, _ => false)
+    and after.attempts.all_changes(before.attempts, (_, _, now) => {
+      attempt = now else return true
+      attempt.is_automatic
+        or before.previews.get(attempt.repair_id)?.requirements_version
+          == some(after.requirements_version())
+    })
+}
+
+// ## Rules that are only proved
+
+// Checking these as the server runs would mean doing each repair twice, while other writes wait.
+
+// Each new attempt, automatic or not, is what its repair's rules make of the message's previous
+// version, and passes with the fields that are required now. `trials.run` says what that ensures.
+pub spec fn sends_only_what_passes(before: State, after: State) -> Bool {
+  every key: (Text, Int) {
+    if before.attempts.row(key) is none and after.attempts.row(key) is some(attempt) {
+      is_result_of_its_repair(after, key.0, key.1, attempt)
+    }
+  }
+}
+
+spec fn is_result_of_its_repair(state: State, id: Str, number: Int, attempt: Attempt) -> Bool {
+  body = state.saved_body(id, number - 1) else return false
+  repair = state.repairs.row(attempt.repair_id) else return false
+  required = state.requirements.row(state.requirements_version()) else return false
+  trials.passes_as(body, repair.rules, required.fields, attempt.repaired)
+}
+
+// That's so of a release because it's so of every message that a saved preview shows as passing.
+pub spec fn has_true_previews(state: State) -> Bool {
+  every key: (Text, Text) {
+    if state.entries.row(key) is some(entry) { is_true_entry(state, key.0, key.1, entry) }
+  }
+}
+
+pub spec fn is_true_entry(state: State, preview_id: Str, id: Str, entry: Entry) -> Bool {
+  :passed(repaired) = entry.trial else return true
+  body = state.saved_body(id, entry.attempts) else return false
+  preview = state.previews.row(preview_id) else return false
+  required = state.requirements.row(preview.requirements_version) else return false
+  trials.passes_as(body, preview.rules, required.fields, repaired)
+}
+
+pub proof fn starts_with_true_previews() { claim has_true_previews(State {}) }

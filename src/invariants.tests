@@ -6,9 +6,10 @@ import ./releases
 import ./repair_rules { Rename, Rules }
 import ./trials { Repaired }
 import ./state {
-  Attempt, Automation, Offer, Status, Repair, Claim, Entry, Group, Key, Message, Original, Preview,
-  Rejection,
+  Attempt, Automation, Offer, Requirements, Status, Repair, Claim, Entry, Group, Key, Message,
+  Original, Preview, Rejection,
 }
+import ./required { RequiredField }
 
 const now = Moment.epoch()
 const offered: Status = :released(Offer { due: now })
@@ -147,6 +148,20 @@ test "a claim on one group doesn't release a message that's in another" {
   before.groups.insert("other", Group { sender: "acme", fault: [], last_claim: held_by("bo") })
   set_status(edit before, :parked("other"))
   expect broken_rule(before, state => release(edit state)) == "a release is what its preview showed"
+}
+
+fn requiring(field: Str) -> Requirements {
+  Requirements { fields: [RequiredField { each: none, field, kind: none, one_of: none }] }
+}
+
+test "a preview isn't released under other required fields than it was checked against" {
+  var before = sample_state()
+  before.requirements.insert(1, requiring("/a"))
+  expect broken_rule(before, state => release(edit state))
+    == "a release was checked against the current required fields"
+  expect is_allowed_from(before, state => state.requirements.insert(2, requiring("/b")))
+  expect not is_allowed_from(before, state => state.requirements.put(1, requiring("/b")))
+  expect not is_allowed_from(before, state => state.requirements.remove(1))
 }
 
 test "a repair is saved with the rules that its preview tried" {

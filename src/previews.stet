@@ -3,7 +3,9 @@
 import error
 import server/saved_state { Tx }
 import ./claims
+import ./invariants
 import ./repair_rules { Rules }
+import ./required { RequiredFields }
 import ./state { Entry, Preview, State }
 import ./trials
 
@@ -13,7 +15,16 @@ const max_messages = 500
 const max_bytes = 2 << 20
 const max_effort = 16 << 20
 
-pub data Draft { preview: Preview, entries: List<(Text, Entry)> }
+// `body` is the version of the message that the rules were tried on.
+data Tried { message_id: Text, body: Text, entry: Entry }
+
+pub type Draft { preview: Preview, required_fields: RequiredFields, tried: List<Tried> }
+  claim every it in @tried { it.is_true(@preview.rules, @required_fields) }
+
+spec fn Tried.is_true(self, rules: Rules, required_fields: RequiredFields) -> Bool {
+  :passed(repaired) = @entry.trial else return true
+  trials.passes_as(@body, rules, required_fields, repaired)
+}
 
 // Tries the rules on the group's oldest messages, or on those that follow the message `after`. This
 // is the slow part, so it only reads.
@@ -29,10 +40,12 @@ pub fn draft(
   required_fields = state.required_fields()
     else fail error.conflict("An admin has to set the required fields.", code: "no_required_fields")
 
-  var entries = List<(Text, Entry)>(), bytes = 0, effort = 0, next: Text? = none
+  var tried = List<Tried>(), bytes = 0, effort = 0, next: Text? = none
   for row in state.messages.all_with_key(it => it.group, group_id).after(after else "") {
-    if entries.size == max_messages or bytes >= max_bytes or effort >= max_effort {
-      next = entries[entries.size - 1].0
+    invariant every it in tried { it.is_true(rules, required_fields) }
+
+    if tried.size == max_messages or bytes >= max_bytes or effort >= max_effort {
+      next = tried[tried.size - 1].message_id
       break
     }
 
@@ -41,10 +54,10 @@ pub fn draft(
     trial = trials.run(body, rules, required_fields)
     bytes += body.size + trial.size()
     effort += trials.effort(body, rules, required_fields)
-    entries.push((id, Entry { attempts: message.attempts(), trial }))
+    tried.push(Tried { message_id: id, body, entry: Entry { attempts: message.attempts(), trial } })
   }
 
-  if entries.is_empty() {
+  if tried.is_empty() {
     fail error.conflict("There are no parked messages to try this on.", code: "nothing_parked")
   }
 
@@ -57,7 +70,7 @@ pub fn draft(
     next,
   }
 
-  Draft { preview, entries }
+  Draft { preview, required_fields, tried }
 }
 
 // Saves the draft in place of the group's last preview, and returns its id.
@@ -77,14 +90,35 @@ pub fn save(edit state: State, edit tx: Tx, drafted: Draft) -> Text {
     }
   }
 
+  claim if succeeds and invariants.has_true_previews(old state) {
+    invariants.has_true_previews(state)
+  }
+
   group_id = drafted.preview.group_id
   _ = claims.held_group(state, group_id, tx.user_id, tx.now)
+  drafted_for = state.requirements.get(drafted.preview.requirements_version)
+  if drafted_for?.fields != some(drafted.required_fields) {
+    panic("each version of the required fields is kept")
+  }
+
   replaced = state.previews.find(it => it.group, group_id)
 
   id = tx.new_id()
   state.previews.insert(id, drafted.preview)
   if replaced is some((old_id, _)) { discard(edit state, old_id) }
-  for (message_id, entry) in drafted.entries { state.entries.insert((id, message_id), entry) }
+  prove state.previews.row(id) is some(saved) and identical(saved, drafted.preview)
+  for it in drafted.tried {
+    invariant if invariants.has_true_previews(old state) { invariants.has_true_previews(state) }
+
+    if state.body_after(it.message_id, it.entry.attempts) != it.body {
+      panic("a message's versions never change")
+    }
+
+    prove it.is_true(drafted.preview.rules, drafted.required_fields)
+    prove invariants.is_true_entry(state, id, it.message_id, it.entry)
+    state.entries.insert((id, it.message_id), it.entry)
+  }
+
   id
 }
 

@@ -187,8 +187,20 @@ pub data Attempt { repair_id: Text, repaired: Repaired, at: Moment, is_automatic
 
 // The version that the workers were last given, which is what the next repair starts from.
 pub fn State.latest_body(self, id: Str, message: Message) -> Text {
-  if message.attempts() == 0 { return @original(id).body }
-  @attempts.get((id, message.attempts()))?.repaired.body else panic("every attempt is recorded")
+  @body_after(id, message.attempts())
+}
+
+pub fn State.body_after(self, id: Str, attempts: Size) -> Text {
+  claim @saved_body(id, attempts) == some(result)
+
+  if attempts == 0 { return @original(id).body }
+  @attempts.get((id, attempts))?.repaired.body else panic("every attempt is recorded")
+}
+
+// The message's text after that many attempts, if it has had them.
+pub spec fn State.saved_body(self, id: Str, attempts: Int) -> Text? {
+  if attempts == 0 { return @originals.row(id)?.body }
+  @attempts.row((id, attempts))?.repaired.body
 }
 
 // ## The state
@@ -307,5 +319,19 @@ pub State is saved_state.Stored {
       invariants.only_automates_arrivals(before, after),
     )
     proved require kept_arrivals
+
+    kept_fields = tx.keeps_rule(
+      "a release was checked against the current required fields",
+      invariants.releases_under_current_fields(before, after),
+    )
+    proved require kept_fields
+
+    // Only tests skip a proof, which package.stet sees to.
+    if not tx.skips_proof {
+      proved require if invariants.has_true_previews(before) { invariants.has_true_previews(after) }
+      proved require if invariants.has_true_previews(before) {
+        invariants.sends_only_what_passes(before, after)
+      }
+    }
   }
 }

@@ -94,5 +94,15 @@ pub fn Trial.size(self) -> Int {
 
 // ## Terms for the claims
 
+pub spec fn passes_as(
+  body: Str,
+  rules: [Rule],
+  required_fields: [RequiredField],
+  repaired: Repaired,
+) -> Bool {
+  run(body, rules, required_fields) returns _
+    and run(body, rules, required_fields) == :passed(repaired)
+}
+
 // The same JSON without its spacing, and with its strings escaped in one way.
 spec fn compact(text: [u8]) -> [u8] { json.compact_text_at(text, json.top_value_offset(text)) }
