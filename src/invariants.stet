@@ -136,6 +136,14 @@ pub fn awaits_reports(before: State, after: State) -> Bool {
     })
 }
 
+// No change keeps a released message from the workers for more than five minutes.
+pub fn offers_again_soon(before: State, after: State, time: Moment) -> Bool {
+  after.messages.all_changes(before.messages, (_, _, now) => {
+    some(:released(offer)) = now?.status else return true
+    offer.due <= time + 5m
+  })
+}
+
 // An automatic attempt uses a released repair, which has no rule in common with any repair that the
 // message has had before.
 pub fn never_repeats_a_rule(before: State, after: State) -> Bool {

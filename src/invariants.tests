@@ -215,6 +215,18 @@ test "a released message waits for a report, and an acceptance is final" {
   )
 }
 
+test "a released message isn't put off for more than five minutes" {
+  var before = sample_state()
+  release(edit before)
+  expect is_allowed_from(before, state => set_status(edit state, :released(Offer {
+    due: now + 5m,
+  })))
+
+  expect not is_allowed_from(before, state => set_status(edit state, :released(Offer {
+    due: now + 301s,
+  })))
+}
+
 fn set_automation(edit state: State, group_id: Str, order: Automation?) {
   _ = state.groups.update(group_id, group => { group.last_automation = order })
 }

@@ -6,7 +6,7 @@ import ./access { Worker }
 import ./faults { WorkerErrors }
 import ./message_routes
 import ./retries { Lease }
-import ./state { database, State }
+import ./state { database }
 
 pub fn add_routes(edit router: http.Router<Text>) {
   router.write("POST /leases", add_leases)
@@ -17,35 +17,17 @@ pub fn add_routes(edit router: http.Router<Text>) {
 type BatchSize = Int where 1 <= it <= 20
 data Wanted is http.Query { limit: BatchSize = 10 }
 
-data LeaseView is Json {
-  message: Text,
-  sender: Text,
-  reference: Text,
-  attempt: Int,
-  body: Text,
-  receipt: Text,
-  until: Moment,
-}
-
-data LeasesView is Json { leases: List<LeaseView> }
-
-fn view(state: State, lease: Lease) -> LeaseView {
-  message = state.message(lease.message_id)
-  LeaseView {
-    message: lease.message_id,
-    sender: message.sender,
-    reference: message.reference,
-    attempt: message.attempts(),
-    body: state.latest_body(lease.message_id, message),
-    receipt: lease.receipt,
-    until: lease.until,
-  }
-}
+data LeasesView is Json { leases: List<Lease> }
 
 fn add_leases(worker: Worker, request: Request, wanted: Wanted) -> Response {
   database.write(request, worker.caller, (state, tx) => {
-    leases = retries.lease(edit state, edit tx, wanted.limit)
-    http.json_of(200, LeasesView { leases: leases.map(lease => view(state, lease)) })
+    claim if succeeds {
+      any retries.lease(_, _, _) returned leases {
+        result == http.json_of(200, LeasesView { leases })
+      }
+    }
+
+    http.json_of(200, LeasesView { leases: retries.lease(edit state, edit tx, wanted.limit) })
   })
 }
 

@@ -304,6 +304,12 @@ pub State is saved_state.Stored {
     )
     proved require kept_offers
 
+    kept_due_soon = tx.keeps_rule(
+      "a released message is offered again within five minutes",
+      invariants.offers_again_soon(before, after, tx.now),
+    )
+    proved require kept_due_soon
+
     kept_repairs =
       tx.keeps_rule("a repair has its preview's rules", invariants.records_repairs(before, after))
     proved require kept_repairs
