@@ -91,6 +91,15 @@ fn change(field: Str, before: Tree?, after: Tree?) -> Change {
 
 // ## Terms for the claims
 
+pub spec fn ChangeView.is_view_of(self, change: Change) -> Bool {
+  @field == change.field and is_raw(@before, change.before) and is_raw(@after, change.after)
+}
+
+spec fn is_raw(shown: RawJson?, saved: Text?) -> Bool {
+  text = saved else return shown is none
+  shown is not none and shown == RawJson.read_json(text)
+}
+
 // Every difference between the two values at `field`, however deep, is listed under its own pointer
 // with what was there before and after.
 pub spec fn shows_all(listed: [Change], field: [u8], before: Tree, after: Tree) -> Bool {

@@ -30,6 +30,8 @@ data ResultView is Json {
 }
 
 fn result_view(message: Str, reference: Str, trial: Trial) -> ResultView {
+  claim result.message == message and shows(result, trial)
+
   changes = trial.changes().map(change => change.view())
   match trial {
     :passed(repaired) => ResultView {
@@ -50,6 +52,14 @@ fn result_view(message: Str, reference: Str, trial: Trial) -> ResultView {
   }
 }
 
+spec fn shows(shown: ResultView, trial: Trial) -> Bool {
+  :passed(repaired) = trial else return not shown.passed
+  shown.passed
+    and shown.body == some(repaired.body)
+    and shown.changes.size == repaired.changes.size
+    and every i in 0..shown.changes.size { shown.changes[i].is_view_of(repaired.changes[i]) }
+}
+
 data PreviewView is Json {
   id: Text,
   group: Text,
@@ -63,10 +73,26 @@ data PreviewView is Json {
 
 // This reads the saved rows and not the draft, so what's shown is what a release will find.
 fn preview_view(state: State, id: Str) -> PreviewView {
+  // A release sends back the saved entries that passed, and these say that the agent sees just
+  // those.
+  claim if succeeds {
+    every shown in result.results {
+      state.entries.row((id, shown.message)) is some(entry) and shows(shown, entry.trial)
+    }
+  }
+
+  claim if succeeds {
+    every message_id: Text {
+      if state.entries.row((id, message_id)) is not none {
+        any shown in result.results { shown.message == message_id }
+      }
+    }
+  }
+
   preview = error.found(state.previews.get(id))
-  results = state.entries.all().under(id).map(row => {
-    (_, message_id) = row.key()
-    result_view(message_id, state.message(message_id).reference, row.value().trial)
+  results = state.entries.keys_in(:under(id)).map(key => {
+    entry = state.entries.get(key) else panic("its key was just listed")
+    result_view(key.1, state.message(key.1).reference, entry.trial)
   })
 
   passed = results.count(shown => shown.passed)
