@@ -1,7 +1,7 @@
 import server/scenarios { TestClient, kill, start }
 import ./scenes {
   accept_lease, admin, agent, automate, claim_group, Desk, lease_one, open_desk, park, preview,
-  reject_lease, release_preview, rename_zip, with_server,
+  reject_lease, release_preview, rename_zip, require_field, with_server,
 }
 
 with scenarios
@@ -35,6 +35,16 @@ test "an automatic repair only releases its own group's messages, and only those
     expect lease_one(desk.mill).text_at("leases.0.body") == `{"postcode":"N2"}`
     expect desk.ann.get("/messages/{id}").text_at("original") == `{"zip":"N2"}`
     expect desk.ann.get("/messages/{id}/attempts").json_at("items.0.is_automatic") == "true"
+  })
+}
+
+test "an automatic repair answers to the fields that are required now" {
+  with_server(() => {
+    desk = open_desk()
+    _ = set_up_automatic(desk, "old_name", rename_zip)
+    require_field("/city")
+    expect status_on_parking(desk.mill, "acme", `{"zip":"N2"}`) == "parked"
+    expect status_on_parking(desk.mill, "acme", `{"zip":"N2","city":"York"}`) == "released"
   })
 }
 

@@ -65,6 +65,19 @@ test "a preview can't be released once the required fields have changed" {
   })
 }
 
+test "a preview that overlaps a change of the required fields can't get round it" {
+  with_server(() => {
+    Desk { ann, group, message, .. } = open_desk()
+    (shown, _) = simulate(only: [], () => {
+      tasks.all(() => preview(ann, group), () => require_field("/city"))
+    })
+
+    refusal = if shown.int_at("passed") == 1 { "stale_preview" } else { "nothing_passed" }
+    expect release_preview(ann, shown).text_at("error") == refusal
+    expect ann.get("/messages/{message}").text_at("status") == "parked"
+  })
+}
+
 test "a preview that's released twice at once is released once" {
   with_server(() => {
     Desk { ann, group, message, .. } = open_desk()
