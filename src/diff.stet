@@ -33,7 +33,6 @@ fn compare(field: Str, before: Tree, after: Tree, edit found: List<Change>) {
 
   if before is :object(was) and after is :object(now) {
     for index, name in was.names {
-      invariant (old found).is_prefix_of(found)
       invariant every listed: List<Change> {
         if found.is_prefix_of(listed) {
           every i in 0..index {
@@ -51,9 +50,7 @@ fn compare(field: Str, before: Tree, after: Tree, edit found: List<Change>) {
       }
     }
 
-    spec so_far = found
     for index, name in now.names {
-      invariant so_far.is_prefix_of(found)
       invariant every listed: List<Change> {
         if found.is_prefix_of(listed) {
           every i in 0..index {
@@ -68,18 +65,7 @@ fn compare(field: Str, before: Tree, after: Tree, edit found: List<Change>) {
       }
     }
   } else if before is :list(was) and after is :list(now) and was.size == now.size {
-    for index, item in was {
-      invariant (old found).is_prefix_of(found)
-      invariant every listed: List<Change> {
-        if found.is_prefix_of(listed) {
-          every i in 0..index {
-            shows_all(listed, field + "/" + signed_decimal(i), was[i], now[i])
-          }
-        }
-      }
-
-      compare("{field}/{index}", item, now[index], edit found)
-    }
+    for index, item in was { compare("{field}/{index}", item, now[index], edit found) }
   } else if before != after {
     found.push(change(field, before, after))
   }

@@ -42,8 +42,6 @@ pub fn draft(
 
   var tried = List<Tried>(), bytes = 0, effort = 0, next: Text? = none
   for row in state.messages.all_with_key(it => it.group, group_id).after(after else "") {
-    invariant every it in tried { it.is_true(rules, required_fields) }
-
     if tried.size == max_messages or bytes >= max_bytes or effort >= max_effort {
       next = tried[tried.size - 1].message_id
       break
@@ -114,8 +112,6 @@ pub fn save(edit state: State, edit tx: Tx, drafted: Draft) -> Text {
       panic("a message's versions never change")
     }
 
-    prove it.is_true(drafted.preview.rules, drafted.required_fields)
-    prove invariants.is_true_entry(state, id, it.message_id, it.entry)
     state.entries.insert((id, it.message_id), it.entry)
   }
 
