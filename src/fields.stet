@@ -39,7 +39,8 @@ pub type Reason =
 pub fn get(tree: Tree, path: Str) -> read Tree? {
   rest = path.strip_prefix("/") else return tree
   (name, _) = rest.cut('/')
-  get(try tree.get(unescaped(name)), rest[name.size..])
+  member = if name.has('~') { tree.get(unescaped(name)) } else { tree.get(name) }
+  get(try member, rest[name.size..])
 }
 
 // Like `get`, but a null or a blank text counts as missing.

@@ -138,7 +138,7 @@ fn Ledger.note_vacated(edit self, message: Tree, from: Field, to: Str) {
 }
 
 fn Ledger.note_vacated_in(edit self, object: Tree, index: Int, field: Field) {
-  if @supplied.get(field, index) is not none { return }
+  if fields.get(object, field.path) is none or @supplied.get(field, index) is not none { return }
   if @given_unit(object, index, field) is some(unit) { @vacated.put(field, index, unit) }
 }
 

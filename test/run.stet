@@ -116,6 +116,24 @@ fn convert_most_sizes(worker: web.Client, agent: web.Client) {
   verify(shown.at("results").item(0).at("body").text() == in_cm, "every size is converted")
 }
 
+// The most renames of an object that could hold the most unit fields, in the most parcels.
+fn rename_most_holders(worker: web.Client, agent: web.Client) {
+  parcels = repeated((max_message_bytes - 20) / 15, `{"w":1,"a":{}}`)
+  body = json.object().raw("parcels", parcels).finish()
+  group = park(worker, "holders", 0, body).at("group").text()
+  for n in 1..10 { _ = park(worker, "holders", n, body) }
+
+  var rules = List<Text>()
+  for n in 0..25 {
+    rule = json.object().put("op", "convert").put("each", "/parcels").put("field", "/w")
+    rules.push(rule.put("from", "m").put("to", "cm").put("unit_field", "/a/u{n}").finish())
+    rules.push(`{"op":"rename","each":"/parcels","field":"/a","to":"/a"}`)
+  }
+
+  shown = preview(agent, group, "[{rules.join(",")}]")
+  verify(shown.at("results").item(0).at("body").text() == body, "parcels with no unit are kept")
+}
+
 // The most changes that one message can have, in previews of the most bytes.
 fn repair_with_most_changes(worker: web.Client, agent: web.Client) {
   body = json.object().raw("parcels", repeated(16_000, `{}`)).finish()
@@ -166,6 +184,7 @@ fn main() {
   park_largest_request(worker, agent)
   repair_largest_messages(worker, agent)
   convert_most_sizes(worker, agent)
+  rename_most_holders(worker, agent)
   repair_with_most_changes(worker, agent)
   verify(exec.stop(server, :term, 10s) is :exited(0), "the server stops cleanly")
 }
