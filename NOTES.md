@@ -35,7 +35,8 @@
 - A rename or a split never overwrites a value. The message fails the preview instead.
 - A pointer doesn't step into a list, and `each` reaches one list but not a list inside its items.
 - A conversion reads a number or its text, but not one with a comma, and writes a number. It rounds halves away from zero, and fails if a measurement would become 0. A unit field may spell its unit in the usual ways, such as "LBS".
-- A measurement keeps its unit when it, its unit field or what holds them is renamed. A value that takes a name which a conversion used counts as named too, so rename a unit field before its conversions if another is to take its name.
+- A measurement keeps its unit when it, its unit field or what holds them is renamed. A value that takes a name which a conversion used counts as named too, while it has that name, so rename a unit field before its conversions if another is to take its name.
+- A rename tells the check for `mixed_units` a field's new name even in a message that doesn't have the field.
 - A conversion without a unit field also changes the unit that its measurement is really in, but rewrites no unit field. If another rule names that measurement with a unit field which ends up stating something else, the message fails with `mixed_units`. So does one whose measurement is named with two unit fields that disagree, before the repair or after it.
 - If a unit field is missing or its unit isn't known, its conversions only apply to a measurement that the repair has already converted.
 - `mixed_units` is found after the last rule, so it has no `failed_rule`. It gives the unit field's final name, and in a list, the first item that's mixed.

@@ -83,21 +83,33 @@ If the measurements that a repair names under one unit field would end up in dif
 A required field can have a `kind` (`text`, `number`, `boolean`, `list` or `object`), and `one_of`, a list of texts. NOTES.md has the finer points and the limits.
 
 ## What's proved, and what's tested
-These are proved for every route, taking the store's word for what it saves. They're also checked on every change.
+The proofs take the store's word for what it saves, and cover the requests that aren't stopped by a panic.
+
+**Proved for every route, and also checked on every change:**
 - An original is never edited or removed, and a message never changes its sender.
-- Each version that an agent releases is, byte for byte, the one saved as passing in their preview, and a saved preview never changes. They hold the claim on the preview's group when they release it.
+- Each version that an agent releases is, byte for byte, the one saved as passing in their preview, and a saved preview never changes. They hold the claim on the group that the message is in, and the required fields haven't changed since the preview.
 - A repair, automatic or not, only makes new versions of its own sender's messages. That rests on a check made for every message, which stops the request if the senders differ.
-- An automatic repair never has a rule that was in any of the message's earlier repairs.
+- A message is only repaired automatically as it arrives, by the repair that's turned on for its sender and fault. Only the holder of the group's claim turns one on, and it stops when their key is revoked. That rests on checks, made for every arrival, that the group has that fault and the repair is that group's.
+- An automatic repair never has a rule that was in any of the message's earlier repairs, even with other settings. A repair is saved with the rules that were previewed.
 - Nobody can take or end another agent's claim while it's live, except by revoking their key.
-- A released message stays released until it's accepted or its rejection is saved, and an accepted one never changes.
+- Each new version is due for the workers at once, and is never put off for more than five minutes at a time. It stays released until it's accepted or its rejection is saved, and an accepted message never changes.
 
-It's also proved that a release which succeeds leaves no passing message behind.
+**Proved for every route, but not checked as the server runs:** each version that goes back, automatically or not, is what its repair's rules make of the message's previous version, and passed with the fields that are required at that moment. This takes for granted that each saved preview is what this build would have made, so it doesn't cover a server that still holds one from a build that repaired differently. It also rests on a check, made as a preview is saved, that it was drafted from the stored messages and fields.
 
-The rest is only tested:
-- What each rule does, the required-field check, and that a preview lists every change.
-- That in a message which passes, each measurement that's named with a unit field is in the unit which that field states.
-- That replies and leases carry the saved versions, and that a silent worker's message is offered again.
-- Grouping by fault, when an automatic repair does run, and that rules which differ only in their settings count as the same.
+**Proved of single functions:**
+- A message that passes has every required field, of the right kind and among the allowed values. Finding a field by its pointer is only tested.
+- Every difference between a message that passes and its previous version is listed, under its own pointer and with both values. That nothing else is listed is only tested.
+- A preview has a result for each saved entry and no other, and one that passed has the saved body and changes.
+- A release which succeeds leaves no passing message behind.
+- A lease is of a released message, and has its sender, its reference and its latest version. No message that's due is left out unless the limit is reached, and the route replies with just those leases.
+- A fault has the codes and fields of a message's errors, and no others.
+
+**Only tested:**
+- What each rule does, including a conversion's arithmetic, and that a message which ought to pass does.
+- That in a message which passes, each measurement that's named with a unit field is in the unit which that field states. The tests check true sizes after drawn conversions, renames and defaults, and after every order of four out of ten such edits.
+- That a valid request is accepted, and that an automatic repair does run when it may.
+- That the routes send the preview as it was built, how replies are written as JSON, and all other replies.
+- That the same errors in another order are the same fault, that an admin's new list becomes the current one, and that only the latest receipt is honored.
 - Who may call each route, simultaneous requests, and crashes and disk faults.
 
 src/model.tests compares the server with a plain model, src/measurements.tests does that for conversions, and test/run.stet sends the built server its largest inputs. To read the code, start with src/state.stet and src/invariants.stet.
