@@ -87,6 +87,23 @@ test "a weight isn't converted twice, whichever repair or group it meets next" {
   })
 }
 
+test "a weight isn't converted twice under two names" {
+  to_weight = `{"op":"rename","field":"/kg","to":"/weight"}`
+  weight_to_kg = `{"op":"convert","field":"/weight","from":"lb","to":"kg"}`
+  (first, second) =
+    each((to_kg[..], "{to_weight},{weight_to_kg}"[..]), ("{to_kg},{to_weight}"[..], weight_to_kg))
+
+  with_server(() => {
+    desk = open_desk()
+    _ = set_up_automatic(desk, "heavy", first)
+    _ = set_up_automatic(desk, "bad_weight", second)
+    id = park(desk.mill, "acme", "2", `{"postcode":"N1","kg":100}`, "heavy").text_at("id")
+    status = reject_lease(desk.mill, lease_one(desk.mill), "bad_weight").text_at("status")
+    expect desk.ann.get("/messages/{id}").text_at("body").contains(":45.359}")
+    expect status == "parked"
+  })
+}
+
 test "two automatic repairs can't pass a message back and forth, but an agent can repeat one" {
   with_server(() => {
     desk = open_desk()
