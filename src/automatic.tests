@@ -1,3 +1,4 @@
+import json
 import server/scenarios { TestClient, kill, start }
 import ./scenes {
   accept_lease, admin, agent, automate, claim_group, Desk, lease_one, open_desk, park, preview,
@@ -150,5 +151,67 @@ test "it stops when any agent turns it off, or its agent's key is revoked" {
     expect stopped.status() == 204
     expect status_on_parking(desk.mill, "acme", `{"zip":"N2"}`) == "parked"
     expect not bo.get("/groups/{group}").contains("automatic")
+  })
+}
+
+// ## Drawn histories
+
+type Measure = net | gross
+type Edit = convert(Measure) | rename(Measure) | rename_holder
+type Edits = List<Edit> where 1 <= it.size <= 3
+type History = List<Edits> where it.size <= 4
+
+// Where a message's two weights are by now, which is in one object or in the items of a list.
+data Layout { is_list: Bool, holder: Text = "/parcel", paths: List<Text> = ["/net", "/gross"] }
+
+fn Layout.pointer(self, measure: Measure) -> Text {
+  if @is_list { @paths[Int(measure)] } else { @holder + @paths[Int(measure)] }
+}
+
+// Returns the rule that makes this edit. A rename always picks a name that hasn't been used.
+fn Layout.make(edit self, step: Edit) -> Text {
+  rule = json.object().opt_text("each", if @is_list { some(@holder) } else { none })
+  match step {
+    :convert(measure) => {
+      conversion = rule.put("op", "convert").put("field", @pointer(measure))
+      conversion.put("from", "kg").put("to", "g").finish()
+    }
+    :rename(measure) => {
+      renaming = rule.put("op", "rename").put("field", @pointer(measure))
+      @paths[Int(measure)] += "_"
+      renaming.put("to", @pointer(measure)).finish()
+    }
+    :rename_holder => {
+      renaming = json.object().put("op", "rename").put("field", @holder)
+      @holder += "_"
+      renaming.put("to", @holder).finish()
+    }
+  }
+}
+
+test "an automatic repair runs unless it converts what an earlier one did, under any name" (
+  is_list: Bool,
+  history: History,
+) {
+  with_server(() => {
+    desk = open_desk()
+    var layout = Layout { is_list }
+    for at, edits in history {
+      _ = set_up_automatic(desk, "fault {at}", edits.map(step => layout.make(step)).join(","))
+    }
+
+    parcel = if is_list { `[{"net":1,"gross":2}]` } else { `{"net":1,"gross":2}` }
+    body = json.object().put("postcode", "N1").raw("parcel", parcel).finish()
+    var arrival = park(desk.mill, "acme", "2", body, "fault 0"), done = List<Edit>()
+    for at, edits in history {
+      if edits.any(step => step is :convert(_) and done.has(step)) {
+        expect arrival.text_at("status") == "parked"
+        break
+      }
+
+      expect arrival.text_at("status") == "released"
+      done += edits
+      arrival = reject_lease(desk.mill, lease_one(desk.mill), "fault {at + 1}")
+    }
   })
 }
