@@ -16,7 +16,7 @@
 
 ## Other rules
 - Nothing is automatic unless an agent who has released a repair has it applied to the messages that later arrive in that group.
-- A repair is a list of rules. Two rules are the same if they do the same kind of thing to the same field, whatever their other settings and whoever wrote them. So a weight isn't converted a second time just because the rounding differs.
+- A repair is a list of rules. Two rules are the same if they do the same kind of thing to the same field, whatever their other settings and whoever wrote them. A converted measurement is still the same field after it, or what holds it, is renamed. So a weight isn't converted a second time just because the rounding or its name differs.
 - A second repair starts from the version that last failed, since that's what the new errors describe.
 - An admin sets one list of required fields, for all senders.
 - Orders are JSON objects. Any other text can be parked and read, but not repaired.

@@ -54,4 +54,5 @@ pub fn try_repair(edit state: State, id: Str, now: Moment) {
 // Whether any of these rules was part of any repair that the message has had, however long ago.
 fn has_been_through(state: State, message: Message, rules: [Rule]) -> Bool {
   message.repair_ids.any(id => repair_rules.overlap(state.repair(id).rules, rules))
+    or repair_rules.converts_again(message.repair_ids.flat_map(id => state.repair(id).rules), rules)
 }

@@ -9,7 +9,7 @@ import ./units { Unit }
 pub data Field { each: Text?, path: Text }
 
 // Where it is once `from` has been renamed. It also moves with an object or a list that holds it.
-fn Field.renamed(self, from: Field, to: Str) -> Field {
+pub fn Field.renamed(self, from: Field, to: Str) -> Field {
   if @each == from.each {
     return Field { each: @each, path: moved(@path, from.path, to) }
   }

@@ -75,6 +75,32 @@ spec fn is_same_rule(first: Rule, second: Rule) -> Bool {
   }
 }
 
+// Whether `rules` convert a measurement that the `earlier` ones did, whatever it's called by then.
+pub fn converts_again(earlier: [Rule], rules: [Rule]) -> Bool {
+  var converted = List<Field>()
+  for rule in earlier {
+    if rule is :convert(conversion) { converted.push_unique(conversion.locate(conversion.field)) }
+    rule.move_fields(edit converted)
+  }
+
+  for rule in rules {
+    if rule is :convert(conversion) and converted.has(conversion.locate(conversion.field)) {
+      return true
+    }
+
+    rule.move_fields(edit converted)
+  }
+
+  false
+}
+
+// Gives these fields the names that they have after this rule.
+fn Rule.move_fields(self, edit followed: List<Field>) {
+  :rename(rule) = self else return
+  from = Field { each: rule.each, path: rule.field }
+  for edit field in followed { field = field.renamed(from, rule.to) }
+}
+
 // ## Applying rules
 
 // Starts the ledger for one message that's to go through these rules.
