@@ -31,6 +31,14 @@ test "split trims its parts, and the last takes the rest" {
   expect applied(rule, `{"name":"a b","family":"c"}`) == "/family: target_taken"
 }
 
+test "an empty part doesn't shift the parts after it" {
+  separator = each("|", "\t", "\n", " | ")
+  rule = `{"op":"split","field":"/to","into":["/name","/firm","/city"],"separator":`
+  message = json.object().put("to", ["Ann", "", "Leeds", "UK"].join(separator))
+  expect applied("{rule}{json.quote(separator)}\}", message.finish())
+    == json.object().put("name", "Ann").put("firm", "").put("city", "Leeds{separator}UK").finish()
+}
+
 test "default only fills a field that's missing, null or blank" {
   rule = `{"op":"default","field":"/n","value":1.0}`
   expect applied(rule, each(`{}`, `{"n":null}`, `{"n":" "}`)) == `{"n":1.0}`
