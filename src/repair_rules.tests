@@ -39,6 +39,28 @@ test "an empty part doesn't shift the parts after it" {
     == json.object().put("name", "Ann").put("firm", "").put("city", "Leeds{separator}UK").finish()
 }
 
+type Piece = Int where 0 <= it < 3
+type Pieces = List<Piece> where 2 <= it.size <= 10
+
+test "split gives back the parts that were joined, unless only spaces joined them" (
+  pieces: Pieces,
+) {
+  separator = each(",", "\t", "\n", "\r\n", ", ", " /", " - ", "\u{a0}")
+  parts = pieces.map(piece => ["", "Zoë", "van Dijk"][piece])
+  joined = parts.join(separator)
+  if joined.is_blank() { return }  // That counts as missing.
+
+  var into = List<Text>(), expected = json.object()
+  for at, part in parts {
+    into.push("/{at}")
+    expected = expected.put("{at}", part)
+  }
+
+  rule = json.object().put("op", "split").put("field", "/all").put("separator", separator)
+  expect applied(rule.put("into", into).finish(), json.object().put("all", joined).finish())
+    == expected.finish()
+}
+
 test "default only fills a field that's missing, null or blank" {
   rule = `{"op":"default","field":"/n","value":1.0}`
   expect applied(rule, each(`{}`, `{"n":null}`, `{"n":" "}`)) == `{"n":1.0}`
