@@ -33,6 +33,7 @@
 - Only a message's latest receipt is honored. It still works after five minutes, until another worker takes the message.
 - A null or a blank text counts as missing, and for a required field so does an empty list. A required field with `each` doesn't require the list itself.
 - A rename or a split never overwrites a value. The message fails the preview instead.
+- A split trims its parts, and keeps an empty one in its place. Only a separator made of spaces skips empty parts.
 - A pointer doesn't step into a list, and `each` reaches one list but not a list inside its items.
 - A conversion reads a number or its text, but not one with a comma, and writes a number. It rounds halves away from zero, and fails if a measurement would become 0. A unit field may spell its unit in the usual ways, such as "LBS".
 - A measurement keeps its unit when it, its unit field or what holds them is renamed. A value that takes a name which a conversion used counts as named too, while it has that name, so rename a unit field before its conversions if another is to take its name.

@@ -148,15 +148,18 @@ fn Rename.apply_to(self, edit object: Tree) {
   fields.fill(edit object, @to, value)
 }
 
-// The last target gets all that's left, so no part of the text is dropped.
+// The last target gets all that's left, so no part of the text is dropped. A run of spaces is one
+// gap between words, but any other separator that's repeated has an empty part between.
 fn Split.apply_to(self, edit object: Tree, index: Int, edit ledger: Ledger) {
   value = fields.filled(object, @field) else return
   var rest = value.as_text() else fail Problem { field: @field, reason: :wrong_type }
   _ = fields.remove(edit object, @field)
   ledger.note_removal(index, Field { each: @each, path: @field })
   last = @into.size - 1
+  is_by_spaces = @separator.bytes.all(byte => byte == ' ')
   for target in @into[..last] {
-    (part, after) = rest.trim().cut_text(@separator)
+    if is_by_spaces { rest = rest.trim() }
+    (part, after) = rest.cut_text(@separator)
     rest = after else fail Problem { field: @field, reason: :too_few_parts }
     fields.fill(edit object, target, json.from_text(part.trim()))
   }
