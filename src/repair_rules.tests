@@ -18,6 +18,19 @@ test "rename moves a value, and never overwrites one" {
   expect applied(rule, `{"zip":1,"to":"Ann"}`) == "/to/postcode: target_taken"
 }
 
+test "an old name that's null or blank doesn't stop a message that has the new one" {
+  message = `{"postcode":"N1","zip":` + each("null", `""`) + "}"
+  expect applied(`{"op":"rename","field":"/zip","to":"/postcode"}`, message) == message
+}
+
+test "a field can be put where its object is null or blank" {
+  message = `{"to":` + each("null", `""`) + `,"zip":"N1"}`
+  expect applied(`{"op":"rename","field":"/zip","to":"/to/postcode"}`, message)
+    == `{"to":{"postcode":"N1"}}`
+  expect applied(`{"op":"default","field":"/to/country","value":"GB"}`, message)
+    == `{"to":{"country":"GB"},"zip":"N1"}`
+}
+
 test "a field can be renamed to a place inside itself" {
   expect applied(`{"op":"rename","field":"/w","to":"/w/kg"}`, `{"w":2}`) == `{"w":{"kg":2}}`
 }
