@@ -130,3 +130,45 @@ test "a rule that makes no sense is refused" {
 
   expect json.decode_strict<Rule>(rule) fails _
 }
+
+// ## Nulls and blanks
+
+// Drops the members that are null or blank, and the objects that are then empty if `is_thorough`.
+fn without_blanks(tree: Tree, is_thorough: Bool) -> Tree {
+  :object(members) = tree else return tree
+  var kept = json.parse(`{}`).tree()
+  for at, name in members.names {
+    value = without_blanks(members.values[at], is_thorough)
+    written = value.json()
+    if written is "null" | `" "` or (is_thorough and written == `{}`) { continue }
+    _ = kept.put(name, value)
+  }
+
+  kept.sort()
+  kept
+}
+
+fn substance(outcome: Str) -> Text {
+  without_blanks(Tree.read_json(outcome) else return outcome, is_thorough: true).json()
+}
+
+test "every rule treats a null or a blank text as it does a missing field" {
+  values = ["null", `" "`, `"1 2"`, `"lb"`, "3", `{"c":null}`, `{"c":" "}`, `{"c":4}`]
+  pointers = ["/a", "/b", "/a/c", "/b/c", "/b/c/d"]
+  (field, other) = (each(pointers), each(pointers))
+  on_field = json.object().put("field", field)
+  rule = each(
+    on_field.put("op", "rename").put("to", other),
+    on_field.put("op", "split").put("separator", " ").put("into", [other, "/e"]),
+    on_field.put("op", "default").put("value", 5),
+    on_field.put("op", "convert").put("from", "lb").put("to", "kg").put("unit_field", other),
+  ).finish()
+
+  for a in values {
+    for b in values {
+      message = json.object().raw("a", a).raw("b", b).finish()
+      bare = without_blanks(json.parse(message).tree(), is_thorough: false).json()
+      expect substance(applied(rule, message)) == substance(applied(rule, bare))
+    }
+  }
+}
