@@ -32,7 +32,8 @@
 - An agent may put a message through the same rule again by hand, after seeing the preview.
 - Only a message's latest receipt is honored. It still works after five minutes, until another worker takes the message.
 - A null or a blank text counts as missing, and for a required field so does an empty list. A required field with `each` doesn't require the list itself.
-- A rename or a split never overwrites a value. The message fails the preview instead.
+- A rename or a split never overwrites a value. The message fails the preview instead. A null or a blank text is renamed if its new name is free, and is otherwise left alone.
+- A rule adds the objects on the way to a field, even in place of a null or a blank text. But a list's item that's null doesn't become an object, so a default fails on it.
 - A split trims its parts, and keeps an empty one in its place. Only a separator made of spaces skips empty parts.
 - A pointer doesn't step into a list, and `each` reaches one list but not a list inside its items.
 - A conversion reads a number or its text, but not one with a comma, and writes a number. It rounds halves away from zero, and fails if a measurement would become 0. A unit field may spell its unit in the usual ways, such as "LBS".

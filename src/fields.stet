@@ -59,17 +59,40 @@ pub fn remove(edit tree: Tree, pointer: Pointer) -> Tree? {
   tree.remove_at(names.map(name => name[..]))
 }
 
+// The path of whatever is on the way to a field, and isn't an object.
+fn obstacle(tree: Tree, pointer: Pointer) -> Str? {
+  for at, byte in pointer.bytes {
+    if byte != '/' { continue }
+    parent = try get(tree, pointer[..at])
+    if parent is not :object(_) { return pointer[..at] }
+  }
+
+  none
+}
+
+// A null or a blank text gives way to an object, unless it's the whole tree, as a list's item is.
+fn gives_way(tree: Tree, path: Str) -> Bool { not path.is_empty() and filled(tree, path) is none }
+
 // Sets a field, and adds any objects that are missing on the way to it. Fails if something other
 // than an object is in the way.
 pub fn set(edit tree: Tree, pointer: Pointer, take value: Tree) {
-  for at, byte in pointer.bytes {
-    if byte == '/' and get(tree, pointer[..at]) is some(parent) and parent is not :object(_) {
-      fail Problem { field: pointer, reason: :target_taken }
-    }
+  if obstacle(tree, pointer) is some(path) {
+    if not gives_way(tree, path) { fail Problem { field: pointer, reason: :target_taken } }
+    put(edit tree, path, json.from_members([]))
   }
 
+  put(edit tree, pointer, value)
+}
+
+fn put(edit tree: Tree, pointer: Pointer, take value: Tree) {
   names = names_in(pointer)
   if not tree.put_at(names.map(name => name[..]), value) { panic("only objects are on the way") }
+}
+
+// Whether `fill` would succeed.
+pub fn is_free(tree: Tree, pointer: Pointer) -> Bool {
+  path = obstacle(tree, pointer) else return filled(tree, pointer) is none
+  gives_way(tree, path)
 }
 
 // Like `set`, but fails rather than overwrite anything that the sender wrote.

@@ -143,7 +143,9 @@ fn Rule.apply_to(self, edit object: Tree, index: Int, edit ledger: Ledger) {
   }
 }
 
+// A null or a blank text takes the new name if that's free, and otherwise stays where it is.
 fn Rename.apply_to(self, edit object: Tree) {
+  if not fields.is_free(object, @to) and fields.filled(object, @field) is none { return }
   value = fields.remove(edit object, @field) else return
   fields.fill(edit object, @to, value)
 }

@@ -14,6 +14,7 @@ test "rename moves a value, and never overwrites one" {
   expect applied(rule, `{"zip":"N1","kg":1.50e0}`) == `{"kg":1.50e0,"to":{"postcode":"N1"}}`
   expect applied(rule, `{"zip":1,"to":{"postcode":" "}}`) == `{"to":{"postcode":1}}`
   expect applied(rule, `{"city":"Leeds"}`) == `{"city":"Leeds"}`
+  expect applied(rule, `{"zip":null}`) == `{"to":{"postcode":null}}`
   expect applied(rule, `{"zip":1,"to":{"postcode":0}}`) == "/to/postcode: target_taken"
   expect applied(rule, `{"zip":1,"to":"Ann"}`) == "/to/postcode: target_taken"
 }
@@ -110,6 +111,11 @@ test "each applies a rule to every item of a list" {
   expect applied(rule, `{"parcels":[{},{"w":1,"kg":2}]}`) == "/parcels/1/kg: target_taken"
 }
 
+test "a default doesn't make a parcel out of a null" {
+  rule = `{"op":"default","each":"/parcels","field":"/kg","value":1}`
+  expect applied(rule, `{"parcels":[{},null]}`) == "/parcels/1/kg: target_taken"
+}
+
 test "a pointer can name any member, but not an item of a list" {
   expect applied(`{"op":"rename","field":"/a~1b~01","to":"/"}`, `{"a/b~1":1}`) == `{"":1}`
   expect applied(`{"op":"rename","field":"/a/0","to":"/b"}`, `{"a":[1]}`) == `{"a":[1]}`
@@ -136,7 +142,7 @@ test "a rule that makes no sense is refused" {
 // Drops the members that are null or blank, and the objects that are then empty if `is_thorough`.
 fn without_blanks(tree: Tree, is_thorough: Bool) -> Tree {
   :object(members) = tree else return tree
-  var kept = json.parse(`{}`).tree()
+  var kept = json.from_members([])
   for at, name in members.names {
     value = without_blanks(members.values[at], is_thorough)
     written = value.json()
