@@ -267,6 +267,25 @@ test "a size doesn't inherit the unit of a default that was split" {
   expect repaired(two_sizes, rules) == "/unit: mixed_units"
 }
 
+test "nor the unit of a blank default that it replaces" {
+  rules = [
+    convert("/length"),
+    convert("/height"),
+    fill_in("/height", `""`),
+    rename("/width", "/height"),
+  ]
+  expect repaired(two_sizes, rules) == "/unit: mixed_units"
+}
+
+test "a default can't relabel sizes by being split into the unit field" {
+  split = `{"op":"split","field":"/gap","separator":" ","into":["/gap","/unit"]}`
+  rules = [rename("/unit", "/old"), fill_in("/gap", `"2 cm"`), split]
+  body = `{"length":10,"unit":"in"}`
+  expect repaired(body, rules + [convert("/length", "cm", "mm")]) == "/unit: mixed_units"
+  expect repaired(body, rules + [convert("/length")])
+    == `{"length":25.4,"old":"in","gap":"2","unit":"cm"}`
+}
+
 test "a conversion doesn't overwrite a unit field that isn't a text" {
   rules = [convert("/length", unit_field: none), convert("/length", "cm", "mm")]
   expect repaired(`{"length":10,"unit":{"code":1}}`, rules) == "/unit: target_taken"
