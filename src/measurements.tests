@@ -361,6 +361,8 @@ type Edit =
   | convert_two(Metric)
   | rename(Name, Name)
   | state_unit(Name, Metric)
+  | state_unit_by_split(Name, Metric)
+  | fill_with_blank(Name)
 
 type Edits = List<Edit> where it.size <= 8
 
@@ -413,6 +415,12 @@ fn Shuffle.add(edit self, step: Edit) {
     :convert_two(to) => for name in [Name.length, :width] { @convert(name, @unit, to) }
     :rename(from, to) => @rename(from, to)
     :state_unit(name, unit) => @add_rule(fill_in("/{name.name}", json.quote(unit.name)))
+    :state_unit_by_split(name, unit) => {
+      @add_rule(fill_in("/note", json.quote("per {unit.name}")))
+      split = json.object().put("op", "split").put("field", "/note").put("separator", " ")
+      @add_rule(split.raw_list("into", [`"/note"`, json.quote("/{name.name}")]).finish())
+    }
+    :fill_with_blank(name) => @add_rule(fill_in("/{name.name}", `""`))
   }
 }
 
@@ -423,7 +431,8 @@ fn Shuffle.wrong_result(self) -> Text? {
   for (name, unit_field) in @as_named + @as_moved {
     some(:number(number)) = message.get(name.name) else continue
     some(:text(written)) = message.get(unit_field.name) else continue
-    stated = Metric.from_name(written) else panic("every text is a unit")
+    if written.is_empty() { continue }
+    stated = Metric.from_name(written) else panic("every other text is a unit")
     if not Side.all.any(side => number.source == side.number(@unit.zeros - stated.zeros)) {
       return "{passed.body} after {json.encode(@rules)}"
     }
@@ -455,19 +464,37 @@ const unit_edits: List<Edit> = [
   :state_unit(:spare, :cm),
 ]
 
-fn try_every_order(shuffle: Shuffle, edits_left: Size) {
+// These leave a name empty, and fill it again in each way.
+const refill_edits: List<Edit> = [
+  :convert(:length, :mm, :cm),
+  :convert(:length, :cm, :m),
+  :rename(:length, :other),
+  :rename(:width, :length),
+  :rename(:unit, :spare),
+  :fill_with_blank(:length),
+  :fill_with_blank(:unit),
+  :state_unit(:unit, :cm),
+  :state_unit_by_split(:unit, :cm),
+]
+
+fn try_every_order(shuffle: Shuffle, choices: [Edit], edits_left: Size) {
   expect shuffle.wrong_result() == none
   if edits_left == 0 { return }
-  for step in unit_edits {
+  for step in choices {
     var longer = copy shuffle
     longer.add(step)
-    try_every_order(longer, edits_left - 1)
+    try_every_order(longer, choices, edits_left - 1)
   }
 }
 
 test "no order of up to four edits around the unit field leaves a size wrong" {
   set_time_limit(120s)
-  try_every_order(Shuffle { unit: :mm }, 4)
+  try_every_order(Shuffle { unit: :mm }, unit_edits, 4)
+}
+
+test "nor does any order of up to four edits that refill a name" {
+  set_time_limit(120s)
+  try_every_order(Shuffle { unit: :mm }, refill_edits, 4)
 }
 
 // A model of one parcel, in which each side keeps its own unit and has no name to lose.
