@@ -1,7 +1,7 @@
 // Keeping track of the unit that each measurement is really in, while a repair runs. Its unit field
 // can't tell, since converting a neighbor rewrites that.
 import json { Tree }
-import ./fields { Problem }
+import ./fields { Pointer, Problem }
 import ./units { Unit }
 
 // A field of the message or, with `each`, of every item of that list. It's used with an `index`,
@@ -35,6 +35,10 @@ fn Notes.get(self, field: Field, index: Int) -> Unit?? { (try @by_field.get(fiel
 
 fn Notes.put(edit self, field: Field, index: Int, unit: Unit?) {
   @by_field.get_or_insert(field, Map()).put(index, unit)
+}
+
+fn Notes.remove(edit self, field: Field, index: Int) {
+  if edit @by_field.get(field) is some(by_index) { _ = by_index.swap_remove(index) }
 }
 
 fn Notes.follow_rename(edit self, from: Field, to: Str) {
@@ -167,21 +171,32 @@ pub fn Ledger.note_conversion(edit self, index: Int, measurement: Field, to: Uni
   @known.put(measurement, index, to)
 }
 
-pub fn Ledger.note_removal(edit self, index: Int, field: Field) {
-  if edit @known.by_field.get(field) is some(by_index) { _ = by_index.swap_remove(index) }
+// Call this once the parts are in place. Those of a default count as defaults too.
+pub fn Ledger.note_split(edit self, object: Tree, index: Int, whole: Field, parts: [Pointer]) {
+  @known.remove(whole, index)
+  if @supplied.get(whole, index) is none { return }
+
+  @supplied.remove(whole, index)
+  for path in parts {
+    @note_supplied(object, index, Field { each: whole.each, path })
+  }
 }
 
 pub fn Ledger.note_default(edit self, object: Tree, index: Int, field: Field) {
-  if @unit_fields.is_empty() { return }
+  // A blank gets no notes, since they'd pass to any value that was later put in its place.
+  if @unit_fields.is_empty() or fields.filled(object, field.path) is none { return }
 
-  if fields.filled(object, field.path) is some(:text(text)) {
-    @supplied.put(field, index, units.spelled(text))
-    @keep_vacated_unit(index, field)
-  }
+  @note_supplied(object, index, field)
 
   // A default that comes after its field's conversion is in the unit that's stated by then.
   named = @named.last_where(it => it.measurement == field) else return
   if stated_unit(object, named.unit_field) is some(unit) { @known.put(field, index, unit) }
+}
+
+fn Ledger.note_supplied(edit self, object: Tree, index: Int, field: Field) {
+  some(:text(text)) = fields.filled(object, field.path) else return
+  @supplied.put(field, index, units.spelled(text))
+  @keep_vacated_unit(index, field)
 }
 
 // ## Checking the result

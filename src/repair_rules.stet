@@ -156,7 +156,6 @@ fn Split.apply_to(self, edit object: Tree, index: Int, edit ledger: Ledger) {
   value = fields.filled(object, @field) else return
   var rest = value.as_text() else fail Problem { field: @field, reason: :wrong_type }
   _ = fields.remove(edit object, @field)
-  ledger.note_removal(index, Field { each: @each, path: @field })
   last = @into.size - 1
   is_by_spaces = @separator.bytes.all(byte => byte == ' ')
   for target in @into[..last] {
@@ -167,6 +166,7 @@ fn Split.apply_to(self, edit object: Tree, index: Int, edit ledger: Ledger) {
   }
 
   fields.fill(edit object, @into[last], json.from_text(rest.trim()))
+  ledger.note_split(object, index, Field { each: @each, path: @field }, @into)
 }
 
 fn Default.apply_to(self, edit object: Tree, index: Int, edit ledger: Ledger) {
