@@ -153,6 +153,22 @@ fn repair_with_most_changes(worker: web.Client, agent: web.Client) {
   )
 }
 
+// Each level of a pointer adds an object to every parcel, so one rule can ask for millions of them.
+fn outgrow_the_limit(worker: web.Client, agent: web.Client) {
+  // With only one required field, the automatic repair isn't too much work to try.
+  put(client(admin_token), "/required-fields", `{"fields":[{"each":"/parcels","field":"/w"}]}`)
+  rule = json.object().put("op", "default").put("each", "/parcels").put("field", "/a".repeat(90))
+  rules = "[{rule.put("value", 1).finish()}]"
+  group = park(worker, "deep", 0, `{}`).at("group").text()
+  repair = release(agent, preview(agent, group, rules)).at("repair").text()
+  put(agent, "/groups/{group}/automatic", json.object().put("repair", repair).finish())
+
+  body = json.object().raw("parcels", repeated((max_message_bytes - 20) / 3, `{}`)).finish()
+  verify(park(worker, "deep", 1, body).at("status").text() == "parked", "it's still parked")
+  problem = preview(agent, group, rules).at("results").item(0).at("problems").item(0).tree()
+  verify(problem.at("reason").text() == "too_large", "its preview says why it failed")
+}
+
 fn main() {
   var server = start()
   (worker, agent) = (issue_key("worker"), issue_key("agent"))
@@ -186,5 +202,6 @@ fn main() {
   convert_most_sizes(worker, agent)
   rename_most_holders(worker, agent)
   repair_with_most_changes(worker, agent)
+  outgrow_the_limit(worker, agent)
   verify(exec.stop(server, :term, 10s) is :exited(0), "the server stops cleanly")
 }
