@@ -116,6 +116,22 @@ test "a default doesn't make a parcel out of a null" {
   expect applied(rule, `{"parcels":[{},null]}`) == "/parcels/1/kg: target_taken"
 }
 
+test "no rule goes on through a list that's already too large to send" {
+  (deep, other) = ("/a".repeat(90), "/b".repeat(90))
+  in_parcels = json.object().put("each", "/parcels")
+  on_text = in_parcels.put("field", "/text")
+  rule = each(
+    on_text.put("op", "rename").put("to", deep),
+    on_text.put("op", "split").put("separator", " ").put("into", [deep, other]),
+    in_parcels.put("op", "default").put("field", deep).put("value", 1),
+    in_parcels.put("op", "convert").put("field", "/kg").put("from", "kg").put("to", "g"),
+  )
+
+  parcels: List<Text> = List.filled(1_000, `{"text":"a b","kg":1e300}`)
+  message = json.object().raw_list("parcels", parcels + [`{"text":1,"kg":[],"a":1}`])
+  expect applied(rule.finish(), message.finish()) == ": too_large"
+}
+
 test "a pointer can name any member, but not an item of a list" {
   expect applied(`{"op":"rename","field":"/a~1b~01","to":"/"}`, `{"a/b~1":1}`) == `{"":1}`
   expect applied(`{"op":"rename","field":"/a/0","to":"/b"}`, `{"a":[1]}`) == `{"a":[1]}`
