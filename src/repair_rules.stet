@@ -103,6 +103,12 @@ fn Rule.move_fields(self, edit followed: List<Field>) {
 
 // ## Applying rules
 
+// Twice the largest original, so that a repair has room to add fields.
+const max_repaired_bytes = 128 << 10
+pub const max_depth = 100
+
+const too_large = Problem { field: "", reason: :too_large }
+
 // Starts the ledger for one message that's to go through these rules.
 pub fn ledger_for(rules: [Rule]) -> Ledger {
   Ledger(rules.filter_map(rule => {
@@ -122,13 +128,25 @@ pub fn Rule.apply(self, edit message: Tree, edit ledger: Ledger) {
     :split(_) | :default(_) => {}
   }
 
-  list = @aim().each else return @apply_to(edit message, 0, edit ledger)
+  match @aim().each {
+    some(list) => @apply_to_items(edit message, list, edit ledger)
+    none => @apply_to(edit message, 0, edit ledger)
+  }
+
+  if not message.is_within(max_repaired_bytes, max_depth) { fail too_large }
+}
+
+fn Rule.apply_to_items(self, edit message: Tree, list: Pointer, edit ledger: Ledger) {
   some(:list(found)) = fields.get(message, list) else return
-  var items = copy found
+  var items = copy found, written = ""
   for index, edit item in items {
     @apply_to(edit item, index, edit ledger) catch problem {
       fail Problem { ..problem, field: "{list}/{index}{problem.field}" }
     }
+
+    // Finishing a list that has outgrown the limit could take all of a request's memory.
+    item.write_json(edit written)
+    if written.size > max_repaired_bytes { fail too_large }
   }
 
   fields.set(edit message, list, :list(items))

@@ -1,13 +1,9 @@
 // Trying a repair on one message. Previews and automatic repairs both come through here.
 import json { Tree }
 import ./diff { Change }
-import ./fields { Problem, Reason }
-import ./repair_rules { Rule }
+import ./fields { Problem }
+import ./repair_rules { max_depth, Rule }
 import ./required { RequiredField }
-
-// Twice the largest original, so that a repair has room to add fields.
-const max_repaired_bytes = 128 << 10
-const max_depth = 100
 
 pub data Repaired { body: Text, changes: List<Change> }
 
@@ -28,17 +24,13 @@ pub fn run(body: Str, rules: [Rule], required_fields: [RequiredField]) -> Trial 
     }
   }
 
-  before = read_message(body) else return failed_whole(:unreadable, none)
+  before = read_message(body) else return unreadable()
   var after = copy before, ledger = repair_rules.ledger_for(rules)
   for position, rule in rules {
     var next = copy after
     rule.apply(edit next, edit ledger) catch problem {
       changes = diff.changes(before, after)
       return :failed(Failed { problems: [problem], rule: position, changes })
-    }
-
-    if not next.is_within(max_repaired_bytes, max_depth) {
-      return failed_whole(:too_large, position)
     }
 
     after = next
@@ -68,8 +60,12 @@ fn read_message(body: Str) -> Tree? {
   if tree is :object(_) { tree } else { none }
 }
 
-fn failed_whole(reason: Reason, rule: Int?) -> Trial {
-  :failed(Failed { problems: [Problem { field: "", reason }], rule, changes: [] })
+fn unreadable() -> Trial {
+  :failed(Failed {
+    problems: [Problem { field: "", reason: :unreadable }],
+    rule: none,
+    changes: [],
+  })
 }
 
 pub fn Trial.changes(self) -> [Change] {

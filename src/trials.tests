@@ -34,7 +34,7 @@ test "a message that can't be written back whole isn't repaired" {
   deep = `{"a":` + "[".repeat(100) + "]".repeat(100) + "}"
   body =
     each("", "UNH+1", "[]", `{"a":1,"a":2}`, `{"a":[{"b":1,"b":2}]}`, `{"a":"\ud83d"}`, deep[..])
-  expect tried(body, weight_rules) == failed_whole(:unreadable, none)
+  expect tried(body, weight_rules) == unreadable()
 }
 
 test "a byte-order mark is dropped like spacing" {
@@ -42,8 +42,14 @@ test "a byte-order mark is dropped like spacing" {
   expect repaired.body == `{"weight":{"value":"1","unit":"kg"}}`
 }
 
+test "a repair can't nest a message too deep to read back" {
+  rules = `[{"op":"default","field":"` + "/".repeat(101) + `","value":1}]`
+  expect tried(`{}`, rules) is :failed(failed) and failed.problems[0].reason == :too_large
+}
+
 test "a repair can't blow a message up" {
   body = `{"parcels":[` + `{},`.repeat(999) + `{}]}`
   rules = `[{"op":"default","each":"/parcels","field":"/note","value":"` + "a".repeat(200) + `"}]`
-  expect tried(body, rules) == failed_whole(:too_large, 0)
+  problems: List<Problem> = [Problem { field: "", reason: :too_large }]
+  expect tried(body, rules) == :failed(Failed { problems, rule: 0, changes: [] })
 }
