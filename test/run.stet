@@ -169,6 +169,21 @@ fn outgrow_the_limit(worker: web.Client, agent: web.Client) {
   verify(problem.at("reason").text() == "too_large", "its preview says why it failed")
 }
 
+// The first rule makes a small message nearly the largest, and all the others go through that.
+fn grow_before_most_rules(worker: web.Client, agent: web.Client) {
+  deep = "/a".repeat(90)
+  on_deep = json.object().put("each", "/parcels").put("field", deep)
+  var listed: List<Text> = [on_deep.put("op", "default").put("value", 1).finish()]
+  listed.grow_by(49, on_deep.put("op", "rename").put("to", deep).finish())
+  rules = "[{listed.join(",")}]"
+  group = park(worker, "growing", 0, `{}`).at("group").text()
+  repair = release(agent, preview(agent, group, rules)).at("repair").text()
+  put(agent, "/groups/{group}/automatic", json.object().put("repair", repair).finish())
+
+  body = json.object().raw("parcels", repeated(220, `{}`)).finish()
+  verify(park(worker, "growing", 1, body).at("status").text() == "parked", "it's left to an agent")
+}
+
 fn main() {
   var server = start()
   (worker, agent) = (issue_key("worker"), issue_key("agent"))
@@ -203,5 +218,6 @@ fn main() {
   rename_most_holders(worker, agent)
   repair_with_most_changes(worker, agent)
   outgrow_the_limit(worker, agent)
+  grow_before_most_rules(worker, agent)
   verify(exec.stop(server, :term, 10s) is :exited(0), "the server stops cleanly")
 }
