@@ -53,3 +53,35 @@ test "a repair can't blow a message up" {
   problems: List<Problem> = [Problem { field: "", reason: :too_large }]
   expect tried(body, rules) == :failed(Failed { problems, rule: 0, changes: [] })
 }
+
+type Growth = rename | split | default | convert
+type Levels = Int where 1 <= it <= 10
+type Growths = List<(Growth, Levels)> where it.size <= 4
+
+test "the effort allows for all that the rules add to each parcel" (growths: Growths) {
+  var rules = List<Rule>()
+  for at, (growth, levels) in growths {
+    (on_parcels, target) = (json.object().put("each", "/p"), "/{at}".repeat(levels))
+    to_grams = on_parcels.put("op", "convert").put("field", "/w").put("from", "g").put("to", "g")
+    added = match growth {
+      :rename => on_parcels.put("op", "rename").put("field", "/r").put("to", target)
+      :split => on_parcels
+        .put("op", "split")
+        .put("field", "/s")
+        .put("separator", ",")
+        .put("into", ["{target}/a", "{target}/b"])
+      :default => on_parcels.put("op", "default").put("field", target).put("value", 1)
+      :convert => {
+        rules.push(json.decode_strict<Rule>(to_grams.finish()))  // so that its unit is known
+        to_grams.put("unit_field", target)
+      }
+    }
+
+    rules.push(json.decode_strict<Rule>(added.finish()))
+  }
+
+  parcels: List<Text> = List.filled(50, `{"r":1,"s":"a,b","w":1}`)
+  body = json.object().raw_list("p", parcels).finish()
+  :passed(repaired) = run(body, rules, []) else panic("it failed")
+  expect effort(body, rules, []) >= repaired.body.size * rules.size
+}
