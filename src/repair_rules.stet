@@ -104,10 +104,21 @@ fn Rule.move_fields(self, edit followed: List<Field>) {
 // ## Applying rules
 
 // Twice the largest original, so that a repair has room to add fields.
-const max_repaired_bytes = 128 << 10
+pub const max_repaired_bytes = 128 << 10
 pub const max_depth = 100
 
 const too_large = Problem { field: "", reason: :too_large }
+
+// The most fields that it can add to each item of a list, counting the objects on the way to them.
+pub fn Rule.fields_per_item(self) -> Int {
+  if @aim().each is none { return 0 }
+  match self {
+    :rename(rule) => rule.to.count("/")
+    :split(rule) => rule.into.sum(target => target.count("/"))
+    :default(rule) => rule.field.count("/")
+    :convert(rule) => rule.unit_field?.count("/") else 0
+  }
+}
 
 // Starts the ledger for one message that's to go through these rules.
 pub fn ledger_for(rules: [Rule]) -> Ledger {

@@ -2,7 +2,7 @@
 import json { Tree }
 import ./diff { Change }
 import ./fields { Problem }
-import ./repair_rules { max_depth, Rule }
+import ./repair_rules { max_depth, max_repaired_bytes, Rule }
 import ./required { RequiredField }
 
 pub data Repaired { body: Text, changes: List<Change> }
@@ -45,7 +45,11 @@ pub fn run(body: Str, rules: [Rule], required_fields: [RequiredField]) -> Trial 
 // Roughly how much work `run` could be, as the bytes that it may go through. A million take up to a
 // tenth of a second or so.
 pub fn effort(body: Str, rules: [Rule], required_fields: [RequiredField]) -> Int {
-  body.size * (rules.size + required_fields.count(wanted => wanted.each is not none))
+  // A message may grow many times over, since any of its objects could be the item of a list.
+  bytes_per_field = 8
+  growth = body.count("\{") * rules.sum(rule => rule.fields_per_item()) * bytes_per_field
+  size = min(body.size + growth, max_repaired_bytes)
+  size * (rules.size + required_fields.count(wanted => wanted.each is not none))
 }
 
 // Returns none unless it's a JSON object that can be written back with nothing lost. A repeated
