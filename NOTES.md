@@ -1,8 +1,10 @@
 # Notes
 
 ## Open questions about the spec
+- **Should a later repair know what unit the original gave a measurement?** If the first repair converts `/length` and forgets `/width`, the version that fails has a width of 8 inches and a unit of `"cm"`. Here a second repair believes that version, so converting `/width` by the unit field does nothing, and it passes as 8 cm. The agent has to convert it without a unit field. Going by the original would put it right, but would undo a unit that an agent had corrected on purpose.
+- **Should a list's items be able to use the order's unit field?** Here `unit_field` with `each` is always the item's own. So in `{"weight": 10, "unit": "lb", "parcels": [{"weight": 10}]}`, converting both weights by `/unit` passes with a unit of `"kg"` and a parcel that still weighs 10. The message could fail instead, or a rule could have a way to name the order's field.
 - **What unit is a measurement in if a `default` supplied it?** The message never gave it one. Here, if an earlier conversion named that field, it's in the unit that the unit field states by then, so a default after the conversions is in their new unit. Otherwise it's in the message's unit, and is converted like the rest.
-- **Can a repair overrule the unit that a message states?** It could rename the unit field away and put a `default` in its place. Here the measurements stay in the message's unit, so they're converted from that, or fail with `mixed_units`. The default only counts if the message's unit isn't known, or is a weight's where the default is a length's, or the reverse. To correct a sender's wrong unit, or to give other measurements a unit, default a field with a new name and convert by that.
+- **Can a repair overrule the unit that a message states?** It could rename the unit field away and put a `default` in its place. Here the measurements stay in the message's unit, so they're converted from that, or fail with `mixed_units`. The default only counts if the message's unit isn't known, or is a weight's where the default is a length's, or the reverse. To correct a sender's wrong unit, or to give other measurements a unit, default a field with a new name and convert by that. A conversion without a unit field is also taken at its word, so one from `inch` to `cm` converts a length that's in mm, or that the repair has already converted, and `mixed_units` doesn't notice. It could fail where it contradicts a unit that's known.
 
 ## What must always hold
 1. The original of a message is never changed or lost.

@@ -56,10 +56,10 @@ api $worker POST /messages/$(echo "$lease" | jq -r .message)/accept --json "$(ec
 | Agent | `POST /previews/:id/release`, `GET /repairs/:id` | Releases the messages that passed. The preview becomes a repair, with the same id |
 | Agent | `PUT /groups/:id/automatic`, `DELETE` | Applies the released `repair` to the group's later arrivals, or stops that |
 
-A list takes `?limit=`, and `?from=` with the last page's `next`. A refusal looks like `{"error": "not_claimed", "message": "…"}`. A write can be retried under an `Idempotency-Key` header. A worker that doesn't report in time has its message offered again, so workers must not ship the same sender and reference twice.
+A list takes `?limit=`, and `?from=` with the last page's `next`. A refusal looks like `{"error": "not_claimed", "message": "…"}`. A write can be retried under an `Idempotency-Key` header, though if its reply was very large the retry gets `already_done`. A worker that doesn't report in time has its message offered again, so workers must not ship the same sender and reference twice.
 
 ## Rules
-A field is a JSON Pointer, such as `/to/city`. Rules run in order, and one that doesn't find its field does nothing. To work on every item of a list, add `"each": "/parcels"` to a rule or a required field.
+A field is a JSON Pointer, such as `/to/city`. Rules run in order, and one that doesn't find its field does nothing. To work on every item of a list, add `"each": "/parcels"` to a rule or a required field. Its other pointers, including `unit_field`, then start from the item, so they can't reach the order's own fields.
 
 | `op` | Settings besides `field` | What it does |
 |-|-|-|
@@ -78,7 +78,7 @@ Several measurements can share a unit field. Each is in the unit that the messag
 
 If the measurements that a repair names under one unit field would end up in different units, the message fails with `mixed_units` on that field. One that's missing, null or blank doesn't count, and with `each`, every item is judged by itself.
 
-**Name every measurement that shares the unit field.** The service can't know about one that no rule names, and leaves it alone. Without the third rule above, the message would pass with a height of 4 and a unit of `"cm"`.
+**Name every measurement that shares the unit field.** The service can't know about one that no rule names, and leaves it alone. Without the third rule above, the message would pass with a height of 4 and a unit of `"cm"`, and a later repair would believe that.
 
 A required field can have a `kind` (`text`, `number`, `boolean`, `list` or `object`), and `one_of`, a list of texts. NOTES.md has the finer points and the limits.
 
@@ -90,7 +90,7 @@ The proofs take the store's word for what it saves, and cover the requests that 
 - Each version that an agent releases is, byte for byte, the one saved as passing in their preview, and a saved preview never changes. They hold the claim on the group that the message is in, and the required fields haven't changed since the preview.
 - A repair, automatic or not, only makes new versions of its own sender's messages. That rests on a check made for every message, which stops the request if the senders differ.
 - A message is only repaired automatically as it arrives, by the repair that's turned on for its sender and fault. Only the holder of the group's claim turns one on, and it stops when their key is revoked. That rests on checks, made for every arrival, that the group has that fault and the repair is that group's.
-- An automatic repair never has a rule that was in any of the message's earlier repairs, even with other settings. A repair is saved with the rules that were previewed.
+- An automatic repair never does the same kind of thing to the same pointer as any of the message's earlier repairs, even with other settings. A repair is saved with the rules that were previewed.
 - Nobody can take or end another agent's claim while it's live, except by revoking their key.
 - Each new version is due for the workers at once, and is never put off for more than five minutes at a time. It stays released until it's accepted or its rejection is saved, and an accepted message never changes.
 
@@ -106,7 +106,8 @@ The proofs take the store's word for what it saves, and cover the requests that 
 
 **Only tested:**
 - What each rule does, including a conversion's arithmetic, and that a message which ought to pass does.
-- That in a message which passes, each measurement that's named with a unit field is in the unit which that field states. The tests check true sizes after drawn conversions, renames and defaults, and after every order of four out of ten such edits.
+- That in a message which passes, each measurement that's named with a unit field is in the unit which that field states. The tests check true sizes after drawn conversions, renames, defaults and splits, and after every order of four edits from each of two short lists.
+- That a measurement which an earlier repair converted isn't converted automatically under a new name.
 - That a valid request is accepted, and that an automatic repair does run when it may.
 - That the routes send the preview as it was built, how replies are written as JSON, and all other replies.
 - That the same errors in another order are the same fault, that an admin's new list becomes the current one, and that only the latest receipt is honored.
