@@ -2,43 +2,21 @@
 import json
 import server/scenarios
 import ./repair_rules { Rule }
+import ./sample_rules {
+  convert, fill_in, in_each, Metric, rename, repaired, with_id, with_sorted_names,
+}
 import ./scenes {
   accept_lease, automate, claim_group, Desk, lease_one, open_desk, park, preview, release_preview,
   require_field, with_server,
 }
 import ./trials
 
-fn convert(field: Str, from: Str = "inch", to: Str = "cm", unit_field: Text? = "/unit") -> Text {
-  rule = json.object().put("op", "convert").put("field", field).put("from", from).put("to", to)
-  rule.opt_text("unit_field", unit_field).finish()
-}
-
-fn rename(field: Str, to: Str) -> Text {
-  json.object().put("op", "rename").put("field", field).put("to", to).finish()
-}
-
-fn fill_in(field: Str, value: Str) -> Text {
-  json.object().put("op", "default").put("field", field).raw("value", value).finish()
-}
-
-fn in_each(list: Str, rule: Str) -> Text { `{"each":` + json.quote(list) + "," + rule[1..] }
-
 fn three_rules(from: Str = "inch", to: Str = "cm") -> List<Text> {
   ["/length", "/width", "/height"].map(field => convert(field, from, to))
 }
 
-// Returns the message's JSON after the repair, or else its problems.
-fn repaired(body: Str, rules: [Text]) -> Text {
-  match trials.run(body, rules.map(rule => json.decode_strict<Rule>(rule)), []) {
-    :passed(passed) => passed.body
-    :failed(failed) => failed.problems.map(it => "{it.field}: {it.reason.name}").join(", ")
-  }
-}
-
 const in_inches = `{"length":10,"width":8,"height":4,"unit":"in"}`
 const in_cm = `{"length":25.4,"width":20.32,"height":10.16,"unit":"cm"}`
-
-fn with_id(object: Str) -> Text { `{"id":1,` + object[1..] }
 
 test "all three sizes are converted, in any order" {
   (a, b, c) = each((0, 1, 2), (0, 2, 1), (1, 0, 2), (1, 2, 0), (2, 0, 1), (2, 1, 0))
@@ -338,13 +316,6 @@ test "a worker gets all three sizes converted, by a release or automatically" wi
 
 // ## Drawn repairs
 
-// Converting among these only adds or drops zeros, so the tests need none of the code's arithmetic.
-table Metric | zeros: Int {
-  mm         | 0
-  cm         | 1
-  m          | 3
-}
-
 type Side = length | width | height
 
 // More than any drawn repair can drop.
@@ -600,12 +571,6 @@ fn Shipment.outcome(self) -> Text {
 
   at = mixed else return @body()
   "/{@holder_name}{if @is_list { "/{at}" } else { "" }}/{@unit_name}: mixed_units"
-}
-
-fn with_sorted_names(outcome: Str) -> Text {
-  var tree = json.Tree.read_json(outcome) else return outcome
-  tree.sort()
-  tree.json()
 }
 
 test "repairs agree with a model of parcels" (first: Sent, second: Sent?, steps: Steps) {

@@ -1,0 +1,47 @@
+// Helpers for the tests that write repairs and try them on one message.
+import json
+import ./repair_rules { Rule }
+import ./trials
+
+pub fn convert(
+  field: Str,
+  from: Str = "inch",
+  to: Str = "cm",
+  unit_field: Text? = "/unit",
+) -> Text {
+  rule = json.object().put("op", "convert").put("field", field).put("from", from).put("to", to)
+  rule.opt_text("unit_field", unit_field).finish()
+}
+
+pub fn rename(field: Str, to: Str) -> Text {
+  json.object().put("op", "rename").put("field", field).put("to", to).finish()
+}
+
+pub fn fill_in(field: Str, value: Str) -> Text {
+  json.object().put("op", "default").put("field", field).raw("value", value).finish()
+}
+
+pub fn in_each(list: Str, rule: Str) -> Text { `{"each":` + json.quote(list) + "," + rule[1..] }
+
+// Returns the message's JSON after the repair, or else its problems.
+pub fn repaired(body: Str, rules: [Text]) -> Text {
+  match trials.run(body, rules.map(rule => json.decode_strict<Rule>(rule)), []) {
+    :passed(passed) => passed.body
+    :failed(failed) => failed.problems.map(it => "{it.field}: {it.reason.name}").join(", ")
+  }
+}
+
+pub fn with_sorted_names(outcome: Str) -> Text {
+  var tree = json.Tree.read_json(outcome) else return outcome
+  tree.sort()
+  tree.json()
+}
+
+pub fn with_id(object: Str) -> Text { `{"id":1,` + object[1..] }
+
+// Converting among these only adds or drops zeros, so the tests need none of the code's arithmetic.
+pub table Metric | zeros: Int {
+  mm             | 0
+  cm             | 1
+  m              | 3
+}
