@@ -1,5 +1,6 @@
 // Repairs of orders that state one unit for themselves and their parcels.
-import ./sample_rules { convert, in_each, repaired }
+import json { Tree }
+import ./sample_rules { convert, in_each, Metric, rename, repaired }
 
 const order = `{"weight":30,"unit":"lb","parcels":[{"weight":10},{"weight":20}]}`
 const total_rule = convert("/weight", "lb", "kg")
@@ -16,4 +17,111 @@ test "parcels that have their own units go by those" {
   body = `{"weight":30,"unit":"lb","parcels":[{"weight":10,"unit":"lb"},{"weight":9,"unit":"kg"}]}`
   expect repaired(body, each([total_rule, own_unit_rule], [own_unit_rule, total_rule]))
     == `{"weight":13.608,"unit":"kg","parcels":[{"weight":4.536,"unit":"kg"},{"weight":9,"unit":"kg"}]}`
+}
+
+// ## Drawn orders
+
+type Load = parcels | pallets
+type OwnUnit = missing | null | blank | stated(Metric)
+type Items = List<OwnUnit> where it.size <= 2
+
+// An order with a size and a unit, and two lists of items that each have a size.
+data Sent { unit: Metric, parcels: Items, pallets: Items }
+
+fn Sent.items(self, load: Load) -> Items {
+  if load is :parcels { @parcels } else { @pallets }
+}
+
+fn OwnUnit.unit(self) -> Metric? {
+  if self is :stated(unit) { unit } else { none }
+}
+
+// Every size starts with more zeros than a drawn repair can drop.
+fn size_with(zeros: Int) -> Text { "1{"0".repeat(30 + zeros)}" }
+
+fn item_json(size: Str, own: OwnUnit) -> Text {
+  item = json.object().raw("size", size)
+  match own {
+    :missing => item.finish()
+    :null => item.raw("unit", "null").finish()
+    :blank => item.put("unit", " ").finish()
+    :stated(unit) => item.put("unit", unit.name).finish()
+  }
+}
+
+fn Sent.body(self) -> Text {
+  var body = json.object().raw("size", size_with(0)).put("unit", @unit.name)
+  for load in Load.all {
+    body = body.raw_list(load.name, @items(load).map(own => item_json(size_with(0), own)))
+  }
+
+  body.finish()
+}
+
+// Which sizes a conversion names, and with which unit field.
+type Target = total | by_own_unit(Load)
+
+type Step =
+  | convert(Target, Metric)
+  | convert_from(Target, Metric, Metric)
+  | rename_unit
+  | rename(Load)
+
+type Steps = List<Step> where it.size <= 8
+
+// The rules so far, and the names that they've given the order's fields.
+data Repair {
+  rules: List<Text> = [],
+  named: List<Target> = [],
+  unit_name: Text = "unit",
+  list_names: List<Text> = ["parcels", "pallets"],
+}
+
+fn Repair.convert(edit self, target: Target, from: Metric, to: Metric) {
+  @named.push(target)
+  @rules.push(match target {
+    :total => convert("/size", from.name, to.name, "/{@unit_name}")
+    :by_own_unit(load) => in_each("/{@list_names[Int(load)]}", convert("/size", from.name, to.name))
+  })
+}
+
+// Returns the new name.
+fn Repair.rename(edit self, name: Str) -> Text {
+  @rules.push(rename("/{name}", "/{name}_"))
+  "{name}_"
+}
+
+// Most conversions start from the unit that the order was sent in, or few would do anything.
+fn Repair.add(edit self, step: Step, sent: Sent) {
+  match step {
+    :convert(target, to) => @convert(target, sent.unit, to)
+    :convert_from(target, from, to) => @convert(target, from, to)
+    :rename_unit => @unit_name = @rename(@unit_name)
+    :rename(load) => @list_names[Int(load)] = @rename(@list_names[Int(load)])
+  }
+}
+
+fn unit_at(object: Tree, name: Str) -> Metric? { Metric.from_name(try object.get(name)?.as_text()) }
+
+fn is_true_size(object: Tree, sent_in: Metric, read_in: Metric) -> Bool {
+  object.get("size")?.json() == some(size_with(sent_in.zeros - read_in.zeros))
+}
+
+// A worker takes an item to be in its own unit, or else in the order's.
+test "a worker reads every named size as what was sent" (sent: Sent, steps: Steps) {
+  var repair = Repair {}
+  for step in steps {
+    repair.add(step, sent)
+    passed = Tree.read_json(repaired(sent.body(), repair.rules)) else continue
+    order_unit = unit_at(passed, repair.unit_name) else panic("it was sent with one")
+    if repair.named.has(:total) { expect is_true_size(passed, sent.unit, order_unit) }
+    for load in Load.all {
+      if not repair.named.has(:by_own_unit(load)) { continue }
+      some(:list(items)) = passed.get(repair.list_names[Int(load)]) else panic("it's a list")
+      for at, own in sent.items(load) {
+        read_in = unit_at(items[at], "unit") else order_unit
+        expect is_true_size(items[at], own.unit() else sent.unit, read_in)
+      }
+    }
+  }
 }
