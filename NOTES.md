@@ -2,7 +2,6 @@
 
 ## Open questions about the spec
 - **Should a later repair know what unit the original gave a measurement?** If the first repair converts `/length` and forgets `/width`, the version that fails has a width of 8 inches and a unit of `"cm"`. Here a second repair believes that version, so converting `/width` by the unit field does nothing, and it passes as 8 cm. The agent has to convert it without a unit field. Going by the original would put it right, but would undo a unit that an agent had corrected on purpose.
-- **Should a list's items be able to use the order's unit field?** Here `unit_field` with `each` is always the item's own. So in `{"weight": 10, "unit": "lb", "parcels": [{"weight": 10}]}`, converting both weights by `/unit` passes with a unit of `"kg"` and a parcel that still weighs 10. The message could fail instead, or a rule could have a way to name the order's field.
 - **What unit is a measurement in if a `default` supplied it?** The message never gave it one. Here, if an earlier conversion named that field, it's in the unit that the unit field states by then, so a default after the conversions is in their new unit. Otherwise it's in the message's unit, and is converted like the rest.
 - **Can a repair overrule the unit that a message states?** It could rename the unit field away and put a `default` in its place. Here the measurements stay in the message's unit, so they're converted from that, or fail with `mixed_units`. The default only counts if the message's unit isn't known, or is a weight's where the default is a length's, or the reverse. To correct a sender's wrong unit, or to give other measurements a unit, default a field with a new name and convert by that. A conversion without a unit field is also taken at its word, so one from `inch` to `cm` converts a length that's in mm, or that the repair has already converted, and `mixed_units` doesn't notice. It could fail where it contradicts a unit that's known.
 
@@ -43,6 +42,7 @@
 - A rename tells the check for `mixed_units` a field's new name even in a message that doesn't have the field.
 - A conversion without a unit field also changes the unit that its measurement is really in, but rewrites no unit field. If another rule names that measurement with a unit field which ends up stating something else, the message fails with `mixed_units`. So does one whose measurement is named with two unit fields that disagree, before the repair or after it.
 - If a unit field is missing or its unit isn't known, its conversions only apply to a measurement that the repair has already converted.
+- `unit_field` with `each` is the item's own. If such a rule leaves a measurement alone because that field is missing, null or blank, and the repair's conversions change the order's field of the same pointer, the message fails with `mixed_units` on the order's field. That's so even if a later rule converts the measurement, or the order's field only had that name before or after a rename. The field counts as changed if they leave another unit in it, so "KGS" to "kg" isn't a change.
 - `mixed_units` is found after the last rule, so it has no `failed_rule`. It gives the unit field's final name, and in a list, the first item that's mixed.
 - A repaired message is compact JSON. Its spacing, a byte-order mark, its escapes and the order of its fields aren't listed as changes, and numbers that no rule converts keep their digits.
 - A message can't be repaired if it repeats a field's name, has half a surrogate pair or is over 100 levels deep.

@@ -70,9 +70,12 @@ pub type Ledger {
   known: Notes = Notes {},     // The unit of each measurement that has been written or checked.
   read_as: Notes = Notes {},   // The unit that each measurement was taken to have come in.
   given: Notes = Notes {},     // What each unit field stated before the repair rewrote it.
+  written: Notes = Notes {},   // What a conversion last wrote in each of the order's unit fields.
   vacated: Notes = Notes {},   // What the message stated under a name, before a rename took it.
   supplied: Notes = Notes {},  // The texts that defaults have supplied, as units.
   named: List<Named> = [],
+  lacking: Set<Text> = Set(),  // The unit fields for want of which an item wasn't converted.
+  order_renames: List<(Text, Text)> = [],
   unit_fields: List<Field>,  // All that the repair's conversions name, even those still to run.
 }
 
@@ -105,10 +108,12 @@ pub fn Ledger.note_named(edit self, measurement: Field, unit_field: Field) {
 pub fn Ledger.note_rename(edit self, message: Tree, from: Field, to: Str) {
   if @unit_fields.is_empty() { return }
 
+  if from.each is none { @order_renames.push((from.path, to)) }
   @note_vacated(message, from, to)
   @known.follow_rename(from, to)
   @read_as.follow_rename(from, to)
   @given.follow_rename(from, to)
+  @written.follow_rename(from, to)
   @supplied.follow_rename(from, to)
   for field in @supplied.by_field.keys() {
     if not @vacated.by_field.has(field) { continue }
@@ -155,16 +160,25 @@ fn Ledger.keep_vacated_unit(edit self, index: Int, field: Field) {
 }
 
 // Call this before a conversion of `measurement` rewrites its unit field.
-pub fn Ledger.note_given_unit(
+pub fn Ledger.note_rewrite(
   edit self,
   object: Tree,
   index: Int,
   measurement: Field,
   unit_field: Field,
+  to: Unit,
 ) {
   given = @given_unit(object, index, unit_field)
   @given.put(unit_field, index, given)
+  if unit_field.each is none { @written.put(unit_field, index, to) }
   if @known.get(measurement, index) is none { @read_as.put(measurement, index, given) }
+}
+
+// Call this when a conversion leaves a measurement alone because its unit isn't known.
+pub fn Ledger.note_unknown_unit(edit self, object: Tree, unit_field: Field) {
+  if unit_field.each is not none and fields.filled(object, unit_field.path) is none {
+    @lacking.add(unit_field.path)
+  }
 }
 
 pub fn Ledger.note_conversion(edit self, index: Int, measurement: Field, to: Unit) {
@@ -204,9 +218,34 @@ fn Ledger.note_supplied(edit self, object: Tree, index: Int, field: Field) {
 // Returns a problem for each unit field that doesn't agree with all of its measurements. In a list,
 // it's about the first such item.
 pub fn Ledger.problems(take self, message: Tree) -> List<Problem> {
-  @named.group_by(it => it.unit_field).filter_map((unit_field, named) => {
-    Problem { field: try @find_mixed(message, unit_field, named), reason: :mixed_units }
-  })
+  var mixed = @named
+    .group_by(it => it.unit_field)
+    .filter_map((unit_field, named) => @find_mixed(message, unit_field, named))
+
+  // An item with no unit would be read as being in the order's, so that has to stay as it was.
+  for pointer in @lacking {
+    for path in @ever_called(pointer) {
+      if @has_changed(Field { each: none, path }) { mixed.push_unique(path) }
+    }
+  }
+
+  mixed.map(field => Problem { field, reason: :mixed_units })
+}
+
+// The final names of the order's fields that have had this name at any point in the repair.
+fn Ledger.ever_called(self, pointer: Str) -> List<Text> {
+  var paths: List<Text> = [pointer]
+  for (from, to) in @order_renames {
+    paths = paths.map(path => moved(path, from, to))
+    paths.push_unique(pointer)
+  }
+
+  paths
+}
+
+// Whether the conversions have left another unit in one of the order's fields than it came with.
+fn Ledger.has_changed(self, unit_field: Field) -> Bool {
+  @written.get(unit_field, 0) is some(unit) and @given.get(unit_field, 0) != some(unit)
 }
 
 fn Ledger.find_mixed(edit self, message: Tree, unit_field: Field, named: [Named]) -> Text? {

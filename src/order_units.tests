@@ -1,6 +1,6 @@
 // Repairs of orders that state one unit for themselves and their parcels.
 import json { Tree }
-import ./sample_rules { convert, in_each, Metric, rename, repaired }
+import ./sample_rules { convert, fill_in, in_each, Metric, rename, repaired }
 
 const order = `{"weight":30,"unit":"lb","parcels":[{"weight":10},{"weight":20}]}`
 const total_rule = convert("/weight", "lb", "kg")
@@ -17,6 +17,62 @@ test "parcels that have their own units go by those" {
   body = `{"weight":30,"unit":"lb","parcels":[{"weight":10,"unit":"lb"},{"weight":9,"unit":"kg"}]}`
   expect repaired(body, each([total_rule, own_unit_rule], [own_unit_rule, total_rule]))
     == `{"weight":13.608,"unit":"kg","parcels":[{"weight":4.536,"unit":"kg"},{"weight":9,"unit":"kg"}]}`
+}
+
+fn with_parcel(parcel: Str, unit: Str = "lb", weight: Str = "30") -> Text {
+  json.object().raw("weight", weight).put("unit", unit).raw_list("parcels", [parcel]).finish()
+}
+
+test "only a parcel that has the measurement, and no unit at all, goes by the order's" {
+  rules = [total_rule, own_unit_rule]
+  lacking = each(`{"weight":10,"unit":null}`, `{"weight":10,"unit":" "}`)
+  expect repaired(with_parcel(lacking), rules) == "/unit: mixed_units"
+
+  other = each(`{}`, `{"weight":null}`, `{"weight":10,"unit":"stone"}`, "3")
+  expect repaired(with_parcel(other), rules) == with_parcel(other, "kg", "13.608")
+}
+
+test "parcels with no unit pass if the order's unit stays as it was" {
+  parcel = `{"weight":10}`
+  in_kg = with_parcel(parcel, "kg")
+  expect repaired(order, [own_unit_rule]) == order
+  expect repaired(in_kg, [total_rule, own_unit_rule]) == in_kg
+  expect repaired(with_parcel(parcel, "KGS"), [convert("/weight", "kg", "kg"), own_unit_rule])
+    == in_kg
+  expect repaired(order, [total_rule, own_unit_rule, convert("/weight", "kg", "lb")])
+    == order.replace("30", "30.001")
+}
+
+test "or if they've been given a unit or converted first, or their rule names another pointer" {
+  sent = with_parcel(`{"weight":10}`)
+  (first, parcel) = each(
+    (fill_in("/unit", `"lb"`), `{"weight":4.536,"unit":"kg"}`),
+    (convert("/weight", "lb", "kg", none), `{"weight":4.536}`),
+  )
+
+  expect repaired(sent, [in_each("/parcels", first), total_rule, own_unit_rule])
+    == with_parcel(parcel, "kg", "13.608")
+  expect repaired(sent, [total_rule, in_each("/parcels", convert("/weight", "lb", "kg", "/per"))])
+    == with_parcel(`{"weight":10}`, "kg", "13.608")
+}
+
+test "renaming the order's unit field doesn't hide parcels that were left alone" {
+  moved = rename("/unit", "/per")
+  by_new_name = convert("/weight", "lb", "kg", "/per")
+  rules = each(
+    [total_rule, own_unit_rule, moved],
+    [total_rule, moved, own_unit_rule],
+    [own_unit_rule, moved, by_new_name],
+    [moved, by_new_name, own_unit_rule],
+    [total_rule, moved, in_each("/parcels", by_new_name)],
+  )
+
+  expect repaired(order, rules) == "/per: mixed_units"
+}
+
+test "a unit field that's wrong in two ways is listed once" {
+  rules = [total_rule, convert("/tare", "oz", "kg"), own_unit_rule]
+  expect repaired(`{"tare":1,` + order[1..], rules) == "/unit: mixed_units"
 }
 
 // ## Drawn orders

@@ -217,12 +217,14 @@ fn Convert.apply_to(self, edit object: Tree, index: Int, edit ledger: Ledger) {
   measurement = @locate(@field)
   if @unit_field is some(path) {
     unit_field = @locate(path)
-    if ledger.unit_of(object, index, measurement, unit_field) != @from { return }
+    unit = ledger.unit_of(object, index, measurement, unit_field)
+    if unit is none { ledger.note_unknown_unit(object, unit_field) }
+    if unit != @from { return }
     if fields.filled(object, path) is some(stated) and stated is not :text(_) {
       fail Problem { field: path, reason: :target_taken }
     }
 
-    ledger.note_given_unit(object, index, measurement, unit_field)
+    ledger.note_rewrite(object, index, measurement, unit_field, @to)
     fields.set(edit object, path, json.from_text(@to.name))
   }
 
