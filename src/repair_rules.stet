@@ -131,27 +131,22 @@ pub fn ledger_for(rules: [Rule]) -> Ledger {
 // `ledger` has what the repair's earlier rules did to this message.
 pub fn Rule.apply(self, edit message: Tree, edit ledger: Ledger) {
   match self {
-    :rename(rule) =>
-      ledger.note_rename(message, Field { each: rule.each, path: rule.field }, rule.to)
-    :convert(rule) => if rule.unit_field is some(path) {
-      ledger.note_named(rule.locate(rule.field), rule.locate(path))
-    }
-    :split(_) | :default(_) => {}
-  }
-
-  match @aim().each {
-    some(list) => @apply_to_items(edit message, list, edit ledger)
-    none => @apply_to(edit message, 0, edit ledger)
+    :rename(rule) => rule.apply(edit message, edit ledger)
+    :split(rule) => rule.apply(edit message, edit ledger)
+    :default(rule) => rule.apply(edit message, edit ledger)
+    :convert(rule) => rule.apply(edit message, edit ledger)
   }
 
   if not message.is_within(max_repaired_bytes, max_depth) { fail too_large }
 }
 
-fn Rule.apply_to_items(self, edit message: Tree, list: Pointer, edit ledger: Ledger) {
+// Changes each item of the list `each`, or else the message itself, whose index is 0.
+fn edit_objects(edit message: Tree, each: Pointer?, change: fn(edit Tree, Int) fails Problem) {
+  list = each else return change(edit message, 0)
   some(:list(found)) = fields.get(message, list) else return
   var items = copy found, written = ""
   for index, edit item in items {
-    @apply_to(edit item, index, edit ledger) catch problem {
+    change(edit item, index) catch problem {
       fail Problem { ..problem, field: "{list}/{index}{problem.field}" }
     }
 
@@ -163,13 +158,9 @@ fn Rule.apply_to_items(self, edit message: Tree, list: Pointer, edit ledger: Led
   fields.set(edit message, list, :list(items))
 }
 
-fn Rule.apply_to(self, edit object: Tree, index: Int, edit ledger: Ledger) {
-  match self {
-    :rename(rule) => rule.apply_to(edit object)
-    :split(rule) => rule.apply_to(edit object, index, edit ledger)
-    :default(rule) => rule.apply_to(edit object, index, edit ledger)
-    :convert(rule) => rule.apply_to(edit object, index, edit ledger)
-  }
+fn Rename.apply(self, edit message: Tree, edit ledger: Ledger) {
+  ledger.note_rename(message, Field { each: @each, path: @field }, @to)
+  edit_objects(edit message, @each, (object, _) => @apply_to(edit object))
 }
 
 // A null or a blank text takes the new name if that's free, and otherwise stays where it is.
@@ -177,6 +168,10 @@ fn Rename.apply_to(self, edit object: Tree) {
   if not fields.is_free(object, @to) and fields.filled(object, @field) is none { return }
   value = fields.remove(edit object, @field) else return
   fields.fill(edit object, @to, value)
+}
+
+fn Split.apply(self, edit message: Tree, edit ledger: Ledger) {
+  edit_objects(edit message, @each, (object, index) => @apply_to(edit object, index, edit ledger))
 }
 
 // The last target gets all that's left, so no part of the text is dropped. A run of spaces is one
@@ -198,6 +193,10 @@ fn Split.apply_to(self, edit object: Tree, index: Int, edit ledger: Ledger) {
   ledger.note_split(object, index, Field { each: @each, path: @field }, @into)
 }
 
+fn Default.apply(self, edit message: Tree, edit ledger: Ledger) {
+  edit_objects(edit message, @each, (object, index) => @apply_to(edit object, index, edit ledger))
+}
+
 fn Default.apply_to(self, edit object: Tree, index: Int, edit ledger: Ledger) {
   if fields.filled(object, @field) is not none { return }
   value: Tree = match @value {
@@ -211,6 +210,11 @@ fn Default.apply_to(self, edit object: Tree, index: Int, edit ledger: Ledger) {
 }
 
 fn Convert.locate(self, path: Pointer) -> Field { Field { each: @each, path } }
+
+fn Convert.apply(self, edit message: Tree, edit ledger: Ledger) {
+  if @unit_field is some(path) { ledger.note_named(@locate(@field), @locate(path)) }
+  edit_objects(edit message, @each, (object, index) => @apply_to(edit object, index, edit ledger))
+}
 
 fn Convert.apply_to(self, edit object: Tree, index: Int, edit ledger: Ledger) {
   value = fields.filled(object, @field) else return
