@@ -9,11 +9,11 @@
 1. The original of a message is never changed or lost.
 2. A release sends back exactly what its preview showed: every message that passed, as it was shown, and no other.
 3. A repair only touches the messages of the sender that it was made for.
-4. A message that fails again is never put through the same rule automatically.
+4. A message that fails again is never put through the same rule automatically, whichever unit field that rule names.
 5. While I have claimed a group, no other agent can take it or release its messages.
 6. No message goes back without its required fields, or with a change that wasn't shown.
 7. A released message is offered to the workers until one says how it went, and never after one has accepted it.
-8. In a message that passes, every measurement that the repair names with a unit field is in the unit which that field states.
+8. In a message that passes, every measurement that the repair names with a unit field, its own or the order's, is in the unit which that field states.
 
 ## Other rules
 - Nothing is automatic unless an agent who has released a repair has it applied to the messages that later arrive in that group.
@@ -42,6 +42,7 @@
 - A rename tells the check for `mixed_units` a field's new name even in a message that doesn't have the field.
 - A conversion without a unit field also changes the unit that its measurement is really in, but rewrites no unit field. If another rule names that measurement with a unit field which ends up stating something else, the message fails with `mixed_units`. So does one whose measurement is named with two unit fields that disagree, before the repair or after it.
 - If a unit field is missing or its unit isn't known, its conversions only apply to a measurement that the repair has already converted.
+- An `order_unit_field` is a unit field like any other in these notes. It's only rewritten if an item is converted, and a rule that names it doesn't look at an item's own unit.
 - `unit_field` with `each` is the item's own. If such a rule leaves a measurement alone because that field is missing, null or blank, and the repair's conversions change the order's field of the same pointer, the message fails with `mixed_units` on the order's field. That's so even if a later rule converts the measurement, or the order's field only had that name before or after a rename. The field counts as changed if they leave another unit in it, so "KGS" to "kg" isn't a change.
 - `mixed_units` is found after the last rule, so it has no `failed_rule`. It gives the unit field's final name, and in a list, the first item that's mixed.
 - A repaired message is compact JSON. Its spacing, a byte-order mark, its escapes and the order of its fields aren't listed as changes, and numbers that no rule converts keep their digits.

@@ -59,14 +59,14 @@ api $worker POST /messages/$(echo "$lease" | jq -r .message)/accept --json "$(ec
 A list takes `?limit=`, and `?from=` with the last page's `next`. A refusal looks like `{"error": "not_claimed", "message": "…"}`. A write can be retried under an `Idempotency-Key` header, though if its reply was very large the retry gets `already_done`. A worker that doesn't report in time has its message offered again, so workers must not ship the same sender and reference twice.
 
 ## Rules
-A field is a JSON Pointer, such as `/to/city`. Rules run in order, and one that doesn't find its field does nothing. To work on every item of a list, add `"each": "/parcels"` to a rule or a required field. Its other pointers, including `unit_field`, then start from the item, so they can't reach the order's own fields.
+A field is a JSON Pointer, such as `/to/city`. Rules run in order, and one that doesn't find its field does nothing. To work on every item of a list, add `"each": "/parcels"` to a rule or a required field. Its other pointers, including `unit_field`, then start from the item. Only `order_unit_field` starts from the top of the message.
 
 | `op` | Settings besides `field` | What it does |
 |-|-|-|
 | `rename` | `to` | Moves a value |
 | `split` | `separator`, `into` | Cuts a text into fields, the last of which takes the rest |
 | `default` | `value` | Puts a text, number or boolean in a field that's missing, null or blank |
-| `convert` | `from`, `to`, and optionally `unit_field` and `places` (3) | Converts among `g`, `kg`, `t`, `oz` and `lb`, or `mm`, `cm`, `m`, `inch` and `ft`. With `unit_field`, it only converts a value that's really in the unit `from`, and updates that field |
+| `convert` | `from`, `to`, and optionally `places` (3) and either `unit_field` or `order_unit_field` | Converts among `g`, `kg`, `t`, `oz` and `lb`, or `mm`, `cm`, `m`, `inch` and `ft`. With a unit field, it only converts a value that's really in the unit `from`, and updates that field |
 
 Several measurements can share a unit field. Each is in the unit that the message gave it, until the repair converts that measurement itself. So these rules, in any order, turn `{"length": 10, "width": 8, "height": 4, "unit": "in"}` into `{"length":25.4,"width":20.32,"height":10.16,"unit":"cm"}`:
 
@@ -76,7 +76,16 @@ Several measurements can share a unit field. Each is in the unit that the messag
  {"op": "convert", "field": "/height", "from": "inch", "to": "cm", "unit_field": "/unit"}]
 ```
 
-If the measurements that a repair names under one unit field would end up in different units, the message fails with `mixed_units` on that field. One that's missing, null or blank doesn't count, and with `each`, every item is judged by itself.
+If a list's items go by the order's unit, give their conversion an `order_unit_field`. These rules, in either order, turn `{"weight": 30, "unit": "lb", "parcels": [{"weight": 10}, {"weight": 20}]}` into `{"weight":13.608,"unit":"kg","parcels":[{"weight":4.536},{"weight":9.072}]}`:
+
+```json
+[{"op": "convert", "field": "/weight", "from": "lb", "to": "kg", "unit_field": "/unit"},
+ {"op": "convert", "each": "/parcels", "field": "/weight", "from": "lb", "to": "kg", "order_unit_field": "/unit"}]
+```
+
+A rule that has `order_unit_field` without `each`, or together with `unit_field`, is refused with 400. With `unit_field` in its place, the second rule would look for each parcel's own unit and find none. The message would then fail with `mixed_units` on `/unit`, since the order's unit has changed and the parcels haven't.
+
+If the measurements that a repair names under one unit field would end up in different units, the message fails with `mixed_units` on that field. One that's missing, null or blank doesn't count. An item's own unit field is judged by itself, and the order's covers all that's named under it, in the order or in any list.
 
 **Name every measurement that shares the unit field.** The service can't know about one that no rule names, and leaves it alone. Without the third rule above, the message would pass with a height of 4 and a unit of `"cm"`, and a later repair would believe that.
 

@@ -1,5 +1,6 @@
 import json
 import server/scenarios { TestClient, kill, start }
+import ./sample_rules { by_order_unit, convert, in_each }
 import ./scenes {
   accept_lease, admin, agent, automate, claim_group, Desk, lease_one, open_desk, park, preview,
   reject_lease, release_preview, rename_zip, require_field, with_server,
@@ -102,6 +103,28 @@ test "a weight isn't converted twice under two names" {
     status = reject_lease(desk.mill, lease_one(desk.mill), "bad_weight").text_at("status")
     expect desk.ann.get("/messages/{id}").text_at("body").contains(":45.359}")
     expect status == "parked"
+  })
+}
+
+// Converts each parcel's weight, by its own unit, by the order's and by neither.
+fn parcel_rules(from: Str, to: Str) -> List<Text> {
+  [
+    in_each("/parcels", convert("/weight", from, to)),
+    by_order_unit("/parcels", convert("/weight", from, to)),
+    in_each("/parcels", convert("/weight", from, to, none)),
+  ]
+}
+
+test "a parcel isn't converted automatically again, whichever unit field the rules name" {
+  (first, second) = (each(parcel_rules("lb", "kg")), each(parcel_rules("kg", "g")))
+  with_server(() => {
+    desk = open_desk()
+    _ = set_up_automatic(desk, "heavy", first)
+    _ = set_up_automatic(desk, "light", "{add_country},{second}")
+    body = `{"postcode":"N1","unit":"lb","parcels":[{"weight":10,"unit":"lb"}]}`
+    expect status_on_parking(desk.mill, "acme", body, "heavy") == "released"
+    expect reject_lease(desk.mill, lease_one(desk.mill), "light").text_at("status") == "parked"
+    expect status_on_parking(desk.mill, "acme", body, "light") == "released"
   })
 }
 

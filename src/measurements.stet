@@ -54,15 +54,30 @@ fn Notes.follow_rename(edit self, from: Field, to: Str) {
 
 // A measurement and its unit field, as a conversion names them. They have to agree in the end
 // wherever they've been moved to, and so does whatever has taken their names. So each conversion
-// has one of these that follows renames, and one that doesn't.
+// has one of these that follows renames, and one that doesn't. The unit field is in the same object
+// as the measurement, or else it's the order's and the measurement is in a list.
 data Named { measurement: Field, unit_field: Field, follows_renames: Bool }
+
+// The indexes at which the measurement is found, under the unit field of this object.
+fn Named.indexes_under(self, object: Tree, index: Int) -> List<Int> {
+  if @measurement.each is some(list) and @unit_field.each is none {
+    some(:list(items)) = fields.get(object, list) else return []
+    var indexes = List<Int>()
+    for at, item in items {
+      if @is_in(item) { indexes.push(at) }
+    }
+
+    return indexes
+  }
+
+  if @is_in(object) { [index] } else { [] }
+}
 
 fn Named.is_in(self, object: Tree) -> Bool {
   value = fields.filled(object, @measurement.path) else return false
-  if @follows_renames { return true }
 
-  // An old name may be unused by now, or be that of an object which the field was moved into.
-  value is not :object(_) and fields.filled(object, @unit_field.path) is some(:text(_))
+  // An old name may be that of an object which the field was moved into.
+  @follows_renames or value is not :object(_)
 }
 
 // What a repair has done so far to one message's measurements.
@@ -81,19 +96,25 @@ pub type Ledger {
 
 pub fn Ledger.new(take unit_fields: List<Field>) -> Ledger { Ledger { unit_fields } }
 
-// The unit that a measurement is really in, if that's known.
-pub fn Ledger.unit_of(
-  self,
-  object: Tree,
-  index: Int,
-  measurement: Field,
-  unit_field: Field,
-) -> Unit? {
-  @known.get(measurement, index) else @given_unit(object, index, unit_field)
+// The unit that a measurement is really in, if that's known. `given` is its unit field's.
+pub fn Ledger.unit_of(self, index: Int, measurement: Field, given: Unit?) -> Unit? {
+  @known.get(measurement, index) else given
 }
 
-fn Ledger.given_unit(self, object: Tree, index: Int, unit_field: Field) -> Unit? {
+// The unit that a unit field gives to the measurements that the repair hasn't touched.
+pub fn Ledger.given_unit(self, object: Tree, index: Int, unit_field: Field) -> Unit? {
   @given.get(unit_field, index) else stated_unit(object, unit_field)
+}
+
+// The unit field that the latest conversion of this measurement named.
+fn Ledger.unit_field_of(self, measurement: Field) -> Field? {
+  @named.last_where(it => it.measurement == measurement)?.unit_field
+}
+
+// What that field states now, if it's the order's.
+pub fn Ledger.order_unit_of(self, message: Tree, measurement: Field) -> Unit? {
+  unit_field = try @unit_field_of(measurement)
+  if unit_field.each is none { stated_unit(message, unit_field) } else { none }
 }
 
 // ## What the rules report
@@ -159,19 +180,15 @@ fn Ledger.keep_vacated_unit(edit self, index: Int, field: Field) {
   @given.put(field, index, was)
 }
 
-// Call this before a conversion of `measurement` rewrites its unit field.
-pub fn Ledger.note_rewrite(
-  edit self,
-  object: Tree,
-  index: Int,
-  measurement: Field,
-  unit_field: Field,
-  to: Unit,
-) {
-  given = @given_unit(object, index, unit_field)
-  @given.put(unit_field, index, given)
-  if unit_field.each is none { @written.put(unit_field, index, to) }
+// Call this before a measurement is converted by a unit field, with the unit that the field gave.
+pub fn Ledger.note_read_as(edit self, index: Int, measurement: Field, given: Unit?) {
   if @known.get(measurement, index) is none { @read_as.put(measurement, index, given) }
+}
+
+// Call this before a conversion rewrites its unit field.
+pub fn Ledger.note_rewrite(edit self, object: Tree, index: Int, unit_field: Field, to: Unit) {
+  @given.put(unit_field, index, @given_unit(object, index, unit_field))
+  if unit_field.each is none { @written.put(unit_field, index, to) }
 }
 
 // Call this when a conversion leaves a measurement alone because its unit isn't known.
@@ -196,15 +213,17 @@ pub fn Ledger.note_split(edit self, object: Tree, index: Int, whole: Field, part
   }
 }
 
-pub fn Ledger.note_default(edit self, object: Tree, index: Int, field: Field) {
+// `order_unit` is what `order_unit_of` gave for this field, so that no item has to look it up.
+pub fn Ledger.note_default(edit self, object: Tree, index: Int, field: Field, order_unit: Unit?) {
   // A blank gets no notes, since they'd pass to any value that was later put in its place.
   if @unit_fields.is_empty() or fields.filled(object, field.path) is none { return }
 
   @note_supplied(object, index, field)
 
   // A default that comes after its field's conversion is in the unit that's stated by then.
-  named = @named.last_where(it => it.measurement == field) else return
-  if stated_unit(object, named.unit_field) is some(unit) { @known.put(field, index, unit) }
+  unit_field = @unit_field_of(field) else return
+  stated = if unit_field.each is none { order_unit } else { stated_unit(object, unit_field) }
+  if stated is some(unit) { @known.put(field, index, unit) }
 }
 
 fn Ledger.note_supplied(edit self, object: Tree, index: Int, field: Field) {
@@ -260,22 +279,25 @@ fn Ledger.find_mixed(edit self, message: Tree, unit_field: Field, named: [Named]
 }
 
 fn Ledger.is_mixed(edit self, object: Tree, index: Int, unit_field: Field, named: [Named]) -> Bool {
-  is_stated = fields.filled(object, unit_field.path) is not none
-  var found: List<Unit?> = if is_stated { [stated_unit(object, unit_field)] } else { [] }
+  stated = fields.filled(object, unit_field.path)
+  given = @given_unit(object, index, unit_field)
+  var found: List<Unit?> = if stated is none { [] } else { [stated_unit(object, unit_field)] }
   for it in named {
-    if not it.is_in(object) { continue }
-    given = @given_unit(object, index, unit_field)
-    known = @known.get(it.measurement, index)
-    unit = known else given
-    if is_stated or unit is not none { found.push_unique(unit) }
-    if given is none { continue }
+    // The unit field's old name may be unused by now, or be an object's.
+    if not it.follows_renames and stated is not some(:text(_)) { continue }
+    for at in it.indexes_under(object, index) {
+      known = @known.get(it.measurement, at)
+      unit = known else given
+      if stated is not none or unit is not none { found.push_unique(unit) }
+      if given is none { continue }
 
-    // Every unit field that it's named with has to agree, both on what it was and on what it is.
-    if known is none {
-      @known.put(it.measurement, index, given)
-      @read_as.put(it.measurement, index, given)
-    } else if it.follows_renames and @read_as.get(it.measurement, index) is some(read_as) {
-      if read_as != given { return true }
+      // Every unit field that it's named with has to agree, both on what it was and on what it is.
+      if known is none {
+        @known.put(it.measurement, at, given)
+        @read_as.put(it.measurement, at, given)
+      } else if it.follows_renames and @read_as.get(it.measurement, at) is some(read_as) {
+        if read_as != given { return true }
+      }
     }
   }
 

@@ -1,10 +1,127 @@
 // Repairs of orders that state one unit for themselves and their parcels.
 import json { Tree }
-import ./sample_rules { convert, fill_in, in_each, Metric, rename, repaired }
+import server/scenarios { kill, start }
+import ./sample_rules {
+  by_order_unit, convert, fill_in, in_each, Metric, rename, repaired, with_id,
+}
+import ./scenes {
+  accept_lease, automate, claim_group, Desk, lease_one, open_desk, park, preview, reject_lease,
+  release_preview, require_field, with_server,
+}
 
 const order = `{"weight":30,"unit":"lb","parcels":[{"weight":10},{"weight":20}]}`
 const total_rule = convert("/weight", "lb", "kg")
 const own_unit_rule = in_each("/parcels", total_rule)
+const parcel_rule = by_order_unit("/parcels", total_rule)
+const in_kg = `{"weight":13.608,"unit":"kg","parcels":[{"weight":4.536},{"weight":9.072}]}`
+
+// ## Rules that name the order's unit
+
+test "the total and the parcels share the order's unit, whichever comes first" {
+  rules = each([total_rule, parcel_rule], [parcel_rule, total_rule])
+  expect repaired(order, rules) == in_kg
+  kept = order.replace("lb", "kg")
+  expect repaired(kept, rules) == kept
+}
+
+test "the order's unit is only rewritten if a parcel is converted" {
+  expect repaired(`{"unit":"LBS","parcels":[{"weight":10},{},{"weight":"20"}]}`, [parcel_rule])
+    == `{"unit":"kg","parcels":[{"weight":4.536},{},{"weight":9.072}]}`
+  kept = each(`{"unit":"lb","parcels":[]}`, `{"parcels":[{"weight":10}]}`, `{"unit":"lb"}`)
+  expect repaired(kept, [parcel_rule]) == kept
+}
+
+test "parcels can't end up in another unit than the total" {
+  to_grams = by_order_unit("/parcels", convert("/weight", each("lb", "kg"), "g"))
+  expect repaired(order, [total_rule, to_grams]) == "/unit: mixed_units"
+}
+
+test "the order's unit field can be renamed between its conversions" {
+  by_new_name = by_order_unit("/parcels", convert("/weight", "lb", "kg", "/weight_unit"))
+  expect repaired(order, [total_rule, rename("/unit", "/weight_unit"), by_new_name])
+    == `{"weight":13.608,"parcels":[{"weight":4.536},{"weight":9.072}],"weight_unit":"kg"}`
+}
+
+test "a default can give the order a unit, but can't overrule the one that it has" {
+  expect repaired(`{"parcels":[{"weight":10}]}`, [fill_in("/unit", `"lb"`), parcel_rule])
+    == `{"parcels":[{"weight":4.536}],"unit":"kg"}`
+
+  relabeled = [rename("/unit", "/old"), fill_in("/unit", `"oz"`)]
+  body = `{"unit":"lb","parcels":[{"weight":10}]}`
+  expect repaired(body, relabeled[..] + [parcel_rule])
+    == `{"parcels":[{"weight":4.536}],"old":"lb","unit":"kg"}`
+  expect repaired(body, relabeled[..] + [by_order_unit("/parcels", convert("/weight", "oz", "kg"))])
+    == "/unit: mixed_units"
+}
+
+test "a parcel's default is converted if it comes first, and is otherwise in the unit by then" {
+  weight = in_each("/parcels", fill_in("/weight", "20"))
+  body = order.replace(`{"weight":20}`, `{}`)
+  expect repaired(body, [total_rule, weight, parcel_rule]) == in_kg
+  expect repaired(body, [parcel_rule, weight, total_rule]) == in_kg.replace("9.072", "20")
+  expect repaired(with_parcel(`{}`), [parcel_rule, weight, total_rule]) == "/unit: mixed_units"
+}
+
+test "a list that takes a converted one's name is still in the order's old unit" {
+  rules = [parcel_rule, rename("/parcels", "/boxes"), rename("/pallets", "/parcels")]
+  body = `{"unit":"lb","parcels":[{"weight":10}],"pallets":[{"weight":20}]}`
+  expect repaired(body, rules) == "/unit: mixed_units"
+  expect repaired(body, rules[..] + [parcel_rule])
+    == `{"unit":"kg","boxes":[{"weight":4.536}],"parcels":[{"weight":9.072}]}`
+}
+
+test "a problem is on the parcel or on the order, wherever its field is" {
+  expect repaired(with_parcel(`{"weight":"n/a"}`), [parcel_rule])
+    == "/parcels/0/weight: not_a_number"
+  rules = [
+    in_each("/parcels", convert("/weight", "oz", "lb", none)),
+    by_order_unit("/parcels", convert("/weight", "lb", "kg", "/parcels")),
+  ]
+
+  expect repaired(order, rules) == "/parcels: target_taken"
+}
+
+test "order_unit_field is refused without each, or with unit_field" with scenarios {
+  rule =
+    each(parcel_rule.replace(`"each":"/parcels",`, ""), `{"unit_field":"/unit",` + parcel_rule[1..])
+
+  with_server(() => {
+    Desk { ann, group, .. } = open_desk()
+    refusal = preview(ann, group, rule)
+    expect refusal.status() == 400 and refusal.contains("can only have order_unit_field with each")
+  })
+}
+
+test "a worker gets the parcels converted, by a release or automatically, once" with scenarios {
+  with_server(() => {
+    Desk { ann, mill, .. } = open_desk()
+    require_field("/id")
+    group = park(mill, "acme", "2", with_id(order), "bad_unit").text_at("group")
+    _ = park(mill, "acme", "3", with_id(order.replace("lb", "kg")), "bad_unit")
+    _ = claim_group(ann, group)
+    shown = preview(ann, group, "{total_rule},{parcel_rule}")
+    expect shown.int_at("passed") == 2
+    expect shown.int_at("results.0.changes.size") == 4
+    expect shown.int_at("results.1.changes.size") == 0
+
+    repair = release_preview(ann, shown).text_at("repair")
+    for body in [in_kg[..], order.replace("lb", "kg")] {
+      leased = lease_one(mill)
+      expect leased.text_at("leases.0.body") == with_id(body)
+      _ = accept_lease(mill, leased)
+    }
+
+    _ = automate(ann, group, repair)
+    kill()
+    start([])
+    expect ann.get("/repairs/{repair}").text_at("rules.1.order_unit_field") == "/unit"
+    _ = park(mill, "acme", "4", with_id(with_parcel(`{"weight":5}`, "lb", "5")), "bad_unit")
+    leased = lease_one(mill)
+    expect leased.text_at("leases.0.body")
+      == with_id(with_parcel(`{"weight":2.268}`, "kg", "2.268"))
+    expect reject_lease(mill, leased, "bad_unit").text_at("status") == "parked"
+  })
+}
 
 // ## Rules that look for a parcel's own unit
 
@@ -34,11 +151,11 @@ test "only a parcel that has the measurement, and no unit at all, goes by the or
 
 test "parcels with no unit pass if the order's unit stays as it was" {
   parcel = `{"weight":10}`
-  in_kg = with_parcel(parcel, "kg")
+  kept = with_parcel(parcel, "kg")
   expect repaired(order, [own_unit_rule]) == order
-  expect repaired(in_kg, [total_rule, own_unit_rule]) == in_kg
+  expect repaired(kept, [total_rule, own_unit_rule]) == kept
   expect repaired(with_parcel(parcel, "KGS"), [convert("/weight", "kg", "kg"), own_unit_rule])
-    == in_kg
+    == kept
   expect repaired(order, [total_rule, own_unit_rule, convert("/weight", "kg", "lb")])
     == order.replace("30", "30.001")
 }

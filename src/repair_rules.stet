@@ -6,7 +6,7 @@ import ./measurements { Field, Ledger }
 import ./units { Places, Unit }
 
 // Every rule has a `field`. With `each`, which names a list, it's applied to each of that list's
-// items, and its other pointers start from the item.
+// items, and its other pointers start from the item, except for `order_unit_field`.
 pub type Rule = rename(Rename) | split(Split) | default(Default) | convert(Convert)
 pub Rule is Json { tag = :member("op") }
 
@@ -26,15 +26,19 @@ pub Constant is Json { tag = :untagged }
 pub data Default { each: Pointer?, field: Pointer, value: Constant }
 
 // With a `unit_field`, it only converts a value that's really in the unit `from`, and then sets
-// that field to `to`.
+// that field to `to`. An `order_unit_field` does the same, but all of a list's items share it.
 pub data Convert {
   each: Pointer?,
   field: Pointer,
   from: Unit,
   to: Unit,
   unit_field: Pointer?,
+  order_unit_field: Pointer?,
   places: Places = 3,
-} where from.quantity == to.quantity, "can't convert between a weight and a length"
+}
+  where from.quantity == to.quantity, "can't convert between a weight and a length",
+    order_unit_field is none or (each is not none and unit_field is none),
+    "can only have order_unit_field with each, and without unit_field"
 
 // ## Comparing rules
 
@@ -124,7 +128,7 @@ pub fn Rule.fields_per_item(self) -> Int {
 pub fn ledger_for(rules: [Rule]) -> Ledger {
   Ledger(rules.filter_map(rule => {
     :convert(conversion) = rule else return none
-    conversion.locate(try conversion.unit_field)
+    conversion.locate_unit()
   }))
 }
 
@@ -194,44 +198,83 @@ fn Split.apply_to(self, edit object: Tree, index: Int, edit ledger: Ledger) {
 }
 
 fn Default.apply(self, edit message: Tree, edit ledger: Ledger) {
-  edit_objects(edit message, @each, (object, index) => @apply_to(edit object, index, edit ledger))
+  field = Field { each: @each, path: @field }
+  order_unit = ledger.order_unit_of(message, field)
+  edit_objects(edit message, @each, (object, index) => {
+    if fields.filled(object, @field) is none {
+      fields.set(edit object, @field, @value.tree())
+      ledger.note_default(object, index, field, order_unit)
+    }
+  })
 }
 
-fn Default.apply_to(self, edit object: Tree, index: Int, edit ledger: Ledger) {
-  if fields.filled(object, @field) is not none { return }
-  value: Tree = match @value {
+fn Constant.tree(self) -> Tree {
+  match self {
     :text(text) => :text(text)
     :number(number) => :number(number)
     :boolean(flag) => :bool(flag)
   }
-
-  fields.set(edit object, @field, value)
-  ledger.note_default(object, index, Field { each: @each, path: @field })
 }
 
 fn Convert.locate(self, path: Pointer) -> Field { Field { each: @each, path } }
 
+fn Convert.locate_unit(self) -> Field? {
+  if @order_unit_field is some(path) { return Field { each: none, path } }
+  @locate(try @unit_field)
+}
+
 fn Convert.apply(self, edit message: Tree, edit ledger: Ledger) {
-  if @unit_field is some(path) { ledger.note_named(@locate(@field), @locate(path)) }
+  if @locate_unit() is some(unit_field) { ledger.note_named(@locate(@field), unit_field) }
+  if @order_unit_field is some(path) {
+    return @apply_by_order_unit(edit message, path, edit ledger)
+  }
+
   edit_objects(edit message, @each, (object, index) => @apply_to(edit object, index, edit ledger))
+}
+
+// The order's field is read and written once, since that can take as long as all of the items do.
+fn Convert.apply_by_order_unit(self, edit message: Tree, path: Pointer, edit ledger: Ledger) {
+  (measurement, unit_field) = (@locate(@field), Field { each: none, path })
+  given = ledger.given_unit(message, 0, unit_field)
+  var has_converted = false
+  edit_objects(edit message, @each, (item, index) => {
+    value = fields.filled(item, @field) else return
+    if ledger.unit_of(index, measurement, given) != @from { return }
+    ledger.note_read_as(index, measurement, given)
+    @convert(edit item, index, value, edit ledger)
+    has_converted = true
+  })
+
+  if not has_converted { return }
+  ledger.note_rewrite(message, 0, unit_field, @to)
+  state_unit(edit message, path, @to)
 }
 
 fn Convert.apply_to(self, edit object: Tree, index: Int, edit ledger: Ledger) {
   value = fields.filled(object, @field) else return
-  measurement = @locate(@field)
   if @unit_field is some(path) {
-    unit_field = @locate(path)
-    unit = ledger.unit_of(object, index, measurement, unit_field)
+    (measurement, unit_field) = (@locate(@field), @locate(path))
+    given = ledger.given_unit(object, index, unit_field)
+    unit = ledger.unit_of(index, measurement, given)
     if unit is none { ledger.note_unknown_unit(object, unit_field) }
     if unit != @from { return }
-    if fields.filled(object, path) is some(stated) and stated is not :text(_) {
-      fail Problem { field: path, reason: :target_taken }
-    }
-
-    ledger.note_rewrite(object, index, measurement, unit_field, @to)
-    fields.set(edit object, path, json.from_text(@to.name))
+    ledger.note_read_as(index, measurement, given)
+    ledger.note_rewrite(object, index, unit_field, @to)
+    state_unit(edit object, path, @to)
   }
 
+  @convert(edit object, index, value, edit ledger)
+}
+
+fn state_unit(edit object: Tree, path: Pointer, unit: Unit) {
+  if fields.filled(object, path) is some(stated) and stated is not :text(_) {
+    fail Problem { field: path, reason: :target_taken }
+  }
+
+  fields.set(edit object, path, json.from_text(unit.name))
+}
+
+fn Convert.convert(self, edit object: Tree, index: Int, value: Tree, edit ledger: Ledger) {
   written = match value {
     :number(number) => number.source[..]
     :text(text) => text.trim()
@@ -250,5 +293,5 @@ fn Convert.apply_to(self, edit object: Tree, index: Int, edit ledger: Ledger) {
 
   number = json.Number.of(converted) else panic("a conversion gives a JSON number")
   fields.set(edit object, @field, :number(number))
-  ledger.note_conversion(index, measurement, @to)
+  ledger.note_conversion(index, @locate(@field), @to)
 }

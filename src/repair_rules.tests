@@ -148,6 +148,8 @@ test "a rule that makes no sense is refused" {
     `{"op":"default","field":"/a"}`,
     `{"op":"default","field":"/a","value":null}`,
     `{"op":"convert","field":"/a","from":"lb","to":"cm"}`,
+    `{"op":"convert","field":"/a","from":"lb","to":"kg","order_unit_field":"/u"}`,
+    `{"op":"convert","each":"/p","field":"/a","from":"lb","to":"kg","order_unit_field":"u"}`,
   )
 
   expect json.decode_strict<Rule>(rule) fails _

@@ -23,6 +23,11 @@ pub fn fill_in(field: Str, value: Str) -> Text {
 
 pub fn in_each(list: Str, rule: Str) -> Text { `{"each":` + json.quote(list) + "," + rule[1..] }
 
+// Makes a conversion's unit field the order's, for the items of this list.
+pub fn by_order_unit(list: Str, conversion: Str) -> Text {
+  in_each(list, conversion.replace(`"unit_field"`, `"order_unit_field"`))
+}
+
 // Returns the message's JSON after the repair, or else its problems.
 pub fn repaired(body: Str, rules: [Text]) -> Text {
   match trials.run(body, rules.map(rule => json.decode_strict<Rule>(rule)), []) {
