@@ -2,7 +2,7 @@
 import json { Tree }
 import server/scenarios { kill, start }
 import ./sample_rules {
-  by_order_unit, convert, fill_in, in_each, Metric, rename, repaired, with_id,
+  by_order_unit, convert, fill_in, in_each, Metric, rename, repaired, with_id, with_sorted_names,
 }
 import ./scenes {
   accept_lease, automate, claim_group, Desk, lease_one, open_desk, park, preview, reject_lease,
@@ -232,7 +232,7 @@ fn Sent.body(self) -> Text {
 }
 
 // Which sizes a conversion names, and with which unit field.
-type Target = total | by_own_unit(Load)
+type Target = total | by_own_unit(Load) | by_order_unit(Load)
 
 type Step =
   | convert(Target, Metric)
@@ -250,11 +250,15 @@ data Repair {
   list_names: List<Text> = ["parcels", "pallets"],
 }
 
+fn Repair.list_name(self, load: Load) -> Str { @list_names[Int(load)] }
+
 fn Repair.convert(edit self, target: Target, from: Metric, to: Metric) {
   @named.push(target)
+  by_order = convert("/size", from.name, to.name, "/{@unit_name}")
   @rules.push(match target {
-    :total => convert("/size", from.name, to.name, "/{@unit_name}")
-    :by_own_unit(load) => in_each("/{@list_names[Int(load)]}", convert("/size", from.name, to.name))
+    :total => by_order
+    :by_own_unit(load) => in_each("/{@list_name(load)}", convert("/size", from.name, to.name))
+    :by_order_unit(load) => by_order_unit("/{@list_name(load)}", by_order)
   })
 }
 
@@ -289,12 +293,106 @@ test "a worker reads every named size as what was sent" (sent: Sent, steps: Step
     order_unit = unit_at(passed, repair.unit_name) else panic("it was sent with one")
     if repair.named.has(:total) { expect is_true_size(passed, sent.unit, order_unit) }
     for load in Load.all {
-      if not repair.named.has(:by_own_unit(load)) { continue }
-      some(:list(items)) = passed.get(repair.list_names[Int(load)]) else panic("it's a list")
+      some(:list(items)) = passed.get(repair.list_name(load)) else panic("it's a list")
       for at, own in sent.items(load) {
-        read_in = unit_at(items[at], "unit") else order_unit
-        expect is_true_size(items[at], own.unit() else sent.unit, read_in)
+        if repair.named.has(:by_own_unit(load)) {
+          read_in = unit_at(items[at], "unit") else order_unit
+          expect is_true_size(items[at], own.unit() else sent.unit, read_in)
+        }
+
+        if repair.named.has(:by_order_unit(load)) {
+          expect is_true_size(items[at], sent.unit, order_unit)
+        }
       }
+    }
+  }
+}
+
+// A model of an order, in which each size keeps its own unit and has no name to lose.
+data Piece { own: OwnUnit = :missing, converted_to: Metric? = none, zeros: Int = 0 }
+
+// Returns whether it was in the unit `from`.
+fn Piece.convert(edit self, given: Metric?, from: Metric, to: Metric) -> Bool {
+  if (@converted_to else given) != from { return false }
+  @converted_to = to
+  @zeros += from.zeros - to.zeros
+  true
+}
+
+data Model {
+  sent: Sent,
+  unit: Metric,
+  total: Piece = Piece {},
+  lists: List<List<Piece>>,
+  has_skipped_an_item: Bool = false,
+}
+
+fn Sent.model(self) -> Model {
+  Model {
+    sent: self,
+    unit: @unit,
+    lists: Load.all.map(load => @items(load).map(own => Piece { own })),
+  }
+}
+
+fn Model.convert(edit self, target: Target, from: Metric, to: Metric) {
+  match target {
+    :total => if @total.convert(@sent.unit, from, to) { @unit = to }
+    :by_order_unit(load) => for edit piece in @lists[Int(load)] {
+      if piece.convert(@sent.unit, from, to) { @unit = to }
+    }
+    :by_own_unit(load) => for at, edit piece in @lists[Int(load)] {
+      given = @sent.items(load)[at].unit()
+      if given is none and piece.converted_to is none { @has_skipped_an_item = true }
+      if piece.convert(given, from, to) { piece.own = :stated(to) }
+    }
+  }
+}
+
+fn Model.is_mixed(self, named: [Target]) -> Bool {
+  if @has_skipped_an_item and @unit != @sent.unit { return true }
+  if named.has(:total) and (@total.converted_to else @sent.unit) != @unit { return true }
+  for load in Load.all {
+    (by_own, by_order) = (named.has(:by_own_unit(load)), named.has(:by_order_unit(load)))
+    for at, piece in @lists[Int(load)] {
+      given = @sent.items(load)[at].unit()
+      if by_order and (piece.converted_to else @sent.unit) != @unit { return true }
+      if by_own and piece.own is :stated(unit) and (piece.converted_to else given) != unit {
+        return true
+      }
+
+      if by_own and by_order and given is some(unit) and unit != @sent.unit { return true }
+    }
+  }
+
+  false
+}
+
+fn Model.body(self, repair: Repair) -> Text {
+  var body = json.object().raw("size", size_with(@total.zeros)).put(repair.unit_name, @unit.name)
+  for load in Load.all {
+    items = @lists[Int(load)].map(piece => item_json(size_with(piece.zeros), piece.own))
+    body = body.raw_list(repair.list_name(load), items)
+  }
+
+  body.finish()
+}
+
+test "repairs agree with a model of orders" (sent: Sent, steps: Steps) {
+  var repair = Repair {}, model = sent.model()
+  for step in steps {
+    repair.add(step, sent)
+    match step {
+      :convert(target, to) => model.convert(target, sent.unit, to)
+      :convert_from(target, from, to) => model.convert(target, from, to)
+      :rename_unit | :rename(_) => {}
+    }
+
+    outcome = repaired(sent.body(), repair.rules)
+    if model.is_mixed(repair.named) {
+      expect outcome.ends_with(": mixed_units")
+    } else {
+      expect with_sorted_names(outcome) == with_sorted_names(model.body(repair))
     }
   }
 }
