@@ -69,6 +69,26 @@ test "a measurement isn't converted twice, even under a new name" {
     == `{"unit":"cm","len":25.4}`
 }
 
+const at_its_word = convert("/length", unit_field: none)
+
+test "a conversion with no unit field can't convert a size from a unit that it has left" {
+  expect repaired(`{"length":10,"unit":"in"}`, [convert("/length"), at_its_word])
+    == "/length: wrong_unit"
+}
+
+test "nor under a new name, even if the repair names no unit field" {
+  rules = [at_its_word, rename("/length", "/len"), convert("/len", unit_field: none)]
+  expect repaired(`{"length":10}`, rules) == "/len: wrong_unit"
+  expect repaired(parcels([`{"length":10}`]), in_parcels(rules)) == "/parcels/0/len: wrong_unit"
+}
+
+test "otherwise it's taken at its word" {
+  onward = [convert("/weight", "lb", "kg", none), convert("/weight", "kg", "g", none)]
+  expect repaired(`{"weight":10}`, onward) == `{"weight":4536}`
+  expect repaired(`{"length":25.4,"width":8,"unit":"cm"}`, [convert("/width", unit_field: none)])
+    == `{"length":25.4,"width":20.32,"unit":"cm"}`
+}
+
 test "a measurement that no rule names is left alone" {
   expect repaired(two_sizes, [convert("/length")]) == `{"length":25.4,"width":8,"unit":"cm"}`
 }
