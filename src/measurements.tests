@@ -3,7 +3,7 @@ import json
 import server/scenarios
 import ./repair_rules { Rule }
 import ./sample_rules {
-  convert, fill_in, in_each, Metric, rename, repaired, with_id, with_sorted_names,
+  by_order_unit, convert, fill_in, in_each, Metric, rename, repaired, with_id, with_sorted_names,
 }
 import ./scenes {
   accept_lease, automate, claim_group, Desk, lease_one, open_desk, park, preview, release_preview,
@@ -488,10 +488,42 @@ test "nor does any order of up to four edits that refill a name" {
   try_every_order(Shuffle { unit: :mm }, refill_edits, 4)
 }
 
+// Every conversion among `choices` is from mm to cm, so a size that loses two zeros had two.
+fn expect_no_second_conversion(body: Str, rules: [Text], choices: [Text], rules_left: Size) {
+  outcome = repaired(body, rules)
+  if outcome.starts_with("\{") { expect outcome.contains(":10") and outcome.contains(":20") }
+  if rules_left == 0 { return }
+  for rule in choices {
+    expect_no_second_conversion(body, rules + [rule], choices, rules_left - 1)
+  }
+}
+
+test "no order of up to four rules converts a size twice, whatever it's called by then" {
+  set_time_limit(120s)
+  sizes = `{"length":100,"width":200,"unit":"mm"}`
+  by_unit = convert("/length", "mm")
+  choices: List<Text> = [
+    by_unit,
+    convert("/length", "mm", unit_field: none),
+    convert("/box/side", "mm", unit_field: none),
+    rename("/length", "/box/side"),
+    rename("/box/side", "/length"),
+    rename("/width", "/length"),
+  ]
+
+  expect_no_second_conversion(sizes, [], choices, 4)
+  expect_no_second_conversion(
+    `{"unit":"mm",` + parcels([`{}`, sizes])[1..],
+    [],
+    in_parcels(choices) + [by_order_unit("/parcels", by_unit)],
+    4,
+  )
+}
+
 // A model of one parcel, in which each side keeps its own unit and has no name to lose.
 type Gap = missing | null | blank
 data Sent { unit: Metric, gap: (Side, Gap)? }
-data Measured { unit: Metric, zeros: Int = 0 }
+data Measured { unit: Metric, zeros: Int = 0, is_converted: Bool = false }
 data Parcel { stated: Metric, gap: (Side, Gap)?, sides: List<Measured> }
 
 fn Sent.parcel(self) -> Parcel {
@@ -500,11 +532,15 @@ fn Sent.parcel(self) -> Parcel {
 
 fn Parcel.has(self, side: Side) -> Bool { @gap.map(gap => gap.0) != side }
 
-fn Parcel.convert(edit self, side: Side, from: Metric, to: Metric, has_unit_field: Bool) {
+// Returns false if the side has been converted, and would be again from some other unit.
+fn Parcel.convert(edit self, side: Side, from: Metric, to: Metric, has_unit_field: Bool) -> Bool {
   was = @sides[Int(side)]
-  if not @has(side) or (has_unit_field and was.unit != from) { return }
-  @sides[Int(side)] = Measured { unit: to, zeros: was.zeros + from.zeros - to.zeros }
+  if not @has(side) or (has_unit_field and was.unit != from) { return true }
+  if was.is_converted and was.unit != from { return false }
+  zeros = was.zeros + from.zeros - to.zeros
+  @sides[Int(side)] = Measured { unit: to, zeros, is_converted: true }
   if has_unit_field { @stated = to }
+  true
 }
 
 // A message with one parcel or a list of them, and the rules that it has been through.
@@ -516,6 +552,7 @@ data Shipment {
   side_names: List<Text> = ["length", "width", "height"],
   named: List<Side> = [],
   rules: List<Text> = [],
+  wrong_unit_at: Text? = none,
 }
 
 fn Shipment.body(self) -> Text {
@@ -543,6 +580,11 @@ fn Shipment.pointer(self, name: Str) -> Text {
   if @is_list { "/{name}" } else { "/{@holder_name}/{name}" }
 }
 
+// The pointer that a problem gives for a field of that parcel.
+fn Shipment.place(self, at: Int, name: Str) -> Text {
+  if @is_list { "/{@holder_name}/{at}/{name}" } else { @pointer(name) }
+}
+
 fn Shipment.add_parcel_rule(edit self, rule: Str) {
   @rules.push(if @is_list { in_each("/{@holder_name}", rule) } else { rule })
 }
@@ -551,7 +593,11 @@ fn Shipment.convert(edit self, side: Side, from: Metric, to: Metric, has_unit_fi
   unit_field: Text? = if has_unit_field { @pointer(@unit_name) } else { none }
   @add_parcel_rule(convert(@pointer(@side_names[Int(side)]), from.name, to.name, unit_field))
   if has_unit_field { @named.push(side) }
-  for edit parcel in @parcels { parcel.convert(side, from, to, has_unit_field) }
+  for at in 0..@parcels.size {
+    if not @parcels[at].convert(side, from, to, has_unit_field) and @wrong_unit_at is none {
+      @wrong_unit_at = @place(at, @side_names[Int(side)])
+    }
+  }
 }
 
 // Returns the new name, which begins with the old one.
@@ -585,12 +631,13 @@ fn Shipment.apply(edit self, step: Step) {
 }
 
 fn Shipment.outcome(self) -> Text {
+  if @wrong_unit_at is some(field) { return "{field}: wrong_unit" }
   mixed = @parcels.find_where(parcel => {
     @named.any(side => parcel.has(side) and parcel.sides[Int(side)].unit != parcel.stated)
   })
 
   at = mixed else return @body()
-  "/{@holder_name}{if @is_list { "/{at}" } else { "" }}/{@unit_name}: mixed_units"
+  "{@place(at, @unit_name)}: mixed_units"
 }
 
 test "repairs agree with a model of parcels" (first: Sent, second: Sent?, steps: Steps) {
