@@ -3,7 +3,7 @@
 ## Open questions about the spec
 - **Should a later repair know what unit the original gave a measurement?** If the first repair converts `/length` and forgets `/width`, the version that fails has a width of 8 inches and a unit of `"cm"`. Here a second repair believes that version, so converting `/width` by the unit field does nothing, and it passes as 8 cm. The agent has to convert it without a unit field. Going by the original would put it right, but would undo a unit that an agent had corrected on purpose.
 - **What unit is a measurement in if a `default` supplied it?** The message never gave it one. Here, if an earlier conversion named that field, it's in the unit that the unit field states by then, so a default after the conversions is in their new unit. Otherwise it's in the message's unit, and is converted like the rest.
-- **Can a repair overrule the unit that a message states?** It could rename the unit field away and put a `default` in its place. Here the measurements stay in the message's unit, so they're converted from that, or fail with `mixed_units`. The default only counts if the message's unit isn't known, or is a weight's where the default is a length's, or the reverse. To correct a sender's wrong unit, or to give other measurements a unit, default a field with a new name and convert by that. A conversion without a unit field is also taken at its word, so one from `inch` to `cm` converts a length that's in mm, or that the repair has already converted, and `mixed_units` doesn't notice. It could fail where it contradicts a unit that's known.
+- **Can a repair overrule the unit that a message states?** It could rename the unit field away and put a `default` in its place. Here the measurements stay in the message's unit, so they're converted from that, or fail with `mixed_units`. The default only counts if the message's unit isn't known, or is a weight's where the default is a length's, or the reverse. To correct a sender's wrong unit, or to give other measurements a unit, default a field with a new name and convert by that.
 
 ## What must always hold
 1. The original of a message is never changed or lost.
@@ -14,6 +14,7 @@
 6. No message goes back without its required fields, or with a change that wasn't shown.
 7. A released message is offered to the workers until one says how it went, and never after one has accepted it.
 8. In a message that passes, every measurement that the repair names with a unit field, its own or the order's, is in the unit which that field states.
+9. Once a repair has converted a measurement, it only converts it again from the unit that it's now in.
 
 ## Other rules
 - Nothing is automatic unless an agent who has released a repair has it applied to the messages that later arrive in that group.
@@ -40,6 +41,7 @@
 - A conversion reads a number or its text, but not one with a comma, and writes a number. It rounds halves away from zero, and fails if a measurement would become 0. A unit field may spell its unit in the usual ways, such as "LBS".
 - A measurement keeps its unit when it, its unit field or what holds them is renamed. A value that takes a name which a conversion used counts as named too, while it has that name, so rename a unit field before its conversions if another is to take its name.
 - A rename tells the check for `mixed_units` a field's new name even in a message that doesn't have the field.
+- For `wrong_unit`, a conversion from a unit to itself counts as having converted the measurement, and a default that supplied it doesn't.
 - A conversion without a unit field also changes the unit that its measurement is really in, but rewrites no unit field. If another rule names that measurement with a unit field which ends up stating something else, the message fails with `mixed_units`. So does one whose measurement is named with two unit fields that disagree, before the repair or after it.
 - If a unit field is missing or its unit isn't known, its conversions only apply to a measurement that the repair has already converted.
 - An `order_unit_field` is a unit field like any other in these notes. It's only rewritten if an item is converted, and a rule that names it doesn't look at an item's own unit.

@@ -89,6 +89,8 @@ If the measurements that a repair names under one unit field would end up in dif
 
 **Name every measurement that shares the unit field.** The service can't know about one that no rule names, and leaves it alone. Without the third rule above, the message would pass with a height of 4 and a unit of `"cm"`, and a later repair would believe that.
 
+A conversion without a unit field is taken at its word, which is how to correct a unit that a sender misstated. But if the repair has already converted that measurement, under any name, and it's now in a unit other than `from`, the message fails with `wrong_unit` on that measurement, and `failed_rule` gives the rule.
+
 A required field can have a `kind` (`text`, `number`, `boolean`, `list` or `object`), and `one_of`, a list of texts. NOTES.md has the finer points and the limits.
 
 ## What's proved, and what's tested

@@ -34,6 +34,7 @@ pub type Reason =
   | unreadable
   | too_large
   | mixed_units
+  | wrong_unit
 
 // `path` is a pointer of any length, or "" for the whole tree.
 pub fn get(tree: Tree, path: Str) -> read Tree? {

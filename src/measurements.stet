@@ -82,12 +82,13 @@ fn Named.is_in(self, object: Tree) -> Bool {
 
 // What a repair has done so far to one message's measurements.
 pub type Ledger {
-  known: Notes = Notes {},     // The unit of each measurement that has been written or checked.
-  read_as: Notes = Notes {},   // The unit that each measurement was taken to have come in.
-  given: Notes = Notes {},     // What each unit field stated before the repair rewrote it.
-  written: Notes = Notes {},   // What a conversion last wrote in each of the order's unit fields.
-  vacated: Notes = Notes {},   // What the message stated under a name, before a rename took it.
-  supplied: Notes = Notes {},  // The texts that defaults have supplied, as units.
+  converted: Notes = Notes {},  // The unit that each measurement was last converted to.
+  known: Notes = Notes {},      // The unit of each measurement that has been written or checked.
+  read_as: Notes = Notes {},    // The unit that each measurement was taken to have come in.
+  given: Notes = Notes {},      // What each unit field stated before the repair rewrote it.
+  written: Notes = Notes {},    // What a conversion last wrote in each of the order's unit fields.
+  vacated: Notes = Notes {},    // What the message stated under a name, before a rename took it.
+  supplied: Notes = Notes {},   // The texts that defaults have supplied, as units.
   named: List<Named> = [],
   lacking: Set<Text> = Set(),  // The unit fields for want of which an item wasn't converted.
   order_renames: List<(Text, Text)> = [],
@@ -127,6 +128,7 @@ pub fn Ledger.note_named(edit self, measurement: Field, unit_field: Field) {
 
 // Call this before the field is moved.
 pub fn Ledger.note_rename(edit self, message: Tree, from: Field, to: Str) {
+  @converted.follow_rename(from, to)
   if @unit_fields.is_empty() { return }
 
   if from.each is none { @order_renames.push((from.path, to)) }
@@ -198,7 +200,14 @@ pub fn Ledger.note_unknown_unit(edit self, object: Tree, unit_field: Field) {
   }
 }
 
-pub fn Ledger.note_conversion(edit self, index: Int, measurement: Field, to: Unit) {
+// Fails if the repair has already converted the measurement, and left it in a unit other than
+// `from`. Any other unit is only what a sender or a default implied, which an agent may correct.
+pub fn Ledger.note_conversion(edit self, index: Int, measurement: Field, from: Unit, to: Unit) {
+  if @converted.get(measurement, index) is some(unit) and unit != from {
+    fail Problem { field: measurement.path, reason: :wrong_unit }
+  }
+
+  @converted.put(measurement, index, to)
   @known.put(measurement, index, to)
 }
 

@@ -89,6 +89,37 @@ test "otherwise it's taken at its word" {
     == `{"length":25.4,"width":20.32,"unit":"cm"}`
 }
 
+test "so it is for a default, or for a size that takes a converted one's name" {
+  height = [fill_in("/height", "4"), convert("/height", unit_field: none)]
+  expect repaired(two_sizes, three_rules() + height)
+    == `{"length":25.4,"width":20.32,"unit":"cm","height":10.16}`
+  rules = [at_its_word, rename("/length", "/len"), rename("/width", "/length"), at_its_word]
+  expect repaired(two_sizes, rules) == `{"unit":"in","len":25.4,"length":20.32}`
+}
+
+test "a preview names the rule that would convert a size twice, and it's never sent back"
+    with scenarios {
+  with_server(() => {
+    Desk { ann, mill, .. } = open_desk()
+    require_field("/id")
+    body = with_id(`{"length":10,"unit":"in"}`)
+    group = park(mill, "acme", "2", body, "bad_unit").text_at("group")
+    _ = park(mill, "acme", "3", `{"id":2,"length":10}`, "bad_unit")
+    _ = claim_group(ann, group)
+    shown = preview(ann, group, "{convert("/length")},{at_its_word}")
+    expect shown.json_at("results.0.problems") == `[{"field":"/length","reason":"wrong_unit"}]`
+    expect shown.int_at("results.0.failed_rule") == 1
+
+    released = release_preview(ann, shown)
+    expect released.json_at("released") == json.encode([shown.text_at("results.1.message")])
+    expect automate(ann, group, released.text_at("repair")).status() == 200
+    expect park(mill, "acme", "4", body, "bad_unit").text_at("status") == "parked"
+
+    renamed = [at_its_word, rename("/length", "/len"), convert("/len", unit_field: none)]
+    expect preview(ann, group, renamed.join(",")).int_at("results.0.failed_rule") == 2
+  })
+}
+
 test "a measurement that no rule names is left alone" {
   expect repaired(two_sizes, [convert("/length")]) == `{"length":25.4,"width":8,"unit":"cm"}`
 }

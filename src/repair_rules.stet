@@ -275,6 +275,7 @@ fn state_unit(edit object: Tree, path: Pointer, unit: Unit) {
 }
 
 fn Convert.convert(self, edit object: Tree, index: Int, value: Tree, edit ledger: Ledger) {
+  ledger.note_conversion(index, @locate(@field), @from, @to)
   written = match value {
     :number(number) => number.source[..]
     :text(text) => text.trim()
@@ -293,5 +294,4 @@ fn Convert.convert(self, edit object: Tree, index: Int, value: Tree, edit ledger
 
   number = json.Number.of(converted) else panic("a conversion gives a JSON number")
   fields.set(edit object, @field, :number(number))
-  ledger.note_conversion(index, @locate(@field), @to)
 }
