@@ -116,6 +116,28 @@ fn convert_most_sizes(worker: web.Client, agent: web.Client) {
   verify(shown.at("results").item(0).at("body").text() == in_cm, "every size is converted")
 }
 
+// The most conversions by the order's unit, in an order that's half parcels and half that unit,
+// padded with spaces. Reading it for every parcel would take many times as long.
+fn convert_most_by_order_unit(worker: web.Client, agent: web.Client) {
+  half = (max_message_bytes - 40) / 2
+  padded = json.object().put("u", "m".pad_end(half))
+  body = padded.raw("parcels", repeated(half / 8, `{"w":1}`)).finish()
+  group = park(worker, "shared", 0, body).at("group").text()
+  for n in 1..10 { _ = park(worker, "shared", n, body) }
+
+  rule = json.object().put("op", "convert").put("each", "/parcels").put("field", "/w")
+  to_cm = rule.put("to", "cm").put("order_unit_field", "/u")
+  var rules: List<Text> = List.filled(49, to_cm.put("from", "ft").finish())
+  rules.push(to_cm.put("from", "m").finish())
+  shown = preview(agent, group, "[{rules.join(",")}]")
+  in_cm = json.object().put("u", "cm")
+  verify(
+    shown.at("results").item(0).at("body").text()
+      == in_cm.raw("parcels", repeated(half / 8, `{"w":100}`)).finish(),
+    "every parcel is converted by the order's unit",
+  )
+}
+
 // The most renames of an object that could hold the most unit fields, in the most parcels.
 fn rename_most_holders(worker: web.Client, agent: web.Client) {
   parcels = repeated((max_message_bytes - 20) / 15, `{"w":1,"a":{}}`)
@@ -215,6 +237,7 @@ fn main() {
   park_largest_request(worker, agent)
   repair_largest_messages(worker, agent)
   convert_most_sizes(worker, agent)
+  convert_most_by_order_unit(worker, agent)
   rename_most_holders(worker, agent)
   repair_with_most_changes(worker, agent)
   outgrow_the_limit(worker, agent)
