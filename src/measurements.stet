@@ -83,7 +83,7 @@ fn Named.is_in(self, object: Tree) -> Bool {
 // What a repair has done so far to one message's measurements.
 pub type Ledger {
   converted: Notes = Notes {},  // The unit that each measurement was last converted to.
-  known: Notes = Notes {},      // The unit of each measurement that has been written or checked.
+  assumed: Notes = Notes {},    // The unit of one that a default supplied, or that was checked.
   read_as: Notes = Notes {},    // The unit that each measurement was taken to have come in.
   given: Notes = Notes {},      // What each unit field stated before the repair rewrote it.
   written: Notes = Notes {},    // What a conversion last wrote in each of the order's unit fields.
@@ -97,9 +97,14 @@ pub type Ledger {
 
 pub fn Ledger.new(take unit_fields: List<Field>) -> Ledger { Ledger { unit_fields } }
 
+// The unit that the repair has settled on for a measurement, whatever its unit field says.
+fn Ledger.known(self, measurement: Field, index: Int) -> Unit? {
+  @converted.get(measurement, index) else (@assumed.get(measurement, index) else none)
+}
+
 // The unit that a measurement is really in, if that's known. `given` is its unit field's.
 pub fn Ledger.unit_of(self, index: Int, measurement: Field, given: Unit?) -> Unit? {
-  @known.get(measurement, index) else given
+  @known(measurement, index) else given
 }
 
 // The unit that a unit field gives to the measurements that the repair hasn't touched.
@@ -133,7 +138,7 @@ pub fn Ledger.note_rename(edit self, message: Tree, from: Field, to: Str) {
 
   if from.each is none { @order_renames.push((from.path, to)) }
   @note_vacated(message, from, to)
-  @known.follow_rename(from, to)
+  @assumed.follow_rename(from, to)
   @read_as.follow_rename(from, to)
   @given.follow_rename(from, to)
   @written.follow_rename(from, to)
@@ -184,7 +189,7 @@ fn Ledger.keep_vacated_unit(edit self, index: Int, field: Field) {
 
 // Call this before a measurement is converted by a unit field, with the unit that the field gave.
 pub fn Ledger.note_read_as(edit self, index: Int, measurement: Field, given: Unit?) {
-  if @known.get(measurement, index) is none { @read_as.put(measurement, index, given) }
+  if @known(measurement, index) is none { @read_as.put(measurement, index, given) }
 }
 
 // Call this before a conversion rewrites its unit field.
@@ -208,12 +213,11 @@ pub fn Ledger.note_conversion(edit self, index: Int, measurement: Field, from: U
   }
 
   @converted.put(measurement, index, to)
-  @known.put(measurement, index, to)
 }
 
 // Call this once the parts are in place. Those of a default count as defaults too.
 pub fn Ledger.note_split(edit self, object: Tree, index: Int, whole: Field, parts: [Pointer]) {
-  @known.remove(whole, index)
+  @assumed.remove(whole, index)
   if @supplied.get(whole, index) is none { return }
 
   @supplied.remove(whole, index)
@@ -232,7 +236,7 @@ pub fn Ledger.note_default(edit self, object: Tree, index: Int, field: Field, or
   // A default that comes after its field's conversion is in the unit that's stated by then.
   unit_field = @unit_field_of(field) else return
   stated = if unit_field.each is none { order_unit } else { stated_unit(object, unit_field) }
-  if stated is some(unit) { @known.put(field, index, unit) }
+  if stated is some(unit) { @assumed.put(field, index, unit) }
 }
 
 fn Ledger.note_supplied(edit self, object: Tree, index: Int, field: Field) {
@@ -295,14 +299,14 @@ fn Ledger.is_mixed(edit self, object: Tree, index: Int, unit_field: Field, named
     // The unit field's old name may be unused by now, or be an object's.
     if not it.follows_renames and stated is not some(:text(_)) { continue }
     for at in it.indexes_under(object, index) {
-      known = @known.get(it.measurement, at)
+      known = @known(it.measurement, at)
       unit = known else given
       if stated is not none or unit is not none { found.push_unique(unit) }
       if given is none { continue }
 
       // Every unit field that it's named with has to agree, both on what it was and on what it is.
       if known is none {
-        @known.put(it.measurement, at, given)
+        @assumed.put(it.measurement, at, given)
         @read_as.put(it.measurement, at, given)
       } else if it.follows_renames and @read_as.get(it.measurement, at) is some(read_as) {
         if read_as != given { return true }
