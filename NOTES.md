@@ -1,9 +1,7 @@
 # Notes
 
 ## Open questions about the spec
-- **Should a later repair know what unit the original gave a measurement?** If the first repair converts `/length` and forgets `/width`, the version that fails has a width of 8 inches and a unit of `"cm"`. Here a second repair believes that version, so converting `/width` by the unit field does nothing, and it passes as 8 cm. The agent has to convert it without a unit field. Going by the original would put it right, but would undo a unit that an agent had corrected on purpose.
-- **What unit is a measurement in if a `default` supplied it?** The message never gave it one. Here, if an earlier conversion named that field, it's in the unit that the unit field states by then, so a default after the conversions is in their new unit. Otherwise it's in the message's unit, and is converted like the rest.
-- **Can a repair overrule the unit that a message states?** It could rename the unit field away and put a `default` in its place. Here the measurements stay in the message's unit, so they're converted from that, or fail with `mixed_units`. The default only counts if the message's unit isn't known, or is a weight's where the default is a length's, or the reverse. To correct a sender's wrong unit, or to give other measurements a unit, default a field with a new name and convert by that.
+None.
 
 ## What must always hold
 1. The original of a message is never changed or lost.
@@ -19,7 +17,7 @@
 ## Other rules
 - Nothing is automatic unless an agent who has released a repair has it applied to the messages that later arrive in that group.
 - A repair is a list of rules. Two rules are the same if they do the same kind of thing to the same field, whatever their other settings and whoever wrote them. A converted measurement is still the same field after it, or what holds it, is renamed. So a weight isn't converted a second time just because the rounding or its name differs.
-- A second repair starts from the version that last failed, since that's what the new errors describe.
+- A second repair starts from the version that last failed, since that's what the new errors describe. It believes that version's units, and takes none from the original. So a size that the first repair forgot has to be converted without a unit field.
 - An admin sets one list of required fields, for all senders.
 - Orders are JSON objects. Any other text can be parked and read, but not repaired.
 - A message that no repair can fix stays parked. Nothing discards or deletes a message.
@@ -37,8 +35,10 @@
 - A rename or a split never overwrites a value. The message fails the preview instead. A null or a blank text is renamed if its new name is free, and is otherwise left alone.
 - A rule adds the objects on the way to a field, even in place of a null or a blank text. But a list's item that's null doesn't become an object, so a default fails on it.
 - A split trims its parts, and keeps an empty one in its place. Only a separator made of spaces skips empty parts.
-- A pointer doesn't step into a list, and `each` reaches one list but not a list inside its items.
+- A pointer doesn't step into a list, and `each` reaches one list but not a list inside its items. A pointer can be 200 bytes, and its depth has no limit of its own.
 - A conversion reads a number or its text, but not one with a comma, and writes a number. It rounds halves away from zero, and fails if a measurement would become 0. A unit field may spell its unit in the usual ways, such as "LBS".
+- If a default supplies a measurement that an earlier conversion named, it's in the unit that the unit field states by then, so a default after the conversions is in their new unit. Otherwise it's in the message's unit, and is converted like the rest.
+- Renaming a unit field away and defaulting another in its place doesn't overrule the message's unit. The measurements are converted from that unit, or fail with `mixed_units`. The default only counts if the message's unit isn't known, or is a weight's where the default is a length's, or the reverse. A default under a new name is another unit field, which conversions can go by.
 - A measurement keeps its unit when it, its unit field or what holds them is renamed. A value that takes a name which a conversion used counts as named too, while it has that name, so rename a unit field before its conversions if another is to take its name.
 - A rename tells the check for `mixed_units` a field's new name even in a message that doesn't have the field.
 - For `wrong_unit`, a conversion from a unit to itself counts as having converted the measurement, and a default that supplied it doesn't.

@@ -87,7 +87,9 @@ A rule that has `order_unit_field` without `each`, or together with `unit_field`
 
 If the measurements that a repair names under one unit field would end up in different units, the message fails with `mixed_units` on that field. One that's missing, null or blank doesn't count. An item's own unit field is judged by itself, and the order's covers all that's named under it, in the order or in any list.
 
-**Name every measurement that shares the unit field.** The service can't know about one that no rule names, and leaves it alone. Without the third rule above, the message would pass with a height of 4 and a unit of `"cm"`, and a later repair would believe that.
+**Name every measurement that shares the unit field.** The service can't know about one that no rule names, and leaves it alone. Without the rule for `/height` above, that message would pass with a height of 4 and a unit of `"cm"`, and a later repair would believe that.
+
+**A default of 4 can mean inches in one order and centimeters in another.** If a default for `/height` follows the three rules for sizes, it's in whatever unit the order states by then. That's cm if a size was converted, but still inches in an order that has no sizes. Requiring the unit, as in `{"field": "/unit", "one_of": ["cm"]}`, guards against an order going back in the old unit.
 
 A conversion without a unit field is taken at its word, which is how to correct a unit that a sender misstated. But if the repair has already converted that measurement, under any name, and it's now in a unit other than `from`, the message fails with `wrong_unit` on that measurement, and `failed_rule` gives the rule.
 
@@ -101,7 +103,7 @@ The proofs take the store's word for what it saves, and cover the requests that 
 - Each version that an agent releases is, byte for byte, the one saved as passing in their preview, and a saved preview never changes. They hold the claim on the group that the message is in, and the required fields haven't changed since the preview.
 - A repair, automatic or not, only makes new versions of its own sender's messages. That rests on a check made for every message, which stops the request if the senders differ.
 - A message is only repaired automatically as it arrives, by the repair that's turned on for its sender and fault. Only the holder of the group's claim turns one on, and it stops when their key is revoked. That rests on checks, made for every arrival, that the group has that fault and the repair is that group's.
-- An automatic repair never does the same kind of thing to the same pointer as any of the message's earlier repairs, even with other settings. A repair is saved with the rules that were previewed.
+- An automatic repair never does the same kind of thing to the same pointer as any of the message's earlier repairs, even with another unit field or other settings. A repair is saved with the rules that were previewed.
 - Nobody can take or end another agent's claim while it's live, except by revoking their key.
 - Each new version is due for the workers at once, and is never put off for more than five minutes at a time. It stays released until it's accepted or its rejection is saved, and an accepted message never changes.
 
@@ -117,11 +119,13 @@ The proofs take the store's word for what it saves, and cover the requests that 
 
 **Only tested:**
 - What each rule does, including a conversion's arithmetic, and that a message which ought to pass does.
-- That in a message which passes, each measurement that's named with a unit field is in the unit which that field states. The tests check true sizes after drawn conversions, renames, defaults and splits, and after every order of four edits from each of two short lists.
+- That in a message which passes, each measurement that's named with a unit field, its own or the order's, is in the unit which that field states. The tests check true sizes after drawn conversions, renames, defaults and splits, and after every order of four edits from each of two short lists. For `order_unit_field`, they draw conversions and renames, and have examples of defaults.
+- That an order's unit isn't changed over items which were left alone for want of their own.
+- That once a repair has converted a measurement, it only converts it again from the unit that it's now in. That's checked at every conversion, but following the measurement through renames is only tested.
 - That a measurement which an earlier repair converted isn't converted automatically under a new name.
 - That a valid request is accepted, and that an automatic repair does run when it may.
 - That the routes send the preview as it was built, how replies are written as JSON, and all other replies.
 - That the same errors in another order are the same fault, that an admin's new list becomes the current one, and that only the latest receipt is honored.
 - Who may call each route, simultaneous requests, and crashes and disk faults.
 
-src/model.tests compares the server with a plain model, src/measurements.tests does that for conversions, and test/run.stet sends the built server its largest inputs. To read the code, start with src/state.stet and src/invariants.stet.
+src/model.tests compares the server with a plain model, src/measurements.tests and src/order_units.tests do that for conversions, and test/run.stet sends the built server its largest inputs. To read the code, start with src/state.stet and src/invariants.stet.

@@ -2,6 +2,7 @@
 import json
 import server/scenarios
 import ./repair_rules { Rule }
+import ./required { RequiredField }
 import ./sample_rules {
   by_order_unit, convert, fill_in, in_each, Metric, rename, repaired, with_id, with_sorted_names,
 }
@@ -145,6 +146,15 @@ test "a default is converted if it comes before its field's conversion, and not 
     == `{"length":25.4,"width":20.32,"unit":"cm","height":10.16}`
   expect repaired(two_sizes, three_rules() + [height])
     == `{"length":25.4,"width":20.32,"unit":"cm","height":4}`
+}
+
+test "a default is in the old unit if nothing was converted, unless the new one is required" {
+  rules = three_rules() + [fill_in("/height", "4")]
+  body = `{"unit":"in"}`
+  expect repaired(body, rules) == `{"unit":"in","height":4}`
+
+  wanted = json.decode<List<RequiredField>>(`[{"field":"/unit","one_of":["cm"]}]`)
+  expect repaired(body, rules, wanted) == "/unit: not_allowed"
 }
 
 test "a size and its unit can both be defaults" {

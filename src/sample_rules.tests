@@ -1,6 +1,7 @@
 // Helpers for the tests that write repairs and try them on one message.
 import json
 import ./repair_rules { Rule }
+import ./required { RequiredField }
 import ./trials
 
 pub fn convert(
@@ -29,8 +30,8 @@ pub fn by_order_unit(list: Str, conversion: Str) -> Text {
 }
 
 // Returns the message's JSON after the repair, or else its problems.
-pub fn repaired(body: Str, rules: [Text]) -> Text {
-  match trials.run(body, rules.map(rule => json.decode_strict<Rule>(rule)), []) {
+pub fn repaired(body: Str, rules: [Text], wanted: [RequiredField] = []) -> Text {
+  match trials.run(body, rules.map(rule => json.decode_strict<Rule>(rule)), wanted) {
     :passed(passed) => passed.body
     :failed(failed) => failed.problems.map(it => "{it.field}: {it.reason.name}").join(", ")
   }
