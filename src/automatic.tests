@@ -212,7 +212,7 @@ fn Layout.make(edit self, step: Edit) -> Text {
   }
 }
 
-test "an automatic repair runs unless it converts what an earlier one did, under any name" (
+test "an automatic repair runs unless it converts a weight a second time, under any name" (
   is_list: Bool,
   history: History,
 ) {
@@ -227,13 +227,14 @@ test "an automatic repair runs unless it converts what an earlier one did, under
     body = json.object().put("postcode", "N1").raw("parcel", parcel).finish()
     var arrival = park(desk.mill, "acme", "2", body, "fault 0"), done = List<Edit>()
     for at, edits in history {
-      if edits.any(step => step is :convert(_) and done.has(step)) {
+      // Two conversions of a weight in one repair are both from kg, so that fails with wrong_unit.
+      done += edits
+      if edits.any(step => step is :convert(_) and done.count(it => it == step) > 1) {
         expect arrival.text_at("status") == "parked"
         break
       }
 
       expect arrival.text_at("status") == "released"
-      done += edits
       arrival = reject_lease(desk.mill, lease_one(desk.mill), "fault {at + 1}")
     }
   })
