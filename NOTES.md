@@ -1,23 +1,28 @@
 # Notes
 
 ## Open questions about the spec
-None.
+- Should a conversion that was recalled or dropped also bar one under a new name? Say that converting `/wt` is recalled, and `/wt` is then renamed to `/weight`. Today an automatic repair may convert `/weight`, since that weight is still as it was sent, and the ticket only bars the same pointer.
 
 ## What must always hold
 1. The original of a message is never changed or lost.
-2. A release sends back exactly what its preview showed: every message that passed, as it was shown, and no other.
+2. A release sends back exactly what its preview showed: every message that passed, as it was shown, and no other, whichever version it started from.
 3. A repair only touches the messages of the sender that it was made for.
-4. A message that fails again is never put through the same rule automatically, whichever unit field that rule names.
+4. A message that fails again is never put through the same rule automatically, whichever unit field that rule names, and whatever has been recalled or dropped.
 5. While I have claimed a group, no other agent can take it or release its messages.
 6. No message goes back without its required fields, or with a change that wasn't shown.
-7. A released message is offered to the workers until one says how it went, and never after one has accepted it.
+7. A released message is offered to the workers until one says how it went or it's recalled, and never after one has accepted it.
 8. In a message that passes, every measurement that the repair names with a unit field, its own or the order's, is in the unit which that field states.
 9. Once a repair has converted a measurement, it only converts it again from the unit that it's now in.
+10. No worker ever gets a recalled attempt, and one that a worker has leased is never recalled, even if both are asked for at once.
+11. A recall takes back all of its repair's waiting attempts at once, and no others. That repair never sends a message back again.
+12. No automatic repair runs on a version that's built on a recalled repair.
 
 ## Other rules
 - Nothing is automatic unless an agent who has released a repair has it applied to the messages that later arrive in that group.
 - A repair is a list of rules. Two rules are the same if they do the same kind of thing to the same field, whatever their other settings and whoever wrote them. A converted measurement is still the same field after it, or what holds it, is renamed. So a weight isn't converted a second time just because the rounding or its name differs.
-- A second repair starts from the version that last failed, since that's what the new errors describe. It believes that version's units, and takes none from the original. So a size that the first repair forgot has to be converted without a unit field.
+- Every rule that a message was ever released with bars the same kind of rule on the same pointer from running automatically, even if it was recalled or dropped. A converted measurement is only followed through the repairs that the current version is built on.
+- A version is built on the repairs that led to it from the original. That leaves out recalled attempts, and all before the last fresh start that wasn't itself recalled. A recalled repair still counts in a message that a worker had already leased.
+- Unless it's `from_original`, a second repair starts from the version that last failed, since that's what the new errors describe. It believes that version's units, and takes none from the original. So a size that the first repair forgot has to be converted without a unit field.
 - An admin sets one list of required fields, for all senders.
 - Orders are JSON objects. Any other text can be parked and read, but not repaired.
 - A message that no repair can fix stays parked. Nothing discards or deletes a message.
@@ -26,10 +31,16 @@ None.
 - No role includes another: an admin can't read messages, and every agent can read every sender's.
 - Revoking an agent's key ends their claims, and the automatic repairs that they turned on.
 - A group has one preview at a time, and a new one replaces it. Only its author can release it.
-- There are no previews until an admin has set the required fields. A preview can't be released once they've changed, or if one of its passing messages has been released since.
+- There are no previews until an admin has set the required fields. A preview can't be released once they've changed, or if one of its passing messages has been released since, even if that was then recalled.
+- A preview's `drops` are as they were when it was made, and a result that failed has them too.
 - A message that passes is released even if the repair didn't change it, unless the repair is automatic.
 - Turning on an automatic repair takes the claim, and doesn't touch messages that are already parked. It runs even while the group is claimed, and any agent can turn it off.
-- An agent may put a message through the same rule again by hand, after seeing the preview.
+- An automatic repair with `from_original` only runs on a message that has had no attempt, not even a recalled one.
+- An agent may put a message through the same rule again by hand, after seeing the preview, and may repair a version that's built on a recalled repair.
+- An attempt is `taken` from its first lease until a worker reports, even if the lease has run out or its reply was lost. Later attempts don't change its outcome.
+- A recall needs no claim, changes none, and can't be undone. Only the first recall of a repair is recorded, even if it found nothing waiting.
+- A recalled message isn't an arrival, so no automatic repair runs on it then, and it isn't added to a preview that's already saved.
+- Turning on a recalled repair gets `not_claimed` or `wrong_repair` if one of those applies, and otherwise `recalled`.
 - Only a message's latest receipt is honored. It still works after five minutes, until another worker takes the message.
 - A null or a blank text counts as missing, and for a required field so does an empty list. A required field with `each` doesn't require the list itself.
 - A rename or a split never overwrites a value. The message fails the preview instead. A null or a blank text is renamed if its new name is free, and is otherwise left alone.
