@@ -9,7 +9,7 @@ import ./diff { ChangeView }
 import ./faults { WorkerError, WorkerErrors }
 import ./paging { Page, Paging }
 import ./parking { NewMessage }
-import ./state { database, Message }
+import ./state { database, Message, Outcome }
 
 pub fn add_routes(edit router: http.Router<Text>) {
   router.write("POST /messages", add)
@@ -68,6 +68,7 @@ data AttemptView is Json {
   number: Int,
   repair: Text,
   is_automatic: Bool,
+  outcome: Outcome,
   released_at: Moment,
   body: Text,
   changes: List<ChangeView>,
@@ -76,12 +77,13 @@ data AttemptView is Json {
 
 fn list_attempts(_: Agent, request: Request, id: Str, paging: Paging) -> Page<AttemptView> {
   database.read(request, state => {
-    if not state.messages.has(id) { fail error.not_found() }
+    message = error.found(state.messages.get(id))
     attempts = state.attempts.all().under(id)
     Page.of(attempts.page(paging.from, paging.limit, ((_, number), attempt) => AttemptView {
       number,
       repair: attempt.repair_id,
       is_automatic: attempt.is_automatic,
+      outcome: message.outcome(number),
       released_at: attempt.at,
       body: attempt.repaired.body,
       changes: attempt.repaired.changes.map(change => change.view()),

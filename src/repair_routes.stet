@@ -1,15 +1,18 @@
-// The routes by which an agent previews a repair and releases it.
+// The routes by which an agent previews a repair, releases it and sees how it fared.
 import error
+import format
 import json { Json }
 import server/http { Created, Reply, Request, Response }
 import server/verbs { Verbs }
 import ./access { Agent }
 import ./diff { ChangeView }
 import ./fields { Problem }
+import ./message_routes { Summary }
+import ./paging { Page, Paging }
 import ./previews
 import ./releases
 import ./repair_rules { Rule, Rules }
-import ./state { database, Name, State }
+import ./state { database, Name, Outcome, State }
 import ./trials { Trial }
 
 pub fn add_routes(edit router: http.Router<Text>) {
@@ -17,6 +20,7 @@ pub fn add_routes(edit router: http.Router<Text>) {
   router.read("GET /previews/:id", show_preview)
   router.write("POST /previews/:id/release", release_preview)
   router.read("GET /repairs/:id", show_repair)
+  router.read("GET /repairs/:id/messages", list_messages)
 }
 
 data ResultView is Json {
@@ -132,6 +136,12 @@ fn release_preview(agent: Agent, request: Request, id: Str) -> Response {
   })
 }
 
+data OutcomeCounts is Json { waiting: Int, taken: Int, accepted: Int, rejected: Int, recalled: Int }
+
+fn count(state: State, repair_id: Str, outcome: Outcome) -> Int {
+  state.messages.count_by(it => it.outcome, (repair_id, outcome.name))
+}
+
 data RepairView is Json {
   id: Text,
   group: Text,
@@ -139,18 +149,54 @@ data RepairView is Json {
   agent: Text,
   rules: List<Rule>,
   released_at: Moment,
+  outcomes: OutcomeCounts,
+}
+
+fn repair_view(state: State, id: Str) -> RepairView {
+  repair = error.found(state.repairs.get(id))
+  RepairView {
+    id,
+    group: repair.group_id,
+    sender: repair.sender,
+    agent: state.name_of(repair.agent_id),
+    rules: repair.rules,
+    released_at: repair.at,
+    outcomes: OutcomeCounts {
+      waiting: count(state, id, :waiting),
+      taken: count(state, id, :taken),
+      accepted: count(state, id, :accepted),
+      rejected: count(state, id, :rejected),
+      recalled: count(state, id, :recalled),
+    },
+  }
 }
 
 fn show_repair(_: Agent, request: Request, id: Str) -> RepairView {
+  database.read(request, state => repair_view(state, id))
+}
+
+// `summary` is the message as it is now, and `outcome` is that of this repair's attempt.
+data SentView is Json { summary: format.Flat<Summary>, outcome: Outcome }
+
+data Filter is http.Query { outcome: Outcome? }
+
+fn list_messages(
+  _: Agent,
+  request: Request,
+  id: Str,
+  filter: Filter,
+  paging: Paging,
+) -> Page<SentView> {
   database.read(request, state => {
-    repair = error.found(state.repairs.get(id))
-    RepairView {
-      id,
-      group: repair.group_id,
-      sender: repair.sender,
-      agent: state.name_of(repair.agent_id),
-      rules: repair.rules,
-      released_at: repair.at,
+    if not state.repairs.has(id) { fail error.not_found() }
+    sent = match filter.outcome {
+      none => state.messages.all_with_key(it => it.repair, id)
+      some(outcome) => state.messages.all_with_key(it => it.outcome, (id, outcome.name))
     }
+
+    Page.of(sent.page(paging.from, paging.limit, (message_id, message) => SentView {
+      summary: format.Flat(message_routes.summary(message_id, message)),
+      outcome: message.outcome_of(id) else panic("the index only has this repair's messages"),
+    }))
   })
 }

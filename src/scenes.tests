@@ -83,3 +83,57 @@ pub fn reject_lease(by: TestClient, leased: Reply, code: Str = "no_postcode") ->
 pub fn automate(by: TestClient, group: Str, repair: Str) -> Reply {
   by.put("/groups/{group}/automatic", json.object().put("repair", repair).finish())
 }
+
+// ## A wrong repair
+
+pub const wrong_rule = `{"op":"convert","field":"/weight","from":"oz","to":"kg"}`
+pub const right_rule = `{"op":"convert","field":"/weight","from":"lb","to":"kg"}`
+
+pub fn weighing(weight: Str) -> Text { json.object().put("id", 1).raw("weight", weight).finish() }
+
+// Claims the group, releases these rules on it and returns the repair's id.
+pub fn release_rules(by: TestClient, group: Str, rules: Str) -> Text {
+  expect claim_group(by, group).status() == 200
+  release_preview(by, preview(by, group, rules)).text_at("repair")
+}
+
+// Ann has released `wrong_rule` on messages that weigh 10, whose references count from 1.
+pub data Mistake { ann: TestClient, mill: TestClient, heavy: Text, repair: Text, ids: List<Text> }
+
+pub fn release_wrong_rule(count: Int = 1) -> Mistake {
+  require_field("/id")
+  (ann, mill) = (agent("Ann"), worker())
+  var heavy = "", ids = List<Text>()
+  for n in 1..=count {
+    parked = park(mill, "acme", "{n}", weighing("10"), "heavy")
+    heavy = parked.text_at("group")
+    ids.push(parked.text_at("id"))
+  }
+
+  Mistake { ann, mill, heavy, repair: release_rules(ann, heavy, wrong_rule), ids }
+}
+
+// Its four messages are accepted, rejected as "light", taken and waiting, in that order.
+pub fn partly_shipped() -> Mistake {
+  mistake = release_wrong_rule(4)
+  _ = accept_lease(mistake.mill, lease_one(mistake.mill))
+  _ = reject_lease(mistake.mill, lease_one(mistake.mill), "light")
+  _ = lease_one(mistake.mill)
+  mistake
+}
+
+pub fn outcomes(by: TestClient, repair: Str) -> Text {
+  by.get("/repairs/{repair}").json_at("outcomes")
+}
+
+// The JSON of a repair's `outcomes`.
+pub fn counts(
+  waiting: Int = 0,
+  taken: Int = 0,
+  accepted: Int = 0,
+  rejected: Int = 0,
+  recalled: Int = 0,
+) -> Text {
+  unreported = json.object().put("waiting", waiting).put("taken", taken)
+  unreported.put("accepted", accepted).put("rejected", rejected).put("recalled", recalled).finish()
+}

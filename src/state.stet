@@ -116,10 +116,30 @@ pub data Message { sender: Name, reference: Name, status: Status, repair_ids: Li
 
 pub fn Message.attempts(self) -> Size { @repair_ids.size }
 
+// How an attempt has gone. It's `taken` from its first lease until a worker reports.
+pub type Outcome = waiting | taken | accepted | rejected | recalled
+
+// The outcome of the attempt with that number, from 1.
+pub fn Message.outcome(self, number: Int) -> Outcome {
+  if number < @attempts() { return :rejected }
+  match @status {
+    :parked(_) => :rejected
+    :released(offer) => if offer.receipt is none { :waiting } else { :taken }
+    :accepted => :accepted
+  }
+}
+
+// A repair sends a message back once at most, since it's never repeated automatically.
+pub fn Message.outcome_of(self, repair_id: Str) -> Outcome? {
+  @outcome((try @repair_ids.find_where(id => id == repair_id)) + 1)
+}
+
 pub data MessageIndexes {
   reference: store.Index<(Text, Text)>,
   group: store.Index<Text>,
   due: store.Index<Moment>,
+  repair: store.Index<Text>,
+  outcome: store.Index<(Text, Text)>,  // by a repair's id and the name of its attempt's outcome
 }
 
 pub MessageIndexes is store.Indexes<Text, Message> {
@@ -129,6 +149,11 @@ pub MessageIndexes is store.Indexes<Text, Message> {
       :parked(group_id) => @group.add(group_id)
       :released(offer) => @due.add(offer.due)
       :accepted => {}
+    }
+
+    for at, repair_id in message.repair_ids {
+      @repair.add(repair_id)
+      @outcome.add((repair_id, message.outcome(at + 1).name))
     }
   }
 }
