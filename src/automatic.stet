@@ -18,6 +18,10 @@ pub fn turn_on(edit state: State, tx: Tx, group_id: Str, repair_id: Str) {
     fail error.conflict("That repair wasn't released on this group.", code: "wrong_repair")
   }
 
+  if state.recalls.has(repair_id) {
+    fail error.conflict("That repair has been recalled.", code: "recalled")
+  }
+
   group.last_automation = Automation { repair_id, agent_id: tx.user_id }
   state.groups.put(group_id, group)
 }
@@ -41,7 +45,7 @@ pub fn try_repair(edit state: State, id: Str, now: Moment) {
   if has_been_through(state, message, repair.rules) { return }
 
   required_fields = state.required_fields() else panic("the repair's preview needed them")
-  body = state.latest_body(id, message)
+  body = state.current_body(id, message)
   if trials.effort(body, repair.rules, required_fields) > max_effort { return }
 
   :passed(repaired) = trials.run(body, repair.rules, required_fields) else return

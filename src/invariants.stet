@@ -121,7 +121,8 @@ pub fn stays_with_sender(before: State, after: State) -> Bool {
   })
 }
 
-// A released message stays released until it's accepted, which is final, or its rejection is saved.
+// A released message stays released until it's accepted, which is final, or it's recalled, or its
+// rejection is saved.
 pub fn awaits_reports(before: State, after: State) -> Bool {
   after.rejections.all_old_rows(before.rejections, _ => false)
     and after.messages.all_changes(before.messages, (id, was, now) => {
@@ -129,7 +130,8 @@ pub fn awaits_reports(before: State, after: State) -> Bool {
       message = now else return true
       match earlier.status {
         :parked(_) => true
-        :released(_) => after.rejections.has((id, earlier.attempts()))
+        :released(_) => message.recalled.has(earlier.attempts())
+          or after.rejections.has((id, earlier.attempts()))
           or (message.status is not :parked(_) and message.attempts() == earlier.attempts())
         :accepted => false
       }
@@ -209,18 +211,19 @@ pub fn releases_under_current_fields(before: State, after: State) -> Bool {
 
 // Checking these as the server runs would mean doing each repair twice, while other writes wait.
 
-// Each new attempt, automatic or not, is what its repair's rules make of the message's previous
+// Each new attempt, automatic or not, is what its repair's rules make of the message's current
 // version, and passes with the fields that are required now. `trials.run` says what that ensures.
 pub spec fn sends_only_what_passes(before: State, after: State) -> Bool {
   every key: (Text, Int) {
     if before.attempts.row(key) is none and after.attempts.row(key) is some(attempt) {
-      is_result_of_its_repair(after, key.0, key.1, attempt)
+      version = before.messages.row(key.0)?.current_version() else 0
+      is_result_of_its_repair(after, key.0, version, attempt)
     }
   }
 }
 
-spec fn is_result_of_its_repair(state: State, id: Str, number: Int, attempt: Attempt) -> Bool {
-  body = state.saved_body(id, number - 1) else return false
+spec fn is_result_of_its_repair(state: State, id: Str, version: Int, attempt: Attempt) -> Bool {
+  body = state.saved_body(id, version) else return false
   repair = state.repairs.row(attempt.repair_id) else return false
   required = state.requirements.row(state.requirements_version()) else return false
   trials.passes_as(body, repair.rules, required.fields, attempt.repaired)
@@ -235,7 +238,7 @@ pub spec fn has_true_previews(state: State) -> Bool {
 
 pub spec fn is_true_entry(state: State, preview_id: Str, id: Str, entry: Entry) -> Bool {
   :passed(repaired) = entry.trial else return true
-  body = state.saved_body(id, entry.attempts) else return false
+  body = state.saved_body(id, entry.version) else return false
   preview = state.previews.row(preview_id) else return false
   required = state.requirements.row(preview.requirements_version) else return false
   trials.passes_as(body, preview.rules, required.fields, repaired)

@@ -38,7 +38,7 @@ fn preview() -> Preview {
 }
 
 fn passed(body: Str) -> Entry {
-  Entry { attempts: 0, trial: :passed(Repaired { body, changes: [] }) }
+  Entry { attempts: 0, version: 0, trial: :passed(Repaired { body, changes: [] }) }
 }
 
 fn sample_state() -> State {

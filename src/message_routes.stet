@@ -37,7 +37,7 @@ fn add(worker: Worker, request: Request, new: NewMessage) -> Response {
   })
 }
 
-// `body` is its latest version, and `errors` is why that one was rejected, if it was.
+// `body` is its current version, and `errors` is why that one was rejected, if it was.
 data MessageView is Json {
   summary: format.Flat<Summary>,
   parked_at: Moment,
@@ -58,8 +58,8 @@ fn show(_: Agent, request: Request, id: Str) -> MessageView {
       original: original.body,
       original_errors: original.rejection.errors,
       attempts: message.attempts(),
-      body: state.latest_body(id, message),
-      errors: state.rejection(id, message.attempts())?.errors,
+      body: state.current_body(id, message),
+      errors: state.rejection(id, message.current_version())?.errors,
     }
   })
 }

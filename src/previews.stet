@@ -48,11 +48,13 @@ pub fn draft(
     }
 
     (id, message) = (row.key(), row.value())
-    body = state.latest_body(id, message)
+    version = message.current_version()
+    body = state.body_after(id, version)
     trial = trials.run(body, rules, required_fields)
     bytes += body.size + trial.size()
     effort += trials.effort(body, rules, required_fields)
-    tried.push(Tried { message_id: id, body, entry: Entry { attempts: message.attempts(), trial } })
+    entry = Entry { attempts: message.attempts(), version, trial }
+    tried.push(Tried { message_id: id, body, entry })
   }
 
   if tried.is_empty() {
@@ -108,7 +110,7 @@ pub fn save(edit state: State, edit tx: Tx, drafted: Draft) -> Text {
   for it in drafted.tried {
     invariant if invariants.has_true_previews(old state) { invariants.has_true_previews(state) }
 
-    if state.body_after(it.message_id, it.entry.attempts) != it.body {
+    if state.body_after(it.message_id, it.entry.version) != it.body {
       panic("a message's versions never change")
     }
 

@@ -1,4 +1,4 @@
-// The routes by which an agent previews a repair, releases it and sees how it fared.
+// The routes by which an agent previews a repair, releases it, sees how it fared and recalls it.
 import error
 import format
 import json { Json }
@@ -10,6 +10,7 @@ import ./fields { Problem }
 import ./message_routes { Summary }
 import ./paging { Page, Paging }
 import ./previews
+import ./recalls
 import ./releases
 import ./repair_rules { Rule, Rules }
 import ./state { database, Name, Outcome, State }
@@ -21,6 +22,7 @@ pub fn add_routes(edit router: http.Router<Text>) {
   router.write("POST /previews/:id/release", release_preview)
   router.read("GET /repairs/:id", show_repair)
   router.read("GET /repairs/:id/messages", list_messages)
+  router.write("POST /repairs/:id/recall", recall_repair)
 }
 
 data ResultView is Json {
@@ -150,10 +152,13 @@ data RepairView is Json {
   rules: List<Rule>,
   released_at: Moment,
   outcomes: OutcomeCounts,
+  recalled_by: Text?,
+  recalled_at: Moment?,
 }
 
 fn repair_view(state: State, id: Str) -> RepairView {
   repair = error.found(state.repairs.get(id))
+  recall = state.recalls.get(id)
   RepairView {
     id,
     group: repair.group_id,
@@ -168,11 +173,21 @@ fn repair_view(state: State, id: Str) -> RepairView {
       rejected: count(state, id, :rejected),
       recalled: count(state, id, :recalled),
     },
+    recalled_by: recall.map(it => state.name_of(it.agent_id)),
+    recalled_at: recall?.at,
   }
 }
 
 fn show_repair(_: Agent, request: Request, id: Str) -> RepairView {
   database.read(request, state => repair_view(state, id))
+}
+
+fn recall_repair(agent: Agent, request: Request, id: Str) -> Response {
+  database.write(request, agent.caller, (state, tx) => {
+    tx.allow_when_full()  // or else the wrong orders would go on shipping
+    recalls.recall(edit state, tx, id)
+    http.json_of(200, repair_view(state, id))
+  })
 }
 
 // `summary` is the message as it is now, and `outcome` is that of this repair's attempt.

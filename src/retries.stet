@@ -70,7 +70,7 @@ pub fn lease(edit state: State, edit tx: Tx, limit: Int) -> List<Lease> {
       sender: message.sender,
       reference: message.reference,
       attempt: message.attempts(),
-      body: state.latest_body(id, message),
+      body: state.current_body(id, message),
       receipt,
       until,
     })

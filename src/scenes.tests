@@ -84,6 +84,10 @@ pub fn automate(by: TestClient, group: Str, repair: Str) -> Reply {
   by.put("/groups/{group}/automatic", json.object().put("repair", repair).finish())
 }
 
+pub fn recall_repair(by: TestClient, repair: Str) -> Reply {
+  by.post("/repairs/{repair}/recall", "")
+}
+
 // ## A wrong repair
 
 pub const wrong_rule = `{"op":"convert","field":"/weight","from":"oz","to":"kg"}`

@@ -111,16 +111,33 @@ pub data Offer { due: Moment, receipt: Text? = none }
 pub type Status = parked(Text) | released(Offer) | accepted
 
 // `reference` is the workers' own id for the message, and is unique among its sender's.
-// `repair_ids` has the repair behind each of its attempts, in order.
-pub data Message { sender: Name, reference: Name, status: Status, repair_ids: List<Text> = [] }
+// `repair_ids` has the repair behind each of its attempts, in order, and `recalled` has the numbers
+// of those that were recalled, from 1.
+pub data Message {
+  sender: Name,
+  reference: Name,
+  status: Status,
+  repair_ids: List<Text> = [],
+  recalled: List<Int> = [],
+}
+  where recalled.all(number => 1 <= number <= repair_ids.size), "can only recall its own attempts",
+    status is :parked(_) or not recalled.has(repair_ids.size), "can't offer a recalled attempt"
 
 pub fn Message.attempts(self) -> Size { @repair_ids.size }
+
+// The number of its last attempt that wasn't recalled, or 0 for the original.
+pub fn Message.current_version(self) -> Size {
+  var number = @attempts()
+  while number > 0 and @recalled.has(number) { number -= 1 }
+  number
+}
 
 // How an attempt has gone. It's `taken` from its first lease until a worker reports.
 pub type Outcome = waiting | taken | accepted | rejected | recalled
 
 // The outcome of the attempt with that number, from 1.
 pub fn Message.outcome(self, number: Int) -> Outcome {
+  if @recalled.has(number) { return :recalled }
   if number < @attempts() { return :rejected }
   match @status {
     :parked(_) => :rejected
@@ -195,8 +212,20 @@ pub PreviewIndexes is store.Indexes<Text, Preview> {
   fn add_keys(edit self, _id: Text, preview: Preview) { @group.add_unique(preview.group_id) }
 }
 
-// What a preview showed for one message, which had had that many attempts.
-pub data Entry { attempts: Size, trial: Trial }
+// What a preview showed for one message, which had had that many attempts. The rules were tried on
+// the attempt numbered `version`, or for 0 on the original.
+pub data Entry { attempts: Size, version: Size, trial: Trial }
+
+pub Entry is store.Row {
+  version = 2
+  fn upgrade(take old: EntryV1) -> Entry {
+    Entry { attempts: old.attempts, version: old.attempts, trial: old.trial }
+  }
+}
+
+// Before there were recalls, a repair always started from the last attempt.
+data EntryV1 { attempts: Size, trial: Trial }
+pub EntryV1 is store.Row
 
 // ## Repairs
 
@@ -207,12 +236,14 @@ pub fn State.repair(self, id: Str) -> Repair {
   @repairs.get(id) else panic("repairs are never removed")
 }
 
+// Who first recalled a repair, and when.
+pub data Recall { agent_id: Text, at: Moment }
+
 // A version of a message that went back to the workers.
 pub data Attempt { repair_id: Text, repaired: Repaired, at: Moment, is_automatic: Bool }
 
-// The version that the workers were last given, which is what the next repair starts from.
-pub fn State.latest_body(self, id: Str, message: Message) -> Text {
-  @body_after(id, message.attempts())
+pub fn State.current_body(self, id: Str, message: Message) -> Text {
+  @body_after(id, message.current_version())
 }
 
 pub fn State.body_after(self, id: Str, attempts: Size) -> Text {
@@ -240,6 +271,7 @@ pub type State {
   pub previews: store.Table<Text, Preview, store.InMemory, PreviewIndexes> = store.Table(),
   pub entries: store.Table<(Text, Text), Entry> = store.Table(),  // by preview and message id
   pub repairs: store.Table<Text, Repair> = store.Table(),
+  pub recalls: store.Table<Text, Recall> = store.Table(),  // by repair id
 
   // These two are by message id and the attempt's number, from 1.
   pub attempts: store.Table<(Text, Int), Attempt, store.OnDisk> = store.Table(),
@@ -269,6 +301,7 @@ pub State is saved_state.Stored {
       previews: _,
       entries: _,
       repairs: _,
+      recalls: _,
       attempts: _,
       rejections: _,
     } = after

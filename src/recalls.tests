@@ -1,0 +1,123 @@
+import server/scenarios { move_clock, power_loss, start }
+import ./scenes {
+  accept_lease, admin, agent, automate, counts, lease_one, Mistake, outcomes, park, partly_shipped,
+  preview, recall_repair, reject_lease, release_preview, release_rules, release_wrong_rule,
+  right_rule, weighing, with_server, wrong_rule,
+}
+
+with scenarios
+
+test "any agent's recall parks what no worker has leased, and the next repair starts from there" {
+  is_restarted = each(false, true)
+  with_server(() => {
+    Mistake { ann, mill, heavy, repair, ids } = partly_shipped()
+    expect not ann.get("/repairs/{repair}").contains("recalled_")
+    recalled = recall_repair(agent("Bob"), repair)
+    after_recall = counts(taken: 1, accepted: 1, rejected: 1, recalled: 1)
+    expect recalled.status() == 200 and recalled.json_at("outcomes") == after_recall
+    expect recalled.text_at("recalled_by") == "Bob" and recalled.is_time_near("recalled_at", 0s)
+    if is_restarted {
+      power_loss()
+      start([])
+    }
+
+    expect ann.get("/repairs/{repair}").body == recalled.body
+    expect ann.get("/groups/{heavy}").text_at("claimed.agent") == "Ann"
+    shown = ann.get("/messages/{ids[3]}")
+    expect shown.text_at("status") == "parked" and shown.text_at("group") == heavy
+    expect shown.text_at("body") == weighing("10") and shown.text_at("errors.0.code") == "heavy"
+    expect shown.int_at("attempts") == 1
+    attempts = ann.get("/messages/{ids[3]}/attempts")
+    expect attempts.text_at("items.0.body") == weighing("0.283")
+    expect attempts.text_at("items.0.outcome") == "recalled"
+    expect ann.get("/repairs/{repair}/messages?outcome=recalled").text_at("items.0.id") == ids[3]
+    expect lease_one(mill).int_at("leases.size") == 0
+
+    move_clock(1m)
+    again = recall_repair(ann, repair)
+    expect again.status() == 200 and again.body == recalled.body
+
+    _ = release_rules(ann, heavy, right_rule)
+    leased = lease_one(mill)
+    expect leased.text_at("leases.0.body") == weighing("4.536")
+    expect leased.int_at("leases.0.attempt") == 2
+    expect outcomes(ann, repair) == after_recall
+  })
+}
+
+test "a taken attempt carries on, whether its lease runs out before the recall or after it" {
+  runs_out_first = each(false, true)
+  with_server(() => {
+    Mistake { ann, mill, repair, ids, .. } = partly_shipped()
+    if runs_out_first { move_clock(5m) }
+    _ = recall_repair(ann, repair)
+    if not runs_out_first { move_clock(5m) }
+    expect ann.get("/messages/{ids[2]}/attempts").text_at("items.0.outcome") == "taken"
+
+    leased = mill.post("/leases", "")
+    expect leased.int_at("leases.size") == 1 and leased.text_at("leases.0.message") == ids[2]
+    expect leased.text_at("leases.0.body") == weighing("0.283")
+    _ = accept_lease(mill, leased)
+    expect outcomes(ann, repair) == counts(accepted: 2, rejected: 1, recalled: 1)
+  })
+}
+
+test "a recall leaves another repair's attempt alone, even one that builds on it" {
+  with_server(() => {
+    Mistake { ann, mill, repair, .. } = release_wrong_rule()
+    light = reject_lease(mill, lease_one(mill), "light").text_at("group")
+    later = release_rules(ann, light, right_rule)
+    expect recall_repair(ann, repair).json_at("outcomes") == counts(rejected: 1)
+    expect outcomes(ann, later) == counts(waiting: 1)
+    expect lease_one(mill).text_at("leases.0.body") == weighing("0.128")
+  })
+}
+
+test "a recall turns its repair off for good, leaves another on, and isn't an arrival" {
+  is_replaced = each(false, true)
+  with_server(() => {
+    Mistake { ann, mill, heavy, repair, .. } = release_wrong_rule()
+    _ = park(mill, "acme", "2", weighing("10"), "heavy")
+    other = release_rules(ann, heavy, `{"op":"default","field":"/country","value":"GB"}`)
+    _ = automate(ann, heavy, repair)
+    _ = park(mill, "acme", "3", weighing("10"), "heavy")
+    if is_replaced { _ = automate(ann, heavy, other) }
+
+    expect recall_repair(agent("Bob"), repair).json_at("outcomes") == counts(recalled: 2)
+    group = ann.get("/groups/{heavy}")
+    expect group.int_at("parked") == 2 and group.contains("automatic") == is_replaced
+    refused = automate(ann, heavy, repair)
+    expect refused.status() == 409 and refused.text_at("error") == "recalled"
+    expect park(mill, "acme", "3", weighing("10"), "heavy").text_at("status") == "parked"
+    expect park(mill, "acme", "4", weighing("10"), "heavy").text_at("status")
+      == if is_replaced { "released" } else { "parked" }
+  })
+}
+
+test "a preview that was saved before a recall releases just what it showed" {
+  with_server(() => {
+    Mistake { ann, mill, heavy, repair, ids } = release_wrong_rule()
+    late = park(mill, "acme", "2", weighing("20"), "heavy").text_at("id")
+    shown = preview(ann, heavy, right_rule)
+    _ = recall_repair(ann, repair)
+    released = release_preview(ann, shown)
+    expect released.int_at("released.size") == 1 and released.text_at("released.0") == late
+    expect lease_one(mill).text_at("leases.0.body") == shown.text_at("results.0.body")
+    expect ann.get("/messages/{ids[0]}").text_at("status") == "parked"
+  })
+}
+
+test "only a released repair can be recalled, and only by an agent" {
+  with_server(() => {
+    Mistake { ann, mill, heavy, repair, .. } = release_wrong_rule()
+    _ = park(mill, "acme", "2", weighing("10"), "heavy")
+    expect recall_repair(ann, "unknown").status() == 404
+    expect recall_repair(ann, preview(ann, heavy, wrong_rule).text_at("id")).status() == 404
+    for caller in [mill, admin()] {
+      expect recall_repair(caller, repair).status() == 403
+      expect caller.get("/repairs/{repair}/messages").status() == 403
+    }
+
+    expect outcomes(ann, repair) == counts(waiting: 1)
+  })
+}
