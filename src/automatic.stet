@@ -42,6 +42,7 @@ pub fn try_repair(edit state: State, id: Str, now: Moment) {
   repair = state.repair(repair_id)
   if repair.group_id != group_id { panic("a repair is only turned on for its own group") }
   if repair.sender != message.sender { panic("a group holds one sender's messages") }
+  if repair.from_original and message.attempts() > 0 { return }
   if has_been_through(state, message, repair.rules) { return }
 
   required_fields = state.required_fields() else panic("the repair's preview needed them")

@@ -85,6 +85,7 @@ pub fn records_repairs(before: State, after: State) -> Bool {
     repair = now else return true
     preview = before.previews.get(id) else return false
     repair.rules == preview.rules
+      and repair.from_original == preview.from_original
       and repair.group_id == preview.group_id
       and repair.sender == preview.sender
   })
@@ -212,20 +213,21 @@ pub fn releases_under_current_fields(before: State, after: State) -> Bool {
 // Checking these as the server runs would mean doing each repair twice, while other writes wait.
 
 // Each new attempt, automatic or not, is what its repair's rules make of the message's current
-// version, and passes with the fields that are required now. `trials.run` says what that ensures.
+// version, or of its original for a fresh start, and passes with the fields that are required now.
+// `trials.run` says what that ensures.
 pub spec fn sends_only_what_passes(before: State, after: State) -> Bool {
   every key: (Text, Int) {
     if before.attempts.row(key) is none and after.attempts.row(key) is some(attempt) {
-      version = before.messages.row(key.0)?.current_version() else 0
-      is_result_of_its_repair(after, key.0, version, attempt)
+      is_result_of_its_repair(before, after, key.0, attempt)
     }
   }
 }
 
-spec fn is_result_of_its_repair(state: State, id: Str, version: Int, attempt: Attempt) -> Bool {
-  body = state.saved_body(id, version) else return false
-  repair = state.repairs.row(attempt.repair_id) else return false
-  required = state.requirements.row(state.requirements_version()) else return false
+spec fn is_result_of_its_repair(before: State, after: State, id: Str, attempt: Attempt) -> Bool {
+  repair = after.repairs.row(attempt.repair_id) else return false
+  version = before.messages.row(id)?.starting_version(repair.from_original) else 0
+  body = after.saved_body(id, version) else return false
+  required = after.requirements.row(after.requirements_version()) else return false
   trials.passes_as(body, repair.rules, required.fields, attempt.repaired)
 }
 

@@ -167,7 +167,9 @@ test "a preview isn't released under other required fields than it was checked a
 test "a repair is saved with the rules that its preview tried" {
   broken = broken_rule(sample_state(), state => {
     release(edit state)
-    _ = state.repairs.update("p", repair => { repair.rules = renaming("/c") })
+    _ = state.repairs.update("p", repair => {
+      if each(true, false) { repair.rules = renaming("/c") } else { repair.from_original = true }
+    })
   })
 
   expect broken == "a repair has its preview's rules"

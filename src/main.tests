@@ -4,7 +4,7 @@ import server/request_search
 import server/scenarios { Reply, TestClient, move_clock }
 import ./scenes {
   accept_lease, admin, agent, automate, claim_group, Desk, issue_key, lease_one, open_desk, park,
-  preview, reject_lease, release_preview, with_server, worker,
+  preview, preview_from_original, reject_lease, release_preview, rename_zip, with_server, worker,
 }
 
 with scenarios
@@ -30,6 +30,7 @@ fn set_up(name: Str) -> Customer {
   _ = park(mill, name, "2", `{"zip":"N2"}`)
   _ = accept_lease(mill, lease_one(mill))
   _ = reject_lease(mill, lease_one(mill))
+  _ = preview_from_original(ann, group, rename_zip)
   _ = preview(ann, group, one_of_each_rule.join(","))
 
   (former, former_id) = issue_key("{name}4", "agent")

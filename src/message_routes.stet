@@ -68,6 +68,7 @@ data AttemptView is Json {
   number: Int,
   repair: Text,
   is_automatic: Bool,
+  from_original: Bool,
   outcome: Outcome,
   released_at: Moment,
   body: Text,
@@ -83,6 +84,7 @@ fn list_attempts(_: Agent, request: Request, id: Str, paging: Paging) -> Page<At
       number,
       repair: attempt.repair_id,
       is_automatic: attempt.is_automatic,
+      from_original: state.repair(attempt.repair_id).from_original,
       outcome: message.outcome(number),
       released_at: attempt.at,
       body: attempt.repaired.body,

@@ -33,6 +33,7 @@ pub fn draft(
   group_id: Str,
   agent_id: Str,
   rules: Rules,
+  from_original: Bool,
   after: Text?,
   now: Moment,
 ) -> Draft {
@@ -48,12 +49,13 @@ pub fn draft(
     }
 
     (id, message) = (row.key(), row.value())
-    version = message.current_version()
+    version = message.starting_version(from_original)
     body = state.body_after(id, version)
     trial = trials.run(body, rules, required_fields)
-    bytes += body.size + trial.size()
+    drops = if from_original { state.built_on(message) } else { [] }
+    bytes += body.size + trial.size() + drops.sum(repair_id => repair_id.size)
     effort += trials.effort(body, rules, required_fields)
-    entry = Entry { attempts: message.attempts(), version, trial }
+    entry = Entry { attempts: message.attempts(), version, trial, drops }
     tried.push(Tried { message_id: id, body, entry })
   }
 
@@ -66,6 +68,7 @@ pub fn draft(
     sender: group.sender,
     agent_id,
     rules,
+    from_original,
     requirements_version: state.requirements_version(),
     next,
   }

@@ -39,6 +39,7 @@ pub fn release(edit state: State, tx: Tx, id: Str) -> List<Text> {
     sender: preview.sender,
     agent_id: tx.user_id,
     rules: preview.rules,
+    from_original: preview.from_original,
     at: tx.now,
   })
 

@@ -13,7 +13,7 @@ import ./previews
 import ./recalls
 import ./releases
 import ./repair_rules { Rule, Rules }
-import ./state { database, Name, Outcome, State }
+import ./state { database, Entry, Name, Outcome, State }
 import ./trials { Trial }
 
 pub fn add_routes(edit router: http.Router<Text>) {
@@ -31,27 +31,30 @@ data ResultView is Json {
   passed: Bool,
   body: Text? = none,
   changes: List<ChangeView>,
+  drops: List<Text>,
   problems: List<Problem> = [],
   failed_rule: Int? = none,
 }
 
-fn result_view(message: Str, reference: Str, trial: Trial) -> ResultView {
-  claim result.message == message and shows(result, trial)
+fn result_view(message: Str, reference: Str, entry: Entry) -> ResultView {
+  claim result.message == message and shows(result, entry.trial)
 
-  changes = trial.changes().map(change => change.view())
-  match trial {
+  changes = entry.trial.changes().map(change => change.view())
+  match entry.trial {
     :passed(repaired) => ResultView {
       message,
       reference,
       passed: true,
       body: repaired.body,
       changes,
+      drops: entry.drops,
     }
     :failed(failed) => ResultView {
       message,
       reference,
       passed: false,
       changes,
+      drops: entry.drops,
       problems: failed.problems,
       failed_rule: failed.rule,
     }
@@ -71,6 +74,7 @@ data PreviewView is Json {
   group: Text,
   sender: Text,
   rules: List<Rule>,
+  from_original: Bool,
   passed: Int,
   failed: Int,
   results: List<ResultView>,
@@ -98,7 +102,7 @@ fn preview_view(state: State, id: Str) -> PreviewView {
   preview = error.found(state.previews.get(id))
   results = state.entries.keys_in(:under(id)).map(key => {
     entry = state.entries.get(key) else panic("its key was just listed")
-    result_view(key.1, state.message(key.1).reference, entry.trial)
+    result_view(key.1, state.message(key.1).reference, entry)
   })
 
   passed = results.count(shown => shown.passed)
@@ -107,6 +111,7 @@ fn preview_view(state: State, id: Str) -> PreviewView {
     group: preview.group_id,
     sender: preview.sender,
     rules: preview.rules,
+    from_original: preview.from_original,
     passed,
     failed: results.size - passed,
     results,
@@ -114,12 +119,14 @@ fn preview_view(state: State, id: Str) -> PreviewView {
   }
 }
 
-data NewPreview is Json { rules: Rules, after: Name? }
+data NewPreview is Json { rules: Rules, from_original: Bool = false, after: Name? }
 
 fn add_preview(agent: Agent, request: Request, id: Str, new: NewPreview) -> Response {
   (agent_id, now) = (agent.caller.id, Clock.now())
-  draft =
-    database.read(request, state => previews.draft(state, id, agent_id, new.rules, new.after, now))
+  draft = database.read(request, state => {
+    previews.draft(state, id, agent_id, new.rules, new.from_original, new.after, now)
+  })
+
   database.write(request, agent.caller, (state, tx) => {
     preview_id = previews.save(edit state, edit tx, draft)
     Created(preview_view(state, preview_id)).respond()
@@ -150,6 +157,7 @@ data RepairView is Json {
   sender: Text,
   agent: Text,
   rules: List<Rule>,
+  from_original: Bool,
   released_at: Moment,
   outcomes: OutcomeCounts,
   recalled_by: Text?,
@@ -165,6 +173,7 @@ fn repair_view(state: State, id: Str) -> RepairView {
     sender: repair.sender,
     agent: state.name_of(repair.agent_id),
     rules: repair.rules,
+    from_original: repair.from_original,
     released_at: repair.at,
     outcomes: OutcomeCounts {
       waiting: count(state, id, :waiting),

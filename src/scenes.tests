@@ -51,6 +51,11 @@ pub fn preview(by: TestClient, group: Str, rules: Str = rename_zip, after: Text?
   by.post("/groups/{group}/previews", sent.finish())
 }
 
+pub fn preview_from_original(by: TestClient, group: Str, rules: Str) -> Reply {
+  sent = json.object().raw("rules", "[{rules}]").put("from_original", true)
+  by.post("/groups/{group}/previews", sent.finish())
+}
+
 // Ann has claimed Acme's group, whose one message is fixed by `rename_zip`.
 pub data Desk { ann: TestClient, mill: TestClient, group: Text, message: Text }
 

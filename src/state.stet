@@ -132,6 +132,11 @@ pub fn Message.current_version(self) -> Size {
   number
 }
 
+// The version that its next repair starts from.
+pub fn Message.starting_version(self, from_original: Bool) -> Size {
+  if from_original { 0 } else { @current_version() }
+}
+
 // How an attempt has gone. It's `taken` from its first lease until a worker reports.
 pub type Outcome = waiting | taken | accepted | rejected | recalled
 
@@ -202,6 +207,7 @@ pub data Preview {
   sender: Name,
   agent_id: Text,
   rules: Rules,
+  from_original: Bool = false,
   requirements_version: Int,
   next: Text?,
 }
@@ -213,8 +219,9 @@ pub PreviewIndexes is store.Indexes<Text, Preview> {
 }
 
 // What a preview showed for one message, which had had that many attempts. The rules were tried on
-// the attempt numbered `version`, or for 0 on the original.
-pub data Entry { attempts: Size, version: Size, trial: Trial }
+// the attempt numbered `version`, or for 0 on the original. `drops` has the repairs whose work that
+// leaves out.
+pub data Entry { attempts: Size, version: Size, trial: Trial, drops: List<Text> = [] }
 
 pub Entry is store.Row {
   version = 2
@@ -230,10 +237,29 @@ pub EntryV1 is store.Row
 // ## Repairs
 
 // A preview that was released.
-pub data Repair { group_id: Text, sender: Name, agent_id: Text, rules: Rules, at: Moment }
+pub data Repair {
+  group_id: Text,
+  sender: Name,
+  agent_id: Text,
+  rules: Rules,
+  from_original: Bool = false,
+  at: Moment,
+}
 
 pub fn State.repair(self, id: Str) -> Repair {
   @repairs.get(id) else panic("repairs are never removed")
+}
+
+// The ids of the repairs that led from the original to the message's current version, oldest first.
+pub fn State.built_on(self, message: Message) -> List<Text> {
+  var ids = List<Text>()
+  for at, id in message.repair_ids {
+    if message.recalled.has(at + 1) { continue }
+    if @repair(id).from_original { ids.clear() }
+    ids.push(id)
+  }
+
+  ids
 }
 
 // Who first recalled a repair, and when.
