@@ -3,8 +3,8 @@ import error
 import server/saved_state { Tx }
 import ./claims
 import ./releases
-import ./repair_rules { Rule }
-import ./state { Attempt, Automation, Message, State }
+import ./repair_rules
+import ./state { Attempt, Automation, Message, Repair, State }
 import ./trials
 
 // An automatic repair runs inside the change that parks its message. That change would fail if it
@@ -42,8 +42,8 @@ pub fn try_repair(edit state: State, id: Str, now: Moment) {
   repair = state.repair(repair_id)
   if repair.group_id != group_id { panic("a repair is only turned on for its own group") }
   if repair.sender != message.sender { panic("a group holds one sender's messages") }
-  if repair.from_original and message.attempts() > 0 { return }
-  if has_been_through(state, message, repair.rules) { return }
+  if state.recalls.has(repair_id) { panic("a recall turns its repair off") }
+  if not may_run(state, message, repair) { return }
 
   required_fields = state.required_fields() else panic("the repair's preview needed them")
   body = state.current_body(id, message)
@@ -56,8 +56,17 @@ pub fn try_repair(edit state: State, id: Str, now: Moment) {
   releases.send_back(edit state, id, message, attempt)
 }
 
-// Whether any of these rules was part of any repair that the message has had, however long ago.
-fn has_been_through(state: State, message: Message, rules: [Rule]) -> Bool {
-  message.repair_ids.any(id => repair_rules.overlap(state.repair(id).rules, rules))
-    or repair_rules.converts_again(message.repair_ids.flat_map(id => state.repair(id).rules), rules)
+// Whether the message's history lets this repair run on it unattended.
+fn may_run(state: State, message: Message, repair: Repair) -> Bool {
+  if repair.from_original and message.attempts() > 0 { return false }
+
+  // Any repair that it has had bars its rules, however long ago, and even if recalled or dropped.
+  if message.repair_ids.any(id => repair_rules.overlap(state.repair(id).rules, repair.rules)) {
+    return false
+  }
+
+  // But only these have left their mark on it, so the others' renames would lose track of a weight.
+  built_on = state.built_on(message)
+  if built_on.any(id => state.recalls.has(id)) { return false }
+  not repair_rules.converts_again(built_on.flat_map(id => state.repair(id).rules), repair.rules)
 }

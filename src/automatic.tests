@@ -1,9 +1,10 @@
 import json
 import server/scenarios { TestClient, kill, start }
-import ./sample_rules { by_order_unit, convert, in_each }
+import ./sample_rules { by_order_unit, convert, fill_in, in_each, rename }
 import ./scenes {
   accept_lease, admin, agent, automate, claim_group, Desk, lease_one, open_desk, park, preview,
-  reject_lease, release_preview, rename_zip, require_field, with_server,
+  preview_from_original, recall_repair, reject_lease, release_preview, release_rules, rename_zip,
+  require_field, right_rule, with_server, wrong_rule,
 }
 
 with scenarios
@@ -174,6 +175,104 @@ test "it stops when any agent turns it off, or its agent's key is revoked" {
     expect stopped.status() == 204
     expect status_on_parking(desk.mill, "acme", `{"zip":"N2"}`) == "parked"
     expect not bo.get("/groups/{group}").contains("automatic")
+  })
+}
+
+// ## After a recall or a fresh start
+
+// Parks a message with the fault "heavy", releases these rules on it, and returns the repair.
+fn park_and_release(desk: Desk, body: Str, rules: Str) -> Text {
+  release_rules(desk.ann, park(desk.mill, "acme", "2", body, "heavy").text_at("group"), rules)
+}
+
+type Undoing = recalled | dropped
+
+// Releases `undone` on the group's one message, and then `kept` in its place.
+fn replace_repair(desk: Desk, group: Str, undone: Str, kept: Str, how: Undoing) {
+  repair = release_rules(desk.ann, group, undone)
+  match how {
+    :recalled => {
+      _ = recall_repair(desk.ann, repair)
+      _ = release_rules(desk.ann, group, kept)
+    }
+    :dropped => {
+      _ = reject_lease(desk.mill, lease_one(desk.mill), "heavy")
+      _ = release_preview(desk.ann, preview_from_original(desk.ann, group, kept))
+    }
+  }
+}
+
+test "a rule that was recalled or dropped still bars its kind, but only on the same pointer" {
+  (how, name) = (each(Undoing.all), each("/weight", "/wt"))
+  with_server(() => {
+    desk = open_desk()
+    _ = set_up_automatic(desk, "light", right_rule)
+    body = json.object().put("postcode", "N1").put(name[1..], 10).finish()
+    heavy = park(desk.mill, "acme", "2", body, "heavy").text_at("group")
+    replace_repair(desk, heavy, convert(name, "oz", "kg", none), rename("/wt", "/weight"), how)
+
+    arrival = reject_lease(desk.mill, lease_one(desk.mill), "light")
+    shown = desk.ann.get("/messages/{arrival.text_at("id")}")
+    expect (shown.text_at("status"), shown.text_at("body"))
+      == if name == "/weight" {
+        ("parked", `{"postcode":"N1","weight":10}`)
+      } else {
+        ("released", `{"postcode":"N1","weight":4.536}`)
+      }
+  })
+}
+
+test "a converted weight isn't followed through a rename that was recalled" {
+  with_server(() => {
+    desk = open_desk()
+    _ = set_up_automatic(desk, "light", right_rule)
+    _ = park_and_release(desk, `{"postcode":"N1","wt":10}`, convert("/wt", "lb", "kg", none))
+    heavy = reject_lease(desk.mill, lease_one(desk.mill), "heavy").text_at("group")
+    replace_repair(desk, heavy, rename("/wt", "/w"), rename("/wt", "/weight"), :recalled)
+
+    arrival = reject_lease(desk.mill, lease_one(desk.mill), "light")
+    expect arrival.text_at("status") == "parked"
+    expect desk.ann.get("/messages/{arrival.text_at("id")}").text_at("body")
+      == `{"postcode":"N1","weight":4.536}`
+  })
+}
+
+test "no automatic repair runs on a version that's built on a recalled repair" {
+  is_recalled = each(false, true)
+  with_server(() => {
+    desk = open_desk()
+    _ = set_up_automatic(desk, "no_country", add_country)
+    wrong = park_and_release(desk, `{"postcode":"N1","weight":10}`, wrong_rule)
+    leased = lease_one(desk.mill)
+    if is_recalled { _ = recall_repair(desk.ann, wrong) }
+
+    arrival = reject_lease(desk.mill, leased, "no_country")
+    shown = desk.ann.get("/messages/{arrival.text_at("id")}")
+    expect shown.text_at("status") == if is_recalled { "parked" } else { "released" }
+    expect shown.text_at("body").contains(`"country":"GB"`) == not is_recalled
+    expect status_on_parking(desk.mill, "acme", `{"postcode":"N2"}`, "no_country") == "released"
+  })
+}
+
+test "an agent can build on a recalled repair, and only a fresh start lets automatic ones run" {
+  with_server(() => {
+    desk = open_desk()
+    Desk { ann, mill, .. } = desk
+    group = set_up_automatic(desk, "no_country", add_country)
+    wrong = park_and_release(desk, `{"postcode":"N1","weight":10}`, wrong_rule)
+    leased = lease_one(mill)
+    _ = recall_repair(ann, wrong)
+    _ = reject_lease(mill, leased, "no_country")
+
+    fresh = release_preview(ann, preview_from_original(ann, group, right_rule))
+    _ = recall_repair(ann, fresh.text_at("repair"))
+    _ = release_rules(ann, group, fill_in("/city", `"York"`))
+    expect reject_lease(mill, lease_one(mill), "no_country").text_at("status") == "parked"
+
+    _ = release_preview(ann, preview_from_original(ann, group, right_rule))
+    expect reject_lease(mill, lease_one(mill), "no_country").text_at("status") == "released"
+    expect lease_one(mill).text_at("leases.0.body")
+      == `{"postcode":"N1","weight":4.536,"country":"GB"}`
   })
 }
 
