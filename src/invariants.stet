@@ -106,9 +106,11 @@ pub fn releases_as_previewed(before: State, after: State, user_id: Str, time: Mo
     preview = before.previews.get(attempt.repair_id) else return false
     entry = before.entries.get((attempt.repair_id, message_id)) else return false
     group = before.groups.get(preview.group_id) else return false
+    message = before.messages.get(message_id) else return false
     entry.trial == :passed(attempt.repaired)
       and number == entry.attempts + 1
-      and before.messages.get(message_id)?.status == some(:parked(preview.group_id))
+      and entry.version == message.starting_version(preview.from_original)
+      and message.status == :parked(preview.group_id)
       and preview.agent_id == user_id
       and before.live_claim(group, time)?.agent_id == some(user_id)
   })
@@ -206,6 +208,50 @@ pub fn releases_under_current_fields(before: State, after: State) -> Bool {
         or before.previews.get(attempt.repair_id)?.requirements_version
           == some(after.requirements_version())
     })
+}
+
+// A recall is kept for good. An attempt is only recalled along with its repair, and only if it has
+// no receipt. Its message is then parked in that repair's group, with the rest of its history.
+pub fn only_recalls_waiting(before: State, after: State) -> Bool {
+  after.recalls.all_old_rows(before.recalls, _ => false)
+    and after.messages.all_changes(before.messages, (_, was, now) => {
+      message = now else return true
+      earlier = was else return message.recalled.is_empty()
+      if message.recalled == earlier.recalled { return true }
+
+      :released(offer) = earlier.status else return false
+      repair_id = earlier.repair_ids.last() else return false
+      repair = before.repairs.get(repair_id) else return false
+      offer.receipt is none
+        and after.recalls.has(repair_id)
+        and message.status == :parked(repair.group_id)
+        and message.repair_ids == earlier.repair_ids
+        and message.recalled == earlier.recalled + [earlier.attempts()]
+    })
+}
+
+// Once an attempt has been leased it always has a receipt, so it never looks as if it were waiting.
+pub fn remembers_leases(before: State, after: State) -> Bool {
+  after.messages.all_changes(before.messages, (_, was, now) => {
+    (some(earlier), some(message)) = (was, now) else return true
+    (:released(last), :released(offer)) = (earlier.status, message.status) else return true
+    last.receipt is none or offer.receipt is not none or message.attempts() != earlier.attempts()
+  })
+}
+
+// An automatic attempt isn't by a recalled repair, or of a version that's built on one. Nor does it
+// drop any repair's work.
+pub fn automates_nothing_recalled(before: State, after: State) -> Bool {
+  after.attempts.all_changes(before.attempts, ((message_id, _), _, now) => {
+    attempt = now else return true
+    if not attempt.is_automatic { return true }
+    if after.recalls.has(attempt.repair_id) { return false }
+
+    repair = before.repairs.get(attempt.repair_id) else return false
+    message = before.messages.get(message_id) else return true
+    if repair.from_original { return message.attempts() == 0 }
+    before.built_on(message).all(id => not after.recalls.has(id))
+  })
 }
 
 // ## Rules that are only proved

@@ -7,7 +7,7 @@ import ./repair_rules { Rename, Rules }
 import ./trials { Repaired }
 import ./state {
   Attempt, Automation, Offer, Requirements, Status, Repair, Claim, Entry, Group, Key, Message,
-  Original, Preview, Rejection,
+  Original, Preview, Recall, Rejection,
 }
 import ./required { RequiredField }
 
@@ -300,4 +300,74 @@ test "only a group's holder turns on a repair, and only one of that group's" {
   expect not is_allowed_from(before, state => {
     _ = state.groups.update("acme", group => { group.fault = [] })
   })
+}
+
+test "a release starts from the version that its preview was to start from" {
+  var before = sample_state()
+  before.entries.put(("p", "m"), Entry { ..passed("fixed"), version: 1 })
+  expect broken_rule(before, state => release(edit state)) == "a release is what its preview showed"
+}
+
+fn mark_recalled(edit state: State, repair_id: Str) {
+  state.recalls.insert(repair_id, Recall { agent_id: "bo", at: now })
+}
+
+// Does what a recall of the sample repair does to its message, but parks it in this group.
+fn take_back(edit state: State, group_id: Str = "acme") {
+  state.messages.put("m", Message {
+    ..state.message("m"),
+    status: :parked(group_id),
+    recalled: [1],
+  })
+}
+
+fn recall(edit state: State, group_id: Str = "acme") {
+  mark_recalled(edit state, "p")
+  take_back(edit state, group_id)
+}
+
+const leased: Status = :released(Offer { due: now, receipt: "r" })
+const bad_recall = "only a waiting attempt is recalled, with its repair"
+
+test "only a waiting attempt is recalled, with its repair and into that repair's group" {
+  var before = sample_state()
+  before.groups.insert("other", Group { sender: "acme", fault: [] })
+  release(edit before)
+  expect is_allowed_from(before, state => recall(edit state), "bo")
+  expect broken_rule(before, state => take_back(edit state)) == bad_recall
+  expect broken_rule(before, state => recall(edit state, "other")) == bad_recall
+
+  set_status(edit before, each(leased, :parked("acme")))
+  expect broken_rule(before, state => recall(edit state)) == bad_recall
+}
+
+test "a recall can't be undone" {
+  var before = sample_state()
+  release(edit before)
+  recall(edit before)
+  expect broken_rule(before, state => state.recalls.remove("p")) == bad_recall
+  expect broken_rule(before, state => {
+    _ = state.messages.update("m", message => { message.recalled = [] })
+  }) == bad_recall
+}
+
+test "a lease is never forgotten" {
+  var before = sample_state()
+  release(edit before)
+  expect is_allowed_from(before, state => set_status(edit state, leased))
+  set_status(edit before, leased)
+  expect broken_rule(before, state => set_status(edit state, offered))
+    == "a lease is never forgotten"
+}
+
+test "an automatic repair isn't recalled, builds on none that is, and drops none" {
+  var before = automated_state()
+  match each(0..3) {
+    0 => mark_recalled(edit before, "q")
+    1 => mark_recalled(edit before, "p")
+    else => _ = before.repairs.update("q", repair => { repair.from_original = true })
+  }
+
+  expect broken_rule(before, state => fail_again(edit state))
+    == "no automatic repair uses recalled work, or drops any"
 }

@@ -3,8 +3,9 @@ import server/access_test { Customer }
 import server/request_search
 import server/scenarios { Reply, TestClient, move_clock }
 import ./scenes {
-  accept_lease, admin, agent, automate, claim_group, Desk, issue_key, lease_one, open_desk, park,
-  preview, preview_from_original, reject_lease, release_preview, rename_zip, with_server, worker,
+  accept_lease, admin, agent, automate, claim_group, Desk, issue_key, lease_one, Mistake, open_desk,
+  park, preview, preview_from_original, recall_repair, reject_lease, release_preview,
+  release_wrong_rule, rename_zip, with_server, worker,
 }
 
 with scenarios
@@ -60,7 +61,7 @@ test "no sequence of requests breaks a rule or gets a 500" (seed: request_search
   request_search.run(with_server, seed, set_up)
 }
 
-// The next three run many times, each with a crash, a power loss or a disk fault at another point.
+// The next four run many times, each with a crash, a power loss or a disk fault at another point.
 
 test "whatever fails, a parked message is kept, and a retry doesn't park it twice" {
   with_server(() => {
@@ -104,5 +105,20 @@ test "whatever fails, a released message is offered until it's accepted" {
     is_accepted = ann.get("/messages/{message}").text_at("status") == "accepted"
     expect is_accepted or not was_acknowledged
     expect lease_one(mill).int_at("leases.size") == if is_accepted { 0 } else { 1 }
+  })
+}
+
+test "whatever fails, a recall happens whole or not at all" {
+  with_server(() => {
+    Mistake { ann, mill, heavy, repair, .. } = release_wrong_rule(2)
+    _ = automate(ann, heavy, repair)
+    first = simulate(() => recall_repair(ann, repair))
+
+    is_recalled = ann.get("/repairs/{repair}").contains("recalled_by")
+    expect is_recalled or first.end is not :status(200)
+    group = ann.get("/groups/{heavy}")
+    expect group.contains("automatic") == not is_recalled
+    expect group.int_at("parked") == if is_recalled { 2 } else { 0 }
+    expect mill.post("/leases", "").int_at("leases.size") == if is_recalled { 0 } else { 2 }
   })
 }

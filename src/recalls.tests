@@ -1,3 +1,4 @@
+import tasks
 import server/scenarios { move_clock, power_loss, start }
 import ./scenes {
   accept_lease, admin, agent, automate, counts, lease_one, Mistake, outcomes, park, partly_shipped,
@@ -119,5 +120,43 @@ test "only a released repair can be recalled, and only by an agent" {
     }
 
     expect outcomes(ann, repair) == counts(waiting: 1)
+  })
+}
+
+test "of a lease and a recall at once, only one gets each attempt" {
+  with_server(() => {
+    Mistake { ann, mill, repair, ids, .. } = release_wrong_rule(3)
+    (first, _, second) = simulate(only: [], () => {
+      tasks.all(() => lease_one(mill), () => recall_repair(ann, repair), () => lease_one(mill))
+    })
+
+    leases = [first, second].filter(reply => reply.int_at("leases.size") == 1)
+    for id in ids {
+      was_leased = leases.any(reply => reply.text_at("leases.0.message") == id)
+      expect ann.get("/messages/{id}/attempts").text_at("items.0.outcome")
+        == if was_leased { "taken" } else { "recalled" }
+    }
+
+    move_clock(5m)
+    expect mill.post("/leases", "").int_at("leases.size") == leases.size
+  })
+}
+
+test "nothing that overlaps a recall leaves its repair on, or an attempt waiting" {
+  with_server(() => {
+    Mistake { ann, mill, heavy, repair, .. } = release_wrong_rule()
+    bob = agent("Bob")
+    _ = automate(ann, heavy, repair)
+    replies = simulate(only: [], () => tasks.map_index(4, n => match n {
+      0 => recall_repair(ann, repair)
+      1 => recall_repair(bob, repair)
+      2 => automate(ann, heavy, repair)
+      else => park(mill, "acme", "2", weighing("10"), "heavy")
+    }))
+
+    expect replies[0].status() == 200 and replies[0].body == replies[1].body
+    group = ann.get("/groups/{heavy}")
+    expect group.int_at("parked") == 2 and not group.contains("automatic")
+    expect lease_one(mill).int_at("leases.size") == 0
   })
 }

@@ -75,6 +75,10 @@ fn send_back_passed(edit state: State, id: Str, preview: Preview, now: Moment) -
       fail stale()
     }
 
+    if entry.version != message.starting_version(preview.from_original) {
+      panic("a parked message's version only changes with a new attempt")
+    }
+
     attempt = Attempt { repair_id: id, repaired, at: now, is_automatic: false }
     send_back(edit state, message_id, message, attempt)
     released.push(message_id)

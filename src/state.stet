@@ -416,6 +416,22 @@ pub State is saved_state.Stored {
     )
     proved require kept_fields
 
+    kept_recalls = tx.keeps_rule(
+      "only a waiting attempt is recalled, with its repair",
+      invariants.only_recalls_waiting(before, after),
+    )
+    proved require kept_recalls
+
+    kept_leases =
+      tx.keeps_rule("a lease is never forgotten", invariants.remembers_leases(before, after))
+    proved require kept_leases
+
+    kept_recalled_work = tx.keeps_rule(
+      "no automatic repair uses recalled work, or drops any",
+      invariants.automates_nothing_recalled(before, after),
+    )
+    proved require kept_recalled_work
+
     // Only tests skip a proof, which package.stet sees to.
     if not tx.skips_proof {
       proved require if invariants.has_true_previews(before) { invariants.has_true_previews(after) }
