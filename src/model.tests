@@ -1,10 +1,11 @@
 // Runs generated histories on both the server and a plain model of the spec, and compares every
 // message after each step. The model calls none of the server's code.
 import json
-import server/scenarios { TestClient, kill, start }
+import server/scenarios { Reply, TestClient, kill, start }
 import ./scenes {
-  accept_lease, agent, automate, claim_group, lease_one, park, preview, reject_lease,
-  release_preview, require_field, with_server, worker,
+  accept_lease, agent, automate, claim_group, counts, lease_one, outcomes, park, preview,
+  preview_from_original, recall_repair, reject_lease, release_preview, require_field, with_server,
+  worker,
 }
 
 type Sender = acme | globex
@@ -41,66 +42,99 @@ fn Order.fixed(take self, fixes: [Fix]) -> Order? {
 }
 
 type Stage = parked | released | accepted
+type Outcome = waiting | taken | accepted | rejected | recalled
+
+// `built_on` has the ids of the repairs that made this order from the original.
+data Version { order: Order, built_on: List<Text> = [] }
+
+data Repair { id: Text, fixes: List<Fix>, from_original: Bool }
+
+data Attempt { repair_id: Text, replaced: Version, outcome: Outcome = :waiting }
 
 data Item {
   id: Text,
   sender: Sender,
   fault: Fault,
   original: Order,
-  latest: Order,
+  latest: Version,
   stage: Stage = :parked,
   tried: List<Fix> = [],
+  attempts: List<Attempt> = [],
+}
+
+fn Item.start_for(self, from_original: Bool) -> Version {
+  if from_original { Version { order: @original } } else { @latest }
+}
+
+fn Item.send_back(edit self, order: Order, repair: Repair) {
+  @attempts.push(Attempt { repair_id: repair.id, replaced: @latest })
+  @latest = Version { order, built_on: @start_for(repair.from_original).built_on + [repair.id] }
+  @stage = :released
+  @tried += repair.fixes
+}
+
+fn Item.is_waiting(self) -> Bool { @attempts.last()?.outcome == some(:waiting) }
+
+fn Item.settle(edit self, outcome: Outcome, stage: Stage) {
+  @attempts[@attempts.size - 1].outcome = outcome
+  @stage = stage
 }
 
 type World {
   ann: TestClient,
   mill: TestClient,
   items: List<Item> = [],
-  automatic: Map<(Sender, Fault), List<Fix>> = Map(),
-}
-
-fn World.send_back(edit self, at: Int, order: Order, fixes: [Fix]) {
-  @items[at] = Item {
-    ..@items[at],
-    latest: order,
-    stage: :released,
-    tried: @items[at].tried + fixes,
-  }
+  automatic: Map<(Sender, Fault), Repair> = Map(),
+  repair_ids: List<Text> = [],
+  recalled: Set<Text> = Set(),
+  unreported: List<Reply> = [],
 }
 
 fn World.arrive(edit self, at: Int) {
   item = copy @items[at]
-  fixes = copy (@automatic.get((item.sender, item.fault)) else return)
-  if fixes.any(fix => item.tried.has(fix)) { return }
-  if item.latest.fixed(fixes) is some(order) and order != item.latest {
-    @send_back(at, order, fixes)
+  repair = copy (@automatic.get((item.sender, item.fault)) else return)
+  if repair.fixes.any(fix => item.tried.has(fix)) { return }
+  if repair.from_original and not item.attempts.is_empty() { return }
+  if item.latest.built_on.any(id => @recalled.has(id)) { return }
+  if item.latest.order.fixed(repair.fixes) is some(order) and order != item.latest.order {
+    @items[at].send_back(order, repair)
   }
 }
 
 fn World.add(edit self, sender: Sender, fault: Fault, code_field: CodeField) {
   order = Order { code_field }
   id = park(@mill, sender.name, "{@items.size}", order.body(), fault.name).text_at("id")
-  @items.push(Item { id, sender, fault, original: order, latest: order })
+  @items.push(Item { id, sender, fault, original: order, latest: Version { order } })
   @arrive(@items.size - 1)
 }
 
 // Repairs the group of one of the parked messages.
-fn World.repair(edit self, choice: u8, fixes: [Fix], is_automatic: Bool) {
+fn World.repair(edit self, choice: u8, fixes: [Fix], from_original: Bool, is_automatic: Bool) {
   parked = @items.filter(item => item.stage == :parked)
   if parked.is_empty() { return }
 
   chosen = parked[Int(choice) % parked.size]
   group = @ann.get("/messages/{chosen.id}").text_at("group")
   _ = claim_group(@ann, group)
-  reply = release_preview(@ann, preview(@ann, group, fixes.map(fix => fix.rule).join(",")))
+  rules = fixes.map(fix => fix.rule).join(",")
+  shown = if from_original {
+    preview_from_original(@ann, group, rules)
+  } else {
+    preview(@ann, group, rules)
+  }
 
-  var passed = List<Text>()
-  for at, item in copy @items {
+  reply = release_preview(@ann, shown)
+  repair = Repair { id: shown.text_at("id"), fixes, from_original }
+  var passed = List<Text>(), position = 0
+  for edit item in @items {
     if (item.stage, item.sender, item.fault) != (Stage.parked, chosen.sender, chosen.fault) {
       continue
     }
 
-    @send_back(at, item.latest.fixed(fixes) else continue, fixes)
+    expect shown.json_at("results.{position}.drops")
+      == if from_original { json.encode(item.latest.built_on) } else { "[]" }
+    position += 1
+    item.send_back(item.start_for(from_original).order.fixed(fixes) else continue, repair)
     passed.push(item.id)
   }
 
@@ -110,38 +144,87 @@ fn World.repair(edit self, choice: u8, fixes: [Fix], is_automatic: Bool) {
   }
 
   expect reply.json_at("released") == json.encode(passed)
+  @repair_ids.push(repair.id)
   if is_automatic {
-    expect automate(@ann, group, reply.text_at("repair")).status() == 200
-    @automatic[(chosen.sender, chosen.fault)] = copy fixes
+    expect automate(@ann, group, repair.id).status() == 200
+    @automatic[(chosen.sender, chosen.fault)] = repair
   }
 }
 
-fn World.process(edit self, rejected_for: Fault?) {
+fn World.recall(edit self, choice: u8) {
+  id = copy @repair_ids[Int(choice) % @repair_ids.size]
+  expect recall_repair(@ann, id).status() == 200
+  @recalled.add(id)
+  @automatic.retain((_, repair) => repair.id != id)
+  for edit item in @items {
+    attempt = copy (item.attempts.last() else continue)
+    if attempt.repair_id == id and item.is_waiting() {
+      item.latest = attempt.replaced
+      item.settle(:recalled, :parked)
+    }
+  }
+}
+
+fn World.position_of(self, leased: Reply) -> Int {
+  @items.find_where(item => item.id == leased.text_at("leases.0.message")) else panic("unknown id")
+}
+
+fn World.lease(edit self) {
   leased = lease_one(@mill)
-  expect leased.int_at("leases.size") == min(@items.count(item => item.stage == :released), 1)
+  expect leased.int_at("leases.size") == min(@items.count(item => item.is_waiting()), 1)
   if leased.int_at("leases.size") == 0 { return }
 
-  at = @items.find_where(item => item.id == leased.text_at("leases.0.message"))
-    else panic("unknown id")
-  expect @items[at].stage == :released
-    and leased.text_at("leases.0.body") == @items[at].latest.body()
+  at = @position_of(leased)
+  expect @items[at].is_waiting()
+    and leased.text_at("leases.0.body") == @items[at].latest.order.body()
+  @items[at].settle(:taken, :released)
+  @unreported.push(leased)
+}
+
+// Reports on the last lease that's still open, or else on a new one.
+fn World.process(edit self, rejected_for: Fault?) {
+  if @unreported.is_empty() { @lease() }
+  leased = @unreported.pop() else return
+  at = @position_of(leased)
   match rejected_for {
     none => {
       _ = accept_lease(@mill, leased)
-      @items[at].stage = :accepted
+      @items[at].settle(:accepted, :accepted)
     }
     some(fault) => {
       _ = reject_lease(@mill, leased, fault.name)
-      @items[at] = Item { ..@items[at], stage: :parked, fault }
+      @items[at].settle(:rejected, :parked)
+      @items[at].fault = fault
       @arrive(at)
     }
   }
 }
 
+fn World.compare(self) {
+  for item in @items {
+    shown = @ann.get("/messages/{item.id}")
+    expect shown.text_at("status") == item.stage.name
+    expect shown.text_at("original") == item.original.body()
+    expect shown.text_at("body") == item.latest.order.body()
+    expect shown.int_at("attempts") == item.attempts.size
+    if item.stage == :parked { expect shown.text_at("errors.0.code") == item.fault.name }
+  }
+
+  attempts = @items.flat_map(item => item.attempts)
+  for id in @repair_ids {
+    n = Outcome.all.map(
+      outcome => attempts.count(it => it.repair_id == id and it.outcome == outcome)
+    )
+    expect outcomes(@ann, id) == counts(n[0], n[1], n[2], n[3], n[4])
+  }
+}
+
 type Step =
   | add(Sender, Fault, CodeField)
-  | repair(u8, Fixes)
-  | repair_from_now_on(u8, Fixes)
+  | repair(u8, Fixes, from_original: Bool)
+  | repair_from_now_on(u8, Fixes, from_original: Bool)
+  | recall(u8)
+  | lease
   | accept
   | reject(Fault)
   | crash
@@ -149,18 +232,32 @@ type Step =
 type Steps = List<Step> where it.size <= 20
 
 // Every history starts with an automatic repair, which few short ones would reach by chance.
-const opening: List<Step> = [:add(:acme, :first, :zip), :repair_from_now_on(0, :just(:rename_zip))]
+const opening: List<Step> = [
+  :add(:acme, :first, :zip),
+  :repair_from_now_on(0, :just(:rename_zip), false),
+]
 
-test "the server agrees with a plain model" (steps: Steps) with scenarios {
+// Some then lease its message, and turn on another repair for it to meet if it's rejected.
+const second_act: List<Step> = [
+  :lease,
+  :add(:acme, :second, :postcode),
+  :repair_from_now_on(0, :just(:to_grams), false),
+]
+
+test "the server agrees with a plain model" (is_longer: Bool, steps: Steps) with scenarios {
   set_time_limit(120s)
   with_server(() => {
     require_field("/postcode")
     var world = World { ann: agent("ann"), mill: worker() }
-    for step in opening + steps {
+    history = if is_longer { opening + second_act + steps } else { opening + steps }
+    for step in history {
       match step {
         :add(sender, fault, code_field) => world.add(sender, fault, code_field)
-        :repair(choice, fixes) => world.repair(choice, fixes.list(), false)
-        :repair_from_now_on(choice, fixes) => world.repair(choice, fixes.list(), true)
+        :repair(choice, fixes, is_fresh) => world.repair(choice, fixes.list(), is_fresh, false)
+        :repair_from_now_on(choice, fixes, is_fresh) =>
+          world.repair(choice, fixes.list(), is_fresh, true)
+        :recall(choice) => world.recall(choice)
+        :lease => world.lease()
         :accept => world.process(none)
         :reject(fault) => world.process(fault)
         :crash => {
@@ -169,12 +266,7 @@ test "the server agrees with a plain model" (steps: Steps) with scenarios {
         }
       }
 
-      for item in world.items {
-        shown = world.ann.get("/messages/{item.id}")
-        expect shown.text_at("status") == item.stage.name
-        expect shown.text_at("original") == item.original.body()
-        expect shown.text_at("body") == item.latest.body()
-      }
+      world.compare()
     }
   })
 }
