@@ -5,8 +5,11 @@ import ./main
 
 const admin_token = "a-long-token-for-the-admin"
 
-pub fn with_server(scene: fn()) {
-  scenarios.run(main.main, settings: ["ADMIN_TOKENS=root:{admin_token}"], scene)
+pub fn with_server(scene: fn()) { with_server_on([], scene) }
+
+// The disk starts with these files.
+pub fn with_server_on(files: [(Str, [u8])], scene: fn()) {
+  scenarios.run(main.main, settings: ["ADMIN_TOKENS=root:{admin_token}"], files: files, scene)
 }
 
 pub fn admin() -> TestClient {

@@ -3,6 +3,7 @@
 import exec
 import json { Tree }
 import settings
+import tasks
 import web
 
 const admin_token = "a-long-token-for-the-admin"
@@ -206,6 +207,36 @@ fn grow_before_most_rules(worker: web.Client, agent: web.Client) {
   verify(park(worker, "growing", 1, body).at("status").text() == "parked", "it's left to an agent")
 }
 
+// A wrong repair is released on one message and made automatic, and 10,000 more arrive. Their
+// sender's name is the longest, since a recall writes that again for each.
+fn recall_most_attempts(worker: web.Client, agent: web.Client) {
+  (sender, body) = ("s".repeat(200), `{"weight":10}`)
+  group = park(worker, sender, 0, body).at("group").text()
+  wrong = `[{"op":"convert","field":"/weight","from":"oz","to":"kg"}]`
+  repair = release(agent, preview(agent, group, wrong)).at("repair").text()
+  put(agent, "/groups/{group}/automatic", json.object().put("repair", repair).finish())
+  _ = tasks.map_index(20, batch => {
+    for n in 1..=500 { _ = park(worker, sender, batch * 500 + n, body) }
+  })
+
+  before = agent.get_json<Tree>("/repairs/{repair}").at("outcomes").tree()
+  verify(before.at("waiting").int() == 10_001, "every arrival is waiting")
+  after = agent.post_json<Tree>("/repairs/{repair}/recall", `{}`).at("outcomes").tree()
+  verify(
+    after.at("waiting").int() == 0 and after.at("recalled").int() == 10_001,
+    "all are recalled",
+  )
+  shown = agent.get_json<Tree>("/groups/{group}")
+  verify(shown.at("parked").int() == 10_001, "one recall parks them all")
+  verify(not shown.at("automatic").has_value(), "the repair is turned off")
+  verify(
+    park(worker, sender, 10_001, body).at("status").text() == "parked",
+    "the next stays parked",
+  )
+  listed = agent.get_json<Tree>("/repairs/{repair}/messages?outcome=recalled&limit=200")
+  verify(listed.at("items").items().count() == 200, "they're listed a page at a time")
+}
+
 fn main() {
   var server = start()
   (worker, agent) = (issue_key("worker"), issue_key("agent"))
@@ -242,5 +273,6 @@ fn main() {
   repair_with_most_changes(worker, agent)
   outgrow_the_limit(worker, agent)
   grow_before_most_rules(worker, agent)
+  recall_most_attempts(worker, agent)
   verify(exec.stop(server, :term, 10s) is :exited(0), "the server stops cleanly")
 }

@@ -1,0 +1,2 @@
+
+1247797764 12296 25 2 6752

@@ -1,0 +1,1 @@
+Ššç¦uþçÑ›7¶¸NOÈtÔ¸”ëFIkµÎùnoNŠ
