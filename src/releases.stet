@@ -123,8 +123,10 @@ spec fn is_sent_as_shown(
   was.sender == preview.sender
     and was.status == :parked(preview.group_id)
     and was.repair_ids.size == entry.attempts
+    and was.starting_version(preview.from_original) == entry.version
     and now.sender == preview.sender
     and now.reference == was.reference
+    and now.recalled == was.recalled
     and now.status == :released(Offer { due: time })
     and now.repair_ids == was.repair_ids + [attempt.repair_id]
     and before.attempts.row(key) is none

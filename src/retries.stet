@@ -33,6 +33,9 @@ pub fn lease(edit state: State, edit tx: Tx, limit: Int) -> List<Lease> {
 
   claim every it in result { carries_released_version(old state, it) }
 
+  // Only an attempt that has no receipt can be recalled.
+  claim every it in result { has_receipt(state, it.message) }
+
   // No message that's due is passed over, unless the worker has all that it asked for.
   claim result.size >= limit or every id: Text {
     if is_due(old state, id, tx.now) {
@@ -56,6 +59,7 @@ pub fn lease(edit state: State, edit tx: Tx, limit: Int) -> List<Lease> {
     }
 
     invariant every it in leases { carries_released_version(old state, it) }
+    invariant every it in leases { has_receipt(state, it.message) }
     invariant leases.size == done and every i in 0..done { leases[i].message == due[i] }
 
     message = state.message(id)
@@ -81,7 +85,8 @@ pub fn lease(edit state: State, edit tx: Tx, limit: Int) -> List<Lease> {
   leases
 }
 
-// The message is released, and the lease has its sender, its reference and its last attempt.
+// The message is released, and the lease has its sender, its reference and its last attempt,
+// which wasn't recalled.
 spec fn carries_released_version(state: State, leased: Lease) -> Bool {
   message = state.messages.row(leased.message) else return false
   attempt = state.attempts.row((leased.message, leased.attempt)) else return false
@@ -89,7 +94,12 @@ spec fn carries_released_version(state: State, leased: Lease) -> Bool {
     and leased.sender == message.sender
     and leased.reference == message.reference
     and leased.attempt == message.repair_ids.size
+    and not message.recalled.has(leased.attempt)
     and leased.body == attempt.repaired.body
+}
+
+spec fn has_receipt(state: State, id: Str) -> Bool {
+  state.messages.row(id)?.status is some(:released(offer)) and offer.receipt is not none
 }
 
 spec fn is_due(state: State, id: Str, now: Moment) -> Bool {
@@ -104,7 +114,10 @@ spec fn differs_only_in_offer(before: Message?, after: Message?) -> Bool {
   was = before else return after is none
   now = after else return false
   identical(now, Message { ..was, status: now.status })
-    and (was.status == now.status or (was.status is :released(_) and now.status is :released(_)))
+    and (was.status == now.status
+      or (was.status is :released(_)
+        and now.status is :released(offer)
+        and offer.receipt is not none))
 }
 
 pub fn accept(edit state: State, id: Str, receipt: Str) {

@@ -127,6 +127,10 @@ pub fn Message.attempts(self) -> Size { @repair_ids.size }
 
 // The number of its last attempt that wasn't recalled, or 0 for the original.
 pub fn Message.current_version(self) -> Size {
+  // The rules and the routes both call this, so only these claims would notice a mistake in it.
+  claim result <= @attempts() and not @recalled.has(result)
+  claim every later in result + 1..=@attempts() { @recalled.has(later) }
+
   var number = @attempts()
   while number > 0 and @recalled.has(number) { number -= 1 }
   number
@@ -166,6 +170,19 @@ pub data MessageIndexes {
 
 pub MessageIndexes is store.Indexes<Text, Message> {
   fn add_keys(edit self, _id: Text, message: Message) {
+    // Because of the loop, a proof only knows what these claims say of the indexes.
+    claim every time: Moment {
+      @due.has(time)
+        == ((old @due).has(time) or (message.status is :released(offer) and offer.due == time))
+    }
+
+    claim every key: (Text, Text) {
+      @outcome.has(key)
+        == ((old @outcome).has(key) or any at in 0..message.repair_ids.size {
+          key.0 == message.repair_ids[at] and key.1 == message.outcome(at + 1).name
+        })
+    }
+
     @reference.add_unique((message.sender, message.reference))
     match message.status {
       :parked(group_id) => @group.add(group_id)
@@ -252,14 +269,36 @@ pub fn State.repair(self, id: Str) -> Repair {
 
 // The ids of the repairs that led from the original to the message's current version, oldest first.
 pub fn State.built_on(self, message: Message) -> List<Text> {
+  // The rules and the routes both call this, so only this claim would notice a mistake in it.
+  claim every id: Text {
+    result.has(id) == any at in 0..message.repair_ids.size {
+      message.repair_ids[at] == id and @still_applies(message, at, message.repair_ids.size)
+    }
+  }
+
   var ids = List<Text>()
   for at, id in message.repair_ids {
+    invariant every other: Text {
+      ids.has(other) == any earlier in 0..at {
+        message.repair_ids[earlier] == other and @still_applies(message, earlier, at)
+      }
+    }
+
     if message.recalled.has(at + 1) { continue }
     if @repair(id).from_original { ids.clear() }
     ids.push(id)
   }
 
   ids
+}
+
+// The attempt at that position wasn't recalled, but every fresh start from there to `end` was.
+spec fn State.still_applies(self, message: Message, at: Int, end: Int) -> Bool {
+  not message.recalled.has(at + 1) and every later, id in message.repair_ids {
+    if at < later < end and @repairs.row(id)?.from_original == some(true) {
+      message.recalled.has(later + 1)
+    }
+  }
 }
 
 // Who first recalled a repair, and when.
