@@ -122,6 +122,8 @@ spec fn differs_only_in_offer(before: Message?, after: Message?) -> Bool {
 
 pub fn accept(edit state: State, id: Str, receipt: Str) {
   message = leased_message(state, id, receipt)
+
+  // allow(slow-guard): it only looks through this message's recalled attempts.
   state.messages.put(id, Message { ..message, status: :accepted })
 }
 

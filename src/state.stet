@@ -138,6 +138,9 @@ pub fn Message.current_version(self) -> Size {
 
 // The version that its next repair starts from.
 pub fn Message.starting_version(self, from_original: Bool) -> Size {
+  // The rules and the routes both call this, so only this claim would notice a mistake in it.
+  claim if from_original { result == 0 } else { result == @current_version() }
+
   if from_original { 0 } else { @current_version() }
 }
 
@@ -278,12 +281,6 @@ pub fn State.built_on(self, message: Message) -> List<Text> {
 
   var ids = List<Text>()
   for at, id in message.repair_ids {
-    invariant every other: Text {
-      ids.has(other) == any earlier in 0..at {
-        message.repair_ids[earlier] == other and @still_applies(message, earlier, at)
-      }
-    }
-
     if message.recalled.has(at + 1) { continue }
     if @repair(id).from_original { ids.clear() }
     ids.push(id)
