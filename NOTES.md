@@ -40,6 +40,7 @@
 - An attempt is `taken` from its first lease until a worker reports, even if the lease has run out or its reply was lost. Later attempts don't change its outcome.
 - A recall needs no claim, changes none, and can't be undone. Only the first recall of a repair is recorded, even if it found nothing waiting.
 - A recalled message isn't an arrival, so no automatic repair runs on it then, and it isn't added to a preview that's already saved.
+- A repair's list shows each message's status and group as they are now, beside the outcome of that repair's attempt. An empty `?outcome=` keeps them all.
 - Turning on a recalled repair gets `not_claimed` or `wrong_repair` if one of those applies, and otherwise `recalled`.
 - Only a message's latest receipt is honored. It still works after five minutes, until another worker takes the message.
 - A null or a blank text counts as missing, and for a required field so does an empty list. A required field with `each` doesn't require the list itself.

@@ -39,6 +39,57 @@ lease=$(api $worker POST /leases | jq '.leases[0]')
 api $worker POST /messages/$(echo "$lease" | jq -r .message)/accept --json "$(echo "$lease" | jq '{receipt}')"
 ```
 
+## Taking back a wrong repair
+Say that a repair converted pounds as ounces, so 10 lb went back as 0.283 kg. Carrying on from above:
+
+```sh
+for n in 2 3 4; do
+  heavy=$(api $worker POST /messages --json '{"sender": "acme", "reference": "PO-'$n'",
+    "body": "{\"postcode\": \"N1\", \"weight\": 10, \"unit\": \"kg\"}", "errors": [{"code": "heavy"}]}' | jq -r .group)
+done
+api $agent PUT /groups/$heavy/claim
+wrong=$(api $agent POST /groups/$heavy/previews --json '{"rules": [
+  {"op": "convert", "field": "/weight", "from": "oz", "to": "kg"}]}' | jq -r .id)
+api $agent POST /previews/$wrong/release
+
+# Before anyone notices, a worker ships one order and rejects another.
+leases=$(api $worker POST '/leases?limit=2' | jq .leases)
+api $worker POST /messages/$(echo "$leases" | jq -r '.[0].message')/accept --json "$(echo "$leases" | jq '.[0] | {receipt}')"
+light=$(api $worker POST /messages/$(echo "$leases" | jq -r '.[1].message')/reject \
+  --json "$(echo "$leases" | jq '.[1] | {receipt, errors: [{code: "light"}]}')" | jq -r .group)
+
+# 1. Recall it. This gives {"waiting":0,"taken":0,"accepted":1,"rejected":1,"recalled":1}.
+api $agent POST /repairs/$wrong/recall | jq .outcomes
+
+# 2. See which orders have shipped, and which still may. Those have to be put right elsewhere.
+api $agent GET "/repairs/$wrong/messages?outcome=accepted"
+api $agent GET "/repairs/$wrong/messages?outcome=taken"
+
+# 3. The recalled order is back in its group with a weight of 10, so repair it as usual.
+right='[{"op": "convert", "field": "/weight", "from": "lb", "to": "kg"}]'
+redo=$(api $agent POST /groups/$heavy/previews --json '{"rules": '"$right"'}' | jq -r .id)
+api $agent POST /previews/$redo/release
+
+# 4. The rejected one still weighs 0.283, which that rule would make 0.128. From its original, it's 4.536.
+api $agent PUT /groups/$light/claim
+fresh=$(api $agent POST /groups/$light/previews --json '{"from_original": true, "rules": '"$right"'}' | jq -r .id)
+api $agent GET /previews/$fresh | jq '.results[] | {changes, drops}'
+api $agent POST /previews/$fresh/release
+```
+
+| An attempt's `outcome` | Means | After a recall |
+|-|-|-|
+| `waiting` | No worker has ever leased it | It's `recalled` |
+| `taken` | It's been leased, with no report yet | It may have shipped, so it carries on, and is offered again if its lease runs out |
+| `accepted`, `rejected` | A worker has reported | It stays as it is |
+| `recalled` | Its message was parked again, with the body and errors that it had before | It stays in the history, and counts in `attempts` |
+
+A recall also turns the repair off if it's automatic, and turning it on again gets 409 `recalled`. No automatic repair runs on a version that's built on a recalled repair. Other repairs' attempts are left alone, so if one was released on top of the wrong repair, recall that too.
+
+**Read `drops` before you release a fresh start.** It lists the repairs that the message's current version is built on, oldest first. All of their work is lost, so repeat the rules that were right. Recalling a fresh start brings back the version that it replaced.
+
+A recall is all or nothing. With the longest senders and references, 10,000 attempts took about 0.15 s and 100,000 under 2 s, while other writes waited. At 150,000 it needed more than a request's memory, got 413 and changed nothing. Turning the automatic repair off still works then.
+
 ## Routes
 | Who | Route | What it does |
 |-|-|-|
@@ -50,10 +101,12 @@ api $worker POST /messages/$(echo "$lease" | jq -r .message)/accept --json "$(ec
 | Worker | `POST /messages/:id/reject` | Reports a failure, with the `receipt` and new `errors`. The message is parked again |
 | Agent | `GET /groups`, `GET /groups/:id` | Shows groups. The list takes `?sender=` and `?include_empty=true` |
 | Agent | `GET /groups/:id/messages` | Lists a group's parked messages |
-| Agent | `GET /messages/:id`, `GET /messages/:id/attempts` | Shows a message with its original, and every version that was released |
+| Agent | `GET /messages/:id`, `GET /messages/:id/attempts` | Shows a message with its original, and every version that was released, with its `outcome` |
 | Agent | `PUT /groups/:id/claim`, `DELETE` | Claims a group for an hour, or renews the claim, or gives it up |
-| Agent | `POST /groups/:id/previews`, `GET /previews/:id` | Tries `rules` on the group. If the reply has a `next`, send that as `after` to preview the rest |
-| Agent | `POST /previews/:id/release`, `GET /repairs/:id` | Releases the messages that passed. The preview becomes a repair, with the same id |
+| Agent | `POST /groups/:id/previews`, `GET /previews/:id` | Tries `rules` on the group's messages, or with `from_original` on their originals. If the reply has a `next`, send that as `after` to preview the rest |
+| Agent | `POST /previews/:id/release` | Releases the messages that passed. The preview becomes a repair, with the same id |
+| Agent | `GET /repairs/:id`, `GET /repairs/:id/messages` | Shows a repair with its `outcomes`, and the messages that it sent back. The list takes `?outcome=` |
+| Agent | `POST /repairs/:id/recall` | Parks the repair's `waiting` messages again, and needs no claim. The repair then shows `recalled_by` and `recalled_at` |
 | Agent | `PUT /groups/:id/automatic`, `DELETE` | Applies the released `repair` to the group's later arrivals, or stops that |
 
 A list takes `?limit=`, and `?from=` with the last page's `next`. A refusal looks like `{"error": "not_claimed", "message": "…"}`. A write can be retried under an `Idempotency-Key` header, though if its reply was very large the retry gets `already_done`. A worker that doesn't report in time has its message offered again, so workers must not ship the same sender and reference twice.
@@ -103,18 +156,21 @@ The proofs take the store's word for what it saves, and cover the requests that 
 - Each version that an agent releases is, byte for byte, the one saved as passing in their preview, and a saved preview never changes. They hold the claim on the group that the message is in, and the required fields haven't changed since the preview.
 - A repair, automatic or not, only makes new versions of its own sender's messages. That rests on a check made for every message, which stops the request if the senders differ.
 - A message is only repaired automatically as it arrives, by the repair that's turned on for its sender and fault. Only the holder of the group's claim turns one on, and it stops when their key is revoked. That rests on checks, made for every arrival, that the group has that fault and the repair is that group's.
-- An automatic repair never does the same kind of thing to the same pointer as any of the message's earlier repairs, even with another unit field or other settings. A repair is saved with the rules that were previewed.
+- An automatic repair never does the same kind of thing to the same pointer as any of the message's earlier repairs, even with another unit field or other settings, and even if that one was recalled or dropped. A repair is saved with the rules that were previewed.
 - Nobody can take or end another agent's claim while it's live, except by revoking their key.
-- Each new version is due for the workers at once, and is never put off for more than five minutes at a time. It stays released until it's accepted or its rejection is saved, and an accepted message never changes.
+- Each new version is due for the workers at once, and is never put off for more than five minutes at a time. It stays released until it's accepted or recalled or its rejection is saved, and an accepted message never changes.
+- An attempt is only recalled if its repair is, and no worker has ever leased it. Its message is parked in that repair's group with its history, and the recall is never undone.
+- No automatic repair runs on a version that's built on a recalled repair, and one with `from_original` only runs on a message that has had no attempt. That a recalled repair doesn't run itself rests on a check made for every arrival.
 
-**Proved for every route, but not checked as the server runs:** each version that goes back, automatically or not, is what its repair's rules make of the message's previous version, and passed with the fields that are required at that moment. This takes for granted that each saved preview is what this build would have made, so it doesn't cover a server that still holds one from a build that repaired differently. It also rests on a check, made as a preview is saved, that it was drafted from the stored messages and fields.
+**Proved for every route, but not checked as the server runs:** each version that goes back, automatically or not, is what its repair's rules make of the message's last version that wasn't recalled, or with `from_original` of its original, and passed with the fields that are required at that moment. This takes for granted that each saved preview is what this build would have made, so it doesn't cover a server that still holds one from a build that repaired differently. It also rests on a check, made as a preview is saved, that it was drafted from the stored messages and fields.
 
 **Proved of single functions:**
 - A message that passes has every required field, of the right kind and among the allowed values. Finding a field by its pointer is only tested.
-- Every difference between a message that passes and its previous version is listed, under its own pointer and with both values. That nothing else is listed is only tested.
+- Every difference between a message that passes and the version that the repair started from is listed, under its own pointer and with both values. That nothing else is listed is only tested.
 - A preview has a result for each saved entry and no other, and one that passed has the saved body and changes.
 - A release which succeeds leaves no passing message behind.
-- A lease is of a released message, and has its sender, its reference and its latest version. No message that's due is left out unless the limit is reached, and the route replies with just those leases.
+- A repair's first recall, if it succeeds, leaves none of its attempts waiting.
+- A lease is of a released message, and has its sender, its reference and its latest attempt, which wasn't recalled. No message that's due is left out unless the limit is reached, and the route replies with just those leases.
 - A fault has the codes and fields of a message's errors, and no others.
 
 **Only tested:**
@@ -123,9 +179,10 @@ The proofs take the store's word for what it saves, and cover the requests that 
 - That an order's unit isn't changed over items which were left alone for want of their own.
 - That once a repair has converted a measurement, it only converts it again from the unit that it's now in. That's checked at every conversion, but following the measurement through renames is only tested.
 - That a measurement which an earlier repair converted isn't converted automatically under a new name.
+- The outcomes that are counted and listed, a preview's `drops`, the body and errors that a recalled message shows, and that a recall turns its automatic repair off.
 - That a valid request is accepted, and that an automatic repair does run when it may.
 - That the routes send the preview as it was built, how replies are written as JSON, and all other replies.
 - That the same errors in another order are the same fault, that an admin's new list becomes the current one, and that only the latest receipt is honored.
 - Who may call each route, simultaneous requests, and crashes and disk faults.
 
-src/model.tests compares the server with a plain model, src/measurements.tests and src/order_units.tests do that for conversions, and test/run.stet sends the built server its largest inputs. To read the code, start with src/state.stet and src/invariants.stet.
+src/model.tests compares the server with a plain model, src/measurements.tests and src/order_units.tests do that for conversions, src/state.tests opens data that was stored before there were recalls, and test/run.stet sends the built server its largest inputs. To read the code, start with src/state.stet and src/invariants.stet.
