@@ -5,7 +5,7 @@ import server/scenarios { Reply, TestClient, move_clock }
 import ./scenes {
   accept_lease, admin, agent, automate, claim_group, Desk, issue_key, lease_one, Mistake, open_desk,
   park, preview, preview_from_original, recall_repair, reject_lease, release_preview,
-  release_wrong_rule, rename_zip, with_server, worker,
+  release_wrong_rule, with_server, worker,
 }
 
 with scenarios
@@ -31,8 +31,7 @@ fn set_up(name: Str) -> Customer {
   _ = park(mill, name, "2", `{"zip":"N2"}`)
   _ = accept_lease(mill, lease_one(mill))
   _ = reject_lease(mill, lease_one(mill))
-  _ = preview_from_original(ann, group, rename_zip)
-  _ = preview(ann, group, one_of_each_rule.join(","))
+  _ = preview_from_original(ann, group, one_of_each_rule.join(","))
 
   (former, former_id) = issue_key("{name}4", "agent")
   _ = admin().delete("/keys/{former_id}")
