@@ -1,7 +1,7 @@
 # Notes
 
 ## Open questions about the spec
-- Should a conversion that was recalled or dropped also bar one under a new name? Say that converting `/wt` is recalled, and `/wt` is then renamed to `/weight`. Today an automatic repair may convert `/weight`, since that weight is still as it was sent, and the ticket only bars the same pointer.
+None.
 
 ## What must always hold
 1. The original of a message is never changed or lost.
@@ -16,11 +16,13 @@
 10. No worker ever gets a recalled attempt, and one that a worker has leased is never recalled, even if both are asked for at once.
 11. A recall takes back all of its repair's waiting attempts at once, and no others. That repair never sends a message back again.
 12. No automatic repair runs on a version that's built on a recalled repair.
+13. A message that goes back when a backlog is cleared has the required fields, and its attempt lists every change.
+14. A call to turn a repair on that's refused sends nothing back and turns nothing on.
 
 ## Other rules
-- Nothing is automatic unless an agent who has released a repair has it applied to the messages that later arrive in that group.
+- Nothing is automatic unless an agent who has released a repair has it applied to the messages that later arrive in that group, and with `include_parked` to those already there.
 - A repair is a list of rules. Two rules are the same if they do the same kind of thing to the same field, whatever their other settings and whoever wrote them. A converted measurement is still the same field after it, or what holds it, is renamed. So a weight isn't converted a second time just because the rounding or its name differs.
-- Every rule that a message was ever released with bars the same kind of rule on the same pointer from running automatically, even if it was recalled or dropped. A converted measurement is only followed through the repairs that the current version is built on.
+- Every rule that a message was ever released with bars the same kind of rule on the same pointer from running automatically, even if it was recalled or dropped. A converted measurement is only followed through the repairs that the current version is built on. So if converting `/wt` is recalled and `/wt` is then renamed to `/weight`, an automatic repair may convert `/weight`, which is still as it was sent.
 - A version is built on the repairs that led to it from the original. That leaves out recalled attempts, and all before the last fresh start that wasn't itself recalled. A recalled repair still counts in a message that a worker had already leased.
 - Unless it's `from_original`, a second repair starts from the version that last failed, since that's what the new errors describe. It believes that version's units, and takes none from the original. So a size that the first repair forgot has to be converted without a unit field.
 - An admin sets one list of required fields, for all senders.
@@ -34,12 +36,14 @@
 - There are no previews until an admin has set the required fields. A preview can't be released once they've changed, or if one of its passing messages has been released since, even if that was then recalled.
 - A preview's `drops` are as they were when it was made, and a result that failed has them too.
 - A message that passes is released even if the repair didn't change it, unless the repair is automatic.
-- Turning on an automatic repair takes the claim, and doesn't touch messages that are already parked. It runs even while the group is claimed, and any agent can turn it off.
+- Turning on an automatic repair takes the claim, and only touches messages that are already parked if it has `include_parked`. It runs even while the group is claimed, and any agent can turn it off.
+- Clearing a backlog is an automatic repair in all of these notes, so a parked message goes back just if it would as an arrival. It's a release too, so a saved preview in which that message passed is then out of date.
+- Each call that clears a backlog, even with `after`, takes the claim and turns the repair on in its caller's name.
 - An automatic repair with `from_original` only runs on a message that has had no attempt, not even a recalled one.
 - An agent may put a message through the same rule again by hand, after seeing the preview, and may repair a version that's built on a recalled repair.
 - An attempt is `taken` from its first lease until a worker reports, even if the lease has run out or its reply was lost. Later attempts don't change its outcome.
 - A recall needs no claim, changes none, and can't be undone. Only the first recall of a repair is recorded, even if it found nothing waiting.
-- A recalled message isn't an arrival, so no automatic repair runs on it then, and it isn't added to a preview that's already saved.
+- A recalled message isn't an arrival, so no automatic repair runs on it then, and it isn't added to a preview that's already saved. Clearing its group's backlog later does try it.
 - A repair's list shows each message's status and group as they are now, beside the outcome of that repair's attempt. An empty `?outcome=` keeps them all.
 - Turning on a recalled repair gets `not_claimed` or `wrong_repair` if one of those applies, and otherwise `recalled`.
 - Only a message's latest receipt is honored. It still works after five minutes, until another worker takes the message.
