@@ -182,15 +182,24 @@ pub fn automates_by_order(before: State, after: State, user_id: Str, time: Momen
 }
 
 // An automatic attempt is of a message that has just been rejected, by the repair that's turned on
-// for its sender and that fault. It never passes through the group in what's saved.
-pub fn only_automates_arrivals(before: State, after: State) -> Bool {
+// for its sender and that fault. Such an arrival never passes through the group in what's saved.
+// Or else it was parked in that repair's group, whose holder is making this change, and has the
+// repair on in their own name.
+pub fn only_automates_as_ordered(before: State, after: State, user_id: Str, time: Moment) -> Bool {
   after.attempts.all_changes(before.attempts, ((message_id, number), _, now) => {
     attempt = now else return true
     if not attempt.is_automatic { return true }
-    if before.messages.get(message_id)?.status is some(:parked(_)) { return false }
 
     repair = before.repairs.get(attempt.repair_id) else return false
     group = before.groups.get(repair.group_id) else return false
+    if before.messages.get(message_id)?.status is some(:parked(group_id)) {
+      order = after.groups.get(group_id)?.last_automation else return false
+      return group_id == repair.group_id
+        and order.repair_id == attempt.repair_id
+        and order.agent_id == user_id
+        and before.live_claim(group, time)?.agent_id == some(user_id)
+    }
+
     rejection = after.rejection(message_id, number - 1) else return false
     before.live_automation(group)?.repair_id == some(attempt.repair_id)
       and after.messages.get(message_id)?.sender == some(group.sender)

@@ -246,6 +246,10 @@ fn automated_state(rules: Rules = renaming("/c")) -> State {
 fn fail_again(edit state: State, code: Str = "bad") {
   errors: List<WorkerError> = [WorkerError { code, field: none, detail: none }]
   state.rejections.insert(("m", 1), Rejection { errors, at: now })
+  repair_automatically(edit state)
+}
+
+fn repair_automatically(edit state: State) {
   repaired = Repaired { body: "again", changes: [] }
   attempt = Attempt { repair_id: "q", repaired, at: now, is_automatic: true }
   releases.send_back(edit state, "m", state.message("m"), attempt)
@@ -271,11 +275,12 @@ test "no rule is repeated automatically, and a message's history can't be forgot
   })
 }
 
-const not_an_arrival = "only an arrival is repaired automatically, by its group's repair"
+const not_ordered =
+  "only an arrival or a holder's backlog is repaired automatically, by its group's repair"
 
 test "an automatic repair has to be on, for the fault that the message has just arrived with" {
   var before = automated_state()
-  expect broken_rule(before, state => fail_again(edit state, "other")) == not_an_arrival
+  expect broken_rule(before, state => fail_again(edit state, "other")) == not_ordered
 
   match each(0..4) {
     0 => set_automation(edit before, "acme", none)
@@ -284,7 +289,31 @@ test "an automatic repair has to be on, for the fault that the message has just 
     else => set_status(edit before, :parked("acme"))
   }
 
-  expect broken_rule(before, state => fail_again(edit state)) == not_an_arrival
+  expect broken_rule(before, state => fail_again(edit state)) == not_ordered
+}
+
+// The sample message is parked again in this group. Ann holds it, and has "q" on for it.
+fn backlog_state(group_id: Str = "acme") -> State {
+  var state = automated_state()
+  state.groups.put(group_id, state.group("acme"))
+  set_automation(edit state, group_id, Automation { repair_id: "q", agent_id: "ann" })
+  set_status(edit state, :parked(group_id))
+  state
+}
+
+test "only its group's holder repairs a parked message automatically, with the repair on" {
+  expect is_allowed_from(backlog_state(), repair_automatically)
+  expect broken_rule(backlog_state(), repair_automatically, "bo") == not_ordered
+  expect broken_rule(backlog_state("other"), repair_automatically) == not_ordered
+
+  var before = backlog_state()
+  match each(0..3) {
+    0 => set_automation(edit before, "acme", none)
+    1 => set_automation(edit before, "acme", Automation { repair_id: "p", agent_id: "ann" })
+    else => set_claim(edit before, "acme", each(none, some(held_by("bo"))))
+  }
+
+  expect broken_rule(before, repair_automatically) == not_ordered
 }
 
 test "only a group's holder turns on a repair, and only one of that group's" {

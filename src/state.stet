@@ -440,11 +440,11 @@ pub State is saved_state.Stored {
     )
     proved require kept_orders
 
-    kept_arrivals = tx.keeps_rule(
-      "only an arrival is repaired automatically, by its group's repair",
-      invariants.only_automates_arrivals(before, after),
+    kept_automation = tx.keeps_rule(
+      "only an arrival or a holder's backlog is repaired automatically, by its group's repair",
+      invariants.only_automates_as_ordered(before, after, tx.user_id, tx.now),
     )
-    proved require kept_arrivals
+    proved require kept_automation
 
     kept_fields = tx.keeps_rule(
       "a release was checked against the current required fields",
