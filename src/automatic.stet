@@ -1,11 +1,12 @@
-// Applying a released repair to the messages that later arrive in its group.
+// Applying a released repair to the messages that later arrive in its group, and if its agent asks,
+// to those that are already there.
 import error
 import server/saved_state { Tx }
 import ./claims
 import ./releases
 import ./repair_rules
 import ./state { Attempt, Automation, Message, Repair, State }
-import ./trials
+import ./trials { Repaired }
 
 // An automatic repair runs inside the change that parks its message. That change would fail if it
 // took too long, so harder work is left to an agent.
@@ -39,21 +40,45 @@ pub fn try_repair(edit state: State, id: Str, now: Moment) {
   message = state.message(id)
   :parked(group_id) = message.status else panic("it has just been parked")
   repair_id = state.live_automation(state.group(group_id))?.repair_id else return
+  repaired = fix(state, id, message, repair_id) else return
+  attempt = Attempt { repair_id, repaired, at: now, is_automatic: true }
+  releases.send_back(edit state, id, message, attempt)
+}
+
+// Turns the repair on, and sends back each of the group's parked messages that it would if they
+// arrived now. Returns how many that was.
+pub fn clear_backlog(edit state: State, tx: Tx, group_id: Str, repair_id: Str) -> Size {
+  turn_on(edit state, tx, group_id, repair_id)
+  var sent_back = 0
+  for id in state.messages.all_with_key(it => it.group, group_id).keys() {
+    message = state.message(id)
+    repaired = fix(state, id, message, repair_id) else continue
+    attempt = Attempt { repair_id, repaired, at: tx.now, is_automatic: true }
+    releases.send_back(edit state, id, message, attempt)
+    sent_back += 1
+  }
+
+  sent_back
+}
+
+// What its group's automatic repair makes of a parked message, or none if it has to stay parked.
+fn fix(state: State, id: Str, message: Message, repair_id: Str) -> Repaired? {
   repair = state.repair(repair_id)
-  if repair.group_id != group_id { panic("a repair is only turned on for its own group") }
+  if message.status != :parked(repair.group_id) {
+    panic("a repair is only turned on for its own group")
+  }
+
   if repair.sender != message.sender { panic("a group holds one sender's messages") }
   if state.recalls.has(repair_id) { panic("a recall turns its repair off") }
-  if not may_run(state, message, repair) { return }
+  if not may_run(state, message, repair) { return none }
 
   required_fields = state.required_fields() else panic("the repair's preview needed them")
   body = state.current_body(id, message)
-  if trials.effort(body, repair.rules, required_fields) > max_effort { return }
+  if trials.effort(body, repair.rules, required_fields) > max_effort { return none }
 
-  :passed(repaired) = trials.run(body, repair.rules, required_fields) else return
-  if repaired.changes.is_empty() { return }  // It would only be rejected again.
-
-  attempt = Attempt { repair_id, repaired, at: now, is_automatic: true }
-  releases.send_back(edit state, id, message, attempt)
+  :passed(repaired) = trials.run(body, repair.rules, required_fields) else return none
+  if repaired.changes.is_empty() { return none }  // It would only be rejected again.
+  repaired
 }
 
 // Whether the message's history lets this repair run on it unattended.

@@ -1,10 +1,11 @@
 import json
-import server/scenarios { TestClient, kill, start }
+import server/scenarios { Reply, TestClient, kill, start }
 import ./sample_rules { by_order_unit, convert, fill_in, in_each, rename }
 import ./scenes {
-  accept_lease, admin, agent, automate, claim_group, Desk, lease_one, open_desk, park, preview,
-  preview_from_original, recall_repair, reject_lease, release_preview, release_rules, rename_zip,
-  require_field, right_rule, with_server, wrong_rule,
+  accept_lease, admin, agent, automate, Backlog, build_backlog, claim_group, clear_group, counts,
+  Desk, lease_one, open_desk, outcomes, park, preview, preview_from_original, recall_repair,
+  reject_lease, release_preview, release_rules, rename_zip, require_field, right_rule, with_server,
+  wrong_rule,
 }
 
 with scenarios
@@ -335,6 +336,107 @@ test "an automatic repair runs unless it converts a weight a second time, under 
 
       expect arrival.text_at("status") == "released"
       arrival = reject_lease(desk.mill, lease_one(desk.mill), "fault {at + 1}")
+    }
+  })
+}
+
+// ## Clearing a backlog
+
+test "clearing sends back what the repair fixes, as its automatic attempts, and leaves it on" {
+  with_server(() => {
+    Backlog { ann, mill, group, repair, fixable, leeds } = build_backlog()
+    cleared = clear_group(ann, group, repair)
+    expect cleared.status() == 200 and not cleared.contains("next")
+    expect cleared.int_at("sent_back") == 3 and cleared.int_at("parked") == 1
+    expect cleared.text_at("automatic.repair") == repair
+    expect outcomes(ann, repair) == counts(waiting: 3, accepted: 1)
+
+    kill()
+    start([])
+    listed = ann.get("/repairs/{repair}/messages?outcome=waiting")
+    leased = mill.post("/leases", "")
+    expect leased.int_at("leases.size") == 3
+    for at, id in fixable {
+      expect listed.text_at("items.{at}.id") == id and leased.text_at("leases.{at}.message") == id
+      expect leased.text_at("leases.{at}.body") == `{"postcode":"N1"}`
+      expect leased.int_at("leases.{at}.attempt") == 1
+      attempts = ann.get("/messages/{id}/attempts")
+      expect attempts.json_at("items.0.is_automatic") == "true"
+      expect attempts.json_at("items.0.changes")
+        == `[{"field":"/zip","before":"N1"},{"field":"/postcode","after":"N1"}]`
+    }
+
+    expect ann.get("/messages/{leeds}").int_at("attempts") == 0
+    expect park(mill, "acme", "6", `{"zip":"E2"}`).text_at("status") == "released"
+  })
+}
+
+// Turns the repair on, with this JSON as its `include_parked`.
+fn automate_with(by: TestClient, group: Str, repair: Str, include_parked: Str) -> Reply {
+  sent = json.object().put("repair", repair).raw("include_parked", include_parked)
+  by.put("/groups/{group}/automatic", sent.finish())
+}
+
+test "only include_parked touches the backlog, even if the repair is already on" {
+  with_server(() => {
+    Backlog { ann, group, repair, .. } = build_backlog()
+    for reply in [automate(ann, group, repair), automate_with(ann, group, repair, "false")] {
+      expect reply.int_at("sent_back") == 0 and reply.int_at("parked") == 4
+      expect reply.text_at("automatic.repair") == repair
+    }
+
+    expect clear_group(ann, group, repair).int_at("sent_back") == 3
+    expect clear_group(ann, group, repair).int_at("sent_back") == 0
+  })
+}
+
+test "clearing leaves what the repair doesn't change or can't read, and other groups" {
+  with_server(() => {
+    Backlog { ann, mill, group, repair, leeds, .. } = build_backlog()
+    others = [
+      park(mill, "acme", "6", `{"postcode":"N1"}`),
+      park(mill, "acme", "7", "<order/>"),
+      park(mill, "globex", "1", `{"zip":"N1"}`),
+      park(mill, "acme", "8", `{"zip":"N1"}`, "other"),
+    ]
+
+    ids = others.map(parked => parked.text_at("id")) + [leeds]
+    before = ids.map(id => ann.get("/messages/{id}").body)
+    cleared = clear_group(ann, group, repair)
+    expect cleared.int_at("sent_back") == 3 and cleared.int_at("parked") == 3
+    expect ids.map(id => ann.get("/messages/{id}").body) == before
+  })
+}
+
+test "a refused clearing sends nothing back and turns nothing on" {
+  with_server(() => {
+    Backlog { ann, mill, group, repair, .. } = build_backlog()
+    foreign = park(mill, "globex", "1", `{"zip":"N1"}`).text_at("group")
+    unclaimed = clear_group(agent("bob"), group, repair)
+    expect unclaimed.status() == 409 and unclaimed.text_at("error") == "not_claimed"
+    wrong = clear_group(ann, group, release_rules(ann, foreign, rename_zip))
+    expect wrong.status() == 409 and wrong.text_at("error") == "wrong_repair"
+    expect clear_group(ann, "unknown", repair).status() == 404
+    expect automate_with(ann, group, repair, `"yes"`).status() == 400
+
+    shown = ann.get("/groups/{group}")
+    expect shown.int_at("parked") == 4 and not shown.contains("automatic")
+  })
+}
+
+test "a cleared backlog is recalled with its repair" {
+  with_server(() => {
+    Backlog { ann, mill, group, repair, fixable, .. } = build_backlog()
+    _ = clear_group(ann, group, repair)
+    _ = lease_one(mill)
+    expect recall_repair(agent("bob"), repair).json_at("outcomes")
+      == counts(taken: 1, accepted: 1, recalled: 2)
+
+    refused = clear_group(ann, group, repair)
+    expect refused.status() == 409 and refused.text_at("error") == "recalled"
+    for id in fixable[1..] {
+      shown = ann.get("/messages/{id}")
+      expect shown.text_at("group") == group and shown.text_at("body") == `{"zip":"N1"}`
     }
   })
 }

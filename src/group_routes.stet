@@ -1,5 +1,6 @@
 // The routes by which agents find groups of parked messages, claim them and automate their repair.
 import error
+import format
 import json { Json }
 import server/http { Request, Response }
 import server/verbs { Verbs }
@@ -91,12 +92,20 @@ fn give_up_claim(agent: Agent, request: Request, id: Str) -> Response {
   })
 }
 
-data ChosenRepair is Json { repair: Text }
+data ChosenRepair is Json { repair: Text, include_parked: Bool = false }
+data TurnedOnView is Json { group: format.Flat<GroupView>, sent_back: Int }
 
 fn turn_on_automatic(agent: Agent, request: Request, id: Str, chosen: ChosenRepair) -> Response {
   database.write(request, agent.caller, (state, tx) => {
-    automatic.turn_on(edit state, tx, id, chosen.repair)
-    http.json_of(200, view(state, id, state.group(id), tx.now))
+    sent_back = if chosen.include_parked {
+      automatic.clear_backlog(edit state, tx, id, chosen.repair)
+    } else {
+      automatic.turn_on(edit state, tx, id, chosen.repair)
+      0
+    }
+
+    group = format.Flat(view(state, id, state.group(id), tx.now))
+    http.json_of(200, TurnedOnView { group, sent_back })
   })
 }
 

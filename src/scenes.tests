@@ -92,8 +92,35 @@ pub fn automate(by: TestClient, group: Str, repair: Str) -> Reply {
   by.put("/groups/{group}/automatic", json.object().put("repair", repair).finish())
 }
 
+pub fn clear_group(by: TestClient, group: Str, repair: Str) -> Reply {
+  sent = json.object().put("repair", repair).put("include_parked", true)
+  by.put("/groups/{group}/automatic", sent.finish())
+}
+
 pub fn recall_repair(by: TestClient, repair: Str) -> Reply {
   by.post("/repairs/{repair}/recall", "")
+}
+
+// ## A backlog
+
+// Ann has released `rename_zip` on her group's first message, which a worker has accepted. Since
+// then, three messages that it fixes have been parked there, and one from Leeds that it doesn't.
+pub data Backlog {
+  ann: TestClient,
+  mill: TestClient,
+  group: Text,
+  repair: Text,
+  fixable: List<Text>,
+  leeds: Text,
+}
+
+pub fn build_backlog() -> Backlog {
+  Desk { ann, mill, group, .. } = open_desk()
+  repair = release_preview(ann, preview(ann, group)).text_at("repair")
+  expect accept_lease(mill, lease_one(mill)).status() == 200
+  fixable = [2, 3, 4].map(n => park(mill, "acme", "{n}", `{"zip":"N1"}`).text_at("id"))
+  leeds = park(mill, "acme", "5", `{"city":"Leeds"}`).text_at("id")
+  Backlog { ann, mill, group, repair, fixable, leeds }
 }
 
 // ## A wrong repair
