@@ -67,4 +67,5 @@ None.
 - A message can't be repaired if it repeats a field's name, has half a surrogate pair or is over 100 levels deep.
 - An original can be 64 KiB and have 100 errors, and a repaired message can be 128 KiB. A repair has 1 to 50 rules, and there can be 100 required fields.
 - A preview takes the oldest 500 messages, or fewer if they come to 2 MiB with their results or would take more than a few seconds.
+- A call that clears a backlog stops once it has tried 20,000 messages, sent back 32 MiB with their changes, or worked for 3 seconds. It always tries at least one, and may have a `next` with a `sent_back` of 0.
 - A message isn't repaired automatically if its size, times the number of rules and of required fields with `each`, is over 1 MiB. Its size counts 8 bytes for each field that a rule with `each` could add to each of its objects, up to 128 KiB in all.

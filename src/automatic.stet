@@ -45,20 +45,41 @@ pub fn try_repair(edit state: State, id: Str, now: Moment) {
   releases.send_back(edit state, id, message, attempt)
 }
 
-// Turns the repair on, and sends back each of the group's parked messages that it would if they
-// arrived now. Returns how many that was.
-pub fn clear_backlog(edit state: State, tx: Tx, group_id: Str, repair_id: Str) -> Size {
+// Clearing a backlog is one change, so it stops at whichever of these it reaches first. The first
+// two keep it within a request's memory. The last is for the other writers, who wait meanwhile.
+data Budget { messages: Size = 20_000, bytes: Size = 32 << 20, time: Duration = 3s }
+
+// If it stopped early, `next` is the last message that it tried.
+pub data Cleared { sent_back: Size = 0, next: Text? = none }
+
+// Turns the repair on, and sends back each parked message that it would as an arrival. It starts
+// from the group's oldest, or from the one that follows the message `after`.
+pub fn clear_backlog(
+  edit state: State,
+  tx: Tx,
+  group_id: Str,
+  repair_id: Str,
+  after: Text?,
+  budget: Budget = Budget {},
+) -> Cleared {
   turn_on(edit state, tx, group_id, repair_id)
-  var sent_back = 0
-  for id in state.messages.all_with_key(it => it.group, group_id).keys() {
+  deadline = Clock.monotonic() + budget.time
+  parked = state.messages.all_with_key(it => it.group, group_id).after(after else "")
+  ids = parked.limit(budget.messages + 1).keys()
+  var sent_back = 0, bytes = 0
+  for done, id in ids {
+    is_spent = done >= budget.messages or bytes >= budget.bytes or Clock.monotonic() >= deadline
+    if done > 0 and is_spent { return Cleared { sent_back, next: ids[done - 1] } }
+
     message = state.message(id)
     repaired = fix(state, id, message, repair_id) else continue
+    bytes += repaired.size() + message.repair_ids.sum(earlier_id => earlier_id.size)
     attempt = Attempt { repair_id, repaired, at: tx.now, is_automatic: true }
     releases.send_back(edit state, id, message, attempt)
     sent_back += 1
   }
 
-  sent_back
+  Cleared { sent_back }
 }
 
 // What its group's automatic repair makes of a parked message, or none if it has to stay parked.

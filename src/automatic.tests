@@ -1,5 +1,11 @@
 import json
+import server/saved_state
 import server/scenarios { Reply, TestClient, kill, start }
+import ./faults { WorkerError }
+import ./parking { NewMessage }
+import ./repair_rules { Rename }
+import ./required { RequiredField }
+import ./state { Key, Requirements }
 import ./sample_rules { by_order_unit, convert, fill_in, in_each, rename }
 import ./scenes {
   accept_lease, admin, agent, automate, Backlog, build_backlog, claim_group, clear_group, counts,
@@ -410,7 +416,7 @@ test "clearing leaves what the repair doesn't change or can't read, and other gr
 
 test "a refused clearing sends nothing back and turns nothing on" {
   with_server(() => {
-    Backlog { ann, mill, group, repair, .. } = build_backlog()
+    Backlog { ann, mill, group, repair, leeds, .. } = build_backlog()
     foreign = park(mill, "globex", "1", `{"zip":"N1"}`).text_at("group")
     unclaimed = clear_group(agent("bob"), group, repair)
     expect unclaimed.status() == 409 and unclaimed.text_at("error") == "not_claimed"
@@ -418,6 +424,10 @@ test "a refused clearing sends nothing back and turns nothing on" {
     expect wrong.status() == 409 and wrong.text_at("error") == "wrong_repair"
     expect clear_group(ann, "unknown", repair).status() == 404
     expect automate_with(ann, group, repair, `"yes"`).status() == 400
+    carrying_on = json.object().put("repair", repair).put("after", leeds)
+    for sent in [carrying_on, carrying_on.put("include_parked", false)] {
+      expect ann.put("/groups/{group}/automatic", sent.finish()).status() == 400
+    }
 
     shown = ann.get("/groups/{group}")
     expect shown.int_at("parked") == 4 and not shown.contains("automatic")
@@ -439,4 +449,73 @@ test "a cleared backlog is recalled with its repair" {
       expect shown.text_at("group") == group and shown.text_at("body") == `{"zip":"N1"}`
     }
   })
+}
+
+// ## Stopping early
+
+test "clearing carries on from the message that follows `after`" {
+  with_server(() => {
+    Backlog { ann, group, repair, fixable, leeds, .. } = build_backlog()
+    expect clear_group(ann, group, repair, leeds).int_at("sent_back") == 0
+    expect clear_group(ann, group, repair, fixable[0]).int_at("sent_back") == 2
+    expect ann.get("/messages/{fixable[0]}").text_at("status") == "parked"
+  })
+}
+
+// Parks these messages in Ann's group, whose repair "r" renames /zip. Returns its id, and theirs.
+fn store_backlog(edit state: State, edit tx: Tx, bodies: [Text]) -> (Text, List<Text>) {
+  state.keys.insert("ann", Key { name: "ann", role: :agent, hash: "ann" })
+  postcode = RequiredField { each: none, field: "/postcode", kind: none, one_of: none }
+  state.requirements.insert(1, Requirements { fields: [postcode] })
+  errors: List<WorkerError> = [WorkerError { code: "bad", field: none, detail: none }]
+  group_id = parking.group_for(edit state, edit tx, "acme", errors)
+  _ = claims.acquire(edit state, tx, group_id)
+  state.repairs.insert("r", Repair {
+    group_id,
+    sender: "acme",
+    agent_id: "ann",
+    rules: [:rename(Rename { each: none, field: "/zip", to: "/postcode" })],
+    at: tx.now,
+  })
+
+  var ids = List<Text>()
+  for at, body in bodies {
+    new = NewMessage { sender: "acme", reference: "{at}", body, errors }
+    ids.push(parking.park(edit state, edit tx, new).id)
+  }
+
+  (group_id, ids)
+}
+
+test "whatever ends a call, `next` leads through the backlog once, oldest first" (
+  are_fixable: List<Bool>,
+) {
+  // Each call tries at most this many messages, and sends back at most this many.
+  (budget, max_tried, max_sent) = each(
+    (Budget { messages: 3 }, 3, 3),
+    (Budget { bytes: 200 }, are_fixable.size, 2),
+    (Budget { time: 0s }, 1, 1),
+  )
+
+  var state = State {}, tx = saved_state.fake_tx("ann", Moment.epoch())
+  bodies: List<Text> = are_fixable.map(is_fixable => if is_fixable { `{"zip":"N1"}` } else { `{}` })
+  (group_id, ids) = store_backlog(edit state, edit tx, bodies)
+  var after: Text? = none, done = 0
+  loop {
+    cleared = clear_backlog(edit state, tx, group_id, "r", after, budget)
+    var tried = 0, sent = 0
+    while done < ids.size and tried < max_tried and sent < max_sent {
+      if are_fixable[done] { sent += 1 }
+      tried += 1
+      done += 1
+    }
+
+    expect cleared.sent_back == sent
+    for at, id in ids {
+      expect state.message(id).attempts() == if at < done and are_fixable[at] { 1 } else { 0 }
+    }
+
+    expect cleared.next == if done < ids.size { some(ids[done - 1]) } else { none }
+    after = cleared.next else break
+  }
 }

@@ -5,7 +5,7 @@ import json { Json }
 import server/http { Request, Response }
 import server/verbs { Verbs }
 import ./access { Agent }
-import ./automatic
+import ./automatic { Cleared }
 import ./claims
 import ./faults { Cause }
 import ./message_routes { Summary }
@@ -18,8 +18,12 @@ pub fn add_routes(edit router: http.Router<Text>) {
   router.read("GET /groups/:id/messages", list_messages)
   router.write("PUT /groups/:id/claim", acquire_claim)
   router.write("DELETE /groups/:id/claim", give_up_claim)
-  router.write("PUT /groups/:id/automatic", turn_on_automatic)
   router.write("DELETE /groups/:id/automatic", turn_off_automatic)
+
+  // Clearing a backlog stops itself well before this.
+  router.with(http.Options { cpu: 10s }, routes => {
+    routes.write("PUT /groups/:id/automatic", turn_on_automatic)
+  })
 }
 
 data ClaimView is Json { agent: Text, agent_id: Text, until: Moment }
@@ -92,20 +96,22 @@ fn give_up_claim(agent: Agent, request: Request, id: Str) -> Response {
   })
 }
 
-data ChosenRepair is Json { repair: Text, include_parked: Bool = false }
-data TurnedOnView is Json { group: format.Flat<GroupView>, sent_back: Int }
+data ChosenRepair is Json { repair: Text, include_parked: Bool = false, after: Name? }
+  where after is none or include_parked, "can only have after with include_parked"
+
+data TurnedOnView is Json { group: format.Flat<GroupView>, sent_back: Int, next: Text? }
 
 fn turn_on_automatic(agent: Agent, request: Request, id: Str, chosen: ChosenRepair) -> Response {
   database.write(request, agent.caller, (state, tx) => {
-    sent_back = if chosen.include_parked {
-      automatic.clear_backlog(edit state, tx, id, chosen.repair)
+    cleared = if chosen.include_parked {
+      automatic.clear_backlog(edit state, tx, id, chosen.repair, chosen.after)
     } else {
       automatic.turn_on(edit state, tx, id, chosen.repair)
-      0
+      Cleared {}
     }
 
     group = format.Flat(view(state, id, state.group(id), tx.now))
-    http.json_of(200, TurnedOnView { group, sent_back })
+    http.json_of(200, TurnedOnView { group, sent_back: cleared.sent_back, next: cleared.next })
   })
 }
 

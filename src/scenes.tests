@@ -92,8 +92,8 @@ pub fn automate(by: TestClient, group: Str, repair: Str) -> Reply {
   by.put("/groups/{group}/automatic", json.object().put("repair", repair).finish())
 }
 
-pub fn clear_group(by: TestClient, group: Str, repair: Str) -> Reply {
-  sent = json.object().put("repair", repair).put("include_parked", true)
+pub fn clear_group(by: TestClient, group: Str, repair: Str, after: Text? = none) -> Reply {
+  sent = json.object().put("repair", repair).put("include_parked", true).opt_text("after", after)
   by.put("/groups/{group}/automatic", sent.finish())
 }
 

@@ -81,13 +81,20 @@ pub fn Trial.changes(self) -> [Change] {
 
 // Roughly how many bytes it takes to store or send.
 pub fn Trial.size(self) -> Int {
-  overhead = 50
-  own = match self {
-    :passed(repaired) => repaired.body.size
-    :failed(failed) => failed.problems.sum(problem => overhead + problem.field.size)
+  match self {
+    :passed(repaired) => repaired.size()
+    :failed(failed) =>
+      failed.problems.sum(problem => overhead + problem.field.size) + size_of(failed.changes)
   }
+}
 
-  own + @changes().sum(change => {
+pub fn Repaired.size(self) -> Int { @body.size + size_of(@changes) }
+
+// The bytes that a change or a problem takes besides its texts.
+const overhead = 50
+
+fn size_of(changes: [Change]) -> Int {
+  changes.sum(change => {
     overhead + change.field.size + (change.before?.size else 0) + (change.after?.size else 0)
   })
 }

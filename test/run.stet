@@ -34,8 +34,8 @@ fn issue_key(role: Str) -> web.Client {
   client(client(admin_token).post_json<Tree>("/keys", key).at("token").text())
 }
 
-fn put(caller: web.Client, path: Url, body: Str) {
-  _ = caller.request(path, web.Request {
+fn put(caller: web.Client, path: Url, body: Str) -> web.Response {
+  caller.request(path, web.Request {
     method: "PUT",
     body: :bytes("application/json", copy body.bytes),
   })
@@ -58,7 +58,7 @@ fn park(
 }
 
 fn preview(agent: web.Client, group: Str, rules: Str) -> Tree {
-  put(agent, "/groups/{group}/claim", "")
+  _ = put(agent, "/groups/{group}/claim", "")
   agent.post_json<Tree>("/groups/{group}/previews", json.object().raw("rules", rules).finish())
 }
 
@@ -92,7 +92,7 @@ fn repair_largest_messages(worker: web.Client, agent: web.Client) {
   shown = preview(agent, group, repeated(50, rule))
   verify(shown.at("passed").int() > 0 and shown.at("failed").int() == 0, "the large messages pass")
   repair = release(agent, shown).at("repair").text()
-  put(agent, "/groups/{group}/automatic", json.object().put("repair", repair).finish())
+  _ = put(agent, "/groups/{group}/automatic", json.object().put("repair", repair).finish())
   verify(park(worker, "big", 40, body).at("status").text() == "parked", "another can be parked")
 }
 
@@ -179,12 +179,12 @@ fn repair_with_most_changes(worker: web.Client, agent: web.Client) {
 // Each level of a pointer adds an object to every parcel, so one rule can ask for millions of them.
 fn outgrow_the_limit(worker: web.Client, agent: web.Client) {
   // With only one required field, the automatic repair isn't too much work to try.
-  put(client(admin_token), "/required-fields", `{"fields":[{"each":"/parcels","field":"/w"}]}`)
+  _ = put(client(admin_token), "/required-fields", `{"fields":[{"each":"/parcels","field":"/w"}]}`)
   rule = json.object().put("op", "default").put("each", "/parcels").put("field", "/a".repeat(90))
   rules = "[{rule.put("value", 1).finish()}]"
   group = park(worker, "deep", 0, `{}`).at("group").text()
   repair = release(agent, preview(agent, group, rules)).at("repair").text()
-  put(agent, "/groups/{group}/automatic", json.object().put("repair", repair).finish())
+  _ = put(agent, "/groups/{group}/automatic", json.object().put("repair", repair).finish())
 
   body = json.object().raw("parcels", repeated((max_message_bytes - 20) / 3, `{}`)).finish()
   verify(park(worker, "deep", 1, body).at("status").text() == "parked", "it's still parked")
@@ -201,7 +201,7 @@ fn grow_before_most_rules(worker: web.Client, agent: web.Client) {
   rules = "[{listed.join(",")}]"
   group = park(worker, "growing", 0, `{}`).at("group").text()
   repair = release(agent, preview(agent, group, rules)).at("repair").text()
-  put(agent, "/groups/{group}/automatic", json.object().put("repair", repair).finish())
+  _ = put(agent, "/groups/{group}/automatic", json.object().put("repair", repair).finish())
 
   body = json.object().raw("parcels", repeated(220, `{}`)).finish()
   verify(park(worker, "growing", 1, body).at("status").text() == "parked", "it's left to an agent")
@@ -214,7 +214,7 @@ fn recall_most_attempts(worker: web.Client, agent: web.Client) {
   group = park(worker, sender, 0, body).at("group").text()
   wrong = `[{"op":"convert","field":"/weight","from":"oz","to":"kg"}]`
   repair = release(agent, preview(agent, group, wrong)).at("repair").text()
-  put(agent, "/groups/{group}/automatic", json.object().put("repair", repair).finish())
+  _ = put(agent, "/groups/{group}/automatic", json.object().put("repair", repair).finish())
   _ = tasks.map_index(20, batch => {
     for n in 1..=500 { _ = park(worker, sender, batch * 500 + n, body) }
   })
@@ -237,11 +237,108 @@ fn recall_most_attempts(worker: web.Client, agent: web.Client) {
   verify(listed.at("items").items().count() == 200, "they're listed a page at a time")
 }
 
+// Parks a message and releases these rules on it, and then parks `count` more. Returns the group
+// and the repair.
+fn build_backlog(
+  worker: web.Client,
+  agent: web.Client,
+  sender: Str,
+  body: Str,
+  rules: Str,
+  count: Size,
+) -> (Text, Text) {
+  group = park(worker, sender, 0, body).at("group").text()
+  repair = release(agent, preview(agent, group, rules)).at("repair").text()
+  _ = tasks.map_index(20, first => {
+    for n in first + 1..=count by 20 { _ = park(worker, sender, n, body) }
+  })
+
+  (group, repair)
+}
+
+fn clear_once(agent: web.Client, group: Str, repair: Str, after: Text? = none) -> Tree {
+  sent = json.object().put("repair", repair).put("include_parked", true).opt_text("after", after)
+  started = Clock.monotonic()
+  reply = put(agent, "/groups/{group}/automatic", sent.finish())
+  verify(Clock.monotonic() - started < 8s, "a call takes a few seconds at most")
+  json.decode<Tree>(reply.body)
+}
+
+// Clears the group, following `next` until there's none. Returns each call's `sent_back`.
+fn clear(agent: web.Client, group: Str, repair: Str) -> List<Int> {
+  var counts = List<Int>(), after: Text? = none
+  loop {
+    reply = clear_once(agent, group, repair, after)
+    counts.push(reply.at("sent_back").int())
+    after = reply.at("next").opt_text() else return counts
+  }
+}
+
+fn count_parked(agent: web.Client, group: Str) -> Int {
+  agent.get_json<Tree>("/groups/{group}").at("parked").int()
+}
+
+const rename_zip = `{"op":"rename","field":"/zip","to":"/postcode"}`
+
+fn clear_small_orders(worker: web.Client, agent: web.Client) {
+  (sender, body) = ("b".repeat(200), `{"zip":"N1"}`)
+  (group, repair) = build_backlog(worker, agent, sender, body, "[{rename_zip}]", 10_003)
+  _ = park(worker, sender, 10_004, `{"city":"Leeds"}`)
+  verify(clear(agent, group, repair) == [10_003], "one call clears them")
+  verify(count_parked(agent, group) == 1, "one stays parked")
+}
+
+// Three small orders, and `count` that have a note of 60,000 letters. Returns how many calls it
+// took.
+fn clear_large_orders(worker: web.Client, agent: web.Client, count: Size) -> Size {
+  sender = "{count} notes"
+  body = json.object().put("zip", "N1").put("note", "a".repeat(60_000)).finish()
+  (group, repair) = build_backlog(worker, agent, sender, `{"zip":"N1"}`, "[{rename_zip}]", 3)
+  _ = park(worker, sender, 4, `{"city":"Leeds"}`)
+  ids = List.filled_by(count, n => park(worker, sender, n + 5, body).at("id").text())
+  counts = clear(agent, group, repair)
+  verify(counts.sum() == count + 3 and count_parked(agent, group) == 1, "they all go back")
+  for id in ids {
+    verify(agent.get_json<Tree>("/messages/{id}").at("attempts").int() == 1, "each goes back once")
+  }
+
+  counts.size
+}
+
+// Each message has the most changes, which take more memory than their text does.
+fn clear_most_changes(worker: web.Client, agent: web.Client) {
+  body = json.object().put("zip", "N1").raw("parcels", repeated(16_000, `{}`)).finish()
+  rules = [rename_zip, `{"op":"default","each":"/parcels","field":"/w","value":1}`].join(",")
+  (group, repair) = build_backlog(worker, agent, "changes", body, "[{rules}]", 70)
+  verify(clear(agent, group, repair).sum() == 70, "the messages with most changes go back")
+}
+
+// Each message is as much work as an automatic repair will do, so it's the time that ends a call.
+fn clear_slowest_orders(worker: web.Client, agent: web.Client) {
+  body = json.object().put("zip", "N1").raw("parcels", repeated(8_100, `{"w":1}`)).finish()
+  var rules: List<Text> = [rename_zip]
+  rules.grow_by(15, `{"op":"convert","each":"/parcels","field":"/w","from":"kg","to":"kg"}`)
+  (group, repair) = build_backlog(worker, agent, "slow", body, "[{rules.join(",")}]", 250)
+  reply = clear_once(agent, group, repair)
+  (sent_back, parked) = (reply.at("sent_back").int(), reply.at("parked").int())
+  verify(sent_back > 0 and sent_back + parked == 250, "the slowest messages go back")
+  verify(reply.at("next").has_value() == (parked > 0), "`next` leads to the rest")
+}
+
+fn clear_backlogs(worker: web.Client, agent: web.Client) {
+  _ = put(client(admin_token), "/required-fields", `{"fields":[{"field":"/postcode"}]}`)
+  clear_small_orders(worker, agent)
+  _ = clear_large_orders(worker, agent, 300)
+  verify(clear_large_orders(worker, agent, 1_200) > 1, "more than one change can hold takes `next`")
+  clear_most_changes(worker, agent)
+  clear_slowest_orders(worker, agent)
+}
+
 fn main() {
   var server = start()
   (worker, agent) = (issue_key("worker"), issue_key("agent"))
   required = repeated(100, `{"each":"/parcels","field":"/w","kind":"number"}`)
-  put(client(admin_token), "/required-fields", json.object().raw("fields", required).finish())
+  _ = put(client(admin_token), "/required-fields", json.object().raw("fields", required).finish())
 
   // The fullest preview outlasts a kill, and what's released is what it showed.
   var group = ""
@@ -274,5 +371,6 @@ fn main() {
   outgrow_the_limit(worker, agent)
   grow_before_most_rules(worker, agent)
   recall_most_attempts(worker, agent)
+  clear_backlogs(worker, agent)
   verify(exec.stop(server, :term, 10s) is :exited(0), "the server stops cleanly")
 }
