@@ -3,9 +3,9 @@
 import json
 import server/scenarios { Reply, TestClient, kill, start }
 import ./scenes {
-  accept_lease, agent, automate, claim_group, counts, lease_one, outcomes, park, preview,
-  preview_from_original, recall_repair, reject_lease, release_preview, require_field, with_server,
-  worker,
+  accept_lease, agent, automate, claim_group, clear_group, counts, lease_one, outcomes, park,
+  preview, preview_from_original, recall_repair, reject_lease, release_preview, require_field,
+  with_server, worker,
 }
 
 type Sender = acme | globex
@@ -47,7 +47,7 @@ type Outcome = waiting | taken | accepted | rejected | recalled
 // `built_on` has the ids of the repairs that made this order from the original.
 data Version { order: Order, built_on: List<Text> = [] }
 
-data Repair { id: Text, fixes: List<Fix>, from_original: Bool }
+data Repair { id: Text, group: (Sender, Fault), fixes: List<Fix>, from_original: Bool }
 
 data Attempt { repair_id: Text, replaced: Version, outcome: Outcome = :waiting }
 
@@ -85,12 +85,12 @@ type World {
   mill: TestClient,
   items: List<Item> = [],
   automatic: Map<(Sender, Fault), Repair> = Map(),
-  repair_ids: List<Text> = [],
+  repairs: List<Repair> = [],
   recalled: Set<Text> = Set(),
   unreported: List<Reply> = [],
 }
 
-fn World.arrive(edit self, at: Int) {
+fn World.try_automatic(edit self, at: Int) {
   item = copy @items[at]
   repair = copy (@automatic.get((item.sender, item.fault)) else return)
   if repair.fixes.any(fix => item.tried.has(fix)) { return }
@@ -105,7 +105,7 @@ fn World.add(edit self, sender: Sender, fault: Fault, code_field: CodeField) {
   order = Order { code_field }
   id = park(@mill, sender.name, "{@items.size}", order.body(), fault.name).text_at("id")
   @items.push(Item { id, sender, fault, original: order, latest: Version { order } })
-  @arrive(@items.size - 1)
+  @try_automatic(@items.size - 1)
 }
 
 // Repairs the group of one of the parked messages.
@@ -124,7 +124,13 @@ fn World.repair(edit self, choice: u8, fixes: [Fix], from_original: Bool, is_aut
   }
 
   reply = release_preview(@ann, shown)
-  repair = Repair { id: shown.text_at("id"), fixes, from_original }
+  repair = Repair {
+    id: shown.text_at("id"),
+    group: (chosen.sender, chosen.fault),
+    fixes,
+    from_original,
+  }
+
   var passed = List<Text>(), position = 0
   for edit item in @items {
     if (item.stage, item.sender, item.fault) != (Stage.parked, chosen.sender, chosen.fault) {
@@ -144,15 +150,38 @@ fn World.repair(edit self, choice: u8, fixes: [Fix], from_original: Bool, is_aut
   }
 
   expect reply.json_at("released") == json.encode(passed)
-  @repair_ids.push(repair.id)
+  @repairs.push(repair)
   if is_automatic {
     expect automate(@ann, group, repair.id).status() == 200
-    @automatic[(chosen.sender, chosen.fault)] = repair
+    @automatic[repair.group] = repair
   }
 }
 
+// Turns on one of the released repairs, and tries it on what's parked in its group.
+fn World.clear(edit self, choice: u8) {
+  repair = copy @repairs[Int(choice) % @repairs.size]
+  reply = clear_group(@ann, @ann.get("/repairs/{repair.id}").text_at("group"), repair.id)
+  if @recalled.has(repair.id) {
+    expect reply.text_at("error") == "recalled"
+    return
+  }
+
+  @automatic[repair.group] = repair
+  var sent_back = 0, parked = 0
+  for at in 0..@items.size {
+    if @items[at].stage != :parked or (@items[at].sender, @items[at].fault) != repair.group {
+      continue
+    }
+
+    @try_automatic(at)
+    if @items[at].stage == :parked { parked += 1 } else { sent_back += 1 }
+  }
+
+  expect (reply.int_at("sent_back"), reply.int_at("parked")) == (sent_back, parked)
+}
+
 fn World.recall(edit self, choice: u8) {
-  id = copy @repair_ids[Int(choice) % @repair_ids.size]
+  id = copy @repairs[Int(choice) % @repairs.size].id
   expect recall_repair(@ann, id).status() == 200
   @recalled.add(id)
   @automatic.retain((_, repair) => repair.id != id)
@@ -195,7 +224,7 @@ fn World.process(edit self, rejected_for: Fault?) {
       _ = reject_lease(@mill, leased, fault.name)
       @items[at].settle(:rejected, :parked)
       @items[at].fault = fault
-      @arrive(at)
+      @try_automatic(at)
     }
   }
 }
@@ -211,7 +240,7 @@ fn World.compare(self) {
   }
 
   attempts = @items.flat_map(item => item.attempts)
-  for id in @repair_ids {
+  for id in @repairs.map(repair => repair.id) {
     n = Outcome.all.map(
       outcome => attempts.count(it => it.repair_id == id and it.outcome == outcome)
     )
@@ -223,6 +252,7 @@ type Step =
   | add(Sender, Fault, CodeField)
   | repair(u8, Fixes, from_original: Bool)
   | repair_from_now_on(u8, Fixes, from_original: Bool)
+  | clear(u8)
   | recall(u8)
   | lease
   | accept
@@ -244,18 +274,30 @@ const second_act: List<Step> = [
   :repair_from_now_on(0, :just(:to_grams), false),
 ]
 
-test "the server agrees with a plain model" (is_longer: Bool, steps: Steps) with scenarios {
+// Some then release a repair without turning it on, so that its group builds up a backlog.
+const backlog: List<Step> = [
+  :add(:globex, :first, :zip),
+  :repair(0, :both, false),
+  :add(:globex, :first, :zip),
+  :add(:globex, :first, :other),
+]
+
+test "the server agrees with a plain model" (is_longer: Bool, has_backlog: Bool, steps: Steps)
+    with scenarios {
   set_time_limit(120s)
   with_server(() => {
     require_field("/postcode")
     var world = World { ann: agent("ann"), mill: worker() }
-    history = if is_longer { opening + second_act + steps } else { opening + steps }
-    for step in history {
+    var history = copy opening
+    if is_longer { history += second_act }
+    if has_backlog { history += backlog }
+    for step in history + steps {
       match step {
         :add(sender, fault, code_field) => world.add(sender, fault, code_field)
         :repair(choice, fixes, is_fresh) => world.repair(choice, fixes.list(), is_fresh, false)
         :repair_from_now_on(choice, fixes, is_fresh) =>
           world.repair(choice, fixes.list(), is_fresh, true)
+        :clear(choice) => world.clear(choice)
         :recall(choice) => world.recall(choice)
         :lease => world.lease()
         :accept => world.process(none)
