@@ -1,4 +1,5 @@
 import json
+import tasks
 import server/saved_state
 import server/scenarios { Reply, TestClient, kill, start }
 import ./faults { WorkerError }
@@ -448,6 +449,113 @@ test "a cleared backlog is recalled with its repair" {
       shown = ann.get("/messages/{id}")
       expect shown.text_at("group") == group and shown.text_at("body") == `{"zip":"N1"}`
     }
+  })
+}
+
+// Turns off the group's automatic repair so that a backlog builds up, and returns that repair.
+fn pause(ann: TestClient, group: Str) -> Text {
+  repair = ann.get("/groups/{group}").text_at("automatic.repair")
+  expect ann.delete("/groups/{group}/automatic").status() == 204
+  repair
+}
+
+type Past = unrelated | same_rule | same_rule_recalled | converted_and_renamed | built_on_recalled
+
+test "clearing is barred by a message's history, just as an arrival's repair is" {
+  past = each(Past.all)
+  with_server(() => {
+    desk = open_desk()
+    Desk { ann, mill, .. } = desk
+    heavy = set_up_automatic(desk, "heavy", to_kg)
+    repair = pause(ann, heavy)
+    name = if past == :converted_and_renamed { "wt" } else { "kg" }
+    body = json.object().put("postcode", "N1").put(name, 100).finish()
+    earlier = park_and_release(desk, body, match past {
+      :unrelated | :built_on_recalled => add_country
+      :same_rule | :same_rule_recalled => convert("/kg", "oz", "kg", none)
+      :converted_and_renamed => "{convert("/wt", "lb", "kg", none)},{rename("/wt", "/kg")}"
+    })
+
+    if past != :same_rule_recalled { _ = reject_lease(mill, lease_one(mill), "heavy") }
+    if past is :same_rule_recalled | :built_on_recalled { _ = recall_repair(ann, earlier) }
+    cleared = clear_group(ann, heavy, repair)
+    if past == :unrelated {
+      expect lease_one(mill).text_at("leases.0.body")
+        == `{"postcode":"N1","kg":45.359,"country":"GB"}`
+    } else {
+      expect cleared.int_at("sent_back") == 0 and cleared.int_at("parked") == 1
+    }
+  })
+}
+
+test "clearing with a fresh start only takes the messages that have had no attempt" {
+  with_server(() => {
+    Desk { ann, mill, group, .. } = open_desk()
+    fresh = release_preview(ann, preview_from_original(ann, group, rename_zip)).text_at("repair")
+    _ = accept_lease(mill, lease_one(mill))
+    _ = park(mill, "acme", "2", `{"zip":"N2"}`)
+    _ = recall_repair(ann, release_rules(ann, group, fill_in("/postcode", `"none"`)))
+    _ = park(mill, "acme", "3", `{"zip":"N3"}`)
+    expect clear_group(ann, group, fresh).int_at("sent_back") == 1
+    expect lease_one(mill).text_at("leases.0.body") == `{"postcode":"N3"}`
+  })
+}
+
+test "clearing goes by the fields that are required now, and passes over what's too much work" {
+  with_server(() => {
+    desk = open_desk()
+    group = set_up_automatic(desk, "old_name", "{rename_zip},".repeat(31) + rename_zip)
+    repair = pause(desk.ann, group)
+    york = `{"zip":"N2","city":"York"}`
+    for at, body in [york.pad_end(33 << 10), `{"zip":"N2"}`, york] {
+      _ = park(desk.mill, "acme", "late {at}", body, "old_name")
+    }
+
+    require_field("/city")
+    expect clear_group(desk.ann, group, repair).int_at("sent_back") == 1
+    expect lease_one(desk.mill).text_at("leases.0.reference") == "late 2"
+  })
+}
+
+test "of two clearings and a release at once, only one sends each message back" {
+  with_server(() => {
+    Backlog { ann, group, repair, fixable, .. } = build_backlog()
+    shown = preview(ann, group)
+    (first, released, second) = simulate(
+      only: [],
+      () => tasks.all(
+        () => clear_group(ann, group, repair),
+        () => release_preview(ann, shown),
+        () => clear_group(ann, group, repair),
+      ),
+    )
+
+    sent_back = first.int_at("sent_back") + second.int_at("sent_back")
+    if released.status() == 200 {
+      expect sent_back == 0
+    } else {
+      expect sent_back == 3 and released.text_at("error") == "stale_preview"
+    }
+
+    for id in fixable { expect ann.get("/messages/{id}").int_at("attempts") == 1 }
+  })
+}
+
+test "a message that arrives during a clearing goes back, unless the repair is recalled then" {
+  is_recalled = each(false, true)
+  with_server(() => {
+    Backlog { ann, mill, group, repair, .. } = build_backlog()
+    bob = agent("bob")
+    _ = simulate(only: [], () => tasks.map_index(if is_recalled { 3 } else { 2 }, n => match n {
+      0 => clear_group(ann, group, repair)
+      1 => park(mill, "acme", "6", `{"zip":"E2"}`)
+      else => recall_repair(bob, repair)
+    }))
+
+    shown = ann.get("/groups/{group}")
+    expect shown.contains("automatic") == not is_recalled
+    expect shown.int_at("parked") == if is_recalled { 5 } else { 1 }
+    expect mill.post("/leases", "").int_at("leases.size") == if is_recalled { 0 } else { 4 }
   })
 }
 

@@ -3,9 +3,9 @@ import server/access_test { Customer }
 import server/request_search
 import server/scenarios { Reply, TestClient, move_clock }
 import ./scenes {
-  accept_lease, admin, agent, automate, claim_group, Desk, issue_key, lease_one, Mistake, open_desk,
-  park, preview, preview_from_original, recall_repair, reject_lease, release_preview,
-  release_wrong_rule, with_server, worker,
+  accept_lease, admin, agent, automate, Backlog, build_backlog, claim_group, clear_group, Desk,
+  issue_key, lease_one, Mistake, open_desk, park, preview, preview_from_original, recall_repair,
+  reject_lease, release_preview, release_wrong_rule, with_server, worker,
 }
 
 with scenarios
@@ -25,9 +25,12 @@ fn set_up(name: Str) -> Customer {
   _ = admin()
     .put("/required-fields", `{"fields":[{"field":"/postcode"},{"each":"/a","field":"/b"}]}`)
   (ann, bo, mill) = (agent(name), agent("{name}2"), worker("{name}3"))
-  group = park(mill, name, "1", `{"zip":"N1"}`).text_at("group")
+  first = park(mill, name, "1", `{"zip":"N1"}`)
+  group = first.text_at("group")
   _ = claim_group(ann, group)
-  _ = automate(ann, group, release_preview(ann, preview(ann, group)).text_at("repair"))
+  repair = release_preview(ann, preview(ann, group)).text_at("repair")
+  _ = automate(ann, group, repair)
+  _ = clear_group(ann, group, repair, after: first.text_at("id"))
   _ = park(mill, name, "2", `{"zip":"N2"}`)
   _ = accept_lease(mill, lease_one(mill))
   _ = reject_lease(mill, lease_one(mill))
@@ -60,7 +63,7 @@ test "no sequence of requests breaks a rule or gets a 500" (seed: request_search
   request_search.run(with_server, seed, set_up)
 }
 
-// The next four run many times, each with a crash, a power loss or a disk fault at another point.
+// The next five run many times, each with a crash, a power loss or a disk fault at another point.
 
 test "whatever fails, a parked message is kept, and a retry doesn't park it twice" {
   with_server(() => {
@@ -119,5 +122,19 @@ test "whatever fails, a recall happens whole or not at all" {
     expect group.contains("automatic") == not is_recalled
     expect group.int_at("parked") == if is_recalled { 2 } else { 0 }
     expect mill.post("/leases", "").int_at("leases.size") == if is_recalled { 0 } else { 2 }
+  })
+}
+
+test "whatever fails, a clearing happens whole or not at all, and only once" {
+  with_server(() => {
+    Backlog { ann, mill, group, repair, .. } = build_backlog()
+    first = simulate(() => clear_group(ann, group, repair))
+
+    shown = ann.get("/groups/{group}")
+    is_cleared = shown.contains("automatic")
+    expect is_cleared or first.end is not :status(200)
+    expect shown.int_at("parked") == if is_cleared { 1 } else { 4 }
+    expect clear_group(ann, group, repair).int_at("sent_back") == if is_cleared { 0 } else { 3 }
+    expect mill.post("/leases", "").int_at("leases.size") == 3
   })
 }
