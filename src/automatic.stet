@@ -5,7 +5,7 @@ import server/saved_state { Tx }
 import ./claims
 import ./releases
 import ./repair_rules
-import ./state { Attempt, Automation, Message, Repair, State }
+import ./state { Attempt, Automation, Message, Offer, Repair, State }
 import ./trials { Repaired }
 
 // An automatic repair runs inside the change that parks its message. That change would fail if it
@@ -63,18 +63,33 @@ pub fn clear_backlog(
   budget: Budget = Budget {},
 ) -> Cleared {
   turn_on(edit state, tx, group_id, repair_id)
+  send_back_fixed(edit state, group_id, repair_id, after, budget, tx.now)
+}
+
+fn send_back_fixed(
+  edit state: State,
+  group_id: Str,
+  repair_id: Str,
+  after: Text?,
+  budget: Budget,
+  now: Moment,
+) -> Cleared {
+  claim only_sends_fixes(old state, state, repair_id, now)
+
   deadline = Clock.monotonic() + budget.time
   parked = state.messages.all_with_key(it => it.group, group_id).after(after else "")
   ids = parked.limit(budget.messages + 1).keys()
   var sent_back = 0, bytes = 0
   for done, id in ids {
+    invariant only_sends_fixes(old state, state, repair_id, now)
+
     is_spent = done >= budget.messages or bytes >= budget.bytes or Clock.monotonic() >= deadline
     if done > 0 and is_spent { return Cleared { sent_back, next: ids[done - 1] } }
 
     message = state.message(id)
     repaired = fix(state, id, message, repair_id) else continue
     bytes += repaired.size() + message.repair_ids.sum(earlier_id => earlier_id.size)
-    attempt = Attempt { repair_id, repaired, at: tx.now, is_automatic: true }
+    attempt = Attempt { repair_id, repaired, at: now, is_automatic: true }
     releases.send_back(edit state, id, message, attempt)
     sent_back += 1
   }
@@ -84,6 +99,8 @@ pub fn clear_backlog(
 
 // What its group's automatic repair makes of a parked message, or none if it has to stay parked.
 fn fix(state: State, id: Str, message: Message, repair_id: Str) -> Repaired? {
+  claim if result is some(repaired) { is_fix(state, id, message, repair_id, repaired) }
+
   repair = state.repair(repair_id)
   if message.status != :parked(repair.group_id) {
     panic("a repair is only turned on for its own group")
@@ -95,15 +112,19 @@ fn fix(state: State, id: Str, message: Message, repair_id: Str) -> Repaired? {
 
   required_fields = state.required_fields() else panic("the repair's preview needed them")
   body = state.current_body(id, message)
+  prove state.saved_body(id, message.current_version()) == some(body)
   if trials.effort(body, repair.rules, required_fields) > max_effort { return none }
 
   :passed(repaired) = trials.run(body, repair.rules, required_fields) else return none
   if repaired.changes.is_empty() { return none }  // It would only be rejected again.
+  prove trials.passes_as(body, repair.rules, required_fields, repaired)
   repaired
 }
 
 // Whether the message's history lets this repair run on it unattended.
 fn may_run(state: State, message: Message, repair: Repair) -> Bool {
+  claim if result { is_allowed_by_history(state, message, repair) }
+
   if repair.from_original and message.attempts() > 0 { return false }
 
   // Any repair that it has had bars its rules, however long ago, and even if recalled or dropped.
@@ -114,5 +135,71 @@ fn may_run(state: State, message: Message, repair: Repair) -> Bool {
   // But only these have left their mark on it, so the others' renames would lose track of a weight.
   built_on = state.built_on(message)
   if built_on.any(id => state.recalls.has(id)) { return false }
+  prove every at, id in message.repair_ids {
+    if state.still_applies(message, at, message.repair_ids.size) { built_on.has(id) }
+  }
+
   not repair_rules.converts_again(built_on.flat_map(id => state.repair(id).rules), repair.rules)
+}
+
+// ## Terms for the claims
+
+// The message is parked in the repair's group and its history allows that repair, whose rules make
+// `repaired` of its current version. That passes with the fields that are required now.
+spec fn is_fix(
+  state: State,
+  id: Str,
+  message: Message,
+  repair_id: Str,
+  repaired: Repaired,
+) -> Bool {
+  repair = state.repairs.row(repair_id) else return false
+  body = state.saved_body(id, message.current_version()) else return false
+  required = state.requirements.row(state.requirements_version()) else return false
+  message.status == :parked(repair.group_id)
+    and message.sender == repair.sender
+    and state.recalls.row(repair_id) is none
+    and is_allowed_by_history(state, message, repair)
+    and trials.passes_as(body, repair.rules, required.fields, repaired)
+}
+
+spec fn is_allowed_by_history(state: State, message: Message, repair: Repair) -> Bool {
+  (not repair.from_original or message.repair_ids.is_empty())
+    and every at, id in message.repair_ids {
+      state.repairs.row(id) is some(earlier)
+        and not repair_rules.overlap(earlier.rules, repair.rules)
+        and (state.recalls.row(id) is none
+          or not state.still_applies(message, at, message.repair_ids.size))
+    }
+}
+
+// The message is released with one more attempt, which is that repair's automatic fix of it.
+spec fn is_sent_fixed(before: State, after: State, repair_id: Str, time: Moment, id: Str) -> Bool {
+  was = before.messages.row(id) else return false
+  now = after.messages.row(id) else return false
+  key = (id, was.repair_ids.size + 1)
+  attempt = after.attempts.row(key) else return false
+  is_fix(before, id, was, repair_id, attempt.repaired)
+    and now.sender == was.sender
+    and now.reference == was.reference
+    and now.recalled == was.recalled
+    and now.status == :released(Offer { due: time })
+    and now.repair_ids == was.repair_ids + [attempt.repair_id]
+    and before.attempts.row(key) is none
+    and attempt.repair_id == repair_id
+    and attempt.is_automatic
+}
+
+// No other message or attempt has been touched.
+spec fn only_sends_fixes(before: State, after: State, repair_id: Str, time: Moment) -> Bool {
+  (every id: Text {
+    identical(after.messages.row(id), before.messages.row(id))
+      or is_sent_fixed(before, after, repair_id, time, id)
+  })
+    and (every key: (Text, Int) {
+      identical(after.attempts.row(key), before.attempts.row(key))
+        or (is_sent_fixed(before, after, repair_id, time, key.0)
+          and before.messages.row(key.0) is some(was)
+          and key.1 == was.repair_ids.size + 1)
+    })
 }

@@ -290,7 +290,7 @@ pub fn State.built_on(self, message: Message) -> List<Text> {
 }
 
 // The attempt at that position wasn't recalled, but every fresh start from there to `end` was.
-spec fn State.still_applies(self, message: Message, at: Int, end: Int) -> Bool {
+pub spec fn State.still_applies(self, message: Message, at: Int, end: Int) -> Bool {
   not message.recalled.has(at + 1) and every later, id in message.repair_ids {
     if at < later < end and @repairs.row(id)?.from_original == some(true) {
       message.recalled.has(later + 1)
