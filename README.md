@@ -39,6 +39,35 @@ lease=$(api $worker POST /leases | jq '.leases[0]')
 api $worker POST /messages/$(echo "$lease" | jq -r .message)/accept --json "$(echo "$lease" | jq '{receipt}')"
 ```
 
+## Clearing a backlog
+A preview takes 500 messages at most. Once you've released a repair on some of a group, one call makes it automatic and tries it on all the others, oldest first. Carrying on from above:
+
+```sh
+for n in 1 2 3; do
+  api $worker POST /messages --json '{"sender": "acme", "reference": "NIGHT-'$n'",
+    "body": "{\"zip\": \"E2 7DG\", \"weight\": \"4 lbs\"}", "errors": [{"code": "missing", "field": "postcode"}]}'
+done
+
+# This needs the claim, and gives {"sent_back":3,"parked":0}. If a reply has a `next`, it carries on from there.
+after=null
+while
+  reply=$(api $agent PUT /groups/$group/automatic --json '{"repair": "'$preview'", "include_parked": true, "after": '$after'}')
+  echo "$reply" | jq -c 'if .error then . else {sent_back, parked} end'
+  after=$(echo "$reply" | jq .next)
+  [ "$after" != null ]
+do :; done
+
+# The workers get them as attempts of the same repair.
+api $worker POST /leases | jq '.leases[].body'
+api $agent GET /repairs/$preview | jq .outcomes
+```
+
+The reply is the group, with `sent_back`, the number that this call sent back. Those are automatic attempts of that repair, so they're counted, listed and recalled with it. It also works if the repair is already on. Without `include_parked`, nothing that's parked is touched, and `after` gets 400.
+
+A message stays parked, unchanged, if the repair wouldn't send it back as a new arrival. That's when it doesn't pass or isn't changed, its history bars the repair, or it's too much work to repair automatically. Preview the group to repair those by hand.
+
+Each call is all or nothing, and other writes wait for it. 10,000 small orders took about 0.2 s, and 10,000 of 1 KB with five rules about 0.5 s. A call stops with a `next` after 20,000 messages, 32 MiB of results or 3 seconds.
+
 ## Taking back a wrong repair
 Say that a repair converted pounds as ounces, so 10 lb went back as 0.283 kg. Carrying on from above:
 
@@ -107,7 +136,7 @@ A recall is all or nothing. With the longest senders and references, 10,000 atte
 | Agent | `POST /previews/:id/release` | Releases the messages that passed. The preview becomes a repair, with the same id |
 | Agent | `GET /repairs/:id`, `GET /repairs/:id/messages` | Shows a repair with its `outcomes`, and the messages that it sent back. The list takes `?outcome=` |
 | Agent | `POST /repairs/:id/recall` | Parks the repair's `waiting` messages again, and needs no claim. The repair then shows `recalled_by` and `recalled_at` |
-| Agent | `PUT /groups/:id/automatic`, `DELETE` | Applies the released `repair` to the group's later arrivals, or stops that |
+| Agent | `PUT /groups/:id/automatic`, `DELETE` | Applies the released `repair` to the group's later arrivals, or stops that. With `include_parked`, it also clears the backlog. If the reply has a `next`, send that as `after` to clear the rest |
 
 A list takes `?limit=`, and `?from=` with the last page's `next`. A refusal looks like `{"error": "not_claimed", "message": "…"}`. A write can be retried under an `Idempotency-Key` header, though if its reply was very large the retry gets `already_done`. A worker that doesn't report in time has its message offered again, so workers must not ship the same sender and reference twice.
 
@@ -155,12 +184,12 @@ The proofs take the store's word for what it saves, and cover the requests that 
 - An original is never edited or removed, and a message never changes its sender.
 - Each version that an agent releases is, byte for byte, the one saved as passing in their preview, and a saved preview never changes. They hold the claim on the group that the message is in, and the required fields haven't changed since the preview.
 - A repair, automatic or not, only makes new versions of its own sender's messages. That rests on a check made for every message, which stops the request if the senders differ.
-- A message is only repaired automatically as it arrives, by the repair that's turned on for its sender and fault. Only the holder of the group's claim turns one on, and it stops when their key is revoked. That rests on checks, made for every arrival, that the group has that fault and the repair is that group's.
+- An arrival is only repaired automatically by the repair that's turned on for its sender and fault. A message that's already parked is only repaired automatically in a request from the holder of its group's claim, by the repair that they have on for that group. Only that holder turns one on, and it stops when their key is revoked. That rests on checks, made for every message, that the group has that fault and the repair is that group's.
 - An automatic repair never does the same kind of thing to the same pointer as any of the message's earlier repairs, even with another unit field or other settings, and even if that one was recalled or dropped. A repair is saved with the rules that were previewed.
 - Nobody can take or end another agent's claim while it's live, except by revoking their key.
 - Each new version is due for the workers at once, and is never put off for more than five minutes at a time. It stays released until it's accepted or recalled or its rejection is saved, and an accepted message never changes.
 - An attempt is only recalled if its repair is, and no worker has ever leased it. Its message is parked in that repair's group with its history, and the recall is never undone.
-- No automatic repair runs on a version that's built on a recalled repair, and one with `from_original` only runs on a message that has had no attempt. That a recalled repair doesn't run itself rests on a check made for every arrival.
+- No automatic repair runs on a version that's built on a recalled repair, and one with `from_original` only runs on a message that has had no attempt. That a recalled repair doesn't run itself rests on a check made for every message.
 
 **Proved for every route, but not checked as the server runs:** each version that goes back, automatically or not, is what its repair's rules make of the message's last version that wasn't recalled, or with `from_original` of its original, and passed with the fields that are required at that moment. This takes for granted that each saved preview is what this build would have made, so it doesn't cover a server that still holds one from a build that repaired differently. It also rests on a check, made as a preview is saved, that it was drafted from the stored messages and fields.
 
@@ -169,6 +198,7 @@ The proofs take the store's word for what it saves, and cover the requests that 
 - Every difference between a message that passes and the version that the repair started from is listed, under its own pointer and with both values. That nothing else is listed is only tested.
 - A preview has a result for each saved entry and no other, and one that passed has the saved body and changes.
 - A release which succeeds leaves no passing message behind.
+- When a backlog is cleared, each message either stays just as it was, or goes from the repair's group to the workers with one more attempt, which is that repair's and is marked as automatic.
 - A repair's first recall, if it succeeds, leaves none of its attempts waiting.
 - A lease is of a released message, and has its sender, its reference and its latest attempt, which wasn't recalled. No message that's due is left out unless the limit is reached, and the route replies with just those leases.
 - A fault has the codes and fields of a message's errors, and no others.
@@ -181,6 +211,7 @@ The proofs take the store's word for what it saves, and cover the requests that 
 - That a measurement which an earlier repair converted isn't converted automatically under a new name.
 - The outcomes that are counted and listed, a preview's `drops`, the body and errors that a recalled message shows, and that a recall turns its automatic repair off.
 - That a valid request is accepted, and that an automatic repair does run when it may.
+- That a backlog is only touched with `include_parked`, that all of it is tried, oldest first, its `sent_back` and `next`, how long a call takes, and that a refused call changes nothing.
 - That the routes send the preview as it was built, how replies are written as JSON, and all other replies.
 - That the same errors in another order are the same fault, that an admin's new list becomes the current one, and that only the latest receipt is honored.
 - Who may call each route, simultaneous requests, and crashes and disk faults.
