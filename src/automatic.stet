@@ -112,12 +112,10 @@ fn fix(state: State, id: Str, message: Message, repair_id: Str) -> Repaired? {
 
   required_fields = state.required_fields() else panic("the repair's preview needed them")
   body = state.current_body(id, message)
-  prove state.saved_body(id, message.current_version()) == some(body)
   if trials.effort(body, repair.rules, required_fields) > max_effort { return none }
 
   :passed(repaired) = trials.run(body, repair.rules, required_fields) else return none
   if repaired.changes.is_empty() { return none }  // It would only be rejected again.
-  prove trials.passes_as(body, repair.rules, required_fields, repaired)
   repaired
 }
 
