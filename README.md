@@ -178,25 +178,32 @@ A conversion without a unit field is taken at its word, which is how to correct 
 A required field can have a `kind` (`text`, `number`, `boolean`, `list` or `object`), and `one_of`, a list of texts. NOTES.md has the finer points and the limits.
 
 ## What's proved, and what's tested
-The proofs take the store's word for what it saves, and cover the requests that aren't stopped by a panic.
+The proofs take the store's word for what it saves, and cover the requests that aren't stopped by a panic. Where a rule says "checked", it holds because the server tests it each time, and stops the request if it's broken.
 
-**Proved for every route, and also checked on every change:**
-- An original is never edited or removed, and a message never changes its sender.
+**Proved of what every route saves, and also enforced as the server runs:**
+- Once it's saved, an original is never edited or removed, and a message never changes its sender.
 - Each version that an agent releases is, byte for byte, the one saved as passing in their preview, and a saved preview never changes. They hold the claim on the group that the message is in, and the required fields haven't changed since the preview.
-- A repair, automatic or not, only makes new versions of its own sender's messages. That rests on a check made for every message, which stops the request if the senders differ.
-- An arrival is only repaired automatically by the repair that's turned on for its sender and fault. A message that's already parked is only repaired automatically in a request from the holder of its group's claim, by the repair that they have on for that group. Only that holder turns one on, and it stops when their key is revoked. That rests on checks, made for every message, that the group has that fault and the repair is that group's.
+- A repair, automatic or not, only makes new versions of its own sender's messages (checked).
+- Only the holder of a group's claim turns its automatic repair on, and it stops once their key is revoked.
+- An arrival is only repaired automatically by the repair that's on for its group. That the group has the message's fault, and that the repair is that group's, are checked.
+- A message that's already parked is only repaired automatically in a request from the holder of its group's claim, by the repair that they have on.
 - An automatic repair never does the same kind of thing to the same pointer as any of the message's earlier repairs, even with another unit field or other settings, and even if that one was recalled or dropped. A repair is saved with the rules that were previewed.
 - Nobody can take or end another agent's claim while it's live, except by revoking their key.
-- Each new version is due for the workers at once, and is never put off for more than five minutes at a time. It stays released until it's accepted or recalled or its rejection is saved, and an accepted message never changes.
+- Each new version is due for the workers at once, and is never put off for more than five minutes at a time. It stays released until it's marked as accepted, rejected or recalled, and an accepted message never changes.
 - An attempt is only recalled if its repair is, and no worker has ever leased it. Its message is parked in that repair's group with its history, and the recall is never undone.
-- No automatic repair runs on a version that's built on a recalled repair, and one with `from_original` only runs on a message that has had no attempt. That a recalled repair doesn't run itself rests on a check made for every message.
+- Once a repair is recalled, it never runs automatically (checked), and no other automatic repair runs on a version that's built on it. An attempt that was built on it before the recall still goes to the workers.
+- An automatic repair with `from_original` only runs on a message that has had no attempt.
 
-**Proved for every route, but not checked as the server runs:** each version that goes back, automatically or not, is what its repair's rules make of the message's last version that wasn't recalled, or with `from_original` of its original, and passed with the fields that are required at that moment. This takes for granted that each saved preview is what this build would have made, so it doesn't cover a server that still holds one from a build that repaired differently. It also rests on a check, made as a preview is saved, that it was drafted from the stored messages and fields.
+**Proved of what every route saves, with no second look as the server runs:**
+- Each version that goes back, automatically or not, is what its repair's rules make of the message's last version that wasn't recalled, or with `from_original` of its original.
+- It passed with the fields that were required when it was released. If those change while it's waiting, it still goes to the workers.
+
+Neither covers a server that still holds a preview from a build that repaired differently. That a new preview was made from the stored messages and fields is checked.
 
 **Proved of single functions:**
-- A message that passes has every required field, of the right kind and among the allowed values. Finding a field by its pointer is only tested.
-- Every difference between a message that passes and the version that the repair started from is listed, under its own pointer and with both values. That nothing else is listed is only tested.
-- A preview has a result for each saved entry and no other, and one that passed has the saved body and changes.
+- A message that passes has every required field, of the right kind and among the allowed values. A field with `each` doesn't require the list itself. Finding a field by its pointer is only tested.
+- Every value that a repair adds, removes or changes in a message that passes is listed, under its own pointer, as it was before and after. That nothing else is listed is only tested.
+- A preview shows all of its saved results and no others, and one that passed has the saved body and changes.
 - A release which succeeds leaves no passing message behind.
 - When a backlog is cleared, each message either stays just as it was, or goes from the repair's group to the workers with one more attempt, which is that repair's and is marked as automatic.
 - A repair's first recall, if it succeeds, leaves none of its attempts waiting.
@@ -204,6 +211,7 @@ The proofs take the store's word for what it saves, and cover the requests that 
 - A fault has the codes and fields of a message's errors, and no others.
 
 **Only tested:**
+- That the original which is saved and shown is the text that the worker sent, and that a message is parked in the group for its fault.
 - What each rule does, including a conversion's arithmetic, and that a message which ought to pass does.
 - That in a message which passes, each measurement that's named with a unit field, its own or the order's, is in the unit which that field states. The tests check true sizes after drawn conversions, renames, defaults and splits, and after every order of four edits from each of two short lists. For `order_unit_field`, they draw conversions and renames, and have examples of defaults.
 - That an order's unit isn't changed over items which were left alone for want of their own.
@@ -213,7 +221,9 @@ The proofs take the store's word for what it saves, and cover the requests that 
 - That a valid request is accepted, and that an automatic repair does run when it may.
 - That a backlog is only touched with `include_parked`, that all of it is tried, oldest first, its `sent_back` and `next`, how long a call takes, and that a refused call changes nothing.
 - That the routes send the preview as it was built, how replies are written as JSON, and all other replies.
-- That the same errors in another order are the same fault, that an admin's new list becomes the current one, and that only the latest receipt is honored.
+- That no other worker gets a leased message for five minutes, and that only a report with the latest receipt accepts or rejects it.
+- That a claim lasts an hour, and that revoking a key, turning an automatic repair off and setting the required fields take effect.
+- That the same errors in another order are the same fault.
 - Who may call each route, simultaneous requests, and crashes and disk faults.
 
 src/model.tests compares the server with a plain model, src/measurements.tests and src/order_units.tests do that for conversions, src/state.tests opens data that was stored before there were recalls, and test/run.stet sends the built server its largest inputs. To read the code, start with src/state.stet and src/invariants.stet.
