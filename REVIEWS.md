@@ -35,7 +35,7 @@ I saw each of these, and the worst are first. Cases 1 and 2 use README.md's two 
 
 ### What I tried
 All of it ran against the built server.
-- Leases running out in real time, across a kill, with late and replaced receipts and a recall.
+- Leases running out in real time, across a kill, with late and replaced receipts and a recall. A claim also ended after its hour, across two kills, and a renewed one lasted.
 - Full memory, and disk writes that fail during a clearing and then work again. I made them fail with a limit on file size, so a disk that's really full is still untried. A table's file that was cut short or missing stopped the server from starting, and a flipped bit gave a 500 for one message. Data behind a link worked.
 - 528 random histories of previews, releases, clearings, reports and recalls for two senders, with 187 restarts. All 15,694 attempts agreed with their previews, counts and leases, and no automatic one repeated a rule or converted a weight twice.
 - 60,000 groups that were nearly all empty, 40 agents previewing at once, senders that differ by a NUL or a space, malformed bodies, and orders that are both wide and deep.
