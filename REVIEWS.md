@@ -23,7 +23,7 @@ I saw each of these, and the worst are first. Cases 1 and 2 use README.md's two 
 8. **What was checked earlier isn't checked again.** A preview saved by the build at 7e94ef0 still released a parcel in pounds under "kg", which this build would fail. And an attempt that was waiting when `/postcode` became required went to a worker without one. Should either be held back?
 
 ## 2027-01-08, at cfff19d
-**I found two bugs.** Both take unusual input, but it's within the limits in NOTES.md. Neither lost stored data or gave a worker a wrong order.
+**I found two bugs, and the gate found a third.** Bugs 1 and 3 take unusual input, but it's within the limits in NOTES.md, and neither lost stored data or gave a worker a wrong order. Bug 2 makes the gate fail now and then, whatever is being landed.
 
 ### Bugs
 1. **One sender's odd order can't be parked, stops its group's repairs, and can hold up everyone's leases.** Only `/postcode` is required. The repair swaps two addresses, by renaming `/from` to `/tmp`, `/to` to `/from` and `/tmp` to `/to`. The order is `{"postcode":"N1","from":{K:[1,1,…]},"to":{K:[2,2,…]}}`, where K is a name of 16,000 letters and each list has 8,000 items. That's 64,043 bytes. A sender is unlikely to write it by accident, but any sender can.
@@ -31,7 +31,10 @@ I saw each of these, and the worst are first. Cases 1 and 2 use README.md's two 
    - **Clearing.** With that order parked between two sets of ten ordinary ones, clearing should send back the twenty, or stop with a `next`. It got 413 each time, and all 21 stayed parked.
    - **Previewing.** A preview of that group should show the ordinary orders as passing. It got 500 `unsure` once, and then 413. No reply named the order at fault, and it can't be removed. A preview with its id as `after` did take the last ten.
    - **Leasing.** With a K of 4,000 letters, the order is 40,043 bytes and goes back automatically. With 20 of those waiting, `POST /leases?limit=20` should give 20 leases. It got 422 `over_cpu` each time, after a second, so another sender's order behind them wasn't leased either. A `limit` of 10 got through, in 0.8 s.
-2. **With long lists of allowed values, 10,000 small orders don't clear in one call.** This one is minor. Require `/postcode`, and 99 fields that each have `"each": "/p"` and a `one_of` of 500 short texts. Park 10,000 of `{"zip":"N1"}`, which have no `/p`, and clear them with a rename of `/zip` to `/postcode`. The ticket says that they should need only one call. It sent back 5,275 in 3 s, with a `next`. With 20 such lists, on fields that the orders had, one call of 1.4 s was enough.
+2. **Just after a large backlog is cleared, an ordinary write sometimes gets 500.** test/run.stet clears 1,200 orders that each have a note of 60,000 letters, and then parks, claims and previews in another group. Those are valid requests, so they should work.
+   - **How often.** In one run of the gate, `POST /messages` got 500 there, which kept this review from landing. `PUT /groups/:id/claim` then did in 2 of 6 runs of `stet test --scripts`. With `--thorough`, the next 15 runs passed. Each time it failed, the log said that the request went over its CPU limit of 250 ms, in the store's `do_compaction_work`.
+   - **To see it come close.** Park 1,116 such orders and clear them, which takes two calls, and then park one small order. That took 0.11 to 0.18 s in ten tries, and the one after it 0.01 s at most. With eight servers doing so at once, it took up to 0.39 s. None of those got 500, so I haven't seen whether a write that gets it is saved.
+3. **With long lists of allowed values, 10,000 small orders don't clear in one call.** This one is minor. Require `/postcode`, and 99 fields that each have `"each": "/p"` and a `one_of` of 500 short texts. Park 10,000 of `{"zip":"N1"}`, which have no `/p`, and clear them with a rename of `/zip` to `/postcode`. The ticket says that they should need only one call. It sent back 5,275 in 3 s, with a `next`. With 20 such lists, on fields that the orders had, one call of 1.4 s was enough.
 
 ### What I tried
 All of it ran against the built server.
