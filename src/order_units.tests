@@ -1,12 +1,12 @@
 // Repairs of orders that state one unit for themselves and their parcels.
 import json { Tree }
-import server/scenarios { kill, start }
+import server/scenarios { Reply, kill, start }
 import ./sample_rules {
   by_order_unit, convert, fill_in, in_each, Metric, rename, repaired, with_id, with_sorted_names,
 }
 import ./scenes {
-  accept_lease, automate, claim_group, Desk, lease_one, open_desk, park, preview, reject_lease,
-  release_preview, require_field, with_server,
+  accept_lease, admin, automate, claim_group, clear_group, Desk, lease_one, open_desk, park,
+  preview, reject_lease, release_preview, release_rules, require_field, with_server,
 }
 
 const order = `{"weight":30,"unit":"lb","parcels":[{"weight":10},{"weight":20}]}`
@@ -123,6 +123,51 @@ test "a worker gets the parcels converted, by a release or automatically, once" 
   })
 }
 
+// ## Parcels that aren't where a rule looks for them
+
+fn holding(parcels: Str, unit: Str = "lb", weight: Str = "30") -> Text {
+  json.object().raw("weight", weight).put("unit", unit).raw("parcels", parcels).finish()
+}
+
+// Expects the two rules to leave this order parked, on arrival and in a clearing. Returns their
+// preview of it.
+fn preview_left_parked(body: Str) -> Reply {
+  Desk { ann, mill, .. } = open_desk()
+  _ = admin().put("/required-fields", `{"fields":[{"field":"/unit","one_of":["kg"]}]}`)
+  rules = "{total_rule},{parcel_rule}"
+  group = park(mill, "acme", "2", order, "bad_unit").text_at("group")
+  repair = release_rules(ann, group, rules)
+  expect automate(ann, group, repair).status() == 200
+  expect park(mill, "acme", "3", body, "bad_unit").text_at("status") == "parked"
+  expect clear_group(ann, group, repair).int_at("sent_back") == 0
+  preview(ann, group, rules)
+}
+
+test "a lone parcel fails its rule, and stays parked" with scenarios {
+  parcels = each(`{"weight":30}`, "3")
+  with_server(() => {
+    shown = preview_left_parked(holding(parcels))
+    expect shown.json_at("results.0.problems") == `[{"field":"/parcels","reason":"wrong_type"}]`
+    expect shown.int_at("results.0.failed_rule") == 1
+  })
+}
+
+test "a list inside the list fails, but a list that's null, blank or empty is skipped" {
+  rules = [total_rule, parcel_rule]
+  expect repaired(holding(`[[{"weight":30}]]`), rules) == "/parcels/0: wrong_type"
+  skipped = each("null", `""`, "[]", "[[]]")
+  expect repaired(holding(skipped), rules) == holding(skipped, "kg", "13.608")
+}
+
+test "without each, a lone parcel is converted and a listed one fails" {
+  expect repaired(holding(`{"weight":30}`), [total_rule, convert("/parcels/weight", "lb", "kg")])
+    == holding(`{"weight":13.608}`, "kg", "13.608")
+
+  rules = [total_rule, convert(each("/parcels/weight", "/parcels/0/weight"), "lb", "kg")]
+  expect repaired(holding(`[{"weight":30}]`), rules) == "/parcels: wrong_type"
+  expect repaired(holding("[]"), rules) == holding("[]", "kg", "13.608")
+}
+
 // ## Rules that look for a parcel's own unit
 
 test "parcels with no unit can't be left in pounds under an order in kilograms" {
@@ -137,7 +182,7 @@ test "parcels that have their own units go by those" {
 }
 
 fn with_parcel(parcel: Str, unit: Str = "lb", weight: Str = "30") -> Text {
-  json.object().raw("weight", weight).put("unit", unit).raw_list("parcels", [parcel]).finish()
+  holding("[{parcel}]", unit, weight)
 }
 
 test "only a parcel that has the measurement, and no unit at all, goes by the order's" {
