@@ -155,6 +155,71 @@ test "a rule that makes no sense is refused" {
   expect json.decode_strict<Rule>(rule) fails _
 }
 
+// ## Orders of another shape than a rule expects
+
+// What a sender may write in place of an object, which "*" stands for.
+table Shape    | written: Str {
+  lone         | "*"
+  listed       | "[*]"
+  listed_twice | "[[*]]"
+  empty_list   | "[]"
+  null         | "null"
+  blank        | `" "`
+  number       | "3"
+}
+
+type Reach = found | absent | blocked(Text)
+
+// What a rule meets on its way down through these shapes, if its `each` ends at that depth.
+fn reach(shapes: [Shape], each_depth: Int) -> Reach {
+  var path = ""
+  for at, shape in shapes {
+    path += "/a"
+    match (shape, at + 1 == each_depth) {
+      (:lone, false) => {}
+      (:listed, true) => path += "/0"
+      (:listed_twice, true) => return :blocked("{path}/0")
+      (:lone | :number, true) | (:listed | :listed_twice, false) => return :blocked(path)
+      (:empty_list | :null | :blank, _) | (:number, false) => return :absent
+    }
+  }
+
+  :found
+}
+
+test "no rule passes over a value because of a list that it didn't expect, or didn't find" {
+  shapes = [each(Shape.all), each(Shape.all), each(Shape.all)]
+  var message = `{"w":"1.5"}`
+  for shape in reverse shapes {
+    message = json.object().raw("a", shape.written.replace("*", message)).finish()
+  }
+
+  for each_depth in 0..=3 {
+    list: Text? = if each_depth > 0 { "/a".repeat(each_depth) } else { none }
+    (in_list, holder) = (json.object().opt_text("each", list), "/a".repeat(3 - each_depth))
+    on_value = in_list.put("field", "{holder}/w")
+    for rule in [
+      on_value.put("op", "rename").put("to", "/x"),
+      on_value.put("op", "split").put("separator", ".").put("into", ["/x", "/y"]),
+      on_value.put("op", "convert").put("from", "kg").put("to", "g"),
+    ] {
+      outcome = applied(rule.finish(), message)
+      match reach(shapes, each_depth) {
+        :found => expect outcome.starts_with("\{") and not outcome.contains(`"w":"1.5"`)
+        :absent => expect outcome == message
+        :blocked(path) => expect outcome == "{path}: wrong_type"
+      }
+    }
+
+    // A default's `each` is like any other, but its field is a target.
+    :blocked(path) = reach(shapes, each_depth) else continue
+    target = if list is some(pointer) { "{pointer}/0{holder}/x" } else { "{holder}/x" }
+    filling = in_list.put("op", "default").put("field", "{holder}/x").put("value", 1)
+    expect applied(filling.finish(), message)
+      == if path.count("/") <= each_depth { "{path}: wrong_type" } else { "{target}: target_taken" }
+  }
+}
+
 // ## Nulls and blanks
 
 // Drops the members that are null or blank, and the objects that are then empty if `is_thorough`.
