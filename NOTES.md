@@ -18,6 +18,7 @@ None.
 12. No automatic repair runs on a version that's built on a recalled repair.
 13. A message that goes back when a backlog is cleared has the required fields, and its attempt lists every change.
 14. A call to turn a repair on that's refused sends nothing back and turns nothing on.
+15. No rule passes over a value because it's in a list that the rule didn't expect, or isn't in the list that it did.
 
 ## Other rules
 - Nothing is automatic unless an agent who has released a repair has it applied to the messages that later arrive in that group, and with `include_parked` to those already there.
@@ -52,6 +53,7 @@ None.
 - A rule adds the objects on the way to a field, even in place of a null or a blank text. But a list's item that's null doesn't become an object, so a default fails on it.
 - A split trims its parts, and keeps an empty one in its place. Only a separator made of spaces skips empty parts.
 - A pointer doesn't step into a list, and `each` reaches one list but not a list inside its items. A pointer can be 200 bytes, and its depth has no limit of its own.
+- A rule's `field` or `each` fails with `wrong_type` on a list in its way, whatever that list's items hold and whatever unit the message is in. A number, a text or a boolean in the way only means that the field is missing, and so does a list in the way of a unit field or a required field. A rename's or a split's target gets `target_taken`, as a default's does.
 - A conversion reads a number or its text, but not one with a comma, and writes a number. It rounds halves away from zero, and fails if a measurement would become 0. A unit field may spell its unit in the usual ways, such as "LBS".
 - If a default supplies a measurement that an earlier conversion named, it's in the unit that the unit field states by then, so a default after the conversions is in their new unit. Otherwise it's in the message's unit, and is converted like the rest.
 - Renaming a unit field away and defaulting another in its place doesn't overrule the message's unit. The measurements are converted from that unit, or fail with `mixed_units`. The default only counts if the message's unit isn't known, or is a weight's where the default is a length's, or the reverse. A default under a new name is another unit field, which conversions can go by.

@@ -143,6 +143,8 @@ A list takes `?limit=`, and `?from=` with the last page's `next`. A refusal look
 ## Rules
 A field is a JSON Pointer, such as `/to/city`. Rules run in order, and one that doesn't find its field does nothing. To work on every item of a list, add `"each": "/parcels"` to a rule or a required field. Its other pointers, including `unit_field`, then start from the item. Only `order_unit_field` starts from the top of the message.
 
+A pointer can't step into a list, even as `/parcels/0/weight`. A message fails with `wrong_type` if a rule's `field` or `each` runs into a list that isn't empty, or if its `each` finds something other than a list, such as a lone parcel. The problem has that value's pointer, and `failed_rule` gives the rule. A list that's missing, null or blank is skipped, and a default whose `field` runs into a list gets `target_taken`.
+
 | `op` | Settings besides `field` | What it does |
 |-|-|-|
 | `rename` | `to` | Moves a value |

@@ -71,6 +71,15 @@ fn obstacle(tree: Tree, pointer: Pointer) -> Str? {
   none
 }
 
+// Fails if the pointer runs into a list that has items. `get` finds nothing there, but the field
+// may well be in one of them.
+pub fn check_reachable(tree: Tree, pointer: Pointer) {
+  path = obstacle(tree, pointer) else return
+  if get(tree, path) is some(:list(items)) and not items.is_empty() {
+    fail Problem { field: path, reason: :wrong_type }
+  }
+}
+
 // A null or a blank text gives way to an object, unless it's the whole tree, as a list's item is.
 fn gives_way(tree: Tree, path: Str) -> Bool { not path.is_empty() and filled(tree, path) is none }
 

@@ -1,5 +1,6 @@
 // The rules that repairs are made of. A rule leaves a message alone if it doesn't have the field
-// that the rule reads, and fails with a Problem if it has it but the rule can't be carried out.
+// that the rule reads. It fails with a Problem if it can't be carried out, or if the message's
+// shape could be hiding that field.
 import json { Json, Tree }
 import ./fields { Pointer, Problem }
 import ./measurements { Field, Ledger }
@@ -147,8 +148,10 @@ pub fn Rule.apply(self, edit message: Tree, edit ledger: Ledger) {
 // Changes each item of the list `each`, or else the message itself, whose index is 0.
 fn edit_objects(edit message: Tree, each: Pointer?, change: fn(edit Tree, Int) fails Problem) {
   list = each else return change(edit message, 0)
-  some(:list(found)) = fields.get(message, list) else return
-  var items = copy found, written = ""
+  fields.check_reachable(message, list)
+  value = fields.filled(message, list) else return
+  :list(found) = take value else fail Problem { field: list, reason: :wrong_type }
+  var items = found, written = ""
   for index, edit item in items {
     change(edit item, index) catch problem {
       fail Problem { ..problem, field: "{list}/{index}{problem.field}" }
@@ -162,9 +165,22 @@ fn edit_objects(edit message: Tree, each: Pointer?, change: fn(edit Tree, Int) f
   fields.set(edit message, list, :list(items))
 }
 
+// Like `edit_objects`, for a rule that does nothing to an object that lacks its `field`.
+fn edit_holders(
+  edit message: Tree,
+  each: Pointer?,
+  field: Pointer,
+  change: fn(edit Tree, Int) fails Problem,
+) {
+  edit_objects(edit message, each, (object, index) => {
+    fields.check_reachable(object, field)
+    change(edit object, index)
+  })
+}
+
 fn Rename.apply(self, edit message: Tree, edit ledger: Ledger) {
   ledger.note_rename(message, Field { each: @each, path: @field }, @to)
-  edit_objects(edit message, @each, (object, _) => @apply_to(edit object))
+  edit_holders(edit message, @each, @field, (object, _) => @apply_to(edit object))
 }
 
 // A null or a blank text takes the new name if that's free, and otherwise stays where it is.
@@ -175,7 +191,9 @@ fn Rename.apply_to(self, edit object: Tree) {
 }
 
 fn Split.apply(self, edit message: Tree, edit ledger: Ledger) {
-  edit_objects(edit message, @each, (object, index) => @apply_to(edit object, index, edit ledger))
+  edit_holders(edit message, @each, @field, (object, index) => {
+    @apply_to(edit object, index, edit ledger)
+  })
 }
 
 // The last target gets all that's left, so no part of the text is dropped. A run of spaces is one
@@ -229,7 +247,9 @@ fn Convert.apply(self, edit message: Tree, edit ledger: Ledger) {
     return @apply_by_order_unit(edit message, path, edit ledger)
   }
 
-  edit_objects(edit message, @each, (object, index) => @apply_to(edit object, index, edit ledger))
+  edit_holders(edit message, @each, @field, (object, index) => {
+    @apply_to(edit object, index, edit ledger)
+  })
 }
 
 // The order's field is read and written once, since that can take as long as all of the items do.
@@ -237,7 +257,7 @@ fn Convert.apply_by_order_unit(self, edit message: Tree, path: Pointer, edit led
   (measurement, unit_field) = (@locate(@field), Field { each: none, path })
   given = ledger.given_unit(message, 0, unit_field)
   var has_converted = false
-  edit_objects(edit message, @each, (item, index) => {
+  edit_holders(edit message, @each, @field, (item, index) => {
     value = fields.filled(item, @field) else return
     if ledger.unit_of(index, measurement, given) != @from { return }
     ledger.note_read_as(index, measurement, given)

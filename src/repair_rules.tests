@@ -107,7 +107,7 @@ test "with a unit field, convert only touches values in that unit" {
 test "each applies a rule to every item of a list" {
   rule = `{"op":"rename","each":"/parcels","field":"/w","to":"/kg"}`
   expect applied(rule, `{"parcels":[{"w":1},{},3],"w":2}`) == `{"parcels":[{"kg":1},{},3],"w":2}`
-  expect applied(rule, `{"parcels":{"w":1}}`) == `{"parcels":{"w":1}}`
+  expect applied(rule, `{"parcels":{"w":1}}`) == "/parcels: wrong_type"
   expect applied(rule, `{"parcels":[{},{"w":1,"kg":2}]}`) == "/parcels/1/kg: target_taken"
 }
 
@@ -134,7 +134,7 @@ test "no rule goes on through a list that's already too large to send" {
 
 test "a pointer can name any member, but not an item of a list" {
   expect applied(`{"op":"rename","field":"/a~1b~01","to":"/"}`, `{"a/b~1":1}`) == `{"":1}`
-  expect applied(`{"op":"rename","field":"/a/0","to":"/b"}`, `{"a":[1]}`) == `{"a":[1]}`
+  expect applied(`{"op":"rename","field":"/a/0","to":"/b"}`, `{"a":[1]}`) == "/a: wrong_type"
   expect applied(`{"op":"default","field":"/a/0","value":2}`, `{"a":[1]}`) == "/a/0: target_taken"
 }
 
