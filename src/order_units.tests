@@ -168,6 +168,55 @@ test "without each, a lone parcel is converted and a listed one fails" {
   expect repaired(holding("[]"), rules) == holding("[]", "kg", "13.608")
 }
 
+// ## Parcels that state a unit, under a rule that goes by the order's
+
+fn second_parcel_in(unit: Str) -> Text {
+  holding(`[{"weight":10},{"weight":9,"unit":` + unit + "}]")
+}
+
+test "a parcel whose own unit isn't the order's, before or after, stays parked" with scenarios {
+  unit = each(`"kg"`, `"LBS"`)
+  with_server(() => {
+    shown = preview_left_parked(second_parcel_in(unit))
+    expect shown.json_at("results.0.problems")
+      == `[{"field":"/parcels/1/unit","reason":"mixed_units"}]`
+    expect not shown.contains("failed_rule")
+  })
+}
+
+test "a parcel's own unit only counts if it's a known one of the same kind" {
+  unit = each(`"box"`, `"cm"`, "null")
+  expect repaired(second_parcel_in(unit), [total_rule, parcel_rule])
+    == holding(`[{"weight":4.536},{"weight":4.082,"unit":` + unit + "}]", "kg", "13.608")
+}
+
+test "nor does it count under another name, or in a parcel that isn't converted" {
+  rules = [total_rule, parcel_rule]
+  expect repaired(with_parcel(`{"weight":9,"uom":"kg"},{"unit":"oz"}`), rules)
+    == with_parcel(`{"weight":4.082,"uom":"kg"},{"unit":"oz"}`, "kg", "13.608")
+  kept = with_parcel(`{"weight":9,"unit":"lb"}`, "kg")
+  expect repaired(kept, rules) == kept
+}
+
+test "a parcel that agrees with the order passes if its own unit is rewritten too" {
+  rules = [total_rule, parcel_rule, in_each("/parcels", convert("/weight", "kg", "kg"))]
+  expect repaired(second_parcel_in(`"LBS"`), rules)
+    == holding(`[{"weight":4.536,"unit":"kg"},{"weight":4.082,"unit":"kg"}]`, "kg", "13.608")
+  expect repaired(second_parcel_in(`"kg"`), rules) == "/parcels/1/unit: mixed_units"
+}
+
+test "only the first parcel that disagrees is listed, whichever rule converted it" {
+  rules = [parcel_rule, by_order_unit("/parcels", convert("/tare", "lb", "kg"))]
+  expect repaired(with_parcel(`{"tare":1,"unit":"kg"},{"weight":9,"unit":"kg"}`), rules)
+    == "/parcels/0/unit: mixed_units"
+}
+
+test "a unit that's split off a parcel's weight is its own" {
+  split = `{"op":"split","field":"/weight","separator":" ","into":["/weight","/unit"]}`
+  expect repaired(with_parcel(`{"weight":"9 kg"}`), [in_each("/parcels", split), parcel_rule])
+    == "/parcels/0/unit: mixed_units"
+}
+
 // ## Rules that look for a parcel's own unit
 
 test "parcels with no unit can't be left in pounds under an order in kilograms" {
