@@ -389,7 +389,8 @@ test "a worker reads every named size as what was sent" (sent: Sent, steps: Step
     for load in Load.all {
       some(:list(items)) = passed.get(repair.list_name(load)) else panic("it's a list")
       for at, own in sent.items(load) {
-        if repair.named.has(:by_own_unit(load)) {
+        is_changed = items[at].get("size")?.json() != some(size_with(0))
+        if is_changed or repair.named.has(:by_own_unit(load)) {
           read_in = unit_at(items[at], "unit") else order_unit
           expect is_true_size(items[at], own.unit() else sent.unit, read_in)
         }
@@ -403,7 +404,12 @@ test "a worker reads every named size as what was sent" (sent: Sent, steps: Step
 }
 
 // A model of an order, in which each size keeps its own unit and has no name to lose.
-data Piece { own: OwnUnit = :missing, converted_to: Metric? = none, zeros: Int = 0 }
+data Piece {
+  own: OwnUnit = :missing,
+  converted_to: Metric? = none,
+  zeros: Int = 0,
+  went_by_order: Bool = false,
+}
 
 // Returns whether it was in the unit `from`.
 fn Piece.convert(edit self, given: Metric?, from: Metric, to: Metric) -> Bool {
@@ -433,7 +439,10 @@ fn Model.convert(edit self, target: Target, from: Metric, to: Metric) {
   match target {
     :total => if @total.convert(@sent.unit, from, to) { @unit = to }
     :by_order_unit(load) => for edit piece in @lists[Int(load)] {
-      if piece.convert(@sent.unit, from, to) { @unit = to }
+      if piece.convert(@sent.unit, from, to) {
+        @unit = to
+        piece.went_by_order = true
+      }
     }
     :by_own_unit(load) => for at, edit piece in @lists[Int(load)] {
       given = @sent.items(load)[at].unit()
@@ -456,6 +465,10 @@ fn Model.is_mixed(self, named: [Target]) -> Bool {
       }
 
       if by_own and by_order and given is some(unit) and unit != @sent.unit { return true }
+      if piece.went_by_order {
+        if given is some(unit) and unit != @sent.unit { return true }
+        if piece.own is :stated(unit) and unit != @unit { return true }
+      }
     }
   }
 
@@ -489,4 +502,93 @@ test "repairs agree with a model of orders" (sent: Sent, steps: Steps) {
       expect with_sorted_names(outcome) == with_sorted_names(model.body(repair))
     }
   }
+}
+
+// ## Every order of edits around a parcel's own unit
+
+type Name = unit | uom | old
+
+type Edit = convert | rename(Name, Name) | default(Metric) | rename_list | rename_order_unit
+
+const own_unit_edits: List<Edit> = [
+  :convert,
+  :rename(:unit, :old),
+  :rename(:unit, :uom),
+  :rename(:uom, :unit),
+  :default(:mm),
+  :default(:cm),
+  :rename_list,
+  :rename_order_unit,
+]
+
+// An order in mm, whose one parcel was sent in `own`, and a repair that may convert it to cm.
+data Shuffle {
+  body: Text,
+  own: Metric,
+  own_names: List<Name>,  // Each name that the parcel's unit field has had, in order.
+  stated: Map<Name, Metric>,
+  list: Text = "/parcels",
+  order_name: Name = :unit,
+  shared_names: List<Name> = [],  // The names of the order's unit field, from the conversion on.
+  rules: List<Text> = [],
+}
+
+// Returns false for an edit that would do nothing, or would overwrite something.
+fn Shuffle.add(edit self, step: Edit) -> Bool {
+  match step {
+    :convert => {
+      if not @shared_names.is_empty() { return false }
+      @shared_names.push(@order_name)
+      @rules.push(by_order_unit(@list, convert("/size", "mm", "cm", "/{@order_name.name}")))
+    }
+    :rename(from, to) => {
+      if @stated.has(to) { return false }
+      unit = @stated.swap_remove(from) else return false
+      @stated[to] = unit
+      if @own_names.last() == some(from) { @own_names.push(to) }
+      @rules.push(in_each(@list, rename("/{from.name}", "/{to.name}")))
+    }
+    :default(unit) => {
+      if @stated.has(:unit) { return false }
+      @stated[:unit] = unit
+      @rules.push(in_each(@list, fill_in("/unit", json.quote(unit.name))))
+    }
+    :rename_list => {
+      @rules.push(rename(@list, "{@list}_"))
+      @list += "_"
+    }
+    :rename_order_unit => {
+      if @order_name == :uom { return false }
+      @order_name = :uom
+      if not @shared_names.is_empty() { @shared_names.push(:uom) }
+      @rules.push(rename("/unit", "/uom"))
+    }
+  }
+
+  true
+}
+
+fn Shuffle.try_every_order(self, edits_left: Size) {
+  is_misread = @own != :mm and @shared_names.any(name => @own_names.has(name))
+  is_mislabeled = @shared_names.any(name => @stated.get(name) == some(:mm))
+  outcome = repaired(@body, @rules)
+  if is_misread or is_mislabeled {
+    expect outcome.starts_with("{@list}/0/") and outcome.ends_with(": mixed_units")
+  } else {
+    expect outcome.contains(if @shared_names.is_empty() { `"size":25` } else { `"size":2.5` })
+  }
+
+  if edits_left == 0 { return }
+  for step in own_unit_edits {
+    var longer = copy self
+    if longer.add(step) { longer.try_every_order(edits_left - 1) }
+  }
+}
+
+test "in any order of up to six edits, a parcel fails just if it's misread or mislabeled" {
+  set_time_limit(120s)
+  (name, own) = (each(Name.unit, :uom), each(Metric.mm, :cm))
+  parcel = json.object().put("size", 25).put(name.name, own.name).finish()
+  body = json.object().put("unit", "mm").raw_list("parcels", [parcel]).finish()
+  Shuffle { body, own, own_names: [name], stated: Map.of_pairs([(name, own)]) }.try_every_order(6)
 }
