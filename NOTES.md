@@ -19,6 +19,7 @@ None.
 13. A message that goes back when a backlog is cleared has the required fields, and its attempt lists every change.
 14. A call to turn a repair on that's refused sends nothing back and turns nothing on.
 15. No rule passes over a value because it's in a list that the rule didn't expect, or isn't in the list that it did.
+16. No item that's converted by the order's unit goes back with its own field of that pointer stating a different unit of that kind.
 
 ## Other rules
 - Nothing is automatic unless an agent who has released a repair has it applied to the messages that later arrive in that group, and with `include_parked` to those already there.
@@ -62,7 +63,8 @@ None.
 - For `wrong_unit`, a conversion from a unit to itself counts as having converted the measurement, and a default that supplied it doesn't.
 - A conversion without a unit field also changes the unit that its measurement is really in, but rewrites no unit field. If another rule names that measurement with a unit field which ends up stating something else, the message fails with `mixed_units`. So does one whose measurement is named with two unit fields that disagree, before the repair or after it.
 - If a unit field is missing or its unit isn't known, its conversions only apply to a measurement that the repair has already converted.
-- An `order_unit_field` is a unit field like any other in these notes. It's only rewritten if an item is converted, and a rule that names it doesn't look at an item's own unit.
+- An `order_unit_field` is a unit field like any other in these notes. It's only rewritten if an item is converted.
+- A converted item's own unit is looked for under the pointer in `order_unit_field`, and under any other name that the order's field has before or after a rename. Any field that the sender wrote, and that has such a name at any point in the repair, has to agree with the unit that the order's field gave. So renaming it away doesn't hide it, and a default isn't held to that. Only a field that has such a name in the end has to agree with the order's new unit.
 - `unit_field` with `each` is the item's own. If such a rule leaves a measurement alone because that field is missing, null or blank, and the repair's conversions change the order's field of the same pointer, the message fails with `mixed_units` on the order's field. That's so even if a later rule converts the measurement, or the order's field only had that name before or after a rename. The field counts as changed if they leave another unit in it, so "KGS" to "kg" isn't a change.
 - `mixed_units` is found after the last rule, so it has no `failed_rule`. It gives the unit field's final name, and in a list, the first item that's mixed.
 - A repaired message is compact JSON. Its spacing, a byte-order mark, its escapes and the order of its fields aren't listed as changes, and numbers that no rule converts keep their digits.

@@ -169,6 +169,8 @@ If a list's items go by the order's unit, give their conversion an `order_unit_f
 
 A rule that has `order_unit_field` without `each`, or together with `unit_field`, is refused with 400. With `unit_field` in its place, the second rule would look for each parcel's own unit and find none. The message would then fail with `mixed_units` on `/unit`, since the order's unit has changed and the parcels haven't.
 
+An item that's converted by `order_unit_field` may have its own field of the same pointer. If that states a known unit of the same kind, weight or length, it has to agree with the order's, both before the repair and after it. Otherwise the message fails with `mixed_units` on the item's field. So under the two rules above, a parcel with a `unit` of `"kg"` fails, and so does one with `"lb"`, since they don't rewrite it. If every parcel states its unit, use `unit_field`. **An own unit under another name isn't noticed,** so `{"weight": 9, "uom": "kg"}` would be converted as if it were in pounds.
+
 If the measurements that a repair names under one unit field would end up in different units, the message fails with `mixed_units` on that field. One that's missing, null or blank doesn't count. An item's own unit field is judged by itself, and the order's covers all that's named under it, in the order or in any list.
 
 **Name every measurement that shares the unit field.** The service can't know about one that no rule names, and leaves it alone. Without the rule for `/height` above, that message would pass with a height of 4 and a unit of `"cm"`, and a later repair would believe that.

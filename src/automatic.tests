@@ -130,7 +130,8 @@ test "a parcel isn't converted automatically again, whichever unit field the rul
     desk = open_desk()
     _ = set_up_automatic(desk, "heavy", first)
     _ = set_up_automatic(desk, "light", "{add_country},{second}")
-    body = `{"postcode":"N1","unit":"lb","parcels":[{"weight":10,"unit":"lb"}]}`
+    own_unit = if first.contains("order_unit_field") { "null" } else { `"lb"` }
+    body = `{"postcode":"N1","unit":"lb","parcels":[{"weight":10,"unit":` + own_unit + "}]}"
     expect status_on_parking(desk.mill, "acme", body, "heavy") == "released"
     expect reject_lease(desk.mill, lease_one(desk.mill), "light").text_at("status") == "parked"
     expect status_on_parking(desk.mill, "acme", body, "light") == "released"

@@ -2,7 +2,7 @@
 // can't tell, since converting a neighbor rewrites that.
 import json { Tree }
 import ./fields { Pointer, Problem }
-import ./units { Unit }
+import ./units { Quantity, Unit }
 
 // A field of the message or, with `each`, of every item of that list. It's used with an `index`,
 // which is the item's position, or 0 for the message. Renames can make it longer than a Pointer.
@@ -16,6 +16,12 @@ pub fn Field.renamed(self, from: Field, to: Str) -> Field {
 
   if from.each is not none { return self }
   Field { each: @each.map(list => moved(list, from.path, to)), path: @path }
+}
+
+// Its pointer from the top of the message.
+fn Field.pointer(self, index: Int) -> Text {
+  list = @each else return @path
+  "{list}/{index}{@path}"
 }
 
 fn moved(path: Str, from: Str, to: Str) -> Text {
@@ -80,6 +86,27 @@ fn Named.is_in(self, object: Tree) -> Bool {
   @follows_renames or value is not :object(_)
 }
 
+// The items that one rule converted by the order's unit field, which gave them the unit `given`.
+// `list` and `unit_field` follow renames.
+data SharedUnit {
+  list: Text,
+  indexes: List<Int>,
+  quantity: Quantity,
+  given: Unit?,
+  unit_field: Field,
+}
+
+// A rename that has run, and may have found nothing. `from.each` follows later renames of its list.
+data Renaming { from: Field, to: Text, has_moved_order_field: Bool }
+
+// The unit fields that disagree with a measurement, each with the first index at which it does.
+type Mixed { first: Map<Field, Int> = Map() }
+
+fn Mixed.add(edit self, unit_field: Field, index: Int) {
+  edit first = @first.get_or_insert(unit_field, index)
+  first = min(first, index)
+}
+
 // What a repair has done so far to one message's measurements.
 pub type Ledger {
   converted: Notes = Notes {},  // The unit that each measurement was last converted to.
@@ -91,7 +118,8 @@ pub type Ledger {
   supplied: Notes = Notes {},   // The texts that defaults have supplied, as units.
   named: List<Named> = [],
   lacking: Set<Text> = Set(),  // The unit fields for want of which an item wasn't converted.
-  order_renames: List<(Text, Text)> = [],
+  shared_units: List<SharedUnit> = [],
+  renames: List<Renaming> = [],
   unit_fields: List<Field>,  // All that the repair's conversions name, even those still to run.
 }
 
@@ -136,7 +164,9 @@ pub fn Ledger.note_rename(edit self, message: Tree, from: Field, to: Str) {
   @converted.follow_rename(from, to)
   if @unit_fields.is_empty() { return }
 
-  if from.each is none { @order_renames.push((from.path, to)) }
+  if from.each is none { @follow_order_rename(from.path, to) }
+  has_moved_order_field = from.each is none and fields.filled(message, from.path) is not none
+  @renames.push(Renaming { from, to, has_moved_order_field })
   @note_vacated(message, from, to)
   @assumed.follow_rename(from, to)
   @read_as.follow_rename(from, to)
@@ -153,6 +183,17 @@ pub fn Ledger.note_rename(edit self, message: Tree, from: Field, to: Str) {
       named.measurement = named.measurement.renamed(from, to)
       named.unit_field = named.unit_field.renamed(from, to)
     }
+  }
+}
+
+fn Ledger.follow_order_rename(edit self, from: Str, to: Str) {
+  for edit it in @renames {
+    it.from.each = it.from.each.map(list => moved(list, from, to))
+  }
+
+  for edit it in @shared_units {
+    it.list = moved(it.list, from, to)
+    it.unit_field.path = moved(it.unit_field.path, from, to)
   }
 }
 
@@ -196,6 +237,26 @@ pub fn Ledger.note_read_as(edit self, index: Int, measurement: Field, given: Uni
 pub fn Ledger.note_rewrite(edit self, object: Tree, index: Int, unit_field: Field, to: Unit) {
   @given.put(unit_field, index, @given_unit(object, index, unit_field))
   if unit_field.each is none { @written.put(unit_field, index, to) }
+}
+
+// Call this in place of `note_rewrite`, once those items are converted by the order's unit field.
+pub fn Ledger.note_shared_unit(
+  edit self,
+  message: Tree,
+  list: Str,
+  take indexes: List<Int>,
+  unit_field: Field,
+  to: Unit,
+) {
+  @shared_units.push(SharedUnit {
+    list,
+    indexes,
+    quantity: to.quantity,
+    given: @given_unit(message, 0, unit_field),
+    unit_field,
+  })
+
+  @note_rewrite(message, 0, unit_field, to)
 }
 
 // Call this when a conversion leaves a measurement alone because its unit isn't known.
@@ -250,29 +311,67 @@ fn Ledger.note_supplied(edit self, object: Tree, index: Int, field: Field) {
 // Returns a problem for each unit field that doesn't agree with all of its measurements. In a list,
 // it's about the first such item.
 pub fn Ledger.problems(take self, message: Tree) -> List<Problem> {
-  var mixed = @named
-    .group_by(it => it.unit_field)
-    .filter_map((unit_field, named) => @find_mixed(message, unit_field, named))
+  var mixed = Mixed {}
+  for unit_field, named in @named.group_by(it => it.unit_field) {
+    if @find_mixed(message, unit_field, named) is some(index) { mixed.add(unit_field, index) }
+  }
 
   // An item with no unit would be read as being in the order's, so that has to stay as it was.
-  for pointer in @lacking {
-    for path in @ever_called(pointer) {
-      if @has_changed(Field { each: none, path }) { mixed.push_unique(path) }
+  for path in @lacking {
+    for unit_field in @ever_called(Field { each: none, path }) {
+      if @has_changed(unit_field) { mixed.add(unit_field, 0) }
     }
   }
 
-  mixed.map(field => Problem { field, reason: :mixed_units })
+  for it in @shared_units { @check_own_units(message, it, edit mixed) }
+  mixed.first.map((field, index) => Problem { field: field.pointer(index), reason: :mixed_units })
 }
 
-// The final names of the order's fields that have had this name at any point in the repair.
-fn Ledger.ever_called(self, pointer: Str) -> List<Text> {
-  var paths: List<Text> = [pointer]
-  for (from, to) in @order_renames {
-    paths = paths.map(path => moved(path, from, to))
-    paths.push_unique(pointer)
+// The fields that have had this name at any point in the repair, by their final names.
+fn Ledger.ever_called(self, name: Field) -> List<Field> {
+  var found: List<Field> = [name]
+  for it in @renames {
+    if it.from.each != name.each { continue }
+    found = found.map(field => field.renamed(it.from, it.to))
+    found.push_unique(name)
   }
 
-  paths
+  found
+}
+
+// The names that one of the order's fields has had in the repair.
+fn Ledger.names_of(self, field: Field) -> List<Text> {
+  var path = copy field.path, names: List<Text> = [field.path]
+  for it in reverse @renames {
+    if it.has_moved_order_field { path = moved(path, it.to, it.from.path) }
+    names.push_unique(path)
+  }
+
+  names
+}
+
+// An item that was converted by the order's unit may state one of its own, under the same name.
+// That has to be the order's, both as it was sent and as it goes back.
+fn Ledger.check_own_units(self, message: Tree, sharing: SharedUnit, edit mixed: Mixed) {
+  some(:list(items)) = fields.get(message, sharing.list) else panic("a list is only ever renamed")
+  order_unit = stated_unit(message, sharing.unit_field)
+  names = @names_of(sharing.unit_field).map(path => Field { each: sharing.list, path })
+  for own in Set.of(names.flat_map(name => @ever_called(name))) {
+    has_shared_name = names.has(own)
+    for index in sharing.indexes {
+      stated = stated_unit(items[index], own) else continue
+      is_default = @supplied.get(own, index) is not none
+      sent = if is_default { none } else { @given_unit(items[index], index, own) }
+      is_misread = sharing.given is not none and sharing.disagrees(sent, sharing.given)
+      is_mislabeled = has_shared_name and sharing.disagrees(stated, order_unit)
+      if is_misread or is_mislabeled { mixed.add(own, index) }
+    }
+  }
+}
+
+// An item's own unit only counts if it's a known one, for what was converted.
+fn SharedUnit.disagrees(self, own: Unit?, order_unit: Unit?) -> Bool {
+  own is some(unit) and unit.quantity == @quantity and own != order_unit
 }
 
 // Whether the conversions have left another unit in one of the order's fields than it came with.
@@ -280,12 +379,11 @@ fn Ledger.has_changed(self, unit_field: Field) -> Bool {
   @written.get(unit_field, 0) is some(unit) and @given.get(unit_field, 0) != some(unit)
 }
 
-fn Ledger.find_mixed(edit self, message: Tree, unit_field: Field, named: [Named]) -> Text? {
-  list = unit_field.each
-    else return if @is_mixed(message, 0, unit_field, named) { unit_field.path } else { none }
+fn Ledger.find_mixed(edit self, message: Tree, unit_field: Field, named: [Named]) -> Int? {
+  list = unit_field.each else return if @is_mixed(message, 0, unit_field, named) { 0 } else { none }
   some(:list(items)) = fields.get(message, list) else return none
   for index, item in items {
-    if @is_mixed(item, index, unit_field, named) { return "{list}/{index}{unit_field.path}" }
+    if @is_mixed(item, index, unit_field, named) { return index }
   }
 
   none

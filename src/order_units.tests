@@ -211,6 +211,12 @@ test "only the first parcel that disagrees is listed, whichever rule converted i
     == "/parcels/0/unit: mixed_units"
 }
 
+test "renaming the order's unit field first doesn't hide a parcel's" {
+  by_new_name = by_order_unit("/parcels", convert("/weight", "lb", "kg", "/per"))
+  rules = [rename("/unit", "/per"), rename("/uom", "/per"), by_new_name]
+  expect repaired(second_parcel_in(each(`"kg"`, `"lb"`)), rules) == "/parcels/1/unit: mixed_units"
+}
+
 test "a unit that's split off a parcel's weight is its own" {
   split = `{"op":"split","field":"/weight","separator":" ","into":["/weight","/unit"]}`
   expect repaired(with_parcel(`{"weight":"9 kg"}`), [in_each("/parcels", split), parcel_rule])
@@ -529,7 +535,7 @@ data Shuffle {
   stated: Map<Name, Metric>,
   list: Text = "/parcels",
   order_name: Name = :unit,
-  shared_names: List<Name> = [],  // The names of the order's unit field, from the conversion on.
+  shared_names: List<Name> = [],  // Once it's converted, each name of the order's unit field.
   rules: List<Text> = [],
 }
 
@@ -538,7 +544,7 @@ fn Shuffle.add(edit self, step: Edit) -> Bool {
   match step {
     :convert => {
       if not @shared_names.is_empty() { return false }
-      @shared_names.push(@order_name)
+      @shared_names = [:unit, @order_name]
       @rules.push(by_order_unit(@list, convert("/size", "mm", "cm", "/{@order_name.name}")))
     }
     :rename(from, to) => {

@@ -256,17 +256,18 @@ fn Convert.apply(self, edit message: Tree, edit ledger: Ledger) {
 fn Convert.apply_by_order_unit(self, edit message: Tree, path: Pointer, edit ledger: Ledger) {
   (measurement, unit_field) = (@locate(@field), Field { each: none, path })
   given = ledger.given_unit(message, 0, unit_field)
-  var has_converted = false
+  var converted = List<Int>()
   edit_holders(edit message, @each, @field, (item, index) => {
     value = fields.filled(item, @field) else return
     if ledger.unit_of(index, measurement, given) != @from { return }
     ledger.note_read_as(index, measurement, given)
     @convert(edit item, index, value, edit ledger)
-    has_converted = true
+    converted.push(index)
   })
 
-  if not has_converted { return }
-  ledger.note_rewrite(message, 0, unit_field, @to)
+  if converted.is_empty() { return }
+  list = @each else panic("order_unit_field only comes with each")
+  ledger.note_shared_unit(message, list, converted, unit_field, @to)
   state_unit(edit message, path, @to)
 }
 
