@@ -1,9 +1,11 @@
+import json
 import tasks
 import server/scenarios { move_clock, power_loss, start }
+import ./sample_rules { convert }
 import ./scenes {
   accept_lease, admin, agent, automate, counts, lease_one, Mistake, outcomes, park, partly_shipped,
-  preview, recall_repair, reject_lease, release_preview, release_rules, release_wrong_rule,
-  right_rule, weighing, with_server, wrong_rule,
+  preview, preview_from_original, recall_repair, reject_lease, release_preview, release_rules,
+  release_wrong_rule, right_rule, weighing, with_server, wrong_rule,
 }
 
 with scenarios
@@ -105,6 +107,52 @@ test "a preview that was saved before a recall releases just what it showed" {
     expect released.int_at("released.size") == 1 and released.text_at("released.0") == late
     expect lease_one(mill).text_at("leases.0.body") == shown.text_at("results.0.body")
     expect ann.get("/messages/{ids[0]}").text_at("status") == "parked"
+  })
+}
+
+test "redoing a recalled repair fails the order that's built on it, until a fresh start" {
+  with_server(() => {
+    Mistake { ann, mill, heavy, repair, ids } = release_wrong_rule(2)
+    _ = reject_lease(mill, lease_one(mill), "heavy")
+    _ = recall_repair(ann, repair)
+    shown = preview(ann, heavy, right_rule)
+    expect shown.json_at("results.0.problems") == `[{"field":"","reason":"recalled_version"}]`
+    expect shown.json_at("results.0.changes") == "[]" and not shown.contains("failed_rule")
+    expect release_preview(ann, shown).json_at("released") == json.encode([ids[1]])
+    expect lease_one(mill).text_at("leases.0.body") == weighing("4.536")
+
+    fresh = preview_from_original(ann, heavy, right_rule)
+    expect release_preview(ann, fresh).json_at("released") == json.encode([ids[0]])
+    leased = lease_one(mill)
+    expect leased.text_at("leases.0.body") == weighing("4.536")
+    _ = reject_lease(mill, leased, "heavy")
+    expect preview(ann, heavy, convert("/weight", "kg", "g", none)).text_at("results.0.body")
+      == weighing("4536")
+  })
+}
+
+test "a recall puts a preview that builds on its repair out of date, but not a fresh start" {
+  is_fresh = each(false, true)
+  with_server(() => {
+    Mistake { ann, mill, heavy, repair, .. } = release_wrong_rule(2)
+    _ = reject_lease(mill, lease_one(mill), "heavy")
+    shown = if is_fresh {
+      preview_from_original(ann, heavy, right_rule)
+    } else {
+      preview(ann, heavy, right_rule)
+    }
+
+    _ = recall_repair(ann, repair)
+    power_loss()
+    start([])
+    (released, leased) = (release_preview(ann, shown), lease_one(mill))
+    if is_fresh {
+      expect leased.text_at("leases.0.body") == weighing("4.536")
+    } else {
+      expect shown.text_at("results.0.body") == weighing("0.128")
+      expect released.status() == 409 and released.text_at("error") == "stale_preview"
+      expect leased.int_at("leases.size") == 0
+    }
   })
 }
 
