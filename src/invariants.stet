@@ -248,8 +248,7 @@ pub fn remembers_leases(before: State, after: State) -> Bool {
   })
 }
 
-// An automatic attempt isn't by a recalled repair, or of a version that's built on one. Nor does it
-// drop any repair's work.
+// An automatic attempt isn't by a recalled repair, and doesn't drop any repair's work.
 pub fn automates_nothing_recalled(before: State, after: State) -> Bool {
   after.attempts.all_changes(before.attempts, ((message_id, _), _, now) => {
     attempt = now else return true
@@ -258,8 +257,17 @@ pub fn automates_nothing_recalled(before: State, after: State) -> Bool {
 
     repair = before.repairs.get(attempt.repair_id) else return false
     message = before.messages.get(message_id) else return true
-    if repair.from_original { return message.attempts() == 0 }
-    before.built_on(message).all(id => not after.recalls.has(id))
+    not repair.from_original or message.attempts() == 0
+  })
+}
+
+// No new attempt, by hand or automatic, starts from a version that's built on a recalled repair.
+pub fn builds_on_nothing_recalled(before: State, after: State) -> Bool {
+  after.attempts.all_changes(before.attempts, ((message_id, _), _, now) => {
+    attempt = now else return true
+    repair = after.repairs.get(attempt.repair_id) else return false
+    message = before.messages.get(message_id) else return true
+    repair.from_original or before.built_on(message).all(id => not after.recalls.has(id))
   })
 }
 

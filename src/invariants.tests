@@ -389,14 +389,46 @@ test "a lease is never forgotten" {
     == "a lease is never forgotten"
 }
 
-test "an automatic repair isn't recalled, builds on none that is, and drops none" {
+test "an automatic repair isn't a recalled one, and drops no work" {
   var before = automated_state()
-  match each(0..3) {
-    0 => mark_recalled(edit before, "q")
-    1 => mark_recalled(edit before, "p")
-    else => _ = before.repairs.update("q", repair => { repair.from_original = true })
+  if each(true, false) {
+    mark_recalled(edit before, "q")
+  } else {
+    _ = before.repairs.update("q", repair => { repair.from_original = true })
   }
 
   expect broken_rule(before, state => fail_again(edit state))
-    == "no automatic repair uses recalled work, or drops any"
+    == "no automatic repair is a recalled one, or drops any work"
+}
+
+const builds_on_recalled = "no attempt builds on a recalled repair"
+
+test "no automatic attempt builds on a recalled repair" {
+  var before = automated_state()
+  mark_recalled(edit before, "p")
+  expect broken_rule(before, state => fail_again(edit state)) == builds_on_recalled
+}
+
+test "nor does one that an agent releases, though it may start afresh" {
+  (is_recalled, from_original) = (each(false, true), each(false, true))
+  var before = sample_state()
+  release(edit before)
+  set_status(edit before, :parked("acme"))
+  before.previews.insert("q", Preview { ..preview(), from_original })
+  version = if from_original { 0 } else { 1 }
+  before.entries.insert(("q", "m"), Entry { ..passed("again"), attempts: 1, version })
+  if is_recalled { mark_recalled(edit before, "p") }
+
+  broken = broken_rule(before, state => {
+    state.repairs.insert("q", Repair { ..state.repair("p"), from_original })
+    repaired = Repaired { body: "again", changes: [] }
+    attempt = Attempt { repair_id: "q", repaired, at: now, is_automatic: false }
+    releases.send_back(edit state, "m", state.message("m"), attempt)
+  })
+
+  if is_recalled and not from_original {
+    expect broken == builds_on_recalled
+  } else {
+    expect broken is none
+  }
 }

@@ -139,7 +139,11 @@ fn World.repair(edit self, choice: u8, fixes: [Fix], from_original: Bool, is_aut
 
     expect shown.json_at("results.{position}.drops")
       == if from_original { json.encode(item.latest.built_on) } else { "[]" }
+    is_barred = item.start_for(from_original).built_on.any(id => @recalled.has(id))
+    expect shown.json_at("results.{position}.problems").contains("recalled_version") == is_barred
     position += 1
+    if is_barred { continue }
+
     item.send_back(item.start_for(from_original).order.fixed(fixes) else continue, repair)
     passed.push(item.id)
   }

@@ -463,10 +463,16 @@ pub State is saved_state.Stored {
     proved require kept_leases
 
     kept_recalled_work = tx.keeps_rule(
-      "no automatic repair uses recalled work, or drops any",
+      "no automatic repair is a recalled one, or drops any work",
       invariants.automates_nothing_recalled(before, after),
     )
     proved require kept_recalled_work
+
+    kept_versions = tx.keeps_rule(
+      "no attempt builds on a recalled repair",
+      invariants.builds_on_nothing_recalled(before, after),
+    )
+    proved require kept_versions
 
     // Only tests skip a proof, which package.stet sees to.
     if not tx.skips_proof {
