@@ -15,7 +15,7 @@ None.
 9. Once a repair has converted a measurement, it only converts it again from the unit that it's now in.
 10. No worker ever gets a recalled attempt, and one that a worker has leased is never recalled, even if both are asked for at once.
 11. A recall takes back all of its repair's waiting attempts at once, and no others. That repair never sends a message back again.
-12. No automatic repair runs on a version that's built on a recalled repair.
+12. No new attempt, by hand or automatic, starts from a version that's built on a recalled repair.
 13. A message that goes back when a backlog is cleared has the required fields, and its attempt lists every change.
 14. A call to turn a repair on that's refused sends nothing back and turns nothing on.
 15. No rule passes over a value because it's in a list that the rule didn't expect, or isn't in the list that it did.
@@ -42,7 +42,7 @@ None.
 - Clearing a backlog is an automatic repair in all of these notes, so a parked message goes back just if it would as an arrival. It's a release too, so a saved preview in which that message passed is then out of date.
 - Each call that clears a backlog, even with `after`, takes the claim and turns the repair on in its caller's name.
 - An automatic repair with `from_original` only runs on a message that has had no attempt, not even a recalled one.
-- An agent may put a message through the same rule again by hand, after seeing the preview, and may repair a version that's built on a recalled repair.
+- An agent may put a message through the same rule again by hand, after seeing the preview.
 - An attempt is `taken` from its first lease until a worker reports, even if the lease has run out or its reply was lost. Later attempts don't change its outcome.
 - A recall needs no claim, changes none, and can't be undone. Only the first recall of a repair is recorded, even if it found nothing waiting.
 - A recalled message isn't an arrival, so no automatic repair runs on it then, and it isn't added to a preview that's already saved. Clearing its group's backlog later does try it.

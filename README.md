@@ -99,7 +99,7 @@ right='[{"op": "convert", "field": "/weight", "from": "lb", "to": "kg"}]'
 redo=$(api $agent POST /groups/$heavy/previews --json '{"rules": '"$right"'}' | jq -r .id)
 api $agent POST /previews/$redo/release
 
-# 4. The rejected one still weighs 0.283, which that rule would make 0.128. From its original, it's 4.536.
+# 4. The rejected one still weighs 0.283, so it would fail with recalled_version. From its original, it's 4.536.
 api $agent PUT /groups/$light/claim
 fresh=$(api $agent POST /groups/$light/previews --json '{"from_original": true, "rules": '"$right"'}' | jq -r .id)
 api $agent GET /previews/$fresh | jq '.results[] | {changes, drops}'
@@ -113,7 +113,9 @@ api $agent POST /previews/$fresh/release
 | `accepted`, `rejected` | A worker has reported | It stays as it is |
 | `recalled` | Its message was parked again, with the body and errors that it had before | It stays in the history, and counts in `attempts` |
 
-A recall also turns the repair off if it's automatic, and turning it on again gets 409 `recalled`. No automatic repair runs on a version that's built on a recalled repair. Other repairs' attempts are left alone, so if one was released on top of the wrong repair, recall that too.
+A recall also turns the repair off if it's automatic, and turning it on again gets 409 `recalled`. Other repairs' attempts are left alone, so if one was released on top of the wrong repair, recall that too.
+
+No new attempt starts from a version that's built on a recalled repair. Automatic repairs leave such a message parked, and in a preview without `from_original` it fails before any rule runs, with `recalled_version` on the field `""`. If it passed in such a preview before the recall, releasing that gets 409 `stale_preview`.
 
 **Read `drops` before you release a fresh start.** It lists the repairs that the message's current version is built on, oldest first. All of their work is lost, so repeat the rules that were right. Recalling a fresh start brings back the version that it replaced.
 

@@ -124,6 +124,7 @@ fn may_run(state: State, message: Message, repair: Repair) -> Bool {
   claim if result { is_allowed_by_history(state, message, repair) }
 
   if repair.from_original and message.attempts() > 0 { return false }
+  if state.has_recalled_work(message) { return false }
 
   // Any repair that it has had bars its rules, however long ago, and even if recalled or dropped.
   if message.repair_ids.any(id => repair_rules.overlap(state.repair(id).rules, repair.rules)) {
@@ -132,11 +133,6 @@ fn may_run(state: State, message: Message, repair: Repair) -> Bool {
 
   // But only these have left their mark on it, so the others' renames would lose track of a weight.
   built_on = state.built_on(message)
-  if built_on.any(id => state.recalls.has(id)) { return false }
-  prove every at, id in message.repair_ids {
-    if state.still_applies(message, at, message.repair_ids.size) { built_on.has(id) }
-  }
-
   not repair_rules.converts_again(built_on.flat_map(id => state.repair(id).rules), repair.rules)
 }
 

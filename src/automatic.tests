@@ -263,20 +263,23 @@ test "no automatic repair runs on a version that's built on a recalled repair" {
   })
 }
 
-test "an agent can build on a recalled repair, and only a fresh start lets automatic ones run" {
+test "only a fresh start that isn't itself recalled lets any repair run after a recalled one" {
   with_server(() => {
     desk = open_desk()
     Desk { ann, mill, .. } = desk
     group = set_up_automatic(desk, "no_country", add_country)
     wrong = park_and_release(desk, `{"postcode":"N1","weight":10}`, wrong_rule)
     leased = lease_one(mill)
+    heavy = reject_lease(mill, leased, "heavy").text_at("group")
+    _ = release_rules(ann, heavy, fill_in("/city", `"York"`))
     _ = recall_repair(ann, wrong)
-    _ = reject_lease(mill, leased, "no_country")
+    expect reject_lease(mill, lease_one(mill), "no_country").text_at("status") == "parked"
 
     fresh = release_preview(ann, preview_from_original(ann, group, right_rule))
     _ = recall_repair(ann, fresh.text_at("repair"))
-    _ = release_rules(ann, group, fill_in("/city", `"York"`))
-    expect reject_lease(mill, lease_one(mill), "no_country").text_at("status") == "parked"
+    expect clear_group(ann, group, pause(ann, group)).int_at("sent_back") == 0
+    expect preview(ann, group, add_country).text_at("results.0.problems.0.reason")
+      == "recalled_version"
 
     _ = release_preview(ann, preview_from_original(ann, group, right_rule))
     expect reject_lease(mill, lease_one(mill), "no_country").text_at("status") == "released"

@@ -35,6 +35,7 @@ pub type Reason =
   | too_large
   | mixed_units
   | wrong_unit
+  | recalled_version
 
 // `path` is a pointer of any length, or "" for the whole tree.
 pub fn get(tree: Tree, path: Str) -> read Tree? {

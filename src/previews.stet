@@ -51,7 +51,12 @@ pub fn draft(
     (id, message) = (row.key(), row.value())
     version = message.starting_version(from_original)
     body = state.body_after(id, version)
-    trial = trials.run(body, rules, required_fields)
+    trial = if not from_original and state.has_recalled_work(message) {
+      trials.refused(:recalled_version)
+    } else {
+      trials.run(body, rules, required_fields)
+    }
+
     drops = if from_original { state.built_on(message) } else { [] }
     bytes += body.size + trial.size() + drops.sum(repair_id => repair_id.size)
     effort += trials.effort(body, rules, required_fields)

@@ -17,7 +17,7 @@ test "a fresh start drops the wrong repair, and recalling it brings that version
     light = ann.get("/messages/{ids[1]}").text_at("group")
     _ = claim_group(ann, light)
     ordinary = preview(ann, light, right_rule)
-    expect ordinary.text_at("results.0.body") == weighing("0.128")
+    expect ordinary.text_at("results.0.problems.0.reason") == "recalled_version"
     expect ordinary.json_at("results.0.drops") == "[]"
     expect ordinary.json_at("from_original") == "false"
 

@@ -208,3 +208,16 @@ test "nothing that overlaps a recall leaves its repair on, or an attempt waiting
     expect lease_one(mill).int_at("leases.size") == 0
   })
 }
+
+test "a preview that overlaps a recall can't release what's built on that repair" {
+  with_server(() => {
+    Mistake { ann, mill, heavy, repair, .. } = release_wrong_rule()
+    _ = reject_lease(mill, lease_one(mill), "heavy")
+    (shown, _) = simulate(only: [], () => {
+      tasks.all(() => preview(ann, heavy, right_rule), () => recall_repair(ann, repair))
+    })
+
+    expect release_preview(ann, shown).text_at("error")
+      == if shown.int_at("passed") == 1 { "stale_preview" } else { "nothing_passed" }
+  })
+}

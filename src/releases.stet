@@ -75,6 +75,7 @@ fn send_back_passed(edit state: State, id: Str, preview: Preview, now: Moment) -
       fail stale()
     }
 
+    if not preview.from_original and state.has_recalled_work(message) { fail stale() }
     if entry.version != message.starting_version(preview.from_original) {
       panic("a parked message's version only changes with a new attempt")
     }
@@ -124,6 +125,10 @@ spec fn is_sent_as_shown(
     and was.status == :parked(preview.group_id)
     and was.repair_ids.size == entry.attempts
     and was.starting_version(preview.from_original) == entry.version
+    and (preview.from_original or every at, earlier_id in was.repair_ids {
+      before.recalls.row(earlier_id) is none
+        or not before.still_applies(was, at, was.repair_ids.size)
+    })
     and now.sender == preview.sender
     and now.reference == was.reference
     and now.recalled == was.recalled

@@ -289,6 +289,20 @@ pub fn State.built_on(self, message: Message) -> List<Text> {
   ids
 }
 
+// Whether its current version still has the work of a repair that's been recalled.
+pub fn State.has_recalled_work(self, message: Message) -> Bool {
+  claim result == any at, id in message.repair_ids {
+    @recalls.row(id) is not none and @still_applies(message, at, message.repair_ids.size)
+  }
+
+  built_on = @built_on(message)
+  prove every at, id in message.repair_ids {
+    if @still_applies(message, at, message.repair_ids.size) { built_on.has(id) }
+  }
+
+  built_on.any(id => @recalls.has(id))
+}
+
 // The attempt at that position wasn't recalled, but every fresh start from there to `end` was.
 pub spec fn State.still_applies(self, message: Message, at: Int, end: Int) -> Bool {
   not message.recalled.has(at + 1) and every later, id in message.repair_ids {

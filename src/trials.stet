@@ -1,7 +1,7 @@
 // Trying a repair on one message. Previews and automatic repairs both come through here.
 import json { Tree }
 import ./diff { Change }
-import ./fields { Problem }
+import ./fields { Problem, Reason }
 import ./repair_rules { max_depth, max_repaired_bytes, Rule }
 import ./required { RequiredField }
 
@@ -24,7 +24,7 @@ pub fn run(body: Str, rules: [Rule], required_fields: [RequiredField]) -> Trial 
     }
   }
 
-  before = read_message(body) else return unreadable()
+  before = read_message(body) else return refused(:unreadable)
   var after = copy before, ledger = repair_rules.ledger_for(rules)
   for position, rule in rules {
     var next = copy after
@@ -64,12 +64,9 @@ fn read_message(body: Str) -> Tree? {
   if tree is :object(_) { tree } else { none }
 }
 
-fn unreadable() -> Trial {
-  :failed(Failed {
-    problems: [Problem { field: "", reason: :unreadable }],
-    rule: none,
-    changes: [],
-  })
+// A failure of the whole message, which has no changes to show.
+pub fn refused(reason: Reason) -> Trial {
+  :failed(Failed { problems: [Problem { field: "", reason }], rule: none, changes: [] })
 }
 
 pub fn Trial.changes(self) -> [Change] {

@@ -34,7 +34,7 @@ test "a message that can't be written back whole isn't repaired" {
   deep = `{"a":` + "[".repeat(100) + "]".repeat(100) + "}"
   body =
     each("", "UNH+1", "[]", `{"a":1,"a":2}`, `{"a":[{"b":1,"b":2}]}`, `{"a":"\ud83d"}`, deep[..])
-  expect tried(body, weight_rules) == unreadable()
+  expect tried(body, weight_rules) == refused(:unreadable)
 }
 
 test "a byte-order mark is dropped like spacing" {
