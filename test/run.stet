@@ -334,9 +334,47 @@ fn clear_backlogs(worker: web.Client, agent: web.Client) {
   clear_slowest_orders(worker, agent)
 }
 
+const swap =
+  `[{"op":"rename","field":"/from","to":"/tmp"},{"op":"rename","field":"/to","to":"/from"},`
+    + `{"op":"rename","field":"/tmp","to":"/to"}]`
+
+// Swapping its addresses changes every item of two lists, which have this name.
+fn odd_order(name: Str, items: Size) -> Text {
+  (from, to) =
+    (json.object().raw(name, repeated(items, "1")), json.object().raw(name, repeated(items, "2")))
+  json.object().put("postcode", "N1").object("from", from).object("to", to).finish()
+}
+
+// Leases up to 20 messages, and returns their senders.
+fn lease_senders(worker: web.Client) -> List<Text> {
+  leased = worker.post_json<Tree>("/leases?limit=20", `{}`)
+  leased.at("leases").items().map(lease => lease.at("sender").text())
+}
+
+// Nothing else can be waiting for the workers when this runs.
+fn lease_behind_odd_orders(worker: web.Client, agent: web.Client, body: Str) {
+  (sender, plain) = ("odd {body.size}", `{"postcode":"N1","from":"A","to":"B"}`)
+  (group, repair) = build_backlog(worker, agent, sender, plain, swap, 0)
+  _ = put(agent, "/groups/{group}/automatic", json.object().put("repair", repair).finish())
+  for n in 1..=20 { _ = park(worker, sender, n, body) }
+
+  _ = build_backlog(worker, agent, "behind {sender}", plain, swap, 0)
+  senders = lease_senders(worker) + lease_senders(worker)
+  verify(senders.has("behind {sender}"), "the order behind the odd ones is leased")
+}
+
+fn repair_odd_orders(worker: web.Client, agent: web.Client) {
+  _ = put(client(admin_token), "/required-fields", `{"fields":[{"field":"/postcode"}]}`)
+  for letters in [10, 100, 1_000, 4_000] {
+    lease_behind_odd_orders(worker, agent, odd_order("k".repeat(letters), 8_000))
+  }
+}
+
 fn main() {
   var server = start()
   (worker, agent) = (issue_key("worker"), issue_key("agent"))
+  repair_odd_orders(worker, agent)
+
   required = repeated(100, `{"each":"/parcels","field":"/w","kind":"number"}`)
   _ = put(client(admin_token), "/required-fields", json.object().raw("fields", required).finish())
 
