@@ -24,6 +24,10 @@ pub fn run(body: Str, rules: [Rule], required_fields: [RequiredField]) -> Trial 
     }
   }
 
+  // Each change repeats the names on the way to it, so its pointer is what could make a result too
+  // large to save, show or read back.
+  claim result.changes().sum(change => change.field.size) <= 4 << 20
+
   before = read_message(body) else return refused(:unreadable)
   var after = copy before, ledger = repair_rules.ledger_for(rules)
   for position, rule in rules {

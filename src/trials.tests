@@ -54,6 +54,66 @@ test "a repair can't blow a message up" {
   expect tried(body, rules) == :failed(Failed { problems, rule: 0, changes: [] })
 }
 
+// Ways to put many values under one long pointer.
+type Bulk = long_list | wide_object | deep_list | escaped_name
+
+fn Bulk.filled_with(self, number: Int) -> Text {
+  list = json.encode(List.filled(4_000, number))
+  (name, levels, values): (Text, Int, Text) = match self {
+    :long_list => ("k".repeat(2_000), 1, list)
+    :wide_object =>
+      ("k".repeat(8_000), 1, json.encode(Map.of_pairs(List.filled_by(1_000, n => ("{n}", number)))))
+    :deep_list => ("k".repeat(20), 90, list)
+    :escaped_name => ("/".repeat(1_000), 1, list)
+  }
+
+  var held = values
+  for _ in 0..levels { held = json.object().raw(name, held).finish() }
+  held
+}
+
+const replace_from =
+  `{"op":"rename","field":"/from","to":"/old"},{"op":"rename","field":"/to","to":"/from"}`
+
+test "changes that are too large aren't listed, however the trial would have ended" {
+  bulk = each(Bulk.all)
+  body = json.object().raw("from", bulk.filled_with(1)).raw("to", bulk.filled_with(2)).finish()
+  last_rule = each(
+    `{"op":"default","field":"/weight/unit","value":"kg"}`,
+    `{"op":"default","field":"/weight/unit","value":"st"}`,
+    `{"op":"rename","field":"/from","to":"/old"}`,
+  )
+
+  :failed(failed) = tried(body, "[{replace_from},{last_rule}]") else panic("it passed")
+  expect failed.problems == [Problem { field: "", reason: :too_large }]
+  expect failed.rule is none and failed.changes.is_empty()
+}
+
+test "the pointers of a message's changes can come to 4 MiB, and no more" {
+  extra = each(0, 1)
+  name = "k".repeat(4_184)
+  in_list = List.filled_by(1_000, n => "/from/{name}/{n}".size).sum()
+  filler = "f".repeat((4 << 20) + extra - in_list - "/to".size - "/old".size - "/from/".size)
+  (ones, twos) = (List.filled(1_000, 1), List.filled(1_000, 2))
+  body = json
+    .object()
+    .object("from", json.object().put(name, ones))
+    .object("to", json.object().put(name, twos).put(filler, 1))
+  rules = json.decode<List<Rule>>("[{replace_from}]")
+  expect run(body.finish(), rules, []).changes().size == if extra == 0 { 1_003 } else { 0 }
+}
+
+test "the most changes that a swap can make are listed, with names of 100 letters" {
+  name = "k".repeat(100)
+  (ones, twos) = (List.filled(16_300, 1), List.filled(16_300, 2))
+  body = json
+    .object()
+    .object("from", json.object().put(name, ones))
+    .object("to", json.object().put(name, twos))
+  rules = json.decode<List<Rule>>("[{replace_from}," + `{"op":"rename","field":"/old","to":"/to"}]`)
+  expect run(body.finish(), rules, []).changes().size == 32_600
+}
+
 type Growth = rename | split | default | convert
 type Levels = Int where 1 <= it <= 10
 type Growths = List<(Growth, Levels)> where it.size <= 4

@@ -363,11 +363,24 @@ fn lease_behind_odd_orders(worker: web.Client, agent: web.Client, body: Str) {
   verify(senders.has("behind {sender}"), "the order behind the odd ones is leased")
 }
 
+// These orders' changes are just within the limit, and each byte of their names takes six to escape.
+fn repair_with_largest_changes(worker: web.Client, agent: web.Client) {
+  body = odd_order("\u{1}".repeat(120), 15_900)
+  (group, repair) = build_backlog(worker, agent, "escaped", body, swap, 19)
+  verify(clear(agent, group, repair).sum() == 19, "the largest changes are cleared")
+  id = agent.get_json<Tree>("/repairs/{repair}/messages").at("items").item(0).at("id").text()
+  attempts = agent.get_json<Tree>("/messages/{id}/attempts")
+  verify(attempts.at("items").item(0).at("changes").items().count() == 31_800, "they're all kept")
+  verify(lease_senders(worker).size == 20, "one call leases twenty of them")
+}
+
 fn repair_odd_orders(worker: web.Client, agent: web.Client) {
   _ = put(client(admin_token), "/required-fields", `{"fields":[{"field":"/postcode"}]}`)
   for letters in [10, 100, 1_000, 4_000] {
     lease_behind_odd_orders(worker, agent, odd_order("k".repeat(letters), 8_000))
   }
+
+  repair_with_largest_changes(worker, agent)
 }
 
 fn main() {
