@@ -20,6 +20,7 @@ None.
 14. A call to turn a repair on that's refused sends nothing back and turns nothing on.
 15. No rule passes over a value because it's in a list that the rule didn't expect, or isn't in the list that it did.
 16. No item that's converted by the order's unit goes back with its own field of that pointer stating a different unit of that kind.
+17. One order that's within the limits never stops the others from being previewed, cleared or leased.
 
 ## Other rules
 - Nothing is automatic unless an agent who has released a repair has it applied to the messages that later arrive in that group, and with `include_parked` to those already there.
@@ -70,6 +71,7 @@ None.
 - A repaired message is compact JSON. Its spacing, a byte-order mark, its escapes and the order of its fields aren't listed as changes, and numbers that no rule converts keep their digits.
 - A message can't be repaired if it repeats a field's name, has half a surrogate pair or is over 100 levels deep.
 - An original can be 64 KiB and have 100 errors, and a repaired message can be 128 KiB. A repair has 1 to 50 rules, and there can be 100 required fields.
+- The pointers of one message's changes can come to 4 MiB in all, which is 32,000 changes at 130 bytes each. Past that, its one problem is `too_large` on the field `""`, with no changes and no `failed_rule`, whatever else is wrong with it, and no automatic repair sends it back.
 - A preview takes the oldest 500 messages, or fewer if they come to 2 MiB with their results or would take more than a few seconds.
 - A call that clears a backlog stops once it has tried 20,000 messages, sent back 32 MiB with their changes, or worked for 3 seconds. It always tries at least one, and may have a `next` with a `sent_back` of 0.
 - A message isn't repaired automatically if its size, times the number of rules and of required fields with `each`, is over 1 MiB. Its size counts 8 bytes for each field that a rule with `each` could add to each of its objects, up to 128 KiB in all.

@@ -181,6 +181,8 @@ If the measurements that a repair names under one unit field would end up in dif
 
 A conversion without a unit field is taken at its word, which is how to correct a unit that a sender misstated. But if the repair has already converted that measurement, under any name, and it's now in a unit other than `from`, the message fails with `wrong_unit` on that measurement, and `failed_rule` gives the rule.
 
+A message fails with `too_large` if a repair makes it too large, or if its changes are too large to list, which takes very long names. It stays parked, and the rest of its group carries on.
+
 A required field can have a `kind` (`text`, `number`, `boolean`, `list` or `object`), and `one_of`, a list of texts. NOTES.md has the finer points and the limits.
 
 ## What's proved, and what's tested

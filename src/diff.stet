@@ -15,26 +15,52 @@ pub fn Change.view(self) -> ChangeView {
 
 fn raw(value: Text) -> RawJson { RawJson.read_json(value) else panic("a change holds JSON") }
 
-// The order of an object's members doesn't count.
-pub fn changes(before: Tree, after: Tree) -> List<Change> {
-  claim shows_all(result, "", before, after)
+// The values in a list of changes are no larger than the two messages. But each pointer repeats the
+// names on the way to its value, so one long name could make them thousands of times larger.
+const max_pointer_bytes = 4 << 20
 
-  var found = List<Change>()
-  compare("", before, after, edit found)
-  found
+data TooLarge {}
+
+type Listing { changes: List<Change> = [], pointer_bytes: Size = 0 }
+  claim @pointer_bytes == @changes.sum(it => it.field.size) and @pointer_bytes <= max_pointer_bytes
+
+fn Listing.add(edit self, field: Str, before: Tree?, after: Tree?) {
+  claim (old @changes).is_prefix_of(@changes)
+  claim if succeeds {
+    every listed: List<Change> {
+      if @changes.is_prefix_of(listed) { shows(listed, field, before, after) }
+    }
+  }
+
+  if field.size > max_pointer_bytes - @pointer_bytes { fail TooLarge {} }
+  @pointer_bytes += field.size
+  @changes.push(Change { field, before: before?.json(), after: after?.json() })
 }
 
-fn compare(field: Str, before: Tree, after: Tree, edit found: List<Change>) {
+// Returns none if they're too large to list. The order of an object's members doesn't count.
+pub fn changes(before: Tree, after: Tree) -> List<Change>? {
+  claim if result is some(listed) {
+    shows_all(listed, "", before, after) and listed.sum(it => it.field.size) <= max_pointer_bytes
+  }
+
+  var found = Listing {}
+  compare("", before, after, edit found) catch TooLarge {} { return none }
+  found.changes
+}
+
+fn compare(field: Str, before: Tree, after: Tree, edit found: Listing) {
   // These say "whatever is added to `found` later", so that each call's part of the proof lasts.
-  claim (old found).is_prefix_of(found)
-  claim every listed: List<Change> {
-    if found.is_prefix_of(listed) { shows_all(listed, field, before, after) }
+  claim (old found).changes.is_prefix_of(found.changes)
+  claim if succeeds {
+    every listed: List<Change> {
+      if found.changes.is_prefix_of(listed) { shows_all(listed, field, before, after) }
+    }
   }
 
   if before is :object(was) and after is :object(now) {
     for index, name in was.names {
       invariant every listed: List<Change> {
-        if found.is_prefix_of(listed) {
+        if found.changes.is_prefix_of(listed) {
           every i in 0..index {
             shows_member(listed, field, was.names[i], was.values[i], after)
           }
@@ -46,13 +72,13 @@ fn compare(field: Str, before: Tree, after: Tree, edit found: List<Change>) {
         some(kept) => if kept != value {
           compare(fields.child(field, name), value, kept, edit found)
         }
-        none => found.push(change(fields.child(field, name), value, none))
+        none => found.add(fields.child(field, name), value, none)
       }
     }
 
     for index, name in now.names {
       invariant every listed: List<Change> {
-        if found.is_prefix_of(listed) {
+        if found.changes.is_prefix_of(listed) {
           every i in 0..index {
             was.names.has(now.names[i])
               or shows(listed, member(field, now.names[i]), none, now.values[i])
@@ -61,18 +87,16 @@ fn compare(field: Str, before: Tree, after: Tree, edit found: List<Change>) {
       }
 
       if before.get(name) is none {
-        found.push(change(fields.child(field, name), none, now.values[index]))
+        found.add(fields.child(field, name), none, now.values[index])
       }
     }
   } else if before is :list(was) and after is :list(now) and was.size == now.size {
-    for index, item in was { compare("{field}/{index}", item, now[index], edit found) }
+    for index, item in was {
+      if item != now[index] { compare("{field}/{index}", item, now[index], edit found) }
+    }
   } else if before != after {
-    found.push(change(field, before, after))
+    found.add(field, before, after)
   }
-}
-
-fn change(field: Str, before: Tree?, after: Tree?) -> Change {
-  Change { field, before: before?.json(), after: after?.json() }
 }
 
 // ## Terms for the claims

@@ -1,5 +1,9 @@
+fn all_changes(before: Tree, after: Tree) -> List<Change> {
+  changes(before, after) else panic("these messages are small")
+}
+
 fn shown(before: Str, after: Str) -> Text {
-  json.encode(changes(json.parse(before).tree(), json.parse(after).tree()).map(it => it.view()))
+  json.encode(all_changes(json.parse(before).tree(), json.parse(after).tree()).map(it => it.view()))
 }
 
 test shown {
@@ -43,5 +47,5 @@ test "making just the listed changes turns one message into the other" (
   second: List<(Name, Sample)>,
 ) {
   (before, after) = (Sample.object(first).tree(), Sample.object(second).tree())
-  expect patched(before, changes(before, after)).root().equals(after.root())
+  expect patched(before, all_changes(before, after)).root().equals(after.root())
 }

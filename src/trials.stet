@@ -33,14 +33,14 @@ pub fn run(body: Str, rules: [Rule], required_fields: [RequiredField]) -> Trial 
   for position, rule in rules {
     var next = copy after
     rule.apply(edit next, edit ledger) catch problem {
-      changes = diff.changes(before, after)
+      changes = diff.changes(before, after) else return refused(:too_large)
       return :failed(Failed { problems: [problem], rule: position, changes })
     }
 
     after = next
   }
 
-  changes = diff.changes(before, after)
+  changes = diff.changes(before, after) else return refused(:too_large)
   problems = ledger.problems(after) + required.problems(after, required_fields)
   if not problems.is_empty() { return :failed(Failed { problems, rule: none, changes }) }
   :passed(Repaired { body: after.json(), changes })

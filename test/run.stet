@@ -8,6 +8,7 @@ import web
 
 const admin_token = "a-long-token-for-the-admin"
 const max_message_bytes = 65_536
+const max_body = 64 << 20  // A reply with the largest changes is over the client's usual limit.
 
 // Starts the server, and waits until it says that it's ready.
 fn start() -> exec.Child {
@@ -34,12 +35,15 @@ fn issue_key(role: Str) -> web.Client {
   client(client(admin_token).post_json<Tree>("/keys", key).at("token").text())
 }
 
-fn put(caller: web.Client, path: Url, body: Str) -> web.Response {
+fn call(caller: web.Client, method: Literal, path: Url, body: Str) -> web.Response {
   caller.request(path, web.Request {
-    method: "PUT",
+    method,
     body: :bytes("application/json", copy body.bytes),
+    max_body,
   })
 }
+
+fn put(caller: web.Client, path: Url, body: Str) -> web.Response { call(caller, "PUT", path, body) }
 
 fn repeated(count: Size, items: Str) -> Text {
   listed: List<Text> = List.filled(count, copy items)
@@ -59,7 +63,8 @@ fn park(
 
 fn preview(agent: web.Client, group: Str, rules: Str) -> Tree {
   _ = put(agent, "/groups/{group}/claim", "")
-  agent.post_json<Tree>("/groups/{group}/previews", json.object().raw("rules", rules).finish())
+  sent = json.object().raw("rules", rules).finish()
+  json.decode<Tree>(call(agent, "POST", "/groups/{group}/previews", sent).body)
 }
 
 fn release(agent: web.Client, shown: Tree) -> Tree {
@@ -363,13 +368,15 @@ fn lease_behind_odd_orders(worker: web.Client, agent: web.Client, body: Str) {
   verify(senders.has("behind {sender}"), "the order behind the odd ones is leased")
 }
 
-// These orders' changes are just within the limit, and each byte of their names takes six to escape.
+// These orders' changes are just within the limit, and each byte of their names takes six to
+// escape.
 fn repair_with_largest_changes(worker: web.Client, agent: web.Client) {
   body = odd_order("\u{1}".repeat(120), 15_900)
   (group, repair) = build_backlog(worker, agent, "escaped", body, swap, 19)
   verify(clear(agent, group, repair).sum() == 19, "the largest changes are cleared")
   id = agent.get_json<Tree>("/repairs/{repair}/messages").at("items").item(0).at("id").text()
-  attempts = agent.get_json<Tree>("/messages/{id}/attempts")
+  attempts =
+    json.decode<Tree>(agent.request("/messages/{id}/attempts", web.Request { max_body }).body)
   verify(attempts.at("items").item(0).at("changes").items().count() == 31_800, "they're all kept")
   verify(lease_senders(worker).size == 20, "one call leases twenty of them")
 }
