@@ -1,6 +1,7 @@
 // Runs the built server on real sockets and files, with the largest inputs that its limits allow.
 // It's given the program's path in PROGRAM, a free port in PORT, and its address in URL.
 import exec
+import io
 import json { Tree }
 import settings
 import tasks
@@ -284,6 +285,7 @@ fn count_parked(agent: web.Client, group: Str) -> Int {
 }
 
 const rename_zip = `{"op":"rename","field":"/zip","to":"/postcode"}`
+const large_order = json.object().put("zip", "N1").put("note", "a".repeat(60_000)).finish()
 
 fn clear_small_orders(worker: web.Client, agent: web.Client) {
   (sender, body) = ("b".repeat(200), `{"zip":"N1"}`)
@@ -297,10 +299,9 @@ fn clear_small_orders(worker: web.Client, agent: web.Client) {
 // took.
 fn clear_large_orders(worker: web.Client, agent: web.Client, count: Size) -> Size {
   sender = "{count} notes"
-  body = json.object().put("zip", "N1").put("note", "a".repeat(60_000)).finish()
   (group, repair) = build_backlog(worker, agent, sender, `{"zip":"N1"}`, "[{rename_zip}]", 3)
   _ = park(worker, sender, 4, `{"city":"Leeds"}`)
-  ids = List.filled_by(count, n => park(worker, sender, n + 5, body).at("id").text())
+  ids = List.filled_by(count, n => park(worker, sender, n + 5, large_order).at("id").text())
   counts = clear(agent, group, repair)
   verify(counts.sum() == count + 3 and count_parked(agent, group) == 1, "they all go back")
   for id in ids {
@@ -337,6 +338,53 @@ fn clear_backlogs(worker: web.Client, agent: web.Client) {
   verify(clear_large_orders(worker, agent, 1_200) > 1, "more than one change can hold takes `next`")
   clear_most_changes(worker, agent)
   clear_slowest_orders(worker, agent)
+}
+
+// Clears that many orders of 60 KB, which leaves the store a long journal to compact.
+fn fill_journal(worker: web.Client, agent: web.Client, count: Size) {
+  (group, repair) = build_backlog(worker, agent, "notes", large_order, "[{rename_zip}]", count)
+  verify(clear(agent, group, repair).sum() == count, "they're all cleared")
+}
+
+// Which write compacts the journal depends on all that's stored, so these tests each start afresh.
+fn on_empty_server<E>(steps: fn(web.Client, web.Client) fails E) {
+  var server = start()
+  _ = put(client(admin_token), "/required-fields", `{"fields":[{"field":"/postcode"}]}`)
+  steps(issue_key("worker"), issue_key("agent"))
+  verify(exec.stop(server, :term, 10s) is :exited(0), "the server stops cleanly")
+  io.remove_tree("data")
+}
+
+fn park_and_preview(worker: web.Client, agent: web.Client, sender: Str) -> Tree {
+  group = park(worker, sender, 0, `{"zip":"N1"}`).at("group").text()
+  shown = preview(agent, group, "[{rename_zip}]")
+  verify(shown.at("passed").int() == 1, "a small order is parked, claimed and previewed")
+  shown
+}
+
+// The saved previews make a compaction last through all six calls of the clearing. The next few
+// writes then each have to copy what one of those calls saved.
+fn fill_journal_while_compacting(worker: web.Client, agent: web.Client) {
+  for n in 0..5 {
+    groups = List.filled_by(17, at => park(worker, "saved {n}", at, large_order).at("group").text())
+    _ = preview(agent, groups[0], "[{rename_zip}]")
+  }
+
+  fill_journal(worker, agent, 3_348)
+}
+
+fn write_after_clearings() {
+  for count in [1_116, 1_200] {
+    on_empty_server((worker, agent) => {
+      fill_journal(worker, agent, count)
+      _ = park_and_preview(worker, agent, "after")
+    })
+  }
+
+  on_empty_server((worker, agent) => {
+    fill_journal_while_compacting(worker, agent)
+    for n in 0..5 { _ = park_and_preview(worker, agent, "after {n}") }
+  })
 }
 
 const swap =
@@ -391,6 +439,8 @@ fn repair_odd_orders(worker: web.Client, agent: web.Client) {
 }
 
 fn main() {
+  write_after_clearings()
+
   var server = start()
   (worker, agent) = (issue_key("worker"), issue_key("agent"))
   repair_odd_orders(worker, agent)
