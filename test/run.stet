@@ -373,6 +373,40 @@ fn fill_journal_while_compacting(worker: web.Client, agent: web.Client) {
   fill_journal(worker, agent, 3_348)
 }
 
+type Stage = repairing | recalling | reporting | managing
+
+// Calls every route that writes, with a clearing just before that stage, so that its writes finish
+// the compaction. The client fails if one isn't answered with a 2xx.
+fn make_every_write(worker: web.Client, agent: web.Client, stage: Stage) {
+  for sender in ["accepted", "rejected"] {
+    _ = release(agent, park_and_preview(worker, agent, sender))
+  }
+
+  if stage == :repairing { fill_journal_while_compacting(worker, agent) }
+  shown = park_and_preview(worker, agent, "after")
+  (group, repair) = (shown.at("group").text(), release(agent, shown).at("repair").text())
+
+  if stage == :recalling { fill_journal_while_compacting(worker, agent) }
+  _ = put(agent, "/groups/{group}/automatic", json.object().put("repair", repair).finish())
+  _ = call(agent, "DELETE", "/groups/{group}/automatic", "")
+  _ = call(agent, "POST", "/repairs/{repair}/recall", "")
+  _ = call(agent, "DELETE", "/groups/{group}/claim", "")
+
+  if stage == :reporting { fill_journal_while_compacting(worker, agent) }
+  for verdict in ["accept", "reject"] {
+    lease = worker.post_json<Tree>("/leases?limit=1", `{}`).at("leases").item(0).tree()
+    var report = json.object().put("receipt", lease.at("receipt").text())
+    if verdict == "reject" { report = report.raw("errors", `[{"code":"bad"}]`) }
+    _ = call(worker, "POST", "/messages/{lease.at("message").text()}/{verdict}", report.finish())
+  }
+
+  if stage == :managing { fill_journal_while_compacting(worker, agent) }
+  admin = client(admin_token)
+  key = admin.post_json<Tree>("/keys", `{"name":"Bo","role":"agent"}`).at("id").text()
+  _ = call(admin, "DELETE", "/keys/{key}", "")
+  _ = put(admin, "/required-fields", `{"fields":[{"field":"/city"}]}`)
+}
+
 fn write_after_clearings() {
   for count in [1_116, 1_200] {
     on_empty_server((worker, agent) => {
@@ -381,10 +415,9 @@ fn write_after_clearings() {
     })
   }
 
-  on_empty_server((worker, agent) => {
-    fill_journal_while_compacting(worker, agent)
-    for n in 0..5 { _ = park_and_preview(worker, agent, "after {n}") }
-  })
+  for stage in Stage.all {
+    on_empty_server((worker, agent) => make_every_write(worker, agent, stage))
+  }
 }
 
 const swap =
