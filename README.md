@@ -66,7 +66,7 @@ The reply is the group, with `sent_back`, the number that this call sent back. T
 
 A message stays parked, unchanged, if the repair wouldn't send it back as a new arrival. That's when it doesn't pass or isn't changed, its history bars the repair, or it's too much work to repair automatically. Preview the group to repair those by hand.
 
-Each call is all or nothing, and other writes wait for it. 10,000 small orders took about 0.2 s, and 10,000 of 1 KB with five rules about 0.5 s. A call stops with a `next` after 20,000 messages, 32 MiB of results or 3 seconds.
+Each call is all or nothing, and other writes wait for it. 10,000 small orders took about 0.2 s, and 10,000 of 1 KB with five rules about 0.5 s. A call stops with a `next` after 20,000 messages, 32 MiB of results or 3 seconds. After a large clearing, a few of the next writes can each take about 0.2 s, while the store compacts its journal.
 
 ## Taking back a wrong repair
 Say that a repair converted pounds as ounces, so 10 lb went back as 0.283 kg. Carrying on from above:

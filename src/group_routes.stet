@@ -18,12 +18,8 @@ pub fn add_routes(edit router: http.Router<Text>) {
   router.read("GET /groups/:id/messages", list_messages)
   router.write("PUT /groups/:id/claim", acquire_claim)
   router.write("DELETE /groups/:id/claim", give_up_claim)
+  router.write("PUT /groups/:id/automatic", turn_on_automatic)
   router.write("DELETE /groups/:id/automatic", turn_off_automatic)
-
-  // Clearing a backlog stops itself well before this.
-  router.with(http.Options { cpu: 10s }, routes => {
-    routes.write("PUT /groups/:id/automatic", turn_on_automatic)
-  })
 }
 
 data ClaimView is Json { agent: Text, agent_id: Text, until: Moment }

@@ -36,6 +36,10 @@ pub fn main() {
     max_body: 2 << 20,  // enough for the largest message and errors, with every byte escaped
     staff_role: access.admin_rank,
     logged_params: ["id"],  // The log shows each write's :id, so it mustn't be a secret.
+
+    // A clearing or a recall is one change that can take seconds. Any write that follows may then
+    // have to copy it, as the store compacts its journal, so no route can have a short limit.
+    cpu: 10s,
   }
 
   // Check the settings first, since opening the data may upgrade it, and that can't be undone.

@@ -22,11 +22,7 @@ pub fn add_routes(edit router: http.Router<Text>) {
   router.write("POST /previews/:id/release", release_preview)
   router.read("GET /repairs/:id", show_repair)
   router.read("GET /repairs/:id/messages", list_messages)
-
-  // A recall is one change however many attempts are waiting, and 10,000 take about 0.15 s.
-  router.with(http.Options { cpu: 10s }, group => {
-    group.write("POST /repairs/:id/recall", recall_repair)
-  })
+  router.write("POST /repairs/:id/recall", recall_repair)
 }
 
 data ResultView is Json {
