@@ -199,7 +199,7 @@ The proofs take the store's word for what it saves, and cover the requests that 
 - Nobody can take or end another agent's claim while it's live, except by revoking their key.
 - Each new version is due for the workers at once, and is never put off for more than five minutes at a time. It stays released until it's marked as accepted, rejected or recalled, and an accepted message never changes.
 - An attempt is only recalled if its repair is, and no worker has ever leased it. Its message is parked in that repair's group with its history, and the recall is never undone.
-- Once a repair is recalled, it never runs automatically (checked), and no other automatic repair runs on a version that's built on it. An attempt that was built on it before the recall still goes to the workers.
+- Once a repair is recalled, it never runs automatically (checked), and no new attempt, by hand or automatic, starts from a version that's built on it. An attempt that was built on it before the recall still goes to the workers.
 - An automatic repair with `from_original` only runs on a message that has had no attempt.
 
 **Proved of what every route saves, with no second look as the server runs:**
@@ -211,6 +211,7 @@ Neither covers a server that still holds a preview from a build that repaired di
 **Proved of single functions:**
 - A message that passes has every required field, of the right kind and among the allowed values. A field with `each` doesn't require the list itself. Finding a field by its pointer is only tested.
 - Every value that a repair adds, removes or changes in a message that passes is listed, under its own pointer, as it was before and after. That nothing else is listed is only tested.
+- When rules are tried on a message, the pointers of the changes that are listed come to 4 MiB at most, whether it passes or fails. That smaller ones are always listed is only tested.
 - A preview shows all of its saved results and no others, and one that passed has the saved body and changes.
 - A release which succeeds leaves no passing message behind.
 - When a backlog is cleared, each message either stays just as it was, or goes from the repair's group to the workers with one more attempt, which is that repair's and is marked as automatic.
@@ -223,6 +224,10 @@ Neither covers a server that still holds a preview from a build that repaired di
 - What each rule does, including a conversion's arithmetic, and that a message which ought to pass does.
 - That in a message which passes, each measurement that's named with a unit field, its own or the order's, is in the unit which that field states. The tests check true sizes after drawn conversions, renames, defaults and splits, and after every order of four edits from each of two short lists. For `order_unit_field`, they draw conversions and renames, and have examples of defaults.
 - That an order's unit isn't changed over items which were left alone for want of their own.
+- That an item which is converted by the order's unit doesn't state another of its own. The tests draw orders, and try every order of six edits from a short list.
+- That a rule fails on a list that it didn't expect, or if its `each` isn't one.
+- That a preview says `recalled_version`, and that releasing one which a recall has overtaken gets `stale_preview`.
+- That one odd order doesn't stop the others, and that writes succeed just after a large clearing.
 - That once a repair has converted a measurement, it only converts it again from the unit that it's now in. That's checked at every conversion, but following the measurement through renames is only tested.
 - That a measurement which an earlier repair converted isn't converted automatically under a new name.
 - The outcomes that are counted and listed, a preview's `drops`, the body and errors that a recalled message shows, and that a recall turns its automatic repair off.

@@ -1,4 +1,5 @@
 # Reviews
+Each review describes the program as it was then. Since these two, the first one's cases 1 and 2 have been fixed, and so have the second one's bugs 1 and 2 and its case 1. The owner has settled the rest, which keep their answers.
 
 ## 2027-01-07, at ef9bc91
 **I found no bug.** The cases under "For the owner to decide" agree with README.md and NOTES.md, but each could hurt a user.
