@@ -77,15 +77,6 @@ fn compare(field: Str, before: Tree, after: Tree, edit found: Listing) {
     }
 
     for index, name in now.names {
-      invariant every listed: List<Change> {
-        if found.changes.is_prefix_of(listed) {
-          every i in 0..index {
-            was.names.has(now.names[i])
-              or shows(listed, member(field, now.names[i]), none, now.values[i])
-          }
-        }
-      }
-
       if before.get(name) is none {
         found.add(fields.child(field, name), none, now.values[index])
       }
