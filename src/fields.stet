@@ -61,14 +61,17 @@ pub fn remove(edit tree: Tree, pointer: Pointer) -> Tree? {
   tree.remove_at(names.map(name => name[..]))
 }
 
-// The path of whatever is on the way to a field, and isn't an object. `tree` is the value that the
-// first `done` bytes of the pointer lead to.
-fn obstacle(tree: Tree, pointer: Str, done: Size = 0) -> Str? {
-  rest = try pointer[done..].strip_prefix("/")
-  if tree is not :object(_) { return pointer[..done] }
+// The path of whatever is on the way to a field, and isn't an object.
+fn obstacle(tree: Tree, pointer: Pointer) -> Str? {
+  var parent: read Tree = tree, done = 0
+  for at, byte in pointer.bytes {
+    if byte != '/' { continue }
+    parent = try get(parent, pointer[done..at])
+    if parent is not :object(_) { return pointer[..at] }
+    done = at
+  }
 
-  end = done + 1 + rest.find_or_end('/')
-  obstacle(try get(tree, pointer[done..end]), pointer, end)
+  none
 }
 
 // Fails if the pointer runs into a list that has items. `get` finds nothing there, but the field
