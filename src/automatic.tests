@@ -619,6 +619,25 @@ test "clearing carries on from the message that follows `after`" {
   })
 }
 
+test "a clearing with `after` turns the repair on again, though another agent turned it off" {
+  with_server(() => {
+    Desk { ann, mill, group, .. } = open_desk()
+    repair = release_rules(ann, group, rename_zip)
+    _ = accept_lease(mill, lease_one(mill))
+    ids = [2, 3, 4].map(n => park(mill, "acme", "{n}", `{"zip":"N1"}`).text_at("id"))
+    expect automate(ann, group, repair).status() == 200
+    expect agent("bob").delete("/groups/{group}/automatic").status() == 204
+
+    cleared = clear_group(ann, group, repair, after: ids[0])
+    expect cleared.int_at("sent_back") == 2 and cleared.int_at("parked") == 1
+    shown = ann.get("/groups/{group}")
+    expect shown.text_at("automatic.repair") == repair and shown.text_at("automatic.agent") == "ann"
+    listed = ann.get("/repairs/{repair}/messages?outcome=")
+    expect List.filled_by(listed.int_at("items.size"), at => listed.text_at("items.{at}.outcome"))
+      == ["accepted", "waiting", "waiting"]
+  })
+}
+
 // Parks these messages in Ann's group, whose repair "r" renames /zip. Returns its id, and theirs.
 fn store_backlog(edit state: State, edit tx: Tx, bodies: [Text]) -> (Text, List<Text>) {
   state.keys.insert("ann", Key { name: "ann", role: :agent, hash: "ann" })

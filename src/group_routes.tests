@@ -1,6 +1,6 @@
 import tasks
 import server/scenarios { move_clock }
-import ./scenes { admin, agent, claim_group, issue_key, park, with_server, worker }
+import ./scenes { admin, agent, claim_group, Desk, issue_key, open_desk, park, with_server, worker }
 
 with scenarios
 
@@ -20,6 +20,18 @@ test "groups and their messages are listed a page at a time, and by sender" {
     second = ann.get("/groups/{group}/messages?limit=1&from={first.text_at("next")}")
     expect first.text_at("items.0.reference") == "1" and second.text_at("items.0.reference") == "2"
     expect second.json_at("next") == "null"
+  })
+}
+
+test "a page has 50 messages, unless it's asked for 1 to 200" {
+  with_server(() => {
+    Desk { ann, mill, group, .. } = open_desk()
+    for n in 2..=51 { _ = park(mill, "acme", "{n}", `{"zip":"N1"}`) }
+    path = "/groups/{group}/messages"
+    expect ann.get(path).int_at("items.size") == 50
+    largest = ann.get("{path}?limit=200")
+    expect largest.status() == 200 and largest.int_at("items.size") == 51
+    for limit in [0, 201] { expect ann.get("{path}?limit={limit}").status() == 400 }
   })
 }
 

@@ -7,8 +7,8 @@ import ./sample_rules {
   by_order_unit, convert, fill_in, in_each, Metric, rename, repaired, with_id, with_sorted_names,
 }
 import ./scenes {
-  accept_lease, automate, claim_group, Desk, lease_one, open_desk, park, preview, release_preview,
-  require_field, with_server,
+  accept_lease, automate, claim_group, Desk, lease_one, open_desk, park, preview, reject_lease,
+  release_preview, release_rules, require_field, with_server,
 }
 import ./trials
 
@@ -372,6 +372,23 @@ test "a worker gets all three sizes converted, by a release or automatically" wi
     )
     expect lease_one(mill).text_at("leases.0.body")
       == `{"id":2,"length":50.8,"width":25.4,"height":12.7,"unit":"cm"}`
+  })
+}
+
+test "a second repair believes the first one's unit, unless it names no unit field" with scenarios {
+  with_server(() => {
+    Desk { ann, mill, .. } = open_desk()
+    require_field("/unit")
+    body = `{"length":10,"height":4,"unit":"in"}`
+    group = park(mill, "acme", "2", body, "bad_unit").text_at("group")
+    _ = release_rules(ann, group, convert("/length"))
+    _ = reject_lease(mill, lease_one(mill), "bad_unit")
+
+    by_unit = preview(ann, group, convert("/height"))
+    expect by_unit.text_at("results.0.body") == `{"length":25.4,"height":4,"unit":"cm"}`
+    expect by_unit.int_at("passed") == 1 and by_unit.json_at("results.0.changes") == "[]"
+    expect preview(ann, group, convert("/height", unit_field: none)).text_at("results.0.body")
+      == `{"length":25.4,"height":10.16,"unit":"cm"}`
   })
 }
 

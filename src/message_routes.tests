@@ -1,3 +1,4 @@
+import json
 import tasks
 import server/scenarios { power_loss, start }
 import ./scenes { agent, park, with_server, worker }
@@ -53,6 +54,33 @@ test "a message needs a sender and an error, and can be 64 KiB at most" {
       == 400
     expect park(mill, "acme", "1", "a".repeat(65_537)).status() == 413
     expect park(mill, "acme", "1", "\u{1}".repeat(65_536)).status() == 201
+  })
+}
+
+test "a sender, a reference and an error's code can be 200 bytes, and no more" {
+  (size, status) = each((200, 201), (201, 400))
+  with_server(() => {
+    (mill, long) = (worker(), "a".repeat(size))
+    expect park(mill, long, "1", `{}`).status() == status
+    expect park(mill, "acme", long, `{}`).status() == status
+    expect park(mill, "acme", "1", `{}`, code: long).status() == status
+  })
+}
+
+test "an error's detail can be 2,000 bytes, and its field 1 to 200" {
+  (name, size, status) = each(
+    ("detail", 2_000, 201),
+    ("detail", 2_001, 400),
+    ("field", 0, 400),
+    ("field", 200, 201),
+    ("field", 201, 400),
+  )
+
+  with_server(() => {
+    reported = json.object().put("code", "bad").put(name, "a".repeat(size)).finish()
+    sent = json.object().put("sender", "acme").put("reference", "1").put("body", `{}`)
+    expect worker().post("/messages", sent.raw_list("errors", [reported]).finish()).status()
+      == status
   })
 }
 

@@ -292,6 +292,28 @@ test "a unit field that's wrong in two ways is listed once" {
   expect repaired(`{"tare":1,` + order[1..], rules) == "/unit: mixed_units"
 }
 
+test "a preview lists the order's unit, then a parcel's, then the required fields" with scenarios {
+  with_server(() => {
+    Desk { ann, mill, .. } = open_desk()
+    body = `{"weight":30,"tare":1,"unit":"lb",`
+      + `"parcels":[{"weight":10},{"weight":9,"unit":"kg"},{"weight":8,"unit":"oz"}]}`
+    group = park(mill, "acme", "2", body, "bad_unit").text_at("group")
+    _ = claim_group(ann, group)
+    shown = preview(ann, group, "{total_rule},{parcel_rule},{convert("/tare", "oz", "kg")}")
+    expect shown.json_at("results.0.problems")
+      == `[{"field":"/unit","reason":"mixed_units"},`
+        + `{"field":"/parcels/1/unit","reason":"mixed_units"},`
+        + `{"field":"/postcode","reason":"missing"}]`
+    expect not shown.contains("failed_rule")
+    expect shown.json_at("results.0.changes")
+      == `[{"field":"/weight","before":30,"after":13.608},`
+        + `{"field":"/unit","before":"lb","after":"kg"},`
+        + `{"field":"/parcels/0/weight","before":10,"after":4.536},`
+        + `{"field":"/parcels/1/weight","before":9,"after":4.082},`
+        + `{"field":"/parcels/2/weight","before":8,"after":3.629}]`
+  })
+}
+
 // ## Drawn orders
 
 type Load = parcels | pallets

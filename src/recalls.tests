@@ -3,9 +3,10 @@ import tasks
 import server/scenarios { move_clock, power_loss, start }
 import ./sample_rules { convert }
 import ./scenes {
-  accept_lease, admin, agent, automate, counts, lease_one, Mistake, outcomes, park, partly_shipped,
-  preview, preview_from_original, recall_repair, reject_lease, release_preview, release_rules,
-  release_wrong_rule, right_rule, weighing, with_server, wrong_rule,
+  accept_lease, admin, agent, automate, Backlog, build_backlog, claim_group, clear_group, counts,
+  lease_one, Mistake, outcomes, park, partly_shipped, preview, preview_from_original, recall_repair,
+  reject_lease, release_preview, release_rules, release_wrong_rule, right_rule, weighing,
+  with_server, wrong_rule,
 }
 
 with scenarios
@@ -94,6 +95,27 @@ test "a recall turns its repair off for good, leaves another on, and isn't an ar
     expect park(mill, "acme", "3", weighing("10"), "heavy").text_at("status") == "parked"
     expect park(mill, "acme", "4", weighing("10"), "heavy").text_at("status")
       == if is_replaced { "released" } else { "parked" }
+  })
+}
+
+test "turning a recalled repair on gets not_claimed or wrong_repair before it gets recalled" {
+  with_server(() => {
+    (Backlog { ann, mill, group, repair, fixable, .. }, bob) = (build_backlog(), agent("bob"))
+    _ = automate(ann, group, repair)
+    _ = bob.delete("/groups/{group}/automatic")
+    _ = clear_group(ann, group, repair, after: fixable[0])
+    _ = recall_repair(ann, repair)
+    other = park(mill, "globex", "1", `{"zip":"N1"}`).text_at("group")
+    _ = claim_group(ann, other)
+
+    refusals = [
+      automate(bob, group, repair),
+      automate(ann, other, repair),
+      automate(ann, group, repair),
+    ]
+    expect refusals.all(reply => reply.status() == 409)
+    expect refusals.map(reply => reply.text_at("error"))
+      == ["not_claimed", "wrong_repair", "recalled"]
   })
 }
 

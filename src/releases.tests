@@ -1,8 +1,9 @@
 import json
 import tasks
-import server/scenarios { move_clock }
+import server/scenarios { kill, move_clock, start }
 import ./scenes {
-  agent, claim_group, Desk, open_desk, park, preview, release_preview, require_field, with_server,
+  agent, claim_group, Desk, lease_one, open_desk, park, preview, release_preview, require_field,
+  with_server,
 }
 
 with scenarios
@@ -86,6 +87,28 @@ test "a preview that's released twice at once is released once" {
       simulate(only: [], () => tasks.map_index(2, _ => release_preview(ann, shown).status()))
     expect statuses.sorted() == [200, 409]
     expect ann.get("/messages/{message}/attempts").int_at("items.size") == 1
+  })
+}
+
+test "a release or a lease that's retried under its Idempotency-Key gets its first reply" {
+  with_server(() => {
+    Desk { ann, mill, group, message } = open_desk()
+    second = park(mill, "acme", "2", `{"zip":"N2"}`).text_at("id")
+    shown = preview(ann, group)
+    retrying_ann = ann.with_header("idempotency-key", "release")
+    (released, again) = (release_preview(retrying_ann, shown), release_preview(retrying_ann, shown))
+    expect released.status() == 200 and again.status() == 200 and again.body == released.body
+    refused = release_preview(ann, shown)
+    expect refused.status() == 409 and refused.text_at("error") == "already_released"
+
+    retrying_mill = mill.with_header("idempotency-key", "lease-1")
+    leased = lease_one(retrying_mill)
+    expect leased.text_at("leases.0.message") == message
+    kill()
+    start([])
+    expect lease_one(retrying_mill).body == leased.body
+    expect lease_one(mill.with_header("idempotency-key", "lease-2")).text_at("leases.0.message")
+      == second
   })
 }
 

@@ -1,5 +1,6 @@
+import json
 import tasks
-import server/scenarios { move_clock }
+import server/scenarios { Reply, TestClient, move_clock }
 import ./scenes {
   accept_lease, claim_group, Desk, lease_one, open_desk, park, preview, reject_lease,
   release_preview, with_server, worker,
@@ -77,5 +78,37 @@ test "a message that fails again is parked by its new fault, and repaired from i
     expect second.int_at("leases.0.attempt") == 2
     expect accept_lease(mill, first).text_at("error") == "stale_receipt"
     expect ann.get("/messages/{message}/attempts").text_at("items.0.errors.0.code") == "no_country"
+  })
+}
+
+fn reject_with_detail(by: TestClient, leased: Reply, detail: Str) -> Reply {
+  reported = json.object().put("code", "bad").put("detail", detail).finish()
+  report =
+    json.object().put("receipt", leased.text_at("leases.0.receipt")).raw_list("errors", [reported])
+  by.post("/messages/{leased.text_at("leases.0.message")}/reject", report.finish())
+}
+
+test "a rejection whose detail is too long is refused, and doesn't use up its receipt" {
+  with_server(() => {
+    Desk { ann, mill, message, .. } = released_desk()
+    leased = lease_one(mill)
+    expect reject_with_detail(mill, leased, "a".repeat(2_001)).status() == 400
+    expect ann.get("/messages/{message}").text_at("status") == "released"
+    expect reject_with_detail(mill, leased, "a".repeat(2_000)).status() == 200
+    expect ann.get("/messages/{message}").text_at("status") == "parked"
+  })
+}
+
+test "a worker gets 10 leases, unless it asks for 1 to 20" {
+  with_server(() => {
+    Desk { ann, mill, group, .. } = open_desk()
+    for n in 2..=51 { _ = park(mill, "acme", "{n}", `{"zip":"N1"}`) }
+    expect release_preview(ann, preview(ann, group)).int_at("released.size") == 51
+    for limit in [0, 21] {
+      expect mill.post("/leases?limit={limit}", "").status() == 400
+    }
+
+    expect mill.post("/leases", "").int_at("leases.size") == 10
+    expect mill.post("/leases?limit=20", "").int_at("leases.size") == 20
   })
 }
