@@ -2,61 +2,9 @@
 // can't tell, since converting a neighbor rewrites that.
 import json { Tree }
 import ./fields { Pointer, Problem }
+import ./renames { Field, moved, Notes }
+import ./unit_fields { stated_unit, UnitFields }
 import ./units { Quantity, Unit }
-
-// A field of the message or, with `each`, of every item of that list. It's used with an `index`,
-// which is the item's position, or 0 for the message. Renames can make it longer than a Pointer.
-pub data Field { each: Text?, path: Text }
-
-// Where it is once `from` has been renamed. It also moves with an object or a list that holds it.
-pub fn Field.renamed(self, from: Field, to: Str) -> Field {
-  if @each == from.each {
-    return Field { each: @each, path: moved(@path, from.path, to) }
-  }
-
-  if from.each is not none { return self }
-  Field { each: @each.map(list => moved(list, from.path, to)), path: @path }
-}
-
-// Its pointer from the top of the message.
-fn Field.pointer(self, index: Int) -> Text {
-  list = @each else return @path
-  "{list}/{index}{@path}"
-}
-
-fn moved(path: Str, from: Str, to: Str) -> Text {
-  rest = path.strip_prefix(from) else return path
-  if rest.is_empty() or rest.starts_with("/") { "{to}{rest}" } else { path }
-}
-
-// Returns none if the field is missing, or doesn't spell a unit.
-fn stated_unit(object: Tree, unit_field: Field) -> Unit? {
-  units.spelled(try fields.get(object, unit_field.path)?.as_text())
-}
-
-// The units of some fields, by index. A unit is none if it isn't known.
-type Notes { by_field: Map<Field, Map<Int, Unit?>> = Map() }
-
-fn Notes.get(self, field: Field, index: Int) -> Unit?? { (try @by_field.get(field)).get(index) }
-
-fn Notes.put(edit self, field: Field, index: Int, unit: Unit?) {
-  @by_field.get_or_insert(field, Map()).put(index, unit)
-}
-
-fn Notes.remove(edit self, field: Field, index: Int) {
-  if edit @by_field.get(field) is some(by_index) { _ = by_index.swap_remove(index) }
-}
-
-fn Notes.follow_rename(edit self, from: Field, to: Str) {
-  for field, by_index in take replace(edit @by_field, Map()) {
-    edit merged = @by_field.get_or_insert(field.renamed(from, to), Map())
-    if merged.is_empty() {
-      merged = by_index
-    } else {
-      for index, unit in by_index { merged.put(index, unit) }
-    }
-  }
-}
 
 // A measurement and its unit field, as a conversion names them. They have to agree in the end
 // wherever they've been moved to, and so does whatever has taken their names. So each conversion
@@ -109,21 +57,20 @@ fn Mixed.add(edit self, unit_field: Field, index: Int) {
 
 // What a repair has done so far to one message's measurements.
 pub type Ledger {
-  converted: Notes = Notes {},  // The unit that each measurement was last converted to.
-  assumed: Notes = Notes {},    // The unit of one that a default supplied, or that was checked.
-  read_as: Notes = Notes {},    // The unit that each measurement was taken to have come in.
-  given: Notes = Notes {},      // What each unit field stated before the repair rewrote it.
-  written: Notes = Notes {},    // What a conversion last wrote in each of the order's unit fields.
-  vacated: Notes = Notes {},    // What the message stated under a name, before a rename took it.
-  supplied: Notes = Notes {},   // The texts that defaults have supplied, as units.
+  converted: Notes<Unit?> = Notes(),  // The unit that each measurement was last converted to.
+  assumed: Notes<Unit?> = Notes(),  // The unit of one that a default supplied, or that was checked.
+  read_as: Notes<Unit?> = Notes(),  // The unit that each measurement was taken to have come in.
+  // What a conversion last wrote in each of the order's unit fields.
+  written: Notes<Unit> = Notes(),
   named: List<Named> = [],
   lacking: Set<Text> = Set(),  // The unit fields for want of which an item wasn't converted.
   shared_units: List<SharedUnit> = [],
   renames: List<Renaming> = [],
-  unit_fields: List<Field>,  // All that the repair's conversions name, even those still to run.
+  unit_fields: UnitFields,
 }
 
-pub fn Ledger.new(take unit_fields: List<Field>) -> Ledger { Ledger { unit_fields } }
+// `named` has the unit fields of all of the repair's conversions.
+pub fn Ledger.new(take named: List<Field>) -> Ledger { Ledger { unit_fields: UnitFields(named) } }
 
 // The unit that the repair has settled on for a measurement, whatever its unit field says.
 fn Ledger.known(self, measurement: Field, index: Int) -> Unit? {
@@ -137,7 +84,7 @@ pub fn Ledger.unit_of(self, index: Int, measurement: Field, given: Unit?) -> Uni
 
 // The unit that a unit field gives to the measurements that the repair hasn't touched.
 pub fn Ledger.given_unit(self, object: Tree, index: Int, unit_field: Field) -> Unit? {
-  @given.get(unit_field, index) else stated_unit(object, unit_field)
+  @unit_fields.given_unit(object, index, unit_field)
 }
 
 // The unit field that the latest conversion of this measurement named.
@@ -167,17 +114,10 @@ pub fn Ledger.note_rename(edit self, message: Tree, from: Field, to: Str) {
   if from.each is none { @follow_order_rename(from.path, to) }
   has_moved_order_field = from.each is none and fields.filled(message, from.path) is not none
   @renames.push(Renaming { from, to, has_moved_order_field })
-  @note_vacated(message, from, to)
+  @unit_fields.follow_rename(message, from, to)
   @assumed.follow_rename(from, to)
   @read_as.follow_rename(from, to)
-  @given.follow_rename(from, to)
   @written.follow_rename(from, to)
-  @supplied.follow_rename(from, to)
-  for field in @supplied.by_field.keys() {
-    if not @vacated.by_field.has(field) { continue }
-    for index in @supplied.by_field[field].keys() { @keep_vacated_unit(index, field) }
-  }
-
   for edit named in @named {
     if named.follows_renames {
       named.measurement = named.measurement.renamed(from, to)
@@ -197,37 +137,6 @@ fn Ledger.follow_order_rename(edit self, from: Str, to: Str) {
   }
 }
 
-// If the name `from` was vacated earlier, then both it and `to` now stand for that unit field.
-fn Ledger.note_vacated(edit self, message: Tree, from: Field, to: Str) {
-  earlier = copy @vacated.by_field.get(from)
-  @vacated.follow_rename(from, to)
-  if earlier is some(by_index) { @vacated.by_field.put(from, by_index) }
-
-  held = @unit_fields.filter(it => it.each == from.each and it.path.starts_with("{from.path}/"))
-  for field in held + [from] {
-    list = from.each else {
-      @note_vacated_in(message, 0, field)
-      continue
-    }
-
-    some(:list(items)) = fields.get(message, list) else return
-    for index, item in items { @note_vacated_in(item, index, field) }
-  }
-}
-
-fn Ledger.note_vacated_in(edit self, object: Tree, index: Int, field: Field) {
-  if fields.get(object, field.path) is none or @supplied.get(field, index) is not none { return }
-  if @given_unit(object, index, field) is some(unit) { @vacated.put(field, index, unit) }
-}
-
-// A default that takes the name of the message's unit field can't change what the measurements
-// came in. But a weight's unit says nothing of a length, so it can stand for other measurements.
-fn Ledger.keep_vacated_unit(edit self, index: Int, field: Field) {
-  some(some(was)) = @vacated.get(field, index) else return
-  if @supplied.get(field, index) is some(some(unit)) and unit.quantity != was.quantity { return }
-  @given.put(field, index, was)
-}
-
 // Call this before a measurement is converted by a unit field, with the unit that the field gave.
 pub fn Ledger.note_read_as(edit self, index: Int, measurement: Field, given: Unit?) {
   if @known(measurement, index) is none { @read_as.put(measurement, index, given) }
@@ -235,7 +144,7 @@ pub fn Ledger.note_read_as(edit self, index: Int, measurement: Field, given: Uni
 
 // Call this before a conversion rewrites its unit field.
 pub fn Ledger.note_rewrite(edit self, object: Tree, index: Int, unit_field: Field, to: Unit) {
-  @given.put(unit_field, index, @given_unit(object, index, unit_field))
+  @unit_fields.keep(unit_field, index, @given_unit(object, index, unit_field))
   if unit_field.each is none { @written.put(unit_field, index, to) }
 }
 
@@ -279,12 +188,7 @@ pub fn Ledger.note_conversion(edit self, index: Int, measurement: Field, from: U
 // Call this once the parts are in place. Those of a default count as defaults too.
 pub fn Ledger.note_split(edit self, object: Tree, index: Int, whole: Field, parts: [Pointer]) {
   @assumed.remove(whole, index)
-  if @supplied.get(whole, index) is none { return }
-
-  @supplied.remove(whole, index)
-  for path in parts {
-    @note_supplied(object, index, Field { each: whole.each, path })
-  }
+  @unit_fields.follow_split(object, index, whole, parts)
 }
 
 // `order_unit` is what `order_unit_of` gave for this field, so that no item has to look it up.
@@ -292,18 +196,12 @@ pub fn Ledger.note_default(edit self, object: Tree, index: Int, field: Field, or
   // A blank gets no notes, since they'd pass to any value that was later put in its place.
   if @unit_fields.is_empty() or fields.filled(object, field.path) is none { return }
 
-  @note_supplied(object, index, field)
+  @unit_fields.add_default(object, index, field)
 
   // A default that comes after its field's conversion is in the unit that's stated by then.
   unit_field = @unit_field_of(field) else return
   stated = if unit_field.each is none { order_unit } else { stated_unit(object, unit_field) }
   if stated is some(unit) { @assumed.put(field, index, unit) }
-}
-
-fn Ledger.note_supplied(edit self, object: Tree, index: Int, field: Field) {
-  some(:text(text)) = fields.filled(object, field.path) else return
-  @supplied.put(field, index, units.spelled(text))
-  @keep_vacated_unit(index, field)
 }
 
 // ## Checking the result
@@ -319,7 +217,7 @@ pub fn Ledger.problems(take self, message: Tree) -> List<Problem> {
   // An item with no unit would be read as being in the order's, so that has to stay as it was.
   for path in @lacking {
     for unit_field in @ever_called(Field { each: none, path }) {
-      if @has_changed(unit_field) { mixed.add(unit_field, 0) }
+      if @has_changed(message, unit_field) { mixed.add(unit_field, 0) }
     }
   }
 
@@ -360,8 +258,7 @@ fn Ledger.check_own_units(self, message: Tree, sharing: SharedUnit, edit mixed: 
     has_shared_name = names.has(own)
     for index in sharing.indexes {
       stated = stated_unit(items[index], own) else continue
-      is_default = @supplied.get(own, index) is not none
-      sent = if is_default { none } else { @given_unit(items[index], index, own) }
+      sent = @unit_fields.sent_unit(items[index], index, own)
       is_misread = sharing.given is not none and sharing.disagrees(sent, sharing.given)
       is_mislabeled = has_shared_name and sharing.disagrees(stated, order_unit)
       if is_misread or is_mislabeled { mixed.add(own, index) }
@@ -375,8 +272,8 @@ fn SharedUnit.disagrees(self, own: Unit?, order_unit: Unit?) -> Bool {
 }
 
 // Whether the conversions have left another unit in one of the order's fields than it came with.
-fn Ledger.has_changed(self, unit_field: Field) -> Bool {
-  @written.get(unit_field, 0) is some(unit) and @given.get(unit_field, 0) != some(unit)
+fn Ledger.has_changed(self, message: Tree, unit_field: Field) -> Bool {
+  @written.get(unit_field, 0) is some(unit) and @given_unit(message, 0, unit_field) != unit
 }
 
 fn Ledger.find_mixed(edit self, message: Tree, unit_field: Field, named: [Named]) -> Int? {

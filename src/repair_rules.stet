@@ -3,7 +3,8 @@
 // shape could be hiding that field.
 import json { Json, Tree }
 import ./fields { Pointer, Problem }
-import ./measurements { Field, Ledger }
+import ./measurements { Ledger }
+import ./renames { Field }
 import ./units { Places, Unit }
 
 // Every rule has a `field`. With `each`, which names a list, it's applied to each of that list's
