@@ -2,9 +2,10 @@
 // can't tell, since converting a neighbor rewrites that.
 import json { Tree }
 import ./fields { Pointer, Problem }
-import ./renames { Field, moved, Notes }
+import ./order_units { OrderUnits, SharedUnit }
+import ./renames { Field, Notes }
 import ./unit_fields { stated_unit, UnitFields }
-import ./units { Quantity, Unit }
+import ./units { Unit }
 
 // A measurement and its unit field, as a conversion names them. They have to agree in the end
 // wherever they've been moved to, and so does whatever has taken their names. So each conversion
@@ -34,19 +35,6 @@ fn Named.is_in(self, object: Tree) -> Bool {
   @follows_renames or value is not :object(_)
 }
 
-// The items that one rule converted by the order's unit field, which gave them the unit `given`.
-// `list` and `unit_field` follow renames.
-data SharedUnit {
-  list: Text,
-  indexes: List<Int>,
-  quantity: Quantity,
-  given: Unit?,
-  unit_field: Field,
-}
-
-// A rename that has run, and may have found nothing. `from.each` follows later renames of its list.
-data Renaming { from: Field, to: Text, has_moved_order_field: Bool }
-
 // The unit fields that disagree with a measurement, each with the first index at which it does.
 type Mixed { first: Map<Field, Int> = Map() }
 
@@ -61,12 +49,9 @@ pub type Ledger {
   assumed: Notes<Unit?> = Notes(),  // The unit of one that a default supplied, or that was checked.
   read_as: Notes<Unit?> = Notes(),  // The unit that each measurement was taken to have come in.
   // What a conversion last wrote in each of the order's unit fields.
-  written: Notes<Unit> = Notes(),
   named: List<Named> = [],
-  lacking: Set<Text> = Set(),  // The unit fields for want of which an item wasn't converted.
-  shared_units: List<SharedUnit> = [],
-  renames: List<Renaming> = [],
   unit_fields: UnitFields,
+  order_units: OrderUnits = OrderUnits(),
 }
 
 // `named` has the unit fields of all of the repair's conversions.
@@ -111,29 +96,15 @@ pub fn Ledger.note_rename(edit self, message: Tree, from: Field, to: Str) {
   @converted.follow_rename(from, to)
   if @unit_fields.is_empty() { return }
 
-  if from.each is none { @follow_order_rename(from.path, to) }
-  has_moved_order_field = from.each is none and fields.filled(message, from.path) is not none
-  @renames.push(Renaming { from, to, has_moved_order_field })
+  @order_units.follow_rename(message, from, to)
   @unit_fields.follow_rename(message, from, to)
   @assumed.follow_rename(from, to)
   @read_as.follow_rename(from, to)
-  @written.follow_rename(from, to)
   for edit named in @named {
     if named.follows_renames {
       named.measurement = named.measurement.renamed(from, to)
       named.unit_field = named.unit_field.renamed(from, to)
     }
-  }
-}
-
-fn Ledger.follow_order_rename(edit self, from: Str, to: Str) {
-  for edit it in @renames {
-    it.from.each = it.from.each.map(list => moved(list, from, to))
-  }
-
-  for edit it in @shared_units {
-    it.list = moved(it.list, from, to)
-    it.unit_field.path = moved(it.unit_field.path, from, to)
   }
 }
 
@@ -145,33 +116,27 @@ pub fn Ledger.note_read_as(edit self, index: Int, measurement: Field, given: Uni
 // Call this before a conversion rewrites its unit field.
 pub fn Ledger.note_rewrite(edit self, object: Tree, index: Int, unit_field: Field, to: Unit) {
   @unit_fields.keep(unit_field, index, @given_unit(object, index, unit_field))
-  if unit_field.each is none { @written.put(unit_field, index, to) }
+  if unit_field.each is none { @order_units.add_written(unit_field, to) }
 }
 
 // Call this in place of `note_rewrite`, once those items are converted by the order's unit field.
 pub fn Ledger.note_shared_unit(
   edit self,
   message: Tree,
-  list: Str,
+  measurement: Field,
   take indexes: List<Int>,
   unit_field: Field,
   to: Unit,
 ) {
-  @shared_units.push(SharedUnit {
-    list,
-    indexes,
-    quantity: to.quantity,
-    given: @given_unit(message, 0, unit_field),
-    unit_field,
-  })
-
+  given = @given_unit(message, 0, unit_field)
+  @order_units.add_shared(SharedUnit { measurement, indexes, unit_field, given, to })
   @note_rewrite(message, 0, unit_field, to)
 }
 
 // Call this when a conversion leaves a measurement alone because its unit isn't known.
 pub fn Ledger.note_unknown_unit(edit self, object: Tree, unit_field: Field) {
   if unit_field.each is not none and fields.filled(object, unit_field.path) is none {
-    @lacking.add(unit_field.path)
+    @order_units.add_lacking(unit_field.path)
   }
 }
 
@@ -214,66 +179,11 @@ pub fn Ledger.problems(take self, message: Tree) -> List<Problem> {
     if @find_mixed(message, unit_field, named) is some(index) { mixed.add(unit_field, index) }
   }
 
-  // An item with no unit would be read as being in the order's, so that has to stay as it was.
-  for path in @lacking {
-    for unit_field in @ever_called(Field { each: none, path }) {
-      if @has_changed(message, unit_field) { mixed.add(unit_field, 0) }
-    }
+  for (unit_field, index) in @order_units.mixed(message, @unit_fields) {
+    mixed.add(unit_field, index)
   }
 
-  for it in @shared_units { @check_own_units(message, it, edit mixed) }
   mixed.first.map((field, index) => Problem { field: field.pointer(index), reason: :mixed_units })
-}
-
-// The fields that have had this name at any point in the repair, by their final names.
-fn Ledger.ever_called(self, name: Field) -> List<Field> {
-  var found: List<Field> = [name]
-  for it in @renames {
-    if it.from.each != name.each { continue }
-    found = found.map(field => field.renamed(it.from, it.to))
-    found.push_unique(name)
-  }
-
-  found
-}
-
-// The names that one of the order's fields has had in the repair.
-fn Ledger.names_of(self, field: Field) -> List<Text> {
-  var path = copy field.path, names: List<Text> = [field.path]
-  for it in reverse @renames {
-    if it.has_moved_order_field { path = moved(path, it.to, it.from.path) }
-    names.push_unique(path)
-  }
-
-  names
-}
-
-// An item that was converted by the order's unit may state one of its own, under the same name.
-// That has to be the order's, both as it was sent and as it goes back.
-fn Ledger.check_own_units(self, message: Tree, sharing: SharedUnit, edit mixed: Mixed) {
-  some(:list(items)) = fields.get(message, sharing.list) else panic("a list is only ever renamed")
-  order_unit = stated_unit(message, sharing.unit_field)
-  names = @names_of(sharing.unit_field).map(path => Field { each: sharing.list, path })
-  for own in Set.of(names.flat_map(name => @ever_called(name))) {
-    has_shared_name = names.has(own)
-    for index in sharing.indexes {
-      stated = stated_unit(items[index], own) else continue
-      sent = @unit_fields.sent_unit(items[index], index, own)
-      is_misread = sharing.given is not none and sharing.disagrees(sent, sharing.given)
-      is_mislabeled = has_shared_name and sharing.disagrees(stated, order_unit)
-      if is_misread or is_mislabeled { mixed.add(own, index) }
-    }
-  }
-}
-
-// An item's own unit only counts if it's a known one, for what was converted.
-fn SharedUnit.disagrees(self, own: Unit?, order_unit: Unit?) -> Bool {
-  own is some(unit) and unit.quantity == @quantity and own != order_unit
-}
-
-// Whether the conversions have left another unit in one of the order's fields than it came with.
-fn Ledger.has_changed(self, message: Tree, unit_field: Field) -> Bool {
-  @written.get(unit_field, 0) is some(unit) and @given_unit(message, 0, unit_field) != unit
 }
 
 fn Ledger.find_mixed(edit self, message: Tree, unit_field: Field, named: [Named]) -> Int? {

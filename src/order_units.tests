@@ -1,5 +1,4 @@
 // Repairs of orders that state one unit for themselves and their parcels.
-import json { Tree }
 import server/scenarios { Reply, kill, start }
 import ./sample_rules {
   by_order_unit, convert, fill_in, in_each, Metric, rename, repaired, with_id, with_sorted_names,

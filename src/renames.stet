@@ -31,10 +31,12 @@ pub fn Field.renamed(self, from: Field, to: Str) -> Field {
   Field { each: @each.map(list => moved(list, from.path, to)), path: @path }
 }
 
-pub fn moved(path: Str, from: Str, to: Str) -> Text {
+fn moved(path: Str, from: Str, to: Str) -> Text {
   rest = path.strip_prefix(from) else return path
   if rest.is_empty() or rest.starts_with("/") { "{to}{rest}" } else { path }
 }
+
+// ## Notes that move with their fields
 
 // A note on each of some fields, by index.
 pub type Notes<T: Plain> { by_field: Map<Field, Map<Int, T>> = Map() }
@@ -78,4 +80,50 @@ pub fn Notes.follow_rename_and_keep(edit self, from: Field, to: Str) {
   kept = copy @by_field.get(from)
   @follow_rename(from, to)
   if kept is some(by_index) { @by_field.put(from, by_index) }
+}
+
+// ## The names that fields have had
+
+// A rename that has run, and may have found nothing. `from.each` follows later renames of its list.
+data Renaming { from: Field, to: Text, has_moved_order_field: Bool }
+
+// A later rule decides which names matter, and a rename moves all that's under its name. So this
+// keeps the renames themselves, and works out each answer from them.
+pub type NameHistory { renames: List<Renaming> = [] }
+
+pub fn NameHistory.new() -> NameHistory { NameHistory {} }
+
+// `before` is the message as the rename found it.
+pub fn NameHistory.add(edit self, before: Tree, from: Field, to: Str) {
+  if from.each is none {
+    for edit it in @renames {
+      it.from.each = it.from.each.map(list => moved(list, from.path, to))
+    }
+  }
+
+  has_moved_order_field = from.each is none and fields.filled(before, from.path) is not none
+  @renames.push(Renaming { from, to, has_moved_order_field })
+}
+
+// The fields that have had this name at any point in the repair, by their final names.
+pub fn NameHistory.ever_called(self, name: Field) -> List<Field> {
+  var found: List<Field> = [name]
+  for it in @renames {
+    if it.from.each != name.each { continue }
+    found = found.map(field => field.renamed(it.from, it.to))
+    found.push_unique(name)
+  }
+
+  found
+}
+
+// The names that one of the order's fields has had in the repair.
+pub fn NameHistory.of(self, field: Field) -> List<Text> {
+  var path = copy field.path, names: List<Text> = [field.path]
+  for it in reverse @renames {
+    if it.has_moved_order_field { path = moved(path, it.to, it.from.path) }
+    names.push_unique(path)
+  }
+
+  names
 }

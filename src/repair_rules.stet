@@ -267,8 +267,7 @@ fn Convert.apply_by_order_unit(self, edit message: Tree, path: Pointer, edit led
   })
 
   if converted.is_empty() { return }
-  list = @each else panic("order_unit_field only comes with each")
-  ledger.note_shared_unit(message, list, converted, unit_field, @to)
+  ledger.note_shared_unit(message, measurement, converted, unit_field, @to)
   state_unit(edit message, path, @to)
 }
 
