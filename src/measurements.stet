@@ -7,6 +7,10 @@ import ./renames { Field, Notes }
 import ./unit_fields { stated_unit, UnitFields }
 import ./units { Unit }
 
+// The unit that a repair has settled on for a measurement, whatever its unit field says. `read_as`
+// is the unit that it came in, if a unit field gave that.
+data Settled { unit: Unit, is_converted: Bool = false, read_as: Unit? = none }
+
 // A measurement and its unit field, as a conversion names them. They have to agree in the end
 // wherever they've been moved to, and so does whatever has taken their names. So each conversion
 // has one of these that follows renames, and one that doesn't. The unit field is in the same object
@@ -35,20 +39,9 @@ fn Named.is_in(self, object: Tree) -> Bool {
   @follows_renames or value is not :object(_)
 }
 
-// The unit fields that disagree with a measurement, each with the first index at which it does.
-type Mixed { first: Map<Field, Int> = Map() }
-
-fn Mixed.add(edit self, unit_field: Field, index: Int) {
-  edit first = @first.get_or_insert(unit_field, index)
-  first = min(first, index)
-}
-
 // What a repair has done so far to one message's measurements.
 pub type Ledger {
-  converted: Notes<Unit?> = Notes(),  // The unit that each measurement was last converted to.
-  assumed: Notes<Unit?> = Notes(),  // The unit of one that a default supplied, or that was checked.
-  read_as: Notes<Unit?> = Notes(),  // The unit that each measurement was taken to have come in.
-  // What a conversion last wrote in each of the order's unit fields.
+  settled: Notes<Settled> = Notes(),
   named: List<Named> = [],
   unit_fields: UnitFields,
   order_units: OrderUnits = OrderUnits(),
@@ -57,14 +50,9 @@ pub type Ledger {
 // `named` has the unit fields of all of the repair's conversions.
 pub fn Ledger.new(take named: List<Field>) -> Ledger { Ledger { unit_fields: UnitFields(named) } }
 
-// The unit that the repair has settled on for a measurement, whatever its unit field says.
-fn Ledger.known(self, measurement: Field, index: Int) -> Unit? {
-  @converted.get(measurement, index) else (@assumed.get(measurement, index) else none)
-}
-
 // The unit that a measurement is really in, if that's known. `given` is its unit field's.
 pub fn Ledger.unit_of(self, index: Int, measurement: Field, given: Unit?) -> Unit? {
-  @known(measurement, index) else given
+  @settled.get(measurement, index)?.unit else given
 }
 
 // The unit that a unit field gives to the measurements that the repair hasn't touched.
@@ -93,24 +81,17 @@ pub fn Ledger.note_named(edit self, measurement: Field, unit_field: Field) {
 
 // Call this before the field is moved.
 pub fn Ledger.note_rename(edit self, message: Tree, from: Field, to: Str) {
-  @converted.follow_rename(from, to)
+  @settled.follow_rename(from, to)
   if @unit_fields.is_empty() { return }
 
   @order_units.follow_rename(message, from, to)
   @unit_fields.follow_rename(message, from, to)
-  @assumed.follow_rename(from, to)
-  @read_as.follow_rename(from, to)
   for edit named in @named {
     if named.follows_renames {
       named.measurement = named.measurement.renamed(from, to)
       named.unit_field = named.unit_field.renamed(from, to)
     }
   }
-}
-
-// Call this before a measurement is converted by a unit field, with the unit that the field gave.
-pub fn Ledger.note_read_as(edit self, index: Int, measurement: Field, given: Unit?) {
-  if @known(measurement, index) is none { @read_as.put(measurement, index, given) }
 }
 
 // Call this before a conversion rewrites its unit field.
@@ -142,17 +123,26 @@ pub fn Ledger.note_unknown_unit(edit self, object: Tree, unit_field: Field) {
 
 // Fails if the repair has already converted the measurement, and left it in a unit other than
 // `from`. Any other unit is only what a sender or a default implied, which an agent may correct.
-pub fn Ledger.note_conversion(edit self, index: Int, measurement: Field, from: Unit, to: Unit) {
-  if @converted.get(measurement, index) is some(unit) and unit != from {
+pub fn Ledger.note_conversion(
+  edit self,
+  index: Int,
+  measurement: Field,
+  given: Unit?,
+  from: Unit,
+  to: Unit,
+) {
+  settled = @settled.get(measurement, index)
+  if settled is some(it) and it.is_converted and it.unit != from {
     fail Problem { field: measurement.path, reason: :wrong_unit }
   }
 
-  @converted.put(measurement, index, to)
+  read_as = if settled is some(it) { it.read_as } else { given }
+  @settled.put(measurement, index, Settled { unit: to, is_converted: true, read_as })
 }
 
 // Call this once the parts are in place. Those of a default count as defaults too.
 pub fn Ledger.note_split(edit self, object: Tree, index: Int, whole: Field, parts: [Pointer]) {
-  @assumed.remove(whole, index)
+  @settled.remove(whole, index)
   @unit_fields.follow_split(object, index, whole, parts)
 }
 
@@ -166,58 +156,70 @@ pub fn Ledger.note_default(edit self, object: Tree, index: Int, field: Field, or
   // A default that comes after its field's conversion is in the unit that's stated by then.
   unit_field = @unit_field_of(field) else return
   stated = if unit_field.each is none { order_unit } else { stated_unit(object, unit_field) }
-  if stated is some(unit) { @assumed.put(field, index, unit) }
+  if stated is some(unit) { @settled.put(field, index, Settled { unit }) }
 }
 
 // ## Checking the result
 
 // Returns a problem for each unit field that doesn't agree with all of its measurements. In a list,
 // it's about the first such item.
-pub fn Ledger.problems(take self, message: Tree) -> List<Problem> {
-  var mixed = Mixed {}
+pub fn Ledger.problems(self, message: Tree) -> List<Problem> {
+  var first_mixed = Map<Field, Int>()
+  for (field, index) in @mixed(message) + @order_units.mixed(message, @unit_fields) {
+    edit first = first_mixed.get_or_insert(field, index)
+    first = min(first, index)
+  }
+
+  first_mixed.map((field, index) => Problem { field: field.pointer(index), reason: :mixed_units })
+}
+
+data Disagreement {}
+
+// The unit fields that disagree with a measurement, each with the first index at which it does.
+fn Ledger.mixed(self, message: Tree) -> List<(Field, Int)> {
+  var settled = copy @settled, mixed = List<(Field, Int)>()
   for unit_field, named in @named.group_by(it => it.unit_field) {
-    if @find_mixed(message, unit_field, named) is some(index) { mixed.add(unit_field, index) }
+    for index, object in unit_field.holders(message) {
+      @settle_under(object, index, unit_field, named, edit settled) catch Disagreement {} {
+        mixed.push((unit_field, index))
+        break
+      }
+    }
   }
 
-  for (unit_field, index) in @order_units.mixed(message, @unit_fields) {
-    mixed.add(unit_field, index)
-  }
-
-  mixed.first.map((field, index) => Problem { field: field.pointer(index), reason: :mixed_units })
+  mixed
 }
 
-fn Ledger.find_mixed(edit self, message: Tree, unit_field: Field, named: [Named]) -> Int? {
-  list = unit_field.each else return if @is_mixed(message, 0, unit_field, named) { 0 } else { none }
-  some(:list(items)) = fields.get(message, list) else return none
-  for index, item in items {
-    if @is_mixed(item, index, unit_field, named) { return index }
-  }
-
-  none
-}
-
-fn Ledger.is_mixed(edit self, object: Tree, index: Int, unit_field: Field, named: [Named]) -> Bool {
+// Fails unless the measurements under this unit field are all in the unit that it states. Any that
+// isn't yet settled takes the unit that it gives, so its other unit fields then have to agree.
+fn Ledger.settle_under(
+  self,
+  object: Tree,
+  index: Int,
+  unit_field: Field,
+  named: [Named],
+  edit settled: Notes<Settled>,
+) {
   stated = fields.filled(object, unit_field.path)
-  given = @given_unit(object, index, unit_field)
+  given = @unit_fields.given_unit(object, index, unit_field)
   var found: List<Unit?> = if stated is none { [] } else { [stated_unit(object, unit_field)] }
   for it in named {
     // The unit field's old name may be unused by now, or be an object's.
     if not it.follows_renames and stated is not some(:text(_)) { continue }
     for at in it.indexes_under(object, index) {
-      known = @known(it.measurement, at)
-      unit = known else given
+      known = settled.get(it.measurement, at)
+      unit = known?.unit else given
       if stated is not none or unit is not none { found.push_unique(unit) }
-      if given is none { continue }
+      came_in = given else continue
 
       // Every unit field that it's named with has to agree, both on what it was and on what it is.
       if known is none {
-        @assumed.put(it.measurement, at, given)
-        @read_as.put(it.measurement, at, given)
-      } else if it.follows_renames and @read_as.get(it.measurement, at) is some(read_as) {
-        if read_as != given { return true }
+        settled.put(it.measurement, at, Settled { unit: came_in, read_as: came_in })
+      } else if it.follows_renames and known?.read_as is some(read_as) and read_as != came_in {
+        fail Disagreement {}
       }
     }
   }
 
-  found.size > 1
+  if found.size > 1 { fail Disagreement {} }
 }

@@ -261,8 +261,7 @@ fn Convert.apply_by_order_unit(self, edit message: Tree, path: Pointer, edit led
   edit_holders(edit message, @each, @field, (item, index) => {
     value = fields.filled(item, @field) else return
     if ledger.unit_of(index, measurement, given) != @from { return }
-    ledger.note_read_as(index, measurement, given)
-    @convert(edit item, index, value, edit ledger)
+    @convert(edit item, index, value, given, edit ledger)
     converted.push(index)
   })
 
@@ -273,18 +272,18 @@ fn Convert.apply_by_order_unit(self, edit message: Tree, path: Pointer, edit led
 
 fn Convert.apply_to(self, edit object: Tree, index: Int, edit ledger: Ledger) {
   value = fields.filled(object, @field) else return
+  var given: Unit? = none
   if @unit_field is some(path) {
     (measurement, unit_field) = (@locate(@field), @locate(path))
     given = ledger.given_unit(object, index, unit_field)
     unit = ledger.unit_of(index, measurement, given)
     if unit is none { ledger.note_unknown_unit(object, unit_field) }
     if unit != @from { return }
-    ledger.note_read_as(index, measurement, given)
     ledger.note_rewrite(object, index, unit_field, @to)
     state_unit(edit object, path, @to)
   }
 
-  @convert(edit object, index, value, edit ledger)
+  @convert(edit object, index, value, given, edit ledger)
 }
 
 fn state_unit(edit object: Tree, path: Pointer, unit: Unit) {
@@ -295,8 +294,15 @@ fn state_unit(edit object: Tree, path: Pointer, unit: Unit) {
   fields.set(edit object, path, json.from_text(unit.name))
 }
 
-fn Convert.convert(self, edit object: Tree, index: Int, value: Tree, edit ledger: Ledger) {
-  ledger.note_conversion(index, @locate(@field), @from, @to)
+fn Convert.convert(
+  self,
+  edit object: Tree,
+  index: Int,
+  value: Tree,
+  given: Unit?,
+  edit ledger: Ledger,
+) {
+  ledger.note_conversion(index, @locate(@field), given, @from, @to)
   written = match value {
     :number(number) => number.source[..]
     :text(text) => text.trim()
