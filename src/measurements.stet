@@ -17,6 +17,12 @@ data Settled { unit: Unit, is_converted: Bool = false, read_as: Unit? = none }
 // as the measurement, or else it's the order's and the measurement is in a list.
 data Named { measurement: Field, unit_field: Field, follows_renames: Bool }
 
+fn Named.follow_rename(edit self, from: Field, to: Str) {
+  if not @follows_renames { return }
+  @measurement = @measurement.renamed(from, to)
+  @unit_field = @unit_field.renamed(from, to)
+}
+
 // The indexes at which the measurement is found, under the unit field of this object.
 fn Named.indexes_under(self, object: Tree, index: Int) -> List<Int> {
   if @measurement.each is some(list) and @unit_field.each is none {
@@ -50,113 +56,133 @@ pub type Ledger {
 // `named` has the unit fields of all of the repair's conversions.
 pub fn Ledger.new(take named: List<Field>) -> Ledger { Ledger { unit_fields: UnitFields(named) } }
 
-// The unit that a measurement is really in, if that's known. `given` is its unit field's.
-pub fn Ledger.unit_of(self, index: Int, measurement: Field, given: Unit?) -> Unit? {
-  @settled.get(measurement, index)?.unit else given
-}
-
-// The unit that a unit field gives to the measurements that the repair hasn't touched.
-pub fn Ledger.given_unit(self, object: Tree, index: Int, unit_field: Field) -> Unit? {
-  @unit_fields.given_unit(object, index, unit_field)
-}
-
-// The unit field that the latest conversion of this measurement named.
-fn Ledger.unit_field_of(self, measurement: Field) -> Field? {
-  @named.last_where(it => it.measurement == measurement)?.unit_field
-}
-
-// What that field states now, if it's the order's.
-pub fn Ledger.order_unit_of(self, message: Tree, measurement: Field) -> Unit? {
-  unit_field = try @unit_field_of(measurement)
-  if unit_field.each is none { stated_unit(message, unit_field) } else { none }
-}
-
 // ## What the rules report
 
-pub fn Ledger.note_named(edit self, measurement: Field, unit_field: Field) {
-  for follows_renames in [false, true] {
-    @named.push_unique(Named { measurement, unit_field, follows_renames })
-  }
-}
+// Each rule makes just one of these calls, with the message as it was `before` that rule or as it
+// is `after` it.
 
-// Call this before the field is moved.
-pub fn Ledger.note_rename(edit self, message: Tree, from: Field, to: Str) {
+pub fn Ledger.note_rename(edit self, before: Tree, from: Field, to: Str) {
   @settled.follow_rename(from, to)
   if @unit_fields.is_empty() { return }
 
-  @order_units.follow_rename(message, from, to)
-  @unit_fields.follow_rename(message, from, to)
-  for edit named in @named {
-    if named.follows_renames {
-      named.measurement = named.measurement.renamed(from, to)
-      named.unit_field = named.unit_field.renamed(from, to)
+  @unit_fields.follow_rename(before, from, to)
+  @order_units.follow_rename(before, from, to)
+  for edit it in @named { it.follow_rename(from, to) }
+}
+
+// The field `whole` was split at these indexes.
+pub fn Ledger.note_split(edit self, after: Tree, whole: Field, parts: [Pointer], indexes: [Int]) {
+  holders = whole.holders(after)
+  for index in indexes {
+    @settled.remove(whole, index)
+    @unit_fields.follow_split(holders[index], index, whole, parts)
+  }
+}
+
+// The field was filled at these indexes. A default that comes after its field's conversion is in
+// the unit that's stated by then.
+pub fn Ledger.note_default(edit self, after: Tree, field: Field, indexes: [Int]) {
+  if @unit_fields.is_empty() { return }
+
+  unit_field = @named.last_where(it => it.measurement == field)?.unit_field
+  (order_field, own_field) = by_owner(unit_field)
+
+  // If the default has filled the order's unit field itself, the order stated no unit.
+  order_unit = if order_field is some(it) and it != field { stated_unit(after, it) } else { none }
+  holders = field.holders(after)
+  for index in indexes {
+    // A blank gets no notes, since they'd pass to any value that was later put in its place.
+    object = holders[index]
+    if fields.filled(object, field.path) is none { continue }
+
+    @unit_fields.add_default(object, index, field)
+    stated = if own_field is some(it) { stated_unit(object, it) } else { order_unit }
+    if stated is some(unit) { @settled.put(field, index, Settled { unit }) }
+  }
+}
+
+pub data Conversion { measurement: Field, unit_field: Field?, from: Unit, to: Unit }
+
+// It's `wrong_unit` if the repair has already converted the measurement, and left it in a unit
+// other than `from`. Any other unit is only what a sender or a default implied, which an agent may
+// correct.
+pub type Verdict = leave | convert | wrong_unit
+
+// Returns what the rule has to do with the measurement at each index.
+pub fn Ledger.note_conversion(edit self, before: Tree, conversion: Conversion) -> List<Verdict> {
+  Conversion { measurement, to, .. } = conversion
+  if conversion.unit_field is some(unit_field) {
+    for follows_renames in [false, true] {
+      @named.push_unique(Named { measurement, unit_field, follows_renames })
     }
   }
+
+  (order_field, own_field) = by_owner(conversion.unit_field)
+  order_unit = if order_field is some(it) { @unit_fields.given_unit(before, 0, it) } else { none }
+  var verdicts = List<Verdict>(), indexes = List<Int>()
+  for index, object in measurement.holders(before) {
+    verdict: Verdict = if fields.filled(object, measurement.path) is none {
+      :leave
+    } else if own_field is some(unit_field) {
+      @settle_by_own_unit(conversion, index, object, unit_field)
+    } else {
+      @settle(conversion, index, order_unit)
+    }
+
+    verdicts.push(verdict)
+    if verdict == :convert { indexes.push(index) }
+  }
+
+  if order_field is some(unit_field) and not indexes.is_empty() {
+    @unit_fields.keep(unit_field, 0, order_unit)
+    @order_units.add_conversion(SharedUnit {
+      measurement,
+      indexes,
+      unit_field,
+      given: order_unit,
+      to,
+    })
+  }
+
+  verdicts
 }
 
-// Call this before a conversion rewrites its unit field.
-pub fn Ledger.note_rewrite(edit self, object: Tree, index: Int, unit_field: Field, to: Unit) {
-  @unit_fields.keep(unit_field, index, @given_unit(object, index, unit_field))
-  if unit_field.each is none { @order_units.add_written(unit_field, to) }
+// Returns the unit field first if it's the order's, and second if it's an item's own. The order's
+// is read once for a whole list, since that can take as long as all of the items do.
+fn by_owner(unit_field: Field?) -> (Field?, Field?) {
+  if unit_field?.each is none { (unit_field, none) } else { (none, unit_field) }
 }
 
-// Call this in place of `note_rewrite`, once those items are converted by the order's unit field.
-pub fn Ledger.note_shared_unit(
+// Settles the measurement in the unit `to`, if it's to be converted. `given` is its unit field's.
+fn Ledger.settle(edit self, conversion: Conversion, index: Int, given: Unit?) -> Verdict {
+  Conversion { measurement, unit_field, from, to } = conversion
+  known = @settled.get(measurement, index)
+  if (known?.unit else given) != from {
+    if unit_field is not none { return :leave }
+    if known is some(it) and it.is_converted { return :wrong_unit }
+  }
+
+  read_as = if known is some(it) { it.read_as } else { given }
+  @settled.put(measurement, index, Settled { unit: to, is_converted: true, read_as })
+  :convert
+}
+
+fn Ledger.settle_by_own_unit(
   edit self,
-  message: Tree,
-  measurement: Field,
-  take indexes: List<Int>,
+  conversion: Conversion,
+  index: Int,
+  item: Tree,
   unit_field: Field,
-  to: Unit,
-) {
-  given = @given_unit(message, 0, unit_field)
-  @order_units.add_shared(SharedUnit { measurement, indexes, unit_field, given, to })
-  @note_rewrite(message, 0, unit_field, to)
-}
-
-// Call this when a conversion leaves a measurement alone because its unit isn't known.
-pub fn Ledger.note_unknown_unit(edit self, object: Tree, unit_field: Field) {
-  if unit_field.each is not none and fields.filled(object, unit_field.path) is none {
+) -> Verdict {
+  given = @unit_fields.given_unit(item, index, unit_field)
+  is_unknown = given is none and not @settled.has(conversion.measurement, index)
+  if is_unknown and fields.filled(item, unit_field.path) is none {
     @order_units.add_lacking(unit_field.path)
   }
-}
 
-// Fails if the repair has already converted the measurement, and left it in a unit other than
-// `from`. Any other unit is only what a sender or a default implied, which an agent may correct.
-pub fn Ledger.note_conversion(
-  edit self,
-  index: Int,
-  measurement: Field,
-  given: Unit?,
-  from: Unit,
-  to: Unit,
-) {
-  settled = @settled.get(measurement, index)
-  if settled is some(it) and it.is_converted and it.unit != from {
-    fail Problem { field: measurement.path, reason: :wrong_unit }
-  }
-
-  read_as = if settled is some(it) { it.read_as } else { given }
-  @settled.put(measurement, index, Settled { unit: to, is_converted: true, read_as })
-}
-
-// Call this once the parts are in place. Those of a default count as defaults too.
-pub fn Ledger.note_split(edit self, object: Tree, index: Int, whole: Field, parts: [Pointer]) {
-  @settled.remove(whole, index)
-  @unit_fields.follow_split(object, index, whole, parts)
-}
-
-// `order_unit` is what `order_unit_of` gave for this field, so that no item has to look it up.
-pub fn Ledger.note_default(edit self, object: Tree, index: Int, field: Field, order_unit: Unit?) {
-  // A blank gets no notes, since they'd pass to any value that was later put in its place.
-  if @unit_fields.is_empty() or fields.filled(object, field.path) is none { return }
-
-  @unit_fields.add_default(object, index, field)
-
-  // A default that comes after its field's conversion is in the unit that's stated by then.
-  unit_field = @unit_field_of(field) else return
-  stated = if unit_field.each is none { order_unit } else { stated_unit(object, unit_field) }
-  if stated is some(unit) { @settled.put(field, index, Settled { unit }) }
+  verdict = @settle(conversion, index, given)
+  if verdict == :convert { @unit_fields.keep(unit_field, index, given) }
+  verdict
 }
 
 // ## Checking the result

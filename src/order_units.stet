@@ -5,7 +5,7 @@ import ./renames { Field, NameHistory, Notes }
 import ./unit_fields { stated_unit, UnitFields }
 import ./units { Unit }
 
-// The items that one rule converted by the order's unit field, which gave them the unit `given`.
+// What one rule converted by the order's unit field, which gave it the unit `given`.
 pub data SharedUnit {
   measurement: Field,
   indexes: List<Int>,
@@ -21,20 +21,19 @@ fn SharedUnit.disagrees(self, own: Unit?, order_unit: Unit?) -> Bool {
 
 pub type OrderUnits {
   written: Notes<Unit> = Notes(),  // What a conversion last wrote in each of the order's fields.
-  lacking: Set<Text> = Set(),      // The unit fields for want of which an item wasn't converted.
-  shared_units: List<SharedUnit> = [],
+  lacking: Set<Text> = Set(),  // The unit fields for want of which an item wasn't converted.
+  shared_units: List<SharedUnit> = [],  // Just the conversions of a list's items.
   names: NameHistory = NameHistory(),
 }
 
 pub fn OrderUnits.new() -> OrderUnits { OrderUnits {} }
 
-pub fn OrderUnits.add_written(edit self, unit_field: Field, unit: Unit) {
-  @written.put(unit_field, 0, unit)
+pub fn OrderUnits.add_conversion(edit self, take sharing: SharedUnit) {
+  @written.put(sharing.unit_field, 0, sharing.to)
+  if sharing.measurement.each is not none { @shared_units.push(sharing) }
 }
 
 pub fn OrderUnits.add_lacking(edit self, path: Str) { @lacking.add(path) }
-
-pub fn OrderUnits.add_shared(edit self, take sharing: SharedUnit) { @shared_units.push(sharing) }
 
 // `before` is the message as the rename found it.
 pub fn OrderUnits.follow_rename(edit self, before: Tree, from: Field, to: Str) {

@@ -3,7 +3,7 @@
 // shape could be hiding that field.
 import json { Json, Tree }
 import ./fields { Pointer, Problem }
-import ./measurements { Ledger }
+import ./measurements { Conversion, Ledger }
 import ./renames { Field }
 import ./units { Places, Unit }
 
@@ -192,15 +192,19 @@ fn Rename.apply_to(self, edit object: Tree) {
 }
 
 fn Split.apply(self, edit message: Tree, edit ledger: Ledger) {
+  var indexes = List<Int>()
   edit_holders(edit message, @each, @field, (object, index) => {
-    @apply_to(edit object, index, edit ledger)
+    value = fields.filled(object, @field) else return
+    @apply_to(edit object, value)
+    indexes.push(index)
   })
+
+  ledger.note_split(message, Field { each: @each, path: @field }, @into, indexes)
 }
 
 // The last target gets all that's left, so no part of the text is dropped. A run of spaces is one
 // gap between words, but any other separator that's repeated has an empty part between.
-fn Split.apply_to(self, edit object: Tree, index: Int, edit ledger: Ledger) {
-  value = fields.filled(object, @field) else return
+fn Split.apply_to(self, edit object: Tree, value: Tree) {
   var rest = value.as_text() else fail Problem { field: @field, reason: :wrong_type }
   _ = fields.remove(edit object, @field)
   last = @into.size - 1
@@ -213,18 +217,17 @@ fn Split.apply_to(self, edit object: Tree, index: Int, edit ledger: Ledger) {
   }
 
   fields.fill(edit object, @into[last], json.from_text(rest.trim()))
-  ledger.note_split(object, index, Field { each: @each, path: @field }, @into)
 }
 
 fn Default.apply(self, edit message: Tree, edit ledger: Ledger) {
-  field = Field { each: @each, path: @field }
-  order_unit = ledger.order_unit_of(message, field)
+  var indexes = List<Int>()
   edit_objects(edit message, @each, (object, index) => {
-    if fields.filled(object, @field) is none {
-      fields.set(edit object, @field, @value.tree())
-      ledger.note_default(object, index, field, order_unit)
-    }
+    if fields.filled(object, @field) is not none { return }
+    fields.set(edit object, @field, @value.tree())
+    indexes.push(index)
   })
+
+  ledger.note_default(message, Field { each: @each, path: @field }, indexes)
 }
 
 fn Constant.tree(self) -> Tree {
@@ -243,47 +246,28 @@ fn Convert.locate_unit(self) -> Field? {
 }
 
 fn Convert.apply(self, edit message: Tree, edit ledger: Ledger) {
-  if @locate_unit() is some(unit_field) { ledger.note_named(@locate(@field), unit_field) }
-  if @order_unit_field is some(path) {
-    return @apply_by_order_unit(edit message, path, edit ledger)
-  }
-
-  edit_holders(edit message, @each, @field, (object, index) => {
-    @apply_to(edit object, index, edit ledger)
-  })
-}
-
-// The order's field is read and written once, since that can take as long as all of the items do.
-fn Convert.apply_by_order_unit(self, edit message: Tree, path: Pointer, edit ledger: Ledger) {
-  (measurement, unit_field) = (@locate(@field), Field { each: none, path })
-  given = ledger.given_unit(message, 0, unit_field)
-  var converted = List<Int>()
-  edit_holders(edit message, @each, @field, (item, index) => {
-    value = fields.filled(item, @field) else return
-    if ledger.unit_of(index, measurement, given) != @from { return }
-    @convert(edit item, index, value, given, edit ledger)
-    converted.push(index)
+  verdicts = ledger.note_conversion(message, Conversion {
+    measurement: @locate(@field),
+    unit_field: @locate_unit(),
+    from: @from,
+    to: @to,
   })
 
-  if converted.is_empty() { return }
-  ledger.note_shared_unit(message, measurement, converted, unit_field, @to)
-  state_unit(edit message, path, @to)
+  edit_holders(edit message, @each, @field, (object, index) => match verdicts[index] {
+    :leave => {}
+    :convert => @apply_to(edit object)
+    :wrong_unit => fail Problem { field: @field, reason: :wrong_unit }
+  })
+
+  if @order_unit_field is some(path) and verdicts.has(:convert) {
+    state_unit(edit message, path, @to)
+  }
 }
 
-fn Convert.apply_to(self, edit object: Tree, index: Int, edit ledger: Ledger) {
-  value = fields.filled(object, @field) else return
-  var given: Unit? = none
-  if @unit_field is some(path) {
-    (measurement, unit_field) = (@locate(@field), @locate(path))
-    given = ledger.given_unit(object, index, unit_field)
-    unit = ledger.unit_of(index, measurement, given)
-    if unit is none { ledger.note_unknown_unit(object, unit_field) }
-    if unit != @from { return }
-    ledger.note_rewrite(object, index, unit_field, @to)
-    state_unit(edit object, path, @to)
-  }
-
-  @convert(edit object, index, value, given, edit ledger)
+fn Convert.apply_to(self, edit object: Tree) {
+  value = fields.filled(object, @field) else panic("a measurement that's missing is left alone")
+  if @unit_field is some(path) { state_unit(edit object, path, @to) }
+  fields.set(edit object, @field, @converted(value))
 }
 
 fn state_unit(edit object: Tree, path: Pointer, unit: Unit) {
@@ -294,15 +278,7 @@ fn state_unit(edit object: Tree, path: Pointer, unit: Unit) {
   fields.set(edit object, path, json.from_text(unit.name))
 }
 
-fn Convert.convert(
-  self,
-  edit object: Tree,
-  index: Int,
-  value: Tree,
-  given: Unit?,
-  edit ledger: Ledger,
-) {
-  ledger.note_conversion(index, @locate(@field), given, @from, @to)
+fn Convert.converted(self, value: Tree) -> Tree {
   written = match value {
     :number(number) => number.source[..]
     :text(text) => text.trim()
@@ -319,6 +295,5 @@ fn Convert.convert(
     fail Problem { field: @field, reason }
   }
 
-  number = json.Number.of(converted) else panic("a conversion gives a JSON number")
-  fields.set(edit object, @field, :number(number))
+  :number(json.Number.of(converted) else panic("a conversion gives a JSON number"))
 }
