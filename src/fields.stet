@@ -10,7 +10,7 @@ fn is_pointer(text: Str) -> Bool {
   text.starts_with("/") and text.count("~") == text.count("~0") + text.count("~1")
 }
 
-fn names_in(pointer: Pointer) -> List<Text> { pointer[1..].split('/').map(unescaped) }
+fn names_in(path: Str) -> List<Text> { path[1..].split('/').map(unescaped) }
 
 fn unescaped(name: Str) -> Text { name.replace("~1", "/").replace("~0", "~") }
 
@@ -63,6 +63,8 @@ pub fn remove(edit tree: Tree, pointer: Pointer) -> Tree? {
 
 // The path of whatever is on the way to a field, and isn't an object.
 fn obstacle(tree: Tree, pointer: Pointer) -> Str? {
+  from pointer
+
   var parent: read Tree = tree, done = 0
   for at, byte in pointer.bytes {
     if byte != '/' { continue }
@@ -97,8 +99,9 @@ pub fn set(edit tree: Tree, pointer: Pointer, take value: Tree) {
   put(edit tree, pointer, value)
 }
 
-fn put(edit tree: Tree, pointer: Pointer, take value: Tree) {
-  names = names_in(pointer)
+// `path` is a pointer, or its first few names.
+fn put(edit tree: Tree, path: Str, take value: Tree) {
+  names = names_in(path)
   if not tree.put_at(names.map(name => name[..]), value) { panic("only objects are on the way") }
 }
 
