@@ -12,7 +12,9 @@ fn is_pointer(text: Str) -> Bool {
 
 fn names_in(path: Str) -> List<Text> { path[1..].split('/').map(unescaped) }
 
-fn unescaped(name: Str) -> Text { name.replace("~1", "/").replace("~0", "~") }
+fn unescaped(name: Str) -> Text {
+  if name.has('~') { name.replace("~1", "/").replace("~0", "~") } else { name }
+}
 
 // The pointer to the member `name` of the object at `parent`.
 pub fn child(parent: Str, name: Str) -> Text {
@@ -46,7 +48,7 @@ pub fn get(tree: Tree, path: Str) -> read Tree? {
 }
 
 // Like `get`, but a null or a blank text counts as missing.
-pub fn filled(tree: Tree, path: Str) -> Tree? {
+pub fn filled(tree: Tree, path: Str) -> read Tree? {
   value = try get(tree, path)
   match value {
     :null => none

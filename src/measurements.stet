@@ -190,6 +190,8 @@ fn Ledger.settle_by_own_unit(
 // Returns a problem for each unit field that doesn't agree with all of its measurements. In a list,
 // it's about the first such item.
 pub fn Ledger.problems(self, message: Tree) -> List<Problem> {
+  if @named.is_empty() { return [] }
+
   var first_mixed = Map<Field, Int>()
   for (field, index) in @mixed(message) + @order_units.mixed(message, @unit_fields) {
     edit first = first_mixed.get_or_insert(field, index)

@@ -151,7 +151,7 @@ fn edit_objects(edit message: Tree, each: Pointer?, change: fn(edit Tree, Int) f
   list = each else return change(edit message, 0)
   fields.check_reachable(message, list)
   value = fields.filled(message, list) else return
-  :list(found) = take value else fail Problem { field: list, reason: :wrong_type }
+  :list(found) = value else fail Problem { field: list, reason: :wrong_type }
   var items = found, written = ""
   for index, edit item in items {
     change(edit item, index) catch problem {
@@ -265,7 +265,7 @@ fn Convert.apply(self, edit message: Tree, edit ledger: Ledger) {
 }
 
 fn Convert.apply_to(self, edit object: Tree) {
-  value = fields.filled(object, @field) else panic("a measurement that's missing is left alone")
+  value = copy (fields.filled(object, @field) else panic("a missing measurement is left alone"))
   if @unit_field is some(path) { state_unit(edit object, path, @to) }
   fields.set(edit object, @field, @converted(value))
 }
