@@ -50,7 +50,7 @@ pub fn draft(
 
     (id, message) = (row.key(), row.value())
     version = message.starting_version(from_original)
-    body = state.body_after(id, version)
+    body = state.body_at(id, version)
     trial = if not from_original and state.has_recalled_work(message) {
       trials.refused(:recalled_version)
     } else {
@@ -118,7 +118,7 @@ pub fn save(edit state: State, edit tx: Tx, drafted: Draft) -> Text {
   for it in drafted.tried {
     invariant if invariants.has_true_previews(old state) { invariants.has_true_previews(state) }
 
-    if state.body_after(it.message_id, it.entry.version) != it.body {
+    if state.body_at(it.message_id, it.entry.version) != it.body {
       panic("a message's versions never change")
     }
 

@@ -1,5 +1,7 @@
 // The stored data. Each change has to pass the rules in invariants.stet, and is synced to disk
 // before its response is sent.
+part state_history
+
 import codec
 import error
 import json
@@ -123,46 +125,6 @@ pub data Message {
   where recalled.all(number => 1 <= number <= repair_ids.size), "can only recall its own attempts",
     status is :parked(_) or not recalled.has(repair_ids.size), "can't offer a recalled attempt"
 
-pub fn Message.attempts(self) -> Size { @repair_ids.size }
-
-// The number of its last attempt that wasn't recalled, or 0 for the original.
-pub fn Message.current_version(self) -> Size {
-  // The rules and the routes both call this, so only these claims would notice a mistake in it.
-  claim result <= @attempts() and not @recalled.has(result)
-  claim every later in result + 1..=@attempts() { @recalled.has(later) }
-
-  var number = @attempts()
-  while number > 0 and @recalled.has(number) { number -= 1 }
-  number
-}
-
-// The version that its next repair starts from.
-pub fn Message.starting_version(self, from_original: Bool) -> Size {
-  // The rules and the routes both call this, so only this claim would notice a mistake in it.
-  claim if from_original { result == 0 } else { result == @current_version() }
-
-  if from_original { 0 } else { @current_version() }
-}
-
-// How an attempt has gone. It's `taken` from its first lease until a worker reports.
-pub type Outcome = waiting | taken | accepted | rejected | recalled
-
-// The outcome of the attempt with that number, from 1.
-pub fn Message.outcome(self, number: Int) -> Outcome {
-  if @recalled.has(number) { return :recalled }
-  if number < @attempts() { return :rejected }
-  match @status {
-    :parked(_) => :rejected
-    :released(offer) => if offer.receipt is none { :waiting } else { :taken }
-    :accepted => :accepted
-  }
-}
-
-// A repair sends a message back once at most, since it's never repeated automatically.
-pub fn Message.outcome_of(self, repair_id: Str) -> Outcome? {
-  @outcome((try @repair_ids.find_where(id => id == repair_id)) + 1)
-}
-
 pub data MessageIndexes {
   reference: store.Index<(Text, Text)>,
   group: store.Index<Text>,
@@ -212,11 +174,6 @@ pub data Original { body: Text, rejection: Rejection }
 
 pub fn State.original(self, message_id: Str) -> Original {
   @originals.get(message_id) else panic("every message has an original")
-}
-
-// Why the message was turned down after that many attempts, if it was.
-pub fn State.rejection(self, id: Str, attempts: Int) -> Rejection? {
-  if attempts == 0 { @originals.get(id)?.rejection } else { @rejections.get((id, attempts)) }
 }
 
 // ## Previews
@@ -270,70 +227,11 @@ pub fn State.repair(self, id: Str) -> Repair {
   @repairs.get(id) else panic("repairs are never removed")
 }
 
-// The ids of the repairs that led from the original to the message's current version, oldest first.
-pub fn State.built_on(self, message: Message) -> List<Text> {
-  // The rules and the routes both call this, so only this claim would notice a mistake in it.
-  claim every id: Text {
-    result.has(id) == any at in 0..message.repair_ids.size {
-      message.repair_ids[at] == id and @still_applies(message, at, message.repair_ids.size)
-    }
-  }
-
-  var ids = List<Text>()
-  for at, id in message.repair_ids {
-    if message.recalled.has(at + 1) { continue }
-    if @repair(id).from_original { ids.clear() }
-    ids.push(id)
-  }
-
-  ids
-}
-
-// Whether its current version still has the work of a repair that's been recalled.
-pub fn State.has_recalled_work(self, message: Message) -> Bool {
-  claim result == any at, id in message.repair_ids {
-    @recalls.row(id) is not none and @still_applies(message, at, message.repair_ids.size)
-  }
-
-  built_on = @built_on(message)
-  prove every at, id in message.repair_ids {
-    if @still_applies(message, at, message.repair_ids.size) { built_on.has(id) }
-  }
-
-  built_on.any(id => @recalls.has(id))
-}
-
-// The attempt at that position wasn't recalled, but every fresh start from there to `end` was.
-pub spec fn State.still_applies(self, message: Message, at: Int, end: Int) -> Bool {
-  not message.recalled.has(at + 1) and every later, id in message.repair_ids {
-    if at < later < end and @repairs.row(id)?.from_original == some(true) {
-      message.recalled.has(later + 1)
-    }
-  }
-}
-
 // Who first recalled a repair, and when.
 pub data Recall { agent_id: Text, at: Moment }
 
 // A version of a message that went back to the workers.
 pub data Attempt { repair_id: Text, repaired: Repaired, at: Moment, is_automatic: Bool }
-
-pub fn State.current_body(self, id: Str, message: Message) -> Text {
-  @body_after(id, message.current_version())
-}
-
-pub fn State.body_after(self, id: Str, attempts: Size) -> Text {
-  claim @saved_body(id, attempts) == some(result)
-
-  if attempts == 0 { return @original(id).body }
-  @attempts.get((id, attempts))?.repaired.body else panic("every attempt is recorded")
-}
-
-// The message's text after that many attempts, if it has had them.
-pub spec fn State.saved_body(self, id: Str, attempts: Int) -> Text? {
-  if attempts == 0 { return @originals.row(id)?.body }
-  @attempts.row((id, attempts))?.repaired.body
-}
 
 // ## The state
 
