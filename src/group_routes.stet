@@ -43,10 +43,10 @@ fn view(state: State, id: Str, group: Group, now: Moment) -> GroupView {
     claimed: state.live_claim(group, now).map(held => {
       ClaimView { agent: state.name_of(held.agent_id), agent_id: held.agent_id, until: held.until }
     }),
-    automatic: state.live_automation(group).map(order => AutomationView {
-      repair: order.repair_id,
-      agent: state.name_of(order.agent_id),
-      agent_id: order.agent_id,
+    automatic: state.live_automation(group).map(automation => AutomationView {
+      repair: automation.repair_id,
+      agent: state.name_of(automation.agent_id),
+      agent_id: automation.agent_id,
     }),
   }
 }

@@ -167,17 +167,17 @@ pub fn never_repeats_a_rule(before: State, after: State) -> Bool {
 
 // A group keeps its fault. Only the holder of its claim turns a repair on for it, in their own
 // name, and only one that was released on that group.
-pub fn automates_by_order(before: State, after: State, user_id: Str, time: Moment) -> Bool {
+pub fn only_holder_turns_on(before: State, after: State, user_id: Str, time: Moment) -> Bool {
   after.groups.all_changes(before.groups, (id, was, now) => {
     changed = now else return true
     group = was else return changed.last_automation is none
     if changed.fault != group.fault { return false }
     if changed.last_automation == group.last_automation { return true }
 
-    order = changed.last_automation else return true
-    order.agent_id == user_id
+    automation = changed.last_automation else return true
+    automation.agent_id == user_id
       and before.live_claim(group, time)?.agent_id == some(user_id)
-      and before.repairs.get(order.repair_id)?.group_id == some(id)
+      and before.repairs.get(automation.repair_id)?.group_id == some(id)
   })
 }
 
@@ -185,7 +185,12 @@ pub fn automates_by_order(before: State, after: State, user_id: Str, time: Momen
 // for its sender and that fault. Such an arrival never passes through the group in what's saved.
 // Or else it was parked in that repair's group, whose holder is making this change, and has the
 // repair on in their own name.
-pub fn only_automates_as_ordered(before: State, after: State, user_id: Str, time: Moment) -> Bool {
+pub fn only_automates_as_turned_on(
+  before: State,
+  after: State,
+  user_id: Str,
+  time: Moment,
+) -> Bool {
   after.attempts.all_changes(before.attempts, ((message_id, number), _, now) => {
     attempt = now else return true
     if not attempt.is_automatic { return true }
@@ -193,10 +198,10 @@ pub fn only_automates_as_ordered(before: State, after: State, user_id: Str, time
     repair = before.repairs.get(attempt.repair_id) else return false
     group = before.groups.get(repair.group_id) else return false
     if before.messages.get(message_id)?.status is some(:parked(group_id)) {
-      order = after.groups.get(group_id)?.last_automation else return false
+      automation = after.groups.get(group_id)?.last_automation else return false
       return group_id == repair.group_id
-        and order.repair_id == attempt.repair_id
-        and order.agent_id == user_id
+        and automation.repair_id == attempt.repair_id
+        and automation.agent_id == user_id
         and before.live_claim(group, time)?.agent_id == some(user_id)
     }
 
@@ -248,12 +253,19 @@ pub fn remembers_leases(before: State, after: State) -> Bool {
   })
 }
 
-// An automatic attempt isn't by a recalled repair, and doesn't drop any repair's work.
+// An automatic attempt isn't by a recalled repair.
 pub fn automates_nothing_recalled(before: State, after: State) -> Bool {
+  after.attempts.all_changes(before.attempts, (_, _, now) => {
+    attempt = now else return true
+    not attempt.is_automatic or not after.recalls.has(attempt.repair_id)
+  })
+}
+
+// An automatic fresh start only runs on a message that has had no attempt.
+pub fn drops_no_work_automatically(before: State, after: State) -> Bool {
   after.attempts.all_changes(before.attempts, ((message_id, _), _, now) => {
     attempt = now else return true
     if not attempt.is_automatic { return true }
-    if after.recalls.has(attempt.repair_id) { return false }
 
     repair = before.repairs.get(attempt.repair_id) else return false
     message = before.messages.get(message_id) else return true

@@ -229,8 +229,8 @@ test "a released message isn't put off for more than five minutes" {
   })))
 }
 
-fn set_automation(edit state: State, group_id: Str, order: Automation?) {
-  _ = state.groups.update(group_id, group => { group.last_automation = order })
+fn set_automation(edit state: State, group_id: Str, automation: Automation?) {
+  _ = state.groups.update(group_id, group => { group.last_automation = automation })
 }
 
 // The sample repair has been released, and Bo has turned on a second one, "q", with these rules.
@@ -275,12 +275,12 @@ test "no rule is repeated automatically, and a message's history can't be forgot
   })
 }
 
-const not_ordered =
+const not_turned_on =
   "only an arrival or a holder's backlog is repaired automatically, by its group's repair"
 
 test "an automatic repair has to be on, for the fault that the message has just arrived with" {
   var before = automated_state()
-  expect broken_rule(before, state => fail_again(edit state, "other")) == not_ordered
+  expect broken_rule(before, state => fail_again(edit state, "other")) == not_turned_on
 
   match each(0..4) {
     0 => set_automation(edit before, "acme", none)
@@ -289,7 +289,7 @@ test "an automatic repair has to be on, for the fault that the message has just 
     else => set_status(edit before, :parked("acme"))
   }
 
-  expect broken_rule(before, state => fail_again(edit state)) == not_ordered
+  expect broken_rule(before, state => fail_again(edit state)) == not_turned_on
 }
 
 // The sample message is parked again in this group. Ann holds it, and has "q" on for it.
@@ -303,8 +303,8 @@ fn backlog_state(group_id: Str = "acme") -> State {
 
 test "only its group's holder repairs a parked message automatically, with the repair on" {
   expect is_allowed_from(backlog_state(), repair_automatically)
-  expect broken_rule(backlog_state(), repair_automatically, "bo") == not_ordered
-  expect broken_rule(backlog_state("other"), repair_automatically) == not_ordered
+  expect broken_rule(backlog_state(), repair_automatically, "bo") == not_turned_on
+  expect broken_rule(backlog_state("other"), repair_automatically) == not_turned_on
 
   var before = backlog_state()
   match each(0..3) {
@@ -313,7 +313,7 @@ test "only its group's holder repairs a parked message automatically, with the r
     else => set_claim(edit before, "acme", each(none, some(held_by("bo"))))
   }
 
-  expect broken_rule(before, repair_automatically) == not_ordered
+  expect broken_rule(before, repair_automatically) == not_turned_on
 }
 
 test "only a group's holder turns on a repair, and only one of that group's" {
@@ -389,16 +389,18 @@ test "a lease is never forgotten" {
     == "a lease is never forgotten"
 }
 
-test "an automatic repair isn't a recalled one, and drops no work" {
+test "an automatic repair isn't a recalled one" {
   var before = automated_state()
-  if each(true, false) {
-    mark_recalled(edit before, "q")
-  } else {
-    _ = before.repairs.update("q", repair => { repair.from_original = true })
-  }
-
+  mark_recalled(edit before, "q")
   expect broken_rule(before, state => fail_again(edit state))
-    == "no automatic repair is a recalled one, or drops any work"
+    == "no automatic repair is a recalled one"
+}
+
+test "an automatic fresh start drops no work" {
+  var before = automated_state()
+  _ = before.repairs.update("q", repair => { repair.from_original = true })
+  expect broken_rule(before, state => fail_again(edit state))
+    == "an automatic fresh start drops no work"
 }
 
 const builds_on_recalled = "no attempt builds on a recalled repair"

@@ -56,7 +56,7 @@ pub fn State.required_fields(self) -> RequiredFields? {
 
 pub data Claim { agent_id: Text, until: Moment }
 
-// An agent's order to apply a repair to each message that arrives in a group.
+// An agent's instruction to apply a repair to each message that arrives in a group.
 pub data Automation { repair_id: Text, agent_id: Text }
 
 // The messages of one sender that have one fault. Its last claim and automation may have ended, so
@@ -346,15 +346,15 @@ pub State is saved_state.Stored {
       tx.keeps_rule("a repair has its preview's rules", invariants.records_repairs(before, after))
     proved require kept_repairs
 
-    kept_orders = tx.keeps_rule(
+    kept_holders = tx.keeps_rule(
       "only a group's holder turns its repair on",
-      invariants.automates_by_order(before, after, tx.user_id, tx.now),
+      invariants.only_holder_turns_on(before, after, tx.user_id, tx.now),
     )
-    proved require kept_orders
+    proved require kept_holders
 
     kept_automation = tx.keeps_rule(
       "only an arrival or a holder's backlog is repaired automatically, by its group's repair",
-      invariants.only_automates_as_ordered(before, after, tx.user_id, tx.now),
+      invariants.only_automates_as_turned_on(before, after, tx.user_id, tx.now),
     )
     proved require kept_automation
 
@@ -374,11 +374,17 @@ pub State is saved_state.Stored {
       tx.keeps_rule("a lease is never forgotten", invariants.remembers_leases(before, after))
     proved require kept_leases
 
-    kept_recalled_work = tx.keeps_rule(
-      "no automatic repair is a recalled one, or drops any work",
+    kept_recalled_off = tx.keeps_rule(
+      "no automatic repair is a recalled one",
       invariants.automates_nothing_recalled(before, after),
     )
-    proved require kept_recalled_work
+    proved require kept_recalled_off
+
+    kept_work = tx.keeps_rule(
+      "an automatic fresh start drops no work",
+      invariants.drops_no_work_automatically(before, after),
+    )
+    proved require kept_work
 
     kept_versions = tx.keeps_rule(
       "no attempt builds on a recalled repair",
