@@ -5,6 +5,8 @@ import ./repair_rules
 import ./state { Attempt, Entry, State }
 import ./trials
 
+// ## Originals and groups
+
 // A message is saved with its original, and is never removed or given to another sender.
 pub fn keeps_originals(before: State, after: State) -> Bool {
   after.originals.all_old_rows(before.originals, _ => false)
@@ -39,14 +41,7 @@ pub fn respects_claims(before: State, after: State, user_id: Str, time: Moment) 
   })
 }
 
-// A preview and its entries are saved together and removed together, and are never edited.
-pub fn keeps_previews_fixed(before: State, after: State) -> Bool {
-  after.previews.all_changes(before.previews, (_, was, now) => was is none or now is none)
-    and after.entries.all_changes(before.entries, ((preview_id, _), was, now) => {
-      if now is none { return not after.previews.has(preview_id) }
-      was is none and not before.previews.has(preview_id)
-    })
-}
+// ## Attempts
 
 // A message only leaves its group with a new attempt, and repairs and attempts are kept for good.
 pub fn records_attempts(before: State, after: State) -> Bool {
@@ -65,6 +60,14 @@ pub fn records_attempts(before: State, after: State) -> Bool {
     })
 }
 
+pub fn stays_with_sender(before: State, after: State) -> Bool {
+  after.attempts.all_changes(before.attempts, ((message_id, _), _, now) => {
+    attempt = now else return true
+    repair = after.repairs.get(attempt.repair_id) else return false
+    after.messages.get(message_id)?.sender == some(repair.sender)
+  })
+}
+
 // Each new attempt is its message's latest, and is offered to the workers at once.
 pub fn offers_attempts(before: State, after: State, time: Moment) -> Bool {
   after.attempts.all_changes(before.attempts, ((message_id, number), _, now) => {
@@ -78,21 +81,14 @@ pub fn offers_attempts(before: State, after: State, time: Moment) -> Bool {
   })
 }
 
-// A repair has the rules that its preview tried, since those are what a message is then known to
-// have been through. Each attempt that an agent releases is saved together with its repair.
-pub fn records_repairs(before: State, after: State) -> Bool {
-  after.repairs.all_changes(before.repairs, (id, _, now) => {
-    repair = now else return true
-    preview = before.previews.get(id) else return false
-    repair.rules == preview.rules
-      and repair.from_original == preview.from_original
-      and repair.group_id == preview.group_id
-      and repair.sender == preview.sender
-  })
-    and after.attempts.all_changes(before.attempts, (_, _, now) => {
-      attempt = now else return true
-      attempt.is_automatic
-        or (after.repairs.has(attempt.repair_id) and not before.repairs.has(attempt.repair_id))
+// ## Previews and releases
+
+// A preview and its entries are saved together and removed together, and are never edited.
+pub fn keeps_previews_fixed(before: State, after: State) -> Bool {
+  after.previews.all_changes(before.previews, (_, was, now) => was is none or now is none)
+    and after.entries.all_changes(before.entries, ((preview_id, _), was, now) => {
+      if now is none { return not after.previews.has(preview_id) }
+      was is none and not before.previews.has(preview_id)
     })
 }
 
@@ -116,13 +112,37 @@ pub fn releases_as_previewed(before: State, after: State, user_id: Str, time: Mo
   })
 }
 
-pub fn stays_with_sender(before: State, after: State) -> Bool {
-  after.attempts.all_changes(before.attempts, ((message_id, _), _, now) => {
-    attempt = now else return true
-    repair = after.repairs.get(attempt.repair_id) else return false
-    after.messages.get(message_id)?.sender == some(repair.sender)
-  })
+// Each list of required fields is kept under its own version, and a preview is only released under
+// the version that it was checked against.
+pub fn releases_under_current_fields(before: State, after: State) -> Bool {
+  after.requirements.all_old_rows(before.requirements, _ => false)
+    and after.attempts.all_changes(before.attempts, (_, _, now) => {
+      attempt = now else return true
+      attempt.is_automatic
+        or before.previews.get(attempt.repair_id)?.requirements_version
+          == some(after.requirements_version())
+    })
 }
+
+// A repair has the rules that its preview tried, since those are what a message is then known to
+// have been through. Each attempt that an agent releases is saved together with its repair.
+pub fn records_repairs(before: State, after: State) -> Bool {
+  after.repairs.all_changes(before.repairs, (id, _, now) => {
+    repair = now else return true
+    preview = before.previews.get(id) else return false
+    repair.rules == preview.rules
+      and repair.from_original == preview.from_original
+      and repair.group_id == preview.group_id
+      and repair.sender == preview.sender
+  })
+    and after.attempts.all_changes(before.attempts, (_, _, now) => {
+      attempt = now else return true
+      attempt.is_automatic
+        or (after.repairs.has(attempt.repair_id) and not before.repairs.has(attempt.repair_id))
+    })
+}
+
+// ## Leases and reports
 
 // A released message stays released until it's accepted, which is final, or it's recalled, or its
 // rejection is saved.
@@ -149,21 +169,16 @@ pub fn offers_again_soon(before: State, after: State, time: Moment) -> Bool {
   })
 }
 
-// An automatic attempt uses a released repair, which has no rule in common with any repair that the
-// message has had before.
-pub fn never_repeats_a_rule(before: State, after: State) -> Bool {
-  after.attempts.all_changes(before.attempts, ((message_id, _), _, now) => {
-    attempt = now else return true
-    if not attempt.is_automatic { return true }
-
-    repair = before.repairs.get(attempt.repair_id) else return false
-    message = before.messages.get(message_id) else return true
-    message.repair_ids.all(earlier_id => {
-      before.repairs.get(earlier_id) is some(earlier)
-        and not repair_rules.overlap(earlier.rules, repair.rules)
-    })
+// Once an attempt has been leased it always has a receipt, so it never looks as if it were waiting.
+pub fn remembers_leases(before: State, after: State) -> Bool {
+  after.messages.all_changes(before.messages, (_, was, now) => {
+    (some(earlier), some(message)) = (was, now) else return true
+    (:released(last), :released(offer)) = (earlier.status, message.status) else return true
+    last.receipt is none or offer.receipt is not none or message.attempts() != earlier.attempts()
   })
 }
+
+// ## Automatic repairs
 
 // A group keeps its fault. Only the holder of its claim turns a repair on for it, in their own
 // name, and only one that was released on that group.
@@ -212,17 +227,35 @@ pub fn only_automates_as_turned_on(
   })
 }
 
-// Each list of required fields is kept under its own version, and a preview is only released under
-// the version that it was checked against.
-pub fn releases_under_current_fields(before: State, after: State) -> Bool {
-  after.requirements.all_old_rows(before.requirements, _ => false)
-    and after.attempts.all_changes(before.attempts, (_, _, now) => {
-      attempt = now else return true
-      attempt.is_automatic
-        or before.previews.get(attempt.repair_id)?.requirements_version
-          == some(after.requirements_version())
+// An automatic attempt uses a released repair, which has no rule in common with any repair that the
+// message has had before.
+pub fn never_repeats_a_rule(before: State, after: State) -> Bool {
+  after.attempts.all_changes(before.attempts, ((message_id, _), _, now) => {
+    attempt = now else return true
+    if not attempt.is_automatic { return true }
+
+    repair = before.repairs.get(attempt.repair_id) else return false
+    message = before.messages.get(message_id) else return true
+    message.repair_ids.all(earlier_id => {
+      before.repairs.get(earlier_id) is some(earlier)
+        and not repair_rules.overlap(earlier.rules, repair.rules)
     })
+  })
 }
+
+// An automatic fresh start only runs on a message that has had no attempt.
+pub fn drops_no_work_automatically(before: State, after: State) -> Bool {
+  after.attempts.all_changes(before.attempts, ((message_id, _), _, now) => {
+    attempt = now else return true
+    if not attempt.is_automatic { return true }
+
+    repair = before.repairs.get(attempt.repair_id) else return false
+    message = before.messages.get(message_id) else return true
+    not repair.from_original or message.attempts() == 0
+  })
+}
+
+// ## Recalls
 
 // A recall is kept for good. An attempt is only recalled along with its repair, and only if it has
 // no receipt. Its message is then parked in that repair's group, with the rest of its history.
@@ -244,32 +277,11 @@ pub fn only_recalls_waiting(before: State, after: State) -> Bool {
     })
 }
 
-// Once an attempt has been leased it always has a receipt, so it never looks as if it were waiting.
-pub fn remembers_leases(before: State, after: State) -> Bool {
-  after.messages.all_changes(before.messages, (_, was, now) => {
-    (some(earlier), some(message)) = (was, now) else return true
-    (:released(last), :released(offer)) = (earlier.status, message.status) else return true
-    last.receipt is none or offer.receipt is not none or message.attempts() != earlier.attempts()
-  })
-}
-
 // An automatic attempt isn't by a recalled repair.
 pub fn automates_nothing_recalled(before: State, after: State) -> Bool {
   after.attempts.all_changes(before.attempts, (_, _, now) => {
     attempt = now else return true
     not attempt.is_automatic or not after.recalls.has(attempt.repair_id)
-  })
-}
-
-// An automatic fresh start only runs on a message that has had no attempt.
-pub fn drops_no_work_automatically(before: State, after: State) -> Bool {
-  after.attempts.all_changes(before.attempts, ((message_id, _), _, now) => {
-    attempt = now else return true
-    if not attempt.is_automatic { return true }
-
-    repair = before.repairs.get(attempt.repair_id) else return false
-    message = before.messages.get(message_id) else return true
-    not repair.from_original or message.attempts() == 0
   })
 }
 
