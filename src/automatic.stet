@@ -8,8 +8,8 @@ import ./repair_rules
 import ./state { Attempt, Automation, Message, Offer, Repair, State }
 import ./trials { Repaired }
 
-// An automatic repair runs inside the change that parks its message. That change would fail if it
-// took too long, so harder work is left to an agent.
+// An automatic repair runs inside the change that parks or clears its message, and every other
+// write waits for that. So one that could take over a tenth of a second or so is left to an agent.
 const max_effort = 1 << 20
 
 // Only a repair that was previewed and released on this very group can run unattended.
@@ -41,8 +41,11 @@ pub fn try_repair(edit state: State, id: Str, now: Moment) {
   :parked(group_id) = message.status else panic("it has just been parked")
   repair_id = state.live_automation(state.group(group_id))?.repair_id else return
   repaired = fix(state, id, message, repair_id) else return
-  attempt = Attempt { repair_id, repaired, at: now, is_automatic: true }
-  releases.send_back(edit state, id, message, attempt)
+  releases.send_back(edit state, id, message, automatic_attempt(repair_id, repaired, now))
+}
+
+fn automatic_attempt(repair_id: Str, take repaired: Repaired, now: Moment) -> Attempt {
+  Attempt { repair_id, repaired, at: now, is_automatic: true }
 }
 
 // Clearing a backlog is one change, so it stops at whichever of these it reaches first. The first
@@ -89,8 +92,7 @@ fn send_back_fixed(
     message = state.message(id)
     repaired = fix(state, id, message, repair_id) else continue
     bytes += repaired.size() + message.repair_ids.sum(earlier_id => earlier_id.size)
-    attempt = Attempt { repair_id, repaired, at: now, is_automatic: true }
-    releases.send_back(edit state, id, message, attempt)
+    releases.send_back(edit state, id, message, automatic_attempt(repair_id, repaired, now))
     sent_back += 1
   }
 
