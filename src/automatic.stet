@@ -50,7 +50,7 @@ fn automatic_attempt(repair_id: Str, take repaired: Repaired, now: Moment) -> At
 
 // Clearing a backlog is one change, so it stops at whichever of these it reaches first. The first
 // two keep it within a request's memory. The last is for the other writers, who wait meanwhile.
-data Budget { messages: Size = 20_000, bytes: Size = 32 << 20, time: Duration = 3s }
+pub data Budget { messages: Size = 20_000, bytes: Size = 32 << 20, time: Duration = 3s }
 
 // If it stopped early, `next` is the last message that it tried.
 pub data Cleared { sent_back: Size = 0, next: Text? = none }

@@ -101,6 +101,39 @@ pub fn recall_repair(by: TestClient, repair: Str) -> Reply {
   by.post("/repairs/{repair}/recall", "")
 }
 
+// ## Automatic repairs
+
+pub const to_kg = `{"op":"convert","field":"/kg","from":"lb","to":"kg"}`
+pub const add_country = `{"op":"default","field":"/country","value":"GB"}`
+
+// Releases these rules on a new message with the fault `code`, which a worker then accepts, and
+// makes them automatic. Returns the group.
+pub fn set_up_automatic(desk: Desk, code: Str, rules: Str) -> Text {
+  sample = `{"postcode":"N1","kg":1}`
+  group = park(desk.mill, "acme", "sample {Random.below(1 << 40)}", sample, code).text_at("group")
+  _ = claim_group(desk.ann, group)
+  repair = release_preview(desk.ann, preview(desk.ann, group, rules)).text_at("repair")
+  expect automate(desk.ann, group, repair).text_at("automatic.repair") == repair
+  expect accept_lease(desk.mill, lease_one(desk.mill)).status() == 200
+  group
+}
+
+pub fn status_on_parking(mill: TestClient, sender: Str, body: Str, code: Str = "old_name") -> Text {
+  park(mill, sender, "{code}: {body}", body, code).text_at("status")
+}
+
+// Parks a message with the fault "heavy", releases these rules on it, and returns the repair.
+pub fn park_and_release(desk: Desk, body: Str, rules: Str) -> Text {
+  release_rules(desk.ann, park(desk.mill, "acme", "2", body, "heavy").text_at("group"), rules)
+}
+
+// Turns off the group's automatic repair so that a backlog builds up, and returns that repair.
+pub fn pause(ann: TestClient, group: Str) -> Text {
+  repair = ann.get("/groups/{group}").text_at("automatic.repair")
+  expect ann.delete("/groups/{group}/automatic").status() == 204
+  repair
+}
+
 // ## A backlog
 
 // Ann has released `rename_zip` on her group's first message, which a worker has accepted. Since
