@@ -1,12 +1,13 @@
 import json
 import tasks
 import server/scenarios { move_clock, power_loss, start }
-import ./sample_rules { convert }
+import ./sample_rules { convert, fill_in }
 import ./scenes {
-  accept_lease, admin, agent, automate, Backlog, build_backlog, claim_group, clear_group, counts,
-  lease_one, Mistake, outcomes, park, partly_shipped, preview, preview_from_original, recall_repair,
-  reject_lease, release_preview, release_rules, release_wrong_rule, right_rule, weighing,
-  with_server, wrong_rule,
+  accept_lease, add_country, admin, agent, automate, Backlog, build_backlog, claim_group,
+  clear_group, counts, Desk, lease_one, Mistake, open_desk, outcomes, park, park_and_release,
+  partly_shipped, pause, preview, preview_from_original, recall_repair, reject_lease,
+  release_preview, release_rules, release_wrong_rule, right_rule, set_up_automatic,
+  status_on_parking, weighing, with_server, wrong_rule,
 }
 
 with scenarios
@@ -175,6 +176,48 @@ test "a recall puts a preview that builds on its repair out of date, but not a f
       expect released.status() == 409 and released.text_at("error") == "stale_preview"
       expect leased.int_at("leases.size") == 0
     }
+  })
+}
+
+test "no automatic repair runs on a version that's built on a recalled repair" {
+  is_recalled = each(false, true)
+  with_server(() => {
+    desk = open_desk()
+    _ = set_up_automatic(desk, "no_country", add_country)
+    wrong = park_and_release(desk, `{"postcode":"N1","weight":10}`, wrong_rule)
+    leased = lease_one(desk.mill)
+    if is_recalled { _ = recall_repair(desk.ann, wrong) }
+
+    arrival = reject_lease(desk.mill, leased, "no_country")
+    shown = desk.ann.get("/messages/{arrival.text_at("id")}")
+    expect shown.text_at("status") == if is_recalled { "parked" } else { "released" }
+    expect shown.text_at("body").contains(`"country":"GB"`) == not is_recalled
+    expect status_on_parking(desk.mill, "acme", `{"postcode":"N2"}`, "no_country") == "released"
+  })
+}
+
+test "only a fresh start that isn't itself recalled lets any repair run after a recalled one" {
+  with_server(() => {
+    desk = open_desk()
+    Desk { ann, mill, .. } = desk
+    group = set_up_automatic(desk, "no_country", add_country)
+    wrong = park_and_release(desk, `{"postcode":"N1","weight":10}`, wrong_rule)
+    leased = lease_one(mill)
+    heavy = reject_lease(mill, leased, "heavy").text_at("group")
+    _ = release_rules(ann, heavy, fill_in("/city", `"York"`))
+    _ = recall_repair(ann, wrong)
+    expect reject_lease(mill, lease_one(mill), "no_country").text_at("status") == "parked"
+
+    fresh = release_preview(ann, preview_from_original(ann, group, right_rule))
+    _ = recall_repair(ann, fresh.text_at("repair"))
+    expect clear_group(ann, group, pause(ann, group)).int_at("sent_back") == 0
+    expect preview(ann, group, add_country).text_at("results.0.problems.0.reason")
+      == "recalled_version"
+
+    _ = release_preview(ann, preview_from_original(ann, group, right_rule))
+    expect reject_lease(mill, lease_one(mill), "no_country").text_at("status") == "released"
+    expect lease_one(mill).text_at("leases.0.body")
+      == `{"postcode":"N1","weight":4.536,"country":"GB"}`
   })
 }
 
