@@ -1,16 +1,11 @@
 // Repairs that convert several measurements under one unit field.
-import json
 import server/scenarios
-import ./repair_rules { Rule }
 import ./required { RequiredField }
-import ./sample_rules {
-  by_order_unit, convert, fill_in, in_each, Metric, rename, repaired, with_id, with_sorted_names,
-}
+import ./sample_rules { convert, fill_in, in_parcels, rename, repaired, with_id }
 import ./scenes {
   accept_lease, automate, claim_group, Desk, lease_one, open_desk, park, preview, reject_lease,
   release_preview, release_rules, require_field, with_server,
 }
-import ./trials
 
 fn three_rules(from: Str = "inch", to: Str = "cm") -> List<Text> {
   ["/length", "/width", "/height"].map(field => convert(field, from, to))
@@ -18,6 +13,8 @@ fn three_rules(from: Str = "inch", to: Str = "cm") -> List<Text> {
 
 const in_inches = `{"length":10,"width":8,"height":4,"unit":"in"}`
 const in_cm = `{"length":25.4,"width":20.32,"height":10.16,"unit":"cm"}`
+
+// ## Sizes that share a unit
 
 test "all three sizes are converted, in any order" {
   (a, b, c) = each((0, 1, 2), (0, 2, 1), (1, 0, 2), (1, 2, 0), (2, 0, 1), (2, 1, 0))
@@ -44,8 +41,6 @@ test "a size that's missing doesn't count, but one that isn't a number fails" {
 
 fn parcels(items: [Text]) -> Text { json.object().raw_list("parcels", items).finish() }
 
-fn in_parcels(rules: [Text]) -> List<Text> { rules.map(rule => in_each("/parcels", rule)) }
-
 test "each parcel is judged by itself" {
   kept = `{"length":30,"width":20,"height":10,"unit":"cm"}`
   expect repaired(parcels([in_inches, kept]), in_parcels(three_rules())) == parcels([in_cm, kept])
@@ -57,6 +52,8 @@ test "sizes that would end up in different units fail" {
   expect repaired(parcels([two_sizes, two_sizes]), in_parcels(rules))
     == "/parcels/0/unit: mixed_units"
 }
+
+// ## Converting a size again
 
 test "a converted measurement can be converted onward" {
   rules = [convert("/weight", "lb", "kg"), convert("/weight", "kg", "g")]
@@ -121,6 +118,8 @@ test "a preview names the rule that would convert a size twice, and it's never s
   })
 }
 
+// ## Sizes that are left alone, moved or split off
+
 test "a measurement that no rule names is left alone" {
   expect repaired(two_sizes, [convert("/length")]) == `{"length":25.4,"width":8,"unit":"cm"}`
 }
@@ -139,6 +138,8 @@ test "sizes that are split off after a conversion are in the message's unit" {
   expect repaired(body, [convert("/length"), split] + three_rules())
     == `{"length":25.4,"unit":"cm","width":20.32,"height":10.16}`
 }
+
+// ## Defaults
 
 test "a default is converted if it comes before its field's conversion, and not if it comes after" {
   height = fill_in("/height", "4")
@@ -222,6 +223,8 @@ test "a default can replace a unit that isn't known, or one that measures someth
   expect repaired(`{"length":10,"unit":"kg"}`, rules) == `{"length":25.4,"old":"kg","unit":"cm"}`
 }
 
+// ## Unit fields that are moved, missing or more than one
+
 test "unit fields that share a name in turn are kept apart" {
   rules = [
     convert("/length"),
@@ -294,6 +297,13 @@ test "converting a size by one unit field doesn't hide that the other disagreed"
     == `{"length":100,"unit":"mm","uom":"mm"}`
 }
 
+test "a conversion doesn't overwrite a unit field that isn't a text" {
+  rules = [convert("/length", unit_field: none), convert("/length", "cm", "mm")]
+  expect repaired(`{"length":10,"unit":{"code":1}}`, rules) == "/unit: target_taken"
+}
+
+// ## Names that are filled again
+
 test "a size doesn't inherit the unit of a default that was split" {
   split = `{"op":"split","field":"/height","separator":"x","into":["/a","/b"]}`
   rules = [
@@ -325,10 +335,7 @@ test "a default can't relabel sizes by being split into the unit field" {
     == `{"length":25.4,"old":"in","gap":"2","unit":"cm"}`
 }
 
-test "a conversion doesn't overwrite a unit field that isn't a text" {
-  rules = [convert("/length", unit_field: none), convert("/length", "cm", "mm")]
-  expect repaired(`{"length":10,"unit":{"code":1}}`, rules) == "/unit: target_taken"
-}
+// ## Through the server
 
 test "a message with mixed units is shown as failing, and is never sent back" with scenarios {
   with_server(() => {
@@ -390,321 +397,4 @@ test "a second repair believes the first one's unit, unless it names no unit fie
     expect preview(ann, group, convert("/height", unit_field: none)).text_at("results.0.body")
       == `{"length":25.4,"height":10.16,"unit":"cm"}`
   })
-}
-
-// ## Drawn repairs
-
-type Side = length | width | height
-
-// More than any drawn repair can drop.
-const spare_zeros = 30
-
-fn Side.number(self, zeros: Int) -> Text { "{Int(self) + 1}{"0".repeat(spare_zeros + zeros)}" }
-
-type Name = length | width | height | unit | other | spare
-
-type Edit =
-  | convert(Name, Metric, Metric)
-  | convert_by_moved_unit(Name, Metric, Metric)
-  | convert_by_both(Name, Metric, Metric)
-  | convert_two(Metric)
-  | rename(Name, Name)
-  | state_unit(Name, Metric)
-  | state_unit_by_split(Name, Metric)
-  | fill_with_blank(Name)
-
-type Edits = List<Edit> where it.size <= 8
-
-// A repair whose rules use and reuse a few names as they like, on a message whose sides are all in
-// `unit`. Each side has a first digit of its own, which tells how long it really is, wherever it
-// ends up.
-type Shuffle {
-  unit: Metric,
-  rules: List<Rule> = [],
-  unit_at: Name = :unit,  // Where the message's own unit field is by now.
-
-  // Each conversion's measurement and unit field, by the names that it used and by their new ones.
-  as_named: List<(Name, Name)> = [],
-  as_moved: List<(Name, Name)> = [],
-}
-
-fn Shuffle.sent(self) -> Text {
-  var sent = json.object().put("unit", @unit.name)
-  for side in Side.all { sent = sent.raw(side.name, side.number(0)) }
-  sent.finish()
-}
-
-fn Shuffle.add_rule(edit self, rule: Str) { @rules.push(json.decode_strict<Rule>(rule)) }
-
-fn Shuffle.convert(edit self, name: Name, from: Metric, to: Metric, unit_field: Name = :unit) {
-  @add_rule(convert("/{name.name}", from.name, to.name, "/{unit_field.name}"))
-  @as_named.push((name, unit_field))
-  @as_moved.push((name, unit_field))
-}
-
-// A rename says what a field is called from then on, even in a message that doesn't have it.
-fn Shuffle.rename(edit self, from: Name, to: Name) {
-  if @unit_at == from { @unit_at = to }
-  for edit pair in @as_moved {
-    if pair.0 == from { pair.0 = to }
-    if pair.1 == from { pair.1 = to }
-  }
-
-  @add_rule(rename("/{from.name}", "/{to.name}"))
-}
-
-fn Shuffle.add(edit self, step: Edit) {
-  match step {
-    :convert(name, from, to) => @convert(name, from, to)
-    :convert_by_moved_unit(name, from, to) => @convert(name, from, to, @unit_at)
-    :convert_by_both(name, from, to) => {
-      @convert(name, from, to, :spare)
-      @convert(name, to, to, @unit_at)
-    }
-    :convert_two(to) => for name in [Name.length, :width] { @convert(name, @unit, to) }
-    :rename(from, to) => @rename(from, to)
-    :state_unit(name, unit) => @add_rule(fill_in("/{name.name}", json.quote(unit.name)))
-    :state_unit_by_split(name, unit) => {
-      @add_rule(fill_in("/note", json.quote("per {unit.name}")))
-      split = json.object().put("op", "split").put("field", "/note").put("separator", " ")
-      @add_rule(split.raw_list("into", [`"/note"`, json.quote("/{name.name}")]).finish())
-    }
-    :fill_with_blank(name) => @add_rule(fill_in("/{name.name}", `""`))
-  }
-}
-
-// Returns the message if it passes with a named measurement that isn't the size its unit says.
-fn Shuffle.wrong_result(self) -> Text? {
-  :passed(passed) = trials.run(@sent(), @rules, []) else return none
-  message = json.parse(passed.body).tree()
-  for (name, unit_field) in @as_named + @as_moved {
-    some(:number(number)) = message.get(name.name) else continue
-    some(:text(written)) = message.get(unit_field.name) else continue
-    if written.is_empty() { continue }
-    stated = Metric.from_name(written) else panic("every other text is a unit")
-    if not Side.all.any(side => number.source == side.number(@unit.zeros - stated.zeros)) {
-      return "{passed.body} after {json.encode(@rules)}"
-    }
-  }
-
-  none
-}
-
-test "no repair passes with a named measurement of the wrong size" (unit: Metric, edits: Edits) {
-  var shuffle = Shuffle { unit }
-  for step in edits {
-    shuffle.add(step)
-    expect shuffle.wrong_result() == none
-  }
-}
-
-// Few drawn repairs move the unit field, refill its name and then convert, so these try every
-// order.
-const unit_edits: List<Edit> = [
-  :convert(:length, :mm, :cm),
-  :convert(:length, :cm, :m),
-  :convert(:width, :cm, :cm),
-  :convert_by_moved_unit(:width, :mm, :cm),
-  :convert_by_both(:length, :cm, :mm),
-  :rename(:unit, :other),
-  :rename(:unit, :spare),
-  :rename(:spare, :unit),
-  :state_unit(:unit, :cm),
-  :state_unit(:spare, :cm),
-]
-
-// These leave a name empty, and fill it again in each way.
-const refill_edits: List<Edit> = [
-  :convert(:length, :mm, :cm),
-  :convert(:length, :cm, :m),
-  :rename(:length, :other),
-  :rename(:width, :length),
-  :rename(:unit, :spare),
-  :fill_with_blank(:length),
-  :fill_with_blank(:unit),
-  :state_unit(:unit, :cm),
-  :state_unit_by_split(:unit, :cm),
-]
-
-fn try_every_order(shuffle: Shuffle, choices: [Edit], edits_left: Size) {
-  expect shuffle.wrong_result() == none
-  if edits_left == 0 { return }
-  for step in choices {
-    var longer = copy shuffle
-    longer.add(step)
-    try_every_order(longer, choices, edits_left - 1)
-  }
-}
-
-test "no order of up to four edits around the unit field leaves a size wrong" {
-  set_time_limit(120s)
-  try_every_order(Shuffle { unit: :mm }, unit_edits, 4)
-}
-
-test "nor does any order of up to four edits that refill a name" {
-  set_time_limit(120s)
-  try_every_order(Shuffle { unit: :mm }, refill_edits, 4)
-}
-
-// Every conversion among `choices` is from mm to cm, so a size that loses two zeros had two.
-fn expect_no_second_conversion(body: Str, rules: [Text], choices: [Text], rules_left: Size) {
-  outcome = repaired(body, rules)
-  if outcome.starts_with("\{") { expect outcome.contains(":10") and outcome.contains(":20") }
-  if rules_left == 0 { return }
-  for rule in choices {
-    expect_no_second_conversion(body, rules + [rule], choices, rules_left - 1)
-  }
-}
-
-test "no order of up to four rules converts a size twice, whatever it's called by then" {
-  set_time_limit(120s)
-  sizes = `{"length":100,"width":200,"unit":"mm"}`
-  by_unit = convert("/length", "mm")
-  choices: List<Text> = [
-    by_unit,
-    convert("/length", "mm", unit_field: none),
-    convert("/box/side", "mm", unit_field: none),
-    rename("/length", "/box/side"),
-    rename("/box/side", "/length"),
-    rename("/width", "/length"),
-  ]
-
-  expect_no_second_conversion(sizes, [], choices, 4)
-  expect_no_second_conversion(
-    `{"unit":"mm",` + parcels([`{}`, sizes])[1..],
-    [],
-    in_parcels(choices) + [by_order_unit("/parcels", by_unit)],
-    4,
-  )
-}
-
-// A model of one parcel, in which each side keeps its own unit and has no name to lose.
-type Gap = missing | null | blank
-data Sent { unit: Metric, gap: (Side, Gap)? }
-data Measured { unit: Metric, zeros: Int = 0, is_converted: Bool = false }
-data Parcel { stated: Metric, gap: (Side, Gap)?, sides: List<Measured> }
-
-fn Sent.parcel(self) -> Parcel {
-  Parcel { stated: @unit, gap: @gap, sides: Side.all.map(_ => Measured { unit: @unit }) }
-}
-
-fn Parcel.has(self, side: Side) -> Bool { @gap.map(gap => gap.0) != side }
-
-// Returns false if the side has been converted, and would be again from some other unit.
-fn Parcel.convert(edit self, side: Side, from: Metric, to: Metric, has_unit_field: Bool) -> Bool {
-  was = @sides[Int(side)]
-  if not @has(side) or (has_unit_field and was.unit != from) { return true }
-  if was.is_converted and was.unit != from { return false }
-  zeros = was.zeros + from.zeros - to.zeros
-  @sides[Int(side)] = Measured { unit: to, zeros, is_converted: true }
-  if has_unit_field { @stated = to }
-  true
-}
-
-// A message with one parcel or a list of them, and the rules that it has been through.
-data Shipment {
-  parcels: List<Parcel>,
-  is_list: Bool,
-  holder_name: Text = "parcels",
-  unit_name: Text = "unit",
-  side_names: List<Text> = ["length", "width", "height"],
-  named: List<Side> = [],
-  rules: List<Text> = [],
-  wrong_unit_at: Text? = none,
-}
-
-fn Shipment.body(self) -> Text {
-  objects = @parcels.map(parcel => {
-    var object = json.object().put(@unit_name, parcel.stated.name)
-    for at, side in Side.all {
-      value: Text = match parcel.gap {
-        some((empty, :missing)) if empty == side => continue
-        some((empty, :null)) if empty == side => "null"
-        some((empty, :blank)) if empty == side => `" "`
-        else => side.number(parcel.sides[at].zeros)
-      }
-
-      object = object.raw(@side_names[at], value)
-    }
-
-    object.finish()
-  })
-
-  held = if @is_list { "[{objects.join(",")}]" } else { objects[0] }
-  json.object().raw(@holder_name, held).finish()
-}
-
-fn Shipment.pointer(self, name: Str) -> Text {
-  if @is_list { "/{name}" } else { "/{@holder_name}/{name}" }
-}
-
-// The pointer that a problem gives for a field of that parcel.
-fn Shipment.place(self, at: Int, name: Str) -> Text {
-  if @is_list { "/{@holder_name}/{at}/{name}" } else { @pointer(name) }
-}
-
-fn Shipment.add_parcel_rule(edit self, rule: Str) {
-  @rules.push(if @is_list { in_each("/{@holder_name}", rule) } else { rule })
-}
-
-fn Shipment.convert(edit self, side: Side, from: Metric, to: Metric, has_unit_field: Bool = true) {
-  unit_field: Text? = if has_unit_field { @pointer(@unit_name) } else { none }
-  @add_parcel_rule(convert(@pointer(@side_names[Int(side)]), from.name, to.name, unit_field))
-  if has_unit_field { @named.push(side) }
-  for at in 0..@parcels.size {
-    if not @parcels[at].convert(side, from, to, has_unit_field) and @wrong_unit_at is none {
-      @wrong_unit_at = @place(at, @side_names[Int(side)])
-    }
-  }
-}
-
-// Returns the new name, which begins with the old one.
-fn Shipment.rename_in_parcels(edit self, name: Str) -> Text {
-  @add_parcel_rule(rename(@pointer(name), @pointer("{name}_")))
-  "{name}_"
-}
-
-type Step =
-  | convert_all(Metric, Metric)
-  | convert(Side, Metric, Metric)
-  | convert_without_unit_field(Side, Metric, Metric)
-  | rename_side(Side)
-  | rename_unit
-  | rename_holder
-
-type Steps = List<Step> where it.size <= 8
-
-fn Shipment.apply(edit self, step: Step) {
-  match step {
-    :convert_all(from, to) => for side in Side.all { @convert(side, from, to) }
-    :convert(side, from, to) => @convert(side, from, to)
-    :convert_without_unit_field(side, from, to) => @convert(side, from, to, has_unit_field: false)
-    :rename_side(side) => @side_names[Int(side)] = @rename_in_parcels(@side_names[Int(side)])
-    :rename_unit => @unit_name = @rename_in_parcels(@unit_name)
-    :rename_holder => {
-      @rules.push(rename("/{@holder_name}", "/{@holder_name}_"))
-      @holder_name += "_"
-    }
-  }
-}
-
-fn Shipment.outcome(self) -> Text {
-  if @wrong_unit_at is some(field) { return "{field}: wrong_unit" }
-  mixed = @parcels.find_where(parcel => {
-    @named.any(side => parcel.has(side) and parcel.sides[Int(side)].unit != parcel.stated)
-  })
-
-  at = mixed else return @body()
-  "{@place(at, @unit_name)}: mixed_units"
-}
-
-test "repairs agree with a model of parcels" (first: Sent, second: Sent?, steps: Steps) {
-  var shipment = Shipment { parcels: [first.parcel()], is_list: second is not none }
-  if second is some(sent) { shipment.parcels.push(sent.parcel()) }
-  body = shipment.body()
-  for step in steps {
-    shipment.apply(step)
-    expect with_sorted_names(repaired(body, shipment.rules))
-      == with_sorted_names(shipment.outcome())
-  }
 }

@@ -24,6 +24,8 @@ pub fn fill_in(field: Str, value: Str) -> Text {
 
 pub fn in_each(list: Str, rule: Str) -> Text { `{"each":` + json.quote(list) + "," + rule[1..] }
 
+pub fn in_parcels(rules: [Text]) -> List<Text> { rules.map(rule => in_each("/parcels", rule)) }
+
 // Makes a conversion's unit field the order's, for the items of this list.
 pub fn by_order_unit(list: Str, conversion: Str) -> Text {
   in_each(list, conversion.replace(`"unit_field"`, `"order_unit_field"`))
@@ -51,3 +53,11 @@ pub table Metric | zeros: Int {
   cm             | 1
   m              | 3
 }
+
+// The sides of a parcel. Each has a first digit of its own, so that it can be told from the others.
+pub type Side = length | width | height
+
+// More than any drawn repair can drop.
+const spare_zeros = 30
+
+pub fn Side.number(self, zeros: Int) -> Text { "{Int(self) + 1}{"0".repeat(spare_zeros + zeros)}" }
