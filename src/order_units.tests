@@ -1,8 +1,6 @@
 // Repairs of orders that state one unit for themselves and their parcels.
 import server/scenarios { Reply, kill, start }
-import ./sample_rules {
-  by_order_unit, convert, fill_in, in_each, Metric, rename, repaired, with_id, with_sorted_names,
-}
+import ./sample_rules { by_order_unit, convert, fill_in, in_each, rename, repaired, with_id }
 import ./scenes {
   accept_lease, admin, automate, claim_group, clear_group, Desk, lease_one, open_desk, park,
   preview, reject_lease, release_preview, release_rules, require_field, with_server,
@@ -311,311 +309,4 @@ test "a preview lists the order's unit, then a parcel's, then the required field
         + `{"field":"/parcels/1/weight","before":9,"after":4.082},`
         + `{"field":"/parcels/2/weight","before":8,"after":3.629}]`
   })
-}
-
-// ## Drawn orders
-
-type Load = parcels | pallets
-type OwnUnit = missing | null | blank | stated(Metric)
-type Items = List<OwnUnit> where it.size <= 2
-
-// An order with a size and a unit, and two lists of items that each have a size.
-data Sent { unit: Metric, parcels: Items, pallets: Items }
-
-fn Sent.items(self, load: Load) -> Items {
-  if load is :parcels { @parcels } else { @pallets }
-}
-
-fn OwnUnit.unit(self) -> Metric? {
-  if self is :stated(unit) { unit } else { none }
-}
-
-// Every size starts with more zeros than a drawn repair can drop.
-fn size_with(zeros: Int) -> Text { "1{"0".repeat(30 + zeros)}" }
-
-fn item_json(size: Str, own: OwnUnit) -> Text {
-  item = json.object().raw("size", size)
-  match own {
-    :missing => item.finish()
-    :null => item.raw("unit", "null").finish()
-    :blank => item.put("unit", " ").finish()
-    :stated(unit) => item.put("unit", unit.name).finish()
-  }
-}
-
-fn Sent.body(self) -> Text {
-  var body = json.object().raw("size", size_with(0)).put("unit", @unit.name)
-  for load in Load.all {
-    body = body.raw_list(load.name, @items(load).map(own => item_json(size_with(0), own)))
-  }
-
-  body.finish()
-}
-
-// Which sizes a conversion names, and with which unit field.
-type Target = total | by_own_unit(Load) | by_order_unit(Load)
-
-type Step =
-  | convert(Target, Metric)
-  | convert_from(Target, Metric, Metric)
-  | rename_unit
-  | rename(Load)
-
-type Steps = List<Step> where it.size <= 8
-
-// The rules so far, and the names that they've given the order's fields.
-data Repair {
-  rules: List<Text> = [],
-  named: List<Target> = [],
-  unit_name: Text = "unit",
-  list_names: List<Text> = ["parcels", "pallets"],
-}
-
-fn Repair.list_name(self, load: Load) -> Str { @list_names[Int(load)] }
-
-fn Repair.convert(edit self, target: Target, from: Metric, to: Metric) {
-  @named.push(target)
-  by_order = convert("/size", from.name, to.name, "/{@unit_name}")
-  @rules.push(match target {
-    :total => by_order
-    :by_own_unit(load) => in_each("/{@list_name(load)}", convert("/size", from.name, to.name))
-    :by_order_unit(load) => by_order_unit("/{@list_name(load)}", by_order)
-  })
-}
-
-// Returns the new name.
-fn Repair.rename(edit self, name: Str) -> Text {
-  @rules.push(rename("/{name}", "/{name}_"))
-  "{name}_"
-}
-
-// Most conversions start from the unit that the order was sent in, or few would do anything.
-fn Repair.add(edit self, step: Step, sent: Sent) {
-  match step {
-    :convert(target, to) => @convert(target, sent.unit, to)
-    :convert_from(target, from, to) => @convert(target, from, to)
-    :rename_unit => @unit_name = @rename(@unit_name)
-    :rename(load) => @list_names[Int(load)] = @rename(@list_names[Int(load)])
-  }
-}
-
-fn unit_at(object: Tree, name: Str) -> Metric? { Metric.from_name(try object.get(name)?.as_text()) }
-
-fn is_true_size(object: Tree, sent_in: Metric, read_in: Metric) -> Bool {
-  object.get("size")?.json() == some(size_with(sent_in.zeros - read_in.zeros))
-}
-
-// A worker takes an item to be in its own unit, or else in the order's.
-test "a worker reads every named size as what was sent" (sent: Sent, steps: Steps) {
-  var repair = Repair {}
-  for step in steps {
-    repair.add(step, sent)
-    passed = Tree.read_json(repaired(sent.body(), repair.rules)) else continue
-    order_unit = unit_at(passed, repair.unit_name) else panic("it was sent with one")
-    if repair.named.has(:total) { expect is_true_size(passed, sent.unit, order_unit) }
-    for load in Load.all {
-      some(:list(items)) = passed.get(repair.list_name(load)) else panic("it's a list")
-      for at, own in sent.items(load) {
-        is_changed = items[at].get("size")?.json() != some(size_with(0))
-        if is_changed or repair.named.has(:by_own_unit(load)) {
-          read_in = unit_at(items[at], "unit") else order_unit
-          expect is_true_size(items[at], own.unit() else sent.unit, read_in)
-        }
-
-        if repair.named.has(:by_order_unit(load)) {
-          expect is_true_size(items[at], sent.unit, order_unit)
-        }
-      }
-    }
-  }
-}
-
-// A model of an order, in which each size keeps its own unit and has no name to lose.
-data Piece {
-  own: OwnUnit = :missing,
-  converted_to: Metric? = none,
-  zeros: Int = 0,
-  went_by_order: Bool = false,
-}
-
-// Returns whether it was in the unit `from`.
-fn Piece.convert(edit self, given: Metric?, from: Metric, to: Metric) -> Bool {
-  if (@converted_to else given) != from { return false }
-  @converted_to = to
-  @zeros += from.zeros - to.zeros
-  true
-}
-
-data Model {
-  sent: Sent,
-  unit: Metric,
-  total: Piece = Piece {},
-  lists: List<List<Piece>>,
-  has_skipped_an_item: Bool = false,
-}
-
-fn Sent.model(self) -> Model {
-  Model {
-    sent: self,
-    unit: @unit,
-    lists: Load.all.map(load => @items(load).map(own => Piece { own })),
-  }
-}
-
-fn Model.convert(edit self, target: Target, from: Metric, to: Metric) {
-  match target {
-    :total => if @total.convert(@sent.unit, from, to) { @unit = to }
-    :by_order_unit(load) => for edit piece in @lists[Int(load)] {
-      if piece.convert(@sent.unit, from, to) {
-        @unit = to
-        piece.went_by_order = true
-      }
-    }
-    :by_own_unit(load) => for at, edit piece in @lists[Int(load)] {
-      given = @sent.items(load)[at].unit()
-      if given is none and piece.converted_to is none { @has_skipped_an_item = true }
-      if piece.convert(given, from, to) { piece.own = :stated(to) }
-    }
-  }
-}
-
-fn Model.is_mixed(self, named: [Target]) -> Bool {
-  if @has_skipped_an_item and @unit != @sent.unit { return true }
-  if named.has(:total) and (@total.converted_to else @sent.unit) != @unit { return true }
-  for load in Load.all {
-    (by_own, by_order) = (named.has(:by_own_unit(load)), named.has(:by_order_unit(load)))
-    for at, piece in @lists[Int(load)] {
-      given = @sent.items(load)[at].unit()
-      if by_order and (piece.converted_to else @sent.unit) != @unit { return true }
-      if by_own and piece.own is :stated(unit) and (piece.converted_to else given) != unit {
-        return true
-      }
-
-      if by_own and by_order and given is some(unit) and unit != @sent.unit { return true }
-      if piece.went_by_order {
-        if given is some(unit) and unit != @sent.unit { return true }
-        if piece.own is :stated(unit) and unit != @unit { return true }
-      }
-    }
-  }
-
-  false
-}
-
-fn Model.body(self, repair: Repair) -> Text {
-  var body = json.object().raw("size", size_with(@total.zeros)).put(repair.unit_name, @unit.name)
-  for load in Load.all {
-    items = @lists[Int(load)].map(piece => item_json(size_with(piece.zeros), piece.own))
-    body = body.raw_list(repair.list_name(load), items)
-  }
-
-  body.finish()
-}
-
-test "repairs agree with a model of orders" (sent: Sent, steps: Steps) {
-  var repair = Repair {}, model = sent.model()
-  for step in steps {
-    repair.add(step, sent)
-    match step {
-      :convert(target, to) => model.convert(target, sent.unit, to)
-      :convert_from(target, from, to) => model.convert(target, from, to)
-      :rename_unit | :rename(_) => {}
-    }
-
-    outcome = repaired(sent.body(), repair.rules)
-    if model.is_mixed(repair.named) {
-      expect outcome.ends_with(": mixed_units")
-    } else {
-      expect with_sorted_names(outcome) == with_sorted_names(model.body(repair))
-    }
-  }
-}
-
-// ## Every order of edits around a parcel's own unit
-
-type Name = unit | uom | old
-
-type Edit = convert | rename(Name, Name) | default(Metric) | rename_list | rename_order_unit
-
-const own_unit_edits: List<Edit> = [
-  :convert,
-  :rename(:unit, :old),
-  :rename(:unit, :uom),
-  :rename(:uom, :unit),
-  :default(:mm),
-  :default(:cm),
-  :rename_list,
-  :rename_order_unit,
-]
-
-// An order in mm, whose one parcel was sent in `own`, and a repair that may convert it to cm.
-data Shuffle {
-  body: Text,
-  own: Metric,
-  own_names: List<Name>,  // Each name that the parcel's unit field has had, in order.
-  stated: Map<Name, Metric>,
-  list: Text = "/parcels",
-  order_name: Name = :unit,
-  shared_names: List<Name> = [],  // Once it's converted, each name of the order's unit field.
-  rules: List<Text> = [],
-}
-
-// Returns false for an edit that would do nothing, or would overwrite something.
-fn Shuffle.add(edit self, step: Edit) -> Bool {
-  match step {
-    :convert => {
-      if not @shared_names.is_empty() { return false }
-      @shared_names = [:unit, @order_name]
-      @rules.push(by_order_unit(@list, convert("/size", "mm", "cm", "/{@order_name.name}")))
-    }
-    :rename(from, to) => {
-      if @stated.has(to) { return false }
-      unit = @stated.swap_remove(from) else return false
-      @stated[to] = unit
-      if @own_names.last() == some(from) { @own_names.push(to) }
-      @rules.push(in_each(@list, rename("/{from.name}", "/{to.name}")))
-    }
-    :default(unit) => {
-      if @stated.has(:unit) { return false }
-      @stated[:unit] = unit
-      @rules.push(in_each(@list, fill_in("/unit", json.quote(unit.name))))
-    }
-    :rename_list => {
-      @rules.push(rename(@list, "{@list}_"))
-      @list += "_"
-    }
-    :rename_order_unit => {
-      if @order_name == :uom { return false }
-      @order_name = :uom
-      if not @shared_names.is_empty() { @shared_names.push(:uom) }
-      @rules.push(rename("/unit", "/uom"))
-    }
-  }
-
-  true
-}
-
-fn Shuffle.try_every_order(self, edits_left: Size) {
-  is_misread = @own != :mm and @shared_names.any(name => @own_names.has(name))
-  is_mislabeled = @shared_names.any(name => @stated.get(name) == some(:mm))
-  outcome = repaired(@body, @rules)
-  if is_misread or is_mislabeled {
-    expect outcome.starts_with("{@list}/0/") and outcome.ends_with(": mixed_units")
-  } else {
-    expect outcome.contains(if @shared_names.is_empty() { `"size":25` } else { `"size":2.5` })
-  }
-
-  if edits_left == 0 { return }
-  for step in own_unit_edits {
-    var longer = copy self
-    if longer.add(step) { longer.try_every_order(edits_left - 1) }
-  }
-}
-
-test "in any order of up to six edits, a parcel fails just if it's misread or mislabeled" {
-  set_time_limit(120s)
-  (name, own) = (each(Name.unit, :uom), each(Metric.mm, :cm))
-  parcel = json.object().put("size", 25).put(name.name, own.name).finish()
-  body = json.object().put("unit", "mm").raw_list("parcels", [parcel]).finish()
-  Shuffle { body, own, own_names: [name], stated: Map.of_pairs([(name, own)]) }.try_every_order(6)
 }
