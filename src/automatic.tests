@@ -58,7 +58,7 @@ test "turning a repair on takes the claim and a release on that group" {
   })
 }
 
-test "it stops when any agent turns it off, or its agent's key is revoked" {
+test "an automatic repair stops when any agent turns it off, or its agent's key is revoked" {
   is_revoked = each(false, true)
   with_server(() => {
     (desk, bo) = (open_desk(), agent("bo"))

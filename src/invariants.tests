@@ -411,7 +411,7 @@ test "no automatic attempt builds on a recalled repair" {
   expect broken_rule(before, state => fail_again(edit state)) == builds_on_recalled
 }
 
-test "nor does one that an agent releases, though it may start afresh" {
+test "no attempt that an agent releases builds on a recalled repair, though it may start afresh" {
   (is_recalled, from_original) = (each(false, true), each(false, true))
   var before = sample_state()
   release(edit before)

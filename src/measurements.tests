@@ -74,20 +74,20 @@ test "a conversion with no unit field can't convert a size from a unit that it h
     == "/length: wrong_unit"
 }
 
-test "nor under a new name, even if the repair names no unit field" {
+test "a renamed size can't be converted from a unit that it has left, even with no unit field" {
   rules = [at_its_word, rename("/length", "/len"), convert("/len", unit_field: none)]
   expect repaired(`{"length":10}`, rules) == "/len: wrong_unit"
   expect repaired(parcels([`{"length":10}`]), in_parcels(rules)) == "/parcels/0/len: wrong_unit"
 }
 
-test "otherwise it's taken at its word" {
+test "a conversion with no unit field is taken at its word, unless the size has left that unit" {
   onward = [convert("/weight", "lb", "kg", none), convert("/weight", "kg", "g", none)]
   expect repaired(`{"weight":10}`, onward) == `{"weight":4536}`
   expect repaired(`{"length":25.4,"width":8,"unit":"cm"}`, [convert("/width", unit_field: none)])
     == `{"length":25.4,"width":20.32,"unit":"cm"}`
 }
 
-test "so it is for a default, or for a size that takes a converted one's name" {
+test "with no unit field, a default or a size that takes a converted one's name is converted" {
   height = [fill_in("/height", "4"), convert("/height", unit_field: none)]
   expect repaired(two_sizes, three_rules() + height)
     == `{"length":25.4,"width":20.32,"unit":"cm","height":10.16}`
@@ -188,7 +188,7 @@ test "a default in place of the message's unit field doesn't change what its siz
   ) == "/parcels/1/unit: mixed_units"
 }
 
-test "nor does it if what holds the unit field is renamed, before or after" {
+test "a default can't relabel sizes if what holds the unit field is renamed, before or after" {
   (unit_field, renames) = each(
     ("/box/unit", [rename("/box", "/old"), rename("/old/length", "/length")]),
     ("/new/unit", [rename("/box/unit", "/old"), rename("/box", "/new")]),
@@ -199,12 +199,12 @@ test "nor does it if what holds the unit field is renamed, before or after" {
   expect repaired(`{"box":{"length":10,"unit":"in"}}`, rules) == "{unit_field}: mixed_units"
 }
 
-test "nor if a rename that finds nothing gives the unit field another name" {
+test "a default can't relabel sizes if a rename that finds nothing renames the unit field" {
   moved = [rename("/unit", "/old"), convert("/length"), rename("/unit", "/uom")]
   expect repaired(two_sizes, moved[..] + [fill_in("/uom", `"cm"`)]) == "/uom: mixed_units"
 }
 
-test "nor if the default moves on, back to the name that it started with" {
+test "a default can't relabel sizes by taking the unit field's name, and then its own again" {
   rules = [
     rename("/unit", "/old"),
     convert("/length", "cm"),
@@ -316,7 +316,7 @@ test "a size doesn't inherit the unit of a default that was split" {
   expect repaired(two_sizes, rules) == "/unit: mixed_units"
 }
 
-test "nor the unit of a blank default that it replaces" {
+test "a size doesn't inherit the unit of a blank default that it replaces" {
   rules = [
     convert("/length"),
     convert("/height"),

@@ -146,12 +146,12 @@ fn try_every_sequence(repair: SidesRepair, choices: [SidesEdit], edits_left: Siz
   }
 }
 
-test "no order of up to four edits around the unit field leaves a size wrong" {
+test "no sequence of up to four edits around the unit field leaves a size wrong" {
   set_time_limit(120s)
   try_every_sequence(SidesRepair { unit: :mm }, unit_edits, 4)
 }
 
-test "nor does any order of up to four edits that refill a name" {
+test "no sequence of up to four edits that refill a name leaves a size wrong" {
   set_time_limit(120s)
   try_every_sequence(SidesRepair { unit: :mm }, refill_edits, 4)
 }
@@ -168,7 +168,7 @@ fn expect_no_second_conversion(body: Str, rules: [Text], choices: [Text], rules_
   }
 }
 
-test "no order of up to four rules converts a size twice, whatever it's called by then" {
+test "no sequence of up to four rules converts a size twice, whatever it's called by then" {
   set_time_limit(120s)
   sizes = `{"length":100,"width":200,"unit":"mm"}`
   by_unit = convert("/length", "mm")

@@ -187,7 +187,7 @@ test "a parcel's own unit only counts if it's a known one of the same kind" {
     == holding(`[{"weight":4.536},{"weight":4.082,"unit":` + unit + "}]", "kg", "13.608")
 }
 
-test "nor does it count under another name, or in a parcel that isn't converted" {
+test "a parcel's own unit doesn't count under another name, or if the parcel isn't converted" {
   rules = [total_rule, parcel_rule]
   expect repaired(with_parcel(`{"weight":9,"uom":"kg"},{"unit":"oz"}`), rules)
     == with_parcel(`{"weight":4.082,"uom":"kg"},{"unit":"oz"}`, "kg", "13.608")
@@ -257,7 +257,7 @@ test "parcels with no unit pass if the order's unit stays as it was" {
     == order.replace("30", "30.001")
 }
 
-test "or if they've been given a unit or converted first, or their rule names another pointer" {
+test "parcels with no unit pass if they get one, are converted first or go by another pointer" {
   sent = with_parcel(`{"weight":10}`)
   (first, parcel) = each(
     (fill_in("/unit", `"lb"`), `{"weight":4.536,"unit":"kg"}`),

@@ -86,7 +86,7 @@ fn OwnUnitRepair.try_every_sequence(self, edits_left: Size) {
   }
 }
 
-test "in any order of up to six edits, a parcel fails just if it's misread or mislabeled" {
+test "in any sequence of up to six edits, a parcel fails just if it's misread or mislabeled" {
   set_time_limit(120s)
   (name, own) = (each(UnitName.unit, :uom), each(Metric.mm, :cm))
   parcel = json.object().put("size", 25).put(name.name, own.name).finish()
