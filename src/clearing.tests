@@ -7,9 +7,8 @@ import ./automatic { Budget, clear_backlog }
 import ./claims
 import ./faults { WorkerError }
 import ./parking { NewMessage }
-import ./repair_rules { Rename }
 import ./required { RequiredField }
-import ./sample_rules { convert, fill_in, rename }
+import ./sample_rules { convert, decoded, fill_in, rename }
 import ./scenes {
   accept_lease, add_country, agent, automate, Backlog, build_backlog, clear_group, counts, Desk,
   lease_one, open_desk, outcomes, park, park_and_release, pause, preview, preview_from_original,
@@ -265,7 +264,7 @@ fn store_backlog(edit state: State, edit tx: Tx, bodies: [Text]) -> (Text, List<
     group_id,
     sender: "acme",
     agent_id: "ann",
-    rules: [:rename(Rename { each: none, field: "/zip", to: "/postcode" })],
+    rules: decoded([rename_zip]),
     at: tx.now,
   })
 

@@ -3,13 +3,14 @@ import server/saved_state
 import ./faults { Cause, WorkerError }
 import ./previews
 import ./releases
-import ./repair_rules { Rename, Rules }
-import ./trials { Repaired }
+import ./repair_rules { Rules }
+import ./required { RequiredField }
+import ./sample_rules { decoded, in_each, rename }
 import ./state {
   Attempt, Automation, Offer, Requirements, Status, Repair, Claim, Entry, Group, Key, Message,
   Original, Preview, Recall, Rejection,
 }
-import ./required { RequiredField }
+import ./trials { Repaired }
 
 const now = Moment.epoch()
 const offered: Status = :released(Offer { due: now })
@@ -24,7 +25,7 @@ fn parked(sender: Str) -> Message { Message { sender, reference: "1", status: :p
 
 fn held_by(agent_id: Str) -> Claim { Claim { agent_id, until: now + 1h } }
 
-fn renaming(field: Str) -> Rules { [:rename(Rename { each: none, field, to: "/b" })] }
+fn renaming(field: Str) -> Rules { decoded([rename(field, "/b")]) }
 
 fn preview() -> Preview {
   Preview {
@@ -265,8 +266,8 @@ test "no rule is repeated automatically, and a message's history can't be forgot
   expect may_repeat_with(renaming("/c"))
   expect not may_repeat_with(renaming("/a"))
   expect not may_repeat_with(renaming("/c") + renaming("/a"))
-  expect not may_repeat_with([:rename(Rename { each: none, field: "/a", to: "/elsewhere" })])
-  expect may_repeat_with([:rename(Rename { each: "/parcels", field: "/a", to: "/b" })])
+  expect not may_repeat_with(decoded([rename("/a", "/elsewhere")]))
+  expect may_repeat_with(decoded([in_each("/parcels", rename("/a", "/b"))]))
 
   var before = sample_state()
   release(edit before)

@@ -1,7 +1,8 @@
 // Tests of the whole server: who may call each route, and what survives a failure.
 import server/access_test { Customer }
 import server/request_search
-import server/scenarios { Reply, TestClient, move_clock }
+import server/scenarios { move_clock }
+import ./sample_rules { convert, fill_in, in_each, rename, split }
 import ./scenes {
   accept_lease, admin, agent, automate, Backlog, build_backlog, claim_group, clear_group, Desk,
   issue_key, lease_one, Mistake, open_desk, park, preview, preview_from_original, recall_repair,
@@ -11,12 +12,12 @@ import ./scenes {
 with scenarios
 
 const one_of_each_rule: List<Text> = [
-  `{"op":"rename","each":"/a","field":"/b","to":"/c"}`,
-  `{"op":"split","each":"/a","field":"/c","separator":" ","into":["/b","/unit"]}`,
-  `{"op":"convert","each":"/a","field":"/b","from":"lb","to":"kg","unit_field":"/unit"}`,
-  `{"op":"default","each":"/a","field":"/d","value":1}`,
-  `{"op":"default","field":"/e","value":"f"}`,
-  `{"op":"default","field":"/g","value":true}`,
+  in_each("/a", rename("/b", "/c")),
+  in_each("/a", split("/c", " ", ["/b", "/unit"])),
+  in_each("/a", convert("/b", "lb", "kg", "/unit")),
+  in_each("/a", fill_in("/d", "1")),
+  fill_in("/e", `"f"`),
+  fill_in("/g", "true"),
 ]
 
 // Takes one sender's messages through every state, so that the searches below can reach each route.

@@ -1,7 +1,7 @@
 // Repairs that convert several measurements under one unit field.
 import server/scenarios
 import ./required { RequiredField }
-import ./sample_rules { convert, fill_in, in_parcels, rename, repaired, with_id }
+import ./sample_rules { convert, fill_in, in_parcels, rename, repaired, split, with_id }
 import ./scenes {
   accept_lease, automate, claim_group, Desk, lease_one, open_desk, park, preview, reject_lease,
   release_preview, release_rules, require_field, with_server,
@@ -132,10 +132,10 @@ test "a size that takes a converted one's name is still in the message's unit" {
 }
 
 test "sizes that are split off after a conversion are in the message's unit" {
-  split = `{"op":"split","field":"/end","separator":"x","into":["/width","/height"]}`
+  splitting = split("/end", "x", ["/width", "/height"])
   body = `{"length":10,"end":"8x4","unit":"in"}`
-  expect repaired(body, three_rules() + [split]) == "/unit: mixed_units"
-  expect repaired(body, [convert("/length"), split] + three_rules())
+  expect repaired(body, three_rules() + [splitting]) == "/unit: mixed_units"
+  expect repaired(body, [convert("/length"), splitting] + three_rules())
     == `{"length":25.4,"unit":"cm","width":20.32,"height":10.16}`
 }
 
@@ -305,12 +305,12 @@ test "a conversion doesn't overwrite a unit field that isn't a text" {
 // ## Names that are filled again
 
 test "a size doesn't inherit the unit of a default that was split" {
-  split = `{"op":"split","field":"/height","separator":"x","into":["/a","/b"]}`
+  splitting = split("/height", "x", ["/a", "/b"])
   rules = [
     convert("/length"),
     convert("/height"),
     fill_in("/height", `"1x2"`),
-    split,
+    splitting,
     rename("/width", "/height"),
   ]
   expect repaired(two_sizes, rules) == "/unit: mixed_units"
@@ -327,8 +327,8 @@ test "a size doesn't inherit the unit of a blank default that it replaces" {
 }
 
 test "a default can't relabel sizes by being split into the unit field" {
-  split = `{"op":"split","field":"/gap","separator":" ","into":["/gap","/unit"]}`
-  rules = [rename("/unit", "/old"), fill_in("/gap", `"2 cm"`), split]
+  splitting = split("/gap", " ", ["/gap", "/unit"])
+  rules = [rename("/unit", "/old"), fill_in("/gap", `"2 cm"`), splitting]
   body = `{"length":10,"unit":"in"}`
   expect repaired(body, rules + [convert("/length", "cm", "mm")]) == "/unit: mixed_units"
   expect repaired(body, rules + [convert("/length")])

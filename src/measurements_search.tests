@@ -2,7 +2,7 @@
 import json
 import ./repair_rules { Rule }
 import ./sample_rules {
-  by_order_unit, convert, fill_in, in_parcels, Metric, rename, repaired, Side,
+  by_order_unit, convert, decoded, fill_in, in_parcels, Metric, rename, repaired, Side, split,
 }
 import ./trials
 
@@ -41,7 +41,7 @@ fn SidesRepair.sent(self) -> Text {
   sent.finish()
 }
 
-fn SidesRepair.add_rule(edit self, rule: Str) { @rules.push(json.decode_strict<Rule>(rule)) }
+fn SidesRepair.add_rule(edit self, rule: Str) { @rules += decoded([rule]) }
 
 fn SidesRepair.convert(edit self, name: Name, from: Metric, to: Metric, unit_field: Name = :unit) {
   @add_rule(convert("/{name.name}", from.name, to.name, "/{unit_field.name}"))
@@ -73,8 +73,7 @@ fn SidesRepair.add(edit self, step: SidesEdit) {
     :state_unit(name, unit) => @add_rule(fill_in("/{name.name}", json.quote(unit.name)))
     :state_unit_by_split(name, unit) => {
       @add_rule(fill_in("/note", json.quote("per {unit.name}")))
-      split = json.object().put("op", "split").put("field", "/note").put("separator", " ")
-      @add_rule(split.raw_list("into", [`"/note"`, json.quote("/{name.name}")]).finish())
+      @add_rule(split("/note", " ", ["/note", "/{name.name}"]))
     }
     :fill_with_blank(name) => @add_rule(fill_in("/{name.name}", `""`))
   }

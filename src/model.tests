@@ -2,18 +2,23 @@
 // message after each step. The model calls none of the server's code.
 import json
 import server/scenarios { Reply, TestClient, kill, start }
+import ./sample_rules { convert, rename }
 import ./scenes {
   accept_lease, agent, automate, claim_group, clear_group, counts, lease_one, outcomes, park,
-  preview, preview_from_original, recall_repair, reject_lease, release_preview, require_field,
-  with_server, worker,
+  preview, preview_from_original, recall_repair, reject_lease, release_preview, rename_zip,
+  require_field, with_server, worker,
 }
 
 type Sender = acme | globex
 type Fault = first | second
 
-table Fix    | rule: Str {
-  rename_zip | `{"op":"rename","field":"/zip","to":"/postcode"}`
-  to_grams   | `{"op":"convert","field":"/weight","from":"kg","to":"g"}`
+type Fix = rename_zip | to_grams
+
+fn Fix.rule(self) -> Text {
+  match self {
+    :rename_zip => rename("/zip", "/postcode")
+    :to_grams => convert("/weight", "kg", "g", none)
+  }
 }
 
 type Fixes = just(Fix) | both
@@ -116,7 +121,7 @@ fn World.repair(edit self, choice: u8, fixes: [Fix], from_original: Bool, is_aut
   chosen = parked[Int(choice) % parked.size]
   group = @ann.get("/messages/{chosen.id}").text_at("group")
   _ = claim_group(@ann, group)
-  rules = fixes.map(fix => fix.rule).join(",")
+  rules = fixes.map(fix => fix.rule()).join(",")
   shown = if from_original {
     preview_from_original(@ann, group, rules)
   } else {

@@ -1,6 +1,6 @@
 // Repairs of orders that state one unit for themselves and their parcels.
 import server/scenarios { Reply, kill, start }
-import ./sample_rules { by_order_unit, convert, fill_in, in_each, rename, repaired, with_id }
+import ./sample_rules { by_order_unit, convert, fill_in, in_each, rename, repaired, split, with_id }
 import ./scenes {
   accept_lease, admin, automate, claim_group, clear_group, Desk, lease_one, open_desk, park,
   preview, reject_lease, release_preview, release_rules, require_field, with_server,
@@ -215,8 +215,8 @@ test "renaming the order's unit field first doesn't hide a parcel's" {
 }
 
 test "a unit that's split off a parcel's weight is its own" {
-  split = `{"op":"split","field":"/weight","separator":" ","into":["/weight","/unit"]}`
-  expect repaired(with_parcel(`{"weight":"9 kg"}`), [in_each("/parcels", split), parcel_rule])
+  splitting = split("/weight", " ", ["/weight", "/unit"])
+  expect repaired(with_parcel(`{"weight":"9 kg"}`), [in_each("/parcels", splitting), parcel_rule])
     == "/parcels/0/unit: mixed_units"
 }
 

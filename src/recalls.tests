@@ -83,7 +83,7 @@ test "a recall turns its repair off for good, leaves another on, and isn't an ar
   with_server(() => {
     Mistake { ann, mill, heavy, repair, .. } = release_wrong_rule()
     _ = park(mill, "acme", "2", weighing("10"), "heavy")
-    other = release_rules(ann, heavy, `{"op":"default","field":"/country","value":"GB"}`)
+    other = release_rules(ann, heavy, fill_in("/country", `"GB"`))
     _ = automate(ann, heavy, repair)
     _ = park(mill, "acme", "3", weighing("10"), "heavy")
     if is_replaced { _ = automate(ann, heavy, other) }

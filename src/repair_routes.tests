@@ -1,4 +1,5 @@
 import server/scenarios { kill, move_clock, start }
+import ./sample_rules { fill_in }
 import ./scenes {
   accept_lease, agent, automate, claim_group, counts, Desk, lease_one, Mistake, open_desk, outcomes,
   park, partly_shipped, preview, reject_lease, release_rules, release_wrong_rule, right_rule,
@@ -29,7 +30,7 @@ test "a preview shows each message's changes and verdict, and leaves it parked" 
 test "a preview outlasts a crash, until the group's next one replaces it" {
   with_server(() => {
     Desk { ann, group, .. } = open_desk()
-    shown = preview(ann, group, `{"op":"default","field":"/postcode","value":1.0}`)
+    shown = preview(ann, group, fill_in("/postcode", "1.0"))
     kill()
     start([])
     expect ann.get("/previews/{shown.text_at("id")}").body == shown.body

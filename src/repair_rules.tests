@@ -1,8 +1,10 @@
+import ./sample_rules { convert, decoded, fill_in, in_each, rename, split }
+
 // Returns the message's JSON after the rule, or else its problem.
 fn applied(rule: Str, message: Str) -> Text {
-  decoded = json.decode_strict<Rule>(rule)
-  var tree = json.parse(message).tree(), ledger = ledger_for([decoded])
-  decoded.apply(edit tree, edit ledger) catch Problem(problem) {
+  rules = decoded([rule])
+  var tree = json.parse(message).tree(), ledger = ledger_for(rules)
+  rules[0].apply(edit tree, edit ledger) catch Problem(problem) {
     return "{problem.field}: {problem.reason.name}"
   }
 
@@ -10,7 +12,7 @@ fn applied(rule: Str, message: Str) -> Text {
 }
 
 test "rename moves a value, and never overwrites one" {
-  rule = `{"op":"rename","field":"/zip","to":"/to/postcode"}`
+  rule = rename("/zip", "/to/postcode")
   expect applied(rule, `{"zip":"N1","kg":1.50e0}`) == `{"kg":1.50e0,"to":{"postcode":"N1"}}`
   expect applied(rule, `{"zip":1,"to":{"postcode":" "}}`) == `{"to":{"postcode":1}}`
   expect applied(rule, `{"city":"Leeds"}`) == `{"city":"Leeds"}`
@@ -21,23 +23,21 @@ test "rename moves a value, and never overwrites one" {
 
 test "an old name that's null or blank doesn't stop a message that has the new one" {
   message = `{"postcode":"N1","zip":` + each("null", `""`) + "}"
-  expect applied(`{"op":"rename","field":"/zip","to":"/postcode"}`, message) == message
+  expect applied(rename("/zip", "/postcode"), message) == message
 }
 
 test "a field can be put where its object is null or blank" {
   message = `{"to":` + each("null", `""`) + `,"zip":"N1"}`
-  expect applied(`{"op":"rename","field":"/zip","to":"/to/postcode"}`, message)
-    == `{"to":{"postcode":"N1"}}`
-  expect applied(`{"op":"default","field":"/to/country","value":"GB"}`, message)
-    == `{"to":{"country":"GB"},"zip":"N1"}`
+  expect applied(rename("/zip", "/to/postcode"), message) == `{"to":{"postcode":"N1"}}`
+  expect applied(fill_in("/to/country", `"GB"`), message) == `{"to":{"country":"GB"},"zip":"N1"}`
 }
 
 test "a field can be renamed to a place inside itself" {
-  expect applied(`{"op":"rename","field":"/w","to":"/w/kg"}`, `{"w":2}`) == `{"w":{"kg":2}}`
+  expect applied(rename("/w", "/w/kg"), `{"w":2}`) == `{"w":{"kg":2}}`
 }
 
 test "split trims its parts, and the last takes the rest" {
-  rule = `{"op":"split","field":"/name","separator":" ","into":["/name","/family"]}`
+  rule = split("/name", " ", ["/name", "/family"])
   expect applied(rule, `{"name":" Zoë  van Dijk "}`) == `{"name":"Zoë","family":"van Dijk"}`
   expect applied(rule, `{"name":null}`) == `{"name":null}`
   expect applied(rule, `{"name":"Zoë "}`) == "/name: too_few_parts"
@@ -47,9 +47,9 @@ test "split trims its parts, and the last takes the rest" {
 
 test "an empty part doesn't shift the parts after it" {
   separator = each("|", "\t", "\n", " | ")
-  rule = `{"op":"split","field":"/to","into":["/name","/firm","/city"],"separator":`
+  rule = split("/to", separator, ["/name", "/firm", "/city"])
   message = json.object().put("to", ["Ann", "", "Leeds", "UK"].join(separator))
-  expect applied("{rule}{json.quote(separator)}\}", message.finish())
+  expect applied(rule, message.finish())
     == json.object().put("name", "Ann").put("firm", "").put("city", "Leeds{separator}UK").finish()
 }
 
@@ -70,13 +70,12 @@ test "split gives back the parts that were joined, unless only spaces joined the
     expected = expected.put("{at}", part)
   }
 
-  rule = json.object().put("op", "split").put("field", "/all").put("separator", separator)
-  expect applied(rule.put("into", into).finish(), json.object().put("all", joined).finish())
-    == expected.finish()
+  rule = split("/all", separator, into)
+  expect applied(rule, json.object().put("all", joined).finish()) == expected.finish()
 }
 
 test "default only fills a field that's missing, null or blank" {
-  rule = `{"op":"default","field":"/n","value":1.0}`
+  rule = fill_in("/n", "1.0")
   expect applied(rule, each(`{}`, `{"n":null}`, `{"n":" "}`)) == `{"n":1.0}`
   kept = each(`{"n":0}`, `{"n":false}`, `{"n":[]}`)
   expect applied(rule, kept) == kept
@@ -84,12 +83,11 @@ test "default only fills a field that's missing, null or blank" {
 
 test "a default keeps its type" {
   value = each(`"1"`, "1", "true")
-  expect applied(`{"op":"default","field":"/n","value":` + value + "}", `{}`)
-    == `{"n":` + value + "}"
+  expect applied(fill_in("/n", value), `{}`) == `{"n":` + value + "}"
 }
 
 test "convert reads a number or its text, and writes a number" {
-  rule = `{"op":"convert","field":"/w","from":"lb","to":"kg","places":2}`
+  rule = convert("/w", "lb", "kg", none, places: 2)
   expect applied(rule, each(`{"w":10}`, `{"w":" 10 "}`)) == `{"w":4.54}`
   expect applied(rule, `{}`) == `{}`
   expect applied(rule, each(`{"w":"ten"}`, `{"w":[10]}`)) == "/w: not_a_number"
@@ -98,44 +96,42 @@ test "convert reads a number or its text, and writes a number" {
 }
 
 test "with a unit field, convert only touches values in that unit" {
-  rule = `{"op":"convert","field":"/w","from":"lb","to":"kg","unit_field":"/unit"}`
+  rule = convert("/w", "lb", "kg", "/unit")
   expect applied(rule, `{"w":10,"unit":"LBS"}`) == `{"w":4.536,"unit":"kg"}`
   kept = each(`{"w":10,"unit":"kg"}`, `{"w":10,"unit":1}`, `{"w":10}`, `{"unit":"lb"}`)
   expect applied(rule, kept) == kept
 }
 
 test "each applies a rule to every item of a list" {
-  rule = `{"op":"rename","each":"/parcels","field":"/w","to":"/kg"}`
+  rule = in_each("/parcels", rename("/w", "/kg"))
   expect applied(rule, `{"parcels":[{"w":1},{},3],"w":2}`) == `{"parcels":[{"kg":1},{},3],"w":2}`
   expect applied(rule, `{"parcels":{"w":1}}`) == "/parcels: wrong_type"
   expect applied(rule, `{"parcels":[{},{"w":1,"kg":2}]}`) == "/parcels/1/kg: target_taken"
 }
 
 test "a default doesn't make a parcel out of a null" {
-  rule = `{"op":"default","each":"/parcels","field":"/kg","value":1}`
+  rule = in_each("/parcels", fill_in("/kg", "1"))
   expect applied(rule, `{"parcels":[{},null]}`) == "/parcels/1/kg: target_taken"
 }
 
 test "no rule goes on through a list that's already too large to send" {
   (deep, other) = ("/a".repeat(90), "/b".repeat(90))
-  in_parcels = json.object().put("each", "/parcels")
-  on_text = in_parcels.put("field", "/text")
   rule = each(
-    on_text.put("op", "rename").put("to", deep),
-    on_text.put("op", "split").put("separator", " ").put("into", [deep, other]),
-    in_parcels.put("op", "default").put("field", deep).put("value", 1),
-    in_parcels.put("op", "convert").put("field", "/kg").put("from", "kg").put("to", "g"),
+    rename("/text", deep),
+    split("/text", " ", [deep, other]),
+    fill_in(deep, "1"),
+    convert("/kg", "kg", "g", none),
   )
 
   parcels: List<Text> = List.filled(1_000, `{"text":"a b","kg":1e300}`)
   message = json.object().raw_list("parcels", parcels + [`{"text":1,"kg":[],"a":1}`])
-  expect applied(rule.finish(), message.finish()) == ": too_large"
+  expect applied(in_each("/parcels", rule), message.finish()) == ": too_large"
 }
 
 test "a pointer can name any member, but not an item of a list" {
-  expect applied(`{"op":"rename","field":"/a~1b~01","to":"/"}`, `{"a/b~1":1}`) == `{"":1}`
-  expect applied(`{"op":"rename","field":"/a/0","to":"/b"}`, `{"a":[1]}`) == "/a: wrong_type"
-  expect applied(`{"op":"default","field":"/a/0","value":2}`, `{"a":[1]}`) == "/a/0: target_taken"
+  expect applied(rename("/a~1b~01", "/"), `{"a/b~1":1}`) == `{"":1}`
+  expect applied(rename("/a/0", "/b"), `{"a":[1]}`) == "/a: wrong_type"
+  expect applied(fill_in("/a/0", "2"), `{"a":[1]}`) == "/a/0: target_taken"
 }
 
 test "a rule that makes no sense is refused" {
@@ -196,14 +192,14 @@ test "no rule passes over a value because of a list that it didn't expect, or di
 
   for each_depth in 0..=3 {
     list: Text? = if each_depth > 0 { "/a".repeat(each_depth) } else { none }
-    (in_list, holder) = (json.object().opt_text("each", list), "/a".repeat(3 - each_depth))
-    on_value = in_list.put("field", "{holder}/w")
+    holder = "/a".repeat(3 - each_depth)
+    field = "{holder}/w"
     for rule in [
-      on_value.put("op", "rename").put("to", "/x"),
-      on_value.put("op", "split").put("separator", ".").put("into", ["/x", "/y"]),
-      on_value.put("op", "convert").put("from", "kg").put("to", "g"),
+      rename(field, "/x"),
+      split(field, ".", ["/x", "/y"]),
+      convert(field, "kg", "g", none),
     ] {
-      outcome = applied(rule.finish(), message)
+      outcome = applied(in_each(list, rule), message)
       match reach(shapes, each_depth) {
         :found => expect outcome.starts_with("\{") and not outcome.contains(`"w":"1.5"`)
         :absent => expect outcome == message
@@ -214,8 +210,7 @@ test "no rule passes over a value because of a list that it didn't expect, or di
     // A default's `each` is like any other, but its field is a target.
     :blocked(path) = reach(shapes, each_depth) else continue
     target = if list is some(pointer) { "{pointer}/0{holder}/x" } else { "{holder}/x" }
-    filling = in_list.put("op", "default").put("field", "{holder}/x").put("value", 1)
-    expect applied(filling.finish(), message)
+    expect applied(in_each(list, fill_in("{holder}/x", "1")), message)
       == if path.count("/") <= each_depth { "{path}: wrong_type" } else { "{target}: target_taken" }
   }
 }
@@ -245,13 +240,12 @@ test "every rule treats a null or a blank text as it does a missing field" {
   values = ["null", `" "`, `"1 2"`, `"lb"`, "3", `{"c":null}`, `{"c":" "}`, `{"c":4}`]
   pointers = ["/a", "/b", "/a/c", "/b/c", "/b/c/d"]
   (field, other) = (each(pointers), each(pointers))
-  on_field = json.object().put("field", field)
   rule = each(
-    on_field.put("op", "rename").put("to", other),
-    on_field.put("op", "split").put("separator", " ").put("into", [other, "/e"]),
-    on_field.put("op", "default").put("value", 5),
-    on_field.put("op", "convert").put("from", "lb").put("to", "kg").put("unit_field", other),
-  ).finish()
+    rename(field, other),
+    split(field, " ", [other, "/e"]),
+    fill_in(field, "5"),
+    convert(field, "lb", "kg", other),
+  )
 
   for a in values {
     for b in values {

@@ -16,7 +16,7 @@ test "a weight isn't converted twice, whichever repair or group it meets next" {
     ("heavy", to_kg),
     ("light", to_kg),
     ("light", "{add_country},{to_kg}"[..]),
-    ("light", `{"op":"convert","field":"/kg","from":"oz","to":"kg","places":9}`),
+    ("light", convert("/kg", "oz", "kg", none, places: 9)),
   )
 
   with_server(() => {
@@ -37,8 +37,8 @@ test "a weight isn't converted twice, whichever repair or group it meets next" {
 }
 
 test "a weight isn't converted twice under two names" {
-  to_weight = `{"op":"rename","field":"/kg","to":"/weight"}`
-  weight_to_kg = `{"op":"convert","field":"/weight","from":"lb","to":"kg"}`
+  to_weight = rename("/kg", "/weight")
+  weight_to_kg = convert("/weight", "lb", "kg", none)
   (first, second) =
     each((to_kg[..], "{to_weight},{weight_to_kg}"[..]), ("{to_kg},{to_weight}"[..], weight_to_kg))
 
@@ -162,21 +162,18 @@ fn Layout.pointer(self, measure: Measure) -> Text {
 
 // Returns the rule that makes this edit. A rename always picks a name that hasn't been used.
 fn Layout.make(edit self, step: WeightEdit) -> Text {
-  rule = json.object().opt_text("each", if @is_list { some(@holder) } else { none })
+  list = if @is_list { some(@holder) } else { none }
   match step {
-    :convert(measure) => {
-      conversion = rule.put("op", "convert").put("field", @pointer(measure))
-      conversion.put("from", "kg").put("to", "g").finish()
-    }
+    :convert(measure) => in_each(list, convert(@pointer(measure), "kg", "g", none))
     :rename(measure) => {
-      renaming = rule.put("op", "rename").put("field", @pointer(measure))
+      field = @pointer(measure)
       @paths[Int(measure)] += "_"
-      renaming.put("to", @pointer(measure)).finish()
+      in_each(list, rename(field, @pointer(measure)))
     }
     :rename_holder => {
-      renaming = json.object().put("op", "rename").put("field", @holder)
+      rule = rename(@holder, "{@holder}_")
       @holder += "_"
-      renaming.put("to", @holder).finish()
+      rule
     }
   }
 }

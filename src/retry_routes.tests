@@ -1,6 +1,6 @@
-import json
 import tasks
 import server/scenarios { Reply, TestClient, move_clock }
+import ./sample_rules { fill_in }
 import ./scenes {
   accept_lease, claim_group, Desk, lease_one, open_desk, park, preview, reject_lease,
   release_preview, with_server, worker,
@@ -69,10 +69,7 @@ test "a message that fails again is parked by its new fault, and repaired from i
     expect shown.text_at("body") == `{"postcode":"N1"}`
 
     _ = claim_group(ann, next_group)
-    _ = release_preview(
-      ann,
-      preview(ann, next_group, `{"op":"default","field":"/country","value":"GB"}`),
-    )
+    _ = release_preview(ann, preview(ann, next_group, fill_in("/country", `"GB"`)))
     second = lease_one(mill)
     expect second.text_at("leases.0.body") == `{"postcode":"N1","country":"GB"}`
     expect second.int_at("leases.0.attempt") == 2

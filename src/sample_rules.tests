@@ -1,4 +1,5 @@
-// Helpers for the tests that write repairs and try them on one message.
+// Helpers for the tests that write rules and try them on one message. Each rule is its JSON, as an
+// agent would send it, and `decoded` gives the typed ones.
 import json
 import ./repair_rules { Rule }
 import ./required { RequiredField }
@@ -9,8 +10,10 @@ pub fn convert(
   from: Str = "inch",
   to: Str = "cm",
   unit_field: Text? = "/unit",
+  places: Int? = none,
 ) -> Text {
-  rule = json.object().put("op", "convert").put("field", field).put("from", from).put("to", to)
+  var rule = json.object().put("op", "convert").put("field", field).put("from", from).put("to", to)
+  if places is some(count) { rule = rule.put("places", count) }
   rule.opt_text("unit_field", unit_field).finish()
 }
 
@@ -18,11 +21,20 @@ pub fn rename(field: Str, to: Str) -> Text {
   json.object().put("op", "rename").put("field", field).put("to", to).finish()
 }
 
+pub fn split(field: Str, separator: Str, into: [Text]) -> Text {
+  rule = json.object().put("op", "split").put("field", field).put("separator", separator)
+  rule.put("into", into).finish()
+}
+
+// `value` is JSON.
 pub fn fill_in(field: Str, value: Str) -> Text {
   json.object().put("op", "default").put("field", field).raw("value", value).finish()
 }
 
-pub fn in_each(list: Str, rule: Str) -> Text { `{"each":` + json.quote(list) + "," + rule[1..] }
+// With no list, the rule stays as it is.
+pub fn in_each(list: Str?, rule: Str) -> Text {
+  `{"each":` + json.quote(list else return rule) + "," + rule[1..]
+}
 
 pub fn in_parcels(rules: [Text]) -> List<Text> { rules.map(rule => in_each("/parcels", rule)) }
 
@@ -31,9 +43,11 @@ pub fn by_order_unit(list: Str, conversion: Str) -> Text {
   in_each(list, conversion.replace(`"unit_field"`, `"order_unit_field"`))
 }
 
+pub fn decoded(rules: [Text]) -> List<Rule> { rules.map(rule => json.decode_strict<Rule>(rule)) }
+
 // Returns the message's JSON after the repair, or else its problems.
 pub fn repaired(body: Str, rules: [Text], wanted: [RequiredField] = []) -> Text {
-  match trials.run(body, rules.map(rule => json.decode_strict<Rule>(rule)), wanted) {
+  match trials.run(body, decoded(rules), wanted) {
     :passed(passed) => passed.body
     :failed(failed) => failed.problems.map(it => "{it.field}: {it.reason.name}").join(", ")
   }

@@ -2,6 +2,7 @@
 import json
 import server/scenarios { Reply, TestClient, as_user }
 import ./main
+import ./sample_rules { convert, fill_in, rename }
 
 const admin_token = "a-long-token-for-the-admin"
 
@@ -46,7 +47,7 @@ pub fn require_field(field: Str) {
   expect admin().put("/required-fields", list.finish()).status() == 200
 }
 
-pub const rename_zip = `{"op":"rename","field":"/zip","to":"/postcode"}`
+pub const rename_zip = rename("/zip", "/postcode")
 
 // `rules` is the JSON of each rule, with commas between them.
 pub fn preview(by: TestClient, group: Str, rules: Str = rename_zip, after: Text? = none) -> Reply {
@@ -103,8 +104,8 @@ pub fn recall_repair(by: TestClient, repair: Str) -> Reply {
 
 // ## Automatic repairs
 
-pub const to_kg = `{"op":"convert","field":"/kg","from":"lb","to":"kg"}`
-pub const add_country = `{"op":"default","field":"/country","value":"GB"}`
+pub const to_kg = convert("/kg", "lb", "kg", none)
+pub const add_country = fill_in("/country", `"GB"`)
 
 // Releases these rules on a new message with the fault `code`, which a worker then accepts, and
 // makes them automatic. Returns the group.
@@ -158,8 +159,8 @@ pub fn build_backlog() -> Backlog {
 
 // ## A wrong repair
 
-pub const wrong_rule = `{"op":"convert","field":"/weight","from":"oz","to":"kg"}`
-pub const right_rule = `{"op":"convert","field":"/weight","from":"lb","to":"kg"}`
+pub const wrong_rule = convert("/weight", "oz", "kg", none)
+pub const right_rule = convert("/weight", "lb", "kg", none)
 
 pub fn weighing(weight: Str) -> Text { json.object().put("id", 1).raw("weight", weight).finish() }
 

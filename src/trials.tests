@@ -1,12 +1,15 @@
-const weight_rules =
-  `[{"op":"split","field":"/weight","separator":" ","into":["/weight/value","/weight/unit"]},`
-    + `{"op":"convert","field":"/weight/value","from":"lb","to":"kg","unit_field":"/weight/unit"}]`
+import ./sample_rules { convert, decoded, fill_in, in_each, rename, split }
+
+const weight_rules: List<Text> = [
+  split("/weight", " ", ["/weight/value", "/weight/unit"]),
+  convert("/weight/value", "lb", "kg", "/weight/unit"),
+]
 
 fn shown(changes: [Change]) -> Text { json.encode(changes.map(change => change.view())) }
 
-fn tried(body: Str, rules: Str) -> Trial {
+fn tried(body: Str, rules: [Text]) -> Trial {
   wanted = json.decode<List<RequiredField>>(`[{"field":"/weight/unit","one_of":["kg"]}]`)
-  run(body, json.decode<List<Rule>>(rules), wanted)
+  run(body, decoded(rules), wanted)
 }
 
 test "rules run in order, and the rest of the message is left as it was" {
@@ -43,13 +46,13 @@ test "a byte-order mark is dropped like spacing" {
 }
 
 test "a repair can't nest a message too deep to read back" {
-  rules = `[{"op":"default","field":"` + "/".repeat(101) + `","value":1}]`
+  rules = [fill_in("/".repeat(101), "1")]
   expect tried(`{}`, rules) is :failed(failed) and failed.problems[0].reason == :too_large
 }
 
 test "a repair can't blow a message up" {
   body = `{"parcels":[` + `{},`.repeat(999) + `{}]}`
-  rules = `[{"op":"default","each":"/parcels","field":"/note","value":"` + "a".repeat(200) + `"}]`
+  rules = [in_each("/parcels", fill_in("/note", json.quote("a".repeat(200))))]
   problems: List<Problem> = [Problem { field: "", reason: :too_large }]
   expect tried(body, rules) == :failed(Failed { problems, rule: 0, changes: [] })
 }
@@ -72,19 +75,15 @@ fn Bulk.filled_with(self, number: Int) -> Text {
   held
 }
 
-const replace_from =
-  `{"op":"rename","field":"/from","to":"/old"},{"op":"rename","field":"/to","to":"/from"}`
+const replace_from: List<Text> = [rename("/from", "/old"), rename("/to", "/from")]
 
 test "changes that are too large aren't listed, however the trial would have ended" {
   bulk = each(Bulk.all)
   body = json.object().raw("from", bulk.filled_with(1)).raw("to", bulk.filled_with(2)).finish()
-  last_rule = each(
-    `{"op":"default","field":"/weight/unit","value":"kg"}`,
-    `{"op":"default","field":"/weight/unit","value":"st"}`,
-    `{"op":"rename","field":"/from","to":"/old"}`,
-  )
+  last_rule =
+    each(fill_in("/weight/unit", `"kg"`), fill_in("/weight/unit", `"st"`), rename("/from", "/old"))
 
-  :failed(failed) = tried(body, "[{replace_from},{last_rule}]") else panic("it passed")
+  :failed(failed) = tried(body, replace_from + [last_rule]) else panic("it passed")
   expect failed.problems == [Problem { field: "", reason: :too_large }]
   expect failed.rule is none and failed.changes.is_empty()
 }
@@ -99,7 +98,7 @@ test "the pointers of a message's changes can come to 4 MiB, and no more" {
     .object()
     .object("from", json.object().put(name, ones))
     .object("to", json.object().put(name, twos).put(filler, 1))
-  rules = json.decode<List<Rule>>("[{replace_from}]")
+  rules = decoded(replace_from)
   expect run(body.finish(), rules, []).changes().size == if extra == 0 { 1_003 } else { 0 }
 }
 
@@ -110,7 +109,7 @@ test "the most changes that a swap can make are listed, with names of 100 letter
     .object()
     .object("from", json.object().put(name, ones))
     .object("to", json.object().put(name, twos))
-  rules = json.decode<List<Rule>>("[{replace_from}," + `{"op":"rename","field":"/old","to":"/to"}]`)
+  rules = decoded(replace_from + [rename("/old", "/to")])
   expect run(body.finish(), rules, []).changes().size == 32_600
 }
 
@@ -119,27 +118,21 @@ type Levels = Int where 1 <= it <= 10
 type Growths = List<(Growth, Levels)> where it.size <= 4
 
 test "the effort allows for all that the rules add to each parcel" (growths: Growths) {
-  var rules = List<Rule>()
+  var added = List<Text>()
   for at, (growth, levels) in growths {
-    (on_parcels, target) = (json.object().put("each", "/p"), "/{at}".repeat(levels))
-    to_grams = on_parcels.put("op", "convert").put("field", "/w").put("from", "g").put("to", "g")
-    added = match growth {
-      :rename => on_parcels.put("op", "rename").put("field", "/r").put("to", target)
-      :split => on_parcels
-        .put("op", "split")
-        .put("field", "/s")
-        .put("separator", ",")
-        .put("into", ["{target}/a", "{target}/b"])
-      :default => on_parcels.put("op", "default").put("field", target).put("value", 1)
+    target = "/{at}".repeat(levels)
+    match growth {
+      :rename => added.push(rename("/r", target))
+      :split => added.push(split("/s", ",", ["{target}/a", "{target}/b"]))
+      :default => added.push(fill_in(target, "1"))
       :convert => {
-        rules.push(json.decode_strict<Rule>(to_grams.finish()))  // so that its unit is known
-        to_grams.put("unit_field", target)
+        added.push(convert("/w", "g", "g", none))  // so that its unit is known
+        added.push(convert("/w", "g", "g", target))
       }
     }
-
-    rules.push(json.decode_strict<Rule>(added.finish()))
   }
 
+  rules = decoded(added.map(rule => in_each("/p", rule)))
   parcels: List<Text> = List.filled(50, `{"r":1,"s":"a,b","w":1}`)
   body = json.object().raw_list("p", parcels).finish()
   :passed(repaired) = run(body, rules, []) else panic("it failed")
