@@ -158,3 +158,35 @@ pub fn Server.lease(self, limit: Int = 20) -> List<Tree> {
   leased = @worker.post_json<Tree>("/leases?limit={limit}", `{}`)
   leased.at("leases").items().map(lease => lease.tree())
 }
+
+// ## Calls that have to be quick
+
+// The server allows a request 10 s, but other writes wait for a park or a lease, so the largest
+// should take under 250 ms. This limit is for the fastest of a few tries, and leaves room for a
+// busy machine.
+const max_quick_time = 1s
+pub const tries = 3
+
+// Makes the call once for each try, and returns each reply.
+fn quickly<T: Owned, E>(what: Literal, make_call: fn() -> T fails E) -> List<T> {
+  var replies = List<T>(), times = List<Duration>()
+  for _ in 0..tries {
+    started = Clock.monotonic()
+    replies.push(make_call())
+    times.push(Clock.monotonic() - started)
+  }
+
+  verify(times.any(time => time < max_quick_time), what)
+  replies
+}
+
+// Parks a copy for each try.
+pub fn Server.park_quickly(self, sender: Str, body: Str, errors: Str = one_error) -> List<Tree> {
+  quickly("a message is parked quickly", () => @park(sender, body, errors))
+}
+
+// Leases twenty for each try, so all of those have to be waiting.
+pub fn Server.lease_quickly(self) {
+  batches = quickly("messages are leased quickly", () => @lease(20))
+  verify(batches.all(leases => leases.size == 20), "one call leases twenty")
+}
