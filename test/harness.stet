@@ -60,8 +60,13 @@ pub fn on_new_server<E>(required_fields: Str, case: fn(edit Server) fails E) {
     json.object().raw("fields", required_fields).finish(),
   )
   case(edit server)
-  verify(exec.stop(server.process, :term, 10s) is :exited(0), "the server stops cleanly")
+  _ = exec.stop(server.process, :kill, 0s)
   io.remove_tree("data")
+}
+
+// This takes a second, so only the cases that leave the store the most to do end with it.
+pub fn Server.stop_cleanly(self) {
+  verify(exec.stop(@process, :term, 10s) is :exited(0), "the server stops cleanly")
 }
 
 pub fn Server.kill_and_restart(edit self) {

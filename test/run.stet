@@ -232,6 +232,7 @@ fn clear_slowest_orders(server: Server) {
   verify(sent_back > 0 and sent_back + parked == 250, "the slowest messages go back")
   verify(reply.at("next").has_value() == (parked > 0), "`next` leads to the rest")
   _ = server.park_quickly("slow", body)
+  server.stop_cleanly()
 }
 
 // ## Writing just after a clearing
@@ -294,11 +295,13 @@ fn make_every_write(server: Server, stage: Stage) {
   key = admin.post_json<Tree>("/keys", `{"name":"Bo","role":"agent"}`).at("id").text()
   _ = call(admin, "DELETE", "/keys/{key}")
   _ = call(admin, "PUT", "/required-fields", `{"fields":[{"field":"/city"}]}`)
+  server.stop_cleanly()
 }
 
 fn write_after_clearing(server: Server, count: Size) {
   fill_journal(server, count)
   _ = park_and_preview(server, "after")
+  server.stop_cleanly()
 }
 
 // ## Odd orders
