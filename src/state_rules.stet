@@ -49,43 +49,43 @@ pub State is saved_state.Stored {
 
     // ## Attempts
 
-    kept_previews =
+    kept_attempts =
       tx.keeps_rule("every attempt is recorded", invariants.records_attempts(before, after))
+    proved require kept_attempts
+
+    kept_senders = tx.keeps_rule(
+      "a repair only touches its sender's messages",
+      invariants.stays_with_sender(before, after),
+    )
+    proved require kept_senders
+
+    kept_offers = tx.keeps_rule(
+      "each new attempt is offered to the workers",
+      invariants.offers_attempts(before, after, tx.now),
+    )
+    proved require kept_offers
+
+    // ## Previews and releases
+
+    kept_previews =
+      tx.keeps_rule("a preview never changes", invariants.keeps_previews_fixed(before, after))
     proved require kept_previews
 
     kept_releases = tx.keeps_rule(
-      "a repair only touches its sender's messages",
-      invariants.stays_with_sender(before, after),
+      "a release is what its preview showed",
+      invariants.releases_as_previewed(before, after, tx.user_id, tx.now),
     )
     proved require kept_releases
 
     kept_fields = tx.keeps_rule(
-      "each new attempt is offered to the workers",
-      invariants.offers_attempts(before, after, tx.now),
-    )
-    proved require kept_fields
-
-    // ## Previews and releases
-
-    kept_repairs =
-      tx.keeps_rule("a preview never changes", invariants.keeps_previews_fixed(before, after))
-    proved require kept_repairs
-
-    kept_attempts = tx.keeps_rule(
-      "a release is what its preview showed",
-      invariants.releases_as_previewed(before, after, tx.user_id, tx.now),
-    )
-    proved require kept_attempts
-
-    kept_senders = tx.keeps_rule(
       "a release was checked against the current required fields",
       invariants.releases_under_current_fields(before, after),
     )
-    proved require kept_senders
+    proved require kept_fields
 
-    kept_offers =
+    kept_repairs =
       tx.keeps_rule("a repair has its preview's rules", invariants.records_repairs(before, after))
-    proved require kept_offers
+    proved require kept_repairs
 
     // ## Leases and reports
 
