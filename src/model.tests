@@ -5,8 +5,8 @@ import server/scenarios { Reply, TestClient, kill, start }
 import ./sample_rules { convert, rename }
 import ./scenes {
   accept_lease, agent, automate, claim_group, clear_group, counts, lease_one, outcomes, park,
-  preview, preview_from_original, recall_repair, reject_lease, release_preview, rename_zip,
-  require_field, with_server, worker,
+  preview, preview_from_original, recall_repair, reject_lease, release_preview, require_field,
+  with_server, worker,
 }
 
 type Sender = acme | globex
