@@ -1,17 +1,25 @@
 # Repairing parked shipment messages
 
-An HTTP service where workers park the orders that they've rejected, and support agents repair them. Messages are grouped by sender and fault. An agent claims a group, previews a repair, and releases the messages that pass, which the workers then try again.
+A shipping carrier's customers send it electronic orders, and some of those fail because a field has the wrong name or a weight is in the wrong unit. This HTTP service lets support staff repair such orders and send them back for another attempt.
 
-    stet build
-    ADMIN_TOKENS=root:choose-a-long-random-token tmp/main
-
-It listens on `HOST` and `PORT` (127.0.0.1:8080), and keeps its data in the folder `DATA` (data/).
+The programs that process orders are called *workers*. When a worker rejects an order, it *parks* that message here with its errors, and the service groups it with the others that have the same sender and fault. A support *agent* claims a group and writes a *repair*, which is a list of rules. A *preview* shows what those rules would change, and whether each message would then have the fields that an *admin* requires. The agent *releases* the messages that pass, and workers *lease* them, try them again and report how it went.
 
 ## A first repair
-This uses curl and jq.
+You need `stet`, jq, and curl 7.82 or later. Run these examples in one shell, in order, from the project's folder. First, build the server and start it with some empty data:
 
 ```sh
-api() { token=$1 method=$2 path=$3; shift 3; curl -s -X "$method" "127.0.0.1:8080$path" -H "Authorization: Bearer $token" "$@"; }
+stet build
+DATA=$(mktemp -d) ADMIN_TOKENS=root:choose-a-long-random-token tmp/main > server.log 2>&1 &
+server=$!
+curl -s -w '\n' --retry 10 --retry-connrefused 127.0.0.1:8080/healthz
+```
+
+The server listens on `HOST` and `PORT`, which default to 127.0.0.1 and 8080. It keeps its data in the folder `DATA`, which defaults to data/. When you've finished, stop it with `kill $server`.
+
+This order says `zip` where the carrier needs `postcode`, and gives its weight in pounds:
+
+```sh
+api() { token=$1 method=$2 path=$3; shift 3; curl -s -w '\n' -X "$method" "127.0.0.1:8080$path" -H "Authorization: Bearer $token" "$@"; }
 
 # An admin issues keys, and says which fields an order needs.
 admin=choose-a-long-random-token
@@ -39,8 +47,26 @@ lease=$(api $worker POST /leases | jq '.leases[0]')
 api $worker POST /messages/$(echo "$lease" | jq -r .message)/accept --json "$(echo "$lease" | jq '{receipt}')"
 ```
 
-## Clearing a backlog
-A preview takes 500 messages at most. Once you've released a repair on some of a group, one call makes it automatic and tries it on all the others, oldest first. Carrying on from above:
+## Writing rules
+A repair has 1 to 50 rules, which run in order. Each has an `op` and a `field`, which is a JSON Pointer such as `/to/city`. A rename, a split or a conversion does nothing to a message that doesn't have its field.
+
+| `op` | Settings besides `field` | What it does |
+|-|-|-|
+| `rename` | `to` | Moves a value |
+| `split` | `separator`, `into` | Cuts a text into fields, the last of which takes the rest |
+| `default` | `value` | Puts a text, number or boolean in a field that's missing, null or blank |
+| `convert` | `from`, `to`, and optionally `places` (3) and either `unit_field` or `order_unit_field` | Converts among `g`, `kg`, `t`, `oz` and `lb`, or `mm`, `cm`, `m`, `inch` and `ft`. With a unit field, it only converts a value that's really in the unit `from`, and updates that field |
+
+To work on every item of a list, add `"each": "/parcels"` to a rule or a required field. Its other pointers, including `unit_field`, then start from the item. Only `order_unit_field` starts from the top of the message. Before you convert several measurements, or those in a list, read [the finer points of units](#the-finer-points-of-units).
+
+A pointer can't step into a list, even as `/parcels/0/weight`. A message fails with `wrong_type` if a rule's `field` or `each` runs into a list that isn't empty, or if its `each` finds something other than a list, such as a lone parcel. The problem has that value's pointer, and `failed_rule` gives the rule. A list that's missing, null or blank is skipped, and a default whose `field` runs into a list gets `target_taken`.
+
+A message fails with `too_large` if a repair makes it too large, or if its changes are too large to list, which takes very long names. It stays parked, and the rest of its group carries on.
+
+A required field can also have a `kind` (`text`, `number`, `boolean`, `list` or `object`), and `one_of`, a list of the texts that are allowed. NOTES.md has the remaining rules and limits.
+
+## Automatic repairs, and clearing a backlog
+Once you've released a repair, you can make it automatic, so that it also fixes the messages that later arrive in its group. A preview takes 500 messages at most, so a large group may still have a backlog. With `include_parked`, the same call tries the repair on all of those too, oldest first.
 
 ```sh
 for n in 1 2 3; do
@@ -69,7 +95,7 @@ A message stays parked, unchanged, if the repair wouldn't send it back as a new 
 Each call is all or nothing, and other writes wait for it. 10,000 small orders took about 0.2 s, and 10,000 of 1 KB with five rules about 0.5 s. A call stops with a `next` after 20,000 messages, 32 MiB of results or 3 seconds. After a large clearing, a few of the next writes can each take about 0.2 s, while the store compacts its journal.
 
 ## Taking back a wrong repair
-Say that a repair converted pounds as ounces, so 10 lb went back as 0.283 kg. Carrying on from above:
+Say that a repair converted pounds as ounces, so 10 lb went back as 0.283 kg. This example makes that mistake, and then puts it right.
 
 ```sh
 for n in 2 3 4; do
@@ -113,13 +139,13 @@ api $agent POST /previews/$fresh/release
 | `accepted`, `rejected` | A worker has reported | It stays as it is |
 | `recalled` | Its message was parked again, with the body and errors that it had before | It stays in the history, and counts in `attempts` |
 
-A recall also turns the repair off if it's automatic, and turning it on again gets 409 `recalled`. Other repairs' attempts are left alone, so if one was released on top of the wrong repair, recall that too.
+A recall also turns the repair off if it's automatic, and turning it on again gets 409 `recalled`.
 
 No new attempt starts from a version that's built on a recalled repair. Automatic repairs leave such a message parked, and in a preview without `from_original` it fails before any rule runs, with `recalled_version` on the field `""`. If it passed in such a preview before the recall, releasing that gets 409 `stale_preview`.
 
 **Read `drops` before you release a fresh start.** It lists the repairs that the message's current version is built on, oldest first. All of their work is lost, so repeat the rules that were right. Recalling a fresh start brings back the version that it replaced.
 
-A recall is all or nothing. With the longest senders and references, 10,000 attempts took about 0.15 s and 100,000 under 2 s, while other writes waited. At 150,000 it needed more than a request's memory, got 413 and changed nothing. Turning the automatic repair off still works then.
+A recall is all or nothing. With the longest senders and references, 10,000 attempts took about 0.15 s and 100,000 under 2 s, while other writes waited.
 
 ## Routes
 | Who | Route | What it does |
@@ -127,7 +153,7 @@ A recall is all or nothing. With the longest senders and references, 10,000 atte
 | Admin | `POST /keys`, `GET /keys`, `DELETE /keys/:id` | Issues, lists and revokes keys. A token is only shown once |
 | Admin | `PUT /required-fields` | Replaces the required fields. Anyone who's signed in can `GET` them |
 | Worker | `POST /messages` | Parks a message. `reference` has to identify it among its sender's, and stay the same |
-| Worker | `POST /leases?limit=10` | Takes up to 20 released messages, for five minutes |
+| Worker | `POST /leases?limit=10` | Takes released messages for five minutes. The `limit` is 1 to 20, and 10 by default |
 | Worker | `POST /messages/:id/accept` | Reports a success, with the lease's `receipt` |
 | Worker | `POST /messages/:id/reject` | Reports a failure, with the `receipt` and new `errors`. The message is parked again |
 | Agent | `GET /groups`, `GET /groups/:id` | Shows groups. The list takes `?sender=` and `?include_empty=true` |
@@ -140,20 +166,9 @@ A recall is all or nothing. With the longest senders and references, 10,000 atte
 | Agent | `POST /repairs/:id/recall` | Parks the repair's `waiting` messages again, and needs no claim. The repair then shows `recalled_by` and `recalled_at` |
 | Agent | `PUT /groups/:id/automatic`, `DELETE` | Applies the released `repair` to the group's later arrivals, or stops that. With `include_parked`, it also clears the backlog. If the reply has a `next`, send that as `after` to clear the rest |
 
-A list takes `?limit=`, and `?from=` with the last page's `next`. A refusal looks like `{"error": "not_claimed", "message": "…"}`. A write can be retried under an `Idempotency-Key` header, though if its reply was very large the retry gets `already_done`. A worker that doesn't report in time has its message offered again, so workers must not ship the same sender and reference twice.
+A list gives 50 items at a time, unless you set `?limit=` to between 1 and 200. For the following page, pass its `next` as `?from=`. A refusal looks like `{"error": "not_claimed", "message": "…"}`. A write can be retried under an `Idempotency-Key` header, though if its reply was very large the retry gets `already_done`. A worker that doesn't report in time has its message offered again, so workers must not ship the same sender and reference twice.
 
-## Rules
-A field is a JSON Pointer, such as `/to/city`. Rules run in order, and one that doesn't find its field does nothing. To work on every item of a list, add `"each": "/parcels"` to a rule or a required field. Its other pointers, including `unit_field`, then start from the item. Only `order_unit_field` starts from the top of the message.
-
-A pointer can't step into a list, even as `/parcels/0/weight`. A message fails with `wrong_type` if a rule's `field` or `each` runs into a list that isn't empty, or if its `each` finds something other than a list, such as a lone parcel. The problem has that value's pointer, and `failed_rule` gives the rule. A list that's missing, null or blank is skipped, and a default whose `field` runs into a list gets `target_taken`.
-
-| `op` | Settings besides `field` | What it does |
-|-|-|-|
-| `rename` | `to` | Moves a value |
-| `split` | `separator`, `into` | Cuts a text into fields, the last of which takes the rest |
-| `default` | `value` | Puts a text, number or boolean in a field that's missing, null or blank |
-| `convert` | `from`, `to`, and optionally `places` (3) and either `unit_field` or `order_unit_field` | Converts among `g`, `kg`, `t`, `oz` and `lb`, or `mm`, `cm`, `m`, `inch` and `ft`. With a unit field, it only converts a value that's really in the unit `from`, and updates that field |
-
+## The finer points of units
 Several measurements can share a unit field. Each is in the unit that the message gave it, until the repair converts that measurement itself. So these rules, in any order, turn `{"length": 10, "width": 8, "height": 4, "unit": "in"}` into `{"length":25.4,"width":20.32,"height":10.16,"unit":"cm"}`:
 
 ```json
@@ -181,9 +196,17 @@ If the measurements that a repair names under one unit field would end up in dif
 
 A conversion without a unit field is taken at its word, which is how to correct a unit that a sender misstated. But if the repair has already converted that measurement, under any name, and it's now in a unit other than `from`, the message fails with `wrong_unit` on that measurement, and `failed_rule` gives the rule.
 
-A message fails with `too_large` if a repair makes it too large, or if its changes are too large to list, which takes very long names. It stays parked, and the rest of its group carries on.
-
-A required field can have a `kind` (`text`, `number`, `boolean`, `list` or `object`), and `one_of`, a list of texts. NOTES.md has the finer points and the limits.
+## Known limits
+- **A very large recall gets 413, and changes nothing.** With the longest senders and references, that happened at 150,000 attempts. You can still turn the automatic repair off, but the attempts that are waiting go on to the workers.
+- **Memory can fill up,** since previews never expire and messages are never removed. When it's full, a recall of 1,000 attempts gets 507, while leases go on.
+- **A repair that was released on top of a wrong one still ships** after the wrong one is recalled, and the recall doesn't name it. Look for it in the attempts of the wrong repair's `rejected` messages, and recall it too.
+- **After a recall, a corrected rule on the same field can't clear that backlog,** because it counts as the same rule. Those messages have to be previewed and released, up to 500 at a time.
+- **A clearing with `after` turns the repair on again** if someone has turned it off since the last call.
+- **An order that its sender has replaced can't be held or discarded.** Parking the new body under the same reference gets 409, and the old one can still be released.
+- **Put renames first.** A lone parcel that's only renamed to `/parcels` after that list's conversion passes unconverted.
+- **Preview again after an upgrade.** A preview that an older build saved releases what it showed, even if the new build would fail those messages.
+- **Many long `one_of` lists slow a clearing.** With 99 lists of 500 texts, one call sent back only about 5,000 small orders.
+- **A worker's report has to be short.** A sender, a reference, and an error's `code` and `field` can each be 200 bytes, and its `detail` can be 2,000. One byte more gets 400, and so does a `field` of `""`. A refused message isn't parked. After a refused `reject`, the message stays released, and its receipt still works.
 
 ## What's proved, and what's tested
 The proofs take the store's word for what it saves, and cover the requests that aren't stopped by a panic. Where a rule says "checked", it holds because the server tests it each time, and stops the request if it's broken.
