@@ -208,58 +208,39 @@ A conversion without a unit field is taken at its word, which is how to correct 
 - **Many long `one_of` lists slow a clearing.** With 99 lists of 500 texts, one call sent back only about 5,000 small orders.
 - **A worker's report has to be short.** A sender, a reference, and an error's `code` and `field` can each be 200 bytes, and its `detail` can be 2,000. One byte more gets 400, and so does a `field` of `""`. A refused message isn't parked. After a refused `reject`, the message stays released, and its receipt still works.
 
-## What's proved, and what's tested
-The proofs take the store's word for what it saves, and cover the requests that aren't stopped by a panic. Where a rule says "checked", it holds because the server tests it each time, and stops the request if it's broken.
+## What's proved, and what's only tested
+*Proved* means that `stet prove` shows it for every request that isn't stopped by a panic, taking the store's word for what it saves. *Checked* means that the server tests it on every call, and stops a request that would break it. *Only tested* means that it holds in the cases that the tests try.
 
-**Proved of what every route saves, and also enforced as the server runs:**
-- Once it's saved, an original is never edited or removed, and a message never changes its sender.
-- Each version that an agent releases is, byte for byte, the one saved as passing in their preview, and a saved preview never changes. They hold the claim on the group that the message is in, and the required fields haven't changed since the preview.
-- A repair, automatic or not, only makes new versions of its own sender's messages (checked).
-- Only the holder of a group's claim turns its automatic repair on, and it stops once their key is revoked.
-- An arrival is only repaired automatically by the repair that's on for its group. That the group has the message's fault, and that the repair is that group's, are checked.
-- A message that's already parked is only repaired automatically in a request from the holder of its group's claim, by the repair that they have on.
-- An automatic repair never does the same kind of thing to the same pointer as any of the message's earlier repairs, even with another unit field or other settings, and even if that one was recalled or dropped. A repair is saved with the rules that were previewed.
-- Nobody can take or end another agent's claim while it's live, except by revoking their key.
-- Each new version is due for the workers at once, and is never put off for more than five minutes at a time. It stays released until it's marked as accepted, rejected or recalled, and an accepted message never changes.
-- An attempt is only recalled if its repair is, and no worker has ever leased it. Its message is parked in that repair's group with its history, and the recall is never undone.
-- Once a repair is recalled, it never runs automatically (checked), and no new attempt, by hand or automatic, starts from a version that's built on it. An attempt that was built on it before the recall still goes to the workers.
-- An automatic repair with `from_original` only runs on a message that has had no attempt.
+### The three promises in SPEC.md
+**1. The original message is always kept unchanged.** It's proved that no route edits or removes an original once it's saved. That the text which is saved and shown is the one that the worker sent is only tested.
 
-**Proved of what every route saves, with no second look as the server runs:**
-- Each version that goes back, automatically or not, is what its repair's rules make of the message's last version that wasn't recalled, or with `from_original` of its original.
-- It passed with the fields that were required when it was released. If those change while it's waiting, it still goes to the workers.
+**2. Releasing a repair produces exactly what its preview showed, and it touches only that sender's messages.** It's proved that a preview shows all of its saved results and no others, and that those never change. It's also proved that a release which succeeds sends back every message that passed and no other, byte for byte as it was saved. That a repair, automatic or not, only makes new versions of its own sender's messages is checked. That the routes send the preview as it was built, in correct JSON, is only tested.
 
-Neither covers a server that still holds a preview from a build that repaired differently. That a new preview was made from the stored messages and fields is checked.
+**3. A repaired message that fails again is never put through the same rule automatically.** It's proved that an automatic repair never does the same kind of thing to the same pointer as any of the message's earlier repairs. That holds whatever their other settings are, and even if the earlier one was recalled or dropped. That a converted measurement isn't converted automatically again under a new name is only tested.
 
-**Proved of single functions:**
-- A message that passes has every required field, of the right kind and among the allowed values. A field with `each` doesn't require the list itself. Finding a field by its pointer is only tested.
-- Every value that a repair adds, removes or changes in a message that passes is listed, under its own pointer, as it was before and after. That nothing else is listed is only tested.
-- When rules are tried on a message, the pointers of the changes that are listed come to 4 MiB at most, whether it passes or fails. That smaller ones are always listed is only tested.
-- A preview shows all of its saved results and no others, and one that passed has the saved body and changes.
-- A release which succeeds leaves no passing message behind.
-- When a backlog is cleared, each message either stays just as it was, or goes from the repair's group to the workers with one more attempt, which is that repair's and is marked as automatic.
-- A repair's first recall, if it succeeds, leaves none of its attempts waiting.
-- A lease is of a released message, and has its sender, its reference and its latest attempt, which wasn't recalled. No message that's due is left out unless the limit is reached, and the route replies with just those leases.
-- A fault has the codes and fields of a message's errors, and no others.
+### The rest, by topic
+**What goes back.** It's proved that each version which goes back is what its repair's rules make of the message's last version that wasn't recalled, or with `from_original` of its original. It has the fields that were required when it was released, of the right kinds and with allowed values, and every value that the repair added, removed or changed is listed. These proofs don't cover a server that still holds a preview from a build that repaired differently. It's also proved that the pointers of one message's changes come to 4 MiB at most.
 
-**Only tested:**
-- That the original which is saved and shown is the text that the worker sent, and that a message is parked in the group for its fault.
-- What each rule does, including a conversion's arithmetic, and that a message which ought to pass does.
-- That in a message which passes, each measurement that's named with a unit field, its own or the order's, is in the unit which that field states. The tests check true sizes after drawn conversions, renames, defaults and splits, and after every order of four edits from each of two short lists. For `order_unit_field`, they draw conversions and renames, and have examples of defaults.
-- That an order's unit isn't changed over items which were left alone for want of their own.
-- That an item which is converted by the order's unit doesn't state another of its own. The tests draw orders, and try every order of six edits from a short list.
-- That a rule fails on a list that it didn't expect, or if its `each` isn't one.
-- That a preview says `recalled_version`, and that releasing one which a recall has overtaken gets `stale_preview`.
-- That one odd order doesn't stop the others, and that writes succeed just after a large clearing.
-- That once a repair has converted a measurement, it only converts it again from the unit that it's now in. That's checked at every conversion, but following the measurement through renames is only tested.
-- That a measurement which an earlier repair converted isn't converted automatically under a new name.
-- The outcomes that are counted and listed, a preview's `drops`, the body and errors that a recalled message shows, and that a recall turns its automatic repair off.
-- That a valid request is accepted, and that an automatic repair does run when it may.
-- That a backlog is only touched with `include_parked`, that all of it is tried, oldest first, its `sent_back` and `next`, how long a call takes, and that a refused call changes nothing.
-- That the routes send the preview as it was built, how replies are written as JSON, and all other replies.
-- That no other worker gets a leased message for five minutes, and that only a report with the latest receipt accepts or rejects it.
-- That a claim lasts an hour, and that revoking a key, turning an automatic repair off and setting the required fields take effect.
-- That the same errors in another order are the same fault.
-- Who may call each route, simultaneous requests, and crashes and disk faults.
+That a new preview was made from the stored messages and required fields is checked. Finding a field by its pointer is only tested. So is that a message which ought to pass does, that nothing but its changes is listed, and that smaller lists of changes are never refused.
 
-src/model.tests compares the server with a plain model, src/measurements.tests and src/order_units.tests do that for conversions, src/state.tests opens data that was stored before there were recalls, and test/run.stet sends the built server its largest inputs. To read the code, start with src/state.stet and src/invariants.stet.
+**Rules and units.** What each rule does is only tested. That includes a conversion's arithmetic, failing on a list that the rule didn't expect, and all of the finer points of units. That a repair only converts a measurement again from the unit that it's now in is checked, but following the measurement through renames is only tested.
+
+**Groups and claims.** It's proved that a message never changes its sender, and that a fault has just the codes and fields of its errors. It's also proved that only the holder of a group's claim releases its messages, from their own preview and under the same required fields, and that nobody takes or ends another agent's live claim except by revoking their key.
+
+It's only tested that a message is parked in the group for its fault, that the sequence of its errors doesn't matter, and that a claim lasts an hour.
+
+**Automatic repairs and backlogs.** It's proved that only the claim's holder turns a repair on, and that an arrival only meets the repair that's on for its group, until that agent's key is revoked. A parked message is only repaired automatically in a request from the holder, by the repair that they have on. A clearing either leaves each message as it was, or sends it back with one automatic attempt of that repair. An automatic fresh start only runs on a message that has had no attempt.
+
+That the group has the arrival's fault, and that the repair is that group's, are checked. It's only tested that an automatic repair does run when it may, and stops when it's turned off. So is that a backlog is only touched with `include_parked`, that all of it is tried, oldest first, that `sent_back` and `next` are right, and that a refused call changes nothing.
+
+**Leases.** It's proved that each new version is due for the workers at once, and is never put off for more than five minutes at a time. It stays released until it's marked as accepted, rejected or recalled, and an accepted message never changes. A lease has a released message's sender, reference and latest attempt, which wasn't recalled. No message that's due is left out of the reply, unless its `limit` is reached.
+
+It's only tested that no other worker gets a leased message for five minutes, and that only a report with the latest receipt counts.
+
+**Recalls.** It's proved that a repair's first recall, if it succeeds, leaves none of its attempts waiting. An attempt is only recalled with its repair, and only if no worker has ever leased it. Its message is parked in that repair's group with its history, and the recall is never undone. No new attempt starts from a version that's built on a recalled repair.
+
+That a recalled repair never runs automatically is checked. It's only tested that a recall turns its repair off, and that agents get `recalled_version` and `stale_preview`. So are the outcomes that are counted and listed, a preview's `drops`, and the body and errors that a recalled message shows.
+
+**Everything else is only tested.** That includes who may call each route, that a valid request is accepted and takes effect, and all other replies. It also includes simultaneous requests, crashes, disk faults, how long calls take, that one odd order doesn't stop the others, and that writes succeed just after a large clearing.
+
+AGENTS.md says where to find the code and its tests.
