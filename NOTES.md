@@ -50,6 +50,7 @@
 
 ### Recalls
 - A recall changes no claim. Only the first recall of a repair is recorded, even if it found nothing waiting.
+- Turning on a recalled repair gets `not_claimed` without the claim, `wrong_repair` on another group, and otherwise `recalled`.
 - A recalled message isn't an arrival, so no automatic repair runs on it then, and it isn't added to a preview that's already saved. Clearing its group's backlog later does try it.
 
 ### Rules and fields

@@ -66,7 +66,7 @@ A message fails with `too_large` if a repair makes it too large, or if its chang
 A required field can also have a `kind` (`text`, `number`, `boolean`, `list` or `object`), and `one_of`, a list of the texts that are allowed. NOTES.md has the remaining rules and limits.
 
 ## Automatic repairs, and clearing a backlog
-Once you've released a repair, you can make it automatic, so that it also fixes the messages that later arrive in its group. A preview takes 500 messages at most, so a large group may still have a backlog. With `include_parked`, the same call tries the repair on all of those too, oldest first.
+Once you've released a repair, `PUT /groups/:id/automatic` makes it automatic, so that it also fixes the messages that later arrive in its group. A preview takes 500 messages at most, so a large group may still have a backlog. With `include_parked`, the same call tries the repair on all of those too, oldest first.
 
 ```sh
 for n in 1 2 3; do
